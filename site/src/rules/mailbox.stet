@@ -1,0 +1,171 @@
+// Every message to a member goes through that member's Mailbox. Other files can't write its fields,
+// so the claims on it hold whatever the campaigns ask for.
+import ./clock { Hour, week }
+import ./policy { Policy }
+
+// A campaign's place in the order of priority, where 0 is the highest.
+pub type Rank = Size
+
+pub type Obstacle = quiet_hours | cap_reached | outranked(by: Rank)
+pub type DropReason = unsubscribed | worked_out | expired
+
+// A hold lasts until the letter's next one, or until the letter is sent or dropped.
+pub data Hold { since: Hour, obstacle: Obstacle }
+
+// One member's copy of the message on a card.
+pub data Letter { rank: Rank, card: Int, due: Hour, holds: List<Hold> = [] }
+pub data Sent { letter: Letter, at: Hour }
+pub data Dropped { letter: Letter, at: Hour, reason: DropReason }
+
+pub type Mailbox {
+  pub readonly policy: Policy,
+  pub readonly unsubscribed_at: Hour?,
+  pub readonly now: Hour = 0,
+  pub readonly held: List<Letter> = [],
+  pub readonly sent: List<Sent> = [],
+  pub readonly dropped: List<Dropped> = [],
+}
+  // Nothing is sent once the member has unsubscribed.
+  claim if @unsubscribed_at is some(cutoff) {
+    every message in @sent { message.at < cutoff }
+  }
+  // Nothing is sent during quiet hours.
+  claim every message in @sent { not @policy.is_quiet(message.at) }
+  // Any run of one more message than the cap spans at least a week.
+  claim every i in @policy.weekly_cap..@sent.size {
+    @sent[i].at - @sent[i - @policy.weekly_cap].at >= week
+  }
+  // Nothing is sent while a message of higher priority is due, whether that one is still held, was
+  // sent later or was dropped later.
+  claim every winner in @sent {
+    every other in @held { not overtook(winner, other, @now) }
+  }
+  claim every winner in @sent {
+    every other in @sent { not overtook(winner, other.letter, other.at) }
+  }
+  claim every winner in @sent {
+    every other in @dropped { not overtook(winner, other.letter, other.at) }
+  }
+  // Messages are sent in order, at most one an hour, and never before they're due.
+  claim every later in 0..@sent.size {
+    every earlier in 0..later { @sent[earlier].at < @sent[later].at }
+  }
+  claim every message in @sent { message.letter.due <= message.at < @now }
+  claim every letter in @held { letter.due <= @now }
+  claim every drop in @dropped { drop.at <= @now }
+
+spec fn overtook(winner: Sent, other: Letter, held_until: Hour) -> Bool {
+  other.rank < winner.letter.rank and other.due <= winner.at < held_until
+}
+
+pub fn Mailbox.new(policy: Policy, unsubscribed_at: Hour?) -> Mailbox {
+  Mailbox { policy, unsubscribed_at }
+}
+
+// Passes over hours in which there's nothing to send.
+pub fn Mailbox.skip_to(edit self, hour: Hour) {
+  if @held.is_empty() and hour > @now { @now = hour }
+}
+
+pub fn Mailbox.post(edit self, rank: Rank, card: Int) {
+  @held.push(Letter { rank, card, due: @now })
+}
+
+// Drops the letter that this campaign has waiting, if it has one.
+pub fn Mailbox.withdraw(edit self, rank: Rank, reason: DropReason) {
+  claim @held.size + @dropped.size == old @held.size + old @dropped.size
+
+  position = @held.find_where(letter => letter.rank == rank) else return
+  @dropped.push(Dropped { letter: @held.remove(position), at: @now, reason })
+}
+
+// Ends the hour. The letter with the highest priority is sent if the rules allow it, and each of
+// the others notes what held it up. Returns the rank of the campaign whose letter went.
+pub fn Mailbox.deliver(edit self) -> Rank? {
+  // A letter is never held back without a reason, and none is lost.
+  claim (result is not none)
+    == old (not @held.is_empty()
+      and @is_subscribed()
+      and not @is_full()
+      and not @policy.is_quiet(@now))
+  claim @sent.size == old @sent.size + Int(result is not none)
+  claim @held.size + @sent.size == old @held.size + old @sent.size
+
+  var winner: Rank? = none
+  if @is_full() {
+    note_hold(edit @held, :cap_reached, @now)
+  } else if @policy.is_quiet(@now) {
+    note_hold(edit @held, :quiet_hours, @now)
+  } else if @is_subscribed() and not @held.is_empty() {
+    letter = @held.remove(first_in_line(@held))
+    winner = letter.rank
+    note_hold(edit @held, :outranked(letter.rank), @now)
+    @sent.push(Sent { letter, at: @now })
+  }
+
+  @now += 1
+  winner
+}
+
+fn Mailbox.is_subscribed(self) -> Bool {
+  cutoff = @unsubscribed_at else return true
+  @now < cutoff
+}
+
+// Whether the last seven days already hold as many messages as the cap allows.
+fn Mailbox.is_full(self) -> Bool {
+  cap = @policy.weekly_cap
+  cap == 0 or (@sent.size >= cap and @now - @sent[@sent.size - cap].at < week)
+}
+
+fn first_in_line(letters: [Letter]) -> Size {
+  require letters.size > 0
+  claim result < letters.size and every letter in letters { letters[result].rank <= letter.rank }
+
+  var first = 0
+  for position, letter in letters {
+    if letter.rank < letters[first].rank { first = position }
+  }
+
+  first
+}
+
+fn note_hold(edit letters: List<Letter>, obstacle: Obstacle, now: Hour) {
+  claim letters.size == old letters.size
+  claim every i, letter in letters {
+    letter.rank == (old letters)[i].rank and letter.due == (old letters)[i].due
+  }
+
+  for edit letter in letters {
+    if letter.holds.last()?.obstacle != obstacle {
+      letter.holds.push(Hold { since: now, obstacle })
+    }
+  }
+}
+
+// This is the cap as a member would check it: pick any seven days, and count.
+pub proof fn no_week_is_over_the_cap(mailbox: Mailbox, start: Hour) {
+  claim mailbox.sent.count(message => start <= message.at < start + 7 * 24)
+    <= mailbox.policy.weekly_cap
+
+  spacing_limits_a_week(mailbox.sent, mailbox.policy.weekly_cap, start)
+}
+
+proof fn spacing_limits_a_week(sent: [Sent], cap: Size, start: Hour) {
+  require every later in 0..sent.size {
+    every earlier in 0..later { sent[earlier].at < sent[later].at }
+  }
+
+  require every i in cap..sent.size { sent[i].at - sent[i - cap].at >= week }
+  claim sent.count(message => start <= message.at < start + 7 * 24) <= cap
+
+  if sent.size <= cap { return }
+  if sent[sent.size - 1].at >= start + week {
+    spacing_limits_a_week(sent[..sent.size - 1], cap, start)
+  } else {
+    // All but the last `cap` messages came before this week began.
+    split = sent.size - cap
+    prove every message in sent[..split] { message.at < start }
+    count_join(sent[..split], sent[split..], message => start <= message.at < start + 7 * 24)
+  }
+}

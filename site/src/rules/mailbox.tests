@@ -1,0 +1,52 @@
+const lenient = Policy { quiet_from: 0, quiet_until: 0, weekly_cap: 14 }
+
+fn deliver_all(edit mailbox: Mailbox) {
+  while not mailbox.held.is_empty() { _ = mailbox.deliver() }
+}
+
+test "after quiet hours the higher priority goes first, though it came later" {
+  var mailbox = Mailbox(Policy { ..lenient, quiet_from: 21, quiet_until: 8 }, none)
+  mailbox.post(2, 20)
+  expect mailbox.deliver() is none
+  mailbox.post(0, 10)
+  deliver_all(edit mailbox)
+
+  expect mailbox.sent.map(message => (message.letter.card, message.at)) == [(10, 8), (20, 9)]
+  expect mailbox.sent[1].letter.holds
+    == [Hold { since: 0, obstacle: :quiet_hours }, Hold { since: 8, obstacle: :outranked(0) }]
+}
+
+test "the cap counts the last seven days, and doesn't start over on Monday" {
+  var mailbox = Mailbox(Policy { ..lenient, weekly_cap: 2 }, none)
+  for hour in [150, 160, 170] {
+    mailbox.skip_to(hour)
+    mailbox.post(0, 1)
+    deliver_all(edit mailbox)
+  }
+
+  expect mailbox.sent.map(message => message.at) == [150, 160, 150 + week]
+  expect mailbox.sent[2].letter.holds == [Hold { since: 170, obstacle: :cap_reached }]
+}
+
+test "a cap of zero lets nothing through" {
+  var mailbox = Mailbox(Policy { ..lenient, weekly_cap: 0 }, none)
+  mailbox.post(0, 1)
+  expect mailbox.deliver() is none
+}
+
+test "nothing is sent in the very hour of unsubscribing" {
+  var mailbox = Mailbox(lenient, 1)
+  mailbox.post(0, 1)
+  mailbox.post(1, 2)
+  expect mailbox.deliver() == 0
+  expect mailbox.deliver() is none
+}
+
+test "a withdrawn letter makes way for the next" {
+  var mailbox = Mailbox(lenient, none)
+  mailbox.post(1, 2)
+  mailbox.post(0, 1)
+  mailbox.withdraw(0, :worked_out)
+  expect mailbox.deliver() == 1
+  expect mailbox.dropped.map(drop => (drop.letter.card, drop.reason)) == [(1, :worked_out)]
+}
