@@ -1,0 +1,53 @@
+import ./step { Event, Hours, Message, Title }
+
+pub const no_limits = Policy { quiet_from: 0, quiet_until: 0, weekly_cap: 14 }
+
+pub fn when(event: Event, name: Title = "Campaign", ends_on_workout: Bool = false) -> Step {
+  :trigger(Trigger { name, hue: 0, event, ends_on_workout })
+}
+
+pub fn send(subject: Title, patience: Hours = 48) -> Step {
+  :message(Message { subject, patience })
+}
+
+// Wires each list of steps in a line. The first list's cards are 10, 11 and so on, and the second's
+// start at 20.
+pub fn plan_of(chains: [List<Step>], policy: Policy = no_limits) -> Plan {
+  var cards = List<Card>()
+  for column, chain in chains {
+    for row, step in chain {
+      id = 10 * (column + 1) + row
+      next = if row + 1 < chain.size { some(id + 1) } else { none }
+      cards.push(Card { id, step, spot: Spot { x: 240 * column, y: 120 * row }, next })
+    }
+  }
+
+  Plan { cards, policy }
+}
+
+fn sample() -> Plan {
+  plan_of([[when(:joins, name: "A"), :wait(1), send("Hi")], [when(:joins, name: "B")]])
+}
+
+expect sample().campaigns().map(campaign => campaign.trigger.name) == ["A", "B"]
+expect sample().downstream([11]) == Set.of([11, 12])
+expect parse(json.encode(sample())) == sample()
+expect parse("not a plan") is none
+
+test "a saved plan is refused if a wire loops, dangles or enters a trigger" {
+  var plan = sample()
+  plan.cards[2].next = each(11, 12, 99, 20)
+  expect parse(json.encode(plan)) is none
+}
+
+test "a saved plan is refused if two cards share an id" {
+  var plan = sample()
+  plan.cards[3].id = 10
+  expect parse(json.encode(plan)) is none
+}
+
+test "a saved plan is refused if a wait has two ways out" {
+  var plan = sample()
+  plan.cards[1].otherwise = 12
+  expect parse(json.encode(plan)) is none
+}

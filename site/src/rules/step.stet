@@ -1,0 +1,79 @@
+// What a card on the canvas can do.
+import json { Json }
+import ./clock { day, span_text }
+import ./crowd { history_days }
+import ./member { Membership }
+
+pub const hue_count = 6
+
+pub type Title = Text where not it.is_blank(), "Give it a name."
+pub type Days = Int where 1 <= it <= history_days, "Choose from 1 to 30 days."
+pub type Times = Int where 1 <= it <= 50, "Choose a number from 1 to 50."
+pub type Hours = Int where 1 <= it <= 60 * day, "Choose from 1 hour to 60 days."
+pub type Hue = Int where 0 <= it < hue_count
+
+pub type Event = joins | goes_idle(Days) | nears_renewal(Days) | logs_workout(Times)
+
+pub type Question =
+  | worked_out(times: Times, days: Days)
+  | heard_from_others(Days)
+  | has_membership(Membership)
+
+// A campaign is a trigger, together with whatever is wired after it.
+pub data Trigger is Json { name: Title, hue: Hue, event: Event, ends_on_workout: Bool = false }
+
+// A message that has been held for `patience` hours is dropped.
+pub data Message is Json { subject: Title, patience: Hours = 2 * day }
+
+pub type Step = trigger(Trigger) | wait(Hours) | condition(Question) | message(Message)
+
+pub Event is Json
+pub Question is Json
+pub Step is Json
+
+pub table Kind | label: Str {
+  trigger      | "Trigger"
+  wait         | "Wait"
+  condition    | "Condition"
+  message      | "Message"
+}
+
+pub fn Step.kind(self) -> Kind {
+  match self {
+    :trigger(_) => :trigger
+    :wait(_) => :wait
+    :condition(_) => :condition
+    :message(_) => :message
+  }
+}
+
+pub fn Step.title(self) -> Text {
+  match self {
+    :trigger(trigger) => trigger.name
+    :wait(hours) => "Wait {span_text(hours)}"
+    :condition(question) => question.title()
+    :message(message) => message.subject
+  }
+}
+
+pub fn Event.title(self) -> Text {
+  match self {
+    :joins => "A new member joins"
+    :goes_idle(days) => "No workout for {span_text(days * day)}"
+    :nears_renewal(days) => "Renews within {span_text(days * day)}"
+    :logs_workout(times) => "Logs {times.with_noun("workout", "workouts")}"
+  }
+}
+
+fn Question.title(self) -> Text {
+  match self {
+    :worked_out(1, days) => "Worked out in the last {recent_text(days)}?"
+    :worked_out(times, days) => "{times} workouts in the last {recent_text(days)}?"
+    :heard_from_others(days) => "Other messages in the last {recent_text(days)}?"
+    :has_membership(membership) => "Joined on the {membership.label.lower_ascii()}?"
+  }
+}
+
+fn recent_text(days: Days) -> Text {
+  if days == 1 { "day" } else { "{days} days" }
+}
