@@ -17,6 +17,8 @@ pub data Letter { rank: Rank, card: Int, due: Hour, holds: List<Hold> = [] }
 pub data Sent { letter: Letter, at: Hour }
 pub data Dropped { letter: Letter, at: Hour, reason: DropReason }
 
+pub fn Sent.is_late(self) -> Bool { @at > @letter.due }
+
 pub type Mailbox {
   pub readonly policy: Policy,
   pub readonly unsubscribed_at: Hour?,
