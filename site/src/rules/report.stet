@@ -1,0 +1,72 @@
+// Runs the whole crowd through a plan, and gathers all that the page shows about it.
+import ./clock { Hour }
+import ./mailbox { Rank }
+import ./member { Member }
+import ./plan { Campaign, Plan }
+import ./story { Story, run }
+import ./tally { Ledger, Traffic }
+import ./verdict { Tolerance, Verdict, judge }
+
+pub data Totals { pestered: Int, forgotten: Int, sent: Int, delayed: Int, dropped: Int }
+
+// `campaigns` and `ledgers` go by rank, and `stories` and `verdicts` are in the members' order.
+pub data Report {
+  campaigns: List<Campaign>,
+  ledgers: List<Ledger>,
+  stories: List<Story>,
+  verdicts: List<Verdict>,
+  traffic: Traffic,
+}
+
+pub fn Report.new(plan: Plan, members: [Member], tolerance: Tolerance, until: Hour) -> Report {
+  campaigns = plan.campaigns()
+  stories = members.map(member => run(plan, member, until))
+  ledgers = List.filled_by(campaigns.size, rank => tally.ledger(stories, rank))
+  verdicts = stories.map(story => judge(story, tolerance))
+  traffic = Traffic(stories)
+
+  Report { campaigns, ledgers, stories, verdicts, traffic }
+}
+
+pub fn Report.totals(self) -> Totals {
+  Totals {
+    pestered: @verdicts.count(verdict => verdict.mood.is_pestered()),
+    forgotten: @verdicts.count(verdict => verdict.mood.is_forgotten()),
+    sent: @stories.sum(story => story.mailbox.sent.size),
+    delayed: @stories.sum(story => story.mailbox.sent.count(message => message.is_late())),
+    dropped: @stories.sum(story => story.mailbox.dropped.size),
+  }
+}
+
+// The campaigns that most often make up a pestered member's worst burst, and for how many members.
+pub fn Report.usual_collision(self) -> (List<Rank>, Int)? {
+  var counts = Map<List<Rank>, Int>()
+  for verdict in @verdicts {
+    if not verdict.mood.is_pestered() { continue }
+    var ranks = List<Rank>()
+    for message in verdict.burst {
+      if not ranks.has(message.letter.rank) { ranks.push(message.letter.rank) }
+    }
+
+    counts.get_or_insert(ranks.sorted(), 0) += 1
+  }
+
+  most_common(counts)
+}
+
+// The card whose message forgotten members most often got last before their silence, and for how
+// many members. The card is none for those who had heard nothing.
+pub fn Report.usual_last_word(self) -> (Int?, Int)? {
+  var counts = Map<Int?, Int>()
+  for index, verdict in @verdicts {
+    if not verdict.mood.is_forgotten() { continue }
+    last = @stories[index].mailbox.sent.last_where(message => message.at <= verdict.silence.from)
+    counts.get_or_insert(last?.letter.card, 0) += 1
+  }
+
+  most_common(counts)
+}
+
+fn most_common<K: Key + Copy>(counts: Map<K, Int>) -> (K, Int)? {
+  counts.map((choice, count) => (choice, count)).max_by(((_, count)) => count)
+}

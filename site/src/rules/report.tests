@@ -1,0 +1,47 @@
+import ./crowd
+import ./member { newcomer }
+import ./plan { plan_of, send, when }
+import ./samples { Sample }
+
+fn four_members() -> Report {
+  plan = plan_of([
+    [when(:joins), send("A"), send("B")],
+    [when(:nears_renewal(1)), send("C", patience: 1), send("D")],
+  ])
+  members = [
+    Member { ..newcomer, renews_at: 20, workouts: [300] },  // Gets A, B and D, and loses C.
+    Member { ..newcomer, renews_at: 9999 },
+    Member { ..newcomer, renews_at: 9999, joined_at: 20 },
+    Member { ..newcomer, renews_at: 9999, joined_at: -99 },  // Gets nothing.
+  ]
+
+  Report(plan, members, Tolerance {}, 600)
+}
+
+expect four_members().totals()
+  == Totals { pestered: 1, forgotten: 3, sent: 7, delayed: 1, dropped: 1 }
+
+expect four_members().usual_collision() == some(([0, 1], 1))
+expect four_members().usual_last_word() == some((some(12), 2))
+
+fn totals_of(plan: Plan, seed: Int) -> Totals {
+  Report(plan, crowd.invent(seed), Tolerance {}, 1344).totals()
+}
+
+expect Sample.all.all(sample => sample.plan().is_sound())
+
+test "each of the first three campaigns pesters nobody by itself" {
+  kept = each(1, 11, 21)
+  var plan = Sample.alone.plan()
+  plan.cards.retain(card => card.id == kept or card.step is not :trigger(_))
+  expect totals_of(plan, 1).sent > 200
+  expect totals_of(plan, 1).pestered == 0
+}
+
+test "designing them together spares most of the pestered and the forgotten" {
+  seed = each(1..5)
+  alone = totals_of(Sample.alone.plan(), seed)
+  together = totals_of(Sample.together.plan(), seed)
+  expect together.pestered < alone.pestered / 3
+  expect together.forgotten < alone.forgotten / 3
+}
