@@ -1,7 +1,7 @@
 // A plan is all that the marketer designs: the cards, the wires between them and the shared limits.
 import json { Json }
 import ./policy { Policy }
-import ./step { Step, Trigger }
+import ./step { Hue, Step, Trigger }
 
 const extent = 1_000_000
 
@@ -27,6 +27,11 @@ pub data Card is Json {
 
 pub fn Card.target(self, branch: Branch) -> Int? {
   if branch == :next { @next } else { @otherwise }
+}
+
+// This is empty unless the card is a condition.
+pub fn Card.answer(self, branch: Branch) -> Text {
+  if @step is not :condition(_) { "" } else if branch == :next { "Yes" } else { "No" }
 }
 
 pub fn Card.targets(self) -> List<Int> { [@next, @otherwise].filter_map(target => target) }
@@ -65,6 +70,19 @@ pub fn Plan.downstream(self, ids: [Int]) -> Set<Int> {
   }
 
   reached
+}
+
+// The color of each card that just one campaign reaches.
+pub fn Plan.hues(self) -> Map<Int, Hue> {
+  var hues = Map<Int, Hue>(), seen = Set<Int>()
+  for campaign in @campaigns() {
+    for id in @downstream([campaign.id]) {
+      if seen.has(id) { _ = hues.swap_remove(id) } else { hues[id] = campaign.trigger.hue }
+      seen.add(id)
+    }
+  }
+
+  hues
 }
 
 pub fn Plan.is_sound(self) -> Bool {

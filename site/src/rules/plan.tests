@@ -34,6 +34,12 @@ expect sample().downstream([11]) == Set.of([11, 12])
 expect parse(json.encode(sample())) == sample()
 expect parse("not a plan") is none
 
+test "a card that two campaigns share has neither's color" {
+  var plan = sample()
+  plan.cards[3].next = 12
+  expect plan.hues().keys().sorted() == [10, 11, 20]
+}
+
 test "a saved plan is refused if a wire loops, dangles or enters a trigger" {
   var plan = sample()
   plan.cards[2].next = each(11, 12, 99, 20)

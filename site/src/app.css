@@ -1,0 +1,1 @@
+main { display: flex; flex-direction: column; height: 100dvh }

@@ -1,0 +1,42 @@
+// Which part of the canvas is in view.
+import page { Rect }
+import extra/gestures { Motion, Placement }
+import ../rules/layout { card_width, row_pitch }
+import ../rules/plan { Card }
+import ../state/design
+
+const min_scale = 0.25
+const max_scale = 2.0
+const margin = 14.0
+
+var frame = Rect { x: 0.0, y: 0.0, width: 900.0, height: 700.0 }
+
+// Until someone pans or zooms, the view keeps the whole plan in its frame.
+var chosen: Placement? = none
+
+pub live placement = @chosen else fitted(design.plan.cards, @frame)
+
+fn fitted(cards: [Card], room: Rect) -> Placement {
+  left = F64(cards.map(card => card.spot.x).min() else 0)
+  top = F64(cards.map(card => card.spot.y).min() else 0)
+  width = F64((cards.map(card => card.spot.x).max() else 0) + card_width) - left
+  height = F64((cards.map(card => card.spot.y).max() else 0) + row_pitch) - top
+  largest = min((room.width - 2.0 * margin) / width, (room.height - margin) / height)
+  scale = largest.clamp(min_scale, 1.15)
+
+  Placement { x: (room.width - width * scale) / 2.0 - left * scale, y: margin - top * scale, scale }
+}
+
+pub fn set_frame(measured: Rect) { @frame = measured }
+
+pub fn show_all() { @chosen = none }
+
+pub fn follow(motion: Motion) {
+  var moved = @placement
+  moved.follow(motion, min_scale: min_scale, max_scale: max_scale)
+  @chosen = moved
+}
+
+pub fn zoom(scale: F64) {
+  follow(Motion { x: @frame.width / 2.0, y: @frame.height / 2.0, scale })
+}

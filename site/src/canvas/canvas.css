@@ -1,0 +1,20 @@
+#canvas {
+  position: relative;
+  flex: 1;
+  min-height: 0;
+  overflow: clip;
+  background: var(--paper);
+  outline-offset: -2px;
+  touch-action: none;
+  user-select: none;
+}
+
+.backdrop {
+  position: absolute;
+  inset: 0;
+  background-image: radial-gradient(light-dark(#d9d4cb, #302d2a) 1px, transparent 1.3px);
+  background-size: 20px 20px;
+  cursor: grab;
+}
+
+.world { position: absolute; transform-origin: 0 0 }

@@ -1,0 +1,54 @@
+.step { position: absolute }
+
+.face {
+  display: grid;
+  grid-template-columns: auto 1fr;
+  align-content: center;
+  align-items: center;
+  gap: 3px 7px;
+  width: 100%;
+  height: 100%;
+  padding: 0 9px;
+  border: 1.5px solid color-mix(in oklab, var(--tone) 55%, var(--card));
+  border-radius: 10px;
+  background: var(--card);
+  color: var(--tone);
+  text-align: start;
+  white-space: normal;
+}
+
+strong {
+  display: -webkit-box;
+  -webkit-box-orient: vertical;
+  -webkit-line-clamp: 2;
+  overflow: hidden;
+  overflow-wrap: anywhere;
+  color: var(--foreground);
+  font-size: 13.5px;
+  font-weight: 600;
+  line-height: 1.2;
+}
+
+small {
+  grid-column: 1 / -1;
+  display: flex;
+  gap: 7px;
+  overflow: hidden;
+  color: var(--muted-foreground);
+  font-size: 12px;
+  font-weight: 400;
+  line-height: 1.25;
+  white-space: nowrap;
+}
+
+small:empty { display: none }
+.loss { color: var(--pestered); font-weight: 600 }
+
+.is-message .face { box-shadow: 0 2px 6px #0000001a }
+.is-wait .face { border-color: color-mix(in oklab, var(--tone) 30%, var(--paper)); background: var(--paper) }
+.is-wait strong, .is-condition strong { font-weight: 500 }
+.is-condition .face { background: color-mix(in oklab, var(--tone) 12%, var(--card)) }
+
+.is-trigger .face { border-color: var(--tone); background: var(--tone); color: var(--card) }
+.is-trigger strong { color: inherit; font-size: 15px }
+.is-trigger small { color: inherit }

@@ -1,0 +1,20 @@
+svg { position: absolute; width: 1px; height: 1px; max-width: none; overflow: visible; pointer-events: none }
+path { fill: none; stroke: var(--tone) }
+
+.line { stroke-opacity: 0.4; transition: stroke-width 0.2s }
+.unused { stroke-dasharray: 4 3; stroke-opacity: 0.7 }
+
+.count {
+  position: absolute;
+  translate: -50% -50%;
+  padding: 0 7px;
+  border: 1px solid color-mix(in oklab, var(--tone) 45%, var(--card));
+  border-radius: 9px;
+  background: var(--card);
+  color: var(--tone);
+  font-size: 12px;
+  font-variant-numeric: tabular-nums;
+  font-weight: 700;
+  line-height: 16px;
+  white-space: nowrap;
+}

@@ -1,0 +1,66 @@
+import ../looks { tone }
+import ../rules/crowd { crowd_size }
+import ../rules/plan { Card, Outlet, Plan }
+import ../rules/step { Hue }
+import ../state/run
+import ./geometry { Curve, inlet_spot, outlet_spot, stub }
+
+data Wire { key outlet: Outlet, curve: Curve, is_stub: Bool, answer: Text }
+
+fn wires_of(plan: Plan) -> List<Wire> {
+  plan.cards.flat_map(card => card.outlets().map(outlet => wire_from(plan, card, outlet)))
+}
+
+fn wire_from(plan: Plan, card: Card, outlet: Outlet) -> Wire {
+  from = outlet_spot(card, outlet.branch)
+  curve = card.target(outlet.branch).map(id => Curve { from, to: inlet_spot(plan.card(id)) })
+  Wire {
+    outlet,
+    curve: curve else stub(from),
+    is_stub: curve is none,
+    answer: card.answer(outlet.branch),
+  }
+}
+
+pub view WireLines(plan: Plan, hues: Map<Int, Hue>) {
+  <svg aria-hidden="true">
+    for wire in wires_of(plan) {
+      passed = run.report.traffic.through(wire.outlet)
+      <g
+        id="wire-{wire.outlet.card}-{wire.outlet.branch.name}"
+        class={tone(hues.get(wire.outlet.card))}
+      >
+        <path
+          class="line"
+          class.unused={passed == 0}
+          d={wire.curve.path()}
+          stroke-width={1.5 + 24.0 * F64(min(passed, crowd_size)) / F64(crowd_size)}
+        />
+      </g>
+    }
+  </svg>
+}
+
+pub view WireCounts(plan: Plan, hues: Map<Int, Hue>) {
+  for wire in wires_of(plan) {
+    spot = if wire.is_stub { wire.curve.to } else { wire.curve.middle() }
+    <span
+      id="count-{wire.outlet.card}-{wire.outlet.branch.name}"
+      class="count {tone(hues.get(wire.outlet.card))}"
+      style.left="{spot.x}px"
+      style.top="{spot.y}px"
+    >
+      {wire.label(run.report.traffic.through(wire.outlet))}
+    </span>
+  }
+}
+
+fn Wire.label(self, passed: Int) -> Text {
+  if @answer != "" {
+    "{@answer} {passed}"
+  } else if @is_stub {
+    "{passed} finished"
+  } else {
+    "{passed}"
+  }
+}

@@ -1,0 +1,17 @@
+// The icons and colors that several views share.
+import icons { Icon }
+import ./rules/step { Hue, Kind }
+
+pub fn tone(hue: Hue?) -> HtmlName {
+  number = hue else return "tone-none"
+  "tone-{number}"
+}
+
+pub view KindIcon(kind: Kind) {
+  match kind {
+    :trigger => <Icon name={icons.zap}/>
+    :wait => <Icon name={icons.hourglass}/>
+    :condition => <Icon name={icons.split}/>
+    :message => <Icon name={icons.mail}/>
+  }
+}
