@@ -17,3 +17,11 @@
 .tone-4 { --tone: light-dark(#4d7c0f, #a5d65a) }
 .tone-5 { --tone: light-dark(#0e7490, #5fd0f0) }
 .tone-none { --tone: var(--muted-foreground) }
+
+/* The panels on each side of the canvas. */
+.panel { position: relative; height: 100%; overflow-y: auto; background: var(--background) }
+.panel section { display: grid; grid-template-columns: minmax(0, 1fr); gap: 8px; padding: 12px 14px }
+.panel section + section { border-top: 1px solid var(--border) }
+.panel h2 { margin: 0; font-size: 14px }
+.hint { margin: 0; color: var(--muted-foreground); font-size: 12.5px; line-height: 1.4 }
+.pair { display: grid; grid-template-columns: repeat(2, minmax(0, 1fr)); gap: 8px }

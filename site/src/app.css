@@ -1,1 +1,3 @@
-main { display: flex; flex-direction: column; height: 100dvh }
+.app { display: flex; flex-direction: column; height: 100dvh }
+main { flex: 1; min-height: 0 }
+.workspace { display: flex; flex-direction: column; height: 100% }

@@ -14,7 +14,7 @@ var frame = Rect { x: 0.0, y: 0.0, width: 900.0, height: 700.0 }
 // Until someone pans or zooms, the view keeps the whole plan in its frame.
 var chosen: Placement? = none
 
-pub live placement = @chosen else fitted(design.plan.cards, @frame)
+pub live placement = @chosen else fitted(design.current.cards, @frame)
 
 fn fitted(cards: [Card], room: Rect) -> Placement {
   left = F64(cards.map(card => card.spot.x).min() else 0)

@@ -6,7 +6,7 @@ import ./step_card { StepCard }
 import ./wires { WireCounts, WireLines }
 
 pub view Canvas() {
-  live hues = design.plan.hues()
+  live hues = design.current.hues()
 
   task measure {
     await page.watch_rect("#canvas", found => if found is some(frame) { camera.set_frame(frame) })
@@ -25,11 +25,11 @@ pub view Canvas() {
       style.translate="{camera.placement.x}px {camera.placement.y}px"
       style.scale={camera.placement.scale}
     >
-      <WireLines plan={design.plan} hues={@hues}/>
-      for card in design.plan.cards {
+      <WireLines plan={design.current} hues={@hues}/>
+      for card in design.current.cards {
         <StepCard card={card} hue={@hues.get(card.id)}/>
       }
-      <WireCounts plan={design.plan} hues={@hues}/>
+      <WireCounts plan={design.current} hues={@hues}/>
     </div>
   </div>
 }

@@ -1,4 +1,44 @@
-// What the marketer has designed.
+// What the marketer has designed. It's saved in the browser at each change.
+import storage
+import extra/undo { History }
+import ../rules/plan { Plan, parse }
 import ../rules/samples { Sample }
 
-pub var plan = Sample.alone.plan()
+var history = History<Plan>.new(max_steps: 200)
+
+live saved = storage.slot(
+  "journeys.plan",
+  Sample.alone.plan(),
+  from_text: parse,
+  on.outside_change: forget_history(),
+)
+
+pub live current = @saved.value
+pub live is_unreadable = @saved.is_unreadable
+pub live can_undo = @history.can_undo()
+pub live can_redo = @history.can_redo()
+
+// Makes a change as one step that can be undone.
+pub fn change(make_change: fn(edit Plan)) {
+  var changed = copy @current
+  make_change(edit changed)
+  if changed == @current { return }
+
+  @history.record(@current)
+  save(changed)
+}
+
+pub fn step_back() {
+  var restored = copy @current
+  if @history.undo(edit restored) { save(restored) }
+}
+
+pub fn step_forward() {
+  var restored = copy @current
+  if @history.redo(edit restored) { save(restored) }
+}
+
+fn save(changed: Plan) { @saved.set(changed) }
+
+// Otherwise Undo would erase what another tab has just saved.
+fn forget_history() { @history.clear() }

@@ -7,4 +7,4 @@ import ./design
 
 live members = crowd.invent(1)
 
-pub live report = Report(design.plan, @members, Tolerance {}, run_days * day)
+pub live report = Report(design.current, @members, Tolerance {}, run_days * day)

@@ -1,0 +1,21 @@
+// What the page tests share.
+import json
+import test_tabs { BrowserTab, open_blank_tab }
+import ./rules/crowd
+import ./rules/plan { Plan, parse }
+
+// These are the people whom the page starts with.
+pub const members = crowd.invent(1)
+pub const joiners = members.filter(member => member.joined_at >= 0)
+
+pub fn open_with(start: Plan) -> BrowserTab {
+  tab = open_blank_tab()
+  tab.resize(1440, 900)
+  tab.store(:local, "journeys.plan", json.encode(start))
+  tab.visit("/")
+  tab
+}
+
+pub fn saved_plan(tab: BrowserTab) -> Plan {
+  parse(tab.stored(:local, "journeys.plan") else "") else panic("no sound plan is saved")
+}

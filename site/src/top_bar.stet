@@ -1,0 +1,32 @@
+import icons { Icon }
+import ./rules/clock { run_weeks }
+import ./rules/crowd { crowd_size }
+import ./state/design
+
+pub view TopBar() {
+  <header>
+    <span class="logo"><Icon name={icons.route}/></span>
+    <h1>"Member Message Journeys"</h1>
+    <p>"{crowd_size} made-up members, {run_weeks} weeks, every campaign at once."</p>
+    <div class="actions">
+      <button
+        class="ghost icon"
+        aria-label="Undo"
+        data-tip="Undo"
+        disabled={not design.can_undo}
+        on.click={design.step_back()}
+      >
+        <Icon name={icons.undo_2}/>
+      </button>
+      <button
+        class="ghost icon"
+        aria-label="Redo"
+        data-tip="Redo"
+        disabled={not design.can_redo}
+        on.click={design.step_forward()}
+      >
+        <Icon name={icons.redo_2}/>
+      </button>
+    </div>
+  </header>
+}
