@@ -18,6 +18,11 @@
 .tone-5 { --tone: light-dark(#0e7490, #5fd0f0) }
 .tone-none { --tone: var(--muted-foreground) }
 
+.mood-pestered { --mood: var(--pestered) }
+.mood-both { --mood: light-dark(#a1259f, #ee94ec) }
+.mood-forgotten { --mood: var(--forgotten) }
+.mood-fine, .mood-not_joined { --mood: var(--muted-foreground) }
+
 /* The panels on each side of the canvas. */
 .panel { position: relative; height: 100%; overflow-y: auto; background: var(--background) }
 .panel section { display: grid; grid-template-columns: minmax(0, 1fr); gap: 8px; padding: 12px 14px }

@@ -1,6 +1,7 @@
 import extra/panes { Pane, Panes }
 import widgets/tooltips
 import ./canvas/canvas { Canvas }
+import ./panels/findings { Findings }
 import ./panels/rules_panel { RulesPanel }
 import ./state/design
 import ./top_bar { TopBar }
@@ -8,6 +9,7 @@ import ./top_bar { TopBar }
 const columns = [
   Pane { label: "Settings", size: 272, least: 250 },
   Pane { label: "Workspace", least: 400 },
+  Pane { label: "Results", size: 340, least: 300 },
 ]
 
 view Page() {
@@ -21,7 +23,11 @@ view Page() {
     <main>
       <Panes panes={columns}>
         view pane(index) {
-          if index == 0 { <Settings/> } else { <Workspace/> }
+          match index {
+            0 => <Settings/>
+            1 => <Workspace/>
+            else => <Results/>
+          }
         }
       </Panes>
     </main>
@@ -35,4 +41,8 @@ view Settings() {
 
 view Workspace() {
   <div class="workspace"><Canvas/></div>
+}
+
+view Results() {
+  <aside id="results" class="panel" aria-label="Results"><Findings/></aside>
 }

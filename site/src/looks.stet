@@ -1,6 +1,7 @@
 // The icons and colors that several views share.
 import icons { Icon }
 import ./rules/step { Hue, Kind }
+import ./rules/verdict { Mood }
 
 pub fn tone(hue: Hue?) -> HtmlName {
   number = hue else return "tone-none"
@@ -13,5 +14,15 @@ pub view KindIcon(kind: Kind) {
     :wait => <Icon name={icons.hourglass}/>
     :condition => <Icon name={icons.split}/>
     :message => <Icon name={icons.mail}/>
+  }
+}
+
+pub view MoodIcon(mood: Mood) {
+  match mood {
+    :pestered => <Icon name={icons.angry}/>
+    :both => <Icon name={icons.annoyed}/>
+    :forgotten => <Icon name={icons.ghost}/>
+    :fine => <Icon name={icons.smile}/>
+    :not_joined => <Icon name={icons.circle_dashed}/>
   }
 }

@@ -85,6 +85,10 @@ pub fn Plan.hues(self) -> Map<Int, Hue> {
   hues
 }
 
+pub fn Plan.without_layout(self) -> Plan {
+  Plan { cards: @cards.map(card => Card { ..card, spot: Spot {} }), policy: @policy }
+}
+
 pub fn Plan.is_sound(self) -> Bool {
   Set.of(@cards.map(card => card.id)).size == @cards.size
     and @cards.all(card => u32.of(card.id) is not none and @has_sound_wires(card))

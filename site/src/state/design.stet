@@ -14,6 +14,11 @@ live saved = storage.slot(
 )
 
 pub live current = @saved.value
+
+// A run follows this, so moving a card doesn't run everyone again, or count as the latest change.
+pub live logic = @current.without_layout()
+pub var earlier_logic: Plan? = none
+
 pub live is_unreadable = @saved.is_unreadable
 pub live can_undo = @history.can_undo()
 pub live can_redo = @history.can_redo()
@@ -38,7 +43,13 @@ pub fn step_forward() {
   if @history.redo(edit restored) { save(restored) }
 }
 
-fn save(changed: Plan) { @saved.set(changed) }
+fn save(changed: Plan) {
+  if changed.without_layout() != @logic { @earlier_logic = @logic }
+  @saved.set(changed)
+}
 
 // Otherwise Undo would erase what another tab has just saved.
-fn forget_history() { @history.clear() }
+fn forget_history() {
+  @history.clear()
+  @earlier_logic = none
+}

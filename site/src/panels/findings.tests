@@ -1,0 +1,50 @@
+import test_tabs { css }
+import ../helpers { joiners, members, open_with }
+import ../rules/member { Member }
+import ../rules/plan { Plan, plan_of, send, when }
+
+with test_tabs
+
+// Each new member gets A and B on time, loses C and gets D an hour late.
+fn pile_up() -> Plan {
+  plan_of([
+    [when(:joins, name: "First"), send("A"), send("B")],
+    [when(:joins, name: "Second"), send("C", patience: 1), send("D"), send("E")],
+  ])
+}
+
+fn is_idle_for(member: Member, days: Int) -> Bool {
+  end = min(member.unsubscribed_at else 1344, 1344)
+  starts = member.workouts.filter(hour => hour >= 0) + [max(member.joined_at, 0)]
+  starts.any(from => {
+    from + days * 24 <= end and not member.workouts.any(hour => from < hour < from + days * 24)
+  })
+}
+
+test "the findings count the pestered, name the cause and show what a change did" {
+  tab = open_with(pile_up())
+  all = joiners.size
+  expect tab.texts(css("#pestered h2")) == ["{all} pestered"]
+  expect tab.is_visible("For {all} of them, First and Second piled up.")
+  expect tab.texts(css(".total")) == ["{4 * all}", "{all}", "{all}"]
+  expect tab.count(css(".change")) == 0
+
+  tab.type("Weekly cap", "2 messages in any 7 days")
+  expect tab.texts(css("#pestered h2")) == ["0 pestered"]
+  expect tab.texts(css("#pestered .change")) == ["−{all}"]
+  expect tab.texts(css(".total"))[..2] == ["{2 * all}", "0"]
+  expect tab.texts(css("dd .change"))[..2] == ["−{2 * all}", "−{all}"]
+
+  tab.type("What counts as pestered", "2 or more messages in 3 days")
+  expect tab.is_visible("For {all} of them, that's First by itself.")
+}
+
+test "with no campaigns, everyone who stops working out is forgotten" {
+  tab = open_with(plan_of([]))
+  lapsed = members.count(member => is_idle_for(member, 21))
+  expect tab.texts(css("#forgotten h2")) == ["{lapsed} forgotten"]
+  expect tab.is_visible("{lapsed} of them had heard nothing at all by then.")
+
+  tab.type("What counts as forgotten", "No workout or message for 7 days")
+  expect tab.texts(css("#forgotten b")) == ["{members.count(member => is_idle_for(member, 7))}"]
+}
