@@ -1,0 +1,71 @@
+// Puts a member's mailbox into words, with the reasons for each delay and each drop.
+import ./clock { Hour, span_text, time_text, week }
+import ./mailbox { DropReason, Hold, Letter, Mailbox }
+import ./plan { Campaign }
+
+pub table Fate | label: Str {
+  on_time      | "Sent"
+  late         | "Sent late"
+  dropped      | "Dropped"
+  held         | "Still held"
+}
+
+// `at` is when the letter met its fate, or the present if it's still held.
+pub data Entry { letter: Letter, fate: Fate, at: Hour, drop_reason: DropReason? = none }
+
+pub fn entries(mailbox: Mailbox) -> List<Entry> {
+  sent = mailbox.sent.map(message => {
+    fate: Fate = if message.is_late() { :late } else { :on_time }
+    Entry { letter: message.letter, fate, at: message.at }
+  })
+
+  dropped = mailbox.dropped.map(drop => {
+    Entry { letter: drop.letter, fate: :dropped, at: drop.at, drop_reason: drop.reason }
+  })
+
+  // A letter that follows one sent in the last hour isn't due yet, so nothing has held it.
+  overdue = mailbox.held.filter(letter => letter.due < mailbox.now)
+  held = overdue.map(letter => Entry { letter, fate: :held, at: mailbox.now })
+
+  (dropped + sent + held).sorted_by(entry => entry.at)
+}
+
+pub fn Entry.reasons(self, mailbox: Mailbox, campaigns: [Campaign]) -> List<Text> {
+  var reasons = List<Text>()
+  for position, hold in @letter.holds {
+    end = @letter.holds.get(position + 1)?.since else @at
+    reasons.push("Held {span_text(end - hold.since)} {hold_cause(hold, mailbox, campaigns)}.")
+  }
+
+  if @drop_reason is some(reason) { reasons.push(drop_cause(reason)) }
+  reasons
+}
+
+fn hold_cause(hold: Hold, mailbox: Mailbox, campaigns: [Campaign]) -> Text {
+  policy = mailbox.policy
+  match hold.obstacle {
+    :quiet_hours =>
+      "by quiet hours, {time_text(policy.quiet_from)} to {time_text(policy.quiet_until)}"
+    :outranked(rank) => "behind {campaigns[rank].trigger.name}, which has a higher priority"
+    :cap_reached if policy.weekly_cap == 0 => "by the weekly cap, which allows no messages"
+    :cap_reached => "by the weekly cap, after {weeks_senders(hold.since, mailbox, campaigns)}"
+  }
+}
+
+// Who used up the cap in the week before this hour, as in "3 from Welcome and 1 from Renewal".
+fn weeks_senders(now: Hour, mailbox: Mailbox, campaigns: [Campaign]) -> Text {
+  recent = mailbox.sent.filter(message => now - week < message.at < now)
+  var shares = List<Text>()
+  for rank, campaign in campaigns {
+    count = recent.count(message => message.letter.rank == rank)
+    if count > 0 { shares.push("{count} from {campaign.trigger.name}") }
+  }
+
+  shares.join(" and ")
+}
+
+table drop_cause(reason: DropReason) -> Str {
+  :expired      => "It was dropped, since it may wait no longer than that."
+  :unsubscribed => "It was dropped when the member unsubscribed."
+  :worked_out   => "It was dropped when a workout ended the campaign."
+}
