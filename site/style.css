@@ -23,6 +23,8 @@
 .mood-forgotten { --mood: var(--forgotten) }
 .mood-fine, .mood-not_joined { --mood: var(--muted-foreground) }
 
+.faded { opacity: 0.28 }
+
 /* The panels on each side of the canvas. */
 .panel { position: relative; height: 100%; overflow-y: auto; background: var(--background) }
 .panel section { display: grid; grid-template-columns: minmax(0, 1fr); gap: 8px; padding: 12px 14px }

@@ -1,9 +1,12 @@
 import extra/panes { Pane, Panes }
 import widgets/tooltips
 import ./canvas/canvas { Canvas }
+import ./panels/faces { Faces }
 import ./panels/findings { Findings }
+import ./panels/inbox_panel { InboxPanel }
 import ./panels/rules_panel { RulesPanel }
 import ./state/design
+import ./state/selection
 import ./top_bar { TopBar }
 
 const columns = [
@@ -44,5 +47,13 @@ view Workspace() {
 }
 
 view Results() {
-  <aside id="results" class="panel" aria-label="Results"><Findings/></aside>
+  // The key makes the panel start at its top as an inbox opens or closes.
+  <aside id="results" key={selection.member is none} class="panel" aria-label="Results">
+    if selection.member is some(index) {
+      <InboxPanel index={index}/>
+    } else {
+      <Findings/>
+      <Faces/>
+    }
+  </aside>
 }

@@ -4,11 +4,13 @@ import ../rules/plan { Card }
 import ../rules/step { Hue }
 import ../rules/tally { Flow }
 import ../state/run
+import ../state/selection
 
 pub view StepCard(card: Card, hue: Hue?) {
   <div
     id="card-{card.id}"
     class="step {tone(hue)} is-{card.step.kind().name}"
+    class.faded={selection.traced?.has_reached(card.id) == false}
     style.translate="{card.spot.x}px {card.spot.y}px"
     style.width="{card_width}px"
     style.height="{card_height}px"

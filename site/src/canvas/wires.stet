@@ -3,6 +3,7 @@ import ../rules/crowd { crowd_size }
 import ../rules/plan { Card, Outlet, Plan }
 import ../rules/step { Hue }
 import ../state/run
+import ../state/selection
 import ./geometry { Curve, inlet_spot, outlet_spot, stub }
 
 data Wire { key outlet: Outlet, curve: Curve, is_stub: Bool, answer: Text }
@@ -22,6 +23,9 @@ fn wire_from(plan: Plan, card: Card, outlet: Outlet) -> Wire {
   }
 }
 
+// While an inbox is open, only that member's way through the canvas is drawn in full color.
+fn is_off_the_trace(outlet: Outlet) -> Bool { selection.traced?.has_passed(outlet) == false }
+
 pub view WireLines(plan: Plan, hues: Map<Int, Hue>) {
   <svg aria-hidden="true">
     for wire in wires_of(plan) {
@@ -29,6 +33,7 @@ pub view WireLines(plan: Plan, hues: Map<Int, Hue>) {
       <g
         id="wire-{wire.outlet.card}-{wire.outlet.branch.name}"
         class={tone(hues.get(wire.outlet.card))}
+        class.faded={is_off_the_trace(wire.outlet)}
       >
         <path
           class="line"
@@ -47,6 +52,7 @@ pub view WireCounts(plan: Plan, hues: Map<Int, Hue>) {
     <span
       id="count-{wire.outlet.card}-{wire.outlet.branch.name}"
       class="count {tone(hues.get(wire.outlet.card))}"
+      class.faded={is_off_the_trace(wire.outlet)}
       style.left="{spot.x}px"
       style.top="{spot.y}px"
     >

@@ -2,6 +2,7 @@
 import ../looks { MoodIcon }
 import ../rules/report { Report }
 import ../rules/verdict { Mood, Tolerance, burst_days }
+import ../rules/wording { list_text }
 import ../state/design
 import ../state/run
 
@@ -11,7 +12,7 @@ pub view Findings() {
   <section>
     <dl>
       <Total label="Sent" count={run.totals.sent} earlier={run.earlier_totals?.sent}/>
-      <Total label="Sent late" count={run.totals.delayed} earlier={run.earlier_totals?.delayed}/>
+      <Total label="Delayed" count={run.totals.delayed} earlier={run.earlier_totals?.delayed}/>
       <Total label="Dropped" count={run.totals.dropped} earlier={run.earlier_totals?.dropped}/>
     </dl>
   </section>
@@ -86,10 +87,9 @@ view Change(count: Int, earlier: Int?) {
 
 fn pestering_cause(report: Report) -> Text {
   (ranks, count) = report.usual_collision() else return "Nobody has had that many."
-  var names = ranks.map(rank => report.campaigns[rank].trigger.name)
-  last = names.pop() else panic("a burst has no messages")
-  if names.is_empty() { return "For {count} of them, that's {last} by itself." }
-  "For {count} of them, {names.join(", ")} and {last} piled up."
+  names = ranks.map(rank => report.campaigns[rank].trigger.name)
+  if names.size == 1 { return "For {count} of them, that's {names[0]} by itself." }
+  "For {count} of them, {list_text(names)} piled up."
 }
 
 fn silence_cause(report: Report) -> Text {

@@ -2,10 +2,11 @@
 import ./clock { Hour, span_text, time_text, week }
 import ./mailbox { DropReason, Hold, Letter, Mailbox }
 import ./plan { Campaign }
+import ./wording { list_text }
 
 pub table Fate | label: Str {
   on_time      | "Sent"
-  late         | "Sent late"
+  late         | "Delayed"
   dropped      | "Dropped"
   held         | "Still held"
 }
@@ -61,7 +62,7 @@ fn weeks_senders(now: Hour, mailbox: Mailbox, campaigns: [Campaign]) -> Text {
     if count > 0 { shares.push("{count} from {campaign.trigger.name}") }
   }
 
-  shares.join(" and ")
+  list_text(shares)
 }
 
 table drop_cause(reason: DropReason) -> Str {

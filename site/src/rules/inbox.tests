@@ -21,7 +21,7 @@ fn told(member: Member, until: Hour) -> List<Text> {
 
 test "a message tells of each thing that held it up, in order" {
   expect told(newcomer, 99) == [
-    "Sent late at 12",
+    "Delayed at 12",
     "Held 2 hours by quiet hours, 09:00 to 12:00.",
     "Dropped at 40",
     "Held 2 hours by quiet hours, 09:00 to 12:00.",

@@ -5,7 +5,7 @@ import ./member { Member }
 import ./plan { Campaign, Plan }
 import ./story { Story, run }
 import ./tally { Ledger, Traffic }
-import ./verdict { Tolerance, Verdict, judge }
+import ./verdict { Mood, Tolerance, Verdict, judge }
 
 pub data Totals { pestered: Int, forgotten: Int, sent: Int, delayed: Int, dropped: Int }
 
@@ -36,6 +36,15 @@ pub fn Report.totals(self) -> Totals {
     delayed: @stories.sum(story => story.mailbox.sent.count(message => message.is_late())),
     dropped: @stories.sum(story => story.mailbox.dropped.size),
   }
+}
+
+pub fn Report.members_who_are(self, mood: Mood) -> List<Size> {
+  var indexes = List<Size>()
+  for index, verdict in @verdicts {
+    if verdict.mood == mood { indexes.push(index) }
+  }
+
+  indexes
 }
 
 // The campaigns that most often make up a pestered member's worst burst, and for how many members.

@@ -3,7 +3,7 @@ import ./clock { Hour }
 import ./journey { Journey, entry_hour }
 import ./mailbox { Mailbox, Rank }
 import ./member { Member }
-import ./plan { Campaign, Plan }
+import ./plan { Campaign, Outlet, Plan }
 
 // All that happened to a member before the hour `until`. Each campaign has one place in `journeys`,
 // by its rank, which is none if the member hasn't entered it.
@@ -56,6 +56,10 @@ fn play_hour(plan: Plan, member: Member, edit journeys: List<Journey?>, edit mai
 
   winner = mailbox.deliver() else return
   if edit journeys[winner] is some(journey) { journey.move_on(plan, member, edit mailbox, now) }
+}
+
+pub fn Story.has_passed(self, outlet: Outlet) -> Bool {
+  @journeys.any(journey => journey?.trail.has(outlet) == true)
 }
 
 pub fn Story.has_reached(self, card: Int) -> Bool {

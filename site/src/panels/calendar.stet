@@ -1,0 +1,32 @@
+// Draws a member's diary.
+import icons { Icon }
+import ../looks { tone }
+import ../rules/diary { Day }
+import ../rules/mailbox { Rank }
+import ../state/run
+
+pub view Calendar(days: [Day]) {
+  <div class="calendar" role="img" aria-label="A calendar of workouts and messages">
+    for weekday in "Mon Tue Wed Thu Fri Sat Sun".words().list() { <small>{weekday}</small> }
+    for day in days {
+      <span class="day shade-{day.shade.name}">
+        <small>"{day.number}"</small>
+        if day.has_workout { <Icon name={icons.dumbbell}/> }
+        <Marks day={day}/>
+      </span>
+    }
+  </div>
+  <p class="hint legend tone-none" aria-hidden="true">
+    <span><Icon name={icons.dumbbell}/>"Workout"</span>
+    <span><i class="sent"></i>"Message"</span>
+    <span><i class="dropped"></i>"Dropped"</span>
+    <span><span class="swatch shade-unsubscribed"></span>"Unsubscribed"</span>
+  </p>
+}
+
+view Marks(day: Day) {
+  for position, rank in day.sent key position { <i class="sent {tone_of(rank)}"></i> }
+  for position, rank in day.dropped key position { <i class="dropped {tone_of(rank)}"></i> }
+}
+
+fn tone_of(rank: Rank) -> HtmlName { tone(run.report.campaigns[rank].trigger.hue) }

@@ -1,0 +1,164 @@
+// One member's inbox, with what became of each message and each journey.
+import avatar { Avatar }
+import icons { Icon }
+import ../looks { MoodIcon, tone }
+import ../rules/clock { day, day_number, moment_text, span_text }
+import ../rules/diary
+import ../rules/inbox { Entry }
+import ../rules/journey { Journey }
+import ../rules/story { Story }
+import ../rules/verdict { Verdict }
+import ../state/design
+import ../state/run
+import ../state/selection
+import ./calendar { Calendar }
+
+pub view InboxPanel(index: Size) {
+  live story = run.report.stories[index]
+  live verdict = run.report.verdicts[index]
+
+  <section>
+    <Browse index={index}/>
+    <div class="who">
+      <Avatar name={@story.member.name}/>
+      <div>
+        <h2>{@story.member.name}</h2>
+        <p class="hint">{biography(@story)}</p>
+      </div>
+    </div>
+    <p class="verdict mood-{@verdict.mood.name}">
+      <MoodIcon mood={@verdict.mood}/>
+      <span>{summary(@verdict)}</span>
+    </p>
+    <Calendar days={diary.days(@story, @verdict)}/>
+  </section>
+  <Messages story={@story}/>
+  <Journeys story={@story}/>
+}
+
+// Goes back to the crowd, or on through the members who are in the same mood.
+view Browse(index: Size) {
+  live peers = run.report.members_who_are(run.report.verdicts[index].mood)
+  live position = @peers.find(index) else 0
+
+  fn move_by(offset: Int) {
+    selection.open_inbox(@peers[(@position + offset).floor_mod(@peers.size)])
+  }
+
+  <nav aria-label="Inboxes">
+    <button
+      class="ghost small"
+      autofocus
+      on.click={
+        selection.close_inbox()
+        Window.focus("face-{index}")
+      }
+    >
+      <Icon name={icons.arrow_left}/>
+      "Everyone"
+    </button>
+    <span class="hint">"{@position + 1} of {@peers.size}"</span>
+    <button class="ghost icon small" aria-label="Previous member" on.click={move_by(-1)}>
+      <Icon name={icons.chevron_left}/>
+    </button>
+    <button class="ghost icon small" aria-label="Next member" on.click={move_by(1)}>
+      <Icon name={icons.chevron_right}/>
+    </button>
+  </nav>
+}
+
+view Messages(story: Story) {
+  live entries = inbox.entries(story.mailbox)
+
+  <section>
+    <h2>"Inbox"</h2>
+    if @entries.is_empty() {
+      <p class="hint">"No campaign has tried to write to this member."</p>
+    }
+    <ol>
+      for position, entry in @entries key position { <Message entry={entry} story={story}/> }
+    </ol>
+  </section>
+}
+
+view Message(entry: Entry, story: Story) {
+  sender = run.report.campaigns[entry.letter.rank].trigger
+
+  <li class="letter {tone(sender.hue)} fate-{entry.fate.name}">
+    <strong>{design.current.card(entry.letter.card).step.title()}</strong>
+    <span class="fate">{entry.fate.label}</span>
+    <small>
+      <b>{sender.name}</b>if entry.fate == :held { " · due " } else { " · " }{shown_time(entry)}
+    </small>
+    for position, reason in entry.reasons(story.mailbox, run.report.campaigns) key position {
+      <p class="reason">{reason}</p>
+    }
+  </li>
+}
+
+view Journeys(story: Story) {
+  if story.journeys.is_empty() { return }
+  <section>
+    <h2>"Campaigns"</h2>
+    <ul class="journeys">
+      for rank, campaign in run.report.campaigns {
+        <li class={tone(campaign.trigger.hue)}>
+          <b>"{campaign.trigger.name}: "</b>
+          if story.journeys[rank] is some(journey) {
+            {progress(journey)}
+          } else {
+            "hasn't entered."
+          }
+        </li>
+      }
+    </ul>
+  </section>
+}
+
+fn shown_time(entry: Entry) -> Text {
+  moment_text(if entry.fate == :held { entry.letter.due } else { entry.at })
+}
+
+fn biography(story: Story) -> Text {
+  member = story.member
+  var facts: List<Text> = [member.habit.label, member.membership.label]
+  if 0 <= member.joined_at < story.until {
+    facts.push("Joined on day {day_number(member.joined_at)}")
+  }
+
+  if member.unsubscribed_at is some(hour) and hour < story.until {
+    facts.push("Unsubscribed on day {day_number(hour)}")
+  }
+
+  facts.join(" · ")
+}
+
+fn summary(verdict: Verdict) -> Text {
+  match verdict.mood {
+    :pestered => burst_text(verdict)
+    :forgotten => silence_text(verdict)
+    :both => "{burst_text(verdict)} {silence_text(verdict)}"
+    :fine => "Neither pestered nor forgotten."
+    :not_joined => "Hasn't joined yet."
+  }
+}
+
+fn burst_text(verdict: Verdict) -> Text {
+  burst = verdict.burst
+  "Pestered with {burst.size} messages in {span_text(burst[burst.size - 1].at - burst[0].at)}."
+}
+
+fn silence_text(verdict: Verdict) -> Text {
+  "Forgotten for {verdict.silence.hours() / day} days, from day {day_number(verdict.silence.from)}."
+}
+
+fn progress(journey: Journey) -> Text {
+  entered = "entered on day {day_number(journey.entered_at)}"
+  ended_at = journey.ended_at
+    else return "{entered}, and is waiting at “{design.current.card(journey.card).step.title()}”."
+
+  ended = "on day {day_number(ended_at)}"
+  if journey.status == :finished { return "{entered}, and finished {ended}." }
+  cause = if journey.exit?.reason == :worked_out { "working out" } else { "unsubscribing" }
+  "{entered}, and was removed {ended} after {cause}."
+}

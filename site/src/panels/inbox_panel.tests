@@ -1,0 +1,113 @@
+import test_tabs { css }
+import ../helpers { joiners, members, open_with }
+import ../rules/member { Member }
+import ../rules/plan { Plan, plan_of, send, when }
+import ../rules/policy { Policy }
+
+with test_tabs
+
+fn one_message_a_week() -> Plan {
+  plan_of(
+    [
+      [when(:joins, name: "First"), send("Hello")],
+      [when(:joins, name: "Second"), send("Offer", patience: 24), :wait(1440)],
+    ],
+    policy: Policy { quiet_from: 21, quiet_until: 8, weekly_cap: 1 },
+  )
+}
+
+fn night_owl() -> Member {
+  joiners.first_where(
+    it => it.joined_at % 24 == 22 and it.habit == :regular and it.unsubscribed_at is none
+  ) else panic("nobody joins at 22:00")
+}
+
+test "an inbox gives the reasons for a delayed message and a dropped one" {
+  tab = open_with(one_message_a_week())
+  tab.click(night_owl().name)
+  today = night_owl().joined_at / 24 + 1
+  tomorrow = "day {today + 1}, {["Mon", "Tue", "Wed", "Thu", "Fri", "Sat", "Sun"][today % 7]}"
+
+  expect tab.texts(css(".letter strong")) == ["Hello", "Offer"]
+  expect tab.texts(css(".letter .fate")) == ["Delayed", "Dropped"]
+  expect tab.texts(css(".letter small"))
+    == ["First · {tomorrow} 08:00", "Second · {tomorrow} 22:00"]
+  expect tab.texts(css(".reason")) == [
+    "Held 10 hours by quiet hours, 21:00 to 08:00.",
+    "Held 10 hours by quiet hours, 21:00 to 08:00.",
+    "Held 1 hour behind First, which has a higher priority.",
+    "Held 13 hours by the weekly cap, after 1 from First.",
+    "It was dropped, since it may wait no longer than that.",
+  ]
+  expect tab.texts(css(".journeys li")) == [
+    "First: entered on day {today}, and finished on day {today + 1}.",
+    "Second: entered on day {today}, and is waiting at “Wait 60 days”.",
+  ]
+
+  expect tab.texts(css(".day:has(.sent)")) == ["{today + 1}"]
+  expect tab.texts(css(".day:has(.dropped)")) == ["{today + 1}"]
+  expect tab.texts(css(".day:has(svg)")) == night_owl().workouts.map(hour => "{hour / 24 + 1}")
+}
+
+test "an inbox says when a member unsubscribed" {
+  tab = open_with(one_message_a_week())
+  leaver =
+    joiners.first_where(it => (it.unsubscribed_at else 9999) < 1344) else panic("nobody leaves")
+  (joined, left) = (leaver.joined_at / 24 + 1, (leaver.unsubscribed_at else 0) / 24 + 1)
+  tab.click(leaver.name)
+  expect tab.has_text(css(".who"), "Joined on day {joined} · Unsubscribed on day {left}")
+  expect tab.texts(css(".journeys li"))[1]
+    == "Second: entered on day {joined}, and was removed on day {left} after unsubscribing."
+}
+
+test "an inbox says how badly its member was pestered and forgotten" {
+  tab = open_with(plan_of([[when(:joins), send("A"), send("B"), :wait(23), send("C")]]))
+  idler = joiners.first_where(
+    it => it.workouts.is_empty() and it.joined_at < 600 and it.unsubscribed_at is none
+  ) else panic("everyone works out")
+  last_heard = idler.joined_at + 24
+  tab.click(idler.name)
+  silence = "Forgotten for {(1344 - last_heard) / 24} days, from day {last_heard / 24 + 1}."
+  expect tab.texts(css(".verdict")) == ["Pestered with 3 messages in 1 day. {silence}"]
+}
+
+test "an open inbox follows changes to the plan" {
+  tab = open_with(one_message_a_week())
+  tab.click(night_owl().name)
+  tab.type("Weekly cap", "2 messages in any 7 days")
+  expect tab.texts(css(".letter .fate")) == ["Delayed", "Delayed"]
+}
+
+test "the canvas fades the cards that the member never reached" {
+  tab = open_with(one_message_a_week())
+  veteran = members.first_where(it => it.joined_at < 0) else panic("everyone is new")
+  tab.click(veteran.name)
+  expect tab.is_visible("No campaign has tried to write to this member.")
+  expect tab.count(css(".step.faded")) == 5
+  tab.click("Everyone")
+  expect tab.is_focused(veteran.name)
+  tab.click(night_owl().name)
+  expect tab.count(css(".step.faded")) == 0
+  expect tab.texts(css(".count.faded")) == ["0 finished"]
+}
+
+test "everyone has one face, and the arrows go round the members of one mood" {
+  tab = open_with(plan_of([]))
+  expect tab.count(css(".group button")) == 300
+  ghosts = tab.count(css(".group.mood-forgotten button"))
+  expect tab.texts(css("#forgotten b")) == ["{ghosts}"]
+  last = tab.name_of(css(".group.mood-forgotten button:last-of-type"))
+
+  tab.click(css(".group.mood-forgotten button:first-of-type"))
+  tab.click("Previous member")
+  expect tab.is_visible("{ghosts} of {ghosts}") and tab.texts(css(".who h2")) == [last]
+  tab.click("Next member")
+  expect tab.is_visible("1 of {ghosts}")
+}
+
+test "new members can be invented" {
+  tab = open_with(plan_of([]))
+  before = tab.name_of(css("#face-150"))
+  tab.click("Invent new members")
+  expect tab.name_of(css("#face-150")) != before
+}
