@@ -1,0 +1,48 @@
+import ./plan { plan_of, send, when }
+import ./samples { Sample }
+
+fn line() -> Plan { plan_of([[when(:joins), :wait(1), send("Hi")]]) }
+
+expect refusal(line(), Outlet { card: 12 }, 10) == :into_trigger
+expect refusal(line(), Outlet { card: 12 }, 11) == :endless
+expect refusal(line(), Outlet { card: 12 }, 12) == :endless
+expect refusal(line(), Outlet { card: 10 }, 12) is none
+
+test "an inserted card takes its follower's place, and removing it mends the wire" {
+  var plan = line()
+  insert(edit plan, Outlet { card: 10 }, :message)
+  expect plan.cards.map(card => (card.id, card.next)) == [(10, 1), (11, 12), (12, none), (1, 11)]
+  expect plan.cards.map(card => card.spot.y) == [0, 120 + row_pitch, 240 + row_pitch, 120]
+
+  remove(edit plan, 1)
+  expect plan.without_layout() == line().without_layout()
+}
+
+test "a new campaign has the lowest priority, a color of its own and a free spot" {
+  var plan = Sample.alone.plan()
+  id = next_id(plan)
+  add(edit plan, :trigger, plan.cards[0].spot)
+  expect plan.campaigns()[3].id == id and plan.campaigns()[3].trigger.hue == 3
+  expect plan.cards.count(card => overlap(card.spot, plan.card(id).spot)) == 1
+}
+
+type Edit = add(Kind) | insert(Kind) | retype(Kind) | connect(u8) | disconnect | remove
+
+test "no run of edits makes a plan unsound" (edits: List<(u8, Edit)>) {
+  var plan = Sample.alone.plan()
+  for (choice, change) in edits {
+    outlets = plan.cards.flat_map(card => card.outlets())
+    if outlets.is_empty() { return }
+    outlet = outlets[Int(choice) % outlets.size]
+    match change {
+      :add(kind) => add(edit plan, kind, Spot {})
+      :insert(kind) => insert(edit plan, outlet, kind)
+      :retype(kind) => set_step(edit plan, outlet.card, fresh_step(plan, kind))
+      :connect(to) => connect(edit plan, outlet, plan.cards[Int(to) % plan.cards.size].id)
+      :disconnect => connect(edit plan, outlet, none)
+      :remove => remove(edit plan, outlet.card)
+    }
+
+    expect plan.is_sound()
+  }
+}
