@@ -1,6 +1,8 @@
 import extra/panes { Pane, Panes }
+import widgets/toasts
 import widgets/tooltips
 import ./canvas/canvas { Canvas }
+import ./panels/card_editor { CardEditor }
 import ./panels/faces { Faces }
 import ./panels/findings { Findings }
 import ./panels/inbox_panel { InboxPanel }
@@ -34,12 +36,19 @@ view Page() {
         }
       </Panes>
     </main>
+    <toasts.ToastList/>
     <tooltips.Tooltips/>
   </div>
 }
 
 view Settings() {
-  <aside id="settings" class="panel" aria-label="Settings"><RulesPanel/></aside>
+  <aside id="settings" class="panel" aria-label="Settings">
+    if selection.card is some(card) {
+      <CardEditor key={card.id} card={card}/>
+    } else {
+      <RulesPanel/>
+    }
+  </aside>
 }
 
 view Workspace() {

@@ -7,6 +7,7 @@ import ./wires { WireCounts, WireLines }
 
 pub view Canvas() {
   live hues = design.current.hues()
+  live wired = design.current.downstream(design.current.campaigns().map(campaign => campaign.id))
 
   task measure {
     await page.watch_rect("#canvas", found => if found is some(frame) { camera.set_frame(frame) })
@@ -27,7 +28,7 @@ pub view Canvas() {
     >
       <WireLines plan={design.current} hues={@hues}/>
       for card in design.current.cards {
-        <StepCard card={card} hue={@hues.get(card.id)}/>
+        <StepCard card={card} hue={@hues.get(card.id)} is_loose={not @wired.has(card.id)}/>
       }
       <WireCounts plan={design.current} hues={@hues}/>
     </div>

@@ -52,3 +52,7 @@ small:empty { display: none }
 .is-trigger .face { border-color: var(--tone); background: var(--tone); color: var(--card) }
 .is-trigger strong { color: inherit; font-size: 15px }
 .is-trigger small { color: inherit }
+
+.loose .face { border-style: dashed }
+.face:hover { border-color: var(--tone) }
+.face[aria-pressed="true"] { box-shadow: 0 0 0 2px var(--paper), 0 0 0 4.5px var(--foreground) }

@@ -6,24 +6,32 @@ import ../rules/tally { Flow }
 import ../state/run
 import ../state/selection
 
-pub view StepCard(card: Card, hue: Hue?) {
+pub view StepCard(card: Card, hue: Hue?, is_loose: Bool) {
   <div
     id="card-{card.id}"
     class="step {tone(hue)} is-{card.step.kind().name}"
+    class.loose={is_loose}
     class.faded={selection.traced?.has_reached(card.id) == false}
     style.translate="{card.spot.x}px {card.spot.y}px"
     style.width="{card_width}px"
     style.height="{card_height}px"
   >
-    <div class="face">
+    <button
+      id="card-{card.id}-face"
+      class="plain face"
+      aria-pressed={selection.card?.id == card.id}
+      on.click={selection.select_card(card.id)}
+    >
       <KindIcon kind={card.step.kind()}/>
       <strong>{card.step.title()}</strong>
       if card.step is :trigger(trigger) {
         <small>{trigger.event.title()}</small>
+      } else if is_loose {
+        <small>"Not wired to a trigger"</small>
       } else {
         <Figures flow={run.report.traffic.at(card.id)}/>
       }
-    </div>
+    </button>
   </div>
 }
 

@@ -36,6 +36,7 @@ view FaceGroup(mood: Mood) {
       <button
         id="face-{index}"
         class="plain"
+        class.faded={selection.card is some(card) and not story.has_reached(card.id)}
         aria-label={story.member.name}
         data-tip={story.member.name}
         tabindex={if position == 0 { 0 } else { -1 }}

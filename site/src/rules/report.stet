@@ -1,6 +1,6 @@
 // Runs the whole crowd through a plan, and gathers all that the page shows about it.
 import ./clock { Hour }
-import ./mailbox { Rank }
+import ./mailbox { Rank, Sent }
 import ./member { Member }
 import ./plan { Campaign, Plan }
 import ./story { Story, run }
@@ -69,7 +69,8 @@ pub fn Report.usual_last_word(self) -> (Int?, Int)? {
   var counts = Map<Int?, Int>()
   for index, verdict in @verdicts {
     if not verdict.mood.is_forgotten() { continue }
-    last = @stories[index].mailbox.sent.last_where(message => message.at <= verdict.silence.from)
+    last: read Sent? =
+      @stories[index].mailbox.sent.last_where(message => message.at <= verdict.silence.from)
     counts.get_or_insert(last?.letter.card, 0) += 1
   }
 

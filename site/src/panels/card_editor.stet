@@ -1,0 +1,91 @@
+// The selected card's settings, wires and figures.
+import icons { Icon }
+import ../looks { KindIcon }
+import ../rules/editing
+import ../rules/plan { Card, Outlet }
+import ../state/design
+import ../state/run
+import ../state/selection
+import ./step_fields { StepFields }
+
+pub view CardEditor(card: Card) {
+  fn finish() {
+    Window.focus("card-{card.id}-face")
+    selection.select_card(none)
+  }
+
+  <section>
+    <header>
+      <KindIcon kind={card.step.kind()}/>
+      <h2>{card.step.kind().label}</h2>
+      <button class="small" on.click={finish()}>"Done"</button>
+    </header>
+    <StepFields
+      step={card.step}
+      on.set={design.change(it => editing.set_step(edit it, card.id, value))}
+    />
+  </section>
+  <section>
+    for outlet in card.outlets() key outlet { <WireField card={card} outlet={outlet}/> }
+  </section>
+  <Figures card={card}/>
+  <section>
+    <button class="delete" on.click={design.change(it => editing.remove(edit it, card.id))}>
+      <Icon name={icons.trash_2}/>
+      "Delete this card"
+    </button>
+  </section>
+}
+
+// This does what dragging a wire does, for someone who has no pointer.
+view WireField(card: Card, outlet: Outlet) {
+  live choices =
+    design.current.cards.filter(other => editing.refusal(design.current, outlet, other.id) is none)
+
+  <label>
+    if card.step is :condition(_) {
+      "If {card.answer(outlet.branch).lower_ascii()}, go to"
+    } else {
+      "Then go to"
+    }
+    <select
+      value={card.target(outlet.branch)}
+      on.change={design.change(it => editing.connect(edit it, outlet, value))}
+    >
+      <option value="">"The end of the campaign"</option>
+      for choice in @choices { <option value="{choice.id}">{full_title(choice)}</option> }
+    </select>
+  </label>
+}
+
+// Several campaigns may each have a "Wait 2 days".
+fn full_title(card: Card) -> Text {
+  owner = run.report.campaigns.first_where(
+    campaign => design.current.downstream([campaign.id]).has(card.id)
+  )
+  "{card.step.title()} ({owner?.trigger.name else "not wired in"})"
+}
+
+view Figures(card: Card) {
+  live flow = run.report.traffic.at(card.id)
+
+  <section>
+    <h2>"{@flow.arrived()} reached this card"</h2>
+    <ul class="figures">
+      <li><b>"{@flow.passed()}"</b>" passed on"</li>
+      if card.step is :wait(_) | :message(_) {
+        <li><b>"{@flow.waiting}"</b>" waiting here"</li>
+        <li><b>"{@flow.removed}"</b>" removed here"</li>
+      }
+    </ul>
+    if card.step is :message(_) {
+      <h2>"Its messages"</h2>
+      <ul class="figures">
+        <li><b>"{@flow.sent - @flow.delayed}"</b>" sent on time"</li>
+        <li><b>"{@flow.delayed}"</b>" sent after a delay"</li>
+        <li><b>"{@flow.dropped}"</b>" dropped"</li>
+      </ul>
+    }
+    <p class="hint">"The faces of members who never reached it are faded."</p>
+  </section>
+}

@@ -1,0 +1,171 @@
+// The fields for each kind of card. Each change is sent on as a whole new step.
+import widgets/toasts
+import ../rules/clock { day }
+import ../rules/member { Membership }
+import ../rules/step { Days, Event, Hours, Message, Question, Step, Times, Title, Trigger }
+
+table EventKind | label: Str                | usual: Event {
+  joins         | "Joins"                   | :joins
+  goes_idle     | "Stops working out"       | :goes_idle(7)
+  nears_renewal | "Is about to renew"       | :nears_renewal(7)
+  logs_workout  | "Reaches a workout count" | :logs_workout(10)
+}
+
+table event_kind(event: Event) -> EventKind {
+  :joins            => :joins
+  :goes_idle(_)     => :goes_idle
+  :nears_renewal(_) => :nears_renewal
+  :logs_workout(_)  => :logs_workout
+}
+
+table QuestionKind  | label: Str                  | usual: Question {
+  worked_out        | "Recent workouts"           | :worked_out(1, 7)
+  heard_from_others | "Other campaigns' messages" | :heard_from_others(3)
+  has_membership    | "Membership"                | :has_membership(:trial)
+}
+
+table question_kind(question: Question) -> QuestionKind {
+  :worked_out(_, _)     => :worked_out
+  :heard_from_others(_) => :heard_from_others
+  :has_membership(_)    => :has_membership
+}
+
+table Unit | size: Int {
+  hours    | 1
+  days     | day
+}
+
+pub view StepFields(step: Step, on.set: Step) {
+  match step {
+    :trigger(trigger) => <TriggerFields trigger={trigger} on.set={on.set(:trigger(value))}/>
+    :wait(hours) => <SpanField label="Wait for" hours={hours} on.set={on.set(:wait(value))}/>
+    :condition(question) => <QuestionFields question={question} on.set={on.set(:condition(value))}/>
+    :message(message) => <MessageFields message={message} on.set={on.set(:message(value))}/>
+  }
+}
+
+view TriggerFields(trigger: Trigger, on.set: Trigger) {
+  fn set_event(chosen: Event) { on.set(Trigger { ..trigger, event: chosen }) }
+
+  <TitleField
+    label="Campaign name"
+    title={trigger.name}
+    on.set={on.set(Trigger { ..trigger, name: value })}
+  />
+  <label>
+    "Starts when a member"
+    <select value={event_kind(trigger.event)} on.change={set_event(value.usual)}>
+      for kind in EventKind.all { <option value={kind.name}>{kind.label}</option> }
+    </select>
+  </label>
+  match trigger.event {
+    :joins => {}
+    :goes_idle(days) => <DaysField
+      label="Days without a workout"
+      days={days}
+      on.set={set_event(:goes_idle(value))}
+    />
+    :nears_renewal(days) => <DaysField
+      label="Days before renewal"
+      days={days}
+      on.set={set_event(:nears_renewal(value))}
+    />
+    :logs_workout(times) => <TimesField
+      label="Workouts since day 1"
+      times={times}
+      on.set={set_event(:logs_workout(value))}
+    />
+  }
+  <label>
+    <input
+      type="checkbox"
+      checked={trigger.ends_on_workout}
+      on.change={on.set(Trigger { ..trigger, ends_on_workout: checked })}
+    />
+    "Remove them once they work out"
+  </label>
+  <p class="hint">"A member enters each campaign only once."</p>
+}
+
+view QuestionFields(question: Question, on.set: Question) {
+  <label>
+    "Ask about"
+    <select value={question_kind(question)} on.change={on.set(value.usual)}>
+      for kind in QuestionKind.all { <option value={kind.name}>{kind.label}</option> }
+    </select>
+  </label>
+  match question {
+    :worked_out(times, days) => {
+      <TimesField
+        label="At least this many"
+        times={times}
+        on.set={on.set(:worked_out(value, days))}
+      />
+      <DaysField label="Days to look back" days={days} on.set={on.set(:worked_out(times, value))}/>
+    }
+    :heard_from_others(days) => <DaysField
+      label="Days to look back"
+      days={days}
+      on.set={on.set(:heard_from_others(value))}
+    />
+    :has_membership(membership) => {
+      <label>
+        "Joined on the"
+        <select value={membership} on.change={on.set(:has_membership(value))}>
+          for choice in Membership.all { <option value={choice.name}>{choice.label}</option> }
+        </select>
+      </label>
+    }
+  }
+}
+
+view MessageFields(message: Message, on.set: Message) {
+  <TitleField
+    label="Subject"
+    title={message.subject}
+    on.set={on.set(Message { ..message, subject: value })}
+  />
+  <SpanField
+    label="Drop if held for"
+    hours={message.patience}
+    on.set={on.set(Message { ..message, patience: value })}
+  />
+  <p class="hint">"A member stays on this card until the message is sent or dropped."</p>
+}
+
+view TitleField(label: Str, title: Title, on.set: Title) {
+  <label>{label} <input maxlength="60" value={title} on.change={on.set(value)}/></label>
+}
+
+view DaysField(label: Str, days: Days, on.set: Days) {
+  <label>{label} <input type="number" min="1" value={days} on.change={on.set(value)}/></label>
+}
+
+view TimesField(label: Str, times: Times, on.set: Times) {
+  <label>{label} <input type="number" min="1" value={times} on.change={on.set(value)}/></label>
+}
+
+view SpanField(label: Str, hours: Hours, on.set: Hours) {
+  live unit: Unit = if hours % day == 0 { :days } else { :hours }
+  live amount: Int = hours / @unit.size
+
+  fn set_span(count: Int, of: Unit) {
+    if count.checked_mul(of.size) is some(total) and Hours.of(total) is some(span) {
+      on.set(span)
+    } else {
+      toasts.show("Choose from 1 hour to 60 days.", kind: :warning)
+    }
+  }
+
+  <div class="pair">
+    <label>
+      {label} <input type="number" min="1" value={@amount} on.change={set_span(value, @unit)}/>
+    </label>
+    <label>
+      "Unit"
+      <select value={@unit} on.change={set_span(@amount, value)}>
+        for choice in Unit.all { <option value={choice.name}>{choice.name}</option> }
+      </select>
+    </label>
+  </div>
+}
