@@ -2,7 +2,7 @@
 import page { Rect }
 import extra/gestures { Motion, Placement }
 import ../rules/layout { card_width, row_pitch }
-import ../rules/plan { Card }
+import ../rules/plan { Card, Spot, extent }
 import ../state/design
 
 const min_scale = 0.25
@@ -39,4 +39,26 @@ pub fn follow(motion: Motion) {
 
 pub fn zoom(scale: F64) {
   follow(Motion { x: @frame.width / 2.0, y: @frame.height / 2.0, scale })
+}
+
+// Keeps the view where it is, so that it doesn't jump when a card is put down.
+pub fn hold_still() { @chosen = @placement }
+
+pub fn spot_under(pointer: PointerEvent) -> Spot {
+  // The page may have scrolled since the frame was measured.
+  origin = page.rect("#canvas") else @frame
+  spot_at(pointer.client_x - origin.x, pointer.client_y - origin.y)
+}
+
+pub fn is_in_view(spot: Spot) -> Bool {
+  (start, end) = (spot_at(0.0, 0.0), spot_at(@frame.width, @frame.height))
+  start.x <= spot.x <= end.x and start.y <= spot.y <= end.y
+}
+
+fn spot_at(left: F64, top: F64) -> Spot {
+  (x, y) = @placement.point_under(left, top)
+  Spot {
+    x: x.round().to_int_clamped(-extent, extent),
+    y: y.round().to_int_clamped(-extent, extent),
+  }
 }

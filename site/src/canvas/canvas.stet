@@ -1,8 +1,11 @@
 import page
 import extra/gestures
 import ../state/design
+import ../state/selection
 import ./camera
+import ./dragging
 import ./step_card { StepCard }
+import ./wire_menu { WireMenu }
 import ./wires { WireCounts, WireLines }
 
 pub view Canvas() {
@@ -25,14 +28,18 @@ pub view Canvas() {
       class="world"
       style.translate="{camera.placement.x}px {camera.placement.y}px"
       style.scale={camera.placement.scale}
+      on.pointermove={if dragging.is_dragging { dragging.follow(event) }}
+      on.pointerup={dragging.drop(event)}
+      on.pointercancel={dragging.cancel()}
     >
-      <WireLines plan={design.current} hues={@hues}/>
-      for card in design.current.cards {
+      <WireLines plan={dragging.preview} hues={@hues}/>
+      for card in dragging.preview.cards {
         <StepCard card={card} hue={@hues.get(card.id)} is_loose={not @wired.has(card.id)}/>
       }
-      <WireCounts plan={design.current} hues={@hues}/>
+      <WireCounts plan={dragging.preview} hues={@hues}/>
     </div>
   </div>
+  <WireMenu/>
 }
 
 view Backdrop() {
@@ -43,7 +50,7 @@ view Backdrop() {
     style.background-position="{camera.placement.x}px {camera.placement.y}px"
     on.pointerdown={if event.button != 2 { @pointers.press(event) }}
     on.pointermove={if @pointers.move(event) is some(motion) { camera.follow(motion) }}
-    on.pointerup={@pointers.lift(event)}
+    on.pointerup={if @pointers.lift(event) { selection.select_card(none) }}
     on.pointercancel={@pointers.cancel(event)}
   ></div>
 }

@@ -56,3 +56,19 @@ small:empty { display: none }
 .loose .face { border-style: dashed }
 .face:hover { border-color: var(--tone) }
 .face[aria-pressed="true"] { box-shadow: 0 0 0 2px var(--paper), 0 0 0 4.5px var(--foreground) }
+
+/* The dot is small, but the place to grab it isn't. */
+.outlet { position: absolute; bottom: -9px; z-index: 1; width: 36px; height: 22px; translate: -50%; cursor: crosshair }
+
+.outlet::after {
+  content: "";
+  position: absolute;
+  inset: 6px 12px 4px;
+  border: 2px solid var(--tone);
+  border-radius: 50%;
+  background: var(--card);
+  transition: scale 0.1s;
+}
+
+.outlet:hover::after { scale: 1.4 }
+.accepts .face { box-shadow: 0 0 0 4px color-mix(in oklab, var(--tone) 30%, transparent) }

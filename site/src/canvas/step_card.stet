@@ -1,16 +1,25 @@
 import ../looks { KindIcon, tone }
+import ../rules/editing
 import ../rules/layout { card_height, card_width }
 import ../rules/plan { Card }
 import ../rules/step { Hue }
 import ../rules/tally { Flow }
+import ../state/design
 import ../state/run
 import ../state/selection
+import ./dragging
+import ./geometry { outlet_spot }
 
+// The empty handlers for moves make a piece follow the pointer. The canvas hears the moves.
 pub view StepCard(card: Card, hue: Hue?, is_loose: Bool) {
+  live accepts_wire = dragging.held_outlet is some(outlet)
+    and editing.refusal(design.current, outlet, card.id) is none
+
   <div
     id="card-{card.id}"
     class="step {tone(hue)} is-{card.step.kind().name}"
     class.loose={is_loose}
+    class.accepts={@accepts_wire}
     class.faded={selection.traced?.has_reached(card.id) == false}
     style.translate="{card.spot.x}px {card.spot.y}px"
     style.width="{card_width}px"
@@ -20,6 +29,8 @@ pub view StepCard(card: Card, hue: Hue?, is_loose: Bool) {
       id="card-{card.id}-face"
       class="plain face"
       aria-pressed={selection.card?.id == card.id}
+      on.pointerdown={dragging.begin(:card(card.id), event)}
+      on.pointermove={}
       on.click={selection.select_card(card.id)}
     >
       <KindIcon kind={card.step.kind()}/>
@@ -32,6 +43,14 @@ pub view StepCard(card: Card, hue: Hue?, is_loose: Bool) {
         <Figures flow={run.report.traffic.at(card.id)}/>
       }
     </button>
+    for outlet in card.outlets() key outlet {
+      <span
+        class="outlet {outlet.branch.name}"
+        style.left="{outlet_spot(card, outlet.branch).x - card.spot.x}px"
+        on.pointerdown={dragging.begin(:wire(outlet), event)}
+        on.pointermove={}
+      ></span>
+    }
   </div>
 }
 

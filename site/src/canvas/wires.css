@@ -7,6 +7,8 @@ path { fill: none; stroke: var(--tone) }
 .count {
   position: absolute;
   translate: -50% -50%;
+  width: auto;
+  min-height: 0;
   padding: 0 7px;
   border: 1px solid color-mix(in oklab, var(--tone) 45%, var(--card));
   border-radius: 9px;
@@ -18,3 +20,8 @@ path { fill: none; stroke: var(--tone) }
   line-height: 16px;
   white-space: nowrap;
 }
+
+.count:hover { background: var(--tone); color: var(--card) }
+
+.held { z-index: 2 }
+.held path { stroke: var(--foreground); stroke-dasharray: 6 4; stroke-width: 2.5 }

@@ -4,7 +4,9 @@ import ../rules/plan { Card, Outlet, Plan }
 import ../rules/step { Hue }
 import ../state/run
 import ../state/selection
+import ./dragging
 import ./geometry { Curve, inlet_spot, outlet_spot, stub }
+import ./wire_menu
 
 data Wire { key outlet: Outlet, curve: Curve, is_stub: Bool, answer: Text }
 
@@ -44,20 +46,27 @@ pub view WireLines(plan: Plan, hues: Map<Int, Hue>) {
       </g>
     }
   </svg>
+  if dragging.held_wire is some(curve) {
+    <svg class="held" aria-hidden="true"><path d={curve.path()}/></svg>
+  }
 }
 
 pub view WireCounts(plan: Plan, hues: Map<Int, Hue>) {
   for wire in wires_of(plan) {
     spot = if wire.is_stub { wire.curve.to } else { wire.curve.middle() }
-    <span
-      id="count-{wire.outlet.card}-{wire.outlet.branch.name}"
-      class="count {tone(hues.get(wire.outlet.card))}"
+    id: HtmlName = "count-{wire.outlet.card}-{wire.outlet.branch.name}"
+    label = wire.label(run.report.traffic.through(wire.outlet))
+    <button
+      id={id}
+      aria-label="After {plan.card(wire.outlet.card).step.title()}: {label}"
+      class="plain count {tone(hues.get(wire.outlet.card))}"
       class.faded={is_off_the_trace(wire.outlet)}
       style.left="{spot.x}px"
       style.top="{spot.y}px"
+      on.click={wire_menu.open(wire.outlet, :element("#{id}"))}
     >
-      {wire.label(run.report.traffic.through(wire.outlet))}
-    </span>
+      {label}
+    </button>
   }
 }
 

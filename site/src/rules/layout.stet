@@ -6,6 +6,8 @@ pub const card_height = 66
 pub const column_pitch = card_width + 14
 pub const row_pitch = card_height + 38
 
+const snap_distance = 8
+
 // The rows of one campaign. A none keeps a gap for a wire that passes through that row.
 data Lane { rows: List<List<Int?>> = [] }
 
@@ -68,4 +70,13 @@ fn depths_of(plan: Plan) -> Map<Int, Int> {
 
 pub fn overlap(a: Spot, b: Spot) -> Bool {
   (a.x - b.x).abs() < card_width and (a.y - b.y).abs() < card_height
+}
+
+// Draws a dragged card into line with any other that it's nearly level with, or nearly under.
+pub fn lined_up(plan: Plan, id: Int, spot: Spot) -> Spot {
+  others = plan.cards.filter(card => card.id != id).map(card => card.spot)
+  Spot {
+    x: others.first_where(other => (other.x - spot.x).abs() <= snap_distance)?.x else spot.x,
+    y: others.first_where(other => (other.y - spot.y).abs() <= snap_distance)?.y else spot.y,
+  }
 }

@@ -1,4 +1,5 @@
 import ./model { busy_plan }
+import ./plan { plan_of }
 
 test "after tidying, no cards overlap and every wire runs downward" {
   var plan = busy_plan(each(0..50))
@@ -7,4 +8,10 @@ test "after tidying, no cards overlap and every wire runs downward" {
     expect plan.cards.count(other => overlap(card.spot, other.spot)) == 1
     expect card.targets().all(target => plan.card(target).spot.y > card.spot.y + card_height)
   }
+}
+
+test "a dragged card lines up with others that are near, but not with itself" {
+  plan = plan_of([[:wait(1)], [:wait(1)]])
+  expect lined_up(plan, 10, Spot { x: 235, y: 50 }) == Spot { x: 240, y: 50 }
+  expect lined_up(plan, 10, Spot { x: 5, y: -5 }) == Spot { x: 5, y: 0 }
 }

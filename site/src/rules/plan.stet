@@ -3,7 +3,7 @@ import json { Json }
 import ./policy { Policy }
 import ./step { Hue, Step, Trigger }
 
-const extent = 1_000_000
+pub const extent = 1_000_000
 
 pub type Coordinate = Int where -extent <= it <= extent
 

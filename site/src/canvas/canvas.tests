@@ -1,0 +1,88 @@
+import test_tabs { BrowserTab, css }
+import ../helpers { joiners, open_with, saved_plan }
+import ../rules/plan { Plan, plan_of, send, when }
+
+with test_tabs
+
+// The trigger 10 leads to the wait 11. The message 20 isn't wired in.
+fn unfinished() -> Plan { plan_of([[when(:joins), :wait(2)], [send("Hi")]]) }
+
+fn drag_to_bare_canvas(tab: BrowserTab, piece: Str) {
+  tab.hover(css(piece))
+  tab.pointer_down()
+  tab.point_at(css("#canvas"), 400.0, 500.0)
+}
+
+test "a wire that's dragged to a card carries members there" {
+  tab = open_with(unfinished())
+  tab.drag(css("#card-11 .outlet"), css("#card-20"))
+  expect saved_plan(tab).card(11).next == 20
+  expect tab.texts(css("#count-20-next")) == ["{joiners.size} finished"]
+
+  path = tab.attribute(css("#wire-11-next .line"), "d") else ""
+  expect path.starts_with("M82 186 ") and path.ends_with(" 322 0")
+}
+
+test "a wire that would loop, or enter a trigger, is refused with a reason" {
+  start = plan_of([[when(:joins), :wait(2), send("Hi")]])
+  tab = open_with(start)
+  tab.drag(css("#card-12 .outlet"), css("#card-11"))
+  expect tab.is_visible("That wire would send members round in a circle.")
+  tab.drag(css("#card-12 .outlet"), css("#card-10"))
+  expect tab.is_visible("A trigger starts a campaign, so no wire can lead into one.")
+  expect saved_plan(tab) == start and tab.is_disabled("Undo")
+}
+
+test "a wire that's dropped on the bare canvas offers a new card, which one Undo removes" {
+  tab = open_with(unfinished())
+  drag_to_bare_canvas(tab, "#card-11 .outlet")
+  expect tab.texts(css(".accepts strong")) == ["Hi"]
+  tab.pointer_up()
+  tab.click("Add a message here")
+  expect tab.value("Subject") == "New message"
+  expect tab.is_visible("{joiners.size} reached this card")
+  tab.click("Undo")
+  expect saved_plan(tab) == unfinished()
+}
+
+test "a wire's count opens a menu that inserts a card or cuts the wire" {
+  tab = open_with(unfinished())
+  tab.click(css("#count-10-next"))
+  tab.click("Add a condition here")
+  expect saved_plan(tab).card(10).next == 1 and saved_plan(tab).card(1).next == 11
+  tab.click(css("#card-10 .outlet"))
+  tab.click("Cut this wire")
+  expect tab.texts(css("#count-10-next")) == ["{joiners.size} finished"]
+}
+
+test "a dragged card stays where it's dropped" {
+  tab = open_with(unfinished())
+  drag_to_bare_canvas(tab, "#card-20")
+  tab.pointer_up()
+  (frame, card) = (tab.bounding_box(css("#canvas")), tab.bounding_box(css("#card-20")))
+  expect (card.x + card.width / 2.0 - frame.x - 400.0).abs() < 2.0
+  expect (card.y + card.height / 2.0 - frame.y - 500.0).abs() < 2.0
+  tab.click("Undo")
+  expect saved_plan(tab) == unfinished() and tab.is_disabled("Undo")
+}
+
+test "a drag that the browser interrupts changes nothing" {
+  tab = open_with(unfinished())
+  before = tab.bounding_box(css("#card-20"))
+  tab.finger_down(css("#card-20"), 20.0, 20.0)
+  tab.finger_move(css("#canvas"), 400.0, 500.0)
+  expect tab.bounding_box(css("#card-20")) != before
+  tab.cancel_touch()
+  expect tab.bounding_box(css("#card-20")) == before and tab.is_disabled("Undo")
+}
+
+test "dragging the backdrop pans the view" {
+  tab = open_with(unfinished())
+  before = tab.bounding_box(css("#card-20"))
+  tab.point_at(css("#canvas"), 100.0, 500.0)
+  tab.pointer_down()
+  tab.point_at(css("#canvas"), 130.0, 550.0)
+  tab.pointer_up()
+  after = tab.bounding_box(css("#card-20"))
+  expect ((after.x - before.x).round(), (after.y - before.y).round()) == (30.0, 50.0)
+}

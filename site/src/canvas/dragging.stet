@@ -1,0 +1,98 @@
+// A card or a wire that's being dragged. The plan changes only at the drop, so there's nothing to
+// take back if the drag is interrupted.
+import widgets/toasts
+import ../rules/editing
+import ../rules/layout { card_width, lined_up }
+import ../rules/plan { Outlet, Plan, Spot }
+import ../state/design
+import ./camera
+import ./geometry { Curve, outlet_spot }
+import ./wire_menu
+
+// A press that moves less than this is a click.
+const slack = 5
+
+pub type Held = card(Int) | wire(Outlet)
+
+data Drag { held: Held, pointer_id: Int, from: Spot, to: Spot, has_moved: Bool = false }
+
+var drag: Drag? = none
+
+pub live is_dragging = @drag is not none
+
+// The plan as it would be if the card were dropped now.
+pub live preview = if @drag is some(drag) {
+  drag.applied_to(design.current)
+} else {
+  design.current
+}
+
+pub live held_outlet = @drag?.outlet()
+
+pub live held_wire = @drag?.curve(design.current)
+
+pub fn begin(held: Held, pointer: PointerEvent) {
+  if pointer.button != 0 { return }
+  spot = camera.spot_under(pointer)
+  @drag = Drag { held, pointer_id: pointer.id, from: spot, to: spot }
+}
+
+pub fn follow(pointer: PointerEvent) {
+  spot = camera.spot_under(pointer)
+  if edit @drag is some(drag) and drag.pointer_id == pointer.id {
+    drag.to = spot
+    if (spot.x - drag.from.x).abs() + (spot.y - drag.from.y).abs() > slack { drag.has_moved = true }
+  }
+}
+
+pub fn drop(pointer: PointerEvent) {
+  if @drag?.pointer_id != pointer.id { return }
+  ended = @drag.take() else return
+
+  match ended.held {
+    :card(_) if ended.has_moved => {
+      camera.hold_still()
+      design.change(it => it = ended.applied_to(it))
+    }
+    :card(_) => {}
+    :wire(outlet) if ended.has_moved => drop_wire(outlet, ended.to, pointer)
+    :wire(outlet) => wire_menu.open(outlet, :point(pointer.client_x, pointer.client_y))
+  }
+}
+
+pub fn cancel() { @drag = none }
+
+fn drop_wire(outlet: Outlet, spot: Spot, pointer: PointerEvent) {
+  if design.current.find(outlet.card) is none or not camera.is_in_view(spot) { return }
+
+  target = editing.card_under(design.current, spot) else {
+    place = spot.shifted(-card_width / 2, 0)
+    return wire_menu.open(outlet, :point(pointer.client_x, pointer.client_y), place: place)
+  }
+
+  if target == outlet.card { return }
+  if editing.refusal(design.current, outlet, target) is some(refusal) {
+    toasts.show(refusal.text, kind: :warning)
+  } else {
+    design.change(it => editing.connect(edit it, outlet, target))
+  }
+}
+
+fn Drag.applied_to(self, take plan: Plan) -> Plan {
+  :card(id) = @held else return plan
+  if @has_moved and plan.find(id)?.spot is some(start) {
+    spot = lined_up(plan, id, start.shifted(@to.x - @from.x, @to.y - @from.y))
+    editing.move(edit plan, id, spot)
+  }
+
+  plan
+}
+
+fn Drag.outlet(self) -> Outlet? {
+  if @has_moved and @held is :wire(outlet) { outlet } else { none }
+}
+
+fn Drag.curve(self, plan: Plan) -> Curve? {
+  outlet = try @outlet()
+  Curve { from: outlet_spot(try plan.find(outlet.card), outlet.branch), to: @to }
+}
