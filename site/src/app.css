@@ -1,3 +1,14 @@
 .app { display: flex; flex-direction: column; height: 100dvh }
 main { flex: 1; min-height: 0 }
 .workspace { display: flex; flex-direction: column; height: 100% }
+
+.tools {
+  display: flex;
+  flex-wrap: wrap;
+  align-items: center;
+  justify-content: space-between;
+  gap: 4px 12px;
+  min-height: 42px;
+  padding: 3px 12px;
+  border-bottom: 1px solid var(--border);
+}

@@ -2,6 +2,8 @@ import extra/panes { Pane, Panes }
 import widgets/toasts
 import widgets/tooltips
 import ./canvas/canvas { Canvas }
+import ./canvas/toolbar { Toolbar }
+import ./commands
 import ./panels/card_editor { CardEditor }
 import ./panels/faces { Faces }
 import ./panels/findings { Findings }
@@ -18,7 +20,7 @@ const columns = [
 ]
 
 view Page() {
-  <div class="app">
+  <div class="app" on.keydown={commands.press(event)}>
     <TopBar/>
     if design.is_unreadable {
       <p class="alert warning" role="alert">
@@ -52,7 +54,10 @@ view Settings() {
 }
 
 view Workspace() {
-  <div class="workspace"><Canvas/></div>
+  <div class="workspace">
+    <div class="tools"><Toolbar/></div>
+    <Canvas/>
+  </div>
 }
 
 view Results() {

@@ -1,4 +1,4 @@
-// The icons and colors that several views share.
+// The icons, colors and buttons that several views share.
 import icons { Icon }
 import ./rules/step { Hue, Kind }
 import ./rules/verdict { Mood }
@@ -25,4 +25,8 @@ pub view MoodIcon(mood: Mood) {
     :fine => <Icon name={icons.smile}/>
     :not_joined => <Icon name={icons.circle_dashed}/>
   }
+}
+
+pub view IconButton(label: Str, children: view(), ...button) {
+  <button class="ghost icon small" aria-label={label} data-tip={label} ...>children()</button>
 }

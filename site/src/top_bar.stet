@@ -1,4 +1,5 @@
 import icons { Icon }
+import ./looks { IconButton }
 import ./rules/clock { run_weeks }
 import ./rules/crowd { crowd_size }
 import ./state/design
@@ -9,24 +10,12 @@ pub view TopBar() {
     <h1>"Member Message Journeys"</h1>
     <p>"{crowd_size} made-up members, {run_weeks} weeks, every campaign at once."</p>
     <div class="actions">
-      <button
-        class="ghost icon"
-        aria-label="Undo"
-        data-tip="Undo"
-        disabled={not design.can_undo}
-        on.click={design.step_back()}
-      >
+      <IconButton label="Undo" disabled={not design.can_undo} on.click={design.step_back()}>
         <Icon name={icons.undo_2}/>
-      </button>
-      <button
-        class="ghost icon"
-        aria-label="Redo"
-        data-tip="Redo"
-        disabled={not design.can_redo}
-        on.click={design.step_forward()}
-      >
+      </IconButton>
+      <IconButton label="Redo" disabled={not design.can_redo} on.click={design.step_forward()}>
         <Icon name={icons.redo_2}/>
-      </button>
+      </IconButton>
     </div>
   </header>
 }

@@ -1,7 +1,7 @@
 // Which part of the canvas is in view.
 import page { Rect }
 import extra/gestures { Motion, Placement }
-import ../rules/layout { card_width, row_pitch }
+import ../rules/layout { card_height, card_width, row_pitch }
 import ../rules/plan { Card, Spot, extent }
 import ../state/design
 
@@ -41,6 +41,11 @@ pub fn zoom(scale: F64) {
   follow(Motion { x: @frame.width / 2.0, y: @frame.height / 2.0, scale })
 }
 
+pub fn press(key: KeyEvent) {
+  follow(gestures.key(key, @frame.width, @frame.height) else return)
+  key.prevent_default()
+}
+
 // Keeps the view where it is, so that it doesn't jump when a card is put down.
 pub fn hold_still() { @chosen = @placement }
 
@@ -48,6 +53,17 @@ pub fn spot_under(pointer: PointerEvent) -> Spot {
   // The page may have scrolled since the frame was measured.
   origin = page.rect("#canvas") else @frame
   spot_at(pointer.client_x - origin.x, pointer.client_y - origin.y)
+}
+
+pub fn middle() -> Spot { spot_at(@frame.width / 2.0, @frame.height / 2.0) }
+
+pub fn bring_into_view(card: Card) {
+  center = card.spot.shifted(card_width / 2, card_height / 2)
+  if is_in_view(center) { return }
+
+  dx = F64(middle().x - center.x) * @placement.scale
+  dy = F64(middle().y - center.y) * @placement.scale
+  follow(Motion { x: 0.0, y: 0.0, dx, dy })
 }
 
 pub fn is_in_view(spot: Spot) -> Bool {

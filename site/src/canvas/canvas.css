@@ -18,3 +18,5 @@
 }
 
 .world { position: absolute; transform-origin: 0 0 }
+
+.invitation { position: absolute; inset: 40% 20px auto; color: var(--muted-foreground); text-align: center; pointer-events: none }

@@ -5,6 +5,7 @@ import ../state/selection
 import ./camera
 import ./dragging
 import ./step_card { StepCard }
+import ./toolbar { ViewButtons }
 import ./wire_menu { WireMenu }
 import ./wires { WireCounts, WireLines }
 
@@ -21,6 +22,7 @@ pub view Canvas() {
     role="group"
     aria-label="Canvas"
     tabindex="0"
+    on.keydown={camera.press(event)}
     on.wheel.prevent={camera.follow(gestures.wheel(event))}
   >
     <Backdrop/>
@@ -38,6 +40,12 @@ pub view Canvas() {
       }
       <WireCounts plan={dragging.preview} hues={@hues}/>
     </div>
+    if design.current.cards.is_empty() {
+      <p class="invitation">
+        "Add a trigger to start a campaign, and then drag from the dot beneath it."
+      </p>
+    }
+    <ViewButtons/>
   </div>
   <WireMenu/>
 }

@@ -86,3 +86,56 @@ test "dragging the backdrop pans the view" {
   after = tab.bounding_box(css("#card-20"))
   expect ((after.x - before.x).round(), (after.y - before.y).round()) == (30.0, 50.0)
 }
+
+test "a campaign can be built from nothing" {
+  tab = open_with(plan_of([]))
+  expect tab.is_visible(css(".invitation"))
+  tab.click("Add a trigger")
+  tab.type("Starts when a member", "Joins")
+  tab.click("Add a message")
+  tab.drag(css("#card-1 .outlet"), css("#card-2"))
+  expect tab.texts(css(".total")) == ["{joiners.size}", "0", "0"]
+
+  tab.click("Tidy up")
+  expect saved_plan(tab).cards.map(card => (card.spot.x, card.spot.y)) == [(0, 0), (0, 104)]
+}
+
+test "Escape cancels a drag" {
+  tab = open_with(unfinished())
+  drag_to_bare_canvas(tab, each("#card-20", "#card-11 .outlet"))
+  tab.press("escape")
+  tab.pointer_up()
+  expect tab.is_disabled("Undo") and not tab.is_visible("Add a message here")
+}
+
+test "a card can be deleted by a key in the middle of a drag, and brought back by another" {
+  tab = open_with(unfinished())
+  tab.click(css("#card-11-face"))
+  drag_to_bare_canvas(tab, each("#card-11", "#card-11 .outlet"))
+  tab.press("delete")
+  tab.pointer_up()
+  expect tab.count(css(".step")) == 2 and tab.count(css(".accepts")) == 0
+  tab.press("ctrl+z")
+  expect saved_plan(tab) == unfinished()
+  expect tab.bounding_box(css("#card-11")).x == tab.bounding_box(css("#card-10")).x
+}
+
+test "Backspace in a field leaves the card alone" {
+  tab = open_with(unfinished())
+  tab.click(css("#card-20-face"))
+  tab.press_in("Subject", "backspace")
+  expect tab.count(css(".step")) == 3
+}
+
+test "the view zooms, and comes back to a card that gets the focus" {
+  tab = open_with(unfinished())
+  before = tab.bounding_box(css("#card-20"))
+  tab.click("Zoom in")
+  expect tab.bounding_box(css("#card-20")).width > before.width
+  for _ in 0..10 { tab.press_in(css("#canvas"), "down") }
+  expect not tab.bounding_box(css("#card-20")).overlaps(tab.bounding_box(css("#canvas")))
+  tab.focus(css("#card-20-face"))
+  expect tab.bounding_box(css("#card-20")).overlaps(tab.bounding_box(css("#canvas")))
+  tab.click("Show everything")
+  expect tab.bounding_box(css("#card-20")) == before
+}

@@ -31,6 +31,13 @@ pub live held_outlet = @drag?.outlet()
 
 pub live held_wire = @drag?.curve(design.current)
 
+// A key or another tab may take away what's held, and then its drop would never be heard.
+task cancel_when_the_plan_changes {
+  restart on design.current
+
+  cancel()
+}
+
 pub fn begin(held: Held, pointer: PointerEvent) {
   if pointer.button != 0 { return }
   spot = camera.spot_under(pointer)

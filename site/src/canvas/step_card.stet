@@ -7,6 +7,7 @@ import ../rules/tally { Flow }
 import ../state/design
 import ../state/run
 import ../state/selection
+import ./camera
 import ./dragging
 import ./geometry { outlet_spot }
 
@@ -31,6 +32,7 @@ pub view StepCard(card: Card, hue: Hue?, is_loose: Bool) {
       aria-pressed={selection.card?.id == card.id}
       on.pointerdown={dragging.begin(:card(card.id), event)}
       on.pointermove={}
+      on.focus={if not dragging.is_dragging { camera.bring_into_view(card) }}
       on.click={selection.select_card(card.id)}
     >
       <KindIcon kind={card.step.kind()}/>

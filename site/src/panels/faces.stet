@@ -1,6 +1,6 @@
 // The whole crowd, with a face for each member.
 import icons { Icon }
-import ../looks { MoodIcon }
+import ../looks { IconButton, MoodIcon }
 import ../rules/verdict { Mood }
 import ../state/run
 import ../state/selection
@@ -9,14 +9,9 @@ pub view Faces() {
   <section>
     <header>
       <h2>"Pick a face to open its inbox"</h2>
-      <button
-        class="ghost icon small"
-        aria-label="Invent new members"
-        data-tip="Invent new members"
-        on.click={run.invent_new_members()}
-      >
+      <IconButton label="Invent new members" on.click={run.invent_new_members()}>
         <Icon name={icons.dices}/>
-      </button>
+      </IconButton>
     </header>
     for mood in Mood.all { <FaceGroup mood={mood}/> }
   </section>

@@ -1,7 +1,7 @@
 // One member's inbox, with what became of each message and each journey.
 import avatar { Avatar }
 import icons { Icon }
-import ../looks { MoodIcon, tone }
+import ../looks { IconButton, MoodIcon, tone }
 import ../rules/clock { day, day_number, moment_text, span_text }
 import ../rules/diary
 import ../rules/inbox { Entry }
@@ -58,12 +58,12 @@ view Browse(index: Size) {
       "Everyone"
     </button>
     <span class="hint">"{@position + 1} of {@peers.size}"</span>
-    <button class="ghost icon small" aria-label="Previous member" on.click={move_by(-1)}>
+    <IconButton label="Previous member" on.click={move_by(-1)}>
       <Icon name={icons.chevron_left}/>
-    </button>
-    <button class="ghost icon small" aria-label="Next member" on.click={move_by(1)}>
+    </IconButton>
+    <IconButton label="Next member" on.click={move_by(1)}>
       <Icon name={icons.chevron_right}/>
-    </button>
+    </IconButton>
   </nav>
 }
 
