@@ -9,6 +9,7 @@ import ./panels/faces { Faces }
 import ./panels/findings { Findings }
 import ./panels/inbox_panel { InboxPanel }
 import ./panels/rules_panel { RulesPanel }
+import ./panels/timeline { Timeline }
 import ./state/design
 import ./state/selection
 import ./top_bar { TopBar }
@@ -57,6 +58,7 @@ view Workspace() {
   <div class="workspace">
     <div class="tools"><Toolbar/></div>
     <Canvas/>
+    <Timeline/>
   </div>
 }
 

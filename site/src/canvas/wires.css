@@ -25,3 +25,14 @@ path { fill: none; stroke: var(--tone) }
 
 .held { z-index: 2 }
 .held path { stroke: var(--foreground); stroke-dasharray: 6 4; stroke-width: 2.5 }
+
+.pulse { opacity: 0; stroke-dasharray: 0 14; stroke-linecap: round; stroke-width: 6 }
+
+@media (prefers-reduced-motion: no-preference) {
+  .pulse { animation: pulse 0.4s linear }
+}
+
+@keyframes pulse {
+  from { opacity: 1; stroke-dashoffset: 28 }
+  to { opacity: 1; stroke-dashoffset: 0 }
+}

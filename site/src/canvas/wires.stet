@@ -43,6 +43,10 @@ pub view WireLines(plan: Plan, hues: Map<Int, Hue>) {
           d={wire.curve.path()}
           stroke-width={1.5 + 24.0 * F64(min(passed, crowd_size)) / F64(crowd_size)}
         />
+        // A new key plays the pulse again, so a wire only moves on a day when someone passes.
+        if run.is_playing and passed > 0 {
+          <path class="pulse" key={passed} d={wire.curve.path()}/>
+        }
       </g>
     }
   </svg>

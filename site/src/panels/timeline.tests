@@ -1,0 +1,49 @@
+import test_tabs { css, wait }
+import ../helpers { joiners, open_with }
+import ../rules/plan { Plan, plan_of, send, when }
+
+with test_tabs
+
+fn greeting() -> Plan { plan_of([[when(:joins), send("Hi")]]) }
+
+fn joined_on(number: Int) -> Int { joiners.count(member => member.joined_at / 24 + 1 == number) }
+
+test "each bar is as tall as its day's messages" {
+  tab = open_with(greeting())
+  expected = List.filled_by(56, index => joined_on(index + 1))
+  per_message = tab.bounding_box(css(".bars")).height / F64(expected.max() else 1)
+  heights = List.filled_by(56, index => {
+    tab.bounding_boxes(css(".bar:nth-child({index + 1}) i")).first()?.height else 0.0
+  })
+
+  expect heights.map(height => (height / per_message).round()) == expected.map(count => F64(count))
+}
+
+test "the slider shows the whole page as it was at the end of that day" {
+  tab = open_with(greeting())
+  tab.type("Day", "10")
+  so_far = joiners.count(member => member.joined_at < 240)
+  expect tab.texts(css("#today > *")) == ["Day 10 of 56", "{joined_on(10)} sent that day"]
+  expect tab.texts(css("#count-10-next")) == ["{so_far}"]
+  expect tab.texts(css(".entered")) == ["{so_far} entered"]
+  expect tab.is_visible("Yet to join · {joiners.size - so_far}")
+  expect tab.count(css(".bar.faded")) == 46
+}
+
+test "a replay starts on the first day, can be paused, and stops on the last" {
+  tab = open_with(greeting())
+  tab.click("Replay")
+  expect tab.is_visible("Day 1 of 56")
+  wait(1100ms)
+  tab.click("Pause")
+  wait(1s)
+  expect tab.is_visible("Day 6 of 56")
+
+  tab.click("Play")
+  tab.type("Day", "54")
+  wait(1s)
+  expect tab.is_visible("Day 54 of 56")
+  tab.click("Play")
+  wait(2s)
+  expect tab.is_visible("Day 56 of 56") and tab.is_visible("Replay")
+}
