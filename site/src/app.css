@@ -1,6 +1,7 @@
 .app { display: flex; flex-direction: column; height: 100dvh }
 main { flex: 1; min-height: 0 }
 .workspace { display: flex; flex-direction: column; height: 100% }
+.surface { display: flex; flex: 1; flex-direction: column; min-height: 0; margin: 0; padding: 0 }
 
 .tools {
   display: flex;

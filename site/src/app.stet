@@ -1,4 +1,5 @@
 import extra/panes { Pane, Panes }
+import widgets/tabs
 import widgets/toasts
 import widgets/tooltips
 import ./canvas/canvas { Canvas }
@@ -8,6 +9,7 @@ import ./panels/card_editor { CardEditor }
 import ./panels/faces { Faces }
 import ./panels/findings { Findings }
 import ./panels/inbox_panel { InboxPanel }
+import ./panels/member_table { MemberTable }
 import ./panels/rules_panel { RulesPanel }
 import ./panels/timeline { Timeline }
 import ./state/design
@@ -19,6 +21,11 @@ const columns = [
   Pane { label: "Workspace", least: 400 },
   Pane { label: "Results", size: 340, least: 300 },
 ]
+
+table Surface | label: Str {
+  canvas      | "Canvas"
+  members     | "Members"
+}
 
 view Page() {
   <div class="app" on.keydown={commands.press(event)}>
@@ -55,9 +62,24 @@ view Settings() {
 }
 
 view Workspace() {
+  var shown = Surface.canvas
+
   <div class="workspace">
-    <div class="tools"><Toolbar/></div>
-    <Canvas/>
+    <div class="tools">
+      <tabs.Tabs
+        id="surface"
+        aria-label="Views"
+        items={Surface.all}
+        selected={@shown}
+        on.select={@shown = value}
+      >
+        view label(surface) { {surface.label} }
+      </tabs.Tabs>
+      if @shown == :canvas { <Toolbar/> }
+    </div>
+    <tabs.Panel id="surface" class="surface">
+      if @shown == :canvas { <Canvas/> } else { <MemberTable/> }
+    </tabs.Panel>
     <Timeline/>
   </div>
 }

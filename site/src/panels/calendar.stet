@@ -24,6 +24,15 @@ pub view Calendar(days: [Day]) {
   </p>
 }
 
+// The same days in one line, for a row of a table.
+pub view Strip(days: [Day]) {
+  <div class="strip" aria-hidden="true">
+    for day in days {
+      <span class="shade-{day.shade.name}" class.workout={day.has_workout}><Marks day={day}/></span>
+    }
+  </div>
+}
+
 view Marks(day: Day) {
   for position, rank in day.sent key position { <i class="sent {tone_of(rank)}"></i> }
   for position, rank in day.dropped key position { <i class="dropped {tone_of(rank)}"></i> }

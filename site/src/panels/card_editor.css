@@ -1,5 +1,5 @@
 header { display: flex; align-items: center; gap: 8px }
-header h2 { margin-right: auto; font-size: 16px }
+header button { margin-left: auto }
 
 .figures { margin: 0; padding: 0; color: var(--muted-foreground); list-style: none }
 .figures li { margin: 0 }
