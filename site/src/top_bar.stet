@@ -1,5 +1,6 @@
 import icons { Icon }
 import ./looks { IconButton }
+import ./plan_menu { PlanMenu }
 import ./rules/clock { run_weeks }
 import ./rules/crowd { crowd_size }
 import ./state/design
@@ -16,6 +17,7 @@ pub view TopBar() {
       <IconButton label="Redo" disabled={not design.can_redo} on.click={design.step_forward()}>
         <Icon name={icons.redo_2}/>
       </IconButton>
+      <PlanMenu/>
     </div>
   </header>
 }
