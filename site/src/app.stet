@@ -1,30 +1,33 @@
 import extra/panes { Pane, Panes }
-import widgets/tabs
+import widgets/dialog { Sheet }
 import widgets/toasts
 import widgets/tooltips
-import ./canvas/canvas { Canvas }
-import ./canvas/toolbar { Toolbar }
 import ./commands
 import ./panels/card_editor { CardEditor }
 import ./panels/faces { Faces }
 import ./panels/findings { Findings }
 import ./panels/inbox_panel { InboxPanel }
-import ./panels/member_table { MemberTable }
 import ./panels/rules_panel { RulesPanel }
-import ./panels/timeline { Timeline }
 import ./state/design
 import ./state/selection
 import ./top_bar { TopBar }
+import ./workspace { Workspace }
+
+const wide_window = "(min-width: 1000px)"
 
 const columns = [
-  Pane { label: "Settings", size: 272, least: 250 },
+  Pane { label: "Settings", size: 264, least: 250 },
   Pane { label: "Workspace", least: 400 },
-  Pane { label: "Results", size: 340, least: 300 },
+  Pane { label: "Results", size: 334, least: 300 },
 ]
 
-table Surface | label: Str {
-  canvas      | "Canvas"
-  members     | "Members"
+var is_wide = Window.matches_media(wide_window)
+
+task follow_the_window {
+  loop {
+    await Window.wait_for(["resize"])
+    @is_wide = Window.matches_media(wide_window)
+  }
 }
 
 view Page() {
@@ -35,24 +38,28 @@ view Page() {
         "Your saved plan couldn't be read, so this is the sample."
       </p>
     }
-    <main>
-      <Panes panes={columns}>
-        view pane(index) {
-          match index {
-            0 => <Settings/>
-            1 => <Workspace/>
-            else => <Results/>
-          }
-        }
-      </Panes>
-    </main>
+    if @is_wide { <SideBySide/> } else { <Stacked/> }
     <toasts.ToastList/>
     <tooltips.Tooltips/>
   </div>
 }
 
+view SideBySide() {
+  <main>
+    <Panes panes={columns}>
+      view pane(index) {
+        match index {
+          0 => <Settings/>
+          1 => <Workspace/>
+          else => <Results/>
+        }
+      }
+    </Panes>
+  </main>
+}
+
 view Settings() {
-  <aside id="settings" class="panel" aria-label="Settings">
+  <aside class="panel" aria-label="Settings">
     if selection.card is some(card) {
       <CardEditor key={card.id} card={card}/>
     } else {
@@ -61,32 +68,9 @@ view Settings() {
   </aside>
 }
 
-view Workspace() {
-  var shown = Surface.canvas
-
-  <div class="workspace">
-    <div class="tools">
-      <tabs.Tabs
-        id="surface"
-        aria-label="Views"
-        items={Surface.all}
-        selected={@shown}
-        on.select={@shown = value}
-      >
-        view label(surface) { {surface.label} }
-      </tabs.Tabs>
-      if @shown == :canvas { <Toolbar/> }
-    </div>
-    <tabs.Panel id="surface" class="surface">
-      if @shown == :canvas { <Canvas/> } else { <MemberTable/> }
-    </tabs.Panel>
-    <Timeline/>
-  </div>
-}
-
 view Results() {
   // The key makes the panel start at its top as an inbox opens or closes.
-  <aside id="results" key={selection.member is none} class="panel" aria-label="Results">
+  <aside key={selection.member is none} class="panel" aria-label="Results">
     if selection.member is some(index) {
       <InboxPanel index={index}/>
     } else {
@@ -94,4 +78,22 @@ view Results() {
       <Faces/>
     }
   </aside>
+}
+
+// On a narrow screen, a card or an inbox opens in a sheet, since its panel would be out of sight.
+view Stacked() {
+  <main class="stacked">
+    <div class="stage"><Workspace/></div>
+    <aside class="panel" aria-label="Results"><Findings/><Faces/></aside>
+    <aside class="panel" aria-label="Settings"><RulesPanel/></aside>
+  </main>
+  if selection.card is some(card) {
+    <Sheet side={:bottom} class="sheet" aria-label="Card" on.close={selection.select_card(none)}>
+      <div class="panel"><CardEditor key={card.id} card={card}/></div>
+    </Sheet>
+  } else if selection.member is some(index) {
+    <Sheet side={:bottom} class="sheet" aria-label="Inbox" on.close={selection.close_inbox()}>
+      <div class="panel"><InboxPanel index={index}/></div>
+    </Sheet>
+  }
 }

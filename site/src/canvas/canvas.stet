@@ -53,10 +53,16 @@ pub view Canvas() {
 view Backdrop() {
   var pointers = gestures.Pointers()
 
+  fn press(pointer: PointerEvent) {
+    // A finger doesn't move the focus in time for a field that's being typed in to be saved.
+    Window.focus("canvas")
+    @pointers.press(pointer)
+  }
+
   <div
     class="backdrop"
     style.background-position="{camera.placement.x}px {camera.placement.y}px"
-    on.pointerdown={if event.button != 2 { @pointers.press(event) }}
+    on.pointerdown={if event.button != 2 { press(event) }}
     on.pointermove={if @pointers.move(event) is some(motion) { camera.follow(motion) }}
     on.pointerup={if @pointers.lift(event) { selection.select_card(none) }}
     on.pointercancel={@pointers.cancel(event)}

@@ -1,7 +1,7 @@
 svg { position: absolute; width: 1px; height: 1px; max-width: none; overflow: visible; pointer-events: none }
 path { fill: none; stroke: var(--tone) }
 
-.line { stroke-opacity: 0.4; transition: stroke-width 0.2s }
+.line { stroke-opacity: 0.4 }
 .unused { stroke-dasharray: 4 3; stroke-opacity: 0.7 }
 
 .count {

@@ -1,5 +1,6 @@
 // The selected card's settings, wires and figures.
 import icons { Icon }
+import page
 import ../looks { KindIcon }
 import ../rules/editing
 import ../rules/plan { Card, Outlet }
@@ -10,7 +11,7 @@ import ./step_fields { StepFields }
 
 pub view CardEditor(card: Card) {
   fn finish() {
-    Window.focus("card-{card.id}-face")
+    if page.exists("#canvas") { Window.focus("card-{card.id}-face") }
     selection.select_card(none)
   }
 

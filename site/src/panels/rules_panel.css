@@ -18,7 +18,7 @@ h3 { margin: 0; color: var(--tone); font-size: 14px; overflow-wrap: anywhere }
 
 .shares, .ledger { display: flex; grid-column: 1 / -1 }
 .shares { height: 6px; overflow: hidden; border-radius: 3px; background: var(--secondary) }
-.shares i { background: var(--share); transition: flex-grow 0.2s }
+.shares i { background: var(--share) }
 .ledger span { flex: 1; padding-left: 5px; border-left: 3px solid var(--share); line-height: 1.15 }
 .ledger b { display: block; color: var(--foreground) }
 

@@ -11,6 +11,7 @@ pub view RulesPanel() {
   <Priorities/>
   <QuietHours/>
   <WeeklyCap/>
+  <Guide/>
 }
 
 view Priorities() {
@@ -105,5 +106,18 @@ view WeeklyCap() {
         <option value="{choice}">"{choice.with_noun("message", "messages")} in any 7 days"</option>
       }
     </select>
+  </section>
+}
+
+view Guide() {
+  <section>
+    <h2>"Can you get pestered, forgotten and dropped all down to zero?"</h2>
+    <p class="hint"><b>"Click a card"</b>" to change it. Short waits are a good place to start."</p>
+    <p class="hint">
+      <b>"Drag from the dot"</b>" beneath a card to wire it to another, or to a new one."
+    </p>
+    <p class="hint">
+      <b>"A wire's number"</b>" is how many passed. Click it to add a card there, or to cut it."
+    </p>
   </section>
 }
