@@ -19,6 +19,20 @@ pub data Report {
 }
 
 pub fn Report.new(plan: Plan, members: [Member], tolerance: Tolerance, until: Hour) -> Report {
+  // Each member's mailbox keeps this plan's limits, and knows when that member unsubscribes.
+  claim result.stories.size == members.size
+  claim every index, story in result.stories {
+    story.mailbox.policy == plan.policy
+      and story.mailbox.unsubscribed_at == members[index].unsubscribed_at
+  }
+
+  // Each campaign's ledger accounts for just the members who entered it.
+  claim result.ledgers.size == plan.campaigns().size
+  claim every rank, ledger in result.ledgers {
+    ledger.waiting + ledger.finished + ledger.removed
+      == result.stories.count(story => story.journeys[rank] is not none)
+  }
+
   campaigns = plan.campaigns()
   stories = members.map(member => run(plan, member, until))
   ledgers = List.filled_by(campaigns.size, rank => tally.ledger(stories, rank))

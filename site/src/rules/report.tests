@@ -1,4 +1,5 @@
 import ./crowd
+import ./editing
 import ./member { newcomer }
 import ./plan { plan_of, send, when }
 import ./samples { Sample }
@@ -36,6 +37,13 @@ test "each of the first three campaigns pesters nobody by itself" {
   plan.cards.retain(card => card.id == kept or card.step is not :trigger(_))
   expect totals_of(plan, 1).sent > 200
   expect totals_of(plan, 1).pestered == 0
+}
+
+test "the page's challenge can be met without giving up a message" {
+  var plan = Sample.together.plan()
+  editing.set_step(edit plan, 27, :wait(72))
+  totals = totals_of(plan, 1)
+  expect (totals.pestered, totals.forgotten, totals.dropped) == (0, 0, 0)
 }
 
 test "designing them together spares most of the pestered and the forgotten" {
