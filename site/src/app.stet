@@ -1,3 +1,4 @@
+import site
 import extra/panes { Pane, Panes }
 import widgets/dialog { Sheet }
 import widgets/toasts
@@ -13,7 +14,9 @@ import ./state/selection
 import ./top_bar { TopBar }
 import ./workspace { Workspace }
 
-const wide_window = "(min-width: 1000px)"
+const config = site.Config { base: "./" }
+
+const wide_window = "(min-width: 1150px)"
 
 const columns = [
   Pane { label: "Settings", size: 264, least: 250 },

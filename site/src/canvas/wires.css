@@ -6,8 +6,11 @@ path { fill: none; stroke: var(--tone) }
 
 .count {
   position: absolute;
+  display: flex;
+  align-items: center;
+  gap: 3px;
   translate: -50% -50%;
-  width: auto;
+  width: max-content;
   min-height: 0;
   padding: 0 7px;
   border: 1px solid color-mix(in oklab, var(--tone) 45%, var(--card));
@@ -21,6 +24,7 @@ path { fill: none; stroke: var(--tone) }
   white-space: nowrap;
 }
 
+.count :global(svg) { flex: none; width: 10px; height: 10px; fill: currentColor }
 .count:hover { background: var(--tone); color: var(--card) }
 
 .held { z-index: 2 }

@@ -1,3 +1,4 @@
+import icons { Icon }
 import ../looks { tone }
 import ../rules/crowd { crowd_size }
 import ../rules/plan { Card, Outlet, Plan }
@@ -70,6 +71,7 @@ pub view WireCounts(plan: Plan, hues: Map<Int, Hue>) {
       on.click={wire_menu.open(wire.outlet, :element("#{id}"))}
     >
       {label}
+      if wire.is_stub { <Icon name={icons.flag}/> }
     </button>
   }
 }

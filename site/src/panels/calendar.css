@@ -20,7 +20,7 @@ i { display: block; width: 8px; height: 8px; border: 1.5px solid var(--tone); bo
 .legend > span { display: flex; align-items: center; gap: 4px }
 .swatch { width: 12px; height: 12px }
 
-.strip { display: flex; width: 224px; height: 24px }
+.strip { display: flex; width: clamp(168px, 30vw - 210px, 340px); height: 24px }
 .strip span { display: flex; flex: 1; flex-direction: column; justify-content: end; gap: 1px; border-bottom: 3px solid transparent; box-shadow: none }
 .strip .workout { border-bottom-color: var(--muted-foreground) }
 .strip i { width: auto; height: 18px; border-width: 1px; border-radius: 1px }
