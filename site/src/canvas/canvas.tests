@@ -139,3 +139,13 @@ test "the view zooms, and comes back to a card that gets the focus" {
   tab.click("Show everything")
   expect tab.bounding_box(css("#card-20")) == before
 }
+
+test "a wire is as thick as the share of members who passed" {
+  tab = open_with(unfinished())
+  widths = ["#wire-10-next", "#wire-20-next"].map(wire => {
+    tab.attribute(css("{wire} .line"), "stroke-width")?.to_float() else 0.0
+  })
+
+  expect widths[1] == 1.5
+  expect ((widths[0] - widths[1]) / 24.0 * 300.0).round() == F64(joiners.size)
+}

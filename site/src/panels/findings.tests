@@ -5,7 +5,7 @@ import ../rules/plan { Plan, plan_of, send, when }
 
 with test_tabs
 
-// Each new member gets A and B on time, loses C and gets D an hour late.
+// Each new member gets A and B on time, loses C, gets D an hour late and then gets E.
 fn pile_up() -> Plan {
   plan_of([
     [when(:joins, name: "First"), send("A"), send("B")],
@@ -47,4 +47,22 @@ test "with no campaigns, everyone who stops working out is forgotten" {
 
   tab.type("What counts as forgotten", "No workout or message for 7 days")
   expect tab.texts(css("#forgotten b")) == ["{members.count(member => is_idle_for(member, 7))}"]
+}
+
+test "a change is measured on the day that's shown" {
+  tab = open_with(plan_of([[when(:joins), send("Hi", patience: 1)]]))
+  tab.type("Weekly cap", "0 messages in any 7 days")
+  expect tab.texts(css(".total")) == ["0", "0", "{joiners.size}"]
+  tab.type("Day", "10")
+  expect tab.texts(css("dd .change"))[0] == "−{joiners.count(member => member.joined_at < 240)}"
+}
+
+test "the findings name the last message before the silence, and count who is lost without it" {
+  tab = open_with(plan_of([[when(:goes_idle(20)), send("Come back")]]))
+  before = tab.texts(css("#forgotten b"))[0].to_int() else panic("not a number")
+  expect tab.is_visible("For {before} of them, the silence came after “Come back”.")
+
+  tab.type("Weekly cap", "0 messages in any 7 days")
+  lapsed = members.count(member => is_idle_for(member, 21))
+  expect tab.texts(css("#forgotten .change")) == ["+{lapsed - before}"]
 }

@@ -111,3 +111,11 @@ test "new members can be invented" {
   tab.click("Invent new members")
   expect tab.name_of(css("#face-150")) != before
 }
+
+test "an inbox says when a workout ended a campaign" {
+  tab = open_with(plan_of([[when(:joins, ends_on_workout: true), :wait(1440)]]))
+  tab.click(night_owl().name)
+  (joined, trained) = (night_owl().joined_at / 24 + 1, night_owl().workouts[0] / 24 + 1)
+  expect tab.texts(css(".journeys li"))
+    == ["Campaign: entered on day {joined}, and was removed on day {trained} after working out."]
+}

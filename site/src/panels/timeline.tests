@@ -1,6 +1,7 @@
 import test_tabs { css, wait }
 import ../helpers { joiners, open_with }
 import ../rules/plan { Plan, plan_of, send, when }
+import ../rules/step { Step, Trigger }
 
 with test_tabs
 
@@ -46,4 +47,11 @@ test "a replay starts on the first day, can be paused, and stops on the last" {
   tab.click("Play")
   wait(2s)
   expect tab.is_visible("Day 56 of 56") and tab.is_visible("Replay")
+}
+
+test "each campaign's messages are drawn in its own color" {
+  silent: Step = :trigger(Trigger { name: "Silent", hue: 4, event: :joins })
+  tab = open_with(plan_of([[silent], [when(:joins), send("Hi")]]))
+  expect tab.bounding_boxes(css(".bar .tone-4")).all(box => box.height == 0.0)
+  expect tab.bounding_boxes(css(".bar .tone-0")).any(box => box.height > 0.0)
 }
