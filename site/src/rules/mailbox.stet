@@ -168,6 +168,5 @@ proof fn spacing_limits_a_week(sent: [Sent], cap: Size, start: Hour) {
     // All but the last `cap` messages came before this week began.
     split = sent.size - cap
     prove every message in sent[..split] { message.at < start }
-    count_join(sent[..split], sent[split..], message => start <= message.at < start + 7 * 24)
   }
 }
