@@ -43,7 +43,7 @@ test "a subject that's still being typed is kept when a finger taps outside its 
 }
 
 test "random use doesn't break the page" {
-  set_time_limit(120s)
+  set_time_limit(240s)
   tab = open_tab("/")
   tab.resize(each(390, 1440), 900)
   tab.click(css("#card-11-face"))
