@@ -34,7 +34,8 @@ These are proved, for any plan and any members. The claims are in `site/src/rule
 - No member gets more messages than the cap in any seven days.
 - No message is sent while one of higher priority is due to the same member. That a message carries
   its own campaign's priority is only tested.
-- In each hour that's played, one of the messages that are due is sent unless those rules forbid it.
+- Whenever a mailbox is asked to deliver, it sends a message that's due unless those rules forbid it.
+  That it's asked in every hour that matters is only tested.
 - Everyone who entered a campaign is counted exactly once, as waiting, finished or removed. When a
   trigger fires, and which of the three a member should be, are only tested.
 

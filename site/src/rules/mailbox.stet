@@ -110,14 +110,24 @@ pub fn Mailbox.deliver(edit self) -> Rank? {
 }
 
 fn Mailbox.is_subscribed(self) -> Bool {
+  claim result or (@unsubscribed_at is some(hour) and hour <= @now)
+
   cutoff = @unsubscribed_at else return true
   @now < cutoff
 }
 
 // Whether the last seven days already hold as many messages as the cap allows.
 fn Mailbox.is_full(self) -> Bool {
+  claim if result {
+    @sent.count(message => @now - message.at < 7 * 24) >= @policy.weekly_cap
+  }
+
   cap = @policy.weekly_cap
-  cap == 0 or (@sent.size >= cap and @now - @sent[@sent.size - cap].at < week)
+  if @sent.size < cap { return false }
+
+  oldest = @sent.size - cap
+  proof count_join(@sent[..oldest], @sent[oldest..], message => @now - message.at < 7 * 24)
+  cap == 0 or @now - @sent[oldest].at < week
 }
 
 fn first_in_line(letters: [Letter]) -> Size {
