@@ -71,8 +71,7 @@ In `site/src`, `rules/` has the simulation, with no vars or views, and `state/` 
 and the selection. `canvas/` and `panels/` draw them.
 
 It uses Stet's look, icons, avatar, data_table, sortable, panes, gestures, undo, dialog, toasts, tabs,
-menus, tooltips and shortcuts. These parts were left out:
+menus, tooltips, shortcuts and uploads. These parts were left out:
 
 - zoomable is for a picture with edges, and its guide sends an endless canvas to gestures.
 - combobox isn't needed, since the table already searches the members.
-- uploads shows the progress of files that are being sent, and a plan is just read in the browser.

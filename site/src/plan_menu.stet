@@ -2,6 +2,7 @@
 import browser
 import icons { Icon }
 import json
+import uploads { FileButton }
 import widgets/menus { Menu, MenuItem }
 import widgets/toasts
 import ./canvas/camera
@@ -10,8 +11,6 @@ import ./rules/plan { Plan, parse }
 import ./rules/samples { Sample }
 import ./state/design
 import ./state/selection
-
-var files_read = 0
 
 fn switch_to(chosen: Plan, name: Str) {
   selection.select_card(none)
@@ -30,10 +29,6 @@ action open_file(file: File) {
   } else {
     toasts.show("That file isn't a plan that this page can open.", kind: :error)
   }
-
-  // A new key replaces the field, so that the same file can be chosen again.
-  @files_read += 1
-  Window.focus("plan-file")
 }
 
 fn download() {
@@ -44,18 +39,16 @@ pub view PlanMenu() {
   <IconButton label="Download this plan" on.click={download()}>
     <Icon name={icons.download}/>
   </IconButton>
-  <label class="button ghost icon small" data-tip="Open a plan">
+  <FileButton
+    class="ghost icon small"
+    aria-label="Open a plan"
+    data-tip="Open a plan"
+    accept=".json"
+    multiple={false}
+    on.files={for file in value { open_file(file) }}
+  >
     <Icon name={icons.folder_open}/>
-    <input
-      id="plan-file"
-      class="sr-only"
-      type="file"
-      accept=".json"
-      aria-label="Open a plan"
-      key={@files_read}
-      on.change={for file in event.files { open_file(file) }}
-    />
-  </label>
+  </FileButton>
   <Menu class="small">
     view label() { "Examples" <Icon name={icons.chevron_down}/> }
     for sample in Sample.all {

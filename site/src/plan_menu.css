@@ -1,1 +1,0 @@
-label:has(:focus-visible) { outline: 2px solid var(--ring) }
