@@ -53,6 +53,58 @@ test "a wait keeps its length when it's given one that makes no sense" {
   expect saved_plan(tab).card(11).step == :wait(48)
 }
 
+fn notices(tab: BrowserTab) -> List<Text> {
+  tab.texts(css("[data-kind=warning], [role=alert]")).map(text => text.replace("×", "").trim())
+}
+
+// One card for each field that takes a number. They all start at 5.
+fn numbered() -> Plan {
+  plan_of([
+    [when(:goes_idle(5)), :condition(:worked_out(5, 5)), :wait(5)],
+    [when(:nears_renewal(5)), :condition(:heard_from_others(5)), send("Hi", patience: 5 * 24)],
+    [when(:logs_workout(5))],
+  ])
+}
+
+const number_fields: List<(Int, Text, Int, Text)> = [
+  (10, "Days without a workout", 30, "Choose from 1 to 30 days."),
+  (11, "At least this many", 50, "Choose a number from 1 to 50."),
+  (11, "Days to look back", 30, "Choose from 1 to 30 days."),
+  (12, "Wait for", 1440, "Choose from 1 hour to 60 days."),
+  (20, "Days before renewal", 30, "Choose from 1 to 30 days."),
+  (21, "Days to look back", 30, "Choose from 1 to 30 days."),
+  (22, "Drop if held for", 60, "Choose from 1 hour to 60 days."),
+  (30, "Workouts since day 1", 50, "Choose a number from 1 to 50."),
+]
+
+test "a number that's out of range is refused with the range, whose ends are accepted" {
+  set_time_limit(240s)
+  (card, field, most, advice) = number_fields[each(0..number_fields.size)]
+  tab = open_with(numbered())
+  tab.click(css("#card-{card}-face"))
+  for nonsense in ["{most + 1}", "0", "-3", "1.5", "", "99999999999999999999999"] {
+    enter(tab, field, nonsense)
+    expect notices(tab) == [advice]
+    expect tab.value(field) == "5" and saved_plan(tab) == numbered()
+    tab.click("Dismiss")
+  }
+
+  for fitting in [1, most] {
+    before = saved_plan(tab)
+    enter(tab, field, "{fitting}")
+    expect notices(tab) == [] and saved_plan(tab) != before
+  }
+}
+
+test "a blank name or subject is refused, and the page says why" {
+  (card, field, kept) = each((10, "Campaign name", "Campaign"), (13, "Subject", "Hi"))
+  tab = open_with(line())
+  tab.click(css("#card-{card}-face"))
+  enter(tab, field, each("", " "))
+  expect notices(tab) == ["Give it a name."]
+  expect tab.value(field) == kept and saved_plan(tab) == line()
+}
+
 test "a subject is kept when another card is clicked, unless it's blank" {
   tab = open_with(line())
   for subject in ["Hello", " "] {

@@ -134,15 +134,29 @@ view MessageFields(message: Message, on.set: Message) {
 }
 
 view TitleField(label: Str, title: Title, on.set: Title) {
-  <label>{label} <input maxlength="60" value={title} on.change={on.set(value)}/></label>
+  live shown: Text = title
+
+  fn enter(typed: Text) {
+    if Title.of(typed) is some(chosen) { on.set(chosen) } else { refuse(step.title_advice) }
+  }
+
+  <label>{label} <input maxlength="60" value={@shown} on.change={enter(value)}/></label>
 }
 
 view DaysField(label: Str, days: Days, on.set: Days) {
-  <label>{label} <input type="number" min="1" value={days} on.change={on.set(value)}/></label>
+  fn enter(number: Int) {
+    if Days.of(number) is some(chosen) { on.set(chosen) } else { refuse(step.days_advice) }
+  }
+
+  <NumberField label={label} number={days} advice={step.days_advice} on.enter={enter(value)}/>
 }
 
 view TimesField(label: Str, times: Times, on.set: Times) {
-  <label>{label} <input type="number" min="1" value={times} on.change={on.set(value)}/></label>
+  fn enter(number: Int) {
+    if Times.of(number) is some(chosen) { on.set(chosen) } else { refuse(step.times_advice) }
+  }
+
+  <NumberField label={label} number={times} advice={step.times_advice} on.enter={enter(value)}/>
 }
 
 view SpanField(label: Str, hours: Hours, on.set: Hours) {
@@ -153,14 +167,17 @@ view SpanField(label: Str, hours: Hours, on.set: Hours) {
     if count.checked_mul(of.size) is some(total) and Hours.of(total) is some(span) {
       on.set(span)
     } else {
-      toasts.show("Choose from 1 hour to 60 days.", kind: :warning)
+      refuse(step.hours_advice)
     }
   }
 
   <div class="pair">
-    <label>
-      {label} <input type="number" min="1" value={@amount} on.change={set_span(value, @unit)}/>
-    </label>
+    <NumberField
+      label={label}
+      number={@amount}
+      advice={step.hours_advice}
+      on.enter={set_span(value, @unit)}
+    />
     <label>
       "Unit"
       <select value={@unit} on.change={set_span(@amount, value)}>
@@ -169,3 +186,17 @@ view SpanField(label: Str, hours: Hours, on.set: Hours) {
     </label>
   </div>
 }
+
+// The field holds text and has no limits of its own, or else Stet or the browser would refuse an
+// entry first, in words that don't give the range.
+view NumberField(label: Str, number: Int, advice: Str, on.enter: Int) {
+  live shown: Text = "{number}"
+
+  fn enter(typed: Str) {
+    if typed.to_int() is some(entered) { on.enter(entered) } else { refuse(advice) }
+  }
+
+  <label>{label} <input type="number" step="any" value={@shown} on.change={enter(value)}/></label>
+}
+
+fn refuse(advice: Str) { toasts.show(advice, kind: :warning) }

@@ -6,11 +6,17 @@ import ./member { Membership }
 
 pub const hue_count = 6
 
-pub type Title = Text where not it.is_blank(), "Give it a name."
-pub type Days = Int where 1 <= it <= history_days, "Choose from 1 to 30 days."
-pub type Times = Int where 1 <= it <= 50, "Choose a number from 1 to 50."
-pub type Hours = Int where 1 <= it <= 60 * day, "Choose from 1 hour to 60 days."
+pub type Title = Text where not it.is_blank()
+pub type Days = Int where 1 <= it <= history_days
+pub type Times = Int where 1 <= it <= 50
+pub type Hours = Int where 1 <= it <= 60 * day
 pub type Hue = Int where 0 <= it < hue_count
+
+// What the marketer is told when an entry doesn't fit one of those types.
+pub const title_advice = "Give it a name."
+pub const days_advice = "Choose from 1 to 30 days."
+pub const times_advice = "Choose a number from 1 to 50."
+pub const hours_advice = "Choose from 1 hour to 60 days."
 
 pub type Event = joins | goes_idle(Days) | nears_renewal(Days) | logs_workout(Times)
 
