@@ -2,21 +2,34 @@
 import random { Rng }
 import ./crowd
 import ./journey { Status }
-import ./mailbox { DropReason }
-import ./member { Member, Membership }
-import ./plan { Card, Plan, send, when }
+import ./mailbox { DropReason, Dropped, Hold, Letter, Obstacle, Rank, Sent }
+import ./member { Member, Membership, newcomer }
+import ./plan { Card, Outlet, Plan, send, when }
 import ./policy { Policy }
+import ./report { Report, Totals }
+import ./samples { Sample }
 import ./step { Event, Question, Step }
 import ./story
+import ./tally { Flow }
+import ./verdict { Tolerance }
 
-data Walker { card: Int, since: Int, status: Status? = none }
+data Walker {
+  card: Int,
+  since: Int = 0,
+  status: Status? = none,
+  entered_at: Int? = none,
+  ended_at: Int? = none,
+  removed_for: DropReason? = none,
+  wires: List<Outlet> = [],
+  letter: Letter? = none,
+}
 
 data Model {
   plan: Plan,
   member: Member,
   walkers: List<Walker>,
-  sent: List<(Int, Int, Int)> = [],  // The rank, the card and the hour.
-  dropped: List<(Int, Int, DropReason)> = [],
+  sent: List<Sent> = [],
+  dropped: List<Dropped> = [],
 }
 
 fn Model.fires(self, event: Event, now: Int) -> Bool {
@@ -34,68 +47,95 @@ fn Model.fires(self, event: Event, now: Int) -> Bool {
 fn Model.says_yes(self, question: Question, rank: Int, now: Int) -> Bool {
   match question {
     :worked_out(times, days) => @member.workouts.count(hour => 0 <= now - hour < days * 24) >= times
-    :heard_from_others(days) => @sent.any(sent => sent.0 != rank and sent.2 > now - days * 24)
+    :heard_from_others(days) => @sent.any(it => it.letter.rank != rank and it.at > now - days * 24)
     :has_membership(membership) => membership == @member.membership
   }
 }
 
-fn Model.leave(edit self, rank: Int, now: Int, earliest_send: Int) {
+fn Model.leave(edit self, rank: Rank, now: Int, earliest_send: Int) {
   card = @plan.card(@walkers[rank].card)
   is_no = card.step is :condition(question) and not @says_yes(question, rank, now)
-  target = (if is_no { card.otherwise } else { card.next }) else {
-    @walkers[rank].status = :finished
-    return
-  }
+  @walkers[rank].wires.push(Outlet {
+    card: card.id,
+    branch: if is_no { :otherwise } else { :next },
+  })
+
+  target = (if is_no { card.otherwise } else { card.next }) else return @end(rank, :finished, now)
 
   kind = @plan.card(target).step.kind()
   @walkers[rank].card = target
   @walkers[rank].since = if kind == :message { earliest_send } else { now }
+  if kind == :message {
+    @walkers[rank].letter = Letter { rank, card: target, due: earliest_send }
+  }
+
   if kind == :condition { @leave(rank, now, earliest_send) }
 }
 
-fn Model.walk(edit self, rank: Int, ends_on_workout: Bool, now: Int) {
+fn Model.end(edit self, rank: Rank, status: Status, now: Int) {
+  @walkers[rank].status = status
+  @walkers[rank].ended_at = now
+}
+
+fn Model.drop_letter(edit self, rank: Rank, reason: DropReason, now: Int) {
+  letter = @walkers[rank].letter.take() else return
+  @dropped.push(Dropped { letter, at: now, reason })
+}
+
+fn Model.walk(edit self, rank: Rank, ends_on_workout: Bool, now: Int) {
   walker = @walkers[rank]
   step = @plan.card(walker.card).step
   has_left = (@member.unsubscribed_at else (now + 1)) <= now
   if walker.status is none {
     if step is :trigger(trigger) and not has_left and @fires(trigger.event, now) {
       @walkers[rank].status = :waiting
+      @walkers[rank].entered_at = now
       @leave(rank, now, now)
     }
   } else if walker.status != :waiting {
     return
   } else if has_left or (ends_on_workout and @member.workouts.has(now)) {
-    @walkers[rank].status = :removed
-    if step is :message(_) {
-      @dropped.push((walker.card, now, if has_left { :unsubscribed } else { :worked_out }))
-    }
+    reason: DropReason = if has_left { :unsubscribed } else { :worked_out }
+    @end(rank, :removed, now)
+    @walkers[rank].removed_for = reason
+    @drop_letter(rank, reason, now)
   } else if step is :wait(hours) and now - walker.since == hours {
     @leave(rank, now, now)
   } else if step is :message(message) and now - walker.since == message.patience {
-    @dropped.push((walker.card, now, :expired))
+    @drop_letter(rank, :expired, now)
     @leave(rank, now, now)
   }
 }
 
+fn Model.hold_all(edit self, obstacle: Obstacle, now: Int) {
+  for edit walker in @walkers {
+    if edit walker.letter is some(letter) and letter.holds.last()?.obstacle != obstacle {
+      letter.holds.push(Hold { since: now, obstacle })
+    }
+  }
+}
+
 fn Model.send_one(edit self, now: Int) {
+  rank = @walkers.find_where(walker => walker.letter is not none) else return
+  if @sent.count(it => now - it.at < 168) >= @plan.policy.weekly_cap {
+    return @hold_all(:cap_reached, now)
+  }
+
   var quiet: Int = @plan.policy.quiet_from
   while quiet != @plan.policy.quiet_until {
-    if quiet == now % 24 { return }
+    if quiet == now % 24 { return @hold_all(:quiet_hours, now) }
     quiet = (quiet + 1) % 24
   }
 
-  if @sent.count(sent => now - sent.2 < 168) >= @plan.policy.weekly_cap { return }
-  rank = @walkers.find_where(walker => {
-    walker.status == :waiting and @plan.card(walker.card).step is :message(_)
-  }) else return
-
-  @sent.push((rank, @walkers[rank].card, now))
+  letter = @walkers[rank].letter.take() else panic("this walker was found by its letter")
+  @sent.push(Sent { letter, at: now })
+  @hold_all(:outranked(rank), now)
   @leave(rank, now, now + 1)
 }
 
 fn run_model(plan: Plan, member: Member, until: Int) -> Model {
   campaigns = plan.campaigns()
-  walkers = campaigns.map(campaign => Walker { card: campaign.id, since: 0 })
+  walkers = campaigns.map(campaign => Walker { card: campaign.id })
   var model = Model { plan, member, walkers }
   for now in 0..until {
     for rank, campaign in campaigns { model.walk(rank, campaign.trigger.ends_on_workout, now) }
@@ -141,15 +181,122 @@ pub fn busy_plan(seed: Int) -> Plan {
   Plan { cards, policy: Policy { quiet_from, quiet_until, weekly_cap: rng.below(7) } }
 }
 
-const members = crowd.invent(7)
+const invented = crowd.invent(7)
+
+// This member does everything near midnight in the days around the launch, so that joining,
+// workouts, waits and unsubscribing keep falling in the very same hour.
+fn awkward_member(edit rng: Rng) -> Member {
+  hours = List.filled_by(45, i => (i / 3 - 3) * 24 + i % 3 - 1)
+  joined_at = hours[rng.below(20)]
+  keenness = rng.float()
+  Member {
+    ..newcomer,
+    membership: Membership.all[rng.below(3)],
+    joined_at,
+    renews_at: hours[rng.between(20, 44)],
+    workouts: hours.filter(hour => hour > joined_at and rng.chance(keenness * keenness)),
+    unsubscribed_at: hours.get(rng.below(70)),
+  }
+}
+
+fn mixed_members(seed: Int) -> List<Member> {
+  var rng = random.new(seed)
+  var members: List<Member> = [invented[seed], invented[299 - seed]]
+  for _ in 0..6 { members.push(awkward_member(edit rng)) }
+  members
+}
 
 test "a run agrees with the hour-by-hour model" {
   seed = each(0..300)
-  (plan, member, until) = (busy_plan(seed), members[seed], 1344 - 3 * seed)
+  (plan, until) = (busy_plan(seed), 1344 - 3 * seed)
+  for member in mixed_members(seed) {
+    expect_same_story(plan, member, until)
+    expect_same_story(plan, member, seed)  // This one stops while much is still going on.
+  }
+}
+
+test "so does a run of each sample" {
+  plan = Sample.all[each(0..Sample.all.size)].plan()
+  for member in invented[..100] { expect_same_story(plan, member, 1344) }
+}
+
+fn expect_same_story(plan: Plan, member: Member, until: Int) {
   (real, model) = (story.run(plan, member, until), run_model(plan, member, until))
 
-  expect real.mailbox.sent.map(sent => (Int(sent.letter.rank), sent.letter.card, sent.at))
-    == model.sent
-  expect real.mailbox.dropped.map(drop => (drop.letter.card, drop.at, drop.reason)) == model.dropped
+  // A letter has its campaign, its card, when it was due and all that held it up.
+  expect real.mailbox.sent == model.sent
+  expect real.mailbox.dropped == model.dropped
+  expect real.mailbox.held.sorted_by(it => it.rank) == model.walkers.filter_map(it => it.letter)
+
   expect real.journeys.map(journey => journey?.status) == model.walkers.map(walker => walker.status)
+  for rank, walker in model.walkers {
+    journey = real.journeys[rank] else continue
+    expect journey.trail == walker.wires and journey.card == walker.card
+    expect journey.entered_at == walker.entered_at and journey.ended_at == walker.ended_at
+    if journey.status == :removed { expect journey.exit?.reason == walker.removed_for }
+  }
+}
+
+fn Model.is_pestered(self, tolerance: Tolerance) -> Bool {
+  @sent.any(last => @sent.count(it => 0 <= last.at - it.at < 72) >= tolerance.burst_size)
+}
+
+fn Model.is_forgotten(self, tolerance: Tolerance, until: Int) -> Bool {
+  var silent_hours = 0
+  for now in max(@member.joined_at, 0)..min(@member.unsubscribed_at else until, until) {
+    if @member.workouts.has(now) or @sent.any(it => it.at == now) { silent_hours = 0 }
+    silent_hours += 1
+    if silent_hours == tolerance.silent_days * 24 { return true }
+  }
+
+  false
+}
+
+test "every figure in a report is what counting up the models gives" {
+  seed = each(0..60)
+  (plan, members, until) = (busy_plan(seed), mixed_members(seed), 1344 - 22 * seed)
+  tolerance = Tolerance { burst_size: 2 + seed % 3, silent_days: 7 + seed % 20 }
+  report = Report(plan, members, tolerance, until)
+
+  models = members.map(member => run_model(plan, member, until))
+  walkers = models.flat_map(model => model.walkers)
+  wires = walkers.flat_map(walker => walker.wires)
+  (sent, dropped) = (models.flat_map(model => model.sent), models.flat_map(model => model.dropped))
+  late = sent.filter(it => it.at != it.letter.due)
+
+  expect report.verdicts.map(it => (it.mood.is_pestered(), it.mood.is_forgotten()))
+    == models.map(it => (it.is_pestered(tolerance), it.is_forgotten(tolerance, until)))
+  expect report.totals() == Totals {
+    pestered: models.count(model => model.is_pestered(tolerance)),
+    forgotten: models.count(model => model.is_forgotten(tolerance, until)),
+    sent: sent.size,
+    delayed: late.size,
+    dropped: dropped.size,
+  }
+
+  for card in plan.cards {
+    expect report.traffic.at(card.id) == Flow {
+      passed_next: wires.count(it => it.card == card.id and it.branch == :next),
+      passed_otherwise: wires.count(it => it.card == card.id and it.branch == :otherwise),
+      waiting: walkers.count(it => it.card == card.id and it.status == :waiting),
+      removed: walkers.count(it => it.card == card.id and it.status == :removed),
+      sent: sent.count(it => it.letter.card == card.id),
+      delayed: late.count(it => it.letter.card == card.id),
+      dropped: dropped.count(it => it.letter.card == card.id),
+    }
+
+    for outlet in card.outlets() {
+      expect report.traffic.through(outlet) == wires.count(wire => wire == outlet)
+    }
+  }
+
+  days = tally.sent_by_day(report.stories, 4)
+  for rank in 0..4 {
+    ledger = report.ledgers[rank]
+    expect [ledger.waiting, ledger.finished, ledger.removed]
+      == Status.all.map(status => Int(models.count(model => model.walkers[rank].status == status)))
+    for index in 0..56 {
+      expect days[index][rank] == sent.count(it => it.letter.rank == rank and it.at / 24 == index)
+    }
+  }
 }
