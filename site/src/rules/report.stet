@@ -1,5 +1,6 @@
 // Runs the whole crowd through a plan, and gathers all that the page shows about it.
 import ./clock { Hour }
+import ./journey { entry_hour }
 import ./mailbox { Rank, Sent }
 import ./member { Member }
 import ./plan { Campaign, Plan }
@@ -26,8 +27,29 @@ pub fn Report.new(plan: Plan, members: [Member], tolerance: Tolerance, until: Ho
       and story.mailbox.unsubscribed_at == members[index].unsubscribed_at
   }
 
-  // Each campaign's ledger accounts for just the members who entered it.
+  // Each story is its own member's, and runs right up to `until`.
+  claim every index, story in result.stories {
+    story.member == members[index] and story.until == until and story.mailbox.now == max(until, 0)
+  }
+
+  // A member has a journey in just the campaigns whose triggers have fired for them.
+  claim result.campaigns == plan.campaigns()
+  claim every story in result.stories { story.journeys.size == result.campaigns.size }
+  claim every index, story in result.stories {
+    every rank, campaign in result.campaigns {
+      story.journeys[rank]?.entered_at == entry_hour(campaign.trigger.event, members[index], until)
+    }
+  }
+
+  // Each campaign's ledger accounts for just the members who entered it, each under their status.
   claim result.ledgers.size == plan.campaigns().size
+  claim every rank, ledger in result.ledgers {
+    ledger.waiting == result.stories.count(story => story.journeys[rank]?.status == :waiting)
+      and ledger.finished
+        == result.stories.count(story => story.journeys[rank]?.status == :finished)
+      and ledger.removed == result.stories.count(story => story.journeys[rank]?.status == :removed)
+  }
+
   claim every rank, ledger in result.ledgers {
     ledger.waiting + ledger.finished + ledger.removed
       == result.stories.count(story => story.journeys[rank] is not none)

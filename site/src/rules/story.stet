@@ -10,6 +10,9 @@ import ./plan { Campaign, Outlet, Plan }
 pub data Story { member: Member, until: Hour, mailbox: Mailbox, journeys: List<Journey?> }
 
 pub fn run(plan: Plan, member: Member, until: Hour) -> Story {
+  // The story is this member's, and runs right up to `until`.
+  claim result.member == member and result.until == until and result.mailbox.now == max(until, 0)
+
   // The mailbox's claims are about this plan's limits and this member's wish.
   claim result.mailbox.policy == plan.policy
   claim result.mailbox.unsubscribed_at == member.unsubscribed_at
