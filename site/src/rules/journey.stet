@@ -1,14 +1,28 @@
 // One member's way through one campaign.
 import ./clock { Hour, day }
-import ./mailbox { DropReason, Mailbox, Rank }
+import ./mailbox { DropReason, Dropped, Letter, Mailbox, Rank }
 import ./member { Member }
 import ./plan { Branch, Campaign, Outlet, Plan }
-import ./step { Event, Question }
+import ./step { Event, Question, Trigger }
 
 pub type Status = waiting | finished | removed
 
 // When and why the member will be taken out, if they're still in the campaign by then.
 pub data Exit { at: Hour, reason: DropReason }
+
+// Whether the member really did this in that hour, and it ends this campaign.
+pub spec fn Exit.is_true_of(self, member: Member, trigger: Trigger) -> Bool {
+  match @reason {
+    :unsubscribed => member.unsubscribed_at == @at
+    :worked_out => trigger.ends_on_workout and member.workouts.has(@at)
+    :expired => false
+  }
+}
+
+// Whether the letter was held for just as long as its card allows.
+pub spec fn has_run_out(drop: Dropped, plan: Plan) -> Bool {
+  drop.reason == :expired and plan.patience_at(drop.letter.card) == drop.at - drop.letter.due
+}
 
 pub type Journey {
   pub readonly rank: Rank,
@@ -19,6 +33,42 @@ pub type Journey {
   pub readonly trail: List<Outlet> = [],
   pub readonly ended_at: Hour? = none,
   wakes_at: Hour,
+}
+
+// Nothing that this journey had to do before this hour is left undone.
+pub spec fn Journey.is_done_until(self, hour: Int) -> Bool {
+  if @status == :waiting { hour <= @wakes_at and hour <= (@exit?.at else hour) }
+}
+
+// The letters that carry this journey's rank are the ones that it posted and dropped.
+pub spec fn Journey.agrees_with(self, mailbox: Mailbox, plan: Plan) -> Bool {
+  @is_waiting_for(mailbox.held, plan) and @explains(mailbox.dropped, plan)
+}
+
+spec fn Journey.is_waiting_for(self, held: [Letter], plan: Plan) -> Bool {
+  every letter in held {
+    if letter.rank == @rank {
+      @status == :waiting
+        and letter.card == @card
+        and plan.patience_at(@card) == @wakes_at - letter.due
+    }
+  }
+}
+
+spec fn Journey.explains(self, dropped: [Dropped], plan: Plan) -> Bool {
+  every drop in dropped {
+    if drop.letter.rank == @rank {
+      has_run_out(drop, plan) or @exit == Exit { at: drop.at, reason: drop.reason }
+    }
+  }
+}
+
+// Between these two mailboxes, no other campaign's letter was posted or dropped, and no time
+// passed.
+pub spec fn differ_only_for(rank: Rank, before: Mailbox, after: Mailbox) -> Bool {
+  after.now == before.now
+    and (every letter in after.held { letter.rank == rank or before.is_holding(letter) })
+    and (every drop in after.dropped { drop.letter.rank == rank or before.dropped.has(drop) })
 }
 
 // A member enters a campaign the first time that its event happens, unless they've unsubscribed.
@@ -37,6 +87,9 @@ fn event_hour(event: Event, member: Member) -> Hour? {
 }
 
 pub fn Journey.new(campaign: Campaign, rank: Rank, member: Member, entered_at: Hour) -> Journey {
+  claim if result.exit is some(exit) { exit.is_true_of(member, campaign.trigger) }
+  claim if member.is_subscribed(entered_at) { result.is_done_until(entered_at) }
+
   var exit = member.unsubscribed_at.map(at => Exit { at, reason: :unsubscribed })
   if campaign.trigger.ends_on_workout and member.next_workout(entered_at) is some(at) {
     if member.is_subscribed(at) { exit = Exit { at, reason: :worked_out } }
@@ -56,6 +109,10 @@ pub fn Journey.next_hour(self) -> Hour? {
 }
 
 pub fn Journey.begin_hour(edit self, plan: Plan, member: Member, edit mailbox: Mailbox) {
+  proved require @agrees_with(mailbox, plan) and @is_done_until(mailbox.now)
+  claim @agrees_with(mailbox, plan) and @is_done_until(mailbox.now + 1)
+  claim differ_only_for(@rank, old mailbox, mailbox)
+
   if @status != :waiting { return }
 
   now = mailbox.now
@@ -71,6 +128,11 @@ pub fn Journey.begin_hour(edit self, plan: Plan, member: Member, edit mailbox: M
 
 // Leaves the current card, and follows the wires to a wait, a message or the end.
 pub fn Journey.move_on(edit self, plan: Plan, member: Member, edit mailbox: Mailbox, now: Hour) {
+  proved require @status == :waiting and now <= mailbox.now and now < (@exit?.at else (now + 1))
+  proved require @agrees_with(mailbox, plan) and mailbox.held.all(letter => letter.rank != @rank)
+  claim @agrees_with(mailbox, plan) and @is_done_until(now + 1)
+  claim differ_only_for(@rank, old mailbox, mailbox)
+
   var branch = Branch.next
   loop {
     @trail.push(Outlet { card: @card, branch })

@@ -55,27 +55,84 @@ pub type Mailbox {
   claim every message in @sent { message.letter.due <= message.at < @now }
   claim every letter in @held { letter.due <= @now }
   claim every drop in @dropped { drop.at <= @now }
+  // A campaign has at most one letter held.
+  claim every later in 0..@held.size {
+    every earlier in 0..later { @held[earlier].rank != @held[later].rank }
+  }
 
 spec fn overtook(winner: Sent, other: Letter, held_until: Hour) -> Bool {
   other.rank < winner.letter.rank and other.due <= winner.at < held_until
 }
 
+// How many letters this campaign has posted from this card, whatever became of them.
+pub spec fn Mailbox.copies(self, rank: Int, card: Int) -> Int {
+  opaque
+  @held.count(letter => letter.is_from(rank, card))
+    + @sent.count(message => message.letter.is_from(rank, card))
+    + @dropped.count(drop => drop.letter.is_from(rank, card))
+}
+
+pub spec fn Mailbox.has_same_letters(self, other: Mailbox) -> Bool {
+  every rank: Int {
+    every card: Int { @copies(rank, card) == other.copies(rank, card) }
+  }
+}
+
+spec fn Letter.is_from(self, rank: Int, card: Int) -> Bool { @rank == rank and @card == card }
+
+// A letter stays the same one as it gathers holds.
+pub spec fn Mailbox.is_holding(self, letter: Letter) -> Bool {
+  any other in @held {
+    other.rank == letter.rank and other.card == letter.card and other.due == letter.due
+  }
+}
+
 pub fn Mailbox.new(policy: Policy, unsubscribed_at: Hour?) -> Mailbox {
+  claim every rank: Int {
+    every card: Int { result.copies(rank, card) == 0 }
+  }
+
   Mailbox { policy, unsubscribed_at }
 }
 
 // Passes over hours in which there's nothing to send.
 pub fn Mailbox.skip_to(edit self, hour: Hour) {
+  claim identical(self, Mailbox { ..old self, now: @now })
+  claim @now == old @now or old @now < @now == hour
+  claim @has_same_letters(old self)
+
   if @held.is_empty() and hour > @now { @now = hour }
 }
 
 pub fn Mailbox.post(edit self, rank: Rank, card: Int) {
+  proved require every letter in @held { letter.rank != rank }
+  claim identical(self, Mailbox { ..old self, held: @held })
+  claim @held == old @held + [Letter { rank, card, due: @now }]
+  claim every sender: Int {
+    every id: Int {
+      @copies(sender, id) == (old self).copies(sender, id) + Int(sender == rank and id == card)
+    }
+  }
+
   @held.push(Letter { rank, card, due: @now })
 }
 
 // Drops the letter that this campaign has waiting, if it has one.
 pub fn Mailbox.withdraw(edit self, rank: Rank, reason: DropReason) {
   claim @held.size + @dropped.size == old @held.size + old @dropped.size
+  claim @has_same_letters(old self)
+  claim identical(self, Mailbox { ..old self, held: @held, dropped: @dropped })
+  claim every letter in @held { (old self).is_holding(letter) }
+
+  // This campaign's letter is dropped, and no other's.
+  claim every letter in @held { letter.rank != rank }
+  claim every drop in @dropped {
+    (old @dropped).has(drop)
+      or (drop.letter.rank == rank
+        and drop.at == @now
+        and drop.reason == reason
+        and (old self).is_holding(drop.letter))
+  }
 
   position = @held.find_where(letter => letter.rank == rank) else return
   @dropped.push(Dropped { letter: @held.remove(position), at: @now, reason })
@@ -92,6 +149,14 @@ pub fn Mailbox.deliver(edit self) -> Rank? {
       and not @policy.is_quiet(@now))
   claim @sent.size == old @sent.size + Int(result is not none)
   claim @held.size + @sent.size == old @held.size + old @sent.size
+  claim @has_same_letters(old self)
+  claim every letter in @held { (old self).is_holding(letter) }
+  claim @now == old @now + 1 and identical(@dropped, old @dropped)
+  claim if result is some(rank) {
+    @sent.last()?.letter.rank == rank
+      and (old @held).any(letter => letter.rank == rank)
+      and @held.all(letter => letter.rank != rank)
+  }
 
   var winner: Rank? = none
   if @is_full() {
@@ -145,7 +210,16 @@ fn first_in_line(letters: [Letter]) -> Size {
 fn note_hold(edit letters: List<Letter>, obstacle: Obstacle, now: Hour) {
   claim letters.size == old letters.size
   claim every i, letter in letters {
-    letter.rank == (old letters)[i].rank and letter.due == (old letters)[i].due
+    letter.rank == (old letters)[i].rank
+      and letter.due == (old letters)[i].due
+      and letter.card == (old letters)[i].card
+  }
+
+  claim every rank: Int {
+    every card: Int {
+      letters.count(it => it.is_from(rank, card))
+        == (old letters).count(it => it.is_from(rank, card))
+    }
   }
 
   for edit letter in letters {

@@ -59,6 +59,16 @@ pub fn Plan.find(self, id: Int) -> read Card? { @cards.first_where(card => card.
 
 pub fn Plan.card(self, id: Int) -> read Card { @find(id) else panic("a wire leads to no card") }
 
+// The card that this outlet is wired to.
+pub spec fn Plan.target_of(self, outlet: Outlet) -> Int? {
+  @find(outlet.card)?.target(outlet.branch)
+}
+
+// How long this card's message may be held. It's none for any other kind of card.
+pub spec fn Plan.patience_at(self, id: Int) -> Int? {
+  if @find(id)?.step is some(:message(message)) { message.patience } else { none }
+}
+
 // These cards, and all that their wires lead on to.
 pub fn Plan.downstream(self, ids: [Int]) -> Set<Int> {
   var reached = Set<Int>()

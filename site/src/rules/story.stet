@@ -1,6 +1,6 @@
 // Runs one member through all the campaigns at once.
 import ./clock { Hour }
-import ./journey { Journey, entry_hour }
+import ./journey { Exit, Journey, entry_hour, has_run_out }
 import ./mailbox { Mailbox, Rank }
 import ./member { Member }
 import ./plan { Campaign, Outlet, Plan }
@@ -8,6 +8,19 @@ import ./plan { Campaign, Outlet, Plan }
 // All that happened to a member before the hour `until`. Each campaign has one place in `journeys`,
 // by its rank, which is none if the member hasn't entered it.
 pub data Story { member: Member, until: Hour, mailbox: Mailbox, journeys: List<Journey?> }
+
+// A message is dropped only in the hour when its card's time runs out, or the member unsubscribes,
+// or they work out and that ends its campaign. None is held for longer than its card allows.
+pub spec fn Story.drops_for_cause(self, plan: Plan, campaigns: [Campaign]) -> Bool {
+  (every drop in @mailbox.dropped {
+    has_run_out(drop, plan)
+      or (campaigns.get(drop.letter.rank) is some(campaign)
+        and Exit { at: drop.at, reason: drop.reason }.is_true_of(@member, campaign.trigger))
+  })
+    and (every letter in @mailbox.held {
+      plan.patience_at(letter.card) is some(patience) and @mailbox.now - letter.due <= patience
+    })
+}
 
 pub fn run(plan: Plan, member: Member, until: Hour) -> Story {
   // The story is this member's, and runs right up to `until`.
@@ -23,9 +36,15 @@ pub fn run(plan: Plan, member: Member, until: Hour) -> Story {
     result.journeys[rank]?.entered_at == entry_hour(campaign.trigger.event, member, until)
   }
 
+  claim result.drops_for_cause(plan, plan.campaigns())
+
   var mailbox = Mailbox(plan.policy, member.unsubscribed_at)
   var journeys = enter(plan.campaigns(), member, until)
+  spec entered = journeys
   loop {
+    invariant are_in_step(journeys, mailbox, plan) and are_done_until(journeys, mailbox.now)
+    invariant carry_on_from(journeys, entered) and 0 <= mailbox.now <= max(until, 0)
+
     mailbox.skip_to(next_busy_hour(journeys, until))
     if mailbox.now >= until { break }
     play_hour(plan, member, edit journeys, edit mailbox)
@@ -35,6 +54,18 @@ pub fn run(plan: Plan, member: Member, until: Hour) -> Story {
 }
 
 fn enter(campaigns: [Campaign], member: Member, until: Hour) -> List<Journey?> {
+  claim result.size == campaigns.size and are_done_until(result, 0)
+  claim every rank, place in result {
+    place?.entered_at == entry_hour(campaigns[rank].trigger.event, member, until)
+  }
+
+  claim every rank, place in result {
+    if place is some(journey) {
+      journey.rank == rank
+        and if journey.exit is some(exit) { exit.is_true_of(member, campaigns[rank].trigger) }
+    }
+  }
+
   var journeys = List<Journey?>()
   for rank, campaign in campaigns {
     entry = entry_hour(campaign.trigger.event, member, until)
@@ -45,6 +76,8 @@ fn enter(campaigns: [Campaign], member: Member, until: Hour) -> List<Journey?> {
 }
 
 fn next_busy_hour(journeys: [Journey?], until: Hour) -> Hour {
+  claim result <= until and are_done_until(journeys, result)
+
   var soonest = until
   for journey in journeys { soonest = min(soonest, journey?.next_hour() else until) }
   soonest
@@ -52,13 +85,48 @@ fn next_busy_hour(journeys: [Journey?], until: Hour) -> Hour {
 
 // Every campaign gets to post before anything is sent, so that their messages compete.
 fn play_hour(plan: Plan, member: Member, edit journeys: List<Journey?>, edit mailbox: Mailbox) {
+  proved require are_in_step(journeys, mailbox, plan) and are_done_until(journeys, mailbox.now)
+  claim are_in_step(journeys, mailbox, plan) and are_done_until(journeys, mailbox.now)
+  claim carry_on_from(journeys, old journeys) and mailbox.now == old mailbox.now + 1
+
   now = mailbox.now
-  for edit place in journeys {
+  for rank, edit place in journeys {
+    invariant are_in_step(journeys, mailbox, plan) and carry_on_from(journeys, old journeys)
+    invariant mailbox.now == now
+      and are_done_until(journeys, now)
+      and are_done_until(journeys[..rank], now + 1)
+
     if edit place is some(journey) { journey.begin_hour(plan, member, edit mailbox) }
   }
 
   winner = mailbox.deliver() else return
   if edit journeys[winner] is some(journey) { journey.move_on(plan, member, edit mailbox, now) }
+}
+
+// Each journey is at its own rank and agrees with the mailbox, and no other rank has a letter.
+spec fn are_in_step(journeys: [Journey?], mailbox: Mailbox, plan: Plan) -> Bool {
+  (every rank, place in journeys {
+    if place is some(journey) { journey.rank == rank and journey.agrees_with(mailbox, plan) }
+  })
+    and (every letter in mailbox.held { has_entered(journeys, letter.rank) })
+    and (every drop in mailbox.dropped { has_entered(journeys, drop.letter.rank) })
+}
+
+spec fn has_entered(journeys: [Journey?], rank: Int) -> Bool {
+  0 <= rank < journeys.size and journeys[rank] is not none
+}
+
+spec fn are_done_until(journeys: [Journey?], hour: Int) -> Bool {
+  every place in journeys {
+    if place is some(journey) { journey.is_done_until(hour) }
+  }
+}
+
+// These are the same journeys as before, though they may have got further.
+spec fn carry_on_from(journeys: [Journey?], before: [Journey?]) -> Bool {
+  journeys.size == before.size and every rank, place in journeys {
+    place?.entered_at == before[rank]?.entered_at and place?.exit == before[rank]?.exit
+  }
 }
 
 pub fn Story.has_passed(self, outlet: Outlet) -> Bool {
