@@ -35,6 +35,29 @@ pub type Journey {
   wakes_at: Hour,
 }
 
+// The trail goes along the plan's wires. The journey has finished if it left
+// by an outlet with no wire, and otherwise it's at the card where the trail leads.
+pub spec fn Journey.follows_wires(self, plan: Plan) -> Bool {
+  opaque
+  last = @trail.last() else return @status != :finished
+  (every i in 1..@trail.size { plan.target_of(@trail[i - 1]) == @trail[i].card })
+    and if @status == :finished {
+      last.card == @card and plan.target_of(last) is none
+    } else {
+      plan.target_of(last) == @card
+    }
+}
+
+// The card where the journey began.
+pub spec fn Journey.start(self) -> Int { @trail.first()?.card else @card }
+
+// One letter is called for each time that a wire brings the journey to a message's card.
+pub spec fn Journey.letters_owed(self, plan: Plan, card: Int) -> Int {
+  opaque
+  if plan.patience_at(card) is none { return 0 }
+  @trail.count(outlet => plan.target_of(outlet) == card)
+}
+
 // Nothing that this journey had to do before this hour is left undone.
 pub spec fn Journey.is_done_until(self, hour: Int) -> Bool {
   if @status == :waiting { hour <= @wakes_at and hour <= (@exit?.at else hour) }
@@ -42,7 +65,9 @@ pub spec fn Journey.is_done_until(self, hour: Int) -> Bool {
 
 // The letters that carry this journey's rank are the ones that it posted and dropped.
 pub spec fn Journey.agrees_with(self, mailbox: Mailbox, plan: Plan) -> Bool {
-  @is_waiting_for(mailbox.held, plan) and @explains(mailbox.dropped, plan)
+  @is_waiting_for(mailbox.held, plan)
+    and @explains(mailbox.dropped, plan)
+    and every card: Int { mailbox.copies(@rank, card) == @letters_owed(plan, card) }
 }
 
 spec fn Journey.is_waiting_for(self, held: [Letter], plan: Plan) -> Bool {
@@ -69,6 +94,11 @@ pub spec fn differ_only_for(rank: Rank, before: Mailbox, after: Mailbox) -> Bool
   after.now == before.now
     and (every letter in after.held { letter.rank == rank or before.is_holding(letter) })
     and (every drop in after.dropped { drop.letter.rank == rank or before.dropped.has(drop) })
+    and every other: Int {
+      every card: Int {
+        other == rank or after.copies(other, card) == before.copies(other, card)
+      }
+    }
 }
 
 // A member enters a campaign the first time that its event happens, unless they've unsubscribed.
@@ -110,6 +140,8 @@ pub fn Journey.next_hour(self) -> Hour? {
 
 pub fn Journey.begin_hour(edit self, plan: Plan, member: Member, edit mailbox: Mailbox) {
   proved require @agrees_with(mailbox, plan) and @is_done_until(mailbox.now)
+  proved require @follows_wires(plan)
+  claim @follows_wires(plan) and @start() == (old self).start()
   claim @agrees_with(mailbox, plan) and @is_done_until(mailbox.now + 1)
   claim differ_only_for(@rank, old mailbox, mailbox)
 
@@ -130,6 +162,8 @@ pub fn Journey.begin_hour(edit self, plan: Plan, member: Member, edit mailbox: M
 pub fn Journey.move_on(edit self, plan: Plan, member: Member, edit mailbox: Mailbox, now: Hour) {
   proved require @status == :waiting and now <= mailbox.now and now < (@exit?.at else (now + 1))
   proved require @agrees_with(mailbox, plan) and mailbox.held.all(letter => letter.rank != @rank)
+  proved require @follows_wires(plan)
+  claim @follows_wires(plan) and @start() == (old self).start()
   claim @agrees_with(mailbox, plan) and @is_done_until(now + 1)
   claim differ_only_for(@rank, old mailbox, mailbox)
 

@@ -1,7 +1,7 @@
 // Runs one member through all the campaigns at once.
 import ./clock { Hour }
 import ./journey { Exit, Journey, entry_hour, has_run_out }
-import ./mailbox { Mailbox, Rank }
+import ./mailbox { Letter, Mailbox, Sent }
 import ./member { Member }
 import ./plan { Campaign, Outlet, Plan }
 
@@ -22,6 +22,27 @@ pub spec fn Story.drops_for_cause(self, plan: Plan, campaigns: [Campaign]) -> Bo
     })
 }
 
+// Each journey starts at its own campaign's trigger and follows the wires. The letters with that
+// campaign's rank are one for each message that the journey came to, and no others.
+pub spec fn Story.posts_as_wired(self, plan: Plan, campaigns: [Campaign]) -> Bool {
+  @journeys.size == campaigns.size
+    and (every rank, place in @journeys {
+      if place is some(journey) {
+        journey.start() == campaigns[rank].id and journey.follows_wires(plan)
+      }
+    })
+    and every rank: Int {
+      every card: Int {
+        @mailbox.copies(rank, card)
+          == if @journeys.get(rank) is some(some(journey)) {
+            journey.letters_owed(plan, card)
+          } else {
+            0
+          }
+      }
+    }
+}
+
 pub fn run(plan: Plan, member: Member, until: Hour) -> Story {
   // The story is this member's, and runs right up to `until`.
   claim result.member == member and result.until == until and result.mailbox.now == max(until, 0)
@@ -37,6 +58,7 @@ pub fn run(plan: Plan, member: Member, until: Hour) -> Story {
   }
 
   claim result.drops_for_cause(plan, plan.campaigns())
+  claim result.posts_as_wired(plan, plan.campaigns())
 
   var mailbox = Mailbox(plan.policy, member.unsubscribed_at)
   var journeys = enter(plan.campaigns(), member, until)
@@ -62,6 +84,9 @@ fn enter(campaigns: [Campaign], member: Member, until: Hour) -> List<Journey?> {
   claim every rank, place in result {
     if place is some(journey) {
       journey.rank == rank
+        and journey.card == campaigns[rank].id
+        and journey.trail.is_empty()
+        and journey.status == :waiting
         and if journey.exit is some(exit) { exit.is_true_of(member, campaigns[rank].trigger) }
     }
   }
@@ -106,10 +131,17 @@ fn play_hour(plan: Plan, member: Member, edit journeys: List<Journey?>, edit mai
 // Each journey is at its own rank and agrees with the mailbox, and no other rank has a letter.
 spec fn are_in_step(journeys: [Journey?], mailbox: Mailbox, plan: Plan) -> Bool {
   (every rank, place in journeys {
-    if place is some(journey) { journey.rank == rank and journey.agrees_with(mailbox, plan) }
+    if place is some(journey) {
+      journey.rank == rank and journey.follows_wires(plan) and journey.agrees_with(mailbox, plan)
+    }
   })
     and (every letter in mailbox.held { has_entered(journeys, letter.rank) })
     and (every drop in mailbox.dropped { has_entered(journeys, drop.letter.rank) })
+    and every rank: Int {
+      every card: Int {
+        has_entered(journeys, rank) or mailbox.copies(rank, card) == 0
+      }
+    }
 }
 
 spec fn has_entered(journeys: [Journey?], rank: Int) -> Bool {
@@ -125,7 +157,9 @@ spec fn are_done_until(journeys: [Journey?], hour: Int) -> Bool {
 // These are the same journeys as before, though they may have got further.
 spec fn carry_on_from(journeys: [Journey?], before: [Journey?]) -> Bool {
   journeys.size == before.size and every rank, place in journeys {
-    place?.entered_at == before[rank]?.entered_at and place?.exit == before[rank]?.exit
+    place?.entered_at == before[rank]?.entered_at
+      and place?.exit == before[rank]?.exit
+      and place?.start() == before[rank]?.start()
   }
 }
 
@@ -135,4 +169,34 @@ pub fn Story.has_passed(self, outlet: Outlet) -> Bool {
 
 pub fn Story.has_reached(self, card: Int) -> Bool {
   @journeys.any(journey => journey?.has_reached(card) == true)
+}
+
+// This is priority as the loser would check it. When a message goes, each one of higher priority
+// that has come due has already been sent, or run out of time, or had its campaign ended by a
+// workout.
+pub proof fn no_message_makes_way_for_a_lower_one(
+  story: Story,
+  plan: Plan,
+  campaigns: [Campaign],
+  winner: Sent,
+) {
+  require story.drops_for_cause(plan, campaigns) and story.mailbox.sent.has(winner)
+  require story.mailbox.unsubscribed_at == story.member.unsubscribed_at
+  claim every letter in story.mailbox.held { not is_ahead_of(letter, winner) }
+  claim every other in story.mailbox.sent {
+    if is_ahead_of(other.letter, winner) { other.at < winner.at }
+  }
+
+  claim every drop in story.mailbox.dropped {
+    if is_ahead_of(drop.letter, winner) {
+      (plan.patience_at(drop.letter.card) is some(hours) and drop.letter.due + hours <= winner.at)
+        or (campaigns.get(drop.letter.rank)?.trigger.ends_on_workout == true
+          and drop.at <= winner.at
+          and story.member.workouts.has(drop.at))
+    }
+  }
+}
+
+spec fn is_ahead_of(letter: Letter, message: Sent) -> Bool {
+  letter.rank < message.letter.rank and letter.due <= message.at
 }
