@@ -19,6 +19,14 @@ pub spec fn Exit.is_true_of(self, member: Member, trigger: Trigger) -> Bool {
   }
 }
 
+// Whether the member has done nothing, up to and including this hour, that ends the campaign.
+pub spec fn may_stay(member: Member, trigger: Trigger, entered_at: Int, hour: Int) -> Bool {
+  hour < (member.unsubscribed_at else (hour + 1))
+    and if trigger.ends_on_workout and member.has_orderly_history() {
+      every workout in member.workouts { not (entered_at < workout <= hour) }
+    }
+}
+
 // Whether the letter was held for just as long as its card allows.
 pub spec fn has_run_out(drop: Dropped, plan: Plan) -> Bool {
   drop.reason == :expired and plan.patience_at(drop.letter.card) == drop.at - drop.letter.due
@@ -34,6 +42,7 @@ pub type Journey {
   pub readonly ended_at: Hour? = none,
   wakes_at: Hour,
 }
+  claim (@ended_at is none) == (@status == :waiting)
 
 // The trail goes along the plan's wires. The journey has finished if it left
 // by an outlet with no wire, and otherwise it's at the card where the trail leads.
@@ -46,6 +55,13 @@ pub spec fn Journey.follows_wires(self, plan: Plan) -> Bool {
     } else {
       plan.target_of(last) == @card
     }
+}
+
+// Nothing that should remove the member comes before the exit.
+pub spec fn Journey.exits_in_time(self, member: Member, trigger: Trigger) -> Bool {
+  every hour: Int {
+    if hour < (@exit?.at else (hour + 1)) { may_stay(member, trigger, @entered_at, hour) }
+  }
 }
 
 // The card where the journey began.
@@ -61,6 +77,15 @@ pub spec fn Journey.letters_owed(self, plan: Plan, card: Int) -> Int {
 // Nothing that this journey had to do before this hour is left undone.
 pub spec fn Journey.is_done_until(self, hour: Int) -> Bool {
   if @status == :waiting { hour <= @wakes_at and hour <= (@exit?.at else hour) }
+}
+
+// A journey waits only where there's something to wait for, finishes only before its exit comes,
+// and is removed only when it does.
+pub spec fn Journey.has_earned_status(self, plan: Plan, until: Int) -> Bool {
+  end = @ended_at
+    else return if @trail.is_empty() { @wakes_at == @entered_at } else { plan.is_a_stop(@card) }
+  end < until
+    and if @status == :removed { @exit?.at == end } else { end < (@exit?.at else (end + 1)) }
 }
 
 // The letters that carry this journey's rank are the ones that it posted and dropped.
@@ -118,6 +143,7 @@ fn event_hour(event: Event, member: Member) -> Hour? {
 
 pub fn Journey.new(campaign: Campaign, rank: Rank, member: Member, entered_at: Hour) -> Journey {
   claim if result.exit is some(exit) { exit.is_true_of(member, campaign.trigger) }
+  claim result.exits_in_time(member, campaign.trigger)
   claim if member.is_subscribed(entered_at) { result.is_done_until(entered_at) }
 
   var exit = member.unsubscribed_at.map(at => Exit { at, reason: :unsubscribed })
@@ -140,9 +166,11 @@ pub fn Journey.next_hour(self) -> Hour? {
 
 pub fn Journey.begin_hour(edit self, plan: Plan, member: Member, edit mailbox: Mailbox) {
   proved require @agrees_with(mailbox, plan) and @is_done_until(mailbox.now)
+  proved require @has_earned_status(plan, mailbox.now + 1)
   proved require @follows_wires(plan)
   claim @follows_wires(plan) and @start() == (old self).start()
   claim @agrees_with(mailbox, plan) and @is_done_until(mailbox.now + 1)
+  claim @has_earned_status(plan, mailbox.now + 1)
   claim differ_only_for(@rank, old mailbox, mailbox)
 
   if @status != :waiting { return }
@@ -165,6 +193,7 @@ pub fn Journey.move_on(edit self, plan: Plan, member: Member, edit mailbox: Mail
   proved require @follows_wires(plan)
   claim @follows_wires(plan) and @start() == (old self).start()
   claim @agrees_with(mailbox, plan) and @is_done_until(now + 1)
+  claim @has_earned_status(plan, now + 1)
   claim differ_only_for(@rank, old mailbox, mailbox)
 
   var branch = Branch.next
@@ -191,6 +220,8 @@ pub fn Journey.move_on(edit self, plan: Plan, member: Member, edit mailbox: Mail
 }
 
 fn Journey.end(edit self, status: Status, now: Hour) {
+  proved require status != :waiting
+
   @status = status
   @ended_at = now
 }

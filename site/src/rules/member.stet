@@ -28,6 +28,13 @@ pub data Member {
   unsubscribed_at: Hour? = none,
 }
 
+// The workouts are in order, and none is from before the member joined.
+pub spec fn Member.has_orderly_history(self) -> Bool {
+  every later, workout in @workouts {
+    @joined_at <= workout and every earlier in 0..later { @workouts[earlier] <= workout }
+  }
+}
+
 // The first hour of the run at which the member has gone this long without working out.
 pub fn Member.first_idle_for(self, hours: Int) -> Hour {
   var active_at = @joined_at

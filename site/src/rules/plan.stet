@@ -69,6 +69,11 @@ pub spec fn Plan.patience_at(self, id: Int) -> Int? {
   if @find(id)?.step is some(:message(message)) { message.patience } else { none }
 }
 
+// Whether a member can stay on this card.
+pub spec fn Plan.is_a_stop(self, id: Int) -> Bool {
+  @find(id)?.step is some(:wait(_) | :message(_))
+}
+
 // These cards, and all that their wires lead on to.
 pub fn Plan.downstream(self, ids: [Int]) -> Set<Int> {
   var reached = Set<Int>()

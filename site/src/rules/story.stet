@@ -1,6 +1,6 @@
 // Runs one member through all the campaigns at once.
 import ./clock { Hour }
-import ./journey { Exit, Journey, entry_hour, has_run_out }
+import ./journey { Exit, Journey, entry_hour, has_run_out, may_stay }
 import ./mailbox { Letter, Mailbox, Sent }
 import ./member { Member }
 import ./plan { Campaign, Outlet, Plan }
@@ -43,6 +43,26 @@ pub spec fn Story.posts_as_wired(self, plan: Plan, campaigns: [Campaign]) -> Boo
     }
 }
 
+// A member is removed in the very hour when they do something that ends the campaign. One who has
+// finished did no such thing first, and nor has one who is waiting, at a wait or a message.
+pub spec fn Story.has_true_statuses(self, plan: Plan, campaigns: [Campaign]) -> Bool {
+  every rank, campaign in campaigns {
+    if @journeys.get(rank) is some(some(journey)) {
+      match (journey.status, journey.ended_at) {
+        (:waiting, none) => plan.is_a_stop(journey.card)
+          and may_stay(@member, campaign.trigger, journey.entered_at, @until - 1)
+        (:finished, some(end)) =>
+          end < @until and may_stay(@member, campaign.trigger, journey.entered_at, end)
+        (:removed, some(end)) => end < @until
+          and journey.exit is some(exit)
+          and exit.at == end
+          and exit.is_true_of(@member, campaign.trigger)
+        else => false
+      }
+    }
+  }
+}
+
 pub fn run(plan: Plan, member: Member, until: Hour) -> Story {
   // The story is this member's, and runs right up to `until`.
   claim result.member == member and result.until == until and result.mailbox.now == max(until, 0)
@@ -59,12 +79,14 @@ pub fn run(plan: Plan, member: Member, until: Hour) -> Story {
 
   claim result.drops_for_cause(plan, plan.campaigns())
   claim result.posts_as_wired(plan, plan.campaigns())
+  claim result.has_true_statuses(plan, plan.campaigns())
 
   var mailbox = Mailbox(plan.policy, member.unsubscribed_at)
   var journeys = enter(plan.campaigns(), member, until)
   spec entered = journeys
   loop {
     invariant are_in_step(journeys, mailbox, plan) and are_done_until(journeys, mailbox.now)
+    invariant have_earned_statuses(journeys, plan, mailbox.now)
     invariant carry_on_from(journeys, entered) and 0 <= mailbox.now <= max(until, 0)
 
     mailbox.skip_to(next_busy_hour(journeys, until))
@@ -87,6 +109,7 @@ fn enter(campaigns: [Campaign], member: Member, until: Hour) -> List<Journey?> {
         and journey.card == campaigns[rank].id
         and journey.trail.is_empty()
         and journey.status == :waiting
+        and journey.exits_in_time(member, campaigns[rank].trigger)
         and if journey.exit is some(exit) { exit.is_true_of(member, campaigns[rank].trigger) }
     }
   }
@@ -111,12 +134,15 @@ fn next_busy_hour(journeys: [Journey?], until: Hour) -> Hour {
 // Every campaign gets to post before anything is sent, so that their messages compete.
 fn play_hour(plan: Plan, member: Member, edit journeys: List<Journey?>, edit mailbox: Mailbox) {
   proved require are_in_step(journeys, mailbox, plan) and are_done_until(journeys, mailbox.now)
+  proved require have_earned_statuses(journeys, plan, mailbox.now)
   claim are_in_step(journeys, mailbox, plan) and are_done_until(journeys, mailbox.now)
+  claim have_earned_statuses(journeys, plan, mailbox.now)
   claim carry_on_from(journeys, old journeys) and mailbox.now == old mailbox.now + 1
 
   now = mailbox.now
   for rank, edit place in journeys {
     invariant are_in_step(journeys, mailbox, plan) and carry_on_from(journeys, old journeys)
+    invariant have_earned_statuses(journeys, plan, now + 1)
     invariant mailbox.now == now
       and are_done_until(journeys, now)
       and are_done_until(journeys[..rank], now + 1)
@@ -151,6 +177,12 @@ spec fn has_entered(journeys: [Journey?], rank: Int) -> Bool {
 spec fn are_done_until(journeys: [Journey?], hour: Int) -> Bool {
   every place in journeys {
     if place is some(journey) { journey.is_done_until(hour) }
+  }
+}
+
+spec fn have_earned_statuses(journeys: [Journey?], plan: Plan, until: Int) -> Bool {
+  every place in journeys {
+    if place is some(journey) { journey.has_earned_status(plan, until) }
   }
 }
 
