@@ -128,8 +128,26 @@ pub spec fn differ_only_for(rank: Rank, before: Mailbox, after: Mailbox) -> Bool
 
 // A member enters a campaign the first time that its event happens, unless they've unsubscribed.
 pub fn entry_hour(event: Event, member: Member, until: Hour) -> Hour? {
+  claim if member.has_orderly_history() and result is some(hour) {
+    0 <= hour < until and is_set_off(event, member, hour)
+  }
+
+  claim if member.has_orderly_history() {
+    every hour in 0..(result else until) { not is_set_off(event, member, hour) }
+  }
+
   hour = try event_hour(event, member)
   if 0 <= hour < until and member.is_subscribed(hour) { hour } else { none }
+}
+
+spec fn is_set_off(event: Event, member: Member, hour: Int) -> Bool {
+  if member.unsubscribed_at is some(cutoff) and cutoff <= hour { return false }
+  match event {
+    :joins => member.joined_at == hour
+    :goes_idle(days) => member.is_idle_for(days * 24, hour)
+    :nears_renewal(days) => member.joined_at <= hour and member.renews_at - hour <= days * 24
+    :logs_workout(times) => member.workouts.count(workout => 0 <= workout <= hour) >= times
+  }
 }
 
 fn event_hour(event: Event, member: Member) -> Hour? {
@@ -137,7 +155,7 @@ fn event_hour(event: Event, member: Member) -> Hour? {
     :joins => member.joined_at
     :goes_idle(days) => member.first_idle_for(days * day)
     :nears_renewal(days) => max(member.renews_at - days * day, max(member.joined_at, 0))
-    :logs_workout(times) => member.workouts.filter(workout => workout >= 0).get(times - 1)
+    :logs_workout(times) => member.nth_workout(times)
   }
 }
 

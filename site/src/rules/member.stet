@@ -35,8 +35,18 @@ pub spec fn Member.has_orderly_history(self) -> Bool {
   }
 }
 
+pub spec fn Member.is_idle_for(self, hours: Int, now: Int) -> Bool {
+  @joined_at <= now - hours and every workout in @workouts { not (now - hours < workout <= now) }
+}
+
 // The first hour of the run at which the member has gone this long without working out.
 pub fn Member.first_idle_for(self, hours: Int) -> Hour {
+  claim if @has_orderly_history() and hours > 0 {
+    result >= 0
+      and @is_idle_for(hours, result)
+      and every hour in 0..result { not @is_idle_for(hours, hour) }
+  }
+
   var active_at = @joined_at
   for workout in @workouts {
     if workout > max(active_at + hours, 0) { break }
@@ -44,6 +54,20 @@ pub fn Member.first_idle_for(self, hours: Int) -> Hour {
   }
 
   max(active_at + hours, 0)
+}
+
+// The hour by which the member has logged this many workouts since the launch.
+pub fn Member.nth_workout(self, times: Int) -> Hour? {
+  claim if @has_orderly_history() and times > 0 {
+    every hour: Int {
+      (@workouts.count(workout => 0 <= workout <= hour) >= times)
+        == (result is some(at) and at <= hour)
+    }
+  } by {
+    counts_up_in_order(@workouts, times)
+  }
+
+  @workouts.filter(workout => workout >= 0).get(times - 1)
 }
 
 pub fn Member.next_workout(self, after: Hour) -> Hour? {
@@ -57,4 +81,25 @@ pub fn Member.workouts_in_last(self, hours: Int, now: Hour) -> Size {
 pub fn Member.is_subscribed(self, now: Hour) -> Bool {
   cutoff = @unsubscribed_at else return true
   now < cutoff
+}
+
+proof fn counts_up_in_order(workouts: [Hour], times: Int) {
+  require times > 0
+  require every later in 0..workouts.size {
+    every earlier in 0..later { workouts[earlier] <= workouts[later] }
+  }
+
+  claim every hour: Int {
+    (workouts.count(workout => 0 <= workout <= hour) >= times)
+      == (workouts.filter(workout => workout >= 0).get(times - 1) is some(at) and at <= hour)
+  }
+
+  last = workouts.last() else return
+  counts_up_in_order(workouts[..workouts.size - 1], times)
+  prove every hour: Int {
+    if last <= hour {
+      workouts.count(workout => 0 <= workout <= hour)
+        == workouts.filter(workout => workout >= 0).size
+    }
+  }
 }
