@@ -53,8 +53,20 @@ pub type Mailbox {
     every earlier in 0..later { @sent[earlier].at < @sent[later].at }
   }
   claim every message in @sent { message.letter.due <= message.at < @now }
-  claim every letter in @held { letter.due <= @now }
+  claim every letter in @held {
+    letter.due <= @now and letter.holds.all(hold => hold.since <= @now)
+  }
   claim every drop in @dropped { drop.at <= @now }
+  // Each hour that a letter lost has a reason noted, and the reason is true.
+  claim every letter in @held {
+    letter.was_held_for_cause(@now, @policy, @unsubscribed_at, @sent)
+  }
+  claim every message in @sent {
+    message.letter.was_held_for_cause(message.at, @policy, @unsubscribed_at, @sent)
+  }
+  claim every drop in @dropped {
+    drop.letter.was_held_for_cause(drop.at, @policy, @unsubscribed_at, @sent)
+  }
   // A campaign has at most one letter held.
   claim every later in 0..@held.size {
     every earlier in 0..later { @held[earlier].rank != @held[later].rank }
@@ -62,6 +74,40 @@ pub type Mailbox {
 
 spec fn overtook(winner: Sent, other: Letter, held_until: Hour) -> Bool {
   other.rank < winner.letter.rank and other.due <= winner.at < held_until
+}
+
+// No reason is needed from the `cutoff` on, when the member has unsubscribed.
+spec fn Letter.was_held_for_cause(
+  self,
+  until: Int,
+  policy: Policy,
+  cutoff: Hour?,
+  sent: [Sent],
+) -> Bool {
+  every hour in @due..min(until, cutoff else until) {
+    @obstacle_at(hour) is some(obstacle) and obstacle.stood_in_the_way(@rank, hour, policy, sent)
+  }
+}
+
+spec fn Letter.obstacle_at(self, hour: Int) -> Obstacle? {
+  opaque
+  @holds.last_where(hold => hold.since <= hour)?.obstacle
+}
+
+spec fn Obstacle.stood_in_the_way(
+  self,
+  rank: Rank,
+  hour: Hour,
+  policy: Policy,
+  sent: [Sent],
+) -> Bool {
+  opaque
+  match self {
+    :quiet_hours => policy.is_quiet(hour)
+    :cap_reached => sent.count(message => 0 < hour - message.at < 7 * 24) >= policy.weekly_cap
+    :outranked(winner) => winner < rank
+      and any message in sent { message.at == hour and message.letter.rank == winner }
+  }
 }
 
 // How many letters this campaign has posted from this card, whatever became of them.
@@ -158,6 +204,7 @@ pub fn Mailbox.deliver(edit self) -> Rank? {
       and @held.all(letter => letter.rank != rank)
   }
 
+  proof count_same(@sent, it => @now - it.at < 7 * 24, it => 0 < @now - it.at < 7 * 24)
   var winner: Rank? = none
   if @is_full() {
     note_hold(edit @held, :cap_reached, @now)
@@ -208,7 +255,16 @@ fn first_in_line(letters: [Letter]) -> Size {
 }
 
 fn note_hold(edit letters: List<Letter>, obstacle: Obstacle, now: Hour) {
+  proved require every letter in letters { letter.holds.all(hold => hold.since <= now) }
+  claim every letter in letters { letter.holds.all(hold => hold.since <= now) }
   claim letters.size == old letters.size
+  claim every letter in letters { letter.obstacle_at(now) == obstacle }
+  claim every i, letter in letters {
+    every hour in letter.due..now {
+      letter.obstacle_at(hour) == (old letters)[i].obstacle_at(hour)
+    }
+  }
+
   claim every i, letter in letters {
     letter.rank == (old letters)[i].rank
       and letter.due == (old letters)[i].due
