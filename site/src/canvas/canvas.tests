@@ -55,6 +55,17 @@ test "a wire's count opens a menu that inserts a card or cuts the wire" {
   expect tab.texts(css("#count-10-next")) == ["{joiners.size} finished"]
 }
 
+test "a wire's menu adds nothing once Undo has taken that wire away" {
+  start = plan_of([[when(:joins), :wait(2), send("Hi")]])
+  tab = open_with(start)
+  tab.click("Examples")
+  tab.click("Designed together")  // There card 12 is a condition, and not a message.
+  tab.click(css("#count-12-otherwise"))
+  tab.press("ctrl+z")
+  tab.click("Add a wait here")
+  expect saved_plan(tab) == start
+}
+
 test "a dragged card stays where it's dropped" {
   tab = open_with(unfinished())
   drag_to_bare_canvas(tab, "#card-20")

@@ -19,7 +19,8 @@ pub fn open(outlet: Outlet, anchor: Anchor, place: Spot? = none) {
 }
 
 fn add_card(asked: Request, kind: Kind) {
-  if design.current.find(asked.outlet.card) is none { return }
+  // Undo or another tab may have changed the card since the menu opened.
+  if not design.current.has_outlet(asked.outlet) { return }
 
   id = editing.next_id(design.current)
   design.change(it => {

@@ -17,6 +17,7 @@ pub fn refusal(plan: Plan, outlet: Outlet, target: Int) -> Refusal? {
 
 // Replaces the outlet's wire, or removes it if the target is none. A refused wire changes nothing.
 pub fn connect(edit plan: Plan, outlet: Outlet, target: Int?) {
+  if not plan.has_outlet(outlet) { return }
   if target is some(id) and refusal(plan, outlet, id) is not none { return }
 
   for edit card in plan.cards {

@@ -8,6 +8,12 @@ expect refusal(line(), Outlet { card: 12 }, 11) == :endless
 expect refusal(line(), Outlet { card: 12 }, 12) == :endless
 expect refusal(line(), Outlet { card: 10 }, 12) is none
 
+test "only a condition can be given a wire for No" {
+  var plan = line()
+  connect(edit plan, Outlet { card: 11, branch: :otherwise }, 12)
+  expect plan == line()
+}
+
 test "an inserted card takes its follower's place, and removing it mends the wire" {
   var plan = line()
   insert(edit plan, Outlet { card: 10 }, :message)

@@ -59,6 +59,10 @@ pub fn Plan.find(self, id: Int) -> read Card? { @cards.first_where(card => card.
 
 pub fn Plan.card(self, id: Int) -> read Card { @find(id) else panic("a wire leads to no card") }
 
+pub fn Plan.has_outlet(self, outlet: Outlet) -> Bool {
+  @find(outlet.card) is some(card) and (outlet.branch == :next or card.step is :condition(_))
+}
+
 // The card that this outlet is wired to.
 pub spec fn Plan.target_of(self, outlet: Outlet) -> Int? {
   @find(outlet.card)?.target(outlet.branch)
