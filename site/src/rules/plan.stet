@@ -3,6 +3,8 @@ import json { Json }
 import ./policy { Policy }
 import ./step { Hue, Step, Trigger }
 
+part proofs/plan
+
 pub const extent = 1_000_000
 
 pub type Coordinate = Int where -extent <= it <= extent
@@ -80,9 +82,28 @@ pub spec fn Plan.is_a_stop(self, id: Int) -> Bool {
 
 // These cards, and all that their wires lead on to.
 pub fn Plan.downstream(self, ids: [Int]) -> Set<Int> {
+  claim every id in ids { result.has(id) }
+  claim if @has_good_ids() { @is_closed(result) }
+  claim every id in result {
+    ids.has(id) or any from in result { @leads(from, id) }
+  }
+
   var reached = Set<Int>()
   var to_visit: List<Int> = copy ids
   while to_visit.pop() is some(id) {
+    invariant every start in ids { reached.has(start) or to_visit.has(start) }
+    invariant every from in reached {
+      every to: Int {
+        if @has_good_ids() and @leads(from, to) { reached.has(to) or to_visit.has(to) }
+      }
+    }
+
+    invariant every to: Int {
+      if reached.has(to) or to_visit.has(to) {
+        ids.has(to) or any from in reached { @leads(from, to) }
+      }
+    }
+
     if reached.has(id) { continue }
     reached.add(id)
     to_visit.extend(@card(id).targets())
@@ -108,10 +129,81 @@ pub fn Plan.without_layout(self) -> Plan {
   Plan { cards: @cards.map(card => Card { ..card, spot: Spot {} }), policy: @policy }
 }
 
+// No two cards share an id, each wire leads from an outlet to a card that isn't a trigger, and no
+// wires go round in a circle.
+pub spec fn Plan.is_well_formed(self) -> Bool {
+  @has_good_ids() and @has_good_wires() and @has_no_loop()
+}
+
+pub spec fn Plan.has_good_ids(self) -> Bool {
+  every later, card in @cards {
+    0 <= card.id < 1 << 32 and every earlier in 0..later { @cards[earlier].id != card.id }
+  }
+}
+
+pub spec fn Plan.has_good_wires(self) -> Bool {
+  every card in @cards {
+    (if card.next is some(id) { @takes_wires(id) })
+      and (if card.otherwise is some(id) { @takes_wires(id) and card.step is :condition(_) })
+  }
+}
+
+pub spec fn Plan.takes_wires(self, id: Int) -> Bool {
+  any card in @cards { card.id == id and card.step is not :trigger(_) }
+}
+
+pub spec fn Plan.leads(self, from: Int, to: Int) -> Bool {
+  any card in @cards {
+    card.id == from and (card.next == to or card.otherwise == to)
+  }
+}
+
+// No wire leads out of this set of cards.
+pub spec fn Plan.is_closed(self, ids: Set<Int>) -> Bool {
+  every from in ids {
+    every to: Int {
+      if @leads(from, to) { ids.has(to) }
+    }
+  }
+}
+
+pub spec data Group { ids: List<Int> }
+
+pub spec fn Plan.has_no_loop(self) -> Bool {
+  every group: Group { not @goes_round(group) }
+}
+
+// In a circle, each card has a wire into it from one that's in the circle too.
+pub spec fn Plan.goes_round(self, group: Group) -> Bool {
+  opaque
+  group.ids.size > 0 and every to in group.ids {
+    any from in group.ids { @leads(from, to) }
+  }
+}
+
 pub fn Plan.is_sound(self) -> Bool {
+  claim result == @is_well_formed() by { no_way_back_means_no_loop(self) }
+
+  @has_sound_ids()
+    and @cards.all(card => @has_sound_wires(card))
+    and not @cards.any(card => @is_on_a_loop(card))
+}
+
+fn Plan.has_sound_ids(self) -> Bool {
+  claim result == @has_good_ids()
+
   Set.of(@cards.map(card => card.id)).size == @cards.size
-    and @cards.all(card => u32.of(card.id) is not none and @has_sound_wires(card))
-    and @cards.all(card => not @downstream(card.targets()).has(card.id))
+    and @cards.all(card => u32.of(card.id) is not none)
+}
+
+fn Plan.is_on_a_loop(self, card: Card) -> Bool {
+  proved require @has_good_ids() and @cards.has(card)
+  claim if result { not @has_no_loop() } else { @never_returns_to(card.id) }
+
+  reached = @downstream(card.targets())
+  prove if reached.has(card.id) { @goes_round(Group { ids: reached.keys() }) }
+  prove if not reached.has(card.id) { @keeps_away(reached, card.id) }
+  reached.has(card.id)
 }
 
 fn Plan.has_sound_wires(self, card: Card) -> Bool {
@@ -121,6 +213,8 @@ fn Plan.has_sound_wires(self, card: Card) -> Bool {
 
 // Reads a plan that was saved, which someone may since have edited by hand.
 pub fn parse(text: Str) -> Plan? {
+  claim if result is some(read_back) { read_back.is_well_formed() }
+
   plan = try json.try_decode<Plan>(text)
   if plan.is_sound() { plan } else { none }
 }
