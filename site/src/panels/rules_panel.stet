@@ -2,6 +2,7 @@
 import extra/sortable { Sortable }
 import ../looks { tone }
 import ../rules/clock { time_text }
+import ../rules/editing
 import ../rules/plan { Campaign }
 import ../rules/policy { HourOfDay, max_cap }
 import ../state/design
@@ -28,7 +29,7 @@ view Priorities() {
       items={run.report.campaigns}
       id={campaign => campaign.id}
       name={campaign => campaign.trigger.name}
-      on.move={design.change(it => value.apply(edit it.cards, card => card.id))}
+      on.move={design.change(it => editing.reorder(edit it, value))}
     >
       view row(campaign) { <CampaignRow campaign={campaign}/> }
     </Sortable>

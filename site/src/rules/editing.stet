@@ -1,8 +1,11 @@
 // The changes that can be made to a plan's cards and wires. Each leaves a sound plan sound.
+import extra/sortable/moves { Move }
 import ./clock { day }
 import ./layout { card_height, card_width, column_pitch, overlap, row_pitch }
-import ./plan { Card, Outlet, Plan, Spot }
+import ./plan { Card, Outlet, Plan, Spot, Group, no_new_wire_means_no_new_loop }
 import ./step { Hue, Kind, Message, Step, Trigger, hue_count }
+
+part proofs/editing
 
 pub table Refusal | text: Str {
   into_trigger    | "A trigger starts a campaign, so no wire can lead into one."
@@ -10,6 +13,10 @@ pub table Refusal | text: Str {
 }
 
 pub fn refusal(plan: Plan, outlet: Outlet, target: Int) -> Refusal? {
+  claim if plan.is_well_formed() and result is none {
+    plan.takes_wires(target) and never_leads_to(plan, target, outlet.card)
+  }
+
   if plan.card(target).step is :trigger(_) { return :into_trigger }
   if plan.downstream([target]).has(outlet.card) { return :endless }
   none
@@ -17,6 +24,10 @@ pub fn refusal(plan: Plan, outlet: Outlet, target: Int) -> Refusal? {
 
 // Replaces the outlet's wire, or removes it if the target is none. A refused wire changes nothing.
 pub fn connect(edit plan: Plan, outlet: Outlet, target: Int?) {
+  claim if (old plan).is_well_formed() { plan.is_well_formed() } by {
+    a_wire_with_no_way_back_is_safe(old plan, plan, outlet.card, target)
+  }
+
   if not plan.has_outlet(outlet) { return }
   if target is some(id) and refusal(plan, outlet, id) is not none { return }
 
@@ -28,26 +39,47 @@ pub fn connect(edit plan: Plan, outlet: Outlet, target: Int?) {
 
 // A card keeps its kind, since its wires depend on that.
 pub fn set_step(edit plan: Plan, id: Int, step: Step) {
+  claim if (old plan).is_well_formed() { plan.is_well_formed() } by {
+    no_new_wire_means_no_new_loop(old plan, plan)
+  }
+
   for edit card in plan.cards {
     if card.id == id and card.step.kind() == step.kind() { card.step = step }
   }
 }
 
 pub fn move(edit plan: Plan, id: Int, spot: Spot) {
+  claim if (old plan).is_well_formed() { plan.is_well_formed() } by {
+    no_new_wire_means_no_new_loop(old plan, plan)
+  }
+
   for edit card in plan.cards {
     if card.id == id { card.spot = spot }
   }
 }
 
+// Moves a trigger among the cards, which changes its campaign's priority.
+pub fn reorder(edit plan: Plan, change: Move<Int>) {
+  claim if (old plan).is_well_formed() { plan.is_well_formed() } by {
+    no_new_wire_means_no_new_loop(old plan, plan)
+  }
+
+  change.apply(edit plan.cards, card => card.id)
+}
+
 // The id that the next new card will get.
 pub fn next_id(plan: Plan) -> Int {
-  var id = 1
+  var id: u32 = 1
   while plan.find(id) is not none { id += 1 }
   id
 }
 
 // Adds a card with no wires, at this spot or the first free one to its right.
 pub fn add(edit plan: Plan, kind: Kind, near: Spot) {
+  claim if (old plan).is_well_formed() { plan.is_well_formed() } by {
+    no_new_wire_means_no_new_loop(old plan, plan)
+  }
+
   var spot = near
   for _ in 0..2 * plan.cards.size {
     if plan.cards.any(card => overlap(card.spot, spot)) { spot = spot.shifted(column_pitch, 0) }
@@ -58,6 +90,8 @@ pub fn add(edit plan: Plan, kind: Kind, near: Spot) {
 
 // Puts a new card into the outlet's wire, and moves what follows down to make room.
 pub fn insert(edit plan: Plan, outlet: Outlet, kind: Kind) {
+  claim if (old plan).is_well_formed() { plan.is_well_formed() }
+
   id = next_id(plan)
   source = plan.card(outlet.card)
   follower = source.target(outlet.branch)
@@ -80,11 +114,20 @@ pub fn insert(edit plan: Plan, outlet: Outlet, kind: Kind) {
 
 // Wires that led to the card now lead to what came next, which for a condition is its Yes.
 pub fn remove(edit plan: Plan, id: Int) {
+  claim if (old plan).is_well_formed() { plan.is_well_formed() } by {
+    a_shortcut_is_safe(old plan, plan, id)
+  }
+
   follower = plan.find(id)?.next
+  prove if follower == id { plan.goes_round(Group { ids: [id] }) }
   plan.cards.retain(card => card.id != id)
   for edit card in plan.cards {
     if card.next == id { card.next = follower }
     if card.otherwise == id { card.otherwise = follower }
+  }
+
+  prove every other: Int {
+    if other != id and (old plan).takes_wires(other) { plan.takes_wires(other) }
   }
 }
 

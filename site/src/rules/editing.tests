@@ -1,4 +1,5 @@
-import ./plan { plan_of, send, when }
+import ./model { busy_plan }
+import ./plan { Branch, plan_of, send, when }
 import ./samples { Sample }
 
 fn line() -> Plan { plan_of([[when(:joins), :wait(1), send("Hi")]]) }
@@ -12,6 +13,29 @@ test "only a condition can be given a wire for No" {
   var plan = line()
   connect(edit plan, Outlet { card: 11, branch: :otherwise }, 12)
   expect plan == line()
+}
+
+test "a wire is made unless that would leave the plan unsound, and nothing else changes" {
+  start = busy_plan(each(0..10))
+  for position, card in start.cards {
+    for target in start.cards {
+      for branch in Branch.all {
+        var wanted = copy start, plan = copy start
+        edit source = wanted.cards[position]
+        if branch == :next { source.next = target.id } else { source.otherwise = target.id }
+        connect(edit plan, Outlet { card: card.id, branch }, target.id)
+        expect plan == if wanted.is_sound() { wanted } else { start }
+      }
+    }
+  }
+}
+
+test "removing a card leads both kinds of wire on to its follower, which for a condition is its Yes" {
+  var plan = Sample.alone.plan()
+  remove(edit plan, 6)
+  expect plan.card(4).targets() == [5, 7]
+  remove(edit plan, 4)
+  expect plan.card(3).targets() == [5]
 }
 
 test "an inserted card takes its follower's place, and removing it mends the wire" {

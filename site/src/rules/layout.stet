@@ -1,5 +1,5 @@
 // Where cards go on the canvas. A card's spot is its top left corner.
-import ./plan { Plan, Spot }
+import ./plan { Plan, Spot, no_new_wire_means_no_new_loop }
 
 pub const card_width = 164
 pub const card_height = 66
@@ -14,6 +14,10 @@ data Lane { rows: List<List<Int?>> = [] }
 // Sets the campaigns side by side in order of priority, with every wire running downward. Cards
 // that no trigger reaches come last.
 pub fn tidy(edit plan: Plan) {
+  claim if (old plan).is_well_formed() { plan.is_well_formed() } by {
+    no_new_wire_means_no_new_loop(old plan, plan)
+  }
+
   depths = depths_of(plan)
   starts = plan.cards
     .filter(card => depths.get(card.id) == 0)

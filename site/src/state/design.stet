@@ -29,6 +29,10 @@ pub fn change(make_change: fn(edit Plan)) {
   make_change(edit changed)
   if changed == @current { return }
 
+  // Each edit is proved to keep a plan sound, but nothing makes a caller use one. An unsound plan
+  // would be refused at the next reload, and the marketer's work lost.
+  if not changed.is_sound() { panic("a change made the plan unsound") }
+
   @history.record(@current)
   save(changed)
 }

@@ -40,3 +40,18 @@ proof fn cannot_go_round(plan: Plan, group: Group) {
     cannot_go_round(plan, rest)
   }
 }
+
+pub proof fn no_new_wire_means_no_new_loop(before: Plan, after: Plan) {
+  require before.has_no_loop()
+  require every from: Int {
+    every to: Int {
+      if after.leads(from, to) { before.leads(from, to) }
+    }
+  }
+
+  claim after.has_no_loop()
+
+  prove every group: Group {
+    if after.goes_round(group) { before.goes_round(group) }
+  }
+}
