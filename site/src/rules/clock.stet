@@ -10,6 +10,9 @@ pub const run_days = 7 * run_weeks
 
 const weekdays: List<Text> = ["Mon", "Tue", "Wed", "Thu", "Fri", "Sat", "Sun"]
 
+// This has a name so that a run's claim not to panic can allow for just this sum to overflow.
+pub fn hours_after(start: Hour, hours: Int) -> Hour { start + hours }
+
 // The launch is on day 1.
 pub fn day_number(hour: Hour) -> Int { hour.floor_div(day) + 1 }
 

@@ -1,8 +1,8 @@
 // One member's way through one campaign.
-import ./clock { Hour, day }
+import ./clock { Hour, day, hours_after }
 import ./mailbox { DropReason, Dropped, Letter, Mailbox, Rank }
 import ./member { Member }
-import ./plan { Branch, Campaign, Outlet, Plan }
+import ./plan { Branch, Campaign, Group, Outlet, Plan }
 import ./step { Event, Question, Trigger }
 
 pub type Status = waiting | finished | removed
@@ -48,6 +48,7 @@ pub type Journey {
 // by an outlet with no wire, and otherwise it's at the card where the trail leads.
 pub spec fn Journey.follows_wires(self, plan: Plan) -> Bool {
   opaque
+  if plan.find(@card) is none { return false }
   last = @trail.last() else return @status != :finished
   (every i in 1..@trail.size { plan.target_of(@trail[i - 1]) == @trail[i].card })
     and if @status == :finished {
@@ -183,6 +184,7 @@ pub fn Journey.next_hour(self) -> Hour? {
 }
 
 pub fn Journey.begin_hour(edit self, plan: Plan, member: Member, edit mailbox: Mailbox) {
+  proved require plan.is_well_formed()
   proved require @agrees_with(mailbox, plan) and @is_done_until(mailbox.now)
   proved require @has_earned_status(plan, mailbox.now + 1)
   proved require @follows_wires(plan)
@@ -206,7 +208,10 @@ pub fn Journey.begin_hour(edit self, plan: Plan, member: Member, edit mailbox: M
 
 // Leaves the current card, and follows the wires to a wait, a message or the end.
 pub fn Journey.move_on(edit self, plan: Plan, member: Member, edit mailbox: Mailbox, now: Hour) {
-  proved require @status == :waiting and now <= mailbox.now and now < (@exit?.at else (now + 1))
+  proved require plan.is_well_formed()
+  proved require @status == :waiting
+    and 0 <= now <= mailbox.now
+    and now < (@exit?.at else (now + 1))
   proved require @agrees_with(mailbox, plan) and mailbox.held.all(letter => letter.rank != @rank)
   proved require @follows_wires(plan)
   claim @follows_wires(plan) and @start() == (old self).start()
@@ -216,6 +221,9 @@ pub fn Journey.move_on(edit self, plan: Plan, member: Member, edit mailbox: Mail
 
   var branch = Branch.next
   loop {
+    decreases plan.cards.size - @trail.size
+
+    proof a_trail_is_no_longer_than_the_plan(self, plan)
     @trail.push(Outlet { card: @card, branch })
     @card = plan.card(@card).target(branch) else return @end(:finished, now)
 
@@ -224,12 +232,12 @@ pub fn Journey.move_on(edit self, plan: Plan, member: Member, edit mailbox: Mail
         branch = if @answer(question, member, mailbox, now) { :next } else { :otherwise }
       }
       :wait(hours) => {
-        @wakes_at = now + hours
+        @wakes_at = hours_after(now, hours)
         return
       }
       :message(message) => {
         mailbox.post(@rank, @card)
-        @wakes_at = mailbox.now + message.patience
+        @wakes_at = hours_after(mailbox.now, message.patience)
         return
       }
       :trigger(_) => panic("a wire leads into a trigger")
@@ -245,6 +253,8 @@ fn Journey.end(edit self, status: Status, now: Hour) {
 }
 
 fn Journey.answer(self, question: Question, member: Member, mailbox: Mailbox, now: Hour) -> Bool {
+  proved require now >= 0
+
   match question {
     :worked_out(times, days) => member.workouts_in_last(days * day, now) >= times
     :heard_from_others(days) => {
@@ -252,4 +262,29 @@ fn Journey.answer(self, question: Question, member: Member, mailbox: Mailbox, no
     }
     :has_membership(membership) => member.membership == membership
   }
+}
+
+// A trail that came to a card twice would have gone round in a circle.
+proof fn a_trail_is_no_longer_than_the_plan(journey: Journey, plan: Plan) {
+  require plan.has_no_loop() and journey.follows_wires(plan) and journey.status == :waiting
+  claim journey.trail.size <= plan.cards.size
+
+  ids = journey.trail.map(outlet => outlet.card)
+  prove every i in 1..ids.size { plan.leads(ids[i - 1], ids[i]) }
+  prove every later in 0..ids.size {
+    every earlier in 0..later { ids[earlier] != ids[later] }
+  } by {
+    a_path_never_comes_back(plan, ids[earlier..=later])
+  }
+
+  pigeonhole(ids, id => id, plan.cards.map(card => card.id))
+}
+
+proof fn a_path_never_comes_back(plan: Plan, ids: [Int]) {
+  require plan.has_no_loop() and ids.size > 1
+  require every i in 1..ids.size { plan.leads(ids[i - 1], ids[i]) }
+  claim ids[0] != ids[ids.size - 1]
+
+  prove plan.leads(ids[ids.size - 2], ids[ids.size - 1])
+  prove if ids[0] == ids[ids.size - 1] { plan.goes_round(Group { ids }) }
 }

@@ -1,6 +1,6 @@
 // Every message to a member goes through that member's Mailbox. Other files can't write its fields,
 // so the claims on it hold whatever the campaigns ask for.
-import ./clock { Hour, week }
+import ./clock { Hour, hours_after, week }
 import ./policy { Policy }
 
 // A campaign's place in the order of priority, where 0 is the highest.
@@ -53,6 +53,7 @@ pub type Mailbox {
     every earlier in 0..later { @sent[earlier].at < @sent[later].at }
   }
   claim every message in @sent { message.letter.due <= message.at < @now }
+  claim @now >= 0 and every message in @sent { message.at >= 0 }
   claim every letter in @held {
     letter.due <= @now and letter.holds.all(hold => hold.since <= @now)
   }
@@ -217,7 +218,7 @@ pub fn Mailbox.deliver(edit self) -> Rank? {
     @sent.push(Sent { letter, at: @now })
   }
 
-  @now += 1
+  @now = hours_after(@now, 1)
   winner
 }
 

@@ -57,7 +57,7 @@ pub fn Member.first_idle_for(self, hours: Int) -> Hour {
 }
 
 // The hour by which the member has logged this many workouts since the launch.
-pub fn Member.nth_workout(self, times: Int) -> Hour? {
+pub fn Member.nth_workout(self, times: Size) -> Hour? {
   claim if @has_orderly_history() and times > 0 {
     every hour: Int {
       (@workouts.count(workout => 0 <= workout <= hour) >= times)

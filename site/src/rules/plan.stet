@@ -82,6 +82,7 @@ pub spec fn Plan.is_a_stop(self, id: Int) -> Bool {
 
 // These cards, and all that their wires lead on to.
 pub fn Plan.downstream(self, ids: [Int]) -> Set<Int> {
+  claim terminates
   claim every id in ids { result.has(id) }
   claim if @has_good_ids() { @is_closed(result) }
   claim every id in result {
@@ -91,6 +92,7 @@ pub fn Plan.downstream(self, ids: [Int]) -> Set<Int> {
   var reached = Set<Int>()
   var to_visit: List<Int> = copy ids
   while to_visit.pop() is some(id) {
+    decreases (@cards.count(card => not reached.has(card.id)), to_visit.size)
     invariant every start in ids { reached.has(start) or to_visit.has(start) }
     invariant every from in reached {
       every to: Int {
@@ -126,6 +128,13 @@ pub fn Plan.hues(self) -> Map<Int, Hue> {
 }
 
 pub fn Plan.without_layout(self) -> Plan {
+  // It's this plan that the page runs, so it has to keep the limits, the priorities and the wires.
+  claim result.policy == @policy and result.cards.size == @cards.size
+  claim every i, card in @cards { Card { ..result.cards[i], spot: card.spot } == card }
+  claim if @is_well_formed() { result.is_well_formed() } by {
+    no_new_wire_means_no_new_loop(self, result)
+  }
+
   Plan { cards: @cards.map(card => Card { ..card, spot: Spot {} }), policy: @policy }
 }
 

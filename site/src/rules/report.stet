@@ -20,6 +20,8 @@ pub data Report {
 }
 
 pub fn Report.new(plan: Plan, members: [Member], tolerance: Tolerance, until: Hour) -> Report {
+  require plan.is_sound()
+
   // Each member's mailbox keeps this plan's limits, and knows when that member unsubscribes.
   claim result.stories.size == members.size
   claim every index, story in result.stories {

@@ -64,6 +64,17 @@ pub spec fn Story.has_true_statuses(self, plan: Plan, campaigns: [Campaign]) -> 
 }
 
 pub fn run(plan: Plan, member: Member, until: Hour) -> Story {
+  proved require plan.is_well_formed()
+
+  // A run comes to an end. It can panic only if an hour overflows, in one of these sums.
+  claim terminates
+  claim never panics except [
+    clock.hours_after,
+    journey.event_hour,
+    Member.first_idle_for,
+    Member.workouts_in_last,
+  ]
+
   // The story is this member's, and runs right up to `until`.
   claim result.member == member and result.until == until and result.mailbox.now == max(until, 0)
 
@@ -133,6 +144,7 @@ fn next_busy_hour(journeys: [Journey?], until: Hour) -> Hour {
 
 // Every campaign gets to post before anything is sent, so that their messages compete.
 fn play_hour(plan: Plan, member: Member, edit journeys: List<Journey?>, edit mailbox: Mailbox) {
+  proved require plan.is_well_formed()
   proved require are_in_step(journeys, mailbox, plan) and are_done_until(journeys, mailbox.now)
   proved require have_earned_statuses(journeys, plan, mailbox.now)
   claim are_in_step(journeys, mailbox, plan) and are_done_until(journeys, mailbox.now)
