@@ -39,9 +39,7 @@ pub fn connect(edit plan: Plan, outlet: Outlet, target: Int?) {
 
 // A card keeps its kind, since its wires depend on that.
 pub fn set_step(edit plan: Plan, id: Int, step: Step) {
-  claim if (old plan).is_well_formed() { plan.is_well_formed() } by {
-    no_new_wire_means_no_new_loop(old plan, plan)
-  }
+  claim if (old plan).is_well_formed() { plan.is_well_formed() }
 
   for edit card in plan.cards {
     if card.id == id and card.step.kind() == step.kind() { card.step = step }
@@ -49,9 +47,7 @@ pub fn set_step(edit plan: Plan, id: Int, step: Step) {
 }
 
 pub fn move(edit plan: Plan, id: Int, spot: Spot) {
-  claim if (old plan).is_well_formed() { plan.is_well_formed() } by {
-    no_new_wire_means_no_new_loop(old plan, plan)
-  }
+  claim if (old plan).is_well_formed() { plan.is_well_formed() }
 
   for edit card in plan.cards {
     if card.id == id { card.spot = spot }
@@ -76,9 +72,7 @@ pub fn next_id(plan: Plan) -> Int {
 
 // Adds a card with no wires, at this spot or the first free one to its right.
 pub fn add(edit plan: Plan, kind: Kind, near: Spot) {
-  claim if (old plan).is_well_formed() { plan.is_well_formed() } by {
-    no_new_wire_means_no_new_loop(old plan, plan)
-  }
+  claim if (old plan).is_well_formed() { plan.is_well_formed() }
 
   var spot = near
   for _ in 0..2 * plan.cards.size {

@@ -270,7 +270,6 @@ proof fn a_trail_is_no_longer_than_the_plan(journey: Journey, plan: Plan) {
   claim journey.trail.size <= plan.cards.size
 
   ids = journey.trail.map(outlet => outlet.card)
-  prove every i in 1..ids.size { plan.leads(ids[i - 1], ids[i]) }
   prove every later in 0..ids.size {
     every earlier in 0..later { ids[earlier] != ids[later] }
   } by {
@@ -285,6 +284,5 @@ proof fn a_path_never_comes_back(plan: Plan, ids: [Int]) {
   require every i in 1..ids.size { plan.leads(ids[i - 1], ids[i]) }
   claim ids[0] != ids[ids.size - 1]
 
-  prove plan.leads(ids[ids.size - 2], ids[ids.size - 1])
   prove if ids[0] == ids[ids.size - 1] { plan.goes_round(Group { ids }) }
 }

@@ -131,9 +131,7 @@ pub fn Plan.without_layout(self) -> Plan {
   // It's this plan that the page runs, so it has to keep the limits, the priorities and the wires.
   claim result.policy == @policy and result.cards.size == @cards.size
   claim every i, card in @cards { Card { ..result.cards[i], spot: card.spot } == card }
-  claim if @is_well_formed() { result.is_well_formed() } by {
-    no_new_wire_means_no_new_loop(self, result)
-  }
+  claim if @is_well_formed() { result.is_well_formed() }
 
   Plan { cards: @cards.map(card => Card { ..card, spot: Spot {} }), policy: @policy }
 }

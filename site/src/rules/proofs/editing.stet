@@ -25,11 +25,11 @@ proof fn a_wire_with_no_way_back_is_safe(before: Plan, after: Plan, source: Int,
       } by {
         outside = Group { ids: group.ids.filter(id => not ids.has(id)) }
         prove if outside.ids.size > 0 { before.goes_round(outside) }
+
+        // Otherwise the source isn't in the group, so the group has no use for the new wire.
         prove if outside.ids.size == 0 { before.goes_round(group) }
       }
     }
-  } else {
-    no_new_wire_means_no_new_loop(before, after)
   }
 }
 

@@ -26,14 +26,10 @@ proof fn cannot_go_round(plan: Plan, group: Group) {
   claim not plan.goes_round(group)
 
   if not plan.goes_round(group) { return }
-  prove any from in group.ids { plan.leads(from, group.ids[0]) }
   card = plan.cards.first_where(it => group.ids.has(it.id)) else return
   prove every after: Set<Int> { not plan.keeps_away(after, card.id) } by {
     rest = Group { ids: group.ids.filter(id => id != card.id and not after.has(id)) }
     prove any from in group.ids { plan.leads(from, card.id) }
-    prove every from in group.ids {
-      if plan.leads(from, card.id) { rest.ids.has(from) }
-    }
 
     prove rest.ids.size > 0
     prove plan.goes_round(rest)
@@ -50,8 +46,4 @@ pub proof fn no_new_wire_means_no_new_loop(before: Plan, after: Plan) {
   }
 
   claim after.has_no_loop()
-
-  prove every group: Group {
-    if after.goes_round(group) { before.goes_round(group) }
-  }
 }
