@@ -51,6 +51,15 @@ pub data Campaign { key id: Int, trigger: Trigger }
 pub data Plan is Json { cards: List<Card>, policy: Policy }
 
 pub fn Plan.campaigns(self) -> List<Campaign> {
+  // Every trigger starts a campaign, and they rank in the order of their cards.
+  claim result.map(campaign => campaign.id)
+    == @cards.filter(card => card.step is :trigger(_)).map(card => card.id)
+  claim every campaign in result {
+    any card in @cards {
+      card.id == campaign.id and card.step == :trigger(campaign.trigger)
+    }
+  }
+
   @cards.filter_map(card => {
     :trigger(trigger) = card.step else return none
     Campaign { id: card.id, trigger }

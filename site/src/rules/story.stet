@@ -43,7 +43,7 @@ pub spec fn Story.posts_as_wired(self, plan: Plan, campaigns: [Campaign]) -> Boo
     }
 }
 
-// A member is removed in the very hour when they do something that ends the campaign. One who has
+// A member is removed in the first hour when they do something that ends the campaign. One who has
 // finished did no such thing first, and nor has one who is waiting, at a wait or a message.
 pub spec fn Story.has_true_statuses(self, plan: Plan, campaigns: [Campaign]) -> Bool {
   every rank, campaign in campaigns {
@@ -53,7 +53,8 @@ pub spec fn Story.has_true_statuses(self, plan: Plan, campaigns: [Campaign]) -> 
           and may_stay(@member, campaign.trigger, journey.entered_at, @until - 1)
         (:finished, some(end)) =>
           end < @until and may_stay(@member, campaign.trigger, journey.entered_at, end)
-        (:removed, some(end)) => end < @until
+        (:removed, some(end)) => journey.entered_at < end < @until
+          and may_stay(@member, campaign.trigger, journey.entered_at, end - 1)
           and journey.exit is some(exit)
           and exit.at == end
           and exit.is_true_of(@member, campaign.trigger)
@@ -121,7 +122,9 @@ fn enter(campaigns: [Campaign], member: Member, until: Hour) -> List<Journey?> {
         and journey.trail.is_empty()
         and journey.status == :waiting
         and journey.exits_in_time(member, campaigns[rank].trigger)
-        and if journey.exit is some(exit) { exit.is_true_of(member, campaigns[rank].trigger) }
+        and if journey.exit is some(exit) {
+          exit.at > journey.entered_at and exit.is_true_of(member, campaigns[rank].trigger)
+        }
     }
   }
 
