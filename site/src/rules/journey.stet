@@ -5,6 +5,8 @@ import ./member { Member }
 import ./plan { Branch, Campaign, Group, Outlet, Plan }
 import ./step { Event, Question, Trigger }
 
+part proofs/journey
+
 pub type Status = waiting | finished | removed
 
 // When and why the member will be taken out, if they're still in the campaign by then.
@@ -44,8 +46,8 @@ pub type Journey {
 }
   claim (@ended_at is none) == (@status == :waiting)
 
-// The trail goes along the plan's wires. The journey has finished if it left
-// by an outlet with no wire, and otherwise it's at the card where the trail leads.
+// The trail goes along the plan's wires. The journey has finished if it left by an outlet with no
+// wire, and otherwise it's at the card where the trail leads.
 pub spec fn Journey.follows_wires(self, plan: Plan) -> Bool {
   opaque
   if plan.find(@card) is none { return false }
@@ -58,13 +60,6 @@ pub spec fn Journey.follows_wires(self, plan: Plan) -> Bool {
     }
 }
 
-// Nothing that should remove the member comes before the exit.
-pub spec fn Journey.exits_in_time(self, member: Member, trigger: Trigger) -> Bool {
-  every hour: Int {
-    if hour < (@exit?.at else (hour + 1)) { may_stay(member, trigger, @entered_at, hour) }
-  }
-}
-
 // The card where the journey began.
 pub spec fn Journey.start(self) -> Int { @trail.first()?.card else @card }
 
@@ -73,58 +68,6 @@ pub spec fn Journey.letters_owed(self, plan: Plan, card: Int) -> Int {
   opaque
   if plan.patience_at(card) is none { return 0 }
   @trail.count(outlet => plan.target_of(outlet) == card)
-}
-
-// Nothing that this journey had to do before this hour is left undone.
-pub spec fn Journey.is_done_until(self, hour: Int) -> Bool {
-  if @status == :waiting { hour <= @wakes_at and hour <= (@exit?.at else hour) }
-}
-
-// A journey waits only where there's something to wait for, finishes only before its exit comes,
-// and is removed only when it does.
-pub spec fn Journey.has_earned_status(self, plan: Plan, until: Int) -> Bool {
-  end = @ended_at
-    else return if @trail.is_empty() { @wakes_at == @entered_at } else { plan.is_a_stop(@card) }
-  end < until
-    and if @status == :removed { @exit?.at == end } else { end < (@exit?.at else (end + 1)) }
-}
-
-// The letters that carry this journey's rank are the ones that it posted and dropped.
-pub spec fn Journey.agrees_with(self, mailbox: Mailbox, plan: Plan) -> Bool {
-  @is_waiting_for(mailbox.held, plan)
-    and @explains(mailbox.dropped, plan)
-    and every card: Int { mailbox.copies(@rank, card) == @letters_owed(plan, card) }
-}
-
-spec fn Journey.is_waiting_for(self, held: [Letter], plan: Plan) -> Bool {
-  every letter in held {
-    if letter.rank == @rank {
-      @status == :waiting
-        and letter.card == @card
-        and plan.patience_at(@card) == @wakes_at - letter.due
-    }
-  }
-}
-
-spec fn Journey.explains(self, dropped: [Dropped], plan: Plan) -> Bool {
-  every drop in dropped {
-    if drop.letter.rank == @rank {
-      has_run_out(drop, plan) or @exit == Exit { at: drop.at, reason: drop.reason }
-    }
-  }
-}
-
-// Between these two mailboxes, no other campaign's letter was posted or dropped, and no time
-// passed.
-pub spec fn differ_only_for(rank: Rank, before: Mailbox, after: Mailbox) -> Bool {
-  after.now == before.now
-    and (every letter in after.held { letter.rank == rank or before.is_holding(letter) })
-    and (every drop in after.dropped { drop.letter.rank == rank or before.dropped.has(drop) })
-    and every other: Int {
-      every card: Int {
-        other == rank or after.copies(other, card) == before.copies(other, card)
-      }
-    }
 }
 
 // A member enters a campaign the first time that its event happens, unless they've unsubscribed.
@@ -262,27 +205,4 @@ fn Journey.answer(self, question: Question, member: Member, mailbox: Mailbox, no
     }
     :has_membership(membership) => member.membership == membership
   }
-}
-
-// A trail that came to a card twice would have gone round in a circle.
-proof fn a_trail_is_no_longer_than_the_plan(journey: Journey, plan: Plan) {
-  require plan.has_no_loop() and journey.follows_wires(plan) and journey.status == :waiting
-  claim journey.trail.size <= plan.cards.size
-
-  ids = journey.trail.map(outlet => outlet.card)
-  prove every later in 0..ids.size {
-    every earlier in 0..later { ids[earlier] != ids[later] }
-  } by {
-    a_path_never_comes_back(plan, ids[earlier..=later])
-  }
-
-  pigeonhole(ids, id => id, plan.cards.map(card => card.id))
-}
-
-proof fn a_path_never_comes_back(plan: Plan, ids: [Int]) {
-  require plan.has_no_loop() and ids.size > 1
-  require every i in 1..ids.size { plan.leads(ids[i - 1], ids[i]) }
-  claim ids[0] != ids[ids.size - 1]
-
-  prove if ids[0] == ids[ids.size - 1] { plan.goes_round(Group { ids }) }
 }

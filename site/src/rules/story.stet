@@ -5,6 +5,8 @@ import ./mailbox { Letter, Mailbox, Sent }
 import ./member { Member }
 import ./plan { Campaign, Outlet, Plan }
 
+part proofs/story
+
 // All that happened to a member before the hour `until`. Each campaign has one place in `journeys`,
 // by its rank, which is none if the member hasn't entered it.
 pub data Story { member: Member, until: Hour, mailbox: Mailbox, journeys: List<Journey?> }
@@ -167,47 +169,6 @@ fn play_hour(plan: Plan, member: Member, edit journeys: List<Journey?>, edit mai
 
   winner = mailbox.deliver() else return
   if edit journeys[winner] is some(journey) { journey.move_on(plan, member, edit mailbox, now) }
-}
-
-// Each journey is at its own rank and agrees with the mailbox, and no other rank has a letter.
-spec fn are_in_step(journeys: [Journey?], mailbox: Mailbox, plan: Plan) -> Bool {
-  (every rank, place in journeys {
-    if place is some(journey) {
-      journey.rank == rank and journey.follows_wires(plan) and journey.agrees_with(mailbox, plan)
-    }
-  })
-    and (every letter in mailbox.held { has_entered(journeys, letter.rank) })
-    and (every drop in mailbox.dropped { has_entered(journeys, drop.letter.rank) })
-    and every rank: Int {
-      every card: Int {
-        has_entered(journeys, rank) or mailbox.copies(rank, card) == 0
-      }
-    }
-}
-
-spec fn has_entered(journeys: [Journey?], rank: Int) -> Bool {
-  0 <= rank < journeys.size and journeys[rank] is not none
-}
-
-spec fn are_done_until(journeys: [Journey?], hour: Int) -> Bool {
-  every place in journeys {
-    if place is some(journey) { journey.is_done_until(hour) }
-  }
-}
-
-spec fn have_earned_statuses(journeys: [Journey?], plan: Plan, until: Int) -> Bool {
-  every place in journeys {
-    if place is some(journey) { journey.has_earned_status(plan, until) }
-  }
-}
-
-// These are the same journeys as before, though they may have got further.
-spec fn carry_on_from(journeys: [Journey?], before: [Journey?]) -> Bool {
-  journeys.size == before.size and every rank, place in journeys {
-    place?.entered_at == before[rank]?.entered_at
-      and place?.exit == before[rank]?.exit
-      and place?.start() == before[rank]?.start()
-  }
 }
 
 pub fn Story.has_passed(self, outlet: Outlet) -> Bool {
