@@ -1,5 +1,5 @@
 import test_tabs { css, wait }
-import ../helpers { joiners, open_with }
+import ../helpers { joiners, members, open_with }
 import ../rules/plan { Plan, plan_of, send, when }
 import ../rules/step { Step, Trigger }
 
@@ -29,6 +29,16 @@ test "the slider shows the whole page as it was at the end of that day" {
   expect tab.texts(css(".entered")) == ["{so_far} entered"]
   expect tab.is_visible("Yet to join · {joiners.size - so_far}")
   expect tab.count(css(".bar.faded")) == 46
+}
+
+test "the day that's shown includes its last hour, and not the next day's first" {
+  number = each(10, 56)
+  tab = open_with(plan_of([[when(:nears_renewal(30)), :wait(number * 24 - 1), :wait(1)]]))
+  tab.type("Day", "{number}")
+  at_launch = members.filter(member => member.joined_at < 0 and member.renews_at <= 30 * 24)
+  stayed = at_launch.count(member => (member.unsubscribed_at else 9999) >= number * 24)
+  expect stayed > 0
+  expect tab.texts(css("#count-11-next, #count-12-next")) == ["{stayed}", "0 finished"]
 }
 
 test "a replay starts on the first day, can be paused, and stops on the last" {

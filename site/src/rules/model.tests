@@ -215,6 +215,17 @@ test "a run agrees with the hour-by-hour model" {
   }
 }
 
+test "so does a run where a condition has a wire for only one answer" {
+  seed = each(0..100)
+  var plan = busy_plan(seed)
+  for edit card in plan.cards {
+    if card.step is not :condition(_) { continue }
+    if card.id % 2 == 0 { card.next = none } else { card.otherwise = none }
+  }
+
+  for member in mixed_members(seed) { expect_same_story(plan, member, 1344) }
+}
+
 test "so does a run of each sample" {
   plan = Sample.all[each(0..Sample.all.size)].plan()
   for member in invented[..100] { expect_same_story(plan, member, 1344) }
