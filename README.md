@@ -26,27 +26,55 @@ only in Chromium.
 
 ## The rules that it keeps
 
-These are proved, for any plan and any members. The claims are in `site/src/rules`, mostly in
-`mailbox.stet`. They cover every run that ends, and that runs end without a panic is only tested.
+### Proved
+
+These hold for every run that the page makes, with any plan and any members. The claims are in
+`site/src/rules`, and `Report.new` is the place to start reading them.
 
 - No member gets a message in or after the hour when they unsubscribe.
 - No member gets a message during quiet hours.
 - No member gets more messages than the cap in any seven days.
-- No message is sent while one of higher priority is due to the same member. That a message carries
-  its own campaign's priority is only tested.
-- Whenever a mailbox is asked to deliver, it sends a message that's due unless those rules forbid it.
-  That it's asked in every hour that matters is only tested.
-- Everyone who entered a campaign is counted exactly once, as waiting, finished or removed. When a
-  trigger fires, and which of the three a member should be, are only tested.
+- The higher priority wins. When a message goes, each one of higher priority that has come due to
+  that member has already been sent, or run out of time, or had its campaign ended by a workout.
+- A member starts at the campaign's trigger and follows its wires. Each message that they come to is
+  sent, dropped or still held, exactly once, and carries that campaign's priority.
+- A message is dropped only in the hour when its card's time runs out, or the member unsubscribes,
+  or a workout ends its campaign. None is held for longer than its card allows.
+- Each hour that a message is held from a subscribed member has a reason noted, and it's true: quiet
+  hours, a full cap, or a higher priority that went in that hour.
+- A member enters a campaign in the first hour when its trigger applies to them, if they're still
+  subscribed. They're removed in the first hour when they do something that ends it.
+- Everyone who entered a campaign is counted exactly once, as things stand when the run stops: as
+  removed, as finished if they left by an outlet with no wire, or as waiting at a wait or a message.
+- Each member's run comes to an end, and doesn't panic unless a sum of hours overflows 64 bits.
 
-The rest is only tested.
+The hours of entering, and of being removed by a workout, are proved only for a member whose
+workouts are in order and don't come before joining. That the invented ones are so is only tested.
 
-- Triggers, waits, conditions, removals and drops are compared with a separate hour-by-hour model on
+A plan is *sound* if its cards have ids of their own, no wire dangles, loops or enters a trigger, and
+only conditions have a wire for No. These are proved too:
+
+- The page's check for soundness accepts every sound plan, and no other.
+- A plan that's read from the browser or a file is sound.
+- Adding, inserting, wiring, changing, moving, reordering, tidying and removing cards each keep a
+  sound plan sound. That they make the change that was asked for is only tested.
+
+### Checked as the page runs
+
+Nothing proves that the page changes a plan only by those edits. So it checks that a plan is sound
+before it saves a change, and before each run. If it isn't, that change or run ends in a panic.
+
+### Only tested
+
+- How long a member stays on a card, and so when a message comes due, and which answer a condition
+  gives. Whole stories are compared with a separate hour-by-hour model, for eight members on each of
   300 random plans, and with examples worked out by hand.
-- The wires' counts add up at every card, and each hour of a delay has a reason that's true.
-- No edit makes a loop or a dangling wire, and a saved plan that has one is refused.
-- Who counts as pestered or forgotten is tested on examples.
-- Page tests work the controls by mouse, finger and keys, and read back the figures and drawings.
+- The counts on wires and cards, the totals, the chart, and who counts as pestered or forgotten.
+  These are compared with the same model on 60 plans.
+- The words in an inbox, and that a saved plan reads back the same.
+- That the page runs the current plan up to the chosen day, and all that it draws. Page tests work
+  the controls by mouse, finger and keys. They read back the figures and drawings, and what each
+  field says when it refuses an entry.
 
 ## Where the brief was silent
 
@@ -56,7 +84,8 @@ The rest is only tested.
 - A member gets at most one message an hour. The cap counts the last 168 hours, and not a calendar
   week. Everyone is in one time zone.
 - A blocked message is held, and dropped after the time set on its card. The member stays on that
-  card until then, and goes on either way.
+  card until then, and goes on either way. Drops come first in an hour, so a message whose time runs
+  out just as quiet hours end is lost, and one of lower priority may go in that hour.
 - A member enters each campaign only once. Unsubscribing removes them from all campaigns, and a
   campaign can also remove them when they work out. Wires can't loop. Campaigns can share cards, and
   a shared wire counts a member once for each campaign that brings them through it.
@@ -68,7 +97,8 @@ The rest is only tested.
 ## The code
 
 In `site/src`, `rules/` has the simulation, with no vars or views, and `state/` has the plan, the run
-and the selection. `canvas/` and `panels/` draw them.
+and the selection. `canvas/` and `panels/` draw them. `rules/proofs/` has the longer invariants and
+lemmas.
 
 It uses Stet's look, icons, avatar, data_table, sortable, panes, gestures, undo, dialog, toasts, tabs,
 menus, tooltips, shortcuts and uploads. These parts were left out:
