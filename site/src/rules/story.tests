@@ -41,6 +41,29 @@ test "the higher priority gets the week's last place, and the loser goes on with
   expect story.statuses() == [:finished, :finished]
 }
 
+test "the higher priority wins in its last hour too, when quiet hours end" {
+  plan = plan_of(
+    [[when(:joins), send("A", patience: 2)], [when(:joins), send("B")]],
+    policy: quiet_until_noon,
+  )
+  story = run(plan, newcomer, 99)
+  expect story.sent() == [(11, 12), (21, 13)]
+  expect story.dropped() == []
+}
+
+test "and when the cap has room again" {
+  plan = plan_of(
+    [
+      [when(:joins), send("A"), :wait(120), send("B", patience: 48)],
+      [when(:goes_idle(6)), send("C", patience: 48)],
+    ],
+    policy: Policy { ..no_limits, weekly_cap: 1 },
+  )
+  story = run(plan, newcomer, 999)
+  expect story.sent() == [(11, 10), (13, 178)]
+  expect story.dropped() == [(21, 202, :expired)]
+}
+
 test "unsubscribing drops what's held, ends each journey and starts no more" {
   plan = plan_of(
     [[when(:joins), send("A")], [when(:joins), :wait(9)], [when(:goes_idle(1)), send("B")]],
