@@ -111,6 +111,13 @@ spec fn Obstacle.stood_in_the_way(
   }
 }
 
+// Whether this hour was a quiet one, or the cap was full, or a higher priority went in it.
+pub spec fn Mailbox.was_closed_to(self, rank: Rank, hour: Hour) -> Bool {
+  @policy.is_quiet(hour)
+    or @sent.count(message => 0 < hour - message.at < 7 * 24) >= @policy.weekly_cap
+    or any message in @sent { message.at == hour and message.letter.rank < rank }
+}
+
 // How many letters this campaign has posted from this card, whatever became of them.
 pub spec fn Mailbox.copies(self, rank: Int, card: Int) -> Int {
   opaque
@@ -292,6 +299,17 @@ pub proof fn no_week_is_over_the_cap(mailbox: Mailbox, start: Hour) {
     <= mailbox.policy.weekly_cap
 
   spacing_limits_a_week(mailbox.sent, mailbox.policy.weekly_cap, start)
+}
+
+// In an hour when a message went, the way was open for any of higher priority.
+pub proof fn the_way_was_open(mailbox: Mailbox, winner: Sent) {
+  require mailbox.sent.has(winner)
+  claim every rank in 0..winner.letter.rank { not mailbox.was_closed_to(rank, winner.at) }
+
+  start = winner.at - 167
+  spacing_limits_a_week(mailbox.sent, mailbox.policy.weekly_cap, start)
+  prove mailbox.sent.count(message => 0 < winner.at - message.at < 7 * 24)
+    < mailbox.sent.count(message => start <= message.at < start + 7 * 24)
 }
 
 proof fn spacing_limits_a_week(sent: [Sent], cap: Size, start: Hour) {

@@ -1,7 +1,7 @@
 // Runs one member through all the campaigns at once.
 import ./clock { Hour }
 import ./journey { Exit, Journey, entry_hour, has_run_out, may_stay }
-import ./mailbox { Letter, Mailbox, Sent }
+import ./mailbox { Letter, Mailbox, Sent, the_way_was_open }
 import ./member { Member }
 import ./plan { Campaign, Outlet, Plan }
 
@@ -22,6 +22,13 @@ pub spec fn Story.drops_for_cause(self, plan: Plan, campaigns: [Campaign]) -> Bo
     and (every letter in @mailbox.held {
       plan.patience_at(letter.card) is some(patience) and @mailbox.now - letter.due <= patience
     })
+}
+
+// A message runs out of time only in an hour when it couldn't have been sent.
+pub spec fn Story.drops_as_a_last_resort(self) -> Bool {
+  every drop in @mailbox.dropped {
+    if drop.reason == :expired { @mailbox.was_closed_to(drop.letter.rank, drop.at) }
+  }
 }
 
 // Each journey starts at its own campaign's trigger and follows the wires. The letters with that
@@ -92,6 +99,7 @@ pub fn run(plan: Plan, member: Member, until: Hour) -> Story {
   }
 
   claim result.drops_for_cause(plan, plan.campaigns())
+  claim result.drops_as_a_last_resort()
   claim result.posts_as_wired(plan, plan.campaigns())
   claim result.has_true_statuses(plan, plan.campaigns())
 
@@ -180,8 +188,8 @@ pub fn Story.has_reached(self, card: Int) -> Bool {
 }
 
 // This is priority as the loser would check it. When a message goes, each one of higher priority
-// that has come due has already been sent, or run out of time, or had its campaign ended by a
-// workout.
+// that has come due has already been sent, or ran out of time in an earlier hour, or had its
+// campaign ended by a workout.
 pub proof fn no_message_makes_way_for_a_lower_one(
   story: Story,
   plan: Plan,
@@ -189,6 +197,7 @@ pub proof fn no_message_makes_way_for_a_lower_one(
   winner: Sent,
 ) {
   require story.drops_for_cause(plan, campaigns) and story.mailbox.sent.has(winner)
+  require story.drops_as_a_last_resort()
   require story.mailbox.unsubscribed_at == story.member.unsubscribed_at
   claim every letter in story.mailbox.held { not is_ahead_of(letter, winner) }
   claim every other in story.mailbox.sent {
@@ -197,12 +206,14 @@ pub proof fn no_message_makes_way_for_a_lower_one(
 
   claim every drop in story.mailbox.dropped {
     if is_ahead_of(drop.letter, winner) {
-      (plan.patience_at(drop.letter.card) is some(hours) and drop.letter.due + hours <= winner.at)
+      (plan.patience_at(drop.letter.card) is some(hours) and drop.letter.due + hours < winner.at)
         or (campaigns.get(drop.letter.rank)?.trigger.ends_on_workout == true
           and drop.at <= winner.at
           and story.member.workouts.has(drop.at))
     }
   }
+
+  the_way_was_open(story.mailbox, winner)
 }
 
 spec fn is_ahead_of(letter: Letter, message: Sent) -> Bool {
