@@ -35,11 +35,12 @@ These hold for every run that the page makes, with any plan and any members. The
 - No member gets a message during quiet hours.
 - No member gets more messages than the cap in any seven days.
 - The higher priority wins. When a message goes, each one of higher priority that has come due to
-  that member has already been sent, or run out of time, or had its campaign ended by a workout.
+  that member has already been sent, or ran out of time in an earlier hour, or had its campaign ended
+  by a workout.
 - A member starts at the campaign's trigger and follows its wires. Each message that they come to is
   sent, dropped or still held, exactly once, and carries that campaign's priority.
-- A message is dropped only in the hour when its card's time runs out, or the member unsubscribes,
-  or a workout ends its campaign. None is held for longer than its card allows.
+- A message is dropped only in the hour when its card's time runs out and it still can't go, or the
+  member unsubscribes, or a workout ends its campaign. None is held for longer than its card allows.
 - Each hour that a message is held from a subscribed member has a reason noted, and it's true: quiet
   hours, a full cap, or a higher priority that went in that hour.
 - A member enters a campaign in the first hour when its trigger applies to them, if they're still
@@ -83,9 +84,8 @@ before it saves a change, and before each run. If it isn't, that change or run e
   which campaigns used the cap.
 - A member gets at most one message an hour. The cap counts the last 168 hours, and not a calendar
   week. Everyone is in one time zone.
-- A blocked message is held, and dropped after the time set on its card. The member stays on that
-  card until then, and goes on either way. Drops come first in an hour, so a message whose time runs
-  out just as quiet hours end is lost, and one of lower priority may go in that hour.
+- A blocked message is held for at most the time set on its card, and is dropped if it still can't
+  go then. The member stays on that card until it's sent or dropped, and goes on either way.
 - A member enters each campaign only once. Unsubscribing removes them from all campaigns, and a
   campaign can also remove them when they work out. Wires can't loop. Campaigns can share cards, and
   a shared wire counts a member once for each campaign that brings them through it.

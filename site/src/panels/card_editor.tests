@@ -73,7 +73,7 @@ const number_fields: List<(Int, Text, Int, Text)> = [
   (12, "Wait for", 1440, "Choose from 1 hour to 60 days."),
   (20, "Days before renewal", 30, "Choose from 1 to 30 days."),
   (21, "Days to look back", 30, "Choose from 1 to 30 days."),
-  (22, "Drop if held for", 60, "Choose from 1 hour to 60 days."),
+  (22, "Hold for at most", 60, "Choose from 1 hour to 60 days."),
   (30, "Workouts since day 1", 50, "Choose a number from 1 to 50."),
 ]
 

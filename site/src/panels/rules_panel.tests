@@ -1,15 +1,19 @@
 import test_tabs { css, open_tab }
 import ../helpers { joiners, open_with, saved_plan }
-import ../rules/plan { Plan, plan_of, send, when }
+import ../rules/plan { Plan, no_limits, plan_of, send, when }
+import ../rules/policy { Policy }
 
 with test_tabs
 
-// Both write to each new member at once, and neither message can wait.
+// Both write to each new member at once, and the cap has room for only one.
 fn rivals() -> Plan {
-  plan_of([
-    [when(:joins, name: "First"), send("A", patience: 1)],
-    [when(:joins, name: "Second"), send("B", patience: 1)],
-  ])
+  plan_of(
+    [
+      [when(:joins, name: "First"), send("A", patience: 1)],
+      [when(:joins, name: "Second"), send("B", patience: 1)],
+    ],
+    policy: Policy { ..no_limits, weekly_cap: 1 },
+  )
 }
 
 test "a campaign's row counts everyone who entered once" {

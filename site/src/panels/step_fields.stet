@@ -126,7 +126,7 @@ view MessageFields(message: Message, on.set: Message) {
     on.set={on.set(Message { ..message, subject: value })}
   />
   <SpanField
-    label="Drop if held for"
+    label="Hold for at most"
     hours={message.patience}
     on.set={on.set(Message { ..message, patience: value })}
   />

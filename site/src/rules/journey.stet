@@ -129,10 +129,17 @@ pub fn Journey.next_hour(self) -> Hour? {
 pub fn Journey.begin_hour(edit self, plan: Plan, member: Member, edit mailbox: Mailbox) {
   proved require plan.is_well_formed()
   proved require @agrees_with(mailbox, plan) and @is_done_until(mailbox.now)
-  proved require @has_earned_status(plan, mailbox.now + 1)
+  proved require @has_earned_status(plan, mailbox.now + 1) and @heeds(mailbox.unsubscribed_at)
   proved require @follows_wires(plan)
   claim @follows_wires(plan) and @start() == (old self).start()
-  claim @agrees_with(mailbox, plan) and @is_done_until(mailbox.now + 1)
+  claim @agrees_with(mailbox, plan) and @is_done_until(mailbox.now)
+  claim @is_ready_for_delivery(mailbox)
+  claim every drop in mailbox.dropped {
+    (old mailbox.dropped).has(drop)
+      or drop.reason != :expired
+      or (drop.at == mailbox.now and mailbox.is_closed_to(@rank))
+  }
+
   claim @has_earned_status(plan, mailbox.now + 1)
   claim differ_only_for(@rank, old mailbox, mailbox)
 
@@ -142,8 +149,9 @@ pub fn Journey.begin_hour(edit self, plan: Plan, member: Member, edit mailbox: M
   if @exit is some(exit) and exit.at <= now {
     mailbox.withdraw(@rank, exit.reason)
     @end(:removed, now)
-  } else if @wakes_at <= now {
-    // A journey that wakes at a message has run out of patience, and goes on without it.
+  } else if @wakes_at <= now and not mailbox.is_about_to_send(@rank) {
+    // A journey that wakes at a message has run out of patience, and goes on without it, unless it
+    // can go in this very hour. That's known by now, since the higher priorities have posted.
     mailbox.withdraw(@rank, :expired)
     @move_on(plan, member, edit mailbox, now)
   }
@@ -161,6 +169,7 @@ pub fn Journey.move_on(edit self, plan: Plan, member: Member, edit mailbox: Mail
   claim @agrees_with(mailbox, plan) and @is_done_until(now + 1)
   claim @has_earned_status(plan, now + 1)
   claim differ_only_for(@rank, old mailbox, mailbox)
+  claim identical(mailbox.dropped, old mailbox.dropped)
 
   var branch = Branch.next
   loop {

@@ -118,6 +118,11 @@ pub spec fn Mailbox.was_closed_to(self, rank: Rank, hour: Hour) -> Bool {
     or any message in @sent { message.at == hour and message.letter.rank < rank }
 }
 
+// Whether that will be so of this hour.
+pub spec fn Mailbox.is_closed_to(self, rank: Rank) -> Bool {
+  @is_subscribed() and (not @is_open() or any letter in @held { letter.rank < rank })
+}
+
 // How many letters this campaign has posted from this card, whatever became of them.
 pub spec fn Mailbox.copies(self, rank: Int, card: Int) -> Int {
   opaque
@@ -180,6 +185,7 @@ pub fn Mailbox.withdraw(edit self, rank: Rank, reason: DropReason) {
 
   // This campaign's letter is dropped, and no other's.
   claim every letter in @held { letter.rank != rank }
+  claim every letter in old @held { letter.rank == rank or @has_letter_from(letter.rank) }
   claim every drop in @dropped {
     (old @dropped).has(drop)
       or (drop.letter.rank == rank
@@ -196,11 +202,7 @@ pub fn Mailbox.withdraw(edit self, rank: Rank, reason: DropReason) {
 // the others notes what held it up. Returns the rank of the campaign whose letter went.
 pub fn Mailbox.deliver(edit self) -> Rank? {
   // A letter is never held back without a reason, and none is lost.
-  claim (result is not none)
-    == old (not @held.is_empty()
-      and @is_subscribed()
-      and not @is_full()
-      and not @policy.is_quiet(@now))
+  claim (result is not none) == old (not @held.is_empty() and @is_open())
   claim @sent.size == old @sent.size + Int(result is not none)
   claim @held.size + @sent.size == old @held.size + old @sent.size
   claim @has_same_letters(old self)
@@ -209,7 +211,19 @@ pub fn Mailbox.deliver(edit self) -> Rank? {
   claim if result is some(rank) {
     @sent.last()?.letter.rank == rank
       and (old @held).any(letter => letter.rank == rank)
+      and (old @held).all(letter => letter.rank >= rank)
       and @held.all(letter => letter.rank != rank)
+  }
+
+  // What was closed stays closed, and this hour was closed to each rank that had no chance in it.
+  claim every drop in @dropped {
+    if (old self).was_closed_to(drop.letter.rank, drop.at) {
+      @was_closed_to(drop.letter.rank, drop.at)
+    }
+  }
+
+  claim every rank: Rank {
+    if (old self).is_closed_to(rank) { @was_closed_to(rank, old @now) }
   }
 
   proof count_same(@sent, it => @now - it.at < 7 * 24, it => 0 < @now - it.at < 7 * 24)
@@ -227,6 +241,18 @@ pub fn Mailbox.deliver(edit self) -> Rank? {
 
   @now = hours_after(@now, 1)
   winner
+}
+
+// Whether this campaign's letter would go, if the hour ended now.
+pub fn Mailbox.is_about_to_send(self, rank: Rank) -> Bool {
+  @has_letter_from(rank) and @held.all(letter => letter.rank >= rank) and @is_open()
+}
+
+pub fn Mailbox.has_letter_from(self, rank: Int) -> Bool { @held.any(letter => letter.rank == rank) }
+
+// Whether the rules let a message go in this hour.
+pub fn Mailbox.is_open(self) -> Bool {
+  @is_subscribed() and not @is_full() and not @policy.is_quiet(@now)
 }
 
 fn Mailbox.is_subscribed(self) -> Bool {

@@ -102,6 +102,8 @@ fn Model.walk(edit self, rank: Rank, ends_on_workout: Bool, now: Int) {
   } else if step is :wait(hours) and now - walker.since == hours {
     @leave(rank, now, now)
   } else if step is :message(message) and now - walker.since == message.patience {
+    is_first = @walkers[..rank].all(other => other.letter is none)
+    if is_first and @obstacle(now) is none { return }
     @drop_letter(rank, :expired, now)
     @leave(rank, now, now)
   }
@@ -115,17 +117,21 @@ fn Model.hold_all(edit self, obstacle: Obstacle, now: Int) {
   }
 }
 
-fn Model.send_one(edit self, now: Int) {
-  rank = @walkers.find_where(walker => walker.letter is not none) else return
-  if @sent.count(it => now - it.at < 168) >= @plan.policy.weekly_cap {
-    return @hold_all(:cap_reached, now)
-  }
+fn Model.obstacle(self, now: Int) -> Obstacle? {
+  if @sent.count(it => now - it.at < 168) >= @plan.policy.weekly_cap { return :cap_reached }
 
   var quiet: Int = @plan.policy.quiet_from
   while quiet != @plan.policy.quiet_until {
-    if quiet == now % 24 { return @hold_all(:quiet_hours, now) }
+    if quiet == now % 24 { return :quiet_hours }
     quiet = (quiet + 1) % 24
   }
+
+  none
+}
+
+fn Model.send_one(edit self, now: Int) {
+  rank = @walkers.find_where(walker => walker.letter is not none) else return
+  if @obstacle(now) is some(obstacle) { return @hold_all(obstacle, now) }
 
   letter = @walkers[rank].letter.take() else panic("this walker was found by its letter")
   @sent.push(Sent { letter, at: now })

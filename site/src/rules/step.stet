@@ -28,7 +28,7 @@ pub type Question =
 // A campaign is a trigger, together with whatever is wired after it.
 pub data Trigger is Json { name: Title, hue: Hue, event: Event, ends_on_workout: Bool = false }
 
-// A message that has been held for `patience` hours is dropped.
+// A message that has been held for `patience` hours, and still can't go, is dropped.
 pub data Message is Json { subject: Title, patience: Hours = 2 * day }
 
 pub type Step = trigger(Trigger) | wait(Hours) | condition(Question) | message(Message)

@@ -108,7 +108,7 @@ pub fn run(plan: Plan, member: Member, until: Hour) -> Story {
   spec entered = journeys
   loop {
     invariant are_in_step(journeys, mailbox, plan) and are_done_until(journeys, mailbox.now)
-    invariant have_earned_statuses(journeys, plan, mailbox.now)
+    invariant have_earned_statuses(journeys, plan, mailbox.now) and had_no_chance(mailbox, 0)
     invariant carry_on_from(journeys, entered) and 0 <= mailbox.now <= max(until, 0)
 
     mailbox.skip_to(next_busy_hour(journeys, until))
@@ -131,6 +131,7 @@ fn enter(campaigns: [Campaign], member: Member, until: Hour) -> List<Journey?> {
         and journey.card == campaigns[rank].id
         and journey.trail.is_empty()
         and journey.status == :waiting
+        and journey.heeds(member.unsubscribed_at)
         and journey.exits_in_time(member, campaigns[rank].trigger)
         and if journey.exit is some(exit) {
           exit.at > journey.entered_at and exit.is_true_of(member, campaigns[rank].trigger)
@@ -159,18 +160,18 @@ fn next_busy_hour(journeys: [Journey?], until: Hour) -> Hour {
 fn play_hour(plan: Plan, member: Member, edit journeys: List<Journey?>, edit mailbox: Mailbox) {
   proved require plan.is_well_formed()
   proved require are_in_step(journeys, mailbox, plan) and are_done_until(journeys, mailbox.now)
-  proved require have_earned_statuses(journeys, plan, mailbox.now)
+  proved require have_earned_statuses(journeys, plan, mailbox.now) and had_no_chance(mailbox, 0)
   claim are_in_step(journeys, mailbox, plan) and are_done_until(journeys, mailbox.now)
-  claim have_earned_statuses(journeys, plan, mailbox.now)
+  claim have_earned_statuses(journeys, plan, mailbox.now) and had_no_chance(mailbox, 0)
   claim carry_on_from(journeys, old journeys) and mailbox.now == old mailbox.now + 1
 
   now = mailbox.now
   for rank, edit place in journeys {
     invariant are_in_step(journeys, mailbox, plan) and carry_on_from(journeys, old journeys)
-    invariant have_earned_statuses(journeys, plan, now + 1)
+    invariant have_earned_statuses(journeys, plan, now + 1) and had_no_chance(mailbox, rank)
     invariant mailbox.now == now
       and are_done_until(journeys, now)
-      and are_done_until(journeys[..rank], now + 1)
+      and are_ready_for_delivery(journeys[..rank], mailbox)
 
     if edit place is some(journey) { journey.begin_hour(plan, member, edit mailbox) }
   }

@@ -7,9 +7,21 @@ pub spec fn Journey.exits_in_time(self, member: Member, trigger: Trigger) -> Boo
   }
 }
 
+// The exit comes no later than the hour when the member unsubscribes, and isn't for lack of time.
+pub spec fn Journey.heeds(self, unsubscribed_at: Hour?) -> Bool {
+  @exit?.reason != :expired
+    and if unsubscribed_at is some(cutoff) { @exit is some(exit) and exit.at <= cutoff }
+}
+
 // Nothing that this journey had to do before this hour is left undone.
 pub spec fn Journey.is_done_until(self, hour: Int) -> Bool {
   if @status == :waiting { hour <= @wakes_at and hour <= (@exit?.at else hour) }
+}
+
+// Or else all that's left for it in this hour is to send its message, which will go.
+pub spec fn Journey.is_ready_for_delivery(self, mailbox: Mailbox) -> Bool {
+  @is_done_until(mailbox.now + 1)
+    or (mailbox.is_about_to_send(@rank) and mailbox.now < (@exit?.at else (mailbox.now + 1)))
 }
 
 // A journey waits only where there's something to wait for, finishes only before its exit comes,
@@ -49,7 +61,11 @@ spec fn Journey.explains(self, dropped: [Dropped], plan: Plan) -> Bool {
 // Between these two mailboxes, no other campaign's letter was posted or dropped, and no time
 // passed.
 pub spec fn differ_only_for(rank: Rank, before: Mailbox, after: Mailbox) -> Bool {
-  after.now == before.now
+  identical(after.sent, before.sent)
+    and after.policy == before.policy
+    and after.unsubscribed_at == before.unsubscribed_at
+    and after.now == before.now
+    and (every letter in before.held { letter.rank == rank or after.has_letter_from(letter.rank) })
     and (every letter in after.held { letter.rank == rank or before.is_holding(letter) })
     and (every drop in after.dropped { drop.letter.rank == rank or before.dropped.has(drop) })
     and every other: Int {

@@ -4,7 +4,10 @@ part of story
 spec fn are_in_step(journeys: [Journey?], mailbox: Mailbox, plan: Plan) -> Bool {
   (every rank, place in journeys {
     if place is some(journey) {
-      journey.rank == rank and journey.follows_wires(plan) and journey.agrees_with(mailbox, plan)
+      journey.rank == rank
+        and journey.follows_wires(plan)
+        and journey.agrees_with(mailbox, plan)
+        and journey.heeds(mailbox.unsubscribed_at)
     }
   })
     and (every letter in mailbox.held { has_entered(journeys, letter.rank) })
@@ -23,6 +26,26 @@ spec fn has_entered(journeys: [Journey?], rank: Int) -> Bool {
 spec fn are_done_until(journeys: [Journey?], hour: Int) -> Bool {
   every place in journeys {
     if place is some(journey) { journey.is_done_until(hour) }
+  }
+}
+
+spec fn are_ready_for_delivery(journeys: [Journey?], mailbox: Mailbox) -> Bool {
+  every place in journeys {
+    if place is some(journey) { journey.is_ready_for_delivery(mailbox) }
+  }
+}
+
+// Each letter that ran out of time had no chance in its last hour. In the present hour, that has
+// only happened to the first `ranks_done` campaigns.
+spec fn had_no_chance(mailbox: Mailbox, ranks_done: Int) -> Bool {
+  every drop in mailbox.dropped {
+    if drop.reason == :expired {
+      if drop.at == mailbox.now {
+        drop.letter.rank < ranks_done and mailbox.is_closed_to(drop.letter.rank)
+      } else {
+        mailbox.was_closed_to(drop.letter.rank, drop.at)
+      }
+    }
   }
 }
 
