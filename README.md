@@ -44,7 +44,8 @@ These hold for every run that the page makes, with any plan and any members. The
 - Each hour that a message is held from a subscribed member has a reason noted, and it's true: quiet
   hours, a full cap, or a higher priority that went in that hour.
 - A member enters a campaign in the first hour when its trigger applies to them, if they're still
-  subscribed. They're removed in the first hour when they do something that ends it.
+  subscribed. They're removed in the first later hour when they do something that ends it, and it
+  sends them nothing from then on. A workout in the very hour of entering doesn't end it.
 - Everyone who entered a campaign is counted exactly once, as things stand when the run stops: as
   removed, as finished if they left by an outlet with no wire, or as waiting at a wait or a message.
 - Each member's run comes to an end, and doesn't panic unless a sum of hours overflows 64 bits.

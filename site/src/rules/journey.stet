@@ -34,6 +34,11 @@ pub spec fn has_run_out(drop: Dropped, plan: Plan) -> Bool {
   drop.reason == :expired and plan.patience_at(drop.letter.card) == drop.at - drop.letter.due
 }
 
+// Whether the letter's card allows it to be held until this hour.
+pub spec fn is_in_time(letter: Letter, hour: Int, plan: Plan) -> Bool {
+  plan.patience_at(letter.card) is some(patience) and hour - letter.due <= patience
+}
+
 pub type Journey {
   pub readonly rank: Rank,
   pub readonly entered_at: Hour,

@@ -207,6 +207,13 @@ pub fn Mailbox.deliver(edit self) -> Rank? {
   claim @held.size + @sent.size == old @held.size + old @sent.size
   claim @has_same_letters(old self)
   claim every letter in @held { (old self).is_holding(letter) }
+  claim every message in @sent {
+    (old @sent).has(message)
+      or (message.at == old @now
+        and result == message.letter.rank
+        and (old self).is_holding(message.letter))
+  }
+
   claim @now == old @now + 1 and identical(@dropped, old @dropped)
   claim if result is some(rank) {
     @sent.last()?.letter.rank == rank

@@ -46,6 +46,7 @@ pub fn Report.new(plan: Plan, members: [Member], tolerance: Tolerance, until: Ho
   // Each story keeps the rules that story.stet spells out.
   claim every story in result.stories { story.drops_for_cause(plan, result.campaigns) }
   claim every story in result.stories { story.drops_as_a_last_resort() }
+  claim every story in result.stories { story.sends_in_time(plan, result.campaigns) }
   claim every story in result.stories { story.posts_as_wired(plan, result.campaigns) }
   claim every story in result.stories { story.has_true_statuses(plan, result.campaigns) }
 

@@ -1,6 +1,6 @@
 // Runs one member through all the campaigns at once.
 import ./clock { Hour }
-import ./journey { Exit, Journey, entry_hour, has_run_out, may_stay }
+import ./journey { Exit, Journey, entry_hour, has_run_out, is_in_time, may_stay }
 import ./mailbox { Letter, Mailbox, Sent, the_way_was_open }
 import ./member { Member }
 import ./plan { Campaign, Outlet, Plan }
@@ -18,10 +18,19 @@ pub spec fn Story.drops_for_cause(self, plan: Plan, campaigns: [Campaign]) -> Bo
     has_run_out(drop, plan)
       or (campaigns.get(drop.letter.rank) is some(campaign)
         and Exit { at: drop.at, reason: drop.reason }.is_true_of(@member, campaign.trigger))
-  })
-    and (every letter in @mailbox.held {
-      plan.patience_at(letter.card) is some(patience) and @mailbox.now - letter.due <= patience
-    })
+  }) and every letter in @mailbox.held { is_in_time(letter, @mailbox.now, plan) }
+}
+
+// No message is sent or dropped later than its card allows, and none is sent once the member has
+// done something that ends its campaign.
+pub spec fn Story.sends_in_time(self, plan: Plan, campaigns: [Campaign]) -> Bool {
+  (every drop in @mailbox.dropped { is_in_time(drop.letter, drop.at, plan) })
+    and every message in @mailbox.sent {
+      is_in_time(message.letter, message.at, plan)
+        and @journeys.get(message.letter.rank) is some(some(journey))
+        and campaigns.get(message.letter.rank) is some(campaign)
+        and may_stay(@member, campaign.trigger, journey.entered_at, message.at)
+    }
 }
 
 // A message runs out of time only in an hour when it couldn't have been sent.
@@ -100,6 +109,7 @@ pub fn run(plan: Plan, member: Member, until: Hour) -> Story {
 
   claim result.drops_for_cause(plan, plan.campaigns())
   claim result.drops_as_a_last_resort()
+  claim result.sends_in_time(plan, plan.campaigns())
   claim result.posts_as_wired(plan, plan.campaigns())
   claim result.has_true_statuses(plan, plan.campaigns())
 
@@ -109,6 +119,7 @@ pub fn run(plan: Plan, member: Member, until: Hour) -> Story {
   loop {
     invariant are_in_step(journeys, mailbox, plan) and are_done_until(journeys, mailbox.now)
     invariant have_earned_statuses(journeys, plan, mailbox.now) and had_no_chance(mailbox, 0)
+    invariant were_sent_in_time(mailbox.sent, journeys, plan)
     invariant carry_on_from(journeys, entered) and 0 <= mailbox.now <= max(until, 0)
 
     mailbox.skip_to(next_busy_hour(journeys, until))
@@ -161,14 +172,17 @@ fn play_hour(plan: Plan, member: Member, edit journeys: List<Journey?>, edit mai
   proved require plan.is_well_formed()
   proved require are_in_step(journeys, mailbox, plan) and are_done_until(journeys, mailbox.now)
   proved require have_earned_statuses(journeys, plan, mailbox.now) and had_no_chance(mailbox, 0)
+  proved require were_sent_in_time(mailbox.sent, journeys, plan)
   claim are_in_step(journeys, mailbox, plan) and are_done_until(journeys, mailbox.now)
   claim have_earned_statuses(journeys, plan, mailbox.now) and had_no_chance(mailbox, 0)
   claim carry_on_from(journeys, old journeys) and mailbox.now == old mailbox.now + 1
+  claim were_sent_in_time(mailbox.sent, journeys, plan)
 
   now = mailbox.now
   for rank, edit place in journeys {
     invariant are_in_step(journeys, mailbox, plan) and carry_on_from(journeys, old journeys)
     invariant have_earned_statuses(journeys, plan, now + 1) and had_no_chance(mailbox, rank)
+    invariant identical(mailbox.sent, old mailbox.sent)
     invariant mailbox.now == now
       and are_done_until(journeys, now)
       and are_ready_for_delivery(journeys[..rank], mailbox)

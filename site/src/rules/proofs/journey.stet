@@ -53,7 +53,8 @@ spec fn Journey.is_waiting_for(self, held: [Letter], plan: Plan) -> Bool {
 spec fn Journey.explains(self, dropped: [Dropped], plan: Plan) -> Bool {
   every drop in dropped {
     if drop.letter.rank == @rank {
-      has_run_out(drop, plan) or @exit == Exit { at: drop.at, reason: drop.reason }
+      is_in_time(drop.letter, drop.at, plan)
+        and (has_run_out(drop, plan) or @exit == Exit { at: drop.at, reason: drop.reason })
     }
   }
 }

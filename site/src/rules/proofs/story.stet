@@ -49,6 +49,14 @@ spec fn had_no_chance(mailbox: Mailbox, ranks_done: Int) -> Bool {
   }
 }
 
+spec fn were_sent_in_time(sent: [Sent], journeys: [Journey?], plan: Plan) -> Bool {
+  every message in sent {
+    is_in_time(message.letter, message.at, plan)
+      and journeys.get(message.letter.rank) is some(some(journey))
+      and message.at < (journey.exit?.at else (message.at + 1))
+  }
+}
+
 spec fn have_earned_statuses(journeys: [Journey?], plan: Plan, until: Int) -> Bool {
   every place in journeys {
     if place is some(journey) { journey.has_earned_status(plan, until) }
