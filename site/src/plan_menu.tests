@@ -1,3 +1,4 @@
+import json
 import test_tabs { css }
 import ./helpers { joiners, open_with, saved_plan }
 import ./rules/plan { plan_of, send, when }
@@ -15,6 +16,23 @@ test "an example replaces the plan, even under an open inbox, and Undo brings it
   tab.click("Undo")
   expect saved_plan(tab) == mine()
   expect tab.texts(css(".letter strong")) == ["Hi"]
+}
+
+test "the marketer's own plan isn't replaced until they agree to lose it" {
+  tab = open_with(mine())
+  if each(true, false) {
+    tab.click("Examples")
+    tab.click("Designed together")
+  } else {
+    tab.add_file("other.json", "application/json", json.encode(plan_of([])).bytes)
+    tab.type("Open a plan", "other.json")
+  }
+
+  expect saved_plan(tab) == mine()
+  expect tab.has_text(css("dialog"), "only until this page is closed or reloaded")
+  tab.click("Keep mine")
+  tab.reload()
+  expect tab.texts(css(".campaign h3")) == ["1. Mine"]
 }
 
 test "a downloaded plan can be opened again" {
