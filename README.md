@@ -21,8 +21,9 @@ only in Chromium.
 - **Open an inbox** by a face, or by a name under Members. It gives the reasons for each delayed or
   dropped message, and the canvas shows the way that the member took.
 - **Replay** the eight weeks, or drag along the chart to stop the whole page on one day.
-- **Examples** has a better plan to compare with. Your plan is kept in the browser, and can be
-  downloaded and opened again. Ctrl+Z undoes, Delete removes a card and Escape cancels a drag.
+- **Examples** has a better plan to compare with. The browser keeps just one plan, so the page asks
+  before it replaces yours. A plan can be downloaded and opened again.
+- **Keys:** Ctrl+Z undoes, Delete removes the selected card and Escape cancels a drag.
 
 ## The rules that it keeps
 

@@ -1,6 +1,6 @@
 import site
 import extra/panes { Pane, Panes }
-import widgets/dialog { Sheet }
+import widgets/dialog { ConfirmDialog, Sheet }
 import widgets/toasts
 import widgets/tooltips
 import ./commands
@@ -42,6 +42,7 @@ view Page() {
       </p>
     }
     if @is_wide { <SideBySide/> } else { <Stacked/> }
+    <ConfirmDialog/>
     <toasts.ToastList/>
     <tooltips.Tooltips/>
   </div>

@@ -3,6 +3,7 @@ import browser
 import icons { Icon }
 import json
 import uploads { FileButton }
+import widgets/dialog
 import widgets/menus { Menu, MenuItem }
 import widgets/toasts
 import ./canvas/camera
@@ -12,13 +13,30 @@ import ./rules/samples { Sample }
 import ./state/design
 import ./state/selection
 
-fn switch_to(chosen: Plan, name: Str) {
+action switch_to(chosen: Plan, name: Text) {
+  queue if running
+
+  // The browser keeps just one plan, and only an example can be had again.
+  is_safe = chosen == design.current or Sample.all.any(sample => sample.plan() == design.current)
+  if not is_safe and not await agrees_to_replace(name) { return }
+
   selection.select_card(none)
   camera.show_all()
   if chosen == design.current { return }
 
   design.change(it => it = chosen)
-  toasts.show("Opened “{name}”. Undo brings back the plan before it.")
+  toasts.show("Opened “{name}”.")
+}
+
+fn agrees_to_replace(name: Str) -> Bool {
+  await dialog.confirm(
+    "Replace your plan with “{name}”?",
+    detail: "Undo brings yours back only until this page is closed or reloaded. "
+      + "To keep it for good, download it first.",
+    accept: "Replace",
+    decline: "Keep mine",
+    is_destructive: true,
+  )
 }
 
 action open_file(file: File) {

@@ -12,6 +12,7 @@ test "an example replaces the plan, even under an open inbox, and Undo brings it
   tab.click(joiners[0].name)
   tab.click("Examples")
   tab.click("Designed together")
+  tab.click("Replace")
   expect tab.texts(css(".campaign h3")) == ["1. Renewal", "2. Welcome", "3. Comeback"]
   tab.click("Undo")
   expect saved_plan(tab) == mine()
@@ -40,9 +41,10 @@ test "a downloaded plan can be opened again" {
   tab.click("Download this plan")
   tab.click("Examples")
   tab.click("Empty canvas")
+  tab.click("Replace")
   expect tab.count(css(".step")) == 0
   tab.add_file("mine.json", "application/json", tab.downloads()[0].body)
-  tab.type("Open a plan", "mine.json")
+  tab.type("Open a plan", "mine.json")  // An example is replaced with no question.
   expect saved_plan(tab) == mine()
 }
 

@@ -60,6 +60,7 @@ test "a wire's menu adds nothing once Undo has taken that wire away" {
   tab = open_with(start)
   tab.click("Examples")
   tab.click("Designed together")  // There card 12 is a condition, and not a message.
+  tab.click("Replace")
   tab.click(css("#count-12-otherwise"))
   tab.press("ctrl+z")
   tab.click("Add a wait here")
