@@ -1,3 +1,4 @@
+import json
 import test_tabs { css, open_tab }
 import ../helpers { joiners, open_with, saved_plan }
 import ../rules/plan { Plan, no_limits, plan_of, send, when }
@@ -74,6 +75,14 @@ test "Undo can't erase what another tab has saved" {
   open_tab("/").type("Until", "07:00")
   expect tab.is_disabled("Undo")
   expect (saved_plan(tab).policy.quiet_from, saved_plan(tab).policy.quiet_until) == (22, 7)
+}
+
+test "nor can a tab that slept through that save" {
+  tab = open_with(rivals())
+  newer = plan_of([[when(:joins, name: "Newer")]])
+  tab.store(:local, "journeys.plan", json.encode(newer), is_heard: false)
+  tab.type("From", "22:00")
+  expect saved_plan(tab) == newer
 }
 
 test "a saved plan that loops gives way to the sample, and the page says so" {
