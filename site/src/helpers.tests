@@ -1,6 +1,6 @@
 // What the page tests share.
 import json
-import test_tabs { BrowserTab, open_blank_tab }
+import test_tabs { BrowserTab, css, open_blank_tab }
 import ./rules/crowd
 import ./rules/plan { Plan, parse }
 
@@ -18,4 +18,8 @@ pub fn open_with(start: Plan) -> BrowserTab {
 
 pub fn saved_plan(tab: BrowserTab) -> Plan {
   parse(tab.stored(:local, "journeys.plan") else "") else panic("no sound plan is saved")
+}
+
+pub fn notices(tab: BrowserTab) -> List<Text> {
+  tab.texts(css("[data-kind=warning], [role=alert]")).map(text => text.replace("×", "").trim())
 }

@@ -1,5 +1,5 @@
 import test_tabs { BrowserTab, css }
-import ../helpers { joiners, members, open_with, saved_plan }
+import ../helpers { joiners, members, notices, open_with, saved_plan }
 import ../rules/plan { Plan, plan_of, send, when }
 
 with test_tabs
@@ -51,10 +51,6 @@ test "a wait keeps its length when it's given one that makes no sense" {
   expect tab.is_visible("Choose from 1 hour to 60 days.")
   expect tab.value("Wait for") == "2"
   expect saved_plan(tab).card(11).step == :wait(48)
-}
-
-fn notices(tab: BrowserTab) -> List<Text> {
-  tab.texts(css("[data-kind=warning], [role=alert]")).map(text => text.replace("×", "").trim())
 }
 
 // One card for each field that takes a number. They all start at 5.

@@ -1,6 +1,6 @@
 import json
 import test_tabs { css, open_tab }
-import ../helpers { joiners, open_with, saved_plan }
+import ../helpers { joiners, notices, open_with, saved_plan }
 import ../rules/plan { Plan, no_limits, plan_of, send, when }
 import ../rules/policy { Policy }
 
@@ -77,12 +77,35 @@ test "Undo can't erase what another tab has saved" {
   expect (saved_plan(tab).policy.quiet_from, saved_plan(tab).policy.quiet_until) == (22, 7)
 }
 
-test "nor can a tab that slept through that save" {
+test "nor can any change in a tab that slept through that save, which then catches up" {
+  set_time_limit(120s)
   tab = open_with(rivals())
+  for hour in ["20:00", "21:00"] { tab.type("From", hour) }
+  tab.click("Undo")
   newer = plan_of([[when(:joins, name: "Newer")]])
   tab.store(:local, "journeys.plan", json.encode(newer), is_heard: false)
-  tab.type("From", "22:00")
+  match each("From", "Examples", "Undo", "Redo", "Add a wait", "Tidy up") {
+    "From" => tab.type("From", "22:00")
+    "Examples" => for label in ["Examples", "Empty canvas", "Replace"] { tab.click(label) }
+    button => tab.click(button)
+  }
+
   expect saved_plan(tab) == newer
+  expect tab.texts(css(".step strong")) == ["Newer"]
+  expect tab.is_disabled("Undo") and tab.is_disabled("Redo")
+  expect notices(tab)
+    == ["Another tab has changed the plan, and this is the latest. Try that again."]
+}
+
+test "while the browser's storage is full, changes still build on each other" {
+  tab = open_with(rivals())
+  tab.set_storage_full(true)
+  tab.type("From", "22:00")
+  tab.type("Until", "07:00")
+  expect (tab.value("From"), tab.value("Until")) == ("22", "7")
+  tab.set_storage_full(false)
+  tab.type("Weekly cap", "2 messages in any 7 days")
+  expect saved_plan(tab).policy == Policy { quiet_from: 22, quiet_until: 7, weekly_cap: 2 }
 }
 
 test "a saved plan that loops gives way to the sample, and the page says so" {
