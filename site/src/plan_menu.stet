@@ -22,10 +22,7 @@ action switch_to(chosen: Plan, name: Text) {
 
   selection.select_card(none)
   camera.show_all()
-  if chosen == design.current { return }
-
-  design.change(it => it = chosen)
-  toasts.show("Opened “{name}”.")
+  if design.change(it => it = chosen) { toasts.show("Opened “{name}”.") }
 }
 
 fn agrees_to_replace(name: Str) -> Bool {

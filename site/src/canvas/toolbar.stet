@@ -39,7 +39,7 @@ pub view ViewButtons() {
 fn add_card(kind: Kind) {
   id = editing.next_id(design.current)
   near = camera.middle().shifted(-layout.card_width / 2, -layout.card_height / 2)
-  design.change(it => editing.add(edit it, kind, near))
+  if not design.change(it => editing.add(edit it, kind, near)) { return }
   selection.select_card(id)
   camera.bring_into_view(design.current.card(id))
 }

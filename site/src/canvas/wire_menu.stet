@@ -23,13 +23,13 @@ fn add_card(asked: Request, kind: Kind) {
   if not design.current.has_outlet(asked.outlet) { return }
 
   id = editing.next_id(design.current)
-  design.change(it => {
+  is_added = design.change(it => {
     place = asked.place else return editing.insert(edit it, asked.outlet, kind)
     editing.add(edit it, kind, place)
     editing.connect(edit it, asked.outlet, id)
   })
 
-  selection.select_card(id)
+  if is_added { selection.select_card(id) }
 }
 
 pub view WireMenu() {

@@ -114,4 +114,8 @@ test "a saved plan that loops gives way to the sample, and the page says so" {
   tab = open_with(looping)
   expect tab.is_visible("Your saved plan couldn't be read, so this is the sample.")
   expect tab.count(css(".campaign")) == 3
+
+  tab.type("From", "22:00")
+  expect saved_plan(tab).policy.quiet_from == 22
+  expect tab.stored(:local, "journeys.plan.unread") == json.encode(looping)
 }

@@ -1,6 +1,7 @@
 // What the marketer has designed. It's saved in the browser at each change.
 import storage
 import extra/undo { History }
+import widgets/toasts
 import ../rules/plan { Plan, parse }
 import ../rules/samples { Sample }
 
@@ -23,11 +24,11 @@ pub live is_unreadable = @saved.is_unreadable
 pub live can_undo = @history.can_undo()
 pub live can_redo = @history.can_redo()
 
-// Makes a change as one step that can be undone.
-pub fn change(make_change: fn(edit Plan)) {
+// Makes a change as one step that can be undone. Returns whether the plan took it.
+pub fn change(make_change: fn(edit Plan)) -> ignorable Bool {
   var changed = copy @current
   make_change(edit changed)
-  if changed == @current { return }
+  if changed == @current { return false }
 
   // Each edit is proved to keep a plan sound, but nothing makes a caller use one. An unsound plan
   // would be refused at the next reload, and the marketer's work lost.
@@ -47,9 +48,26 @@ pub fn step_forward() {
   if @history.redo(edit restored) { save(restored) }
 }
 
-fn save(changed: Plan) {
-  if changed.without_layout() != @logic { @earlier_logic = @logic }
-  @saved.set(changed)
+// A tab that was frozen has missed what the others saved, and mustn't write over that.
+fn save(changed: Plan) -> ignorable Bool {
+  shown = copy @current
+  is_saved = @saved.change(newest => {
+    if newest != shown { return false }
+    newest = changed
+    true
+  })
+
+  if not is_saved {
+    forget_history()
+    toasts.show(
+      "Another tab has changed the plan, and this is the latest. Try that again.",
+      kind: :warning,
+    )
+  } else if changed.without_layout() != shown.without_layout() {
+    @earlier_logic = shown.without_layout()
+  }
+
+  is_saved
 }
 
 // Otherwise Undo would erase what another tab has just saved.
