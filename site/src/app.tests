@@ -1,4 +1,4 @@
-import test_tabs { css, open_tab }
+import test_tabs { css, open_tab, wait }
 import ./rules/crowd
 
 with test_tabs
@@ -39,6 +39,16 @@ test "a subject that's still being typed is kept when a finger taps outside its 
 
   tab.finger_up()
   expect not tab.is_visible("Done")
+  expect tab.texts(css("#card-2 strong")) == ["Hello"]
+}
+
+test "and when a tablet is turned, or the page is reloaded" {
+  tab = open_tab("/")
+  tab.resize(1180, 820)
+  tab.click(css("#card-2-face"))
+  tab.type("Subject", "Hello")
+  if each(true, false) { tab.resize(820, 1180) } else { tab.reload() }
+  wait(100ms)
   expect tab.texts(css("#card-2 strong")) == ["Hello"]
 }
 
