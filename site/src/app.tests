@@ -1,5 +1,7 @@
 import test_tabs { css, open_tab, wait }
+import ./helpers { open_with, saved_plan }
 import ./rules/crowd
+import ./rules/plan { plan_of, send }
 
 with test_tabs
 
@@ -42,14 +44,18 @@ test "a subject that's still being typed is kept when a finger taps outside its 
   expect tab.texts(css("#card-2 strong")) == ["Hello"]
 }
 
-test "and when a tablet is turned, or the page is reloaded" {
-  tab = open_tab("/")
-  tab.resize(1180, 820)
-  tab.click(css("#card-2-face"))
-  tab.type("Subject", "Hello")
-  if each(true, false) { tab.resize(820, 1180) } else { tab.reload() }
+test "so is any entry, when a tablet is turned either way or the page is left" {
+  set_time_limit(240s)
+  (field, typed, wanted) =
+    each(("Subject", "Hello", send("Hello")), ("Hold for at most", "5", send("Hi", patience: 120)))
+  (width, height) = each((1180, 820), (820, 1180))
+  tab = open_with(plan_of([[send("Hi")]]))
+  tab.resize(width, height)
+  tab.click(css("#card-10-face"))
+  tab.type(field, typed)
+  if each(true, false) { tab.resize(height, width) } else { tab.reload() }
   wait(100ms)
-  expect tab.texts(css("#card-2 strong")) == ["Hello"]
+  expect saved_plan(tab).card(10).step == wanted
 }
 
 test "random use doesn't break the page" {
