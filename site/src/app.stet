@@ -1,3 +1,4 @@
+import browser
 import site
 import extra/panes { Pane, Panes }
 import widgets/dialog { ConfirmDialog, Sheet }
@@ -29,8 +30,23 @@ var is_wide = Window.matches_media(wide_window)
 task follow_the_window {
   loop {
     await Window.wait_for(["resize"])
+    if Window.matches_media(wide_window) == @is_wide { continue }
+    finish_typing()
+    await next_draw()
     @is_wide = Window.matches_media(wide_window)
   }
+}
+
+task save_before_leaving {
+  loop {
+    await Window.wait_for(["pagehide"])
+    finish_typing()
+  }
+}
+
+// A field is saved as it loses the focus, but not if it's taken away while it has it.
+fn finish_typing() {
+  if document.active_element is some(focused) { focused.blur() }
 }
 
 view Page() {
