@@ -132,6 +132,33 @@ test "a card can be deleted by a key in the middle of a drag, and brought back b
   expect tab.bounding_box(css("#card-11")).x == tab.bounding_box(css("#card-10")).x
 }
 
+test "a press on a card or a dot works straight after typing, which it saves" {
+  tab = open_with(unfinished())
+  tab.click(css("#card-20-face"))
+  tab.type("Subject", "Hello")
+  if each(true, false) {
+    drag_to_bare_canvas(tab, "#card-10")
+    tab.pointer_up()
+    expect saved_plan(tab).card(10).spot != unfinished().card(10).spot
+  } else {
+    tab.drag(css("#card-11 .outlet"), css("#card-20"))
+    expect saved_plan(tab).card(11).next == 20
+  }
+
+  expect saved_plan(tab).card(20).step == send("Hello")
+}
+
+test "dragging a card isn't a click, which in a narrow window would cover the canvas" {
+  tab = open_with(unfinished())
+  tab.resize(1000, 800)
+  drag_to_bare_canvas(tab, "#card-20")
+  tab.pointer_up()
+  expect saved_plan(tab) != unfinished() and tab.count(css("dialog")) == 0
+
+  if each(true, false) { tab.click(css("#card-20-face")) } else { tab.press("enter") }
+  expect tab.count(css("dialog")) == 1
+}
+
 test "Backspace in a field leaves the card alone" {
   tab = open_with(unfinished())
   tab.click(css("#card-20-face"))
