@@ -159,6 +159,16 @@ test "dragging a card isn't a click, which in a narrow window would cover the ca
   expect tab.count(css("dialog")) == 1
 }
 
+test "a click that wobbles is still a click, however far out the view is" {
+  tab = open_with(unfinished())
+  for _ in 0..7 { tab.click("Zoom out") }
+  tab.point_at(css("#card-20"), 8.0, 5.0)
+  tab.pointer_down()
+  tab.point_at(css("#card-20"), 12.0, 5.0)
+  tab.pointer_up()
+  expect tab.value("Subject") == "Hi" and tab.is_disabled("Undo")
+}
+
 test "Backspace in a field leaves the card alone" {
   tab = open_with(unfinished())
   tab.click(css("#card-20-face"))

@@ -9,14 +9,17 @@ import ./camera
 import ./geometry { Curve, outlet_spot }
 import ./wire_menu
 
-// A press that moves less than this is a click.
-const slack = 5
+// A press that moves no more than this many pixels on the screen is a click.
+const slack = 5.0
 
 pub type Held = card(Int) | wire(Outlet)
 
 data Drag { held: Held, pointer_id: Int, from: Spot, to: Spot, has_moved: Bool = false }
 
 var drag: Drag? = none
+
+// This outlasts the drag, since the browser sends a click after the drop.
+var has_press_moved = false
 
 pub live is_dragging = @drag is not none
 
@@ -31,16 +34,20 @@ pub live held_outlet = @drag?.outlet()
 
 pub live held_wire = @drag?.curve(design.current)
 
-// A key or another tab may take away what's held, and then its drop would never be heard.
+// A key or another tab may take away what's held, and then its drop would never be heard. But the
+// press itself changes the plan if it ends some typing, and then the drag has to go on.
 task cancel_when_the_plan_changes {
   restart on design.current
 
-  cancel()
+  if @drag is some(drag) and (drag.has_moved or not design.current.has_outlet(drag.grip())) {
+    cancel()
+  }
 }
 
 pub fn begin(held: Held, pointer: PointerEvent) {
   if pointer.button != 0 { return }
   spot = camera.spot_under(pointer)
+  @has_press_moved = false
   @drag = Drag { held, pointer_id: pointer.id, from: spot, to: spot }
 }
 
@@ -48,7 +55,11 @@ pub fn follow(pointer: PointerEvent) {
   spot = camera.spot_under(pointer)
   if edit @drag is some(drag) and drag.pointer_id == pointer.id {
     drag.to = spot
-    if (spot.x - drag.from.x).abs() + (spot.y - drag.from.y).abs() > slack { drag.has_moved = true }
+    distance = (spot.x - drag.from.x).abs() + (spot.y - drag.from.y).abs()
+    if F64(distance) * camera.placement.scale > slack {
+      drag.has_moved = true
+      @has_press_moved = true
+    }
   }
 }
 
@@ -65,6 +76,11 @@ pub fn drop(pointer: PointerEvent) {
     :wire(outlet) if ended.has_moved => drop_wire(outlet, ended.to, pointer)
     :wire(outlet) => wire_menu.open(outlet, :point(pointer.client_x, pointer.client_y))
   }
+}
+
+// A click by a key has no count, and the browser sends none for a finger that has really moved.
+pub fn ends_a_drag(click: PointerEvent) -> Bool {
+  @has_press_moved and click.click_count > 0 and not click.touch
 }
 
 pub fn cancel() { @drag = none }
@@ -93,6 +109,14 @@ fn Drag.applied_to(self, take plan: Plan) -> Plan {
   }
 
   plan
+}
+
+// What has to stay in the plan for the drag to go on. Every card has a `next` outlet.
+fn Drag.grip(self) -> Outlet {
+  match @held {
+    :card(card) => Outlet { card }
+    :wire(outlet) => outlet
+  }
 }
 
 fn Drag.outlet(self) -> Outlet? {

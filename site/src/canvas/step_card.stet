@@ -33,7 +33,7 @@ pub view StepCard(card: Card, hue: Hue?, is_loose: Bool) {
       on.pointerdown={dragging.begin(:card(card.id), event)}
       on.pointermove={}
       on.focus={if not dragging.is_dragging { camera.bring_into_view(card) }}
-      on.click={selection.select_card(card.id)}
+      on.click={if not dragging.ends_a_drag(event) { selection.select_card(card.id) }}
     >
       <KindIcon kind={card.step.kind()}/>
       <strong>{card.step.title()}</strong>
