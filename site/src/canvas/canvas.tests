@@ -1,6 +1,6 @@
 import test_tabs { BrowserTab, css }
 import ../helpers { joiners, open_with, saved_plan }
-import ../rules/plan { Plan, plan_of, send, when }
+import ../rules/plan { Plan, Spot, plan_of, send, when }
 
 with test_tabs
 
@@ -197,4 +197,23 @@ test "a wire is as thick as the share of members who passed" {
 
   expect widths[1] == 1.5
   expect ((widths[0] - widths[1]) / 24.0 * 300.0).round() == F64(joiners.size)
+}
+
+test "Show everything shows every card, however far apart they are" {
+  set_time_limit(120s)
+  var start = unfinished()
+  start.cards[2].spot = each(Spot { x: 5000 }, Spot { y: 4000 }, Spot { x: -30_000, y: -900 })
+  tab = open_with(start)
+  tab.resize(each(390, 1440), 900)
+  tab.click("Show everything")
+  frame = tab.bounding_box(css("#canvas"))
+  for box in tab.bounding_boxes(css(".step")) {
+    expect frame.x <= box.x and box.x + box.width <= frame.x + frame.width
+    expect frame.y <= box.y and box.y + box.height <= frame.y + frame.height
+  }
+
+  // Panning from there doesn't jump to another zoom.
+  width = tab.bounding_box(css("#card-10")).width
+  tab.press_in(css("#canvas"), "down")
+  expect (tab.bounding_box(css("#card-10")).width - width).abs() < 0.01
 }
