@@ -6,6 +6,7 @@ import ../rules/plan { Card, Spot, extent }
 import ../state/design
 
 const min_scale = 0.25
+const least_fitted_scale = 0.0001  // This fits the whole of the canvas in a phone.
 const max_scale = 2.0
 const margin = 14.0
 
@@ -14,7 +15,9 @@ var frame = Rect { x: 0.0, y: 0.0, width: 900.0, height: 700.0 }
 // Until someone pans or zooms, the view keeps the whole plan in its frame.
 var chosen: Placement? = none
 
-pub live placement = @chosen else fitted(design.current.cards, @frame)
+live overview = fitted(design.current.cards, @frame)
+
+pub live placement = @chosen else @overview
 
 fn fitted(cards: [Card], room: Rect) -> Placement {
   left = F64(cards.map(card => card.spot.x).min() else 0)
@@ -22,7 +25,7 @@ fn fitted(cards: [Card], room: Rect) -> Placement {
   width = F64((cards.map(card => card.spot.x).max() else 0) + card_width) - left
   height = F64((cards.map(card => card.spot.y).max() else 0) + row_pitch) - top
   largest = min((room.width - 2.0 * margin) / width, (room.height - margin) / height)
-  scale = largest.clamp(min_scale, 1.15)
+  scale = largest.clamp(least_fitted_scale, 1.15)
 
   Placement { x: (room.width - width * scale) / 2.0 - left * scale, y: margin - top * scale, scale }
 }
@@ -33,7 +36,8 @@ pub fn show_all() { @chosen = none }
 
 pub fn follow(motion: Motion) {
   var moved = @placement
-  moved.follow(motion, min_scale: min_scale, max_scale: max_scale)
+  least = min(min_scale, min(@overview.scale, moved.scale))  // A large plan needs more room.
+  moved.follow(motion, min_scale: least, max_scale: max_scale)
   @chosen = moved
 }
 
