@@ -217,3 +217,29 @@ test "Show everything shows every card, however far apart they are" {
   tab.press_in(css("#canvas"), "down")
   expect (tab.bounding_box(css("#card-10")).width - width).abs() < 0.01
 }
+
+test "the arrows move the card that has the focus, and a held one is a single step to undo" {
+  (key, right, down) = each(("left", -1, 0), ("right", 1, 0), ("up", 0, -1), ("down", 0, 1))
+  tab = open_with(unfinished())
+  other = tab.bounding_box(css("#card-10"))
+  tab.focus(css("#card-20-face"))
+  tab.key_down(key)
+  for _ in 0..2 { tab.key_repeat(key) }
+  tab.key_up(key)
+  expect saved_plan(tab).card(20).spot == Spot { x: 240 + 39 * right, y: 39 * down }
+  if key != "up" { expect tab.bounding_box(css("#card-10")) == other }
+  tab.press("ctrl+z")
+  expect saved_plan(tab) == unfinished() and tab.is_disabled("Undo")
+}
+
+test "Tab brings each card and each wire's count into view" {
+  var start = unfinished()
+  start.cards[2].spot = Spot { x: 3000, y: 2000 }
+  tab = open_with(start)
+  for _ in 0..7 { tab.click("Zoom in") }
+  tab.focus(css("#canvas"))
+  for _ in 0..6 {
+    tab.press("tab")
+    expect tab.bounding_box(css(".world :focus")).overlaps(tab.bounding_box(css("#canvas")))
+  }
+}

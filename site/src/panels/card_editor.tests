@@ -43,6 +43,18 @@ test "a condition splits the members between its wires" {
   expect saved_plan(tab).card(12).targets() == [13]
 }
 
+test "cards that look alike can be told apart when choosing where a wire goes" {
+  var start = plan_of([[when(:joins), :wait(2), send("Hi"), :wait(2)]])
+  start.cards = start.cards.reversed()
+  tab = open_with(start)
+  tab.click(css("#card-10-face"))
+  expect tab.texts(css("option[value='13'], option[value='12'], option[value='11']")) == [
+    "Wait 2 hours (Campaign), 2 of 2 from the top",
+    "Hi (Campaign)",
+    "Wait 2 hours (Campaign), 1 of 2 from the top",
+  ]
+}
+
 test "a wait keeps its length when it's given one that makes no sense" {
   tab = open_with(line())
   tab.click(css("#card-11-face"))

@@ -28,10 +28,12 @@ test "the findings count the pestered, name the cause and show what a change did
   expect tab.is_visible("For {all} of them, First and Second piled up.")
   expect tab.texts(css(".total")) == ["{4 * all}", "{all}", "{all}"]
   expect tab.count(css(".change")) == 0
+  legend = "A + or − compares with before your last change."
+  expect not tab.is_visible(legend)
 
   tab.type("Weekly cap", "2 messages in any 7 days")
   expect tab.texts(css("#pestered h2")) == ["0 pestered"]
-  expect tab.texts(css("#pestered .change")) == ["−{all}"]
+  expect tab.texts(css("#pestered .change")) == ["−{all}"] and tab.is_visible(legend)
   expect tab.texts(css(".total"))[..2] == ["{2 * all}", "0"]
   expect tab.texts(css("dd .change"))[..2] == ["−{2 * all}", "−{all}"]
 
