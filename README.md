@@ -23,7 +23,8 @@ only in Chromium.
 - **Replay** the eight weeks, or drag along the chart to stop the whole page on one day.
 - **Examples** has a better plan to compare with. The browser keeps just one plan, so the page asks
   before it replaces yours. A plan can be downloaded and opened again.
-- **Keys:** Ctrl+Z undoes, Delete removes the selected card and Escape cancels a drag.
+- **Keys:** Ctrl+Z undoes, Delete removes the selected card, and Escape cancels a drag or an entry.
+  The arrows move the card that has the focus, or the view if the canvas has it.
 
 ## The rules that it keeps
 

@@ -61,8 +61,11 @@ pub fn spot_under(pointer: PointerEvent) -> Spot {
 
 pub fn middle() -> Spot { spot_at(@frame.width / 2.0, @frame.height / 2.0) }
 
-pub fn bring_into_view(card: Card) {
-  center = card.spot.shifted(card_width / 2, card_height / 2)
+pub fn bring_card_into_view(card: Card) {
+  bring_into_view(card.spot.shifted(card_width / 2, card_height / 2))
+}
+
+pub fn bring_into_view(center: Spot) {
   if is_in_view(center) { return }
 
   dx = F64(middle().x - center.x) * @placement.scale

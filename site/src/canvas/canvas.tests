@@ -227,7 +227,7 @@ test "the arrows move the card that has the focus, and a held one is a single st
   for _ in 0..2 { tab.key_repeat(key) }
   tab.key_up(key)
   expect saved_plan(tab).card(20).spot == Spot { x: 240 + 39 * right, y: 39 * down }
-  if key != "up" { expect tab.bounding_box(css("#card-10")) == other }
+  expect tab.bounding_box(css("#card-10")) == other
   tab.press("ctrl+z")
   expect saved_plan(tab) == unfinished() and tab.is_disabled("Undo")
 }

@@ -1,6 +1,6 @@
 import ../looks { KindIcon, tone }
 import ../rules/editing
-import ../rules/layout { card_height, card_width }
+import ../rules/layout { card_height, card_width, lined_up, row_pitch }
 import ../rules/plan { Card }
 import ../rules/step { Hue }
 import ../rules/tally { Flow }
@@ -10,6 +10,8 @@ import ../state/selection
 import ./camera
 import ./dragging
 import ./geometry { outlet_spot }
+
+const nudge_distance = row_pitch / 8
 
 // The empty handlers for moves make a piece follow the pointer. The canvas hears the moves.
 pub view StepCard(card: Card, hue: Hue?, is_loose: Bool) {
@@ -32,7 +34,8 @@ pub view StepCard(card: Card, hue: Hue?, is_loose: Bool) {
       aria-pressed={selection.card?.id == card.id}
       on.pointerdown={dragging.begin(:card(card.id), event)}
       on.pointermove={}
-      on.focus={if not dragging.is_dragging { camera.bring_into_view(card) }}
+      on.keydown={nudge(card.id, event)}
+      on.focus={if not dragging.is_dragging { camera.bring_card_into_view(card) }}
       on.click={if not dragging.ends_a_drag(event) { selection.select_card(card.id) }}
     >
       <KindIcon kind={card.step.kind()}/>
@@ -54,6 +57,25 @@ pub view StepCard(card: Card, hue: Hue?, is_loose: Bool) {
       ></span>
     }
   </div>
+}
+
+// The arrows do what dragging a card does, for someone who has no pointer.
+fn nudge(id: Int, key: KeyEvent) {
+  if key.alt or key.ctrl or key.meta { return }
+  (right, down) = match key.key {
+    "ArrowLeft" => (-nudge_distance, 0)
+    "ArrowRight" => (nudge_distance, 0)
+    "ArrowUp" => (0, -nudge_distance)
+    "ArrowDown" => (0, nudge_distance)
+    else => return
+  }
+
+  key.prevent_default()
+  camera.hold_still()
+  spot = lined_up(design.current, id, design.current.card(id).spot.shifted(right, down))
+  if design.change(it => editing.move(edit it, id, spot), continues: key.repeat) {
+    camera.bring_card_into_view(design.current.card(id))
+  }
 }
 
 // A card has room for the two figures that matter most.

@@ -41,7 +41,7 @@ fn add_card(kind: Kind) {
   near = camera.middle().shifted(-layout.card_width / 2, -layout.card_height / 2)
   if not design.change(it => editing.add(edit it, kind, near)) { return }
   selection.select_card(id)
-  camera.bring_into_view(design.current.card(id))
+  camera.bring_card_into_view(design.current.card(id))
 }
 
 fn tidy_up() {

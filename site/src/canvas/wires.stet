@@ -5,6 +5,7 @@ import ../rules/plan { Card, Outlet, Plan }
 import ../rules/step { Hue }
 import ../state/run
 import ../state/selection
+import ./camera
 import ./dragging
 import ./geometry { Curve, inlet_spot, outlet_spot, stub }
 import ./wire_menu
@@ -68,6 +69,7 @@ pub view WireCounts(plan: Plan, hues: Map<Int, Hue>) {
       class.faded={is_off_the_trace(wire.outlet)}
       style.left="{spot.x}px"
       style.top="{spot.y}px"
+      on.keyup={if event.key == "Tab" { camera.bring_into_view(spot) }}
       on.click={wire_menu.open(wire.outlet, :element("#{id}"))}
     >
       {label}

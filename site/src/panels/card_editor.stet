@@ -42,6 +42,7 @@ pub view CardEditor(card: Card) {
 view WireField(card: Card, outlet: Outlet) {
   live choices =
     design.current.cards.filter(other => editing.refusal(design.current, outlet, other.id) is none)
+  live titles = distinct_titles(@choices)
 
   <label>
     if card.step is :condition(_) {
@@ -54,9 +55,22 @@ view WireField(card: Card, outlet: Outlet) {
       on.change={design.change(it => editing.connect(edit it, outlet, value))}
     >
       <option value="">"The end of the campaign"</option>
-      for choice in @choices { <option value="{choice.id}">{full_title(choice)}</option> }
+      for index, choice in @choices { <option value="{choice.id}">{@titles[index]}</option> }
     </select>
   </label>
+}
+
+// Cards that would read the same are numbered by where they are on the canvas.
+fn distinct_titles(cards: [Card]) -> List<Text> {
+  titles = cards.map(full_title)
+  places = cards.map(card => (card.spot.y, card.spot.x, card.id))
+  List.filled_by(cards.size, index => {
+    twins =
+      List.filled_by(cards.size, other => other).filter(other => titles[other] == titles[index])
+    if twins.size == 1 { return titles[index] }
+    position = twins.count(other => places[other] <= places[index])
+    "{titles[index]}, {position} of {twins.size} from the top"
+  })
 }
 
 // Several campaigns may each have a "Wait 2 days".

@@ -15,6 +15,9 @@ pub view Findings() {
       <Total label="Delayed" count={run.totals.delayed} earlier={run.earlier_totals?.delayed}/>
       <Total label="Dropped" count={run.totals.dropped} earlier={run.earlier_totals?.dropped}/>
     </dl>
+    if run.earlier_totals is some(earlier) and earlier != run.totals {
+      <p class="hint">"A + or − compares with before your last change."</p>
+    }
   </section>
 }
 
@@ -79,7 +82,7 @@ view Change(count: Int, earlier: Int?) {
   change = count - (earlier else count)
 
   if change != 0 {
-    <span class="change" class.fewer={change < 0} data-tip="Compared with before your last change">
+    <span class="change" class.fewer={change < 0}>
       if change < 0 { "−{-change}" } else { "+{change}" }
     </span>
   }

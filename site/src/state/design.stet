@@ -24,8 +24,9 @@ pub live is_unreadable = @saved.is_unreadable
 pub live can_undo = @history.can_undo()
 pub live can_redo = @history.can_redo()
 
-// Makes a change as one step that can be undone. Returns whether the plan took it.
-pub fn change(make_change: fn(edit Plan)) -> ignorable Bool {
+// Makes a change as one step that can be undone, or as more of the last step if it `continues`
+// that. Returns whether the plan took it.
+pub fn change(make_change: fn(edit Plan), continues: Bool = false) -> ignorable Bool {
   var changed = copy @current
   make_change(edit changed)
   if changed == @current { return false }
@@ -34,7 +35,7 @@ pub fn change(make_change: fn(edit Plan)) -> ignorable Bool {
   // would be refused at the next reload, and the marketer's work lost.
   if not changed.is_sound() { panic("a change made the plan unsound") }
 
-  @history.record(@current)
+  if not (continues and @can_undo and not @can_redo) { @history.record(@current) }
   save(changed)
 }
 
