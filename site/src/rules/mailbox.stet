@@ -118,7 +118,7 @@ pub spec fn Mailbox.was_closed_to(self, rank: Rank, hour: Hour) -> Bool {
     or any message in @sent { message.at == hour and message.letter.rank < rank }
 }
 
-// Whether that will be so of this hour.
+// Whether the present hour is closed to this rank, going by the letters posted so far.
 pub spec fn Mailbox.is_closed_to(self, rank: Rank) -> Bool {
   @is_subscribed() and (not @is_open() or any letter in @held { letter.rank < rank })
 }
@@ -258,7 +258,7 @@ pub fn Mailbox.is_about_to_send(self, rank: Rank) -> Bool {
 pub fn Mailbox.has_letter_from(self, rank: Int) -> Bool { @held.any(letter => letter.rank == rank) }
 
 // Whether the rules let a message go in this hour.
-pub fn Mailbox.is_open(self) -> Bool {
+fn Mailbox.is_open(self) -> Bool {
   @is_subscribed() and not @is_full() and not @policy.is_quiet(@now)
 }
 
@@ -341,6 +341,8 @@ pub proof fn the_way_was_open(mailbox: Mailbox, winner: Sent) {
 
   start = winner.at - 167
   spacing_limits_a_week(mailbox.sent, mailbox.policy.weekly_cap, start)
+
+  // The winner is one of its week's messages, so those before it hadn't filled the cap.
   prove mailbox.sent.count(message => 0 < winner.at - message.at < 7 * 24)
     < mailbox.sent.count(message => start <= message.at < start + 7 * 24)
 }

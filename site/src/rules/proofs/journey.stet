@@ -18,7 +18,7 @@ pub spec fn Journey.is_done_until(self, hour: Int) -> Bool {
   if @status == :waiting { hour <= @wakes_at and hour <= (@exit?.at else hour) }
 }
 
-// Or else all that's left for it in this hour is to send its message, which will go.
+// The journey has done all that it had to in this hour, or its message is about to go.
 pub spec fn Journey.is_ready_for_delivery(self, mailbox: Mailbox) -> Bool {
   @is_done_until(mailbox.now + 1)
     or (mailbox.is_about_to_send(@rank) and mailbox.now < (@exit?.at else (mailbox.now + 1)))

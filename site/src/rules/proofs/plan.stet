@@ -29,6 +29,8 @@ proof fn cannot_go_round(plan: Plan, group: Group) {
   card = plan.cards.first_where(it => group.ids.has(it.id)) else return
   prove every after: Set<Int> { not plan.keeps_away(after, card.id) } by {
     rest = Group { ids: group.ids.filter(id => id != card.id and not after.has(id)) }
+
+    // Some card of the group leads into this one, and so can't be among those that follow it.
     prove any from in group.ids { plan.leads(from, card.id) }
 
     prove rest.ids.size > 0
