@@ -52,8 +52,9 @@ These hold for every run that the page makes, with any plan and any members. The
   removed, as finished if they left by an outlet with no wire, or as waiting at a wait or a message.
 - Each member's run comes to an end, and doesn't panic unless a sum of hours overflows 64 bits.
 
-The hours of entering, and of being removed by a workout, are proved only for a member whose
-workouts are in order and don't come before joining. That the invented ones are so is only tested.
+The hour of entering, and that a workout ends a campaign and its messages on time, are proved only
+for a member whose workouts are in order and don't come before joining. That the invented ones are
+so is only tested.
 
 A plan is *sound* if its cards have ids of their own, no wire dangles, loops or enters a trigger, and
 only conditions have a wire for No. These are proved too:
@@ -76,22 +77,34 @@ before it saves a change, and before each run. If it isn't, that change or run e
 - The counts on wires and cards, the totals, the chart, and who counts as pestered or forgotten.
   These are compared with the same model on 60 plans.
 - The words in an inbox, and that a saved plan reads back the same.
+- That work isn't lost to an example, another tab, a reload or a change of layout.
 - That the page runs the current plan up to the chosen day, and all that it draws. Page tests work
   the controls by mouse, finger and keys. They read back the figures and drawings, and what each
   field says when it refuses an entry.
 
+## Questions for the owner
+
+- **Should the cap keep room for a higher priority?** Messages compete only if they're due at the
+  same time. So a low priority can use the week's last place on Monday, and a high one be held or
+  dropped on Tuesday. The inbox says which campaigns used the cap.
+- **Should a member be able to enter a campaign again?** They enter each only once, so someone who
+  comes back and then lapses again hears nothing more from Comeback, and may count as forgotten.
+- **Should a shared card write to a member only once?** Each campaign that brings them through it
+  sends its own copy, and counts them on its wires.
+- **Should "Other messages" count those that are about to go?** It counts only those already sent.
+  So a campaign that asks in the hour when another's message comes due is told No.
+- **Should the browser keep more than one plan?** A replaced plan is gone once the page is closed,
+  unless it was downloaded. A browser that's killed can also lose its last minute of saves, and a
+  saved plan that can't be read is set aside where the page doesn't offer it.
+
 ## Where the brief was silent
 
-- **Messages compete only if they're due at the same time.** The page doesn't look ahead, so a low
-  priority can use the week's last place on Monday and hold up a high one on Tuesday. The inbox says
-  which campaigns used the cap.
 - A member gets at most one message an hour. The cap counts the last 168 hours, and not a calendar
   week. Everyone is in one time zone.
 - A blocked message is held for at most the time set on its card, and is dropped if it still can't
   go then. The member stays on that card until it's sent or dropped, and goes on either way.
-- A member enters each campaign only once. Unsubscribing removes them from all campaigns, and a
-  campaign can also remove them when they work out. Wires can't loop. Campaigns can share cards, and
-  a shared wire counts a member once for each campaign that brings them through it.
+- Unsubscribing removes a member from all campaigns, and a campaign can also remove them when they
+  work out. Wires can't loop, but campaigns can share cards.
 - *Pestered* is three or more messages within 72 hours. *Forgotten* is 21 days with no workout and no
   message, while still subscribed. The three and the 21 can be changed on the page.
 - Histories are fixed, so no message makes anyone work out or unsubscribe. The page shows what would
