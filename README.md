@@ -82,20 +82,44 @@ before it saves a change, and before each run. If it isn't, that change or run e
   the controls by mouse, finger and keys. They read back the figures and drawings, and what each
   field says when it refuses an entry.
 
-## Questions for the owner
+## Entering a campaign again
 
-- **Should the cap keep room for a higher priority?** Messages compete only if they're due at the
-  same time. So a low priority can use the week's last place on Monday, and a high one be held or
-  dropped on Tuesday. The inbox says which campaigns used the cap.
-- **Should a member be able to enter a campaign again?** They enter each only once, so someone who
-  comes back and then lapses again hears nothing more from Comeback, and may count as forgotten.
-- **Should a shared card write to a member only once?** Each campaign that brings them through it
-  sends its own copy, and counts them on its wires.
-- **Should "Other messages" count those that are about to go?** It counts only those already sent.
-  So a campaign that asks in the hour when another's message comes due is told No.
-- **Should the browser keep more than one plan?** A replaced plan is gone once the page is closed,
-  unless it was downloaded. A browser that's killed can also lose its last minute of saves, and a
-  saved plan that can't be read is set aside where the page doesn't offer it.
+- The triggers "Stops working out" and "Reaches a workout count" have **Most entries** (1 to 10, at
+  first 1) and **Days of rest** (1 to 30, at first 7). Other values are refused. A campaign *repeats*
+  if it allows more than one entry, and its trigger's card then says so. A plan from before these
+  settings opens with one entry for each campaign.
+- Joining and renewing happen once, so those triggers never repeat, whatever a file says. Changing a
+  trigger to one of them puts both settings back to their first values.
+- A member enters again in the first hour when all of these are true:
+  - They're subscribed, and have entries left.
+  - Their last entry finished or was removed at least the days of rest ago, counted to the hour.
+  - For "Stops working out", they've worked out since the hour of their last entering, and have now
+    gone the trigger's days without a workout. For "Reaches a workout count", they've logged that
+    many more since that hour. A workout in that very hour doesn't count, and one in the present hour
+    does.
+- Each entry starts afresh at the trigger, with the campaign's priority, and shares the member's cap.
+- "Entered this campaign before?" says Yes from the second entry on. On a shared card, it asks about
+  the campaign that brought the member there.
+- A campaign's entered, waiting, finished and removed count people, each by their latest entry as of
+  the day shown. Its entries are shown too, where there are more of those. Wires, cards and end flags
+  count every pass, and the page says so when any campaign repeats.
+- An inbox lists each entry, and marks a later entry's messages, as in "Comeback, 2nd time". If a
+  subscribed member is out of a campaign that repeats, it says that they've used all their entries,
+  or else until when they're resting, if they are. The canvas shows every way that they took.
+
+## Rules and limits that the owner has settled
+
+- The cap keeps no room for a message that isn't due yet. So a low priority can use the week's last
+  place on Monday, and a high one be held or dropped on Tuesday. The inbox says which campaigns used
+  the cap.
+- A shared card writes once for each campaign, and each entry, that brings a member through it.
+- "Other messages" counts only those already sent, and ignores all of the asking campaign's own
+  entries. So a campaign that asks in the hour when another's message comes due is told No.
+- A message may go in the last hour that its card allows.
+- A card shows its waiting and removed figures whenever they aren't zero.
+- The browser keeps one plan. A replaced plan is gone once the page is closed, unless it was
+  downloaded. A browser that's killed can also lose its last minute of saves, and a saved plan that
+  can't be read is set aside where the page doesn't offer it.
 
 ## Where the brief was silent
 
