@@ -83,7 +83,7 @@ view Change(count: Int, earlier: Int?) {
 
   if change != 0 {
     <span class="change" class.fewer={change < 0}>
-      if change < 0 { "−{-change}" } else { "+{change}" }
+      if change < 0 { "−{(-change).with_commas()}" } else { "+{change.with_commas()}" }
     </span>
   }
 }

@@ -1,4 +1,4 @@
-import test_tabs { css }
+import test_tabs { css, open_tab }
 import ../helpers { joiners, members, open_with }
 import ../rules/member { Member }
 import ../rules/plan { Plan, plan_of, send, when }
@@ -67,4 +67,12 @@ test "the findings name the last message before the silence, and count who is lo
   tab.type("Weekly cap", "0 messages in any 7 days")
   lapsed = members.count(member => is_idle_for(member, 21))
   expect tab.texts(css("#forgotten .change")) == ["+{lapsed - before}"]
+}
+
+test "a change of a thousand or more has its comma" {
+  tab = open_tab("/")
+  tab.type("Weekly cap", "0 messages in any 7 days")
+  expect tab.texts(css("dd .change"))[0] == "−1,334"
+  tab.click("Undo")
+  expect tab.texts(css("dd .change"))[0] == "+1,334"
 }
