@@ -41,7 +41,6 @@ small {
   white-space: nowrap;
 }
 
-small:empty { display: none }
 .loss { color: var(--pestered); font-weight: 600 }
 
 .is-message .face { box-shadow: 0 2px 6px #0000001a }
@@ -52,6 +51,11 @@ small:empty { display: none }
 .is-trigger .face { border-color: var(--tone); background: var(--tone); color: var(--card) }
 .is-trigger strong { color: inherit; font-size: 15px }
 .is-trigger small { color: inherit }
+
+/* Two small lines have to fit beneath a title of two lines. */
+.face:has(small + small) { row-gap: 0; padding-bottom: 3px }
+.face:has(small + small) strong { font-size: 13.5px; line-height: 1.1 }
+.face:has(small + small) small { gap: 5px; font-size: 11px; line-height: 1.2 }
 
 .loose .face { border-style: dashed }
 .face:hover { border-color: var(--tone) }

@@ -78,18 +78,18 @@ fn nudge(id: Int, key: KeyEvent) {
   }
 }
 
-// A card has room for the two figures that matter most.
+// A line has room for two figures.
 view Figures(flow: Flow) {
   figures = [
     (flow.dropped, "dropped"), (flow.delayed, "delayed"),
     (flow.waiting, "waiting"), (flow.removed, "removed"),
-  ]
+  ].filter(figure => figure.0 > 0)
 
-  <small>
-    for position, (count, label) in figures.filter(figure => figure.0 > 0) key position {
-      if position < 2 {
+  for start in 0..figures.size by 2 {
+    <small>
+      for position, (count, label) in figures[start..min(start + 2, figures.size)] key position {
         <span class.loss={label == "dropped"}>"{count} {label}"</span>
       }
-    }
-  </small>
+    </small>
+  }
 }

@@ -1,0 +1,32 @@
+import test_tabs { BrowserTab, css, open_tab }
+import ../helpers { open_with }
+import ../rules/plan { plan_of, send, when }
+import ../rules/policy { Policy }
+
+with test_tabs
+
+fn expect_all_to_fit(tab: BrowserTab, id: Int) {
+  card = tab.bounding_box(css("#card-{id}"))
+  for box in tab.bounding_boxes(css("#card-{id} strong, #card-{id} small, #card-{id} small span")) {
+    expect card.x < box.x and box.x + box.width < card.x + card.width
+    expect card.y < box.y and box.y + box.height < card.y + card.height
+  }
+}
+
+test "a card says why fewer came out than went in" {
+  tab = open_tab("/")
+  expect tab.texts(css("#count-21-next, #count-22-next")) == ["192", "191"]
+  expect tab.texts(css("#card-22 small span")) == ["34 dropped", "53 delayed", "1 waiting"]
+}
+
+test "all four figures fit beneath a title of two lines" {
+  plan = plan_of(
+    [[when(:goes_idle(1), ends_on_workout: true), send("A subject that takes two lines or more")]],
+    policy: Policy { quiet_from: 13, quiet_until: 12, weekly_cap: 4 },
+  )
+  tab = open_with(plan)
+  tab.type("Day", "2")
+  expect tab.texts(css("#card-11 small span")).map(text => text.words().list()[1])
+    == ["dropped", "delayed", "waiting", "removed"]
+  expect_all_to_fit(tab, 11)
+}
