@@ -104,7 +104,7 @@ view Journeys(story: Story) {
       for rank, campaign in run.report.campaigns {
         <li class={tone(campaign.trigger.hue)}>
           <b>"{campaign.trigger.name}: "</b>
-          if story.journeys[rank] is some(journey) {
+          if story.journeys[rank].last() is some(journey) {
             {progress(journey)}
           } else {
             "hasn't entered."

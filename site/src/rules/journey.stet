@@ -1,6 +1,6 @@
-// One member's way through one campaign.
+// One member's way through one campaign, from one entering to its end.
 import ./clock { Hour, day, hours_after }
-import ./mailbox { DropReason, Dropped, Letter, Mailbox, Rank }
+import ./mailbox { DropReason, Dropped, Letter, Mailbox, Rank, Source }
 import ./member { Member }
 import ./plan { Branch, Campaign, Group, Outlet, Plan }
 import ./step { Event, Question, Trigger }
@@ -41,6 +41,7 @@ pub spec fn is_in_time(letter: Letter, hour: Int, plan: Plan) -> Bool {
 
 pub type Journey {
   pub readonly rank: Rank,
+  pub readonly entry_index: Size,  // This is how many times the member had entered before.
   pub readonly entered_at: Hour,
   pub readonly exit: Exit?,
   pub readonly status: Status = :waiting,
@@ -108,7 +109,13 @@ fn event_hour(event: Event, member: Member) -> Hour? {
   }
 }
 
-pub fn Journey.new(campaign: Campaign, rank: Rank, member: Member, entered_at: Hour) -> Journey {
+pub fn Journey.new(
+  campaign: Campaign,
+  rank: Rank,
+  entry_index: Size,
+  member: Member,
+  entered_at: Hour,
+) -> Journey {
   claim if result.exit is some(exit) { exit.is_true_of(member, campaign.trigger) }
   claim result.exits_in_time(member, campaign.trigger)
   claim if member.is_subscribed(entered_at) { result.is_done_until(entered_at) }
@@ -118,7 +125,7 @@ pub fn Journey.new(campaign: Campaign, rank: Rank, member: Member, entered_at: H
     if member.is_subscribed(at) { exit = Exit { at, reason: :worked_out } }
   }
 
-  Journey { rank, entered_at, exit, card: campaign.id, wakes_at: entered_at }
+  Journey { rank, entry_index, entered_at, exit, card: campaign.id, wakes_at: entered_at }
 }
 
 pub fn Journey.has_reached(self, card: Int) -> Bool {
@@ -136,6 +143,7 @@ pub fn Journey.begin_hour(edit self, plan: Plan, member: Member, edit mailbox: M
   proved require @agrees_with(mailbox, plan) and @is_done_until(mailbox.now)
   proved require @has_earned_status(plan, mailbox.now + 1) and @heeds(mailbox.unsubscribed_at)
   proved require @follows_wires(plan)
+  proved require mailbox.held.all(letter => letter.rank != @rank or letter.entry_index == @entry_index)
   claim @follows_wires(plan) and @start() == (old self).start()
   claim @agrees_with(mailbox, plan) and @is_done_until(mailbox.now)
   claim @is_ready_for_delivery(mailbox)
@@ -146,7 +154,7 @@ pub fn Journey.begin_hour(edit self, plan: Plan, member: Member, edit mailbox: M
   }
 
   claim @has_earned_status(plan, mailbox.now + 1)
-  claim differ_only_for(@rank, old mailbox, mailbox)
+  claim differ_only_for(@rank, @entry_index, old mailbox, mailbox)
 
   if @status != :waiting { return }
 
@@ -173,7 +181,7 @@ pub fn Journey.move_on(edit self, plan: Plan, member: Member, edit mailbox: Mail
   claim @follows_wires(plan) and @start() == (old self).start()
   claim @agrees_with(mailbox, plan) and @is_done_until(now + 1)
   claim @has_earned_status(plan, now + 1)
-  claim differ_only_for(@rank, old mailbox, mailbox)
+  claim differ_only_for(@rank, @entry_index, old mailbox, mailbox)
   claim identical(mailbox.dropped, old mailbox.dropped)
 
   var branch = Branch.next
@@ -193,7 +201,7 @@ pub fn Journey.move_on(edit self, plan: Plan, member: Member, edit mailbox: Mail
         return
       }
       :message(message) => {
-        mailbox.post(@rank, @card)
+        mailbox.post(@rank, @card, entry_index: @entry_index)
         @wakes_at = hours_after(mailbox.now, message.patience)
         return
       }

@@ -12,8 +12,9 @@ pub type DropReason = unsubscribed | worked_out | expired
 // A hold lasts until the letter's next one, or until the letter is sent or dropped.
 pub data Hold { since: Hour, obstacle: Obstacle }
 
-// One member's copy of the message on a card.
-pub data Letter { rank: Rank, card: Int, due: Hour, holds: List<Hold> = [] }
+// One member's copy of the message on a card. `entry_index` is 0 in their first entry into the
+// campaign, 1 in their second, and so on.
+pub data Letter { rank: Rank, entry_index: Size, card: Int, due: Hour, holds: List<Hold> = [] }
 pub data Sent { letter: Letter, at: Hour }
 pub data Dropped { letter: Letter, at: Hour, reason: DropReason }
 
@@ -123,33 +124,41 @@ pub spec fn Mailbox.is_closed_to(self, rank: Rank) -> Bool {
   @is_subscribed() and (not @is_open() or any letter in @held { letter.rank < rank })
 }
 
-// How many letters this campaign has posted from this card, whatever became of them.
-pub spec fn Mailbox.copies(self, rank: Int, card: Int) -> Int {
+// One card, in one entry into one campaign.
+pub spec data Source { rank: Int, entry_index: Int, card: Int }
+
+// How many letters have been posted from there, whatever became of them.
+pub spec fn Mailbox.copies(self, source: Source) -> Int {
   opaque
-  @held.count(letter => letter.is_from(rank, card))
-    + @sent.count(message => message.letter.is_from(rank, card))
-    + @dropped.count(drop => drop.letter.is_from(rank, card))
+  @held.count(letter => letter.is_from(source))
+    + @sent.count(message => message.letter.is_from(source))
+    + @dropped.count(drop => drop.letter.is_from(source))
 }
 
 pub spec fn Mailbox.has_same_letters(self, other: Mailbox) -> Bool {
-  every rank: Int {
-    every card: Int { @copies(rank, card) == other.copies(rank, card) }
-  }
+  every source: Source { @copies(source) == other.copies(source) }
 }
 
-spec fn Letter.is_from(self, rank: Int, card: Int) -> Bool { @rank == rank and @card == card }
+spec fn Letter.is_from(self, source: Source) -> Bool {
+  @rank == source.rank and @entry_index == source.entry_index and @card == source.card
+}
+
+pub spec fn Letter.is_of(self, rank: Int, entry_index: Int) -> Bool {
+  @rank == rank and @entry_index == entry_index
+}
 
 // A letter stays the same one as it gathers holds.
 pub spec fn Mailbox.is_holding(self, letter: Letter) -> Bool {
   any other in @held {
-    other.rank == letter.rank and other.card == letter.card and other.due == letter.due
+    other.rank == letter.rank
+      and other.entry_index == letter.entry_index
+      and other.card == letter.card
+      and other.due == letter.due
   }
 }
 
 pub fn Mailbox.new(policy: Policy, unsubscribed_at: Hour?) -> Mailbox {
-  claim every rank: Int {
-    every card: Int { result.copies(rank, card) == 0 }
-  }
+  claim every source: Source { result.copies(source) == 0 }
 
   Mailbox { policy, unsubscribed_at }
 }
@@ -163,17 +172,15 @@ pub fn Mailbox.skip_to(edit self, hour: Hour) {
   if @held.is_empty() and hour > @now { @now = hour }
 }
 
-pub fn Mailbox.post(edit self, rank: Rank, card: Int) {
+pub fn Mailbox.post(edit self, rank: Rank, card: Int, entry_index: Size = 0) {
   proved require every letter in @held { letter.rank != rank }
   claim identical(self, Mailbox { ..old self, held: @held })
-  claim @held == old @held + [Letter { rank, card, due: @now }]
-  claim every sender: Int {
-    every id: Int {
-      @copies(sender, id) == (old self).copies(sender, id) + Int(sender == rank and id == card)
-    }
+  claim @held == old @held + [Letter { rank, entry_index, card, due: @now }]
+  claim every source: Source {
+    @copies(source) == (old self).copies(source) + Int(source == Source { rank, entry_index, card })
   }
 
-  @held.push(Letter { rank, card, due: @now })
+  @held.push(Letter { rank, entry_index, card, due: @now })
 }
 
 // Drops the letter that this campaign has waiting, if it has one.
@@ -308,15 +315,13 @@ fn note_hold(edit letters: List<Letter>, obstacle: Obstacle, now: Hour) {
 
   claim every i, letter in letters {
     letter.rank == (old letters)[i].rank
+      and letter.entry_index == (old letters)[i].entry_index
       and letter.due == (old letters)[i].due
       and letter.card == (old letters)[i].card
   }
 
-  claim every rank: Int {
-    every card: Int {
-      letters.count(it => it.is_from(rank, card))
-        == (old letters).count(it => it.is_from(rank, card))
-    }
+  claim every source: Source {
+    letters.count(it => it.is_from(source)) == (old letters).count(it => it.is_from(source))
   }
 
   for edit letter in letters {

@@ -66,7 +66,7 @@ fn Model.leave(edit self, rank: Rank, now: Int, earliest_send: Int) {
   @walkers[rank].card = target
   @walkers[rank].since = if kind == :message { earliest_send } else { now }
   if kind == :message {
-    @walkers[rank].letter = Letter { rank, card: target, due: earliest_send }
+    @walkers[rank].letter = Letter { rank, entry_index: 0, card: target, due: earliest_send }
   }
 
   if kind == :condition { @leave(rank, now, earliest_send) }
@@ -245,9 +245,9 @@ fn expect_same_story(plan: Plan, member: Member, until: Int) {
   expect real.mailbox.dropped == model.dropped
   expect real.mailbox.held.sorted_by(it => it.rank) == model.walkers.filter_map(it => it.letter)
 
-  expect real.journeys.map(journey => journey?.status) == model.walkers.map(walker => walker.status)
+  expect real.journeys.map(it => it.last()?.status) == model.walkers.map(walker => walker.status)
   for rank, walker in model.walkers {
-    journey = real.journeys[rank] else continue
+    journey = real.journeys[rank].last() else continue
     expect journey.trail == walker.wires and journey.card == walker.card
     expect journey.entered_at == walker.entered_at and journey.ended_at == walker.ended_at
     if journey.status == :removed { expect journey.exit?.reason == walker.removed_for }

@@ -39,7 +39,8 @@ pub fn Report.new(plan: Plan, members: [Member], tolerance: Tolerance, until: Ho
   claim every story in result.stories { story.journeys.size == result.campaigns.size }
   claim every index, story in result.stories {
     every rank, campaign in result.campaigns {
-      story.journeys[rank]?.entered_at == entry_hour(campaign.trigger.event, members[index], until)
+      story.journeys[rank].first()?.entered_at
+        == entry_hour(campaign.trigger.event, members[index], until)
     }
   }
 
@@ -50,18 +51,20 @@ pub fn Report.new(plan: Plan, members: [Member], tolerance: Tolerance, until: Ho
   claim every story in result.stories { story.posts_as_wired(plan, result.campaigns) }
   claim every story in result.stories { story.has_true_statuses(plan, result.campaigns) }
 
-  // Each campaign's ledger accounts for just the members who entered it, each under their status.
+  // Each campaign's ledger accounts for just the members who entered it, each under the status of
+  // their latest entry.
   claim result.ledgers.size == plan.campaigns().size
   claim every rank, ledger in result.ledgers {
-    ledger.waiting == result.stories.count(story => story.journeys[rank]?.status == :waiting)
+    ledger.waiting == result.stories.count(story => story.journeys[rank].last()?.status == :waiting)
       and ledger.finished
-        == result.stories.count(story => story.journeys[rank]?.status == :finished)
-      and ledger.removed == result.stories.count(story => story.journeys[rank]?.status == :removed)
+        == result.stories.count(story => story.journeys[rank].last()?.status == :finished)
+      and ledger.removed
+        == result.stories.count(story => story.journeys[rank].last()?.status == :removed)
   }
 
   claim every rank, ledger in result.ledgers {
     ledger.waiting + ledger.finished + ledger.removed
-      == result.stories.count(story => story.journeys[rank] is not none)
+      == result.stories.count(story => not story.journeys[rank].is_empty())
   }
 
   campaigns = plan.campaigns()

@@ -1,15 +1,19 @@
 // Runs one member through all the campaigns at once.
 import ./clock { Hour }
 import ./journey { Exit, Journey, entry_hour, has_run_out, is_in_time, may_stay }
-import ./mailbox { Letter, Mailbox, Sent, the_way_was_open }
+import ./mailbox { Letter, Mailbox, Sent, Source, the_way_was_open }
 import ./member { Member }
 import ./plan { Campaign, Outlet, Plan }
 
 part proofs/story
 
-// All that happened to a member before the hour `until`. Each campaign has one place in `journeys`,
-// by its rank, which is none if the member hasn't entered it.
-pub data Story { member: Member, until: Hour, mailbox: Mailbox, journeys: List<Journey?> }
+// All that happened to a member before the hour `until`. Each campaign has a list in `journeys`,
+// by its rank, with a journey for each time that the member entered it. The earliest is first.
+pub data Story { member: Member, until: Hour, mailbox: Mailbox, journeys: List<List<Journey>> }
+
+spec fn journey_at(journeys: [List<Journey>], rank: Int, entry_index: Int) -> Journey? {
+  if 0 <= rank < journeys.size { journeys[rank].get(entry_index) } else { none }
+}
 
 // A message is dropped only in the hour when its card's time runs out, or the member unsubscribes,
 // or they work out and that ends its campaign. None is held for longer than its card allows.
@@ -22,12 +26,12 @@ pub spec fn Story.drops_for_cause(self, plan: Plan, campaigns: [Campaign]) -> Bo
 }
 
 // No message is sent or dropped later than its card allows, and none is sent once the member has
-// done something that ends its campaign.
+// done something that ends the entry that it belongs to.
 pub spec fn Story.sends_in_time(self, plan: Plan, campaigns: [Campaign]) -> Bool {
   (every drop in @mailbox.dropped { is_in_time(drop.letter, drop.at, plan) })
     and every message in @mailbox.sent {
       is_in_time(message.letter, message.at, plan)
-        and @journeys.get(message.letter.rank) is some(some(journey))
+        and journey_at(@journeys, message.letter.rank, message.letter.entry_index) is some(journey)
         and campaigns.get(message.letter.rank) is some(campaign)
         and may_stay(@member, campaign.trigger, journey.entered_at, message.at)
     }
@@ -40,32 +44,32 @@ pub spec fn Story.drops_as_a_last_resort(self) -> Bool {
   }
 }
 
-// Each journey starts at its own campaign's trigger and follows the wires. The letters with that
-// campaign's rank are one for each message that the journey came to, and no others.
+// Each journey starts at its own campaign's trigger and follows the wires. The letters with its
+// rank and entry are one for each message that the journey came to, and no others.
 pub spec fn Story.posts_as_wired(self, plan: Plan, campaigns: [Campaign]) -> Bool {
   @journeys.size == campaigns.size
-    and (every rank, place in @journeys {
-      if place is some(journey) {
-        journey.start() == campaigns[rank].id and journey.follows_wires(plan)
+    and (every rank, entries in @journeys {
+      every index, journey in entries {
+        journey.entry_index == index
+          and journey.start() == campaigns[rank].id
+          and journey.follows_wires(plan)
       }
     })
-    and every rank: Int {
-      every card: Int {
-        @mailbox.copies(rank, card)
-          == if @journeys.get(rank) is some(some(journey)) {
-            journey.letters_owed(plan, card)
-          } else {
-            0
-          }
-      }
+    and every source: Source {
+      @mailbox.copies(source)
+        == if journey_at(@journeys, source.rank, source.entry_index) is some(journey) {
+          journey.letters_owed(plan, source.card)
+        } else {
+          0
+        }
     }
 }
 
 // A member is removed in the first hour when they do something that ends the campaign. One who has
 // finished did no such thing first, and nor has one who is waiting, at a wait or a message.
 pub spec fn Story.has_true_statuses(self, plan: Plan, campaigns: [Campaign]) -> Bool {
-  every rank, campaign in campaigns {
-    if @journeys.get(rank) is some(some(journey)) {
+  @journeys.size == campaigns.size and every rank, campaign in campaigns {
+    every journey in @journeys[rank] {
       match (journey.status, journey.ended_at) {
         (:waiting, none) => plan.is_a_stop(journey.card)
           and may_stay(@member, campaign.trigger, journey.entered_at, @until - 1)
@@ -101,10 +105,10 @@ pub fn run(plan: Plan, member: Member, until: Hour) -> Story {
   claim result.mailbox.policy == plan.policy
   claim result.mailbox.unsubscribed_at == member.unsubscribed_at
 
-  // The member has one journey in each campaign that they entered, and none in the others.
+  // The member first enters each campaign when its trigger fires, if it does.
   claim result.journeys.size == plan.campaigns().size
   claim every rank, campaign in plan.campaigns() {
-    result.journeys[rank]?.entered_at == entry_hour(campaign.trigger.event, member, until)
+    result.journeys[rank].first()?.entered_at == entry_hour(campaign.trigger.event, member, until)
   }
 
   claim result.drops_for_cause(plan, plan.campaigns())
@@ -113,14 +117,15 @@ pub fn run(plan: Plan, member: Member, until: Hour) -> Story {
   claim result.posts_as_wired(plan, plan.campaigns())
   claim result.has_true_statuses(plan, plan.campaigns())
 
+  campaigns = plan.campaigns()
   var mailbox = Mailbox(plan.policy, member.unsubscribed_at)
-  var journeys = enter(plan.campaigns(), member, until)
-  spec entered = journeys
+  var journeys = enter(campaigns, member, until)
   loop {
     invariant are_in_step(journeys, mailbox, plan) and are_done_until(journeys, mailbox.now)
     invariant have_earned_statuses(journeys, plan, mailbox.now) and had_no_chance(mailbox, 0)
     invariant were_sent_in_time(mailbox.sent, journeys, plan)
-    invariant carry_on_from(journeys, entered) and 0 <= mailbox.now <= max(until, 0)
+    invariant began_rightly(journeys, campaigns, member, until)
+      and 0 <= mailbox.now <= max(until, 0)
 
     mailbox.skip_to(next_busy_hour(journeys, until))
     if mailbox.now >= until { break }
@@ -130,45 +135,46 @@ pub fn run(plan: Plan, member: Member, until: Hour) -> Story {
   Story { member, until, mailbox, journeys }
 }
 
-fn enter(campaigns: [Campaign], member: Member, until: Hour) -> List<Journey?> {
-  claim result.size == campaigns.size and are_done_until(result, 0)
-  claim every rank, place in result {
-    place?.entered_at == entry_hour(campaigns[rank].trigger.event, member, until)
-  }
-
-  claim every rank, place in result {
-    if place is some(journey) {
+fn enter(campaigns: [Campaign], member: Member, until: Hour) -> List<List<Journey>> {
+  claim began_rightly(result, campaigns, member, until) and are_done_until(result, 0)
+  claim every rank, entries in result {
+    entries.size <= 1 and every journey in entries {
       journey.rank == rank
+        and journey.entry_index == 0
         and journey.card == campaigns[rank].id
         and journey.trail.is_empty()
         and journey.status == :waiting
         and journey.heeds(member.unsubscribed_at)
-        and journey.exits_in_time(member, campaigns[rank].trigger)
-        and if journey.exit is some(exit) {
-          exit.at > journey.entered_at and exit.is_true_of(member, campaigns[rank].trigger)
-        }
     }
   }
 
-  var journeys = List<Journey?>()
+  var journeys = List<List<Journey>>()
   for rank, campaign in campaigns {
     entry = entry_hour(campaign.trigger.event, member, until)
-    journeys.push(entry.map(hour => Journey(campaign, rank, member, hour)))
+    journeys.push(if entry is some(hour) { [Journey(campaign, rank, 0, member, hour)] } else { [] })
   }
 
   journeys
 }
 
-fn next_busy_hour(journeys: [Journey?], until: Hour) -> Hour {
+fn next_busy_hour(journeys: [List<Journey>], until: Hour) -> Hour {
   claim result <= until and are_done_until(journeys, result)
 
   var soonest = until
-  for journey in journeys { soonest = min(soonest, journey?.next_hour() else until) }
+  for entries in journeys {
+    soonest = min(soonest, entries.last()?.next_hour() else until)
+  }
+
   soonest
 }
 
 // Every campaign gets to post before anything is sent, so that their messages compete.
-fn play_hour(plan: Plan, member: Member, edit journeys: List<Journey?>, edit mailbox: Mailbox) {
+fn play_hour(
+  plan: Plan,
+  member: Member,
+  edit journeys: List<List<Journey>>,
+  edit mailbox: Mailbox,
+) {
   proved require plan.is_well_formed()
   proved require are_in_step(journeys, mailbox, plan) and are_done_until(journeys, mailbox.now)
   proved require have_earned_statuses(journeys, plan, mailbox.now) and had_no_chance(mailbox, 0)
@@ -179,7 +185,7 @@ fn play_hour(plan: Plan, member: Member, edit journeys: List<Journey?>, edit mai
   claim were_sent_in_time(mailbox.sent, journeys, plan)
 
   now = mailbox.now
-  for rank, edit place in journeys {
+  for rank, edit entries in journeys {
     invariant are_in_step(journeys, mailbox, plan) and carry_on_from(journeys, old journeys)
     invariant have_earned_statuses(journeys, plan, now + 1) and had_no_chance(mailbox, rank)
     invariant identical(mailbox.sent, old mailbox.sent)
@@ -187,19 +193,21 @@ fn play_hour(plan: Plan, member: Member, edit journeys: List<Journey?>, edit mai
       and are_done_until(journeys, now)
       and are_ready_for_delivery(journeys[..rank], mailbox)
 
-    if edit place is some(journey) { journey.begin_hour(plan, member, edit mailbox) }
+    if edit entries.last() is some(journey) { journey.begin_hour(plan, member, edit mailbox) }
   }
 
   winner = mailbox.deliver() else return
-  if edit journeys[winner] is some(journey) { journey.move_on(plan, member, edit mailbox, now) }
+  if edit journeys[winner].last() is some(journey) {
+    journey.move_on(plan, member, edit mailbox, now)
+  }
 }
 
 pub fn Story.has_passed(self, outlet: Outlet) -> Bool {
-  @journeys.any(journey => journey?.trail.has(outlet) == true)
+  @journeys.any(entries => entries.any(journey => journey.trail.has(outlet)))
 }
 
 pub fn Story.has_reached(self, card: Int) -> Bool {
-  @journeys.any(journey => journey?.has_reached(card) == true)
+  @journeys.any(entries => entries.any(journey => journey.has_reached(card)))
 }
 
 // This is priority as the loser would check it. When a message goes, each one of higher priority

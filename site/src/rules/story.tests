@@ -12,7 +12,7 @@ fn Story.dropped(self) -> List<(Int, Hour, DropReason)> {
   @mailbox.dropped.map(drop => (drop.letter.card, drop.at, drop.reason))
 }
 
-fn Story.statuses(self) -> List<Status?> { @journeys.map(journey => journey?.status) }
+fn Story.statuses(self) -> List<Status?> { @journeys.map(entries => entries.last()?.status) }
 
 const quiet_until_noon = Policy { ..no_limits, quiet_until: 12 }
 
@@ -94,7 +94,7 @@ test "each kind of trigger fires at its own time" {
     [when(:logs_workout(2))],
   ])
   veteran = Member { ..newcomer, joined_at: -99, workouts: [-20, 7, 30] }
-  entries = run(plan, veteran, 999).journeys.map(journey => journey?.entered_at)
+  entries = run(plan, veteran, 999).journeys.map(it => it.first()?.entered_at)
   expect entries == [none, 30 + 48, 346 - 72, 30]
 }
 

@@ -1,6 +1,6 @@
 // Adds up the members' stories.
 import ./clock { day, run_days }
-import ./journey { Status }
+import ./journey { Journey, Status }
 import ./mailbox { Rank }
 import ./plan { Outlet }
 import ./story { Story }
@@ -16,14 +16,14 @@ pub type Ledger {
 
 pub fn ledger(stories: [Story], rank: Rank) -> Ledger {
   require stories.all(story => rank < story.journeys.size)
-  claim result.entered == stories.count(story => story.journeys[rank] is not none)
-  claim result.waiting == stories.count(story => story.journeys[rank]?.status == :waiting)
-  claim result.finished == stories.count(story => story.journeys[rank]?.status == :finished)
-  claim result.removed == stories.count(story => story.journeys[rank]?.status == :removed)
+  claim result.entered == stories.count(story => not story.journeys[rank].is_empty())
+  claim result.waiting == stories.count(story => story.journeys[rank].last()?.status == :waiting)
+  claim result.finished == stories.count(story => story.journeys[rank].last()?.status == :finished)
+  claim result.removed == stories.count(story => story.journeys[rank].last()?.status == :removed)
 
   var entered = 0, waiting = 0, finished = 0, removed = 0
   for story in stories {
-    journey = story.journeys[rank] else continue
+    journey = story.journeys[rank].last() else continue
     entered += 1
     match journey.status {
       :waiting => waiting += 1
@@ -55,7 +55,7 @@ pub type Traffic { flows: Map<Int, Flow> = Map() }
 pub fn Traffic.new(stories: [Story]) -> Traffic {
   var traffic = Traffic {}
   for story in stories {
-    traffic.add_journeys(story)
+    for entries in story.journeys { traffic.add_journeys(entries) }
     traffic.add_messages(story)
   }
 
@@ -69,9 +69,8 @@ pub fn Traffic.through(self, outlet: Outlet) -> Int {
   if outlet.branch == :next { flow.passed_next } else { flow.passed_otherwise }
 }
 
-fn Traffic.add_journeys(edit self, story: Story) {
-  for place in story.journeys {
-    journey = place else continue
+fn Traffic.add_journeys(edit self, journeys: [Journey]) {
+  for journey in journeys {
     for outlet in journey.trail {
       edit flow = @flows.get_or_insert(outlet.card, Flow {})
       if outlet.branch == :next { flow.passed_next += 1 } else { flow.passed_otherwise += 1 }

@@ -33,16 +33,20 @@ pub spec fn Journey.has_earned_status(self, plan: Plan, until: Int) -> Bool {
     and if @status == :removed { @exit?.at == end } else { end < (@exit?.at else (end + 1)) }
 }
 
-// The letters that carry this journey's rank are the ones that it posted and dropped.
+// The letters that carry this journey's rank and entry are the ones that it posted and dropped.
 pub spec fn Journey.agrees_with(self, mailbox: Mailbox, plan: Plan) -> Bool {
   @is_waiting_for(mailbox.held, plan)
     and @explains(mailbox.dropped, plan)
-    and every card: Int { mailbox.copies(@rank, card) == @letters_owed(plan, card) }
+    and every source: Source {
+      if source.rank == @rank and source.entry_index == @entry_index {
+        mailbox.copies(source) == @letters_owed(plan, source.card)
+      }
+    }
 }
 
 spec fn Journey.is_waiting_for(self, held: [Letter], plan: Plan) -> Bool {
   every letter in held {
-    if letter.rank == @rank {
+    if letter.is_of(@rank, @entry_index) {
       @status == :waiting
         and letter.card == @card
         and plan.patience_at(@card) == @wakes_at - letter.due
@@ -52,27 +56,24 @@ spec fn Journey.is_waiting_for(self, held: [Letter], plan: Plan) -> Bool {
 
 spec fn Journey.explains(self, dropped: [Dropped], plan: Plan) -> Bool {
   every drop in dropped {
-    if drop.letter.rank == @rank {
+    if drop.letter.is_of(@rank, @entry_index) {
       is_in_time(drop.letter, drop.at, plan)
         and (has_run_out(drop, plan) or @exit == Exit { at: drop.at, reason: drop.reason })
     }
   }
 }
 
-// Between these two mailboxes, no other campaign's letter was posted or dropped, and no time
-// passed.
-pub spec fn differ_only_for(rank: Rank, before: Mailbox, after: Mailbox) -> Bool {
+// Between these two mailboxes, no other journey's letter was posted or dropped, and no time passed.
+pub spec fn differ_only_for(rank: Rank, entry_index: Size, before: Mailbox, after: Mailbox) -> Bool {
   identical(after.sent, before.sent)
     and after.policy == before.policy
     and after.unsubscribed_at == before.unsubscribed_at
     and after.now == before.now
     and (every letter in before.held { letter.rank == rank or after.has_letter_from(letter.rank) })
-    and (every letter in after.held { letter.rank == rank or before.is_holding(letter) })
-    and (every drop in after.dropped { drop.letter.rank == rank or before.dropped.has(drop) })
-    and every other: Int {
-      every card: Int {
-        other == rank or after.copies(other, card) == before.copies(other, card)
-      }
+    and (every letter in after.held { letter.is_of(rank, entry_index) or before.is_holding(letter) })
+    and (every drop in after.dropped { drop.letter.is_of(rank, entry_index) or before.dropped.has(drop) })
+    and every source: Source {
+      (source.rank == rank and source.entry_index == entry_index) or after.copies(source) == before.copies(source)
     }
 }
 
