@@ -76,7 +76,7 @@ pub spec fn Journey.letters_owed(self, plan: Plan, card: Int) -> Int {
   @trail.count(outlet => plan.target_of(outlet) == card)
 }
 
-// A member enters a campaign the first time that its event happens, unless they've unsubscribed.
+// A member first enters a campaign as soon as its event happens, unless they've unsubscribed.
 pub fn entry_hour(event: Event, member: Member, until: Hour) -> Hour? {
   claim if member.has_orderly_history() and result is some(hour) {
     0 <= hour < until and is_set_off(event, member, hour)
@@ -107,6 +107,55 @@ fn event_hour(event: Event, member: Member) -> Hour? {
     :nears_renewal(days) => max(member.renews_at - days * day, max(member.joined_at, 0))
     :logs_workout(times) => member.nth_workout(times)
   }
+}
+
+// Whether the member may enter the campaign again in this hour, if this was their last entry.
+pub spec fn Journey.may_be_repeated(self, trigger: Trigger, member: Member, hour: Int) -> Bool {
+  if member.unsubscribed_at is some(cutoff) and cutoff <= hour { return false }
+  end = @ended_at else return false
+  @entry_index + 1 < trigger.most_entries
+    and hour - end >= trigger.rest_days * 24
+    and match trigger.event {
+      :goes_idle(days) => member.is_idle_for(days * 24, hour)
+        and any workout in member.workouts { @entered_at < workout <= hour }
+      :logs_workout(times) => member.workouts.count(workout => @entered_at < workout <= hour) >= times
+      :joins | :nears_renewal(_) => false
+    }
+}
+
+// The next entry is in the first hour when the member may enter again, and is none only if there's
+// no such hour before `until`.
+pub spec fn Journey.is_followed_at(self, next: Hour?, trigger: Trigger, member: Member, until: Hour) -> Bool {
+  if member.has_orderly_history() {
+    (if next is some(hour) { hour < until and @may_be_repeated(trigger, member, hour) })
+      and every hour: Int { if hour < (next else until) { not @may_be_repeated(trigger, member, hour) } }
+  }
+}
+
+pub fn Journey.next_entry_hour(self, trigger: Trigger, member: Member, until: Hour) -> Hour? {
+  claim @is_followed_at(result, trigger, member, until)
+
+  if not @leaves_an_entry(trigger) { return none }
+  rested_at = try @rest_ends_at(trigger)
+  hour = match trigger.event {
+    :goes_idle(days) => {
+      came_back_at = try member.next_workout(@entered_at)
+      member.first_idle_for(days * day, start: max(came_back_at, rested_at))
+    }
+    :logs_workout(times) => {
+      max(try member.nth_workout(times, start: hours_after(@entered_at, 1)), rested_at)
+    }
+    :joins | :nears_renewal(_) => return none
+  }
+
+  if hour < until and member.is_subscribed(hour) { hour } else { none }
+}
+
+pub fn Journey.leaves_an_entry(self, trigger: Trigger) -> Bool { @entry_index + 1 < trigger.most_entries }
+
+// This is none while the member is still in the campaign.
+pub fn Journey.rest_ends_at(self, trigger: Trigger) -> Hour? {
+  hours_after(try @ended_at, trigger.rest_days * day)
 }
 
 pub fn Journey.new(

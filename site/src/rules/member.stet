@@ -39,35 +39,34 @@ pub spec fn Member.is_idle_for(self, hours: Int, now: Int) -> Bool {
   @joined_at <= now - hours and every workout in @workouts { not (now - hours < workout <= now) }
 }
 
-// The first hour of the run at which the member has gone this long without working out.
-pub fn Member.first_idle_for(self, hours: Int) -> Hour {
+// The first hour, from `start` on, at which the member has gone this long without working out.
+pub fn Member.first_idle_for(self, hours: Int, start: Hour = 0) -> Hour {
+  claim result >= start
   claim if @has_orderly_history() and hours > 0 {
-    result >= 0
-      and @is_idle_for(hours, result)
-      and every hour in 0..result { not @is_idle_for(hours, hour) }
+    @is_idle_for(hours, result) and every hour in start..result { not @is_idle_for(hours, hour) }
   }
 
   var active_at = @joined_at
   for workout in @workouts {
-    if workout > max(active_at + hours, 0) { break }
+    if workout > max(active_at + hours, start) { break }
     active_at = workout
   }
 
-  max(active_at + hours, 0)
+  max(active_at + hours, start)
 }
 
-// The hour by which the member has logged this many workouts since the launch.
-pub fn Member.nth_workout(self, times: Size) -> Hour? {
+// The hour by which the member has logged this many workouts, counting from the hour `start`.
+pub fn Member.nth_workout(self, times: Size, start: Hour = 0) -> Hour? {
   claim if @has_orderly_history() and times > 0 {
     every hour: Int {
-      (@workouts.count(workout => 0 <= workout <= hour) >= times)
+      (@workouts.count(workout => start <= workout <= hour) >= times)
         == (result is some(at) and at <= hour)
     }
   } by {
-    counts_up_in_order(@workouts, times)
+    counts_up_in_order(@workouts, times, start)
   }
 
-  @workouts.filter(workout => workout >= 0).get(times - 1)
+  @workouts.filter(workout => workout >= start).get(times - 1)
 }
 
 pub fn Member.next_workout(self, after: Hour) -> Hour? {
@@ -83,23 +82,23 @@ pub fn Member.is_subscribed(self, now: Hour) -> Bool {
   now < cutoff
 }
 
-proof fn counts_up_in_order(workouts: [Hour], times: Int) {
+proof fn counts_up_in_order(workouts: [Hour], times: Int, start: Hour) {
   require times > 0
   require every later in 0..workouts.size {
     every earlier in 0..later { workouts[earlier] <= workouts[later] }
   }
 
   claim every hour: Int {
-    (workouts.count(workout => 0 <= workout <= hour) >= times)
-      == (workouts.filter(workout => workout >= 0).get(times - 1) is some(at) and at <= hour)
+    (workouts.count(workout => start <= workout <= hour) >= times)
+      == (workouts.filter(workout => workout >= start).get(times - 1) is some(at) and at <= hour)
   }
 
   last = workouts.last() else return
-  counts_up_in_order(workouts[..workouts.size - 1], times)
+  counts_up_in_order(workouts[..workouts.size - 1], times, start)
   prove every hour: Int {
     if last <= hour {
-      workouts.count(workout => 0 <= workout <= hour)
-        == workouts.filter(workout => workout >= 0).size
+      workouts.count(workout => start <= workout <= hour)
+        == workouts.filter(workout => workout >= start).size
     }
   }
 }

@@ -4,17 +4,18 @@ import ./crowd
 import ./journey { Status }
 import ./mailbox { DropReason, Dropped, Hold, Letter, Obstacle, Rank, Sent }
 import ./member { Member, Membership, newcomer }
-import ./plan { Card, Outlet, Plan, send, when }
+import ./plan { Campaign, Card, Outlet, Plan, send, when }
 import ./policy { Policy }
 import ./report { Report, Totals }
 import ./samples { Sample }
-import ./step { Event, Question, Step }
+import ./step { Event, Question, Step, Trigger }
 import ./story
 import ./tally { Flow }
 import ./verdict { Tolerance }
 
 data Walker {
   card: Int,
+  earlier_entries: Size = 0,
   since: Int = 0,
   status: Status? = none,
   entered_at: Int? = none,
@@ -28,6 +29,7 @@ data Model {
   plan: Plan,
   member: Member,
   walkers: List<Walker>,
+  retired: List<(Rank, Walker)> = [],  // Each entry has a walker, who takes over from the last.
   sent: List<Sent> = [],
   dropped: List<Dropped> = [],
 }
@@ -42,6 +44,27 @@ fn Model.fires(self, event: Event, now: Int) -> Bool {
     :nears_renewal(days) => now >= @member.joined_at and @member.renews_at - now <= days * 24
     :logs_workout(times) => @member.workouts.count(hour => 0 <= hour <= now) == times
   }
+}
+
+fn Model.fires_again(self, trigger: Trigger, last: Walker, now: Int) -> Bool {
+  (some(entered_at), some(ended_at)) = (last.entered_at, last.ended_at) else return false
+  entries_used = last.earlier_entries + 1
+  if entries_used == trigger.most_entries or (now - ended_at) / 24 < trigger.rest_days {
+    return false
+  }
+
+  workouts_since = @member.workouts.count(hour => hour > entered_at and hour <= now)
+  match trigger.event {
+    :goes_idle(_) => workouts_since > 0 and @fires(trigger.event, now)
+    :logs_workout(times) => workouts_since >= times
+    else => false
+  }
+}
+
+fn Model.entries(self, rank: Int) -> List<Walker> {
+  (@retired.filter(it => it.0 == rank).map(it => it.1) + [@walkers[rank]]).filter(
+    it => it.status is not none
+  )
 }
 
 fn Model.says_yes(self, question: Question, rank: Int, now: Int) -> Bool {
@@ -66,7 +89,8 @@ fn Model.leave(edit self, rank: Rank, now: Int, earliest_send: Int) {
   @walkers[rank].card = target
   @walkers[rank].since = if kind == :message { earliest_send } else { now }
   if kind == :message {
-    @walkers[rank].letter = Letter { rank, entry_index: 0, card: target, due: earliest_send }
+    entry_index = @walkers[rank].earlier_entries
+    @walkers[rank].letter = Letter { rank, entry_index, card: target, due: earliest_send }
   }
 
   if kind == :condition { @leave(rank, now, earliest_send) }
@@ -82,7 +106,7 @@ fn Model.drop_letter(edit self, rank: Rank, reason: DropReason, now: Int) {
   @dropped.push(Dropped { letter, at: now, reason })
 }
 
-fn Model.walk(edit self, rank: Rank, ends_on_workout: Bool, now: Int) {
+fn Model.walk(edit self, rank: Rank, campaign: Campaign, now: Int) {
   walker = @walkers[rank]
   step = @plan.card(walker.card).step
   has_left = (@member.unsubscribed_at else (now + 1)) <= now
@@ -93,8 +117,18 @@ fn Model.walk(edit self, rank: Rank, ends_on_workout: Bool, now: Int) {
       @leave(rank, now, now)
     }
   } else if walker.status != :waiting {
-    return
-  } else if has_left or (ends_on_workout and @member.workouts.has(now)) {
+    if has_left or not @fires_again(campaign.trigger, walker, now) { return }
+    @retired.push((rank, walker))
+    earlier_entries = @retired.count(it => it.0 == rank)
+    @walkers[rank] = Walker {
+      card: campaign.id,
+      earlier_entries,
+      status: :waiting,
+      entered_at: now,
+    }
+
+    @leave(rank, now, now)
+  } else if has_left or (campaign.trigger.ends_on_workout and @member.workouts.has(now)) {
     reason: DropReason = if has_left { :unsubscribed } else { :worked_out }
     @end(rank, :removed, now)
     @walkers[rank].removed_for = reason
@@ -144,7 +178,7 @@ fn run_model(plan: Plan, member: Member, until: Int) -> Model {
   walkers = campaigns.map(campaign => Walker { card: campaign.id })
   var model = Model { plan, member, walkers }
   for now in 0..until {
-    for rank, campaign in campaigns { model.walk(rank, campaign.trigger.ends_on_workout, now) }
+    for rank, campaign in campaigns { model.walk(rank, campaign, now) }
     model.send_one(now)
   }
 
@@ -185,6 +219,25 @@ pub fn busy_plan(seed: Int) -> Plan {
   cards.push(Card { id: 14, step: random_step(edit rng) })
   (quiet_from, quiet_until) = (rng.below(24), rng.below(24))
   Plan { cards, policy: Policy { quiet_from, quiet_until, weekly_cap: rng.below(7) } }
+}
+
+// Most of its campaigns take a member back, and soon. Joining and renewing get the settings too, as
+// they might in a file, and have to ignore them.
+pub fn repeating_plan(seed: Int) -> Plan {
+  var rng = random.new(seed + 1000), plan = busy_plan(seed)
+  for edit card in plan.cards {
+    if edit card.step is :trigger(trigger) {
+      amount = rng.between(1, 3)
+      events: List<Event> = [trigger.event, :goes_idle(amount), :logs_workout(amount)]
+      trigger.event = events[rng.below(3)]
+      trigger.most_entries = rng.between(1, 10)
+      trigger.rest_days = [1, 1, 2, 3, 7, 30][rng.below(6)]
+    } else if rng.chance(0.25) {
+      card.next = none
+    }
+  }
+
+  plan
 }
 
 const invented = crowd.invent(7)
@@ -232,9 +285,28 @@ test "so does a run where a condition has a wire for only one answer" {
   for member in mixed_members(seed) { expect_same_story(plan, member, 1344) }
 }
 
+test "so does a run where campaigns repeat" {
+  seed = each(0..300)
+  for member in mixed_members(seed) {
+    expect_same_story(repeating_plan(seed), member, 1344 - 3 * seed)
+    expect_same_story(repeating_plan(seed), member, seed)
+  }
+}
+
 test "so does a run of each sample" {
   plan = Sample.all[each(0..Sample.all.size)].plan()
   for member in invented[..100] { expect_same_story(plan, member, 1344) }
+}
+
+test "the plans that repeat give plenty of later entries, up to the tenth" {
+  var sizes = List<Size>()
+  for seed in 0..60 {
+    for member in mixed_members(seed) {
+      sizes.append(story.run(repeating_plan(seed), member, 1344).journeys.map(it => it.size))
+    }
+  }
+
+  expect sizes.count(size => size > 1) > 300 and sizes.max() == 10
 }
 
 fn expect_same_story(plan: Plan, member: Member, until: Int) {
@@ -245,12 +317,15 @@ fn expect_same_story(plan: Plan, member: Member, until: Int) {
   expect real.mailbox.dropped == model.dropped
   expect real.mailbox.held.sorted_by(it => it.rank) == model.walkers.filter_map(it => it.letter)
 
-  expect real.journeys.map(it => it.last()?.status) == model.walkers.map(walker => walker.status)
-  for rank, walker in model.walkers {
-    journey = real.journeys[rank].last() else continue
-    expect journey.trail == walker.wires and journey.card == walker.card
-    expect journey.entered_at == walker.entered_at and journey.ended_at == walker.ended_at
-    if journey.status == :removed { expect journey.exit?.reason == walker.removed_for }
+  expect real.journeys.size == model.walkers.size
+  for rank, journeys in real.journeys {
+    expect journeys.map(it => some(it.status)) == model.entries(rank).map(it => it.status)
+    for index, walker in model.entries(rank) {
+      journey = journeys[index]
+      expect journey.trail == walker.wires and journey.card == walker.card
+      expect journey.entered_at == walker.entered_at and journey.ended_at == walker.ended_at
+      if journey.status == :removed { expect journey.exit?.reason == walker.removed_for }
+    }
   }
 }
 
@@ -271,12 +346,13 @@ fn Model.is_forgotten(self, tolerance: Tolerance, until: Int) -> Bool {
 
 test "every figure in a report is what counting up the models gives" {
   seed = each(0..60)
-  (plan, members, until) = (busy_plan(seed), mixed_members(seed), 1344 - 22 * seed)
+  plan = if each(false, true) { repeating_plan(seed) } else { busy_plan(seed) }
+  (members, until) = (mixed_members(seed), 1344 - 22 * seed)
   tolerance = Tolerance { burst_size: 2 + seed % 3, silent_days: 7 + seed % 20 }
   report = Report(plan, members, tolerance, until)
 
   models = members.map(member => run_model(plan, member, until))
-  walkers = models.flat_map(model => model.walkers)
+  walkers = models.flat_map(model => model.walkers + model.retired.map(it => it.1))
   wires = walkers.flat_map(walker => walker.wires)
   (sent, dropped) = (models.flat_map(model => model.sent), models.flat_map(model => model.dropped))
   late = sent.filter(it => it.at != it.letter.due)

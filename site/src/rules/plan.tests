@@ -1,9 +1,15 @@
-import ./step { Event, Hours, Message, Title }
+import ./step { Entries, Event, Hours, Message, RestDays, Title }
 
 pub const no_limits = Policy { quiet_from: 0, quiet_until: 0, weekly_cap: 14 }
 
-pub fn when(event: Event, name: Title = "Campaign", ends_on_workout: Bool = false) -> Step {
-  :trigger(Trigger { name, hue: 0, event, ends_on_workout })
+pub fn when(
+  event: Event,
+  name: Title = "Campaign",
+  ends_on_workout: Bool = false,
+  most_entries: Entries = 1,
+  rest_days: RestDays = 7,
+) -> Step {
+  :trigger(Trigger { name, hue: 0, event, ends_on_workout, most_entries, rest_days })
 }
 
 pub fn send(subject: Title, patience: Hours = 48) -> Step {

@@ -45,6 +45,8 @@ pub fn Report.new(plan: Plan, members: [Member], tolerance: Tolerance, until: Ho
   }
 
   // Each story keeps the rules that story.stet spells out.
+  claim every story in result.stories { story.repeats_when_due(result.campaigns) }
+  claim every story in result.stories { story.repeats_within_limits(result.campaigns) }
   claim every story in result.stories { story.drops_for_cause(plan, result.campaigns) }
   claim every story in result.stories { story.drops_as_a_last_resort() }
   claim every story in result.stories { story.sends_in_time(plan, result.campaigns) }

@@ -3,6 +3,7 @@ import ./editing
 import ./member { newcomer }
 import ./plan { plan_of, send, when }
 import ./samples { Sample }
+import ./step { Trigger }
 
 fn four_members() -> Report {
   plan = plan_of([
@@ -53,3 +54,20 @@ test "designing them together spares most of the pestered and the forgotten" {
   expect together.pestered < alone.pestered / 3
   expect together.forgotten < alone.forgotten / 3
 }
+
+pub fn repeating_comeback() -> Plan {
+  var plan = Sample.alone.plan()
+  comeback = plan.campaigns()[1]
+  editing.set_step(edit plan, comeback.id, :trigger(Trigger {
+    ..comeback.trigger,
+    most_entries: 3,
+  }))
+
+  plan
+}
+
+expect totals_of(Sample.alone.plan(), 1)
+  == Totals { pestered: 50, forgotten: 43, sent: 1334, delayed: 305, dropped: 72 }
+
+expect totals_of(repeating_comeback(), 1)
+  == Totals { pestered: 62, forgotten: 41, sent: 1616, delayed: 357, dropped: 81 }

@@ -10,6 +10,8 @@ pub type Title = Text where not it.is_blank()
 pub type Days = Int where 1 <= it <= history_days
 pub type Times = Int where 1 <= it <= 50
 pub type Hours = Int where 1 <= it <= 60 * day
+pub type Entries = Int where 1 <= it <= 10
+pub type RestDays = Int where 1 <= it <= 30
 pub type Hue = Int where 0 <= it < hue_count
 
 // What the marketer is told when an entry doesn't fit one of those types.
@@ -26,7 +28,14 @@ pub type Question =
   | has_membership(Membership)
 
 // A campaign is a trigger, together with whatever is wired after it.
-pub data Trigger is Json { name: Title, hue: Hue, event: Event, ends_on_workout: Bool = false }
+pub data Trigger is Json {
+  name: Title,
+  hue: Hue,
+  event: Event,
+  ends_on_workout: Bool = false,
+  most_entries: Entries = 1,
+  rest_days: RestDays = 7,
+}
 
 // A message that has been held for `patience` hours, and still can't go, is dropped.
 pub data Message is Json { subject: Title, patience: Hours = 2 * day }
@@ -61,6 +70,11 @@ pub fn Step.title(self) -> Text {
     :message(message) => message.subject
   }
 }
+
+// Joining and renewing happen only once.
+pub fn Event.can_recur(self) -> Bool { self is :goes_idle(_) | :logs_workout(_) }
+
+pub fn Trigger.repeats(self) -> Bool { @event.can_recur() and @most_entries > 1 }
 
 pub fn Event.title(self) -> Text {
   match self {

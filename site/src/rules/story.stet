@@ -86,6 +86,36 @@ pub spec fn Story.has_true_statuses(self, plan: Plan, campaigns: [Campaign]) -> 
   }
 }
 
+// A member enters again in the first hour when they may, and at no other time.
+pub spec fn Story.repeats_when_due(self, campaigns: [Campaign]) -> Bool {
+  @journeys.size == campaigns.size and every rank, entries in @journeys {
+    every index, journey in entries {
+      journey.is_followed_at(
+        entries.get(index + 1)?.entered_at,
+        campaigns[rank].trigger,
+        @member,
+        @until,
+      )
+    }
+  }
+}
+
+// Whatever their history, nobody is in a campaign twice at once, or enters it before their rest is
+// over, or more often than it allows.
+pub spec fn Story.repeats_within_limits(self, campaigns: [Campaign]) -> Bool {
+  @journeys.size == campaigns.size and every rank, entries in @journeys {
+    trigger = campaigns[rank].trigger
+    entries.size
+        <= (if trigger.event is :joins | :nears_renewal(_) { 1 } else { trigger.most_entries })
+      and every later in 0..entries.size {
+        every earlier in 0..later {
+          entries[earlier].ended_at is some(end)
+            and entries[later].entered_at - end >= trigger.rest_days * 24
+        }
+      }
+  }
+}
+
 pub fn run(plan: Plan, member: Member, until: Hour) -> Story {
   proved require plan.is_well_formed()
 
@@ -111,6 +141,8 @@ pub fn run(plan: Plan, member: Member, until: Hour) -> Story {
     result.journeys[rank].first()?.entered_at == entry_hour(campaign.trigger.event, member, until)
   }
 
+  claim result.repeats_when_due(plan.campaigns())
+  claim result.repeats_within_limits(plan.campaigns())
   claim result.drops_for_cause(plan, plan.campaigns())
   claim result.drops_as_a_last_resort()
   claim result.sends_in_time(plan, plan.campaigns())
@@ -129,7 +161,9 @@ pub fn run(plan: Plan, member: Member, until: Hour) -> Story {
 
     mailbox.skip_to(next_busy_hour(journeys, until))
     if mailbox.now >= until { break }
+    now = mailbox.now
     play_hour(plan, member, edit journeys, edit mailbox)
+    enter_again(campaigns, member, now, until, edit journeys)
   }
 
   Story { member, until, mailbox, journeys }
@@ -155,6 +189,24 @@ fn enter(campaigns: [Campaign], member: Member, until: Hour) -> List<List<Journe
   }
 
   journeys
+}
+
+// A history is fixed, so the next entry is known as soon as a journey ends. Like the first, it
+// waits at the trigger until its hour comes.
+fn enter_again(
+  campaigns: [Campaign],
+  member: Member,
+  now: Hour,
+  until: Hour,
+  edit journeys: List<List<Journey>>,
+) {
+  for rank, edit entries in journeys {
+    if entries.last() is some(latest)
+        and latest.ended_at == now
+        and latest.next_entry_hour(campaigns[rank].trigger, member, until) is some(hour) {
+      entries.push(Journey(campaigns[rank], rank, entries.size, member, hour))
+    }
+  }
 }
 
 fn next_busy_hour(journeys: [List<Journey>], until: Hour) -> Hour {

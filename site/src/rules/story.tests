@@ -2,7 +2,7 @@ import ./journey { Status }
 import ./mailbox { DropReason, Hold }
 import ./member { newcomer }
 import ./plan { Card, no_limits, plan_of, send, when }
-import ./policy { Policy }
+import ./policy { Cap, Policy }
 
 fn Story.sent(self) -> List<(Int, Hour)> {
   @mailbox.sent.map(message => (message.letter.card, message.at))
@@ -111,4 +111,76 @@ test "a campaign can ask whether another has just written, and doesn't count its
   expect run(plan_of([asks]), newcomer, 99).sent() == [(11, 10)]
   expect run(plan_of([asks, [when(:joins), send("B")]]), newcomer, 99).sent()
     == [(11, 10), (21, 11), (14, 15)]
+}
+
+pub fn ten_on(day: Int) -> Hour { (day - 1) * 24 + 10 }
+
+pub fn working_out_on(days: [Int]) -> Member { Member { ..newcomer, workouts: days.map(ten_on) } }
+
+// The trigger is card 10, and A, the wait and B are 11, 12 and 13.
+pub fn lapse(weekly_cap: Cap = 4) -> Plan {
+  trigger = when(:goes_idle(3), name: "Lapse", ends_on_workout: true, most_entries: 3, rest_days: 5)
+  plan_of([[trigger, send("A"), :wait(48), send("B")]], policy: Policy {
+    quiet_from: 21,
+    quiet_until: 8,
+    weekly_cap,
+  })
+}
+
+fn Story.entry_hours(self) -> List<Hour> { @journeys[0].map(journey => journey.entered_at) }
+
+test "the rest puts off an entry, and there's no third without another workout" {
+  story = run(lapse(), working_out_on([5]), 1344)
+  expect story.entry_hours() == [4, 10].map(ten_on)
+  expect story.journeys[0].map(it => (it.status, it.ended_at else 0))
+    == [(:removed, ten_on(5)), (:finished, ten_on(12))]
+  expect story.sent() == [(11, ten_on(4)), (11, ten_on(10)), (13, ten_on(12))]
+  expect story.mailbox.sent.map(message => message.letter.entry_index) == [0, 1, 1]
+}
+
+test "an entry isn't in the story until its hour has been played" {
+  expect run(lapse(), working_out_on([5]), ten_on(10)).statuses() == [:removed]
+  expect run(lapse(), working_out_on([5]), ten_on(10) + 1).statuses() == [:waiting]
+}
+
+test "a workout in the hour when the rest ends puts the entry off again" {
+  expect run(lapse(), working_out_on([5, 10]), 1344).entry_hours() == [4, 13].map(ten_on)
+}
+
+test "unsubscribing in the hour when the rest ends rules the entry out" {
+  story = run(lapse(), Member { ..working_out_on([5]), unsubscribed_at: ten_on(10) }, 1344)
+  expect story.entry_hours() == [ten_on(4)] and story.statuses() == [:removed]
+  expect story.sent() == [(11, ten_on(4))]
+}
+
+test "entries run out" {
+  story = run(lapse(), working_out_on([5, 15, 25, 35]), 1344)
+  expect story.entry_hours() == [4, 10, 18].map(ten_on) and story.statuses() == [:finished]
+  expect story.sent()
+    == [(11, ten_on(4)), (11, ten_on(10)), (13, ten_on(12)), (11, ten_on(18)), (13, ten_on(20))]
+}
+
+test "the cap spans entries" {
+  story = run(lapse(weekly_cap: 1), working_out_on([5]), 1344)
+  expect story.sent() == [(11, ten_on(4)), (11, ten_on(11))]
+  expect story.mailbox.sent[1].letter.holds == [Hold { since: ten_on(10), obstacle: :cap_reached }]
+  expect story.dropped() == [(13, ten_on(15), :expired)]
+  expect story.mailbox.dropped[0].letter.due == ten_on(13)
+  expect story.statuses() == [:finished] and story.journeys[0][1].ended_at == ten_on(15)
+}
+
+test "a workout in the hour of entering isn't one more, and one in the present hour is" {
+  plan = plan_of([[when(:logs_workout(2), most_entries: 10, rest_days: 1)]])
+  expect run(plan, working_out_on([1, 2, 3, 4, 5]), 1344).entry_hours() == [2, 4].map(ten_on)
+}
+
+test "joining and renewing never repeat, whatever their settings" {
+  plan = plan_of([[when(each(:joins, :nears_renewal(30)), most_entries: 10, rest_days: 1)]])
+  expect run(plan, working_out_on([2, 4, 6]), 1344).entry_hours() == [10]
+}
+
+test "a campaign doesn't count its own earlier entries as other messages" {
+  trigger = when(:logs_workout(1), most_entries: 2, rest_days: 1)
+  plan = plan_of([[trigger, send("Hi"), :condition(:heard_from_others(30)), send("Yes")]])
+  expect run(plan, working_out_on([2, 4]), 1344).sent() == [(11, ten_on(2)), (11, ten_on(4))]
 }
