@@ -43,6 +43,26 @@ test "a condition splits the members between its wires" {
   expect saved_plan(tab).card(12).targets() == [13]
 }
 
+test "a condition can ask whether the member has entered before" {
+  trigger = when(:logs_workout(1), most_entries: 2, rest_days: 1)
+  tab = open_with(plan_of([[trigger, :condition(:worked_out(1, 7))]]))
+  tab.click(css("#card-11-face"))
+  tab.type("Ask about", "Entered this campaign before?")
+  tab.reload()
+  expect tab.texts(css("#card-11 strong")) == ["Entered this campaign before?"]
+
+  // Each entry ends as it begins, and the next needs a day's rest and one more workout.
+  var once = 0, twice = 0
+  for member in members {
+    end = min(member.unsubscribed_at else 1344, 1344)
+    workouts = member.workouts.filter(hour => 0 <= hour < end)
+    if workouts.size > 0 { once += 1 }
+    if workouts.size > 1 and workouts[0] + 24 < end { twice += 1 }
+  }
+
+  expect tab.texts(css("#count-11-next, #count-11-otherwise")) == ["Yes {twice}", "No {once}"]
+}
+
 test "cards that look alike can be told apart when choosing where a wire goes" {
   var start = plan_of([[when(:joins), :wait(2), send("Hi"), :wait(2)]])
   start.cards = start.cards.reversed()

@@ -22,12 +22,14 @@ table QuestionKind  | label: Str                  | usual: Question {
   worked_out        | "Recent workouts"           | :worked_out(1, 7)
   heard_from_others | "Other campaigns' messages" | :heard_from_others(3)
   has_membership    | "Membership"                | :has_membership(:trial)
+  entered_before | "Entered this campaign before?" | :entered_before
 }
 
 table question_kind(question: Question) -> QuestionKind {
   :worked_out(_, _)     => :worked_out
   :heard_from_others(_) => :heard_from_others
   :has_membership(_)    => :has_membership
+  :entered_before => :entered_before
 }
 
 table Unit | size: Int {
@@ -116,6 +118,7 @@ view QuestionFields(question: Question, on.set: Question) {
         </select>
       </label>
     }
+    :entered_before => <p class="hint">"It's Yes from a member's second entry on, in the campaign that brought them here."</p>
   }
 }
 

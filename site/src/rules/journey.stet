@@ -275,5 +275,6 @@ fn Journey.answer(self, question: Question, member: Member, mailbox: Mailbox, no
       mailbox.sent.any(message => message.letter.rank != @rank and now - message.at < days * day)
     }
     :has_membership(membership) => member.membership == membership
+    :entered_before => @entry_index > 0
   }
 }

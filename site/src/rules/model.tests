@@ -72,6 +72,7 @@ fn Model.says_yes(self, question: Question, rank: Int, now: Int) -> Bool {
     :worked_out(times, days) => @member.workouts.count(hour => 0 <= now - hour < days * 24) >= times
     :heard_from_others(days) => @sent.any(it => it.letter.rank != rank and it.at > now - days * 24)
     :has_membership(membership) => membership == @member.membership
+    :entered_before => @retired.any(it => it.0 == rank)
   }
 }
 
@@ -232,6 +233,8 @@ pub fn repeating_plan(seed: Int) -> Plan {
       trigger.event = events[rng.below(3)]
       trigger.most_entries = rng.between(1, 10)
       trigger.rest_days = [1, 1, 2, 3, 7, 30][rng.below(6)]
+    } else if card.step is :condition(_) and rng.chance(0.5) {
+      card.step = :condition(:entered_before)
     } else if rng.chance(0.25) {
       card.next = none
     }

@@ -26,6 +26,7 @@ pub type Question =
   | worked_out(times: Times, days: Days)
   | heard_from_others(Days)
   | has_membership(Membership)
+  | entered_before
 
 // A campaign is a trigger, together with whatever is wired after it.
 pub data Trigger is Json {
@@ -91,6 +92,7 @@ fn Question.title(self) -> Text {
     :worked_out(times, days) => "{times} workouts in the last {recent_text(days)}?"
     :heard_from_others(days) => "Other messages in the last {recent_text(days)}?"
     :has_membership(membership) => "Joined on the {membership.label.lower_ascii()}?"
+    :entered_before => "Entered this campaign before?"
   }
 }
 

@@ -1,8 +1,9 @@
 import ./journey { Status }
 import ./mailbox { DropReason, Hold }
 import ./member { newcomer }
-import ./plan { Card, no_limits, plan_of, send, when }
+import ./plan { Card, Outlet, no_limits, plan_of, send, when }
 import ./policy { Cap, Policy }
+import ./tally { Traffic }
 
 fn Story.sent(self) -> List<(Int, Hour)> {
   @mailbox.sent.map(message => (message.letter.card, message.at))
@@ -183,4 +184,31 @@ test "a campaign doesn't count its own earlier entries as other messages" {
   trigger = when(:logs_workout(1), most_entries: 2, rest_days: 1)
   plan = plan_of([[trigger, send("Hi"), :condition(:heard_from_others(30)), send("Yes")]])
   expect run(plan, working_out_on([2, 4]), 1344).sent() == [(11, ten_on(2)), (11, ten_on(4))]
+}
+
+test "a workout count repeats, and a condition tells the first entry from the others" {
+  trigger = when(:logs_workout(2), most_entries: 10, rest_days: 3)
+  var plan = plan_of(
+    [[trigger, :wait(24), :condition(:entered_before), send("Again")], [send("First")]],
+    policy: lapse().policy,
+  )
+  plan.cards[2].otherwise = 20
+  story = run(plan, Member { ..working_out_on([1, 2, 3, 4, 5, 6, 7, 8]), joined_at: 9 }, 1344)
+  expect story.entry_hours() == [2, 6, 10].map(ten_on)
+  expect story.sent() == [(20, ten_on(3)), (13, ten_on(7)), (13, ten_on(11))]
+
+  traffic = Traffic([story])
+  expect traffic.through(Outlet { card: 12 }) == 2
+  expect traffic.through(Outlet { card: 12, branch: :otherwise }) == 1
+}
+
+test "on a shared card, it asks about the campaign that brought the member there" {
+  var plan = plan_of([
+    [when(:logs_workout(1), most_entries: 2, rest_days: 1), :condition(:entered_before)],
+    [when(:logs_workout(3))],
+  ])
+  plan.cards[2].next = 11
+  story = run(plan, working_out_on([2, 4, 6]), 1344)
+  expect story.journeys.map(entries => entries.map(it => it.trail[1].branch))
+    == [[:otherwise, :next], [:otherwise]]
 }
