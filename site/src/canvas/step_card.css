@@ -54,8 +54,8 @@ small {
 
 /* Two small lines have to fit beneath a title of two lines. */
 .face:has(small + small) { row-gap: 0; padding-bottom: 3px }
-.face:has(small + small) strong { font-size: 13.5px; line-height: 1.1 }
-.face:has(small + small) small { gap: 5px; font-size: 11px; line-height: 1.2 }
+.face:has(small + small) strong { line-height: 1.1 }
+.face:has(small + small) small { gap: 5px; font-size: 11px; line-height: 1.15 }
 
 .loose .face { border-style: dashed }
 .face:hover { border-color: var(--tone) }

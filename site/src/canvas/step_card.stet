@@ -42,6 +42,7 @@ pub view StepCard(card: Card, hue: Hue?, is_loose: Bool) {
       <strong>{card.step.title()}</strong>
       if card.step is :trigger(trigger) {
         <small>{trigger.event.title()}</small>
+        if trigger.repeats() { <small>{trigger.repeat_text()}</small> }
       } else if is_loose {
         <small>"Not wired to a trigger"</small>
       } else {

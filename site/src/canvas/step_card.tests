@@ -30,3 +30,24 @@ test "all four figures fit beneath a title of two lines" {
     == ["dropped", "delayed", "waiting", "removed"]
   expect_all_to_fit(tab, 11)
 }
+
+test "a trigger's card says so only if it repeats" {
+  tab = open_with(plan_of([
+    [
+      when(
+        :goes_idle(30),
+        name: "A name that takes two lines or more",
+        most_entries: 10,
+        rest_days: 30,
+      ),
+    ],
+    [when(:goes_idle(4))],
+    [when(:joins, most_entries: 3)],
+  ]))
+  expect tab.texts(css("#card-10 small"))
+    == ["No workout for 30 days", "Up to 10 times, 30-day rest"]
+  expect tab.texts(css("#card-20 small, #card-30 small"))
+    == ["No workout for 4 days", "A new member joins"]
+  expect_all_to_fit(tab, 10)
+  expect not tab.overflows_horizontally(css("#card-10 small + small"))
+}

@@ -1,6 +1,7 @@
 import test_tabs { BrowserTab, css }
 import ../helpers { joiners, members, notices, open_with, saved_plan }
 import ../rules/plan { Plan, plan_of, send, when }
+import ../rules/step { Event }
 
 with test_tabs
 
@@ -28,6 +29,24 @@ test "a trigger can be renamed, and given another event and an exit" {
   expect tab.count(css(".group button.faded")) == 300 - active
   tab.click("Done")
   expect tab.is_visible("1. Milestone")
+}
+
+test "only a lapse or a workout count can repeat, and any other event takes the settings away" {
+  tab = open_with(plan_of([[when(:goes_idle(4))]]))
+  tab.click(css("#card-10-face"))
+  expect tab.value("Most entries") == "1" and tab.value("Days of rest") == "7"
+  enter(tab, "Most entries", "3")
+  enter(tab, "Days of rest", "5")
+  tab.type("Starts when a member", "Reaches a workout count")
+  repeating = when(:logs_workout(10), most_entries: 3, rest_days: 5)
+  expect saved_plan(tab).card(10).step == repeating
+
+  (label, event) = each(("Joins", Event.joins), ("Is about to renew", Event.nears_renewal(7)))
+  tab.type("Starts when a member", label)
+  expect not tab.is_visible("Most entries") and not tab.is_visible("Days of rest")
+  expect saved_plan(tab).card(10).step == when(event)
+  tab.click("Undo")
+  expect saved_plan(tab).card(10).step == repeating and tab.value("Most entries") == "3"
 }
 
 test "a condition splits the members between its wires" {
@@ -90,7 +109,7 @@ fn numbered() -> Plan {
   plan_of([
     [when(:goes_idle(5)), :condition(:worked_out(5, 5)), :wait(5)],
     [when(:nears_renewal(5)), :condition(:heard_from_others(5)), send("Hi", patience: 5 * 24)],
-    [when(:logs_workout(5))],
+    [when(:logs_workout(5), most_entries: 5, rest_days: 5)],
   ])
 }
 
@@ -103,6 +122,8 @@ const number_fields: List<(Int, Text, Int, Text)> = [
   (21, "Days to look back", 30, "Choose from 1 to 30 days."),
   (22, "Hold for at most", 60, "Choose from 1 hour to 60 days."),
   (30, "Workouts since day 1", 50, "Choose a number from 1 to 50."),
+  (30, "Most entries", 10, "Choose from 1 to 10 entries."),
+  (30, "Days of rest", 30, "Choose from 1 to 30 days."),
 ]
 
 test "a number that's out of range is refused with the range, whose ends are accepted" {

@@ -2,7 +2,7 @@
 import widgets/toasts
 import ../rules/clock { day }
 import ../rules/member { Membership }
-import ../rules/step { Days, Event, Hours, Message, Question, Step, Times, Title, Trigger }
+import ../rules/step { Days, Entries, Event, Hours, Message, Question, RestDays, Step, Times, Title, Trigger }
 
 table EventKind | label: Str                | usual: Event {
   joins         | "Joins"                   | :joins
@@ -47,7 +47,7 @@ pub view StepFields(step: Step, on.set: Step) {
 }
 
 view TriggerFields(trigger: Trigger, on.set: Trigger) {
-  fn set_event(chosen: Event) { on.set(Trigger { ..trigger, event: chosen }) }
+  fn set_event(chosen: Event) { on.set(trigger.with_event(chosen)) }
 
   <TitleField
     label="Campaign name"
@@ -86,7 +86,42 @@ view TriggerFields(trigger: Trigger, on.set: Trigger) {
     />
     "Remove them once they work out"
   </label>
-  <p class="hint">"A member enters each campaign only once."</p>
+  if trigger.event.can_recur() {
+    <RepeatFields trigger={trigger} on.set={on.set(value)}/>
+  } else {
+    <p class="hint">"This happens once, so a member enters only once."</p>
+  }
+}
+
+view RepeatFields(trigger: Trigger, on.set: Trigger) {
+  fn enter_most(number: Int) {
+    most_entries = Entries.of(number) else return refuse(step.entries_advice)
+    on.set(Trigger { ..trigger, most_entries })
+  }
+
+  fn enter_rest(number: Int) {
+    rest_days = RestDays.of(number) else return refuse(step.rest_advice)
+    on.set(Trigger { ..trigger, rest_days })
+  }
+
+  <div class="pair">
+    <NumberField
+      label="Most entries"
+      number={trigger.most_entries}
+      advice={step.entries_advice}
+      on.enter={enter_most(value)}
+    />
+    <NumberField
+      label="Days of rest"
+      number={trigger.rest_days}
+      advice={step.rest_advice}
+      on.enter={enter_rest(value)}
+    />
+  </div>
+  <p class="hint">
+    "A member with entries left enters again once they've rested since leaving, and have "
+    if trigger.event is :goes_idle(_) { "worked out and stopped again." } else { "logged that many more." }
+  </p>
 }
 
 view QuestionFields(question: Question, on.set: Question) {

@@ -63,3 +63,19 @@ test "a saved plan is refused if a wait has two ways out" {
   plan.cards[1].otherwise = 12
   expect parse(json.encode(plan)) is none
 }
+
+// The page saved this before campaigns could repeat.
+pub const old_file = `{"cards":[{"id":10,"step":{"trigger":{"name":"Old","hue":0,`
+  + `"event":{"goes_idle":4},"ends_on_workout":true}},"spot":{"x":0,"y":0}}],`
+  + `"policy":{"quiet_from":0,"quiet_until":0,"weekly_cap":14}}`
+
+expect parse(old_file) == plan_of([
+  [when(:goes_idle(4), name: "Old", ends_on_workout: true, most_entries: 1, rest_days: 7)],
+])
+
+test "a saved plan is refused if its entries or its rest are out of range" {
+  (field, most) = each(("most_entries", 10), ("rest_days", 30))
+  number = each(0, 1, most, most + 1)
+  edited = old_file.replace(`"hue":0`, `"hue":0,` + "\"{field}\":{number}")
+  expect (parse(edited) is not none) == (1 <= number <= most)
+}

@@ -19,6 +19,8 @@ pub const title_advice = "Give it a name."
 pub const days_advice = "Choose from 1 to 30 days."
 pub const times_advice = "Choose a number from 1 to 50."
 pub const hours_advice = "Choose from 1 hour to 60 days."
+pub const entries_advice = "Choose from 1 to 10 entries."
+pub const rest_advice = "Choose from 1 to 30 days."
 
 pub type Event = joins | goes_idle(Days) | nears_renewal(Days) | logs_workout(Times)
 
@@ -76,6 +78,14 @@ pub fn Step.title(self) -> Text {
 pub fn Event.can_recur(self) -> Bool { self is :goes_idle(_) | :logs_workout(_) }
 
 pub fn Trigger.repeats(self) -> Bool { @event.can_recur() and @most_entries > 1 }
+
+// An event that can't recur has no settings for repeating, so they go back to their first values.
+pub fn Trigger.with_event(self, event: Event) -> Trigger {
+  if event.can_recur() { return Trigger { ..self, event } }
+  Trigger { name: @name, hue: @hue, event, ends_on_workout: @ends_on_workout }
+}
+
+pub fn Trigger.repeat_text(self) -> Text { "Up to {@most_entries} times, {@rest_days}-day rest" }
 
 pub fn Event.title(self) -> Text {
   match self {
