@@ -1,7 +1,8 @@
-import test_tabs { css, open_tab, wait }
-import ./helpers { open_with, saved_plan }
+import test_tabs { BrowserTab, css, open_blank_tab, open_tab, wait }
+import ./helpers { enter, open_with, saved_plan }
 import ./rules/crowd
-import ./rules/plan { plan_of, send }
+import ./rules/plan { old_file, plan_of, send }
+import ./rules/report { repeating_comeback }
 
 with test_tabs
 
@@ -10,6 +11,69 @@ test "the page opens on three campaigns, and every new member enters Welcome" {
   expect tab.texts(css(".is-trigger strong")) == ["Welcome", "Comeback", "Renewal"]
   joiners = crowd.invent(1).count(member => member.joined_at >= 0)
   expect tab.texts(css("#count-1-next")) == ["{joiners}"]
+}
+
+fn headlines(tab: BrowserTab) -> List<Text> { tab.texts(css("#pestered b, #forgotten b, .total")) }
+
+const once_each: List<Text> = ["50", "43", "1,334", "305", "72"]
+const with_repeats: List<Text> = ["62", "41", "1,616", "357", "81"]
+
+const about_passes =
+  "Wires, cards and end flags count every pass, so a member who enters again counts again."
+
+test "three entries for Comeback change the whole page, until that's undone" {
+  tab = open_tab("/")
+  tab.resize(1440, 900)
+  expect not tab.is_visible(about_passes)
+  tab.click(css("#card-11-face"))
+  enter(tab, "Most entries", "3")
+  expect tab.is_visible("441 reached this card")
+  expect tab.is_visible("These count every pass, so a member who enters again counts again.")
+  tab.click("Done")
+
+  expect headlines(tab) == with_repeats and tab.is_visible(about_passes)
+  expect tab.texts(css(".campaign.tone-1 span"))
+    == ["260 entered", "441 entries", "12 waiting", "104 finished", "144 removed"]
+  expect tab.count(css(".entries")) == 1
+  expect tab.texts(css("#count-11-next")) == ["441"]
+
+  tab.click("Undo")
+  expect headlines(tab) == once_each
+  expect tab.count(css(".entries")) == 0 and not tab.is_visible(about_passes)
+}
+
+test "those entries last through a reload, and a download" {
+  tab = open_tab("/")
+  tab.resize(1440, 900)
+  tab.click(css("#card-11-face"))
+  enter(tab, "Most entries", "3")
+  tab.reload()
+  expect headlines(tab) == with_repeats
+
+  tab.click("Download this plan")
+  other = open_tab("/", browser: "another")
+  expect headlines(other) == once_each
+  other.add_file("mine.json", "application/json", tab.downloads()[0].body)
+  other.type("Open a plan", "mine.json")
+  expect headlines(other) == with_repeats and saved_plan(other) == repeating_comeback()
+}
+
+test "nobody enters Comeback twice once it starts when they join" {
+  tab = open_with(repeating_comeback())
+  tab.click(css("#card-11-face"))
+  tab.type("Starts when a member", "Joins")
+  tab.click("Done")
+  expect tab.texts(css("#count-1-next, #count-11-next")) == ["126", "126"]
+  expect tab.count(css(".entries")) == 0 and not tab.is_visible(about_passes)
+}
+
+test "a plan that was saved before campaigns could repeat opens with one entry" {
+  tab = open_blank_tab()
+  tab.store(:local, "journeys.plan", old_file)
+  tab.visit("/")
+  expect tab.texts(css("#count-10-next")) == ["260 finished"]
+  tab.click(css("#card-10-face"))
+  expect tab.value("Campaign name") == "Old" and tab.value("Most entries") == "1"
 }
 
 test "on a phone, nothing overflows, and cards and inboxes open in sheets" {

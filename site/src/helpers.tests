@@ -20,6 +20,11 @@ pub fn saved_plan(tab: BrowserTab) -> Plan {
   parse(tab.stored(:local, "journeys.plan") else "") else panic("no sound plan is saved")
 }
 
+pub fn enter(tab: BrowserTab, field: Str, text: Str) {
+  tab.type(field, text)
+  tab.press("enter")
+}
+
 pub fn notices(tab: BrowserTab) -> List<Text> {
   tab.texts(css("[data-kind=warning], [role=alert]")).map(text => text.replace("×", "").trim())
 }

@@ -20,3 +20,5 @@
 .world { position: absolute; transform-origin: 0 0 }
 
 .invitation { position: absolute; inset: 40% 20px auto; color: var(--muted-foreground); text-align: center; pointer-events: none }
+
+.passes { padding: 3px 12px; border-top: 1px solid var(--border); text-align: center }

@@ -1,6 +1,7 @@
 import page
 import extra/gestures
 import ../state/design
+import ../state/run
 import ../state/selection
 import ./camera
 import ./dragging
@@ -47,6 +48,9 @@ pub view Canvas() {
     }
     <ViewButtons/>
   </div>
+  if run.report.has_repeats() {
+    <p class="hint passes">"Wires, cards and end flags count every pass, so a member who enters again counts again."</p>
+  }
   <WireMenu/>
 }
 

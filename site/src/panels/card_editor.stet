@@ -101,6 +101,9 @@ view Figures(card: Card) {
         <li><b>"{@flow.dropped}"</b>" dropped"</li>
       </ul>
     }
+    if run.report.has_repeats() {
+      <p class="hint">"These count every pass, so a member who enters again counts again."</p>
+    }
     <p class="hint">"The faces of members who never reached it are faded."</p>
   </section>
 }

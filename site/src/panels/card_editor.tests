@@ -1,5 +1,5 @@
-import test_tabs { BrowserTab, css }
-import ../helpers { joiners, members, notices, open_with, saved_plan }
+import test_tabs { css }
+import ../helpers { enter, joiners, members, notices, open_with, saved_plan }
 import ../rules/plan { Plan, plan_of, send, when }
 import ../rules/step { Event }
 
@@ -7,11 +7,6 @@ with test_tabs
 
 fn line() -> Plan {
   plan_of([[when(:joins), :wait(2), :condition(:worked_out(1, 7)), send("Hi")]])
-}
-
-fn enter(tab: BrowserTab, field: Str, text: Str) {
-  tab.type(field, text)
-  tab.press("enter")
 }
 
 test "a trigger can be renamed, and given another event and an exit" {

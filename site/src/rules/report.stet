@@ -69,6 +69,10 @@ pub fn Report.new(plan: Plan, members: [Member], tolerance: Tolerance, until: Ho
       == result.stories.count(story => not story.journeys[rank].is_empty())
   }
 
+  claim every rank, ledger in result.ledgers {
+    ledger.entries == result.stories.sum(story => story.journeys[rank].size)
+  }
+
   campaigns = plan.campaigns()
   stories = members.map(member => run(plan, member, until))
   ledgers = List.filled_by(campaigns.size, rank => tally.ledger(stories, rank))
@@ -87,6 +91,8 @@ pub fn Report.totals(self) -> Totals {
     dropped: @stories.sum(story => story.mailbox.dropped.size),
   }
 }
+
+pub fn Report.has_repeats(self) -> Bool { @campaigns.any(campaign => campaign.trigger.repeats()) }
 
 pub fn Report.members_who_are(self, mood: Mood) -> List<Size> {
   var indexes = List<Size>()

@@ -1,9 +1,9 @@
 import ./crowd
 import ./member { Member, newcomer }
-import ./model { busy_plan }
+import ./model { busy_plan, repeating_plan }
 import ./plan { no_limits, plan_of, send, when }
 import ./policy { Policy }
-import ./story { run }
+import ./story { lapse, run, working_out_on }
 
 // By hour 60, two of these have finished, one is waiting, three have been removed and one is yet to
 // join. Only the first got "Hi" on time.
@@ -23,7 +23,9 @@ fn seven_stories() -> List<Story> {
   members.map(member => run(plan, member, 60))
 }
 
-expect ledger(seven_stories(), 0) == Ledger { entered: 6, waiting: 1, finished: 2, removed: 3 }
+expect ledger(seven_stories(), 0)
+  == Ledger { entered: 6, entries: 6, waiting: 1, finished: 2, removed: 3 }
+
 expect ledger([], 0).entered == 0
 expect sent_by_day(seven_stories(), 1)[..4].map(counts => counts[0]) == [4, 0, 1, 0]
 
@@ -34,9 +36,26 @@ test "each card counts who passed, who stayed and what it sent" {
   expect traffic.at(12) == Flow { passed_next: 2, waiting: 1, removed: 2 }
 }
 
+fn lapsed_twice(days: Int) -> List<Story> { [run(lapse(), working_out_on([5]), days * 24)] }
+
+test "a member who entered twice is counted once, by their latest entry on that day" {
+  expect ledger(lapsed_twice(7), 0)
+    == Ledger { entered: 1, entries: 1, waiting: 0, finished: 0, removed: 1 }
+  expect ledger(lapsed_twice(11), 0)
+    == Ledger { entered: 1, entries: 2, waiting: 1, finished: 0, removed: 0 }
+  expect ledger(lapsed_twice(56), 0)
+    == Ledger { entered: 1, entries: 2, waiting: 0, finished: 1, removed: 0 }
+}
+
+test "wires and cards count each of their passes" {
+  traffic = Traffic(lapsed_twice(56))
+  expect [10, 11, 12, 13].map(card => traffic.at(card).passed()) == [2, 2, 1, 1]
+  expect traffic.at(12) == Flow { passed_next: 1, removed: 1 }
+}
+
 test "all that the wires bring to a card is accounted for there" {
   seed = each(0..20)
-  plan = busy_plan(seed)
+  plan = if each(false, true) { repeating_plan(seed) } else { busy_plan(seed) }
   traffic = Traffic(crowd.invent(seed).map(member => run(plan, member, 60 * seed)))
 
   var brought = Map<Int, Int>()
