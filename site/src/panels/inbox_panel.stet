@@ -6,8 +6,10 @@ import ../rules/clock { day, day_number, moment_text, span_text }
 import ../rules/diary
 import ../rules/inbox { Entry }
 import ../rules/journey { Journey }
+import ../rules/step { Trigger }
 import ../rules/story { Story }
 import ../rules/verdict { Verdict }
+import ../rules/wording { entry_name }
 import ../state/design
 import ../state/run
 import ../state/selection
@@ -88,7 +90,8 @@ view Message(entry: Entry, story: Story) {
     <strong>{design.current.card(entry.letter.card).step.title()}</strong>
     <span class="fate">{entry.fate.label}</span>
     <small>
-      <b>{sender.name}</b>if entry.fate == :held { " · due " } else { " · " }{shown_time(entry)}
+      <b>{entry_name(sender.name, entry.letter.entry_index)}</b>
+      if entry.fate == :held { " · due " } else { " · " }{shown_time(entry)}
     </small>
     for position, reason in entry.reasons(story.mailbox, run.report.campaigns) key position {
       <p class="reason">{reason}</p>
@@ -102,17 +105,23 @@ view Journeys(story: Story) {
     <h2>"Campaigns"</h2>
     <ul class="journeys">
       for rank, campaign in run.report.campaigns {
-        <li class={tone(campaign.trigger.hue)}>
-          <b>"{campaign.trigger.name}: "</b>
-          if story.journeys[rank].last() is some(journey) {
-            {progress(journey)}
-          } else {
-            "hasn't entered."
-          }
-        </li>
+        <Entries trigger={campaign.trigger} journeys={story.journeys[rank]} story={story}/>
       }
     </ul>
   </section>
+}
+
+view Entries(trigger: Trigger, journeys: [Journey], story: Story) {
+  if journeys.is_empty() {
+    <li class={tone(trigger.hue)}><b>"{trigger.name}: "</b>"hasn't entered."</li>
+  }
+  for index, journey in journeys key index {
+    <li class={tone(trigger.hue)}>
+      <b>"{entry_name(trigger.name, index)}: "</b>
+      {progress(journey)}
+      if index == journeys.size - 1 and outlook(journey, trigger, story) is some(text) { " {text}" }
+    </li>
+  }
 }
 
 fn shown_time(entry: Entry) -> Text {
@@ -161,4 +170,17 @@ fn progress(journey: Journey) -> Text {
   if journey.status == :finished { return "{entered}, and finished {ended}." }
   cause = if journey.exit?.reason == :worked_out { "working out" } else { "unsubscribing" }
   "{entered}, and was removed {ended} after {cause}."
+}
+
+// What keeps a subscribed member out of a campaign that repeats, as of the story's last hour.
+fn outlook(latest: Journey, trigger: Trigger, story: Story) -> Text? {
+  now = story.until - 1
+  if not trigger.repeats() or not story.member.is_subscribed(now) { return none }
+
+  rested_at = try latest.rest_ends_at(trigger)
+  if not latest.leaves_an_entry(trigger) {
+    return "They've used all {trigger.most_entries} entries."
+  }
+
+  if now < rested_at { "They're resting until {moment_text(rested_at)}." } else { none }
 }

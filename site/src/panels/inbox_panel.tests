@@ -3,6 +3,7 @@ import ../helpers { joiners, members, open_with }
 import ../rules/member { Member }
 import ../rules/plan { Plan, plan_of, send, when }
 import ../rules/policy { Policy }
+import ../rules/story { lapse, ten_on, working_out_on }
 
 with test_tabs
 
@@ -118,4 +119,58 @@ test "an inbox says when a workout ended a campaign" {
   (joined, trained) = (night_owl().joined_at / 24 + 1, night_owl().workouts[0] / 24 + 1)
   expect tab.texts(css(".journeys li"))
     == ["Campaign: entered on day {joined}, and was removed on day {trained} after working out."]
+}
+
+fn lapse_outlook(member: Member, until: Int) -> Text? {
+  told = story.run(lapse(), member, until)
+  outlook(try told.journeys[0].last(), lapse().campaigns()[0].trigger, told)
+}
+
+test "a member is resting from when they leave until the hour when the rest ends" {
+  resting = "They're resting until day 10, Wed 10:00."
+  member = working_out_on([5, 9])
+  expect lapse_outlook(member, ten_on(5)) is none
+  for until in [ten_on(5) + 1, 7 * 24, ten_on(10)] {
+    expect lapse_outlook(member, until) == resting
+  }
+
+  expect lapse_outlook(member, ten_on(10) + 1) is none
+}
+
+test "one who is out of their last entry has used them all, and isn't resting" {
+  member = working_out_on([5, 15, 25, 35])
+  expect lapse_outlook(member, 19 * 24) is none
+  expect lapse_outlook(member, each(21, 56) * 24) == "They've used all 3 entries."
+}
+
+test "neither is said once they've unsubscribed" {
+  left_at = each(7, 21) * 24
+  member = Member { ..working_out_on([5, 15, 25, 35]), unsubscribed_at: left_at }
+  expect lapse_outlook(member, left_at) is not none
+  expect lapse_outlook(member, left_at + 1) is none
+}
+
+test "an inbox lists each entry and marks its messages, and the canvas shows every way taken" {
+  trigger = when(:logs_workout(1), name: "Cheer", most_entries: 2, rest_days: 5)
+  var plan = plan_of([[trigger, :condition(:entered_before), send("Again")], [send("First")]])
+  plan.cards[1].otherwise = 20
+  tab = open_with(plan)
+  tab.click(night_owl().name)
+
+  first = night_owl().workouts[0]
+  (entered, rested) = (first / 24 + 1, first / 24 + 6)
+  once = "Cheer: entered on day {entered}, and finished on day {entered}."
+  expect tab.texts(css(".journeys li")) == [
+    once,
+    "Cheer, 2nd time: entered on day {rested}, and finished on day {rested}. They've used all 2 entries.",
+  ]
+  expect tab.texts(css(".letter strong")) == ["First", "Again"]
+  expect tab.texts(css(".letter small"))
+    == ["Cheer · {moment_text(first)}", "Cheer, 2nd time · {moment_text(first + 120)}"]
+  expect tab.count(css(".step.faded, .count.faded")) == 0
+
+  tab.type("Day", "{rested - 1}")
+  expect tab.texts(css(".journeys li"))
+    == ["{once} They're resting until {moment_text(first + 120)}."]
+  expect tab.texts(css(".step.faded strong")) == ["Again"]
 }
