@@ -49,7 +49,9 @@ pub view Canvas() {
     <ViewButtons/>
   </div>
   if run.report.has_repeats() {
-    <p class="hint passes">"Wires, cards and end flags count every pass, so a member who enters again counts again."</p>
+    <p class="hint passes">
+      "Wires, cards and end flags count every pass, so a member who enters again counts again."
+    </p>
   }
   <WireMenu/>
 }

@@ -2,7 +2,9 @@
 import widgets/toasts
 import ../rules/clock { day }
 import ../rules/member { Membership }
-import ../rules/step { Days, Entries, Event, Hours, Message, Question, RestDays, Step, Times, Title, Trigger }
+import ../rules/step {
+  Days, Entries, Event, Hours, Message, Question, RestDays, Step, Times, Title, Trigger,
+}
 
 table EventKind | label: Str                | usual: Event {
   joins         | "Joins"                   | :joins
@@ -18,18 +20,18 @@ table event_kind(event: Event) -> EventKind {
   :logs_workout(_)  => :logs_workout
 }
 
-table QuestionKind  | label: Str                  | usual: Question {
-  worked_out        | "Recent workouts"           | :worked_out(1, 7)
-  heard_from_others | "Other campaigns' messages" | :heard_from_others(3)
-  has_membership    | "Membership"                | :has_membership(:trial)
-  entered_before | "Entered this campaign before?" | :entered_before
+table QuestionKind  | label: Str                      | usual: Question {
+  worked_out        | "Recent workouts"               | :worked_out(1, 7)
+  heard_from_others | "Other campaigns' messages"     | :heard_from_others(3)
+  has_membership    | "Membership"                    | :has_membership(:trial)
+  entered_before    | "Entered this campaign before?" | :entered_before
 }
 
 table question_kind(question: Question) -> QuestionKind {
   :worked_out(_, _)     => :worked_out
   :heard_from_others(_) => :heard_from_others
   :has_membership(_)    => :has_membership
-  :entered_before => :entered_before
+  :entered_before       => :entered_before
 }
 
 table Unit | size: Int {
@@ -120,7 +122,11 @@ view RepeatFields(trigger: Trigger, on.set: Trigger) {
   </div>
   <p class="hint">
     "A member with entries left enters again once they've rested since leaving, and have "
-    if trigger.event is :goes_idle(_) { "worked out and stopped again." } else { "logged that many more." }
+    if trigger.event is :goes_idle(_) {
+      "worked out and stopped again."
+    } else {
+      "logged that many more."
+    }
   </p>
 }
 
@@ -153,7 +159,9 @@ view QuestionFields(question: Question, on.set: Question) {
         </select>
       </label>
     }
-    :entered_before => <p class="hint">"It's Yes from a member's second entry on, in the campaign that brought them here."</p>
+    :entered_before => <p class="hint">
+      "It's Yes from a member's second entry on, in the campaign that brought them here."
+    </p>
   }
 }
 
