@@ -51,6 +51,9 @@ pub type Journey {
   wakes_at: Hour,
 }
   claim (@ended_at is none) == (@status == :waiting)
+  // Nothing happens in a journey before the member enters.
+  claim @entered_at <= @wakes_at and @entered_at <= (@ended_at else @entered_at)
+  claim if @exit is some(exit) { @entered_at < exit.at }
 
 // The trail goes along the plan's wires. The journey has finished if it left by an outlet with no
 // wire, and otherwise it's at the card where the trail leads.
@@ -105,7 +108,7 @@ fn event_hour(event: Event, member: Member) -> Hour? {
     :joins => member.joined_at
     :goes_idle(days) => member.first_idle_for(days * day)
     :nears_renewal(days) => max(member.renews_at - days * day, max(member.joined_at, 0))
-    :logs_workout(times) => member.nth_workout(times)
+    :logs_workout(times) => member.nth_workout(times, -1)  // The launch is at hour 0.
   }
 }
 
@@ -118,22 +121,34 @@ pub spec fn Journey.may_be_repeated(self, trigger: Trigger, member: Member, hour
     and match trigger.event {
       :goes_idle(days) => member.is_idle_for(days * 24, hour)
         and any workout in member.workouts { @entered_at < workout <= hour }
-      :logs_workout(times) => member.workouts.count(workout => @entered_at < workout <= hour) >= times
+      :logs_workout(times) =>
+        member.workouts.count(workout => @entered_at < workout <= hour) >= times
       :joins | :nears_renewal(_) => false
     }
 }
 
 // The next entry is in the first hour when the member may enter again, and is none only if there's
 // no such hour before `until`.
-pub spec fn Journey.is_followed_at(self, next: Hour?, trigger: Trigger, member: Member, until: Hour) -> Bool {
+pub spec fn Journey.is_followed_at(
+  self,
+  next: Hour?,
+  trigger: Trigger,
+  member: Member,
+  until: Hour,
+) -> Bool {
   if member.has_orderly_history() {
     (if next is some(hour) { hour < until and @may_be_repeated(trigger, member, hour) })
-      and every hour: Int { if hour < (next else until) { not @may_be_repeated(trigger, member, hour) } }
+      and every hour: Int {
+        if hour < (next else until) { not @may_be_repeated(trigger, member, hour) }
+      }
   }
 }
 
 pub fn Journey.next_entry_hour(self, trigger: Trigger, member: Member, until: Hour) -> Hour? {
   claim @is_followed_at(result, trigger, member, until)
+  claim if result is some(hour) {
+    hour < until and member.is_subscribed(hour) and @leaves_room_for(hour, trigger)
+  }
 
   if not @leaves_an_entry(trigger) { return none }
   rested_at = try @rest_ends_at(trigger)
@@ -142,16 +157,16 @@ pub fn Journey.next_entry_hour(self, trigger: Trigger, member: Member, until: Ho
       came_back_at = try member.next_workout(@entered_at)
       member.first_idle_for(days * day, start: max(came_back_at, rested_at))
     }
-    :logs_workout(times) => {
-      max(try member.nth_workout(times, start: hours_after(@entered_at, 1)), rested_at)
-    }
+    :logs_workout(times) => max(try member.nth_workout(times, @entered_at), rested_at)
     :joins | :nears_renewal(_) => return none
   }
 
   if hour < until and member.is_subscribed(hour) { hour } else { none }
 }
 
-pub fn Journey.leaves_an_entry(self, trigger: Trigger) -> Bool { @entry_index + 1 < trigger.most_entries }
+pub fn Journey.leaves_an_entry(self, trigger: Trigger) -> Bool {
+  @entry_index + 1 < trigger.most_entries
+}
 
 // This is none while the member is still in the campaign.
 pub fn Journey.rest_ends_at(self, trigger: Trigger) -> Hour? {
@@ -165,9 +180,10 @@ pub fn Journey.new(
   member: Member,
   entered_at: Hour,
 ) -> Journey {
+  proved require member.is_subscribed(entered_at)
   claim if result.exit is some(exit) { exit.is_true_of(member, campaign.trigger) }
   claim result.exits_in_time(member, campaign.trigger)
-  claim if member.is_subscribed(entered_at) { result.is_done_until(entered_at) }
+  claim result.is_done_until(entered_at)
 
   var exit = member.unsubscribed_at.map(at => Exit { at, reason: :unsubscribed })
   if campaign.trigger.ends_on_workout and member.next_workout(entered_at) is some(at) {
@@ -192,7 +208,9 @@ pub fn Journey.begin_hour(edit self, plan: Plan, member: Member, edit mailbox: M
   proved require @agrees_with(mailbox, plan) and @is_done_until(mailbox.now)
   proved require @has_earned_status(plan, mailbox.now + 1) and @heeds(mailbox.unsubscribed_at)
   proved require @follows_wires(plan)
-  proved require mailbox.held.all(letter => letter.rank != @rank or letter.entry_index == @entry_index)
+  proved require mailbox.held.all(
+    letter => letter.rank != @rank or letter.entry_index == @entry_index
+  )
   claim @follows_wires(plan) and @start() == (old self).start()
   claim @agrees_with(mailbox, plan) and @is_done_until(mailbox.now)
   claim @is_ready_for_delivery(mailbox)
@@ -204,6 +222,7 @@ pub fn Journey.begin_hour(edit self, plan: Plan, member: Member, edit mailbox: M
 
   claim @has_earned_status(plan, mailbox.now + 1)
   claim differ_only_for(@rank, @entry_index, old mailbox, mailbox)
+  claim @ended_at == old @ended_at or (old @ended_at is none and @ended_at == mailbox.now)
 
   if @status != :waiting { return }
 
@@ -223,7 +242,7 @@ pub fn Journey.begin_hour(edit self, plan: Plan, member: Member, edit mailbox: M
 pub fn Journey.move_on(edit self, plan: Plan, member: Member, edit mailbox: Mailbox, now: Hour) {
   proved require plan.is_well_formed()
   proved require @status == :waiting
-    and 0 <= now <= mailbox.now
+    and max(@entered_at, 0) <= now <= mailbox.now
     and now < (@exit?.at else (now + 1))
   proved require @agrees_with(mailbox, plan) and mailbox.held.all(letter => letter.rank != @rank)
   proved require @follows_wires(plan)
@@ -232,10 +251,12 @@ pub fn Journey.move_on(edit self, plan: Plan, member: Member, edit mailbox: Mail
   claim @has_earned_status(plan, now + 1)
   claim differ_only_for(@rank, @entry_index, old mailbox, mailbox)
   claim identical(mailbox.dropped, old mailbox.dropped)
+  claim (@ended_at else now) == now
 
   var branch = Branch.next
   loop {
     decreases plan.cards.size - @trail.size
+    invariant @agrees_with(mailbox, plan)
 
     proof a_trail_is_no_longer_than_the_plan(self, plan)
     @trail.push(Outlet { card: @card, branch })
@@ -260,7 +281,7 @@ pub fn Journey.move_on(edit self, plan: Plan, member: Member, edit mailbox: Mail
 }
 
 fn Journey.end(edit self, status: Status, now: Hour) {
-  proved require status != :waiting
+  proved require status != :waiting and @entered_at <= now
 
   @status = status
   @ended_at = now

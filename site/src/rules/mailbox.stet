@@ -125,7 +125,7 @@ pub spec fn Mailbox.is_closed_to(self, rank: Rank) -> Bool {
 }
 
 // One card, in one entry into one campaign.
-pub spec data Source { rank: Int, entry_index: Int, card: Int }
+pub data Source { rank: Int, entry_index: Int, card: Int }
 
 // How many letters have been posted from there, whatever became of them.
 pub spec fn Mailbox.copies(self, source: Source) -> Int {

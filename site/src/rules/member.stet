@@ -55,18 +55,18 @@ pub fn Member.first_idle_for(self, hours: Int, start: Hour = 0) -> Hour {
   max(active_at + hours, start)
 }
 
-// The hour by which the member has logged this many workouts, counting from the hour `start`.
-pub fn Member.nth_workout(self, times: Size, start: Hour = 0) -> Hour? {
+// The hour by which the member has logged this many workouts since the hour `after`.
+pub fn Member.nth_workout(self, times: Size, after: Hour) -> Hour? {
   claim if @has_orderly_history() and times > 0 {
     every hour: Int {
-      (@workouts.count(workout => start <= workout <= hour) >= times)
+      (@workouts.count(workout => after < workout <= hour) >= times)
         == (result is some(at) and at <= hour)
     }
   } by {
-    counts_up_in_order(@workouts, times, start)
+    counts_up_in_order(@workouts, times, after)
   }
 
-  @workouts.filter(workout => workout >= start).get(times - 1)
+  @workouts.filter(workout => workout > after).get(times - 1)
 }
 
 pub fn Member.next_workout(self, after: Hour) -> Hour? {
@@ -82,23 +82,23 @@ pub fn Member.is_subscribed(self, now: Hour) -> Bool {
   now < cutoff
 }
 
-proof fn counts_up_in_order(workouts: [Hour], times: Int, start: Hour) {
+proof fn counts_up_in_order(workouts: [Hour], times: Int, after: Hour) {
   require times > 0
   require every later in 0..workouts.size {
     every earlier in 0..later { workouts[earlier] <= workouts[later] }
   }
 
   claim every hour: Int {
-    (workouts.count(workout => start <= workout <= hour) >= times)
-      == (workouts.filter(workout => workout >= start).get(times - 1) is some(at) and at <= hour)
+    (workouts.count(workout => after < workout <= hour) >= times)
+      == (workouts.filter(workout => workout > after).get(times - 1) is some(at) and at <= hour)
   }
 
   last = workouts.last() else return
-  counts_up_in_order(workouts[..workouts.size - 1], times, start)
+  counts_up_in_order(workouts[..workouts.size - 1], times, after)
   prove every hour: Int {
     if last <= hour {
-      workouts.count(workout => start <= workout <= hour)
-        == workouts.filter(workout => workout >= start).size
+      workouts.count(workout => after < workout <= hour)
+        == workouts.filter(workout => workout > after).size
     }
   }
 }

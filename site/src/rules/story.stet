@@ -4,6 +4,7 @@ import ./journey { Exit, Journey, entry_hour, has_run_out, is_in_time, may_stay 
 import ./mailbox { Letter, Mailbox, Sent, Source, the_way_was_open }
 import ./member { Member }
 import ./plan { Campaign, Outlet, Plan }
+import ./step { Trigger }
 
 part proofs/story
 
@@ -107,11 +108,11 @@ pub spec fn Story.repeats_within_limits(self, campaigns: [Campaign]) -> Bool {
     trigger = campaigns[rank].trigger
     entries.size
         <= (if trigger.event is :joins | :nears_renewal(_) { 1 } else { trigger.most_entries })
-      and every later in 0..entries.size {
-        every earlier in 0..later {
-          entries[earlier].ended_at is some(end)
-            and entries[later].entered_at - end >= trigger.rest_days * 24
-        }
+      and every index in 1..entries.size {
+        (earlier, later) = (entries[index - 1], entries[index])
+        earlier.ended_at is some(end)
+          and earlier.entered_at <= end
+          and later.entered_at - end >= trigger.rest_days * 24
       }
   }
 }
@@ -152,33 +153,41 @@ pub fn run(plan: Plan, member: Member, until: Hour) -> Story {
   campaigns = plan.campaigns()
   var mailbox = Mailbox(plan.policy, member.unsubscribed_at)
   var journeys = enter(campaigns, member, until)
+  spec entered = journeys
   loop {
     invariant are_in_step(journeys, mailbox, plan) and are_done_until(journeys, mailbox.now)
     invariant have_earned_statuses(journeys, plan, mailbox.now) and had_no_chance(mailbox, 0)
     invariant were_sent_in_time(mailbox.sent, journeys, plan)
     invariant began_rightly(journeys, campaigns, member, until)
       and 0 <= mailbox.now <= max(until, 0)
+    invariant are_followed_up(journeys, campaigns, member, until, none)
+    invariant have_same_first_entries(journeys, entered)
 
     mailbox.skip_to(next_busy_hour(journeys, until))
     if mailbox.now >= until { break }
     now = mailbox.now
     play_hour(plan, member, edit journeys, edit mailbox)
+    spec played = journeys
     enter_again(campaigns, member, now, until, edit journeys)
+    proof new_entries_are_in_step(played, journeys, mailbox, plan, campaigns, member)
   }
 
+  proof held_letters_are_from_latest_entries(journeys, mailbox, plan)
+  proof drops_are_explained(journeys, mailbox, plan)
   Story { member, until, mailbox, journeys }
 }
 
 fn enter(campaigns: [Campaign], member: Member, until: Hour) -> List<List<Journey>> {
-  claim began_rightly(result, campaigns, member, until) and are_done_until(result, 0)
+  claim began_rightly(result, campaigns, member, until)
+  claim every rank, entries in result {
+    entries.first()?.entered_at == entry_hour(campaigns[rank].trigger.event, member, until)
+  }
+
   claim every rank, entries in result {
     entries.size <= 1 and every journey in entries {
       journey.rank == rank
         and journey.entry_index == 0
-        and journey.card == campaigns[rank].id
-        and journey.trail.is_empty()
-        and journey.status == :waiting
-        and journey.heeds(member.unsubscribed_at)
+        and is_yet_to_begin(journey, campaigns[rank], member, -1)
     }
   }
 
@@ -200,6 +209,14 @@ fn enter_again(
   until: Hour,
   edit journeys: List<List<Journey>>,
 ) {
+  proved require began_rightly(journeys, campaigns, member, until)
+  proved require are_followed_up(journeys, campaigns, member, until, now)
+  claim began_rightly(journeys, campaigns, member, until)
+  claim are_followed_up(journeys, campaigns, member, until, none)
+  claim journeys.size == old journeys.size and every rank, entries in journeys {
+    is_extended((old journeys)[rank], entries, rank, campaigns[rank], member, now)
+  }
+
   for rank, edit entries in journeys {
     if entries.last() is some(latest)
         and latest.ended_at == now
@@ -210,6 +227,10 @@ fn enter_again(
 }
 
 fn next_busy_hour(journeys: [List<Journey>], until: Hour) -> Hour {
+  proved require every entries in journeys {
+    every index in 0..entries.size - 1 { entries[index].status != :waiting }
+  }
+
   claim result <= until and are_done_until(journeys, result)
 
   var soonest = until
@@ -233,22 +254,27 @@ fn play_hour(
   proved require were_sent_in_time(mailbox.sent, journeys, plan)
   claim are_in_step(journeys, mailbox, plan) and are_done_until(journeys, mailbox.now)
   claim have_earned_statuses(journeys, plan, mailbox.now) and had_no_chance(mailbox, 0)
-  claim carry_on_from(journeys, old journeys) and mailbox.now == old mailbox.now + 1
+  claim carry_on_from(journeys, old journeys, old mailbox.now)
+    and mailbox.now == old mailbox.now + 1
   claim were_sent_in_time(mailbox.sent, journeys, plan)
 
   now = mailbox.now
   for rank, edit entries in journeys {
-    invariant are_in_step(journeys, mailbox, plan) and carry_on_from(journeys, old journeys)
+    invariant are_in_step(journeys, mailbox, plan) and carry_on_from(journeys, old journeys, now)
     invariant have_earned_statuses(journeys, plan, now + 1) and had_no_chance(mailbox, rank)
     invariant identical(mailbox.sent, old mailbox.sent)
     invariant mailbox.now == now
       and are_done_until(journeys, now)
       and are_ready_for_delivery(journeys[..rank], mailbox)
 
+    proof held_letters_are_from_latest_entries(journeys, mailbox, plan)
     if edit entries.last() is some(journey) { journey.begin_hour(plan, member, edit mailbox) }
   }
 
+  proof held_letters_are_from_latest_entries(journeys, mailbox, plan)
   winner = mailbox.deliver() else return
+  prove were_sent_in_time(mailbox.sent, journeys, plan)
+  prove are_in_step(journeys, mailbox, plan)
   if edit journeys[winner].last() is some(journey) {
     journey.move_on(plan, member, edit mailbox, now)
   }

@@ -13,6 +13,16 @@ pub spec fn Journey.heeds(self, unsubscribed_at: Hour?) -> Bool {
     and if unsubscribed_at is some(cutoff) { @exit is some(exit) and exit.at <= cutoff }
 }
 
+// An entry in this hour would be within the trigger's limits.
+pub spec fn Journey.leaves_room_for(self, hour: Int, trigger: Trigger) -> Bool {
+  trigger.event is :goes_idle(_) | :logs_workout(_)
+    and @entry_index + 1 < trigger.most_entries
+    and @ended_at is some(end)
+    and hour - end >= trigger.rest_days * 24
+}
+
+pub spec fn Journey.wakes_on_entering(self) -> Bool { @wakes_at == @entered_at }
+
 // Nothing that this journey had to do before this hour is left undone.
 pub spec fn Journey.is_done_until(self, hour: Int) -> Bool {
   if @status == :waiting { hour <= @wakes_at and hour <= (@exit?.at else hour) }
@@ -35,8 +45,12 @@ pub spec fn Journey.has_earned_status(self, plan: Plan, until: Int) -> Bool {
 
 // The letters that carry this journey's rank and entry are the ones that it posted and dropped.
 pub spec fn Journey.agrees_with(self, mailbox: Mailbox, plan: Plan) -> Bool {
-  @is_waiting_for(mailbox.held, plan)
-    and @explains(mailbox.dropped, plan)
+  (every letter in mailbox.held {
+    if letter.is_of(@rank, @entry_index) { @is_held_up_by(letter, plan) }
+  })
+    and (every drop in mailbox.dropped {
+      if drop.letter.is_of(@rank, @entry_index) { @explains(drop, plan) }
+    })
     and every source: Source {
       if source.rank == @rank and source.entry_index == @entry_index {
         mailbox.copies(source) == @letters_owed(plan, source.card)
@@ -44,36 +58,39 @@ pub spec fn Journey.agrees_with(self, mailbox: Mailbox, plan: Plan) -> Bool {
     }
 }
 
-spec fn Journey.is_waiting_for(self, held: [Letter], plan: Plan) -> Bool {
-  every letter in held {
-    if letter.is_of(@rank, @entry_index) {
-      @status == :waiting
-        and letter.card == @card
-        and plan.patience_at(@card) == @wakes_at - letter.due
-    }
-  }
+pub spec fn Journey.is_held_up_by(self, letter: Letter, plan: Plan) -> Bool {
+  @status == :waiting
+    and letter.card == @card
+    and @entered_at <= letter.due
+    and plan.patience_at(@card) == @wakes_at - letter.due
 }
 
-spec fn Journey.explains(self, dropped: [Dropped], plan: Plan) -> Bool {
-  every drop in dropped {
-    if drop.letter.is_of(@rank, @entry_index) {
-      is_in_time(drop.letter, drop.at, plan)
-        and (has_run_out(drop, plan) or @exit == Exit { at: drop.at, reason: drop.reason })
-    }
-  }
+pub spec fn Journey.explains(self, drop: Dropped, plan: Plan) -> Bool {
+  is_in_time(drop.letter, drop.at, plan)
+    and (has_run_out(drop, plan) or @exit == Exit { at: drop.at, reason: drop.reason })
 }
 
 // Between these two mailboxes, no other journey's letter was posted or dropped, and no time passed.
-pub spec fn differ_only_for(rank: Rank, entry_index: Size, before: Mailbox, after: Mailbox) -> Bool {
+pub spec fn differ_only_for(
+  rank: Rank,
+  entry_index: Size,
+  before: Mailbox,
+  after: Mailbox,
+) -> Bool {
   identical(after.sent, before.sent)
     and after.policy == before.policy
     and after.unsubscribed_at == before.unsubscribed_at
     and after.now == before.now
     and (every letter in before.held { letter.rank == rank or after.has_letter_from(letter.rank) })
-    and (every letter in after.held { letter.is_of(rank, entry_index) or before.is_holding(letter) })
-    and (every drop in after.dropped { drop.letter.is_of(rank, entry_index) or before.dropped.has(drop) })
+    and (every letter in after.held {
+      letter.is_of(rank, entry_index) or before.is_holding(letter)
+    })
+    and (every drop in after.dropped {
+      drop.letter.is_of(rank, entry_index) or before.dropped.has(drop)
+    })
     and every source: Source {
-      (source.rank == rank and source.entry_index == entry_index) or after.copies(source) == before.copies(source)
+      (source.rank == rank and source.entry_index == entry_index)
+        or after.copies(source) == before.copies(source)
     }
 }
 
