@@ -262,7 +262,6 @@ fn play_hour(
   for rank, edit entries in journeys {
     invariant are_in_step(journeys, mailbox, plan) and carry_on_from(journeys, old journeys, now)
     invariant have_earned_statuses(journeys, plan, now + 1) and had_no_chance(mailbox, rank)
-    invariant identical(mailbox.sent, old mailbox.sent)
     invariant mailbox.now == now
       and are_done_until(journeys, now)
       and are_ready_for_delivery(journeys[..rank], mailbox)

@@ -199,11 +199,6 @@ proof fn held_letters_are_from_latest_entries(
   prove every letter in mailbox.held {
     has_entered(journeys, letter.rank, letter.entry_index)
       and journeys[letter.rank][letter.entry_index].is_held_up_by(letter, plan)
-  } by {
-    prove has_entered(journeys, letter.rank, letter.entry_index)
-    journey = journeys[letter.rank][letter.entry_index]
-    prove journey.rank == letter.rank and journey.entry_index == letter.entry_index
-    prove journey.agrees_with(mailbox, plan)
   }
 }
 
