@@ -57,6 +57,9 @@ small {
 .face:has(small + small) strong { line-height: 1.1 }
 .face:has(small + small) small { gap: 5px; font-size: 11px; line-height: 1.15 }
 
+/* So do two figures in the thousands, side by side. */
+.long { gap: 5px; margin-inline-end: -7px; font-size: 11px }
+
 .loose .face { border-style: dashed }
 .face:hover { border-color: var(--tone) }
 .face[aria-pressed="true"] { box-shadow: 0 0 0 2px var(--paper), 0 0 0 4.5px var(--foreground) }

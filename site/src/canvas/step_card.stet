@@ -87,7 +87,7 @@ view Figures(flow: Flow) {
   ].filter(figure => figure.0 > 0)
 
   for start in 0..figures.size by 2 {
-    <small>
+    <small class.long={figures.any(figure => figure.0 >= 1000)}>
       for position, (count, label) in figures[start..min(start + 2, figures.size)] key position {
         <span class.loss={label == "dropped"}>"{count} {label}"</span>
       }

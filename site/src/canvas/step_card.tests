@@ -51,3 +51,22 @@ test "a trigger's card says so only if it repeats" {
   expect_all_to_fit(tab, 10)
   expect not tab.overflows_horizontally(css("#card-10 small + small"))
 }
+
+test "figures in the thousands fit too" {
+  trigger = when(:logs_workout(1), ends_on_workout: true, most_entries: 10, rest_days: 1)
+  steady = when(:logs_workout(1), most_entries: 10, rest_days: 1)
+  var plan = plan_of(
+    [[trigger, :wait(1440)], [trigger], [steady, send("Hi", patience: 8)], [steady]],
+    policy: Policy { quiet_from: 18, quiet_until: 9, weekly_cap: 14 },
+  )
+  (plan.cards[2].next, plan.cards[5].next) = (11, 31)
+  tab = open_with(plan)
+  tab.type("Day", "40")
+  expect tab.texts(css("#card-11 small span, #card-31 small span"))
+      .map(text => text.cut(' ').0.size)
+    == [3, 4, 4, 4, 2, 1]
+  for id in [11, 31] {
+    expect not tab.overflows_horizontally(css("#card-{id} small"))
+    expect_all_to_fit(tab, id)
+  }
+}
