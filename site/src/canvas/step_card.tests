@@ -66,7 +66,11 @@ test "figures in the thousands fit too" {
       .map(text => text.cut(' ').0.size)
     == [3, 4, 4, 4, 2, 1]
   for id in [11, 31] {
-    expect not tab.overflows_horizontally(css("#card-{id} small"))
+    line = tab.bounding_boxes(css("#card-{id} small"))[0]
+    for box in tab.bounding_boxes(css("#card-{id} small span")) {
+      expect box.x + box.width <= line.x + line.width
+    }
+
     expect_all_to_fit(tab, id)
   }
 }
