@@ -17,6 +17,7 @@ only in Chromium.
 - **Wire campaigns on the canvas.** Click a card to change it. Drag from the dot beneath a card to
   wire it to another, or to a new one. A wire's number is how many passed, and clicking it adds a
   card there or cuts the wire.
+- **Let a campaign repeat** by giving its trigger more than one entry.
 - **Set the shared rules:** the order of priority, quiet hours and the weekly cap.
 - **Open an inbox** by a face, or by a name under Members. It gives the reasons for each delayed or
   dropped message, and the canvas shows the way that the member took.
@@ -31,28 +32,36 @@ only in Chromium.
 ### Proved
 
 These hold for every run that the page makes, with any plan and any members. The claims are in
-`site/src/rules`, and `Report.new` is the place to start reading them.
+`site/src/rules`, and `Report.new` is the place to start reading them. They hold across all of a
+member's entries.
 
 - No member gets a message in or after the hour when they unsubscribe.
 - No member gets a message during quiet hours.
 - No member gets more messages than the cap in any seven days.
 - The higher priority wins. When a message goes, each one of higher priority that has come due to
-  that member has already been sent, or ran out of time in an earlier hour, or had its campaign ended
-  by a workout.
-- A member starts at the campaign's trigger and follows its wires. Each message that they come to is
-  sent, dropped or still held, exactly once, and carries that campaign's priority.
+  that member has already been sent, or ran out of time in an earlier hour, or had its entry ended by
+  a workout.
+- Each entry starts at the campaign's trigger and follows its wires. Each message that it comes to is
+  sent, dropped or still held, exactly once, and carries that campaign's priority and which entry it
+  is from.
 - A message is dropped only in the hour when its card's time runs out and it still can't go, or the
-  member unsubscribes, or a workout ends its campaign. None is held for longer than its card allows.
+  member unsubscribes, or a workout ends its entry. None is held for longer than its card allows.
 - Each hour that a message is held from a subscribed member has a reason noted, and it's true: quiet
   hours, a full cap, or a higher priority that went in that hour.
-- A member enters a campaign in the first hour when its trigger applies to them, if they're still
-  subscribed. They're removed in the first later hour when they do something that ends it, and it
-  sends them nothing from then on. A workout in the very hour of entering doesn't end it.
-- Everyone who entered a campaign is counted exactly once, as things stand when the run stops: as
-  removed, as finished if they left by an outlet with no wire, or as waiting at a wait or a message.
+- A member first enters a campaign in the first hour when its trigger applies to them, if they're
+  still subscribed. They enter again in the first hour that the rules below allow, and at no other
+  time, so nobody who may enter is passed over.
+- Nobody is in a campaign twice at once, or enters it before their rest is over, or more often than
+  it allows. Nobody enters twice by joining or renewing.
+- A member is removed in the first hour after entering when they do something that ends the entry,
+  and that entry sends them nothing from then on. A workout in the very hour of entering doesn't end
+  it.
+- Everyone who entered a campaign is counted exactly once, by their latest entry when the run stops:
+  as removed, as finished if they left by an outlet with no wire, or as waiting at a wait or a
+  message. The campaign's count of entries has every entry once.
 - Each member's run comes to an end, and doesn't panic unless a sum of hours overflows 64 bits.
 
-The hour of entering, and that a workout ends a campaign and its messages on time, are proved only
+The hour of each entry, and that a workout ends an entry and its messages on time, are proved only
 for a member whose workouts are in order and don't come before joining. That the invented ones are
 so is only tested.
 
@@ -71,12 +80,14 @@ before it saves a change, and before each run. If it isn't, that change or run e
 
 ### Only tested
 
-- How long a member stays on a card, and so when a message comes due, and which answer a condition
-  gives. Whole stories are compared with a separate hour-by-hour model, for eight members on each of
-  300 random plans, and with examples worked out by hand.
+- How long a member stays on a card, and so when a message comes due or an entry finishes and its
+  rest begins, and which answer a condition gives. Whole stories are compared with a separate
+  hour-by-hour model, for eight members on each of 300 random plans and 300 more that repeat, and
+  with examples worked out by hand.
 - The counts on wires and cards, the totals, the chart, and who counts as pestered or forgotten.
-  These are compared with the same model on 60 plans.
-- The words in an inbox, and that a saved plan reads back the same.
+  These are compared with the same model on 120 plans, of which half repeat.
+- The words in an inbox, including who is resting or has used all their entries.
+- That a saved plan reads back the same, and an older one with one entry for each campaign.
 - That work isn't lost to an example, another tab, a reload or a change of layout.
 - That the page runs the current plan up to the chosen day, and all that it draws. Page tests work
   the controls by mouse, finger and keys. They read back the figures and drawings, and what each
@@ -116,7 +127,7 @@ before it saves a change, and before each run. If it isn't, that change or run e
 - "Other messages" counts only those already sent, and ignores all of the asking campaign's own
   entries. So a campaign that asks in the hour when another's message comes due is told No.
 - A message may go in the last hour that its card allows.
-- A card shows its waiting and removed figures whenever they aren't zero.
+- A card shows its dropped, delayed, waiting and removed figures whenever they aren't zero.
 - The browser keeps one plan. A replaced plan is gone once the page is closed, unless it was
   downloaded. A browser that's killed can also lose its last minute of saves, and a saved plan that
   can't be read is set aside where the page doesn't offer it.
