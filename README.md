@@ -18,6 +18,7 @@ only in Chromium.
   wire it to another, or to a new one. A wire's number is how many passed, and clicking it adds a
   card there or cuts the wire.
 - **Let a campaign repeat** by giving its trigger more than one entry.
+- **Pick a message's hour** with "Send at" on its card.
 - **Set the shared rules:** the order of priority, quiet hours and the weekly cap.
 - **Open an inbox** by a face, or by a name under Members. It gives the reasons for each delayed or
   dropped message, and the canvas shows the way that the member took.
@@ -118,6 +119,29 @@ before it saves a change, and before each run. If it isn't, that change or run e
   subscribed member is out of a campaign that repeats, it says that they've used all their entries,
   or else until when they're resting, if they are. The canvas shows every way that they took.
 
+## Sending at a set time
+
+- A message has **Send at**, which is "Any time" at first, or a whole hour from 00:00 to 23:00. Its
+  card shows the time, if it has one. It's saved, downloaded and undone like any other setting, and a
+  plan from before it opens with no times and gives the same figures as it did.
+- A message with a time comes due at that time on the day when the member reaches its card, or on the
+  next day if it has passed. Reaching the card in that very hour sends it at once. Of two messages
+  wired in a row with the same time, the second goes a day after the first.
+- Until its time, the message isn't due:
+  - The member counts as waiting on its card. Whatever follows starts from when they leave that card.
+  - Their inbox lists it as "Scheduled", with its day and time.
+  - Those hours aren't a delay, and don't use up "Hold for at most".
+  - If the member is removed meanwhile, or in the hour itself, it's dropped in that hour, with the
+    usual reason.
+
+The ticket didn't cover these, so they're open to the owner:
+
+- A time doesn't outrank quiet hours, the cap or a higher priority. Once due, the message is held like
+  any other, and goes in the first hour that it can, without waiting for its time to come round
+  again. So one set to 22:00, with quiet hours from 21:00 to 08:00, goes at 08:00 as "Delayed".
+- Whenever a campaign's message goes at 17:00, whether or not it was set to, that hour is used up. So
+  a message for 17:00 that comes straight after it is due the next day, and not at 18:00.
+
 ## Rules and limits that the owner has settled
 
 - The cap keeps no room for a message that isn't due yet. So a low priority can use the week's last
@@ -128,6 +152,7 @@ before it saves a change, and before each run. If it isn't, that change or run e
   entries. So a campaign that asks in the hour when another's message comes due is told No.
 - A message may go in the last hour that its card allows.
 - A card shows its dropped, delayed, waiting and removed figures whenever they aren't zero.
+- A figure of a thousand or more on a wire, a card or an end flag has its comma, as in 2,026.
 - The browser keeps one plan. A replaced plan is gone once the page is closed, unless it was
   downloaded. A browser that's killed can also lose its last minute of saves, and a saved plan that
   can't be read is set aside where the page doesn't offer it.
