@@ -58,7 +58,7 @@ small {
 .face:has(small + small) small { gap: 5px; font-size: 11px; line-height: 1.15 }
 
 /* So do two figures in the thousands, side by side. */
-.long { gap: 5px; margin-inline-end: -7px; font-size: 11px }
+.long { gap: 5px; margin-inline-end: -7px; font-size: 11px; letter-spacing: -0.25px }
 
 .loose .face { border-style: dashed }
 .face:hover { border-color: var(--tone) }

@@ -89,7 +89,7 @@ view Figures(flow: Flow) {
   for start in 0..figures.size by 2 {
     <small class.long={figures.any(figure => figure.0 >= 1000)}>
       for position, (count, label) in figures[start..min(start + 2, figures.size)] key position {
-        <span class.loss={label == "dropped"}>"{count} {label}"</span>
+        <span class.loss={label == "dropped"}>"{count.with_commas()} {label}"</span>
       }
     </small>
   }

@@ -64,7 +64,7 @@ test "figures in the thousands fit too" {
   tab.type("Day", "40")
   expect tab.texts(css("#card-11 small span, #card-31 small span"))
       .map(text => text.cut(' ').0.size)
-    == [3, 4, 4, 4, 2, 1]
+    == [3, 5, 5, 5, 2, 1]
   for id in [11, 31] {
     line = tab.bounding_boxes(css("#card-{id} small"))[0]
     for box in tab.bounding_boxes(css("#card-{id} small span")) {
@@ -73,4 +73,23 @@ test "figures in the thousands fit too" {
 
     expect_all_to_fit(tab, id)
   }
+}
+
+test "figures in the thousands have their comma, on wires, end flags, cards and the editor" {
+  steady = when(:logs_workout(1), most_entries: 10, rest_days: 1)
+  var plan = plan_of(
+    [[steady, send("Hi", patience: 8), :condition(:entered_before), :wait(1)], [steady]],
+    policy: Policy { quiet_from: 18, quiet_until: 9, weekly_cap: 14 },
+  )
+  plan.cards[4].next = 11
+  tab = open_with(plan)
+  tab.type("Day", "40")
+  expect tab.texts(css("#count-10-next, #count-12-next, #count-12-otherwise, #count-13-next"))
+    == ["1,888", "Yes 3,268", "No 494", "3,268 finished"]
+  expect tab.texts(css("#card-11 small span"))
+    == ["1,113 dropped", "1,522 delayed", "12 waiting", "2 removed"]
+
+  tab.click(css("#card-11-face"))
+  expect tab.is_visible("3,776 reached this card")
+  expect tab.texts(css(".figures b")) == ["3,762", "12", "2", "1,129", "1,522", "1,113"]
 }

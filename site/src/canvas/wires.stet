@@ -79,11 +79,6 @@ pub view WireCounts(plan: Plan, hues: Map<Int, Hue>) {
 }
 
 fn Wire.label(self, passed: Int) -> Text {
-  if @answer != "" {
-    "{@answer} {passed}"
-  } else if @is_stub {
-    "{passed} finished"
-  } else {
-    "{passed}"
-  }
+  figure = passed.with_commas()
+  if @answer != "" { "{@answer} {figure}" } else if @is_stub { "{figure} finished" } else { figure }
 }

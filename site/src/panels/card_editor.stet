@@ -85,20 +85,20 @@ view Figures(card: Card) {
   live flow = run.report.traffic.at(card.id)
 
   <section>
-    <h2>"{@flow.arrived()} reached this card"</h2>
+    <h2>"{@flow.arrived().with_commas()} reached this card"</h2>
     <ul class="figures">
-      <li><b>"{@flow.passed()}"</b>" passed on"</li>
+      <li><b>{@flow.passed().with_commas()}</b>" passed on"</li>
       if card.step is :wait(_) | :message(_) {
-        <li><b>"{@flow.waiting}"</b>" waiting here"</li>
-        <li><b>"{@flow.removed}"</b>" removed here"</li>
+        <li><b>{@flow.waiting.with_commas()}</b>" waiting here"</li>
+        <li><b>{@flow.removed.with_commas()}</b>" removed here"</li>
       }
     </ul>
     if card.step is :message(_) {
       <h2>"Its messages"</h2>
       <ul class="figures">
-        <li><b>"{@flow.sent - @flow.delayed}"</b>" sent on time"</li>
-        <li><b>"{@flow.delayed}"</b>" sent after a delay"</li>
-        <li><b>"{@flow.dropped}"</b>" dropped"</li>
+        <li><b>{(@flow.sent - @flow.delayed).with_commas()}</b>" sent on time"</li>
+        <li><b>{@flow.delayed.with_commas()}</b>" sent after a delay"</li>
+        <li><b>{@flow.dropped.with_commas()}</b>" dropped"</li>
       </ul>
     }
     if run.report.has_repeats() {
