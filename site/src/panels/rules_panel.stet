@@ -1,10 +1,10 @@
 // The campaigns' priorities, and the limits that they share.
 import extra/sortable { Sortable }
 import ../looks { tone }
-import ../rules/clock { time_text }
+import ../rules/clock { HourOfDay, time_text }
 import ../rules/editing
 import ../rules/plan { Campaign }
-import ../rules/policy { HourOfDay, max_cap }
+import ../rules/policy { max_cap }
 import ../state/design
 import ../state/run
 

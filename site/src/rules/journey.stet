@@ -271,8 +271,17 @@ pub fn Journey.move_on(edit self, plan: Plan, member: Member, edit mailbox: Mail
         return
       }
       :message(message) => {
-        mailbox.post(@rank, @card, entry_index: @entry_index)
-        @wakes_at = hours_after(mailbox.now, message.patience)
+        // If this journey's last message has just gone, the mailbox is already in the next hour.
+        due = message.due_from(mailbox.now)
+        mailbox.post(Letter {
+          rank: @rank,
+          entry_index: @entry_index,
+          card: @card,
+          reached_at: now,
+          due,
+        })
+
+        @wakes_at = hours_after(due, message.patience)
         return
       }
       :trigger(_) => panic("a wire leads into a trigger")

@@ -13,8 +13,16 @@ pub type DropReason = unsubscribed | worked_out | expired
 pub data Hold { since: Hour, obstacle: Obstacle }
 
 // One member's copy of the message on a card. `entry_index` is 0 in their first entry into the
-// campaign, 1 in their second, and so on.
-pub data Letter { rank: Rank, entry_index: Size, card: Int, due: Hour, holds: List<Hold> = [] }
+// campaign, 1 in their second, and so on. `reached_at` is when they came to the card.
+pub data Letter {
+  rank: Rank,
+  entry_index: Size,
+  card: Int,
+  reached_at: Hour,
+  due: Hour,
+  holds: List<Hold> = [],
+}
+
 pub data Sent { letter: Letter, at: Hour }
 pub data Dropped { letter: Letter, at: Hour, reason: DropReason }
 
@@ -24,7 +32,7 @@ pub type Mailbox {
   pub readonly policy: Policy,
   pub readonly unsubscribed_at: Hour?,
   pub readonly now: Hour = 0,
-  pub readonly held: List<Letter> = [],
+  pub readonly held: List<Letter> = [],  // One that isn't due yet competes with no other.
   pub readonly sent: List<Sent> = [],
   pub readonly dropped: List<Dropped> = [],
 }
@@ -55,9 +63,7 @@ pub type Mailbox {
   }
   claim every message in @sent { message.letter.due <= message.at < @now }
   claim @now >= 0 and every message in @sent { message.at >= 0 }
-  claim every letter in @held {
-    letter.due <= @now and letter.holds.all(hold => hold.since <= @now)
-  }
+  claim every letter in @held { letter.holds.all(hold => letter.due <= hold.since <= @now) }
   claim every drop in @dropped { drop.at <= @now }
   // Each hour that a letter lost has a reason noted, and the reason is true.
   claim every letter in @held {
@@ -121,7 +127,8 @@ pub spec fn Mailbox.was_closed_to(self, rank: Rank, hour: Hour) -> Bool {
 
 // Whether the present hour is closed to this rank, going by the letters posted so far.
 pub spec fn Mailbox.is_closed_to(self, rank: Rank) -> Bool {
-  @is_subscribed() and (not @is_open() or any letter in @held { letter.rank < rank })
+  @is_subscribed()
+    and (not @is_open() or any letter in @held { letter.due <= @now and letter.rank < rank })
 }
 
 // One card, in one entry into one campaign.
@@ -153,6 +160,7 @@ pub spec fn Mailbox.is_holding(self, letter: Letter) -> Bool {
     other.rank == letter.rank
       and other.entry_index == letter.entry_index
       and other.card == letter.card
+      and other.reached_at == letter.reached_at
       and other.due == letter.due
   }
 }
@@ -163,24 +171,27 @@ pub fn Mailbox.new(policy: Policy, unsubscribed_at: Hour?) -> Mailbox {
   Mailbox { policy, unsubscribed_at }
 }
 
-// Passes over hours in which there's nothing to send.
+// Passes over hours in which there's nothing to send, and so stops early if a letter comes due.
 pub fn Mailbox.skip_to(edit self, hour: Hour) {
   claim identical(self, Mailbox { ..old self, now: @now })
-  claim @now == old @now or old @now < @now == hour
+  claim @now == old @now or old @now < @now <= hour
   claim @has_same_letters(old self)
 
-  if @held.is_empty() and hour > @now { @now = hour }
+  var stop = hour
+  for letter in @held { stop = min(stop, letter.due) }
+  if stop > @now { @now = stop }
 }
 
-pub fn Mailbox.post(edit self, rank: Rank, card: Int, entry_index: Size = 0) {
-  proved require every letter in @held { letter.rank != rank }
+pub fn Mailbox.post(edit self, letter: Letter) {
+  proved require every other in @held { other.rank != letter.rank }
+  proved require letter.due >= @now and letter.holds.is_empty()
   claim identical(self, Mailbox { ..old self, held: @held })
-  claim @held == old @held + [Letter { rank, entry_index, card, due: @now }]
+  claim @held == old @held + [letter]
   claim every source: Source {
-    @copies(source) == (old self).copies(source) + Int(source == Source { rank, entry_index, card })
+    @copies(source) == (old self).copies(source) + Int(letter.is_from(source))
   }
 
-  @held.push(Letter { rank, entry_index, card, due: @now })
+  @held.push(letter)
 }
 
 // Drops the letter that this campaign has waiting, if it has one.
@@ -192,7 +203,7 @@ pub fn Mailbox.withdraw(edit self, rank: Rank, reason: DropReason) {
 
   // This campaign's letter is dropped, and no other's.
   claim every letter in @held { letter.rank != rank }
-  claim every letter in old @held { letter.rank == rank or @has_letter_from(letter.rank) }
+  claim every letter in old @held { letter.rank == rank or @is_holding(letter) }
   claim every drop in @dropped {
     (old @dropped).has(drop)
       or (drop.letter.rank == rank
@@ -205,11 +216,12 @@ pub fn Mailbox.withdraw(edit self, rank: Rank, reason: DropReason) {
   @dropped.push(Dropped { letter: @held.remove(position), at: @now, reason })
 }
 
-// Ends the hour. The letter with the highest priority is sent if the rules allow it, and each of
-// the others notes what held it up. Returns the rank of the campaign whose letter went.
+// Ends the hour. Of the letters that are due, the one with the highest priority is sent if the
+// rules allow it, and each of the others notes what held it up. Returns the rank of the campaign
+// whose letter went.
 pub fn Mailbox.deliver(edit self) -> Rank? {
   // A letter is never held back without a reason, and none is lost.
-  claim (result is not none) == old (not @held.is_empty() and @is_open())
+  claim (result is not none) == old (@held.any(letter => letter.due <= @now) and @is_open())
   claim @sent.size == old @sent.size + Int(result is not none)
   claim @held.size + @sent.size == old @held.size + old @sent.size
   claim @has_same_letters(old self)
@@ -225,7 +237,7 @@ pub fn Mailbox.deliver(edit self) -> Rank? {
   claim if result is some(rank) {
     @sent.last()?.letter.rank == rank
       and (old @held).any(letter => letter.rank == rank)
-      and (old @held).all(letter => letter.rank >= rank)
+      and (old @held).all(letter => letter.due > old @now or letter.rank >= rank)
       and @held.all(letter => letter.rank != rank)
   }
 
@@ -246,8 +258,8 @@ pub fn Mailbox.deliver(edit self) -> Rank? {
     note_hold(edit @held, :cap_reached, @now)
   } else if @policy.is_quiet(@now) {
     note_hold(edit @held, :quiet_hours, @now)
-  } else if @is_subscribed() and not @held.is_empty() {
-    letter = @held.remove(first_in_line(@held))
+  } else if @is_subscribed() and first_in_line(@held, @now) is some(position) {
+    letter = @held.remove(position)
     winner = letter.rank
     note_hold(edit @held, :outranked(letter.rank), @now)
     @sent.push(Sent { letter, at: @now })
@@ -259,10 +271,10 @@ pub fn Mailbox.deliver(edit self) -> Rank? {
 
 // Whether this campaign's letter would go, if the hour ended now.
 pub fn Mailbox.is_about_to_send(self, rank: Rank) -> Bool {
-  @has_letter_from(rank) and @held.all(letter => letter.rank >= rank) and @is_open()
+  @held.any(letter => letter.due <= @now and letter.rank == rank)
+    and not @held.any(letter => letter.due <= @now and letter.rank < rank)
+    and @is_open()
 }
-
-pub fn Mailbox.has_letter_from(self, rank: Int) -> Bool { @held.any(letter => letter.rank == rank) }
 
 // Whether the rules let a message go in this hour.
 fn Mailbox.is_open(self) -> Bool {
@@ -290,23 +302,31 @@ fn Mailbox.is_full(self) -> Bool {
   cap == 0 or @now - @sent[oldest].at < week
 }
 
-fn first_in_line(letters: [Letter]) -> Size {
-  require letters.size > 0
-  claim result < letters.size and every letter in letters { letters[result].rank <= letter.rank }
+// This is none if no letter is due.
+fn first_in_line(letters: [Letter], now: Hour) -> Size? {
+  claim if result is some(first) { first < letters.size and letters[first].due <= now }
+  claim every letter in letters {
+    if letter.due <= now { result is some(first) and letters[first].rank <= letter.rank }
+  }
 
-  var first = 0
+  var first: Size? = none
   for position, letter in letters {
-    if letter.rank < letters[first].rank { first = position }
+    if letter.due > now { continue }
+    if first is some(best) and letters[best].rank <= letter.rank { continue }
+    first = position
   }
 
   first
 }
 
 fn note_hold(edit letters: List<Letter>, obstacle: Obstacle, now: Hour) {
-  proved require every letter in letters { letter.holds.all(hold => hold.since <= now) }
-  claim every letter in letters { letter.holds.all(hold => hold.since <= now) }
+  proved require every letter in letters {
+    letter.holds.all(hold => letter.due <= hold.since <= now)
+  }
+
+  claim every letter in letters { letter.holds.all(hold => letter.due <= hold.since <= now) }
   claim letters.size == old letters.size
-  claim every letter in letters { letter.obstacle_at(now) == obstacle }
+  claim every letter in letters { letter.due > now or letter.obstacle_at(now) == obstacle }
   claim every i, letter in letters {
     every hour in letter.due..now {
       letter.obstacle_at(hour) == (old letters)[i].obstacle_at(hour)
@@ -316,6 +336,7 @@ fn note_hold(edit letters: List<Letter>, obstacle: Obstacle, now: Hour) {
   claim every i, letter in letters {
     letter.rank == (old letters)[i].rank
       and letter.entry_index == (old letters)[i].entry_index
+      and letter.reached_at == (old letters)[i].reached_at
       and letter.due == (old letters)[i].due
       and letter.card == (old letters)[i].card
   }
@@ -325,7 +346,7 @@ fn note_hold(edit letters: List<Letter>, obstacle: Obstacle, now: Hour) {
   }
 
   for edit letter in letters {
-    if letter.holds.last()?.obstacle != obstacle {
+    if letter.due <= now and letter.holds.last()?.obstacle != obstacle {
       letter.holds.push(Hold { since: now, obstacle })
     }
   }

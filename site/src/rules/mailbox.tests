@@ -1,14 +1,20 @@
 const lenient = Policy { quiet_from: 0, quiet_until: 0, weekly_cap: 14 }
 
+fn Mailbox.post_for(edit self, due: Hour, rank: Rank, card: Int) {
+  @post(Letter { rank, entry_index: 0, card, reached_at: @now, due })
+}
+
+fn Mailbox.post_now(edit self, rank: Rank, card: Int) { @post_for(@now, rank, card) }
+
 fn deliver_all(edit mailbox: Mailbox) {
   while not mailbox.held.is_empty() { _ = mailbox.deliver() }
 }
 
 test "after quiet hours the higher priority goes first, though it came later" {
   var mailbox = Mailbox(Policy { ..lenient, quiet_from: 21, quiet_until: 8 }, none)
-  mailbox.post(2, 20)
+  mailbox.post_now(2, 20)
   expect mailbox.deliver() is none
-  mailbox.post(0, 10)
+  mailbox.post_now(0, 10)
   deliver_all(edit mailbox)
 
   expect mailbox.sent.map(message => (message.letter.card, message.at)) == [(10, 8), (20, 9)]
@@ -20,7 +26,7 @@ test "the cap counts the last seven days, and doesn't start over on Monday" {
   var mailbox = Mailbox(Policy { ..lenient, weekly_cap: 2 }, none)
   for hour in [150, 160, 170] {
     mailbox.skip_to(hour)
-    mailbox.post(0, 1)
+    mailbox.post_now(0, 1)
     deliver_all(edit mailbox)
   }
 
@@ -30,23 +36,42 @@ test "the cap counts the last seven days, and doesn't start over on Monday" {
 
 test "a cap of zero lets nothing through" {
   var mailbox = Mailbox(Policy { ..lenient, weekly_cap: 0 }, none)
-  mailbox.post(0, 1)
+  mailbox.post_now(0, 1)
   expect mailbox.deliver() is none
 }
 
 test "nothing is sent in the very hour of unsubscribing" {
   var mailbox = Mailbox(lenient, 1)
-  mailbox.post(0, 1)
-  mailbox.post(1, 2)
+  mailbox.post_now(0, 1)
+  mailbox.post_now(1, 2)
   expect mailbox.deliver() == 0
   expect mailbox.deliver() is none
 }
 
 test "a withdrawn letter makes way for the next" {
   var mailbox = Mailbox(lenient, none)
-  mailbox.post(1, 2)
-  mailbox.post(0, 1)
+  mailbox.post_now(1, 2)
+  mailbox.post_now(0, 1)
   mailbox.withdraw(0, :worked_out)
   expect mailbox.deliver() == 1
   expect mailbox.dropped.map(drop => (drop.letter.card, drop.reason)) == [(1, :worked_out)]
+}
+
+test "a letter that isn't due is neither held up nor in anyone's way" {
+  var mailbox = Mailbox(Policy { ..lenient, quiet_until: 2 }, none)
+  mailbox.post_for(5, 0, 10)
+  mailbox.post_now(1, 20)
+  mailbox.post_for(4, 2, 30)
+  deliver_all(edit mailbox)
+  expect mailbox.sent.map(message => (message.letter.card, message.at, message.letter.holds.size))
+    == [(20, 2, 1), (30, 4, 0), (10, 5, 0)]
+}
+
+test "hours are skipped only until a letter comes due" {
+  var mailbox = Mailbox(lenient, none)
+  mailbox.post_for(17, 0, 10)
+  for (wanted, reached) in [(9, 9), (99, 17), (99, 17)] {
+    mailbox.skip_to(wanted)
+    expect mailbox.now == reached
+  }
 }

@@ -22,6 +22,7 @@ data Walker {
   ended_at: Int? = none,
   removed_for: DropReason? = none,
   wires: List<Outlet> = [],
+  scheduled: Letter? = none,  // It becomes the walker's letter when its time comes.
   letter: Letter? = none,
 }
 
@@ -86,15 +87,18 @@ fn Model.leave(edit self, rank: Rank, now: Int, earliest_send: Int) {
 
   target = (if is_no { card.otherwise } else { card.next }) else return @end(rank, :finished, now)
 
-  kind = @plan.card(target).step.kind()
+  step = @plan.card(target).step
   @walkers[rank].card = target
-  @walkers[rank].since = if kind == :message { earliest_send } else { now }
-  if kind == :message {
+  @walkers[rank].since = now
+  if step is :message(message) {
+    var due = earliest_send
+    while message.send_at is some(time) and due % 24 != time { due += 1 }
     entry_index = @walkers[rank].earlier_entries
-    @walkers[rank].letter = Letter { rank, entry_index, card: target, due: earliest_send }
+    @walkers[rank].scheduled = Letter { rank, entry_index, card: target, reached_at: now, due }
+    @walkers[rank].since = due
   }
 
-  if kind == :condition { @leave(rank, now, earliest_send) }
+  if step is :condition(_) { @leave(rank, now, earliest_send) }
 }
 
 fn Model.end(edit self, rank: Rank, status: Status, now: Int) {
@@ -103,7 +107,7 @@ fn Model.end(edit self, rank: Rank, status: Status, now: Int) {
 }
 
 fn Model.drop_letter(edit self, rank: Rank, reason: DropReason, now: Int) {
-  letter = @walkers[rank].letter.take() else return
+  letter = @walkers[rank].letter.take() else @walkers[rank].scheduled.take() else return
   @dropped.push(Dropped { letter, at: now, reason })
 }
 
@@ -179,7 +183,12 @@ fn run_model(plan: Plan, member: Member, until: Int) -> Model {
   walkers = campaigns.map(campaign => Walker { card: campaign.id })
   var model = Model { plan, member, walkers }
   for now in 0..until {
-    for rank, campaign in campaigns { model.walk(rank, campaign, now) }
+    for rank, campaign in campaigns {
+      model.walk(rank, campaign, now)
+      edit walker = model.walkers[rank]
+      if walker.scheduled?.due == now { walker.letter = walker.scheduled.take() }
+    }
+
     model.send_one(now)
   }
 
@@ -243,6 +252,20 @@ pub fn repeating_plan(seed: Int) -> Plan {
   plan
 }
 
+// Most of its messages have a time. Many are near midnight, so that they keep falling in the same
+// hour as each other, and as what the awkward members do.
+pub fn timed_plan(seed: Int) -> Plan {
+  var rng = random.new(seed + 2000)
+  var plan = if seed % 2 == 0 { busy_plan(seed) } else { repeating_plan(seed) }
+  for edit card in plan.cards {
+    if edit card.step is :message(message) and rng.chance(0.7) {
+      message.send_at = [23, 0, 0, 1, rng.below(24), rng.below(24)][rng.below(6)]
+    }
+  }
+
+  plan
+}
+
 const invented = crowd.invent(7)
 
 // This member does everything near midnight in the days around the launch, so that joining,
@@ -296,6 +319,14 @@ test "so does a run where campaigns repeat" {
   }
 }
 
+test "so does a run where messages have times" {
+  seed = each(0..300)
+  for member in mixed_members(seed) {
+    expect_same_story(timed_plan(seed), member, 1344 - 3 * seed)
+    expect_same_story(timed_plan(seed), member, seed)
+  }
+}
+
 test "so does a run of each sample" {
   plan = Sample.all[each(0..Sample.all.size)].plan()
   for member in invented[..100] { expect_same_story(plan, member, 1344) }
@@ -312,13 +343,52 @@ test "the plans that repeat give plenty of later entries, up to the tenth" {
   expect sizes.count(size => size > 1) > 300 and sizes.max() == 10
 }
 
+test "the plans with times give plenty of each thing that can happen to a scheduled message" {
+  mailboxes = List
+    .filled_by(100, seed => seed)
+    .flat_map(
+      seed => mixed_members(seed).map(member => story.run(timed_plan(seed), member, 1344).mailbox)
+    )
+  sent = mailboxes.flat_map(it => it.sent).filter(it => it.letter.due > it.letter.reached_at + 1)
+  dropped =
+    mailboxes.flat_map(it => it.dropped).filter(it => it.letter.due > it.letter.reached_at + 1)
+  expect sent.count(it => it.is_late()) > 100 and sent.count(it => not it.is_late()) > 100
+  expect sent.count(it => it.letter.due == it.letter.reached_at + 24) > 20
+  expect dropped.count(it => it.at < it.letter.due) > 20
+  expect dropped.count(it => it.at == it.letter.due) > 5
+  expect dropped.count(it => it.reason == :expired) > 100
+}
+
+// The figures are from the last version in which a message couldn't have a time.
+test "plans that set no time give the figures that they always did" {
+  (repeats, figures) =
+    each((false, [387, 184, 2898, 834, 2297]), (true, [418, 184, 7849, 2391, 9198]))
+  var sums = [0; 5]
+  for seed in 0..20 {
+    plan = if repeats { repeating_plan(seed) } else { busy_plan(seed) }
+    totals = Report(plan, invented[..50], Tolerance {}, 1344).totals()
+    for i, figure in [
+      totals.pestered,
+      totals.forgotten,
+      totals.sent,
+      totals.delayed,
+      totals.dropped,
+    ] {
+      sums[i] += figure
+    }
+  }
+
+  expect sums == figures
+}
+
 fn expect_same_story(plan: Plan, member: Member, until: Int) {
   (real, model) = (story.run(plan, member, until), run_model(plan, member, until))
 
   // A letter has its campaign, its card, when it was due and all that held it up.
   expect real.mailbox.sent == model.sent
   expect real.mailbox.dropped == model.dropped
-  expect real.mailbox.held.sorted_by(it => it.rank) == model.walkers.filter_map(it => it.letter)
+  expect real.mailbox.held.sorted_by(it => it.rank)
+    == model.walkers.filter_map(it => it.letter else it.scheduled)
 
   expect real.journeys.size == model.walkers.size
   for rank, journeys in real.journeys {
@@ -349,7 +419,7 @@ fn Model.is_forgotten(self, tolerance: Tolerance, until: Int) -> Bool {
 
 test "every figure in a report is what counting up the models gives" {
   seed = each(0..60)
-  plan = if each(false, true) { repeating_plan(seed) } else { busy_plan(seed) }
+  plan = each(busy_plan(seed), repeating_plan(seed), timed_plan(seed))
   (members, until) = (mixed_members(seed), 1344 - 22 * seed)
   tolerance = Tolerance { burst_size: 2 + seed % 3, silent_days: 7 + seed % 20 }
   report = Report(plan, members, tolerance, until)

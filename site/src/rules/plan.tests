@@ -1,3 +1,4 @@
+import ./clock { HourOfDay }
 import ./step { Entries, Event, Hours, Message, RestDays, Title }
 
 pub const no_limits = Policy { quiet_from: 0, quiet_until: 0, weekly_cap: 14 }
@@ -12,8 +13,8 @@ pub fn when(
   :trigger(Trigger { name, hue: 0, event, ends_on_workout, most_entries, rest_days })
 }
 
-pub fn send(subject: Title, patience: Hours = 48) -> Step {
-  :message(Message { subject, patience })
+pub fn send(subject: Title, patience: Hours = 48, at: HourOfDay? = none) -> Step {
+  :message(Message { subject, patience, send_at: at })
 }
 
 // Wires each list of steps in a line. The first list's cards are 10, 11 and so on, and the second's
@@ -78,4 +79,16 @@ test "a saved plan is refused if its entries or its rest are out of range" {
   number = each(0, 1, most, most + 1)
   edited = old_file.replace(`"hue":0`, `"hue":0,` + "\"{field}\":{number}")
   expect (parse(edited) is not none) == (1 <= number <= most)
+}
+
+// The page saved this before a message could have a time.
+const untimed_file = `{"cards":[{"id":10,"step":{"message":{"subject":"Hi","patience":48}},`
+  + `"spot":{"x":0,"y":0}}],"policy":{"quiet_from":0,"quiet_until":0,"weekly_cap":14}}`
+
+expect parse(untimed_file) == plan_of([[send("Hi", at: none)]])
+
+test "a saved message keeps its time, and is refused if that's no hour of the day" {
+  number = each(-1, 0, 23, 24)
+  edited = untimed_file.replace(`"patience":48`, `"patience":48,"send_at":` + "{number}")
+  expect parse(edited) == HourOfDay.of(number).map(time => plan_of([[send("Hi", at: time)]]))
 }

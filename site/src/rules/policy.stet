@@ -1,10 +1,9 @@
 // The limits that all the campaigns share.
 import json { Json }
-import ./clock { Hour, day }
+import ./clock { Hour, HourOfDay, day }
 
 pub const max_cap = 14
 
-pub type HourOfDay = Int where 0 <= it < 24
 pub type Cap = Int where 0 <= it <= max_cap
 
 pub data Policy is Json { quiet_from: HourOfDay, quiet_until: HourOfDay, weekly_cap: Cap }

@@ -71,3 +71,17 @@ expect totals_of(Sample.alone.plan(), 1)
 
 expect totals_of(repeating_comeback(), 1)
   == Totals { pestered: 62, forgotten: 41, sent: 1616, delayed: 357, dropped: 81 }
+
+pub fn evening_welcome() -> Plan {
+  var plan = Sample.alone.plan()
+  editing.set_step(edit plan, 2, send("Welcome aboard!", at: 17))
+  plan
+}
+
+test "the whole crowd is welcomed at 17:00" {
+  report = Report(evening_welcome(), crowd.invent(1), Tolerance {}, 1344)
+  welcomes = report.stories.flat_map(story => story.mailbox.sent).filter(it => it.letter.card == 2)
+  expect welcomes.size == 126 and welcomes.all(it => it.at % 24 == 17 and not it.is_late())
+  expect report.totals()
+    == Totals { pestered: 53, forgotten: 43, sent: 1327, delayed: 281, dropped: 77 }
+}

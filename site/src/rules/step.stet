@@ -1,6 +1,6 @@
 // What a card on the canvas can do.
 import json { Json }
-import ./clock { day, span_text }
+import ./clock { Hour, HourOfDay, day, next_time_of_day, span_text }
 import ./crowd { history_days }
 import ./member { Membership }
 
@@ -40,8 +40,9 @@ pub data Trigger is Json {
   rest_days: RestDays = 7,
 }
 
-// A message that has been held for `patience` hours, and still can't go, is dropped.
-pub data Message is Json { subject: Title, patience: Hours = 2 * day }
+// A message with a `send_at` isn't due until that time of day comes round. One that has been held
+// for `patience` hours since it came due, and still can't go, is dropped.
+pub data Message is Json { subject: Title, patience: Hours = 2 * day, send_at: HourOfDay? = none }
 
 pub type Step = trigger(Trigger) | wait(Hours) | condition(Question) | message(Message)
 
@@ -72,6 +73,11 @@ pub fn Step.title(self) -> Text {
     :condition(question) => question.title()
     :message(message) => message.subject
   }
+}
+
+// When the message comes due, if it can't go before `earliest`.
+pub fn Message.due_from(self, earliest: Hour) -> Hour {
+  if @send_at is some(time) { next_time_of_day(time, earliest) } else { earliest }
 }
 
 // Joining and renewing happen only once.

@@ -1,8 +1,11 @@
+import ./clock { HourOfDay }
 import ./journey { Status }
 import ./mailbox { DropReason, Hold }
 import ./member { newcomer }
 import ./plan { Card, Outlet, no_limits, plan_of, send, when }
 import ./policy { Cap, Policy }
+import ./samples { Sample }
+import ./step { Hours, Step }
 import ./tally { Traffic }
 
 fn Story.sent(self) -> List<(Int, Hour)> {
@@ -211,4 +214,85 @@ test "on a shared card, it asks about the campaign that brought the member there
   story = run(plan, working_out_on([2, 4, 6]), 1344)
   expect story.journeys.map(entries => entries.map(it => it.trail[1].branch))
     == [[:otherwise, :next], [:otherwise]]
+}
+
+// One campaign that starts on joining, under the shared rules of "Designed alone". Its steps are
+// cards 11, 12 and so on.
+pub fn on_joining(steps: [Step], ends_on_workout: Bool = false) -> Plan {
+  plan_of(
+    [[when(:joins, ends_on_workout: ends_on_workout)] + steps],
+    policy: Sample.alone.plan().policy,
+  )
+}
+
+pub fn evening_nudge(patience: Hours = 48, ends_on_workout: Bool = false) -> Plan {
+  on_joining([send("A", patience, at: 17), :wait(24), send("B")], ends_on_workout)
+}
+
+pub fn joining_at(hour: Hour) -> Member { Member { ..newcomer, joined_at: hour } }
+
+fn Story.lost_nothing(self) -> Bool {
+  @mailbox.dropped.is_empty() and not @mailbox.sent.any(message => message.is_late())
+}
+
+test "a message goes at its time that day, even in the hour of reaching its card" {
+  story = run(evening_nudge(), joining_at(each(10, 17)), 1344)
+  expect story.sent() == [(11, 17), (13, 24 + 17)] and story.lost_nothing()
+}
+
+test "once its time has passed it goes the next day, and those hours don't count as held" {
+  story = run(evening_nudge(patience: each(48, 1)), joining_at(18), 1344)
+  expect story.sent() == [(11, 24 + 17), (13, 48 + 17)] and story.lost_nothing()
+}
+
+test "until then the member is waiting on its card" {
+  story = run(evening_nudge(), joining_at(18), 24)
+  expect story.statuses() == [:waiting] and Traffic([story]).at(11).waiting == 1
+  expect story.sent() == [] and story.lost_nothing()
+}
+
+test "of two in a row, the second goes a day later only if its time is the same or earlier" {
+  (time, hour) = each((17, 24 + 17), (18, 18), (16, 24 + 16))
+  story = run(on_joining([send("A", at: 17), send("B", at: time)]), newcomer, 1344)
+  expect story.sent() == [(11, 17), (12, hour)] and story.lost_nothing()
+}
+
+test "a message that just happens to go at 17:00 uses up that hour too" {
+  story = run(on_joining([send("A"), send("B", at: 17)]), joining_at(17), 1344)
+  expect story.sent() == [(11, 17), (12, 24 + 17)] and story.lost_nothing()
+}
+
+test "a workout or unsubscribing drops a scheduled message in that hour, up to its very time" {
+  hour = each(15, 17)
+  (member, reason) = each(
+    (Member { ..newcomer, workouts: [hour] }, DropReason.worked_out),
+    (Member { ..newcomer, unsubscribed_at: hour }, DropReason.unsubscribed),
+  )
+  story = run(evening_nudge(ends_on_workout: true), member, 1344)
+  expect story.sent() == [] and story.statuses() == [:removed]
+  expect story.dropped() == [(11, hour, reason)] and story.mailbox.dropped[0].letter.holds == []
+}
+
+test "a time in quiet hours is held from then, for as long as the card allows" {
+  story = run(on_joining([send("A", patience: 10, at: 22)]), newcomer, 1344)
+  expect story.sent() == [(11, 24 + 8)]
+  expect story.mailbox.sent[0].letter.holds == [Hold { since: 22, obstacle: :quiet_hours }]
+  expect run(on_joining([send("A", patience: 9, at: 22)]), newcomer, 1344).dropped()
+    == [(11, 24 + 7, :expired)]
+}
+
+test "a higher priority that isn't due yet holds nobody up, and keeps no room under the cap" {
+  plan = plan_of(
+    [[when(:joins), send("A", patience: 3, at: 17)], [when(:joins), send("B", patience: 2)]],
+    policy: Policy { ..quiet_until_noon, weekly_cap: 1 },
+  )
+  story = run(plan, newcomer, 99)
+  expect story.sent() == [(21, 12)] and story.dropped() == [(11, 20, :expired)]
+}
+
+test "when two campaigns choose the same time, the higher priority gets it" {
+  plan = plan_of([[when(:joins), :wait(2), send("A", at: 17)], [when(:joins), send("B", at: 17)]])
+  story = run(plan, newcomer, 99)
+  expect story.sent() == [(12, 17), (21, 18)]
+  expect story.mailbox.sent[1].letter.holds == [Hold { since: 17, obstacle: :outranked(0) }]
 }

@@ -81,7 +81,7 @@ pub spec fn differ_only_for(
     and after.policy == before.policy
     and after.unsubscribed_at == before.unsubscribed_at
     and after.now == before.now
-    and (every letter in before.held { letter.rank == rank or after.has_letter_from(letter.rank) })
+    and (every letter in before.held { letter.rank == rank or after.is_holding(letter) })
     and (every letter in after.held {
       letter.is_of(rank, entry_index) or before.is_holding(letter)
     })
