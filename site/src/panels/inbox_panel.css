@@ -43,5 +43,6 @@ b { color: var(--tone); font-weight: 600 }
 .fate-dropped .fate { color: var(--pestered) }
 .fate-dropped strong { color: var(--muted-foreground); text-decoration: line-through }
 .fate-dropped, .fate-held { background: var(--muted) }
+.fate-scheduled { border-style: dashed dashed dashed solid }
 
 .journeys { font-size: 12.5px; line-height: 1.35 }

@@ -70,7 +70,7 @@ view Browse(index: Size) {
 }
 
 view Messages(story: Story) {
-  live entries = inbox.entries(story.mailbox)
+  live entries = inbox.entries(story.mailbox, design.logic)
 
   <section>
     <h2>"Inbox"</h2>

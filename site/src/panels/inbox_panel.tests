@@ -3,7 +3,7 @@ import ../helpers { joiners, members, open_with }
 import ../rules/member { Member }
 import ../rules/plan { Plan, plan_of, send, when }
 import ../rules/policy { Policy }
-import ../rules/story { lapse, ten_on, working_out_on }
+import ../rules/story { evening_nudge, lapse, ten_on, working_out_on }
 
 with test_tabs
 
@@ -173,4 +173,23 @@ test "an inbox lists each entry and marks its messages, and the canvas shows eve
   expect tab.texts(css(".journeys li"))
     == ["{once} They're resting until {moment_text(first + 120)}."]
   expect tab.texts(css(".step.faded strong")) == ["Again"]
+}
+
+test "an inbox lists a message as scheduled until its time, while the member waits on its card" {
+  tab = open_with(evening_nudge())
+  tab.click(night_owl().name)
+  today = night_owl().joined_at / 24 + 1
+  tomorrow = "day {today + 1}, {["Mon", "Tue", "Wed", "Thu", "Fri", "Sat", "Sun"][today % 7]}"
+
+  tab.type("Day", "{today}")
+  expect tab.texts(css(".letter strong, .letter .fate, .letter small, .reason"))
+    == ["A", "Scheduled", "Campaign · {tomorrow} 17:00"]
+  expect tab.texts(css(".journeys li"))
+    == ["Campaign: entered on day {today}, and is waiting at “A”."]
+  waiting = joiners.count(it => 17 < it.joined_at - (today - 1) * 24 < 24)
+  expect tab.texts(css("#card-11 small span")) == ["{waiting} waiting"]
+
+  tab.type("Day", "{today + 1}")
+  expect tab.texts(css(".letter strong, .letter .fate, .letter small, .reason"))
+    == ["A", "Sent", "Campaign · {tomorrow} 17:00"]
 }

@@ -1,7 +1,7 @@
 // Puts a member's mailbox into words, with the reasons for each delay and each drop.
 import ./clock { Hour, span_text, time_text, week }
 import ./mailbox { DropReason, Hold, Letter, Mailbox }
-import ./plan { Campaign }
+import ./plan { Campaign, Plan }
 import ./wording { list_text }
 
 pub table Fate | label: Str {
@@ -9,12 +9,14 @@ pub table Fate | label: Str {
   late         | "Delayed"
   dropped      | "Dropped"
   held         | "Still held"
+  scheduled    | "Scheduled"
 }
 
-// `at` is when the letter met its fate, or the present if it's still held.
+// `at` is when the letter met its fate, or the present if it's still held, or its time if it's
+// scheduled.
 pub data Entry { letter: Letter, fate: Fate, at: Hour, drop_reason: DropReason? = none }
 
-pub fn entries(mailbox: Mailbox) -> List<Entry> {
+pub fn entries(mailbox: Mailbox, plan: Plan) -> List<Entry> {
   sent = mailbox.sent.map(message => {
     fate: Fate = if message.is_late() { :late } else { :on_time }
     Entry { letter: message.letter, fate, at: message.at }
@@ -28,7 +30,11 @@ pub fn entries(mailbox: Mailbox) -> List<Entry> {
   overdue = mailbox.held.filter(letter => letter.due < mailbox.now)
   held = overdue.map(letter => Entry { letter, fate: :held, at: mailbox.now })
 
-  (dropped + sent + held).sorted_by(entry => entry.at)
+  scheduled = mailbox.held
+    .filter(letter => letter.due >= mailbox.now and plan.send_time_at(letter.card) is not none)
+    .map(letter => Entry { letter, fate: :scheduled, at: letter.due })
+
+  (dropped + sent + held + scheduled).sorted_by(entry => entry.at)
 }
 
 pub fn Entry.reasons(self, mailbox: Mailbox, campaigns: [Campaign]) -> List<Text> {

@@ -1,9 +1,9 @@
 import ./crowd
 import ./member { Member, newcomer }
-import ./model { busy_plan }
+import ./model { busy_plan, timed_plan }
 import ./plan { plan_of, send, when }
 import ./policy { Policy }
-import ./story { run }
+import ./story { evening_nudge, joining_at, on_joining, run }
 
 fn told(member: Member, until: Hour) -> List<Text> {
   plan = plan_of(
@@ -13,8 +13,12 @@ fn told(member: Member, until: Hour) -> List<Text> {
     ],
     policy: Policy { quiet_from: 9, quiet_until: 12, weekly_cap: 1 },
   )
+  told_under(plan, member, until)
+}
+
+fn told_under(plan: Plan, member: Member, until: Hour) -> List<Text> {
   mailbox = run(plan, member, until).mailbox
-  entries(mailbox).flat_map(entry => {
+  entries(mailbox, plan).flat_map(entry => {
     ["{entry.fate.label} at {entry.at}"] + entry.reasons(mailbox, plan.campaigns())
   })
 }
@@ -41,17 +45,43 @@ expect told(Member { ..newcomer, workouts: [20] }, 99).last()
   == "It was dropped when a workout ended the campaign."
 
 test "a message that isn't due yet isn't listed as held" {
-  story = run(plan_of([[when(:joins), send("A"), send("B")]]), newcomer, 11)
-  expect entries(story.mailbox).map(entry => entry.fate) == [:on_time]
+  plan = plan_of([[when(:joins), send("A"), send("B")]])
+  expect entries(run(plan, newcomer, 11).mailbox, plan).map(entry => entry.fate) == [:on_time]
+}
+
+test "a message with a time is scheduled until that hour is played, and then sent on time" {
+  expect told_under(evening_nudge(), joining_at(18), each(19, 24, 41)) == ["Scheduled at 41"]
+  expect told_under(evening_nudge(), joining_at(18), 42) == ["Sent at 41"]
+  expect told_under(evening_nudge(), newcomer, 1344) == ["Sent at 17", "Sent at 41"]
+}
+
+test "one for midnight is scheduled when the day ends, even right after another" {
+  plan = plan_of([[when(:joins), send("A", at: 23), send("B", at: 0)]])
+  expect told_under(plan, newcomer, 24) == ["Sent at 23", "Scheduled at 24"]
+}
+
+test "one that can't go at its time is held from then" {
+  expect told_under(on_joining([send("A", at: 22)]), newcomer, 24)
+    == ["Still held at 24", "Held 2 hours by quiet hours, 21:00 to 08:00."]
+}
+
+test "one that's dropped before it could go isn't said to have been held" {
+  hour = each(15, 17)
+  expect told_under(
+    evening_nudge(ends_on_workout: true),
+    Member { ..newcomer, workouts: [hour] },
+    99,
+  ) == ["Dropped at {hour}", "It was dropped when a workout ended the campaign."]
 }
 
 test "every hour that a message lost has a reason, and the reason is true" {
   seed = each(0..30)
-  plan = busy_plan(seed)
+  plan = each(busy_plan(seed), timed_plan(seed))
   for member in crowd.invent(seed)[..40] {
     mailbox = run(plan, member, 1000).mailbox
-    for entry in entries(mailbox) {
-      expect entry.reasons(mailbox, plan.campaigns()).is_empty() == (entry.fate == :on_time)
+    for entry in entries(mailbox, plan) {
+      expect entry.reasons(mailbox, plan.campaigns()).is_empty()
+        == (entry.fate is :on_time | :scheduled)
       for hour in entry.letter.due..entry.at {
         hold = entry.letter.holds.last_where(it => it.since <= hour) else panic("no reason")
         expect match hold.obstacle {

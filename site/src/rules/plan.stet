@@ -1,5 +1,6 @@
 // A plan is all that the marketer designs: the cards, the wires between them and the shared limits.
 import json { Json }
+import ./clock { HourOfDay }
 import ./policy { Policy }
 import ./step { Hue, Step, Trigger }
 
@@ -82,6 +83,11 @@ pub spec fn Plan.target_of(self, outlet: Outlet) -> Int? {
 // How long this card's message may be held. It's none for any other kind of card.
 pub spec fn Plan.patience_at(self, id: Int) -> Int? {
   if @find(id)?.step is some(:message(message)) { message.patience } else { none }
+}
+
+// The time of day that's set for this card's message. It's none for any other kind of card.
+pub fn Plan.send_time_at(self, id: Int) -> HourOfDay? {
+  if @find(id)?.step is some(:message(message)) { message.send_at } else { none }
 }
 
 // Whether a member can stay on this card.

@@ -1,4 +1,3 @@
-import ./clock { HourOfDay }
 import ./step { Entries, Event, Hours, Message, RestDays, Title }
 
 pub const no_limits = Policy { quiet_from: 0, quiet_until: 0, weekly_cap: 14 }

@@ -6,7 +6,7 @@ import ./plan { Card, Outlet, no_limits, plan_of, send, when }
 import ./policy { Cap, Policy }
 import ./samples { Sample }
 import ./step { Hours, Step }
-import ./tally { Traffic }
+import ./tally { Traffic, ledger }
 
 fn Story.sent(self) -> List<(Int, Hour)> {
   @mailbox.sent.map(message => (message.letter.card, message.at))
@@ -247,7 +247,8 @@ test "once its time has passed it goes the next day, and those hours don't count
 
 test "until then the member is waiting on its card" {
   story = run(evening_nudge(), joining_at(18), 24)
-  expect story.statuses() == [:waiting] and Traffic([story]).at(11).waiting == 1
+  counts = ledger([story], 0)
+  expect (counts.entered, counts.waiting) == (1, 1) and Traffic([story]).at(11).waiting == 1
   expect story.sent() == [] and story.lost_nothing()
 }
 
