@@ -2,7 +2,7 @@ import test_tabs { BrowserTab, css, open_blank_tab, open_tab, wait }
 import ./helpers { enter, open_with, saved_plan }
 import ./rules/crowd
 import ./rules/plan { old_file, plan_of, send }
-import ./rules/report { repeating_comeback }
+import ./rules/report { evening_welcome, repeating_comeback }
 
 with test_tabs
 
@@ -74,6 +74,41 @@ test "a plan that was saved before campaigns could repeat opens with one entry" 
   expect tab.texts(css("#count-10-next")) == ["260 finished"]
   tab.click(css("#card-10-face"))
   expect tab.value("Campaign name") == "Old" and tab.value("Most entries") == "1"
+}
+
+const with_evening_welcome: List<Text> = ["53", "43", "1,327", "281", "77"]
+
+fn welcome_at_five() -> BrowserTab {
+  tab = open_tab("/")
+  tab.resize(1440, 900)
+  tab.click(css("#card-2-face"))
+  tab.type("Send at", "17:00")
+  tab
+}
+
+test "welcoming at 17:00 changes the whole page, until that's undone or set to any time" {
+  tab = welcome_at_five()
+  expect tab.texts(css(".step time")) == ["17:00"] and tab.has_text(css("#card-2"), "17:00")
+  expect tab.texts(css(".figures li"))[3..]
+    == ["126 sent on time", "0 sent after a delay", "0 dropped"]
+  expect headlines(tab) == with_evening_welcome
+
+  if each(true, false) { tab.click("Undo") } else { tab.type("Send at", "Any time") }
+  expect headlines(tab) == once_each
+  expect tab.count(css(".step time")) == 0 and tab.value("Send at") == ""
+}
+
+test "that time lasts through a reload, and a download" {
+  tab = welcome_at_five()
+  tab.reload()
+  expect headlines(tab) == with_evening_welcome and tab.texts(css("#card-2 time")) == ["17:00"]
+
+  tab.click("Download this plan")
+  other = open_tab("/", browser: "another")
+  expect headlines(other) == once_each
+  other.add_file("mine.json", "application/json", tab.downloads()[0].body)
+  other.type("Open a plan", "mine.json")
+  expect headlines(other) == with_evening_welcome and saved_plan(other) == evening_welcome()
 }
 
 test "on a phone, nothing overflows, and cards and inboxes open in sheets" {

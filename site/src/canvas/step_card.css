@@ -17,6 +17,10 @@
   white-space: normal;
 }
 
+/* A time goes beneath the icon, and together they're no taller than a title of two lines. */
+.mark { display: grid; justify-items: center }
+time { font-size: 11px; font-weight: 700; line-height: 12px }
+
 strong {
   display: -webkit-box;
   -webkit-box-orient: vertical;

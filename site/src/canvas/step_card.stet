@@ -1,4 +1,5 @@
 import ../looks { KindIcon, tone }
+import ../rules/clock { time_text }
 import ../rules/editing
 import ../rules/layout { card_height, card_width, lined_up, row_pitch }
 import ../rules/plan { Card }
@@ -38,7 +39,12 @@ pub view StepCard(card: Card, hue: Hue?, is_loose: Bool) {
       on.focus={if not dragging.is_dragging { camera.bring_card_into_view(card) }}
       on.click={if not dragging.ends_a_drag(event) { selection.select_card(card.id) }}
     >
-      <KindIcon kind={card.step.kind()}/>
+      <span class="mark">
+        <KindIcon kind={card.step.kind()}/>
+        if card.step is :message(message) and message.send_at is some(time) {
+          <time>{time_text(time)}</time>
+        }
+      </span>
       <strong>{card.step.title()}</strong>
       if card.step is :trigger(trigger) {
         <small>{trigger.event.title()}</small>

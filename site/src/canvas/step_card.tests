@@ -7,7 +7,7 @@ with test_tabs
 
 fn expect_all_to_fit(tab: BrowserTab, id: Int) {
   card = tab.bounding_box(css("#card-{id}"))
-  for box in tab.bounding_boxes(css("#card-{id} strong, #card-{id} small, #card-{id} small span")) {
+  for box in tab.bounding_boxes(css("#card-{id} :is(strong, time, small, small span)")) {
     expect card.x < box.x and box.x + box.width < card.x + card.width
     expect card.y < box.y and box.y + box.height < card.y + card.height
   }
@@ -19,11 +19,14 @@ test "a card says why fewer came out than went in" {
   expect tab.texts(css("#card-22 small span")) == ["34 dropped", "53 delayed", "1 waiting"]
 }
 
-test "all four figures fit beneath a title of two lines" {
-  plan = plan_of(
-    [[when(:goes_idle(1), ends_on_workout: true), send("A subject that takes two lines or more")]],
-    policy: Policy { quiet_from: 13, quiet_until: 12, weekly_cap: 4 },
-  )
+test "all four figures fit beneath a title of two lines, with or without a time" {
+  message = send("A subject that takes two lines or more", at: each(none, some(0)))
+  plan = plan_of([[when(:goes_idle(1), ends_on_workout: true), message]], policy: Policy {
+    quiet_from: 13,
+    quiet_until: 12,
+    weekly_cap: 4,
+  })
+
   tab = open_with(plan)
   tab.type("Day", "2")
   expect tab.texts(css("#card-11 small span")).map(text => text.words().list()[1])

@@ -160,6 +160,21 @@ test "a subject is kept when another card is clicked, unless it's blank" {
   }
 }
 
+test "a message can be sent at any time or on any hour, and keeps that through other changes" {
+  tab = open_with(plan_of([[send("Hi")]]))
+  tab.click(css("#card-10-face"))
+  expect tab.value("Send at") == ""
+  expect tab.texts(css("option"))[..26]
+    == ["Any time"] + List.filled_by(24, hour => "{hour.zero_pad(2)}:00") + ["hours"]
+
+  (label, time) = each(("00:00", 0), ("23:00", 23))
+  tab.type("Send at", label)
+  enter(tab, "Subject", "Hello")
+  enter(tab, "Hold for at most", "1")
+  expect saved_plan(tab).card(10).step == send("Hello", patience: 24, at: time)
+  expect tab.texts(css("#card-10 time, #card-10 small")) == [label, "Not wired to a trigger"]
+}
+
 test "a message's figures tell the punctual from the delayed and the dropped" {
   var plan = plan_of([[when(:joins), send("Hi", patience: 3)]])
   (plan.policy.quiet_from, plan.policy.quiet_until) = (21, 8)

@@ -1,6 +1,6 @@
 // The fields for each kind of card. Each change is sent on as a whole new step.
 import widgets/toasts
-import ../rules/clock { day }
+import ../rules/clock { day, time_text }
 import ../rules/member { Membership }
 import ../rules/step {
   Days, Entries, Event, Hours, Message, Question, RestDays, Step, Times, Title, Trigger,
@@ -171,6 +171,19 @@ view MessageFields(message: Message, on.set: Message) {
     title={message.subject}
     on.set={on.set(Message { ..message, subject: value })}
   />
+  <label>
+    "Send at"
+    <select value={message.send_at} on.change={on.set(Message { ..message, send_at: value })}>
+      <option value="">"Any time"</option>
+      for time in 0..24 { <option value="{time}">{time_text(time)}</option> }
+    </select>
+  </label>
+  if message.send_at is some(time) {
+    <p class="hint">
+      "It's due at the next {time_text(time)}. From then, quiet hours, the cap or a higher priority "
+      "can still hold it."
+    </p>
+  }
   <SpanField
     label="Hold for at most"
     hours={message.patience}
