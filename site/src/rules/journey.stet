@@ -39,6 +39,15 @@ pub spec fn is_in_time(letter: Letter, hour: Int, plan: Plan) -> Bool {
   plan.patience_at(letter.card) is some(patience) and hour - letter.due <= patience
 }
 
+// Whether the letter is due at its card's time, within a day of when the member came to the card.
+// With no time it's due at once, or an hour later, as it is if it follows another message.
+pub spec fn is_due_as_set(letter: Letter, plan: Plan) -> Bool {
+  opaque
+  wait = letter.due - letter.reached_at
+  time = plan.send_time_at(letter.card) else return 0 <= wait <= 1
+  0 <= wait <= 24 and letter.due.floor_mod(24) == time
+}
+
 pub type Journey {
   pub readonly rank: Rank,
   pub readonly entry_index: Size,  // This is how many times the member had entered before.
@@ -242,7 +251,7 @@ pub fn Journey.begin_hour(edit self, plan: Plan, member: Member, edit mailbox: M
 pub fn Journey.move_on(edit self, plan: Plan, member: Member, edit mailbox: Mailbox, now: Hour) {
   proved require plan.is_well_formed()
   proved require @status == :waiting
-    and max(@entered_at, 0) <= now <= mailbox.now
+    and max(@entered_at, 0) <= now <= mailbox.now <= now + 1
     and now < (@exit?.at else (now + 1))
   proved require @agrees_with(mailbox, plan) and mailbox.held.all(letter => letter.rank != @rank)
   proved require @follows_wires(plan)
@@ -252,6 +261,9 @@ pub fn Journey.move_on(edit self, plan: Plan, member: Member, edit mailbox: Mail
   claim differ_only_for(@rank, @entry_index, old mailbox, mailbox)
   claim identical(mailbox.dropped, old mailbox.dropped)
   claim (@ended_at else now) == now
+  claim every letter in mailbox.held {
+    if letter.rank == @rank { letter.reached_at == now }
+  }
 
   var branch = Branch.next
   loop {

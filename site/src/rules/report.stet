@@ -50,6 +50,7 @@ pub fn Report.new(plan: Plan, members: [Member], tolerance: Tolerance, until: Ho
   claim every story in result.stories { story.drops_for_cause(plan, result.campaigns) }
   claim every story in result.stories { story.drops_as_a_last_resort() }
   claim every story in result.stories { story.sends_in_time(plan, result.campaigns) }
+  claim every story in result.stories { story.keeps_set_times(plan) }
   claim every story in result.stories { story.posts_as_wired(plan, result.campaigns) }
   claim every story in result.stories { story.has_true_statuses(plan, result.campaigns) }
 

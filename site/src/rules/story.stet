@@ -1,6 +1,6 @@
 // Runs one member through all the campaigns at once.
 import ./clock { Hour }
-import ./journey { Exit, Journey, entry_hour, has_run_out, is_in_time, may_stay }
+import ./journey { Exit, Journey, entry_hour, has_run_out, is_due_as_set, is_in_time, may_stay }
 import ./mailbox { Letter, Mailbox, Sent, Source, the_way_was_open }
 import ./member { Member }
 import ./plan { Campaign, Outlet, Plan }
@@ -36,6 +36,13 @@ pub spec fn Story.sends_in_time(self, plan: Plan, campaigns: [Campaign]) -> Bool
         and campaigns.get(message.letter.rank) is some(campaign)
         and may_stay(@member, campaign.trigger, journey.entered_at, message.at)
     }
+}
+
+// Each message comes due when its card says, whatever becomes of it.
+pub spec fn Story.keeps_set_times(self, plan: Plan) -> Bool {
+  (every letter in @mailbox.held { is_due_as_set(letter, plan) })
+    and (every message in @mailbox.sent { is_due_as_set(message.letter, plan) })
+    and every drop in @mailbox.dropped { is_due_as_set(drop.letter, plan) }
 }
 
 // A message runs out of time only in an hour when it couldn't have been sent.
@@ -147,6 +154,7 @@ pub fn run(plan: Plan, member: Member, until: Hour) -> Story {
   claim result.drops_for_cause(plan, plan.campaigns())
   claim result.drops_as_a_last_resort()
   claim result.sends_in_time(plan, plan.campaigns())
+  claim result.keeps_set_times(plan)
   claim result.posts_as_wired(plan, plan.campaigns())
   claim result.has_true_statuses(plan, plan.campaigns())
 
@@ -318,4 +326,14 @@ pub proof fn no_message_makes_way_for_a_lower_one(
 
 spec fn is_ahead_of(letter: Letter, message: Sent) -> Bool {
   letter.rank < message.letter.rank and letter.due <= message.at
+}
+
+// This is a set time as the member would check it. Between their reaching the card and getting its
+// message, the clock showed that time.
+pub proof fn no_message_goes_before_its_time(story: Story, plan: Plan, message: Sent) {
+  require story.keeps_set_times(plan) and story.mailbox.sent.has(message)
+  claim if plan.find(message.letter.card)?.step is some(:message(card))
+      and card.send_at is some(time) {
+    any hour in message.letter.reached_at..=message.at { hour.floor_mod(24) == time }
+  }
 }

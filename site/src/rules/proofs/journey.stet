@@ -62,11 +62,13 @@ pub spec fn Journey.is_held_up_by(self, letter: Letter, plan: Plan) -> Bool {
   @status == :waiting
     and letter.card == @card
     and @entered_at <= letter.due
+    and is_due_as_set(letter, plan)
     and plan.patience_at(@card) == @wakes_at - letter.due
 }
 
 pub spec fn Journey.explains(self, drop: Dropped, plan: Plan) -> Bool {
   is_in_time(drop.letter, drop.at, plan)
+    and is_due_as_set(drop.letter, plan)
     and (has_run_out(drop, plan) or @exit == Exit { at: drop.at, reason: drop.reason })
 }
 

@@ -111,6 +111,7 @@ spec fn had_no_chance(mailbox: Mailbox, ranks_done: Int) -> Bool {
 spec fn were_sent_in_time(sent: [Sent], journeys: [List<Journey>], plan: Plan) -> Bool {
   every message in sent {
     is_in_time(message.letter, message.at, plan)
+      and is_due_as_set(message.letter, plan)
       and journey_at(journeys, message.letter.rank, message.letter.entry_index) is some(journey)
       and message.at < (journey.exit?.at else (message.at + 1))
   }
