@@ -43,12 +43,16 @@ member's entries.
   that member has already been sent, or ran out of time in an earlier hour, or had its entry ended by
   a workout.
 - Each entry starts at the campaign's trigger and follows its wires. Each message that it comes to is
-  sent, dropped or still held, exactly once, and carries that campaign's priority and which entry it
-  is from.
+  sent, dropped, still held or scheduled, exactly once, and carries that campaign's priority and which
+  entry it is from.
+- A message with a time never goes before that time has come round, counting from the hour noted when
+  the member reached its card. It comes due at that time of day, at most a day after that hour. One
+  with no time comes due in that hour or the next.
 - A message is dropped only in the hour when its card's time runs out and it still can't go, or the
-  member unsubscribes, or a workout ends its entry. None is held for longer than its card allows.
-- Each hour that a message is held from a subscribed member has a reason noted, and it's true: quiet
-  hours, a full cap, or a higher priority that went in that hour.
+  member unsubscribes, or a workout ends its entry. None is held for longer than its card allows,
+  counting from when it came due.
+- Each hour that a due message is held from a subscribed member has a reason noted, and it's true:
+  quiet hours, a full cap, or a higher priority that went in that hour.
 - A member first enters a campaign in the first hour when its trigger applies to them, if they're
   still subscribed. They enter again in the first hour that the rules below allow, and at no other
   time, so nobody who may enter is passed over.
@@ -81,14 +85,19 @@ before it saves a change, and before each run. If it isn't, that change or run e
 
 ### Only tested
 
-- How long a member stays on a card, and so when a message comes due or an entry finishes and its
-  rest begins, and which answer a condition gives. Whole stories are compared with a separate
-  hour-by-hour model, for eight members on each of 300 random plans and 300 more that repeat, and
+- How long a member stays on a card, and so when they reach the next, or an entry finishes and its
+  rest begins. Also which answer a condition gives, and whether a message that's reached in its very
+  hour is due at once or a day later. Whole stories are compared with a separate hour-by-hour model,
+  for eight members on each of 300 random plans, 300 more that repeat and 300 with set times, and
   with examples worked out by hand.
+- That plans with no times give the same figures as before there were times. The totals of "Designed
+  alone" and of 40 random plans are compared with those that the earlier version gave.
 - The counts on wires and cards, the totals, the chart, and who counts as pestered or forgotten.
-  These are compared with the same model on 120 plans, of which half repeat.
-- The words in an inbox, including who is resting or has used all their entries.
-- That a saved plan reads back the same, and an older one with one entry for each campaign.
+  These are compared with the same model on 180 plans, of which half repeat and a third have times.
+- The words in an inbox, including what is scheduled, and who is resting or has used all their
+  entries.
+- That a saved plan reads back the same, and an older one with one entry for each campaign and no
+  times.
 - That work isn't lost to an example, another tab, a reload or a change of layout.
 - That the page runs the current plan up to the chosen day, and all that it draws. Page tests work
   the controls by mouse, finger and keys. They read back the figures and drawings, and what each
