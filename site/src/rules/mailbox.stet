@@ -175,6 +175,7 @@ pub fn Mailbox.new(policy: Policy, unsubscribed_at: Hour?) -> Mailbox {
 pub fn Mailbox.skip_to(edit self, hour: Hour) {
   claim identical(self, Mailbox { ..old self, now: @now })
   claim @now == old @now or old @now < @now <= hour
+  claim @now == old @now or @now == hour or @held.any(letter => letter.due == @now)
   claim @has_same_letters(old self)
 
   var stop = hour
