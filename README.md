@@ -32,43 +32,49 @@ only in Chromium.
 
 ### Proved
 
-These hold for every run that the page makes, with any plan and any members. The claims are in
-`site/src/rules`, and `Report.new` is the place to start reading them. They hold across all of a
-member's entries.
+These hold for every run that the page makes, with any plan and any members. An *entry* is one
+member's trip through one campaign, and the rules hold across all of a member's entries. The claims
+are in `site/src/rules`, and `Report.new` is the place to start reading them.
+
+Sending:
 
 - No member gets a message in or after the hour when they unsubscribe.
 - No member gets a message during quiet hours.
 - No member gets more messages than the cap in any seven days.
-- The higher priority wins. When a message goes, each one of higher priority that has come due to
-  that member has already been sent, or ran out of time in an earlier hour, or had its entry ended by
-  a workout.
-- Each entry starts at the campaign's trigger and follows its wires. Each message that it comes to is
-  sent, dropped, still held or scheduled, exactly once, and carries that campaign's priority and which
-  entry it is from.
-- A message with a time never goes before that time has come round, counting from the hour noted when
-  the member reached its card. It comes due at that time of day, at most a day after that hour. One
-  with no time comes due in that hour or the next.
-- A message is dropped only in the hour when its card's time runs out and it still can't go, or the
-  member unsubscribes, or a workout ends its entry. None is held for longer than its card allows,
-  counting from when it came due.
-- Each hour that a due message is held from a subscribed member has a reason noted, and it's true:
-  quiet hours, a full cap, or a higher priority that went in that hour.
+- The higher priority wins. A message never goes while one of higher priority is due to that member.
+- A message with a time never goes before that time has come round, counting from when the member
+  reached its card. It comes due at that time, at most a day after they reached the card. A message
+  with no time comes due in the hour when they reach it, or the next.
+- A message is never held for longer than its card allows, counting from when it came due.
+- A message is dropped only when its last hour comes and it still can't go, or the member
+  unsubscribes, or a workout ends its entry.
+- Each hour that a message is held has a true reason noted: quiet hours, a full cap, or a higher
+  priority that went in that hour. That leaves out the hour in which it's dropped, so an inbox may not
+  say what stopped it then (see REVIEWS.md).
+
+Entering and leaving:
+
 - A member first enters a campaign in the first hour when its trigger applies to them, if they're
-  still subscribed. They enter again in the first hour that the rules below allow, and at no other
-  time, so nobody who may enter is passed over.
+  still subscribed. They enter again in the first hour that "Entering a campaign again" allows, and at
+  no other time.
 - Nobody is in a campaign twice at once, or enters it before their rest is over, or more often than
   it allows. Nobody enters twice by joining or renewing.
-- A member is removed in the first hour after entering when they do something that ends the entry,
-  and that entry sends them nothing from then on. A workout in the very hour of entering doesn't end
-  it.
-- Everyone who entered a campaign is counted exactly once, by their latest entry when the run stops:
-  as removed, as finished if they left by an outlet with no wire, or as waiting at a wait or a
-  message. The campaign's count of entries has every entry once.
+- An entry starts at its campaign's trigger, and moves only along wires. Each message that it reaches
+  has that campaign's priority, and is counted exactly once as sent, dropped, still held or scheduled.
+- A member is removed in the first hour when they do something that ends their entry, and it sends
+  them nothing from then on. A workout in the very hour of entering doesn't end it.
+- Everyone who entered a campaign is counted exactly once, by their latest entry, as waiting, finished
+  or removed. Those who are waiting are at a wait or a message. The campaign's count of entries has
+  every entry once.
 - Each member's run comes to an end, and doesn't panic unless a sum of hours overflows 64 bits.
 
-The hour of each entry, and that a workout ends an entry and its messages on time, are proved only
-for a member whose workouts are in order and don't come before joining. That the invented ones are
-so is only tested.
+These rules have two gaps, which only tests cover:
+
+- A member should go on from each card at the right time and by the right wire, and finish only where
+  the wires end. That isn't proved, so the rules would still hold if an entry finished too soon or
+  waited too long, and its later messages never came.
+- The hour of each entry, and that a workout ends it on time, are proved only for a member whose
+  workouts are in order and don't come before joining. The invented members are tested for that.
 
 A plan is *sound* if its cards have ids of their own, no wire dangles, loops or enters a trigger, and
 only conditions have a wire for No. These are proved too:
@@ -85,11 +91,11 @@ before it saves a change, and before each run. If it isn't, that change or run e
 
 ### Only tested
 
-- How long a member stays on a card, and so when they reach the next, or an entry finishes and its
-  rest begins. Also which answer a condition gives, and whether a message that's reached in its very
-  hour is due at once or a day later. Whole stories are compared with a separate hour-by-hour model,
-  for eight members on each of 300 random plans, 300 more that repeat and 300 with set times, and
-  with examples worked out by hand.
+- How long a member stays on a card and which wire they leave it by, including a condition's answer.
+  That decides when they reach the next card, and when an entry finishes and its rest begins. Also
+  whether a message that's reached in its very hour is due at once or a day later. Whole stories are
+  compared with a separate hour-by-hour model, for eight members on each of 300 random plans, 300
+  more that repeat and 300 with set times, and with examples worked out by hand.
 - That plans with no times give the same figures as before there were times. The totals of "Designed
   alone" and of 40 random plans are compared with those that the earlier version gave.
 - The counts on wires and cards, the totals, the chart, and who counts as pestered or forgotten.
