@@ -1,5 +1,66 @@
 # Reviews
 
+## 2027-01-08, second review, of eda6305
+
+Two bugs, both in what's drawn. No miscounted figure, panic or broken sending rule was seen. The code
+hasn't changed since the review below, so its bug is still open.
+
+### Bug 1: one wire's number can cover another's, so a wire shows the wrong count
+
+- **Input.** Open "Designed alone" with the first members. Drag from the dot beneath Renewal's "Wait 4
+  days" to Welcome's "Wait 3 days".
+- **Right answer.** Comeback's wire out of "Save your streak" should show 133, since SPEC.md says that
+  wires show how many passed. README.md says that clicking its number cuts that wire or adds to it.
+- **What it did.** That wire shows 178, though only 139 reached the card above it. The 178 is the new
+  wire's number, in Renewal's color, and none of the 133 can be seen beneath it. Clicking there and
+  choosing "Cut this wire" cuts Renewal's wire, and leaves Comeback's.
+- **How often.** Of the 360 ways to lead one of that plan's outlets to another card, 21 hide a number
+  completely. "Tidy up" can do it too: wire "Start with 10 minutes" to Renewal's "Wait 2 days" and
+  tidy, and a 99 on one of Comeback's wires is hidden by a 120.
+
+### Bug 2: on a phone or a small tablet, the figures under Members have no labels
+
+- **Input.** Open the page 390 or 768 pixels wide, and choose Members.
+- **Right answer.** Each figure should say whether it's Sent, Delayed, Dropped or Silence, as the
+  table's headings do from 769 pixels up. Otherwise a delay can't be told from a drop.
+- **What it did.** Each row becomes a card with no labels in sight, and the headings are gone. Bea
+  Haddad's reads "Pestered", "9", "3", "0" and "4 days", one beneath another.
+
+### For the owner to decide
+
+Each was seen, and each may be as you want it.
+
+1. **Three messages in exactly 72 hours aren't pestering,** and that nearly halves the headline.
+   README.md says "within 72 hours". In "Designed alone", Ada Abbott gets messages on days 47, 49 and
+   50, each at 16:00, and is "Neither pestered nor forgotten". Waits in whole days make that common.
+   Counting such members would give 95 pestered in place of 50, and 19 in place of 4 in "Designed
+   together".
+2. **Undo reaches a replaced plan for only 200 steps.** The question says that Undo brings yours back
+   until the page is closed or reloaded. Replace your plan with an example, and tap the arrows 200
+   times on a card. Undo now stops at the example, and your plan is gone.
+3. **Delete and Backspace remove the selected card while you're busy with something else,** and no
+   notice says so. Click "We miss you", click a number on one of Renewal's wires, and press Delete
+   with its menu open. The card goes and the wire stays. Backspace does the same under Members, where
+   the canvas is out of sight. Undo is the only way back.
+
+### What was tried
+
+All of it was on the built site, in Chromium, and was chosen for what the review below left out.
+
+- **Who is forgotten, and the figures outside the inboxes.** A separate hour-by-hour simulation was
+  compared with the page on both examples and 114 random plans, each on day 56 and an earlier day.
+  They used three crowds, and several settings for pestered and forgotten. It covered the totals,
+  all 300 faces, the counts in the two causes, wires, end flags, cards, each campaign's statuses, the
+  day's count, and the table's first page with its strips. All agreed.
+- **What can be seen.** Overlaps were measured after each single insertion and deletion in both
+  examples, and each single rewiring of "Designed alone", with and without "Tidy up". Also dark mode,
+  a phone on its side, and a refusal while a sheet is open.
+- **Members.** Searching, sorting and filtering, and a filter whose members vanish on an earlier day.
+- **Keys.** Reordering priorities, with an Undo halfway, and moving the day before and after a replay.
+- **Storage.** A browser that blocks it, a saved plan that's cut short, and a saved seed that's out of
+  range. The page went on working in each case.
+- **Random use.** About 16,000 clicks, drags, keys, choices and changes of width, with no panic.
+
 ## 2027-01-08, of f47807e
 
 One small bug, in an inbox's reasons. No wrong figure, panic or broken sending rule was seen.
