@@ -1,5 +1,5 @@
 import test_tabs { BrowserTab, css, open_blank_tab, open_tab, wait }
-import ./helpers { enter, open_with, saved_plan }
+import ./helpers { enter, headlines, open_with, saved_plan }
 import ./rules/crowd
 import ./rules/plan { old_file, plan_of, send }
 import ./rules/report { evening_welcome, repeating_comeback }
@@ -12,8 +12,6 @@ test "the page opens on three campaigns, and every new member enters Welcome" {
   joiners = crowd.invent(1).count(member => member.joined_at >= 0)
   expect tab.texts(css("#count-1-next")) == ["{joiners}"]
 }
-
-fn headlines(tab: BrowserTab) -> List<Text> { tab.texts(css("#pestered b, #forgotten b, .total")) }
 
 const once_each: List<Text> = ["50", "43", "1,334", "305", "72"]
 const with_repeats: List<Text> = ["62", "41", "1,616", "357", "81"]

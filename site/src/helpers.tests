@@ -20,6 +20,11 @@ pub fn saved_plan(tab: BrowserTab) -> Plan {
   parse(tab.stored(:local, "journeys.plan") else "") else panic("no sound plan is saved")
 }
 
+// Pestered, forgotten, sent, delayed and dropped.
+pub fn headlines(tab: BrowserTab) -> List<Text> {
+  tab.texts(css("#pestered b, #forgotten b, .total"))
+}
+
 pub fn enter(tab: BrowserTab, field: Str, text: Str) {
   tab.type(field, text)
   tab.press("enter")
