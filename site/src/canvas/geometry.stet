@@ -25,3 +25,18 @@ pub fn Curve.path(self) -> Text {
 }
 
 pub fn Curve.middle(self) -> Spot { @from.shifted((@to.x - @from.x) / 2, (@to.y - @from.y) / 2) }
+
+pub data Area { left: Int, top: Int, width: Int, height: Int }
+
+pub fn area_around(center: Spot, width: Int, height: Int) -> Area {
+  Area { left: center.x - width / 2, top: center.y - height / 2, width, height }
+}
+
+pub fn Area.center(self) -> (Int, Int) { (@left + @width / 2, @top + @height / 2) }
+
+pub fn Area.overlaps(self, other: Area) -> Bool {
+  @left < other.left + other.width
+    and other.left < @left + @width
+    and @top < other.top + other.height
+    and other.top < @top + @height
+}

@@ -1,31 +1,14 @@
 import icons { Icon }
 import ../looks { tone }
 import ../rules/crowd { crowd_size }
-import ../rules/plan { Card, Outlet, Plan }
+import ../rules/plan { Outlet, Plan, Spot }
 import ../rules/step { Hue }
 import ../state/run
 import ../state/selection
 import ./camera
 import ./dragging
-import ./geometry { Curve, inlet_spot, outlet_spot, stub }
+import ./labels { wires_of }
 import ./wire_menu
-
-data Wire { key outlet: Outlet, curve: Curve, is_stub: Bool, answer: Text }
-
-fn wires_of(plan: Plan) -> List<Wire> {
-  plan.cards.flat_map(card => card.outlets().map(outlet => wire_from(plan, card, outlet)))
-}
-
-fn wire_from(plan: Plan, card: Card, outlet: Outlet) -> Wire {
-  from = outlet_spot(card, outlet.branch)
-  curve = card.target(outlet.branch).map(id => Curve { from, to: inlet_spot(plan.card(id)) })
-  Wire {
-    outlet,
-    curve: curve else stub(from),
-    is_stub: curve is none,
-    answer: card.answer(outlet.branch),
-  }
-}
 
 // While an inbox is open, only that member's way through the canvas is drawn in full color.
 fn is_off_the_trace(outlet: Outlet) -> Bool { selection.traced?.has_passed(outlet) == false }
@@ -58,8 +41,10 @@ pub view WireLines(plan: Plan, hues: Map<Int, Hue>) {
 }
 
 pub view WireCounts(plan: Plan, hues: Map<Int, Hue>) {
+  live areas = labels.place(plan, outlet => run.report.traffic.through(outlet))
+
   for wire in wires_of(plan) {
-    spot = if wire.is_stub { wire.curve.to } else { wire.curve.middle() }
+    (x, y) = @areas[wire.outlet].center()
     id: HtmlName = "count-{wire.outlet.card}-{wire.outlet.branch.name}"
     label = wire.label(run.report.traffic.through(wire.outlet))
     <button
@@ -67,18 +52,13 @@ pub view WireCounts(plan: Plan, hues: Map<Int, Hue>) {
       aria-label="After {plan.card(wire.outlet.card).step.title()}: {label}"
       class="plain count {tone(hues.get(wire.outlet.card))}"
       class.faded={is_off_the_trace(wire.outlet)}
-      style.left="{spot.x}px"
-      style.top="{spot.y}px"
-      on.keyup={if event.key == "Tab" { camera.bring_into_view(spot) }}
+      style.left="{x}px"
+      style.top="{y}px"
+      on.keyup={if event.key == "Tab" { camera.bring_into_view(Spot {}.shifted(x, y)) }}
       on.click={wire_menu.open(wire.outlet, :element("#{id}"))}
     >
       {label}
       if wire.is_stub { <Icon name={icons.flag}/> }
     </button>
   }
-}
-
-fn Wire.label(self, passed: Int) -> Text {
-  figure = passed.with_commas()
-  if @answer != "" { "{@answer} {figure}" } else if @is_stub { "{figure} finished" } else { figure }
 }

@@ -1,6 +1,10 @@
 import test_tabs { BrowserTab, css }
-import ../helpers { headlines, open_with, saved_plan }
+import ../helpers { headlines, members, open_with, saved_plan }
+import ../rules/layout { card_width }
+import ../rules/plan { Spot, plan_of, send, when }
+import ../rules/report { Report }
 import ../rules/samples { Sample }
+import ../rules/verdict { Tolerance }
 
 with test_tabs
 
@@ -32,5 +36,34 @@ test "tidying up hides no number" {
   tab = rewired(6, 27)
   tab.click("Tidy up")
   expect tab.texts(css("#count-15-next, #count-25-next")) == ["99", "120"]
+  expect_nothing_hidden(tab)
+}
+
+// Its cards are in one pile. It has each kind of label, with counts from 0 to the thousands.
+fn piled() -> Plan {
+  trigger = when(:logs_workout(1), most_entries: 10, rest_days: 1)
+  asks = [trigger, :condition(:entered_before)]
+  var plan = plan_of([asks + [:wait(1)], asks, [send("Loose")]])
+  for edit card in plan.cards { card.spot = Spot {} }
+  plan
+}
+
+test "each label is drawn within the room that it's given" {
+  plan = each(Sample.alone.plan(), piled())
+  traffic = Report(plan, members, Tolerance {}, 1344).traffic
+  tab = open_with(plan)
+  card = plan.cards[0]
+  drawn_card = tab.bounding_box(css("#card-{card.id}"))
+  scale = drawn_card.width / F64(card_width)
+  boxes = tab.bounding_boxes(css(".count"))
+  areas = labels.place(plan, outlet => traffic.through(outlet))
+  for index, wire in wires_of(plan) {
+    (box, area) = (boxes[index], areas[wire.outlet])
+    left = (box.x - drawn_card.x) / scale + F64(card.spot.x - area.left)
+    top = (box.y - drawn_card.y) / scale + F64(card.spot.y - area.top)
+    expect left >= 0.0 and left + box.width / scale <= F64(area.width)
+    expect top >= 0.0 and top + box.height / scale <= F64(area.height)
+  }
+
   expect_nothing_hidden(tab)
 }
