@@ -84,6 +84,9 @@ only conditions have a wire for No. These are proved too:
 - Adding, inserting, wiring, changing, moving, reordering, tidying and removing cards each keep a
   sound plan sound. That they make the change that was asked for is only tested.
 
+On the canvas, every wire's number and every end flag is given room that no other shares, however the
+cards lie. That's in `site/src/canvas/labels.stet`. That each is drawn within its room is only tested.
+
 ### Checked as the page runs
 
 Nothing proves that the page changes a plan only by those edits. So it checks that a plan is sound
@@ -102,6 +105,8 @@ before it saves a change, and before each run. If it isn't, that change or run e
   These are compared with the same model on 180 plans, of which half repeat and a third have times.
 - The words in an inbox, including what is scheduled, and who is resting or has used all their
   entries.
+- That each number and end flag touches its own wire, and covers no card. That's tried on every plan
+  that comes of leading one of an example's wires to another card, tidied or not.
 - That a saved plan reads back the same, and an older one with one entry for each campaign and no
   times.
 - That work isn't lost to an example, another tab, a reload or a change of layout.
@@ -156,6 +161,17 @@ The ticket didn't cover these, so they're open to the owner:
   again. So one set to 22:00, with quiet hours from 21:00 to 08:00, goes at 08:00 as "Delayed".
 - Whenever a campaign's message goes at 17:00, whether or not it was set to, that hour is used up. So
   a message for 17:00 that comes straight after it is due the next day, and not at 18:00.
+
+## Where a wire's number goes
+
+- A number goes at the middle of its wire, and an end flag at the tip of its stub. If a card or
+  another number is in the way, it moves along the wire, or else to just beside it. The shortest
+  wires choose first.
+- **The limit.** A number needs a clear place of about 42 by 20 that touches its wire, and an end flag
+  up to about 130 by 20, where a card is 164 by 66. Where cards are piled too closely for that, the
+  rule is that a number may cover a card, but never another number. So if other numbers have filled
+  its whole wire, it goes in the first free place straight below. It's then off its wire, and you may
+  have to move the view to see it, until you move the cards apart or tidy up.
 
 ## Rules and limits that the owner has settled
 

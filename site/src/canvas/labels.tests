@@ -2,7 +2,7 @@ import random
 import ../rules/editing
 import ../rules/layout { card_height, card_width, row_pitch }
 import ../rules/model { busy_plan }
-import ../rules/plan { Spot }
+import ../rules/plan { plan_of, when }
 import ../rules/samples { Sample }
 
 // Whether the wire that's drawn comes within a pixel or two of this area.
@@ -29,7 +29,11 @@ fn expect_apart(areas: Map<Outlet, Area>) {
   for _, area in areas { expect areas.count((_, other) => other.overlaps(area)) == 1 }
 }
 
-// Each label is by its own wire, covers no other label and no card, and shows when the cards do.
+// "Show everything" leaves at least 12 units beside the cards, and a label's room has 9 of padding.
+const margin = 12 + 9
+
+// Each label is by its own wire, covers no other label and no card, and can be read when all the
+// cards are in view.
 fn expect_well_placed(plan: Plan, passed: Int) {
   areas = place(plan, _ => passed)
   expect_apart(areas)
@@ -41,8 +45,8 @@ fn expect_well_placed(plan: Plan, passed: Int) {
     area = areas[wire.outlet]
     expect touches(area, wire)
     expect not cards.any(card => card.overlaps(area))
-    expect cards.any(card => card.left <= area.left)
-      and cards.any(card => area.left + area.width <= card.left + card_width)
+    expect cards.any(card => card.left - margin <= area.left)
+      and cards.any(card => area.left + area.width <= card.left + card_width + margin)
       and cards.any(card => card.top <= area.top)
       and cards.any(card => area.top + area.height <= card.top + row_pitch)
   }
@@ -82,6 +86,9 @@ test "a label that has room is at the middle of its wire, or the end of its stub
     (x, y) = areas[wire.outlet].center()
     if wire.is_stub {
       expect (x, y) == (to.x, to.y)
+    } else if wire.outlet.card == 12 and wire.answer == "Yes" {
+      // The middle of this one is too near "We miss you", so it's a little way up the wire.
+      expect (x, y) == (to.x - 28, from.y + 59)
     } else {
       expect (2 * x - from.x - to.x).abs() <= 1 and (2 * y - from.y - to.y).abs() <= 1
     }
@@ -100,4 +107,19 @@ fn scattered(seed: Int, spread: Int) -> Plan {
 test "however closely cards are piled, no label covers another" {
   plan = scattered(each(0..20), each(1, 60, 300, 900))
   expect_apart(place(plan, outlet => 700 * outlet.card))
+}
+
+test "a label leaves its wire only when others have filled it, and then goes straight below" {
+  var plan = plan_of(List.filled(5, [when(:joins)]))
+  for edit card in plan.cards { card.spot = Spot {} }
+  areas = place(plan, _ => 100)
+  expect wires_of(plan).map(wire => areas[wire.outlet].center())
+    == [(82, 86), (82, 106), (82, 126), (82, 146), (82, 166)]
+}
+
+test "labels are kept apart at the very edge of the canvas" {
+  var plan = busy_plan(1)
+  edge = each(-1_000_000, 1_000_000)
+  for edit card in plan.cards { card.spot = Spot {}.shifted(edge, edge) }
+  expect_apart(place(plan, _ => 0))
 }
