@@ -1,6 +1,6 @@
 import json
-import test_tabs { css }
-import ./helpers { joiners, open_with, saved_plan }
+import test_tabs { BrowserTab, css, open_tab }
+import ./helpers { headlines, joiners, open_with, saved_plan }
 import ./rules/plan { plan_of, send, when }
 
 with test_tabs
@@ -54,4 +54,60 @@ test "a file that isn't a plan changes nothing" {
   tab.type("Open a plan", "other.json")
   expect tab.is_visible("That file isn't a plan that this page can open.")
   expect saved_plan(tab) == mine()
+}
+
+fn set_cap(tab: BrowserTab, cap: Int) { tab.type("Weekly cap", "{cap} messages in any 7 days") }
+
+fn choose(tab: BrowserTab, example: Str) {
+  tab.click("Examples")
+  tab.click(example)
+}
+
+fn offers_a_replaced_plan(tab: BrowserTab) -> Bool {
+  tab.click("Examples")
+  is_offered = tab.is_visible("My replaced plan")
+  tab.press("escape")
+  is_offered
+}
+
+const with_a_cap_of_two: List<Text> = ["0", "45", "1,061", "506", "307"]
+const together_with_three: List<Text> = ["0", "0", "1,084", "164", "0"]
+
+test "a replaced plan outlasts a change in a second tab, and asks before it replaces that" {
+  set_time_limit(120s)
+  (first, second) = (open_tab("/"), open_tab("/"))
+  expect not offers_a_replaced_plan(first) and not offers_a_replaced_plan(second)
+  set_cap(first, 2)
+  choose(first, "Designed together")
+  first.click("Replace")
+  set_cap(second, 3)
+  expect headlines(first) == together_with_three and not offers_a_replaced_plan(second)
+
+  choose(first, "My replaced plan")
+  first.click("Keep mine")
+  expect headlines(first) == together_with_three
+  choose(first, "My replaced plan")
+  first.click("Replace")
+  expect headlines(first) == with_a_cap_of_two and headlines(second) == with_a_cap_of_two
+  first.click("Undo")
+  expect headlines(first) == together_with_three
+}
+
+test "it outlasts other examples and more changes than Undo keeps, but not a reload" {
+  set_time_limit(240s)
+  tab = open_tab("/")
+  set_cap(tab, 2)
+  choose(tab, "Designed together")
+  tab.click("Replace")
+  choose(tab, "Empty canvas")
+  choose(tab, "Designed together")
+  tab.focus(css("#card-28-face"))
+  for _ in 0..250 { tab.press("down") }
+  expect saved_plan(tab).card(28).spot.y == 6 * 104 + 250 * 13
+
+  choose(tab, "My replaced plan")
+  tab.click("Replace")
+  expect headlines(tab) == with_a_cap_of_two
+  tab.reload()
+  expect not offers_a_replaced_plan(tab)
 }
