@@ -1,4 +1,5 @@
 import json
+import random
 import test_tabs { BrowserTab, css, open_tab }
 import ./helpers { headlines, joiners, open_with, saved_plan }
 import ./rules/plan { plan_of, send, when }
@@ -110,4 +111,61 @@ test "it outlasts other examples and more changes than Undo keeps, but not a rel
   expect headlines(tab) == with_a_cap_of_two
   tab.reload()
   expect not offers_a_replaced_plan(tab)
+}
+
+// Two tabs take turns at random. `kept` is the last plan of the marketer's own that each replaced.
+test "whatever two tabs do, each can bring back what it last replaced, and asks before it does" {
+  set_time_limit(240s)
+  var rng = random.new(each(0..8)), kept: List<Plan?> = [none, none], brought_back = 0
+  tabs = [open_with(mine()), open_tab("/")]
+  for turn in 0..40 {
+    index = rng.below(2)
+    (tab, other) = (tabs[index], tabs[1 - index])
+    expect offers_a_replaced_plan(tab) == (kept[index] is not none)
+
+    var before = saved_plan(tab), wanted = Sample.blank.plan()
+    kind = rng.below(12)
+    match kind {
+      0 => {
+        tab.reload()
+        kept[index] = none
+      }
+      1 | 2 => tab.press("ctrl+z")
+      3 | 4 => set_cap(tab, rng.between(5, 14))
+      5 | 6 => choose(tab, "Empty canvas")
+      7 | 8 => {
+        wanted = plan_of([[when(:joins, name: "File {turn}")]])
+        tab.add_file("{turn}.json", "application/json", json.encode(wanted).bytes)
+        tab.type("Open a plan", "{turn}.json")
+      }
+      else => {
+        wanted = kept[index] else continue
+        choose(tab, "My replaced plan")
+        brought_back += 1
+      }
+    }
+
+    if kind < 5 { continue }
+    is_work_at_stake = before != wanted and before != Sample.blank.plan()
+    expect (tab.count(css("dialog")) == 1) == is_work_at_stake
+    if is_work_at_stake {
+      expect saved_plan(tab) == before
+
+      // Work goes on in the other tab while the question is open.
+      if rng.chance(0.3) { other.click("Add a wait") }
+      before = saved_plan(tab)
+      if other.is_visible("Done") { other.click("Done") }
+      if rng.chance(0.25) {
+        tab.click("Keep mine")
+        wanted = before
+      } else {
+        tab.click("Replace")
+        if before != wanted { kept[index] = before }
+      }
+    }
+
+    expect saved_plan(tab) == wanted
+  }
+
+  expect brought_back > 0
 }
