@@ -24,7 +24,8 @@ only in Chromium.
   dropped message, and the canvas shows the way that the member took.
 - **Replay** the eight weeks, or drag along the chart to stop the whole page on one day.
 - **Examples** has a better plan to compare with. The browser keeps just one plan, so the page asks
-  before it replaces yours. A plan can be downloaded and opened again.
+  before it replaces yours, and then offers yours there as "My replaced plan". A plan can be
+  downloaded and opened again.
 - **Keys:** Ctrl+Z undoes, Delete removes the selected card, and Escape cancels a drag or an entry.
   The arrows move the card that has the focus, or the view if the canvas has it.
 
@@ -109,7 +110,8 @@ before it saves a change, and before each run. If it isn't, that change or run e
   that comes of leading one of an example's wires to another card, tidied or not.
 - That a saved plan reads back the same, and an older one with one entry for each campaign and no
   times.
-- That work isn't lost to an example, another tab, a reload or a change of layout.
+- That work isn't lost to an example, another tab, a reload or a change of layout, and that bringing
+  back a replaced plan asks before it overwrites any. Two tabs take random turns at that.
 - That the page runs the current plan up to the chosen day, and all that it draws. Page tests work
   the controls by mouse, finger and keys. They read back the figures and drawings, and what each
   field says when it refuses an entry.
@@ -184,9 +186,12 @@ The ticket didn't cover these, so they're open to the owner:
 - A message may go in the last hour that its card allows.
 - A card shows its dropped, delayed, waiting and removed figures whenever they aren't zero.
 - A figure of a thousand or more on a wire, a card or an end flag has its comma, as in 2,026.
-- The browser keeps one plan. A replaced plan is gone once the page is closed, unless it was
-  downloaded. A browser that's killed can also lose its last minute of saves, and a saved plan that
-  can't be read is set aside where the page doesn't offer it.
+- The browser keeps one plan. A browser that's killed can lose its last minute of saves, and a saved
+  plan that can't be read is set aside where the page doesn't offer it.
+- Until it's closed or reloaded, a tab keeps the last plan of your own that it replaced, as "My
+  replaced plan" under Examples. A plan is your own unless it's just the same as an example. It opens
+  like any other, so it asks before replacing your work, which then takes its place. Undo swaps the
+  two back. Undo itself goes back at most 200 steps, and not past another tab's change.
 
 ## Where the brief was silent
 

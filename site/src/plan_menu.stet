@@ -13,23 +13,27 @@ import ./rules/samples { Sample }
 import ./state/design
 import ./state/selection
 
+const replaced_label = "My replaced plan"
+
 action switch_to(chosen: Plan, name: Text) {
   queue if running
 
-  // The browser keeps just one plan, and only an example can be had again.
-  is_safe = chosen == design.current or Sample.all.any(sample => sample.plan() == design.current)
-  if not is_safe and not await agrees_to_replace(name) { return }
+  is_safe = chosen == design.current or not design.is_own_work()
+  if not is_safe and not await agrees_to_replace(chosen, name) { return }
 
   selection.select_card(none)
   camera.show_all()
-  if design.change(it => it = chosen) { toasts.show("Opened “{name}”.") }
+  if design.replace_with(chosen) { toasts.show("Opened “{name}”.") }
 }
 
-fn agrees_to_replace(name: Str) -> Bool {
+fn agrees_to_replace(chosen: Plan, name: Str) -> Bool {
+  loses_another = design.replaced is some(kept) and kept != chosen and kept != design.current
   await dialog.confirm(
     "Replace your plan with “{name}”?",
-    detail: "Undo brings yours back only until this page is closed or reloaded. "
-      + "To keep it for good, download it first.",
+    detail: "This tab keeps yours under Examples as “{replaced_label}”, only until this page is "
+      + "closed or reloaded, or you replace another plan of your own. "
+      + (if loses_another { "The one that's there now won't be kept. " } else { "" })
+      + "To keep yours for good, download it first.",
     accept: "Replace",
     decline: "Keep mine",
     is_destructive: true,
@@ -68,6 +72,9 @@ pub view PlanMenu() {
     view label() { "Examples" <Icon name={icons.chevron_down}/> }
     for sample in Sample.all {
       <MenuItem on.click={switch_to(sample.plan(), sample.label)}>{sample.label}</MenuItem>
+    }
+    if design.replaced is some(kept) {
+      <MenuItem on.click={switch_to(kept, replaced_label)}>{replaced_label}</MenuItem>
     }
   </Menu>
 }

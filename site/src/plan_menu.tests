@@ -117,6 +117,7 @@ test "it outlasts other examples and more changes than Undo keeps, but not a rel
 test "whatever two tabs do, each can bring back what it last replaced, and asks before it does" {
   set_time_limit(240s)
   var rng = random.new(each(0..8)), kept: List<Plan?> = [none, none], brought_back = 0
+  var exchanges: List<(Plan, Plan)?> = [none, none]  // Undo takes back the latest of these.
   tabs = [open_with(mine()), open_tab("/")]
   for turn in 0..40 {
     index = rng.below(2)
@@ -130,7 +131,10 @@ test "whatever two tabs do, each can bring back what it last replaced, and asks 
         tab.reload()
         kept[index] = none
       }
-      1 | 2 => tab.press("ctrl+z")
+      1 | 2 => {
+        tab.press("ctrl+z")
+        if exchanges[index] == some((saved_plan(tab), before)) { kept[index] = before }
+      }
       3 | 4 => set_cap(tab, rng.between(5, 14))
       5 | 6 => choose(tab, "Empty canvas")
       7 | 8 => {
@@ -160,7 +164,8 @@ test "whatever two tabs do, each can bring back what it last replaced, and asks 
         wanted = before
       } else {
         tab.click("Replace")
-        if before != wanted { kept[index] = before }
+        exchanges[index] = if kind >= 9 { (before, wanted) } else { none }
+        kept[index] = before
       }
     }
 
@@ -168,4 +173,54 @@ test "whatever two tabs do, each can bring back what it last replaced, and asks 
   }
 
   expect brought_back > 0
+}
+
+test "the question says how long a plan is kept, and when it takes another's place" {
+  promise = "This tab keeps yours under Examples as “My replaced plan”, only until this page is "
+    + "closed or reloaded, or you replace another plan of your own."
+  advice = "To keep yours for good, download it first."
+  tab = open_with(mine())
+  choose(tab, "Empty canvas")
+  expect tab.is_visible("{promise} {advice}")
+  tab.click("Replace")
+  set_cap(tab, 2)
+  choose(tab, "My replaced plan")
+  expect tab.is_visible("{promise} {advice}")
+  tab.click("Keep mine")
+  choose(tab, "Empty canvas")
+  expect tab.is_visible("{promise} The one that's there now won't be kept. {advice}")
+}
+
+test "a tab that slept through another's work doesn't bring a plan back over it" {
+  tab = open_with(mine())
+  choose(tab, "Empty canvas")
+  tab.click("Replace")
+  newer = plan_of([[when(:joins, name: "Newer")]])
+  tab.store(:local, "journeys.plan", json.encode(newer), is_heard: false)
+  choose(tab, "My replaced plan")
+  expect saved_plan(tab) == newer
+
+  for wanted in [mine(), newer] {
+    choose(tab, "My replaced plan")
+    tab.click("Replace")
+    expect saved_plan(tab) == wanted
+  }
+}
+
+test "bringing a plan back over other work keeps that instead, and Undo and Redo lose neither" {
+  set_time_limit(120s)
+  tab = open_with(mine())
+  choose(tab, "Empty canvas")
+  tab.click("Replace")
+  set_cap(tab, 2)
+  newer = saved_plan(tab)
+  choose(tab, "My replaced plan")
+  tab.click("Replace")
+
+  (buttons, wanted) = each((0, newer), (1, mine()), (2, newer))
+  for button in ["Undo", "Redo"][..buttons] { tab.click(button) }
+  set_cap(tab, 9)
+  choose(tab, "My replaced plan")
+  tab.click("Replace")
+  expect saved_plan(tab) == wanted
 }

@@ -20,6 +20,13 @@ pub live current = @saved.value
 pub live logic = @current.without_layout()
 pub var earlier_logic: Plan? = none
 
+// The last plan of the marketer's own that this tab replaced. Undo may not reach it, since the
+// history is short, and is cleared by another tab's change.
+pub var replaced: Plan? = none
+
+// The plan that it changed places with, if it was replaced by bringing that one back.
+var brought_back: Plan? = none
+
 pub live is_unreadable = @saved.is_unreadable
 pub live can_undo = @history.can_undo()
 pub live can_redo = @history.can_redo()
@@ -39,14 +46,38 @@ pub fn change(make_change: fn(edit Plan), continues: Bool = false) -> ignorable 
   save(changed)
 }
 
+// The browser keeps just one plan, and only an example can be had again.
+pub fn is_own_work() -> Bool { not Sample.all.any(sample => sample.plan() == @current) }
+
+// Returns whether the plan changed.
+pub fn replace_with(chosen: Plan) -> Bool {
+  (outgoing, was_own_work) = (copy @current, is_own_work())
+  if not change(it => it = chosen) { return false }
+  if was_own_work {
+    @brought_back = if @replaced == chosen { chosen } else { none }
+    @replaced = outgoing
+  }
+
+  true
+}
+
 pub fn step_back() {
   var restored = copy @current
-  if @history.undo(edit restored) { save(restored) }
+  if @history.undo(edit restored) { restore(restored) }
 }
 
 pub fn step_forward() {
   var restored = copy @current
-  if @history.redo(edit restored) { save(restored) }
+  if @history.redo(edit restored) { restore(restored) }
+}
+
+// If two plans changed places, Undo and Redo change them back, so that neither is lost.
+fn restore(restored: Plan) {
+  outgoing = copy @current
+  if save(restored) and @replaced == restored and @brought_back == outgoing {
+    @replaced = outgoing
+    @brought_back = restored
+  }
 }
 
 // A tab that was frozen has missed what the others saved, and mustn't write over that.
