@@ -1,8 +1,10 @@
-import test_tabs { css }
-import ../helpers { joiners, members, open_with }
+import test_tabs { BrowserTab, css }
+import ../helpers { headlines, joiners, members, open_with }
+import ../rules/editing
 import ../rules/member { Member }
 import ../rules/plan { Plan, plan_of, send, when }
 import ../rules/policy { Policy }
+import ../rules/samples { Sample }
 import ../rules/story { evening_nudge, lapse, ten_on, working_out_on }
 
 with test_tabs
@@ -192,4 +194,47 @@ test "an inbox lists a message as scheduled until its time, while the member wai
   tab.type("Day", "{today + 1}")
   expect tab.texts(css(".letter strong, .letter .fate, .letter small, .reason"))
     == ["A", "Sent", "Campaign · {tomorrow} 17:00"]
+}
+
+fn renewal_held_an_hour_from(time: Int, comeback_at: Int? = none) -> BrowserTab {
+  var plan = Sample.alone.plan()
+  editing.set_step(edit plan, 22, send("You renew next week", patience: 1, at: time))
+  editing.set_step(edit plan, 12, send("We miss you", at: comeback_at))
+  open_with(plan)
+}
+
+// When the member's one dropped message from Renewal was dropped, and why.
+fn renewal_drop(tab: BrowserTab, member: Str) -> List<Text> {
+  tab.click(member)
+  lines = tab.texts(css(".fate-dropped.tone-2 :is(small, .reason)"))
+  tab.click("Everyone")
+  lines
+}
+
+test "an inbox says that a higher priority took a message's last hour" {
+  tab = renewal_held_an_hour_from(7)
+  expect headlines(tab) == ["48", "45", "1,318", "361", "88"]
+  expect renewal_drop(tab, "Ada Costa") == [
+    "Renewal · day 23, Tue 08:00",
+    "Held 1 hour by quiet hours, 21:00 to 08:00.",
+    "It was dropped, since it may wait no longer than that.",
+    "Comeback, which has a higher priority, took its last hour.",
+  ]
+}
+
+test "or that quiet hours or the cap did" {
+  tab = renewal_held_an_hour_from(20, comeback_at: 20)
+  expect headlines(tab) == ["77", "45", "1,303", "196", "98"]
+  expect renewal_drop(tab, "Dev Evans") == [
+    "Renewal · day 35, Sun 21:00",
+    "Held 1 hour behind Comeback, which has a higher priority.",
+    "It was dropped, since it may wait no longer than that.",
+    "In its last hour, it was stopped by quiet hours, 21:00 to 08:00.",
+  ]
+  expect renewal_drop(tab, "Amir Ito") == [
+    "Renewal · day 19, Fri 21:00",
+    "Held 1 hour behind Comeback, which has a higher priority.",
+    "It was dropped, since it may wait no longer than that.",
+    "In its last hour, it was stopped by the weekly cap, after 2 from Welcome and 2 from Comeback.",
+  ]
 }
