@@ -1,6 +1,6 @@
 // Puts a member's mailbox into words, with the reasons for each delay and each drop.
 import ./clock { Hour, span_text, time_text, week }
-import ./mailbox { DropReason, Hold, Letter, Mailbox }
+import ./mailbox { DropReason, Hold, Letter, Mailbox, Obstacle }
 import ./plan { Campaign, Plan }
 import ./wording { list_text }
 
@@ -13,10 +13,27 @@ pub table Fate | label: Str {
 }
 
 // `at` is when the letter met its fate, or the present if it's still held, or its time if it's
-// scheduled.
-pub data Entry { letter: Letter, fate: Fate, at: Hour, drop_reason: DropReason? = none }
+// scheduled. If its hold ran out, `last_obstacle` is what stopped it in that hour.
+pub data Entry {
+  letter: Letter,
+  fate: Fate,
+  at: Hour,
+  drop_reason: DropReason? = none,
+  last_obstacle: Obstacle? = none,
+}
 
 pub fn entries(mailbox: Mailbox, plan: Plan) -> List<Entry> {
+  // A letter whose hold ran out has the true reason for its last hour, and no other has one. That
+  // hour is always closed to it, by `Story.drops_as_a_last_resort`.
+  claim every entry in result {
+    if entry.drop_reason == :expired and mailbox.was_closed_to(entry.letter.rank, entry.at) {
+      entry.last_obstacle is some(obstacle)
+        and mailbox.was_closed_by(obstacle, entry.letter.rank, entry.at)
+    } else {
+      entry.last_obstacle is none
+    }
+  }
+
   sent = mailbox.sent.map(message => {
     fate: Fate = if message.is_late() { :late } else { :on_time }
     Entry { letter: message.letter, fate, at: message.at }

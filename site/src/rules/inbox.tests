@@ -1,8 +1,10 @@
 import ./crowd
+import ./editing
 import ./member { Member, newcomer }
 import ./model { busy_plan, timed_plan }
 import ./plan { plan_of, send, when }
 import ./policy { Policy }
+import ./samples { Sample }
 import ./story { evening_nudge, joining_at, on_joining, run }
 
 fn told(member: Member, until: Hour) -> List<Text> {
@@ -95,4 +97,74 @@ test "every hour that a message lost has a reason, and the reason is true" {
       }
     }
   }
+}
+
+// What an inbox should say of a message's last hour, going only by what the member was sent.
+fn true_ending(mailbox: Mailbox, plan: Plan, hour: Hour) -> Text {
+  names = plan.campaigns().map(campaign => campaign.trigger.name)
+  that_week = mailbox.sent.filter(it => 0 < hour - it.at < 168).map(it => names[it.letter.rank])
+  shares = names
+    .filter(name => that_week.has(name))
+    .map(name => "{that_week.count(it => it == name)} from {name}")
+  (from, until) = (plan.policy.quiet_from, plan.policy.quiet_until)
+
+  stopped = "In its last hour, it was stopped by"
+  if plan.policy.weekly_cap == 0 { return "{stopped} the weekly cap, which allows no messages." }
+  if that_week.size == plan.policy.weekly_cap {
+    return "{stopped} the weekly cap, after {list_text(shares)}."
+  }
+
+  if plan.policy.is_quiet(hour) {
+    return "{stopped} quiet hours, {from.zero_pad(2)}:00 to {until.zero_pad(2)}:00."
+  }
+
+  winner = mailbox.sent.first_where(it => it.at == hour) else panic("nothing was in its way")
+  "{names[winner.letter.rank]}, which has a higher priority, took its last hour."
+}
+
+// The last thing that's said of each message whose hold ran out, once it's seen to be true.
+fn checked_endings(plan: Plan, members: [Member]) -> List<Text> {
+  var endings = List<Text>()
+  for member in members {
+    mailbox = run(plan, member, 1344).mailbox
+    for entry in entries(mailbox, plan) {
+      reasons = entry.reasons(mailbox, plan.campaigns())
+      if entry.drop_reason == :expired {
+        expect reasons.last() == true_ending(mailbox, plan, entry.at)
+        endings.push(reasons[reasons.size - 1])
+      } else {
+        expect not reasons.any(reason => reason.contains("last hour"))
+      }
+    }
+  }
+
+  endings
+}
+
+test "every message whose hold runs out is told what really stopped it in its last hour" {
+  set_time_limit(120s)
+  var endings = List<Text>()
+  for seed in 0..40 {
+    for start in [busy_plan(seed), timed_plan(seed)] {
+      var plan = copy start
+      for edit card in plan.cards {
+        if edit card.step is :trigger(trigger) { trigger.name = "Campaign {card.id}" }
+      }
+
+      endings.append(checked_endings(plan, crowd.invent(seed)[..40]))
+    }
+  }
+
+  for cause in ["allows no messages", "cap, after", "quiet hours", "higher priority"] {
+    expect endings.count(ending => ending.contains(cause)) > 20
+  }
+}
+
+test "of the holds that run out at 08:00, some lose that hour to Comeback and some to the cap" {
+  var plan = Sample.alone.plan()
+  editing.set_step(edit plan, 22, send("You renew next week", patience: 1, at: 7))
+  endings = checked_endings(plan, crowd.invent(1))
+  expect endings.size == 64
+  expect endings.count(ending => ending.starts_with("Comeback")) == 28
+  expect endings.count(ending => ending.contains("weekly cap")) == 36
 }

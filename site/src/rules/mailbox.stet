@@ -125,6 +125,13 @@ pub spec fn Mailbox.was_closed_to(self, rank: Rank, hour: Hour) -> Bool {
     or any message in @sent { message.at == hour and message.letter.rank < rank }
 }
 
+// Whether this is the reason to give for that. If there's more than one, the cap comes first.
+pub spec fn Mailbox.was_closed_by(self, obstacle: Obstacle, rank: Rank, hour: Hour) -> Bool {
+  obstacle.stood_in_the_way(rank, hour, @policy, @sent)
+    and (obstacle == :cap_reached
+      or not Obstacle.cap_reached.stood_in_the_way(rank, hour, @policy, @sent))
+}
+
 // Whether the present hour is closed to this rank, going by the letters posted so far.
 pub spec fn Mailbox.is_closed_to(self, rank: Rank) -> Bool {
   @is_subscribed()
