@@ -50,8 +50,9 @@ Sending:
 - A message is dropped only when its last hour comes and it still can't go, or the member
   unsubscribes, or a workout ends its entry.
 - Each hour that a message is held has a true reason noted: quiet hours, a full cap, or a higher
-  priority that went in that hour. That leaves out the hour in which it's dropped, so an inbox may not
-  say what stopped it then (see REVIEWS.md).
+  priority that went in that hour.
+- A message whose hold runs out has a true reason for that last hour too: the cap if it was full, else
+  quiet hours, else the campaign that went instead. That claim is on `inbox.entries`.
 
 Entering and leaving:
 
@@ -104,8 +105,8 @@ before it saves a change, and before each run. If it isn't, that change or run e
   alone" and of 40 random plans are compared with those that the earlier version gave.
 - The counts on wires and cards, the totals, the chart, and who counts as pestered or forgotten.
   These are compared with the same model on 180 plans, of which half repeat and a third have times.
-- The words in an inbox, including what is scheduled, and who is resting or has used all their
-  entries.
+- The words in an inbox, including who used the cap, what is scheduled, and who is resting or has
+  used all their entries. Those for a last hour are checked on 80 random plans.
 - That each number and end flag touches its own wire, and covers no card. That's tried on every plan
   that comes of leading one of an example's wires to another card, tidied or not.
 - That a saved plan reads back the same, and an older one with one entry for each campaign and no

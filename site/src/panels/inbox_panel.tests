@@ -41,6 +41,7 @@ test "an inbox gives the reasons for a delayed message and a dropped one" {
     "Held 1 hour behind First, which has a higher priority.",
     "Held 13 hours by the weekly cap, after 1 from First.",
     "It was dropped, since it may wait no longer than that.",
+    "In its last hour, it was stopped by the weekly cap, after 1 from First.",
   ]
   expect tab.texts(css(".journeys li")) == [
     "First: entered on day {today}, and finished on day {today + 1}.",

@@ -40,7 +40,19 @@ pub fn entries(mailbox: Mailbox, plan: Plan) -> List<Entry> {
   })
 
   dropped = mailbox.dropped.map(drop => {
-    Entry { letter: drop.letter, fate: :dropped, at: drop.at, drop_reason: drop.reason }
+    last_obstacle = if drop.reason == :expired {
+      mailbox.obstacle_to(drop.letter.rank, drop.at)
+    } else {
+      none
+    }
+
+    Entry {
+      letter: drop.letter,
+      fate: :dropped,
+      at: drop.at,
+      drop_reason: drop.reason,
+      last_obstacle,
+    }
   })
 
   // A letter that follows one sent in the last hour isn't due yet, so nothing has held it.
@@ -62,7 +74,19 @@ pub fn Entry.reasons(self, mailbox: Mailbox, campaigns: [Campaign]) -> List<Text
   }
 
   if @drop_reason is some(reason) { reasons.push(drop_cause(reason)) }
+  if @last_obstacle is some(obstacle) {
+    reasons.push(last_hour_text(Hold { since: @at, obstacle }, mailbox, campaigns))
+  }
+
   reasons
+}
+
+fn last_hour_text(hold: Hold, mailbox: Mailbox, campaigns: [Campaign]) -> Text {
+  if hold.obstacle is :outranked(rank) {
+    return "{campaigns[rank].trigger.name}, which has a higher priority, took its last hour."
+  }
+
+  "In its last hour, it was stopped {hold_cause(hold, mailbox, campaigns)}."
 }
 
 fn hold_cause(hold: Hold, mailbox: Mailbox, campaigns: [Campaign]) -> Text {

@@ -34,6 +34,7 @@ test "a message tells of each thing that held it up, in order" {
     "Held 1 hour behind First, which has a higher priority.",
     "Held 1 day 3 hours by the weekly cap, after 1 from First.",
     "It was dropped, since it may wait no longer than that.",
+    "In its last hour, it was stopped by the weekly cap, after 1 from First.",
   ]
 }
 

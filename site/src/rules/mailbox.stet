@@ -284,6 +284,20 @@ pub fn Mailbox.is_about_to_send(self, rank: Rank) -> Bool {
     and @is_open()
 }
 
+// What kept a letter of this rank from going in an hour that has been played, if anything did.
+pub fn Mailbox.obstacle_to(self, rank: Rank, hour: Hour) -> Obstacle? {
+  claim (result is not none) == @was_closed_to(rank, hour)
+  claim if result is some(obstacle) { @was_closed_by(obstacle, rank, hour) }
+
+  if @sent.count(message => 0 < hour - message.at < week) >= @policy.weekly_cap {
+    return :cap_reached
+  }
+
+  if @policy.is_quiet(hour) { return :quiet_hours }
+  winner = try @sent.first_where(message => message.at == hour and message.letter.rank < rank)
+  :outranked(winner.letter.rank)
+}
+
 // Whether the rules let a message go in this hour.
 fn Mailbox.is_open(self) -> Bool {
   @is_subscribed() and not @is_full() and not @policy.is_quiet(@now)
