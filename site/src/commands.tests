@@ -1,5 +1,7 @@
+import json
 import test_tabs { BrowserTab, css, open_tab, role }
-import ./helpers { headlines }
+import ./helpers { headlines, open_with, saved_plan }
+import ./rules/plan { Plan, plan_of, send, when }
 
 with test_tabs
 
@@ -32,4 +34,78 @@ test "Delete leaves a card alone from a menu or Members, and says so when it doe
   expect headlines(tab) == ["74", "45", "1,154", "251", "3"]
   tab.click("Undo")
   expect headlines(tab) == untouched
+}
+
+fn small() -> Plan { plan_of([[when(:joins), :wait(2), send("Hi")]]) }
+
+// What the marketer may go on to once they've clicked a card.
+table Activity      | is_on_the_canvas: Bool {
+  nothing           | true
+  zooming           | true
+  closed_menu       | true
+  answered_question | true
+  back_from_members | true
+  wire_menu         | false
+  dot_menu          | false
+  dropped_wire_menu | false
+  examples_menu     | false
+  question          | false
+  members           | false
+  members_filter    | false
+}
+
+fn Activity.start(self, tab: BrowserTab) {
+  match self {
+    :nothing => {}
+    :zooming => tab.click("Zoom in")
+    :closed_menu => for _ in 0..2 { tab.click("Examples") }
+    :answered_question => for label in ["Examples", "Empty canvas", "Keep mine"] {
+      tab.click(label)
+    }
+    :back_from_members => for label in ["Members", "Canvas"] { tab.click(role(:tab, label)) }
+    :wire_menu => tab.click(css("#count-10-next"))
+    :dot_menu => tab.click(css("#card-10 .outlet"))
+    :dropped_wire_menu => {
+      tab.hover(css("#card-10 .outlet"))
+      tab.pointer_down()
+      tab.point_at(css("#canvas"), 100.0, 500.0)
+      tab.pointer_up()
+    }
+    :examples_menu => tab.click("Examples")
+    :question => for label in ["Examples", "Empty canvas"] { tab.click(label) }
+    :members => tab.click(role(:tab, "Members"))
+    :members_filter => for target in [role(:tab, "Members"), "Filter by Outcome"] {
+      tab.click(target)
+    }
+  }
+}
+
+test "either key removes the card only from the canvas with nothing open, and always says so" {
+  set_time_limit(120s)
+  activity = Activity.all[each(0..Activity.all.size)]
+  tab = open_with(small())
+  tab.click(css("#card-11-face"))
+  activity.start(tab)
+  tab.press(each("delete", "backspace"))
+
+  expect tab.is_visible("Deleted “Wait 2 hours”. Undo brings it back.") == activity.is_on_the_canvas
+  if activity.is_on_the_canvas {
+    expect saved_plan(tab).cards.map(card => card.id) == [10, 12]
+    tab.press("ctrl+z")
+  }
+
+  expect saved_plan(tab) == small()
+}
+
+test "no card is said to be deleted by the button, or if another tab's change refused it" {
+  tab = open_with(small())
+  tab.click(css("#card-11-face"))
+  if each(true, false) {
+    tab.click("Delete this card")
+  } else {
+    tab.store(:local, "journeys.plan", json.encode(plan_of([])), is_heard: false)
+    tab.press("delete")
+  }
+
+  expect tab.count(css("#card-11")) == 0 and not tab.has_text(css("body"), "Deleted")
 }
