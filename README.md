@@ -26,8 +26,9 @@ only in Chromium.
 - **Examples** has a better plan to compare with. The browser keeps just one plan, so the page asks
   before it replaces yours, and then offers yours there as "My replaced plan". A plan can be
   downloaded and opened again.
-- **Keys:** Ctrl+Z undoes, Delete removes the selected card, and Escape cancels a drag or an entry.
-  The arrows move the card that has the focus, or the view if the canvas has it.
+- **Keys:** Ctrl+Z undoes, and Escape cancels a drag or an entry. Delete or Backspace removes the
+  selected card and says so, but not while a menu or a question is open, or under Members. The arrows
+  move the card that has the focus, or the view if the canvas has it.
 
 ## The rules that it keeps
 

@@ -58,7 +58,10 @@ fn Activity.start(self, tab: BrowserTab) {
   match self {
     :nothing => {}
     :zooming => tab.click("Zoom in")
-    :closed_menu => for _ in 0..2 { tab.click("Examples") }
+    :closed_menu => {
+      tab.click("Examples")
+      tab.press("escape")
+    }
     :answered_question => for label in ["Examples", "Empty canvas", "Keep mine"] {
       tab.click(label)
     }
