@@ -66,8 +66,8 @@ pub view MemberTable() {
           "days" => <Strip
             days={diary.days(run.report.stories[row.index], run.report.verdicts[row.index])}
           />
-          "silent_days" => "{row.silent_days.with_noun("day", "days")}"
-          else => "{@table.cell_text(row, field)}"
+          "silent_days" => <span>"{row.silent_days.with_noun("day", "days")}"</span>
+          else => <span>"{@table.cell_text(row, field)}"</span>
         }
       }
     </DataTable>

@@ -1,4 +1,4 @@
-import test_tabs { css, role, wait }
+import test_tabs { BrowserTab, css, open_tab, role, wait }
 import ../helpers { joiners, open_with }
 import ../rules/plan { plan_of, send, when }
 
@@ -22,4 +22,27 @@ test "a member can be found by name, and their row and inbox agree" {
   expect tab.count(css(".strip .sent")) == 4 and tab.count(css(".strip .workout")) == 0
   tab.click(css(".row-link"))
   expect tab.texts(css(".letter strong")) == ["A", "D", "B", "E", "C", "F"]
+}
+
+const labels = ["Sent", "Delayed", "Dropped", "Silence"]
+
+fn members_at(width: Int) -> BrowserTab {
+  tab = open_tab("/")
+  tab.resize(width, 900)
+  tab.click(role(:tab, "Members"))
+  tab
+}
+
+// On a card, the table's styles draw each cell's `data-label` in the 124 pixels before its figure.
+// A test can't see that text, but it can see whether those pixels are on the card.
+fn has_label_beside(tab: BrowserTab, cell: Str) -> Bool {
+  tab.bounding_box(css("{cell} span")).x - 124.0 >= tab.bounding_box(css(cell)).x
+}
+
+test "on a phone, Bea Haddad's figures have their labels beside them" {
+  tab = members_at(390)
+  cells = labels.map(label => "tbody tr:first-child [data-label={label}]")
+  expect tab.texts(css("tbody tr:first-child .row-link")) == ["Bea Haddad"]
+  expect cells.flat_map(cell => tab.texts(css(cell))) == ["9", "3", "0", "4 days"]
+  for cell in cells { expect has_label_beside(tab, cell) }
 }
