@@ -46,3 +46,35 @@ test "on a phone, Bea Haddad's figures have their labels beside them" {
   expect cells.flat_map(cell => tab.texts(css(cell))) == ["9", "3", "0", "4 days"]
   for cell in cells { expect has_label_beside(tab, cell) }
 }
+
+// The heading is in view, and over the figure.
+fn has_heading_above(tab: BrowserTab, cell: Str, label: Str) -> Bool {
+  (heading, pane) = (tab.bounding_box(css("th", text: label)), tab.bounding_box(css(".members")))
+  figure = tab.bounding_box(css("{cell} span"))
+  pane.y <= heading.y + 1.0
+    and heading.y < figure.y
+    and heading.x <= figure.x
+    and figure.x + figure.width <= heading.x + heading.width
+}
+
+test "at every width, each figure is labelled, however far down the table it is" {
+  set_time_limit(120s)
+  width = each(320, 390, 768, 769, 1149, 1150, 1440)
+  tab = members_at(width)
+  for row in ["tbody tr:first-child", "tbody tr:last-child"] {
+    tab.focus(css("{row} .row-link"))
+    for label in labels {
+      cell = "{row} [data-label={label}]"
+      expect if width <= 768 {
+        has_label_beside(tab, cell)
+      } else {
+        has_heading_above(tab, cell, label)
+      }
+    }
+  }
+
+  // Between the two panels of a window that's only just wide, there's no room for every column.
+  if width != 1150 {
+    expect not tab.overflows_horizontally(css("html, main, .members, .data-table, td"))
+  }
+}
