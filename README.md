@@ -22,6 +22,8 @@ only in Chromium.
 - **Set the shared rules:** the order of priority, quiet hours and the weekly cap.
 - **Open an inbox** by a face, or by a name under Members. It gives the reasons for each delayed or
   dropped message, and the canvas shows the way that the member took.
+- **Members** lists everyone's Sent, Delayed, Dropped and Silence. The headings stay in view, and in a
+  narrow window each figure has its label beside it.
 - **Replay** the eight weeks, or drag along the chart to stop the whole page on one day.
 - **Examples** has a better plan to compare with. The browser keeps just one plan, so the page asks
   before it replaces yours, and then offers yours there as "My replaced plan". A plan can be
@@ -116,7 +118,8 @@ before it saves a change, and before each run. If it isn't, that change or run e
   back a replaced plan asks before it overwrites any. Two tabs take random turns at that.
 - That the page runs the current plan up to the chosen day, and all that it draws. Page tests work
   the controls by mouse, finger and keys. They read back the figures and drawings, and what each
-  field says when it refuses an entry.
+  field says when it refuses an entry. Of the labels under Members in a narrow window, they can check
+  only that there's room for them.
 
 ## Entering a campaign again
 

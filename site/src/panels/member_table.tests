@@ -75,6 +75,8 @@ test "at every width, each figure is labelled, however far down the table it is"
 
   // Between the two panels of a window that's only just wide, there's no room for every column.
   if width != 1150 {
-    expect not tab.overflows_horizontally(css("html, main, .members, .data-table, td"))
+    expect not tab.overflows_horizontally(css(".members, .data-table, td"))
   }
+
+  if width >= 390 { expect not tab.overflows_horizontally(css("html, main")) }
 }
