@@ -152,8 +152,7 @@ before it saves a change, and before each run. If it isn't, that change or run e
   card shows the time, if it has one. It's saved, downloaded and undone like any other setting, and a
   plan from before it opens with no times and gives the same figures as it did.
 - A message with a time comes due at that time on the day when the member reaches its card, or on the
-  next day if it has passed. Reaching the card in that very hour sends it at once. Of two messages
-  wired in a row with the same time, the second goes a day after the first.
+  next day if it has passed. Reaching the card in that very hour sends it at once.
 - Until its time, the message isn't due:
   - The member counts as waiting on its card. Whatever follows starts from when they leave that card.
   - Their inbox lists it as "Scheduled", with its day and time.
@@ -161,13 +160,15 @@ before it saves a change, and before each run. If it isn't, that change or run e
   - If the member is removed meanwhile, or in the hour itself, it's dropped in that hour, with the
     usual reason.
 
-The ticket didn't cover these, so they're open to the owner:
+The owner has settled these too:
 
 - A time doesn't outrank quiet hours, the cap or a higher priority. Once due, the message is held like
   any other, and goes in the first hour that it can, without waiting for its time to come round
   again. So one set to 22:00, with quiet hours from 21:00 to 08:00, goes at 08:00 as "Delayed".
 - Whenever a campaign's message goes at 17:00, whether or not it was set to, that hour is used up. So
   a message for 17:00 that comes straight after it is due the next day, and not at 18:00.
+- Of two in a row with the same time, the second is due when that time next comes round. That's a day
+  later if the first went on time, and can be the day when a held first one goes.
 
 ## Where a wire's number goes
 
@@ -189,6 +190,8 @@ The ticket didn't cover these, so they're open to the owner:
 - "Other messages" counts only those already sent, and ignores all of the asking campaign's own
   entries. So a campaign that asks in the hour when another's message comes due is told No.
 - A message may go in the last hour that its card allows.
+- A burst is pestering only if its first and last messages are less than 72 hours apart.
+- "Invent new members" can't be undone.
 - A card shows its dropped, delayed, waiting and removed figures whenever they aren't zero.
 - A figure of a thousand or more on a wire, a card or an end flag has its comma, as in 2,026.
 - The browser keeps one plan. A browser that's killed can lose its last minute of saves, and a saved
@@ -206,8 +209,8 @@ The ticket didn't cover these, so they're open to the owner:
   go then. The member stays on that card until it's sent or dropped, and goes on either way.
 - Unsubscribing removes a member from all campaigns, and a campaign can also remove them when they
   work out. Wires can't loop, but campaigns can share cards.
-- *Pestered* is three or more messages within 72 hours. *Forgotten* is 21 days with no workout and no
-  message, while still subscribed. The three and the 21 can be changed on the page.
+- *Pestered* is three or more messages in less than 72 hours. *Forgotten* is 21 days with no workout
+  and no message, while still subscribed. The three and the 21 can be changed on the page.
 - Histories are fixed, so no message makes anyone work out or unsubscribe. The page shows what would
   be sent, and not whether it would work.
 

@@ -1,5 +1,8 @@
 # Reviews
 
+The three bugs below have since been fixed. Of the points for the owner, those about a replaced plan
+and Delete were fixed too, and README.md gives those that were settled.
+
 ## 2027-01-08, second review, of eda6305
 
 Two bugs, both in what's drawn. No miscounted figure, panic or broken sending rule was seen. The code

@@ -109,11 +109,11 @@ test "everyone has one face, and the arrows go round the members of one mood" {
   expect tab.is_visible("1 of {ghosts}")
 }
 
-test "new members can be invented" {
+test "new members can be invented, which can't be undone" {
   tab = open_with(plan_of([]))
   before = tab.name_of(css("#face-150"))
   tab.click("Invent new members")
-  expect tab.name_of(css("#face-150")) != before
+  expect tab.name_of(css("#face-150")) != before and tab.is_disabled("Undo")
 }
 
 test "an inbox says when a workout ended a campaign" {

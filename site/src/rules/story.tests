@@ -258,6 +258,11 @@ test "of two in a row, the second goes a day later only if its time is the same 
   expect story.sent() == [(11, 17), (12, hour)] and story.lost_nothing()
 }
 
+test "if the first is held overnight, the second is due on the day when that one goes" {
+  story = run(on_joining([send("A", at: 22), send("B", at: 22)]), newcomer, 1344)
+  expect story.mailbox.sent.map(it => (it.letter.due, it.at)) == [(22, 24 + 8), (24 + 22, 48 + 8)]
+}
+
 test "a message that just happens to go at 17:00 uses up that hour too" {
   story = run(on_joining([send("A"), send("B", at: 17)]), joining_at(17), 1344)
   expect story.sent() == [(11, 17), (12, 24 + 17)] and story.lost_nothing()
