@@ -198,8 +198,7 @@ The owner has settled these too:
   plan that can't be read is set aside where the page doesn't offer it.
 - Until it's closed or reloaded, a tab keeps the last plan of your own that it replaced, as "My
   replaced plan" under Examples. A plan is your own unless it's just the same as an example. It opens
-  like any other, so it asks before replacing your work, which then takes its place. Undo swaps the
-  two back. Undo itself goes back at most 200 steps, and not past another tab's change.
+  like any other, so it asks before replacing your work, and can be undone.
 
 ## Where the brief was silent
 
@@ -211,6 +210,8 @@ The owner has settled these too:
   work out. Wires can't loop, but campaigns can share cards.
 - *Pestered* is three or more messages in less than 72 hours. *Forgotten* is 21 days with no workout
   and no message, while still subscribed. The three and the 21 can be changed on the page.
+- Work that "My replaced plan" replaces takes its place under Examples, and Undo swaps the two back.
+  Undo goes back at most 200 steps, and not past another tab's change.
 - Histories are fixed, so no message makes anyone work out or unsubscribe. The page shows what would
   be sent, and not whether it would work.
 

@@ -41,8 +41,9 @@ fn Wire.label_width(self, passed: Int) -> Int {
 
 // The room that each wire's label gets.
 pub fn place(plan: Plan, passed: fn(Outlet) -> Int) -> Map<Outlet, Area> {
-  // Every wire has a label, and no label covers any part of another.
+  // Every wire has room for a label, and no label covers any part of another.
   claim every wire in wires_of(plan) { result.has(wire.outlet) }
+  claim every _, area in result { area.width > 0 and area.height == label_height }
   claim every outlet, area in result {
     every other, other_area in result { outlet == other or area.is_apart_from(other_area) }
   }

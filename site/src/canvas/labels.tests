@@ -2,7 +2,7 @@ import random
 import ../rules/editing
 import ../rules/layout { card_height, card_width, row_pitch }
 import ../rules/model { busy_plan }
-import ../rules/plan { plan_of, when }
+import ../rules/plan { Spot, plan_of, when }
 import ../rules/samples { Sample }
 
 // Whether the wire that's drawn comes within a pixel or two of this area.
@@ -53,7 +53,7 @@ fn expect_well_placed(plan: Plan, passed: Int) {
 }
 
 // Every plan that comes of leading one wire to another card.
-pub fn rewirings(start: Plan) -> List<Plan> {
+fn rewirings(start: Plan) -> List<Plan> {
   var plans = List<Plan>()
   for outlet in start.cards.flat_map(card => card.outlets()) {
     for card in start.cards {

@@ -23,6 +23,13 @@ pub data Entry {
 }
 
 pub fn entries(mailbox: Mailbox, plan: Plan) -> List<Entry> {
+  // Every dropped letter is listed, with when and why.
+  claim every drop in mailbox.dropped {
+    any entry in result {
+      entry.letter == drop.letter and entry.at == drop.at and entry.drop_reason == drop.reason
+    }
+  }
+
   // A letter whose hold ran out has the true reason for its last hour, and no other has one. That
   // hour is always closed to it, by `Story.drops_as_a_last_resort`.
   claim every entry in result {
