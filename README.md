@@ -212,6 +212,12 @@ The owner has settled these too:
   and no message, while still subscribed. The three and the 21 can be changed on the page.
 - Work that "My replaced plan" replaces takes its place under Examples, and Undo swaps the two back.
   Undo goes back at most 200 steps, and not past another tab's change.
+- If another tab changes the plan while the question is open, "Replace" goes ahead and keeps that
+  newest plan.
+- A span's unit can change by itself, since a whole number of days is always shown in days. So in
+  "Wait for", the up arrow goes from 23 hours to 1 day, and then to 2 days.
+- A time inside quiet hours with a short hold can drop every message, and the field gives no warning.
+  Set "We miss you" to 05:00 with a hold of 2 hours, and all 260 are dropped.
 - Histories are fixed, so no message makes anyone work out or unsubscribe. The page shows what would
   be sent, and not whether it would work.
 
