@@ -1,16 +1,15 @@
 import test_tabs { BrowserTab, css, open_blank_tab, open_tab, wait }
 import ./helpers { enter, headlines, open_with, saved_plan }
-import ./rules/crowd
-import ./rules/plan { old_file, plan_of, send }
-import ./rules/report { evening_welcome, repeating_comeback }
+import ./rules/fixtures {
+  evening_welcome, joiners, members, old_file, plan_of, repeating_comeback, send,
+}
 
 with test_tabs
 
 test "the page opens on three campaigns, and every new member enters Welcome" {
   tab = open_tab("/")
   expect tab.texts(css(".is-trigger strong")) == ["Welcome", "Comeback", "Renewal"]
-  joiners = crowd.invent(1).count(member => member.joined_at >= 0)
-  expect tab.texts(css("#count-1-next")) == ["{joiners}"]
+  expect tab.texts(css("#count-1-next")) == ["{joiners.size}"]
 }
 
 const once_each: List<Text> = ["50", "43", "1,334", "305", "72"]
@@ -120,7 +119,7 @@ test "on a phone, nothing overflows, and cards and inboxes open in sheets" {
   expect tab.texts(css("#card-2 strong")) == ["Hello"]
 
   tab.click(css("#face-0"))
-  expect tab.texts(css("dialog .who h2")) == [crowd.invent(1)[0].name]
+  expect tab.texts(css("dialog .who h2")) == [members[0].name]
   tab.press("escape")
   expect tab.count(css("dialog")) == 0
 }

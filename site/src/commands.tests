@@ -1,7 +1,8 @@
 import json
 import test_tabs { BrowserTab, css, open_tab, role }
 import ./helpers { headlines, open_with, saved_plan }
-import ./rules/plan { Plan, plan_of, send, when }
+import ./rules/fixtures { members, plan_of, send, when }
+import ./rules/plan { Plan }
 
 with test_tabs
 

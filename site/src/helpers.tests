@@ -1,12 +1,7 @@
 // What the page tests share.
 import json
 import test_tabs { BrowserTab, css, open_blank_tab }
-import ./rules/crowd
 import ./rules/plan { Plan, parse }
-
-// These are the people whom the page starts with.
-pub const members = crowd.invent(1)
-pub const joiners = members.filter(member => member.joined_at >= 0)
 
 pub fn open_with(start: Plan) -> BrowserTab {
   tab = open_blank_tab()

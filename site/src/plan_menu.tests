@@ -1,8 +1,8 @@
 import json
 import random
 import test_tabs { BrowserTab, css, open_tab }
-import ./helpers { headlines, joiners, open_with, saved_plan }
-import ./rules/plan { plan_of, send, when }
+import ./helpers { headlines, open_with, saved_plan }
+import ./rules/fixtures { joiners, plan_of, send, when }
 
 with test_tabs
 

@@ -1,6 +1,7 @@
 import test_tabs { BrowserTab, css }
-import ../helpers { joiners, open_with, saved_plan }
-import ../rules/plan { Plan, Spot, plan_of, send, when }
+import ../helpers { open_with, saved_plan }
+import ../rules/fixtures { joiners, plan_of, send, when }
+import ../rules/plan { Plan, Spot }
 
 with test_tabs
 

@@ -1,8 +1,9 @@
 import random
 import ../rules/editing
+import ../rules/fixtures { plan_of, when }
 import ../rules/layout { card_height, card_width, row_pitch }
-import ../rules/model { busy_plan }
-import ../rules/plan { Spot, plan_of, when }
+import ../rules/plan { Spot }
+import ../rules/random_fixtures { busy_plan }
 import ../rules/samples { Sample }
 
 // Whether the wire that's drawn comes within a pixel or two of this area.

@@ -1,6 +1,6 @@
 import test_tabs { BrowserTab, css, open_tab }
 import ../helpers { open_with }
-import ../rules/plan { plan_of, send, when }
+import ../rules/fixtures { plan_of, send, when }
 import ../rules/policy { Policy }
 
 with test_tabs

@@ -1,7 +1,8 @@
 import test_tabs { BrowserTab, css }
-import ../helpers { headlines, members, open_with, saved_plan }
+import ../helpers { headlines, open_with, saved_plan }
+import ../rules/fixtures { members, plan_of, send, when }
 import ../rules/layout { card_width }
-import ../rules/plan { Spot, plan_of, send, when }
+import ../rules/plan { Spot }
 import ../rules/report { Report }
 import ../rules/samples { Sample }
 import ../rules/verdict { Tolerance }

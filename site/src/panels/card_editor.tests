@@ -1,6 +1,7 @@
 import test_tabs { css }
-import ../helpers { enter, joiners, members, notices, open_with, saved_plan }
-import ../rules/plan { Plan, plan_of, send, when }
+import ../helpers { enter, notices, open_with, saved_plan }
+import ../rules/fixtures { joiners, members, plan_of, send, when }
+import ../rules/plan { Plan }
 import ../rules/step { Event }
 
 with test_tabs

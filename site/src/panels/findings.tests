@@ -1,7 +1,8 @@
 import test_tabs { css, open_tab }
-import ../helpers { joiners, members, open_with }
+import ../helpers { open_with }
+import ../rules/fixtures { joiners, members, plan_of, send, when }
 import ../rules/member { Member }
-import ../rules/plan { Plan, plan_of, send, when }
+import ../rules/plan { Plan }
 
 with test_tabs
 

@@ -1,11 +1,14 @@
 import test_tabs { BrowserTab, css }
-import ../helpers { headlines, joiners, members, open_with }
+import ../helpers { headlines, open_with }
 import ../rules/editing
+import ../rules/fixtures {
+  evening_nudge, joiners, lapse, members, plan_of, send, ten_on, when, working_out_on,
+}
 import ../rules/member { Member }
-import ../rules/plan { Plan, plan_of, send, when }
+import ../rules/plan { Plan }
 import ../rules/policy { Policy }
 import ../rules/samples { Sample }
-import ../rules/story { evening_nudge, lapse, ten_on, working_out_on }
+import ../rules/story
 
 with test_tabs
 

@@ -1,6 +1,6 @@
 import test_tabs { BrowserTab, css, open_tab, role, wait }
-import ../helpers { joiners, open_with }
-import ../rules/plan { plan_of, send, when }
+import ../helpers { open_with }
+import ../rules/fixtures { joiners, plan_of, send, when }
 
 with test_tabs
 

@@ -1,7 +1,8 @@
 import json
 import test_tabs { css, open_tab }
-import ../helpers { joiners, notices, open_with, saved_plan }
-import ../rules/plan { Plan, no_limits, plan_of, send, when }
+import ../helpers { notices, open_with, saved_plan }
+import ../rules/fixtures { joiners, no_limits, plan_of, send, when }
+import ../rules/plan { Plan }
 import ../rules/policy { Policy }
 
 with test_tabs

@@ -1,6 +1,7 @@
 import test_tabs { css, wait }
-import ../helpers { joiners, members, open_with }
-import ../rules/plan { Plan, plan_of, send, when }
+import ../helpers { open_with }
+import ../rules/fixtures { joiners, members, plan_of, send, when }
+import ../rules/plan { Plan }
 import ../rules/step { Step, Trigger }
 
 with test_tabs

@@ -1,5 +1,5 @@
-import ./member { Member, newcomer }
-import ./plan { plan_of, send, when }
+import ./fixtures { newcomer, plan_of, send, when }
+import ./member { Member }
 import ./story { run }
 import ./verdict { Tolerance, judge }
 

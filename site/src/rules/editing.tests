@@ -1,5 +1,6 @@
-import ./model { busy_plan }
-import ./plan { Branch, plan_of, send, when }
+import ./fixtures { plan_of, send, when }
+import ./plan { Branch }
+import ./random_fixtures { busy_plan }
 import ./samples { Sample }
 
 fn line() -> Plan { plan_of([[when(:joins), :wait(1), send("Hi")]]) }

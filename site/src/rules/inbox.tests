@@ -1,11 +1,11 @@
 import ./crowd
 import ./editing
-import ./member { Member, newcomer }
-import ./model { busy_plan, timed_plan }
-import ./plan { plan_of, send, when }
+import ./fixtures { evening_nudge, joining_at, members, newcomer, on_joining, plan_of, send, when }
+import ./member { Member }
 import ./policy { Policy }
+import ./random_fixtures { busy_plan, timed_plan }
 import ./samples { Sample }
-import ./story { evening_nudge, joining_at, on_joining, run }
+import ./story { run }
 
 fn told(member: Member, until: Hour) -> List<Text> {
   plan = plan_of(
@@ -124,9 +124,9 @@ fn true_ending(mailbox: Mailbox, plan: Plan, hour: Hour) -> Text {
 }
 
 // The last thing that's said of each message whose hold ran out, once it's seen to be true.
-fn checked_endings(plan: Plan, members: [Member]) -> List<Text> {
+fn checked_endings(plan: Plan, people: [Member]) -> List<Text> {
   var endings = List<Text>()
-  for member in members {
+  for member in people {
     mailbox = run(plan, member, 1344).mailbox
     for entry in entries(mailbox, plan) {
       reasons = entry.reasons(mailbox, plan.campaigns())
@@ -164,7 +164,7 @@ test "every message whose hold runs out is told what really stopped it in its la
 test "of the holds that run out at 08:00, some lose that hour to Comeback and some to the cap" {
   var plan = Sample.alone.plan()
   editing.set_step(edit plan, 22, send("You renew next week", patience: 1, at: 7))
-  endings = checked_endings(plan, crowd.invent(1))
+  endings = checked_endings(plan, members)
   expect endings.size == 64
   expect endings.count(ending => ending.starts_with("Comeback")) == 28
   expect endings.count(ending => ending.contains("weekly cap")) == 36

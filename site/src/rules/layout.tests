@@ -1,5 +1,5 @@
-import ./model { busy_plan }
-import ./plan { plan_of }
+import ./fixtures { plan_of }
+import ./random_fixtures { busy_plan }
 
 test "after tidying, no cards overlap and every wire runs downward" {
   var plan = busy_plan(each(0..50))

@@ -1,4 +1,4 @@
-const lenient = Policy { quiet_from: 0, quiet_until: 0, weekly_cap: 14 }
+import ./fixtures { no_limits }
 
 fn Mailbox.post_for(edit self, due: Hour, rank: Rank, card: Int) {
   @post(Letter { rank, entry_index: 0, card, reached_at: @now, due })
@@ -11,7 +11,7 @@ fn deliver_all(edit mailbox: Mailbox) {
 }
 
 test "after quiet hours the higher priority goes first, though it came later" {
-  var mailbox = Mailbox(Policy { ..lenient, quiet_from: 21, quiet_until: 8 }, none)
+  var mailbox = Mailbox(Policy { ..no_limits, quiet_from: 21, quiet_until: 8 }, none)
   mailbox.post_now(2, 20)
   expect mailbox.deliver() is none
   mailbox.post_now(0, 10)
@@ -23,7 +23,7 @@ test "after quiet hours the higher priority goes first, though it came later" {
 }
 
 test "the cap counts the last seven days, and doesn't start over on Monday" {
-  var mailbox = Mailbox(Policy { ..lenient, weekly_cap: 2 }, none)
+  var mailbox = Mailbox(Policy { ..no_limits, weekly_cap: 2 }, none)
   for hour in [150, 160, 170] {
     mailbox.skip_to(hour)
     mailbox.post_now(0, 1)
@@ -35,13 +35,13 @@ test "the cap counts the last seven days, and doesn't start over on Monday" {
 }
 
 test "a cap of zero lets nothing through" {
-  var mailbox = Mailbox(Policy { ..lenient, weekly_cap: 0 }, none)
+  var mailbox = Mailbox(Policy { ..no_limits, weekly_cap: 0 }, none)
   mailbox.post_now(0, 1)
   expect mailbox.deliver() is none
 }
 
 test "nothing is sent in the very hour of unsubscribing" {
-  var mailbox = Mailbox(lenient, 1)
+  var mailbox = Mailbox(no_limits, 1)
   mailbox.post_now(0, 1)
   mailbox.post_now(1, 2)
   expect mailbox.deliver() == 0
@@ -49,7 +49,7 @@ test "nothing is sent in the very hour of unsubscribing" {
 }
 
 test "a withdrawn letter makes way for the next" {
-  var mailbox = Mailbox(lenient, none)
+  var mailbox = Mailbox(no_limits, none)
   mailbox.post_now(1, 2)
   mailbox.post_now(0, 1)
   mailbox.withdraw(0, :worked_out)
@@ -58,7 +58,7 @@ test "a withdrawn letter makes way for the next" {
 }
 
 test "a letter that isn't due is neither held up nor in anyone's way" {
-  var mailbox = Mailbox(Policy { ..lenient, quiet_until: 2 }, none)
+  var mailbox = Mailbox(Policy { ..no_limits, quiet_until: 2 }, none)
   mailbox.post_for(5, 0, 10)
   mailbox.post_now(1, 20)
   mailbox.post_for(4, 2, 30)
@@ -68,7 +68,7 @@ test "a letter that isn't due is neither held up nor in anyone's way" {
 }
 
 test "hours are skipped only until a letter comes due" {
-  var mailbox = Mailbox(lenient, none)
+  var mailbox = Mailbox(no_limits, none)
   mailbox.post_for(17, 0, 10)
   for (wanted, reached) in [(9, 9), (99, 17), (99, 17)] {
     mailbox.skip_to(wanted)

@@ -1,12 +1,4 @@
-// Joins at 10:00 on the first day, and does nothing else that a test doesn't add.
-pub const newcomer = Member {
-  name: "Ada",
-  habit: :regular,
-  membership: :trial,
-  joined_at: 10,
-  renews_at: 346,
-  workouts: [],
-}
+import ./fixtures { newcomer }
 
 fn with_history(joined_at: Hour, workouts: [Hour]) -> Member {
   Member { ..newcomer, joined_at, workouts }

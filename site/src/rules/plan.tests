@@ -1,35 +1,4 @@
-import ./step { Entries, Event, Hours, Message, RestDays, Title }
-
-pub const no_limits = Policy { quiet_from: 0, quiet_until: 0, weekly_cap: 14 }
-
-pub fn when(
-  event: Event,
-  name: Title = "Campaign",
-  ends_on_workout: Bool = false,
-  most_entries: Entries = 1,
-  rest_days: RestDays = 7,
-) -> Step {
-  :trigger(Trigger { name, hue: 0, event, ends_on_workout, most_entries, rest_days })
-}
-
-pub fn send(subject: Title, patience: Hours = 48, at: HourOfDay? = none) -> Step {
-  :message(Message { subject, patience, send_at: at })
-}
-
-// Wires each list of steps in a line. The first list's cards are 10, 11 and so on, and the second's
-// start at 20.
-pub fn plan_of(chains: [List<Step>], policy: Policy = no_limits) -> Plan {
-  var cards = List<Card>()
-  for column, chain in chains {
-    for row, step in chain {
-      id = 10 * (column + 1) + row
-      next = if row + 1 < chain.size { some(id + 1) } else { none }
-      cards.push(Card { id, step, spot: Spot { x: 240 * column, y: 120 * row }, next })
-    }
-  }
-
-  Plan { cards, policy }
-}
+import ./fixtures { old_file, plan_of, send, when }
 
 fn sample() -> Plan {
   plan_of([[when(:joins, name: "A"), :wait(1), send("Hi")], [when(:joins, name: "B")]])
@@ -63,11 +32,6 @@ test "a saved plan is refused if a wait has two ways out" {
   plan.cards[1].otherwise = 12
   expect parse(json.encode(plan)) is none
 }
-
-// The page saved this before campaigns could repeat.
-pub const old_file = `{"cards":[{"id":10,"step":{"trigger":{"name":"Old","hue":0,`
-  + `"event":{"goes_idle":4},"ends_on_workout":true}},"spot":{"x":0,"y":0}}],`
-  + `"policy":{"quiet_from":0,"quiet_until":0,"weekly_cap":14}}`
 
 expect parse(old_file) == plan_of([
   [when(:goes_idle(4), name: "Old", ends_on_workout: true, most_entries: 1, rest_days: 7)],

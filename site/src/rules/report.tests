@@ -1,9 +1,7 @@
 import ./crowd
 import ./editing
-import ./member { newcomer }
-import ./plan { plan_of, send, when }
+import ./fixtures { evening_welcome, newcomer, plan_of, repeating_comeback, send, when }
 import ./samples { Sample }
-import ./step { Trigger }
 
 fn four_members() -> Report {
   plan = plan_of([
@@ -55,28 +53,11 @@ test "designing them together spares most of the pestered and the forgotten" {
   expect together.forgotten < alone.forgotten / 3
 }
 
-pub fn repeating_comeback() -> Plan {
-  var plan = Sample.alone.plan()
-  comeback = plan.campaigns()[1]
-  editing.set_step(edit plan, comeback.id, :trigger(Trigger {
-    ..comeback.trigger,
-    most_entries: 3,
-  }))
-
-  plan
-}
-
 expect totals_of(Sample.alone.plan(), 1)
   == Totals { pestered: 50, forgotten: 43, sent: 1334, delayed: 305, dropped: 72 }
 
 expect totals_of(repeating_comeback(), 1)
   == Totals { pestered: 62, forgotten: 41, sent: 1616, delayed: 357, dropped: 81 }
-
-pub fn evening_welcome() -> Plan {
-  var plan = Sample.alone.plan()
-  editing.set_step(edit plan, 2, send("Welcome aboard!", at: 17))
-  plan
-}
 
 test "the whole crowd is welcomed at 17:00" {
   report = Report(evening_welcome(), crowd.invent(1), Tolerance {}, 1344)

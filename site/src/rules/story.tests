@@ -1,11 +1,12 @@
 import ./clock { HourOfDay }
+import ./fixtures {
+  evening_nudge, joining_at, lapse, newcomer, no_limits, on_joining, plan_of, send, ten_on, when,
+  working_out_on,
+}
 import ./journey { Status }
 import ./mailbox { DropReason, Hold }
-import ./member { newcomer }
-import ./plan { Card, Outlet, no_limits, plan_of, send, when }
+import ./plan { Card, Outlet }
 import ./policy { Cap, Policy }
-import ./samples { Sample }
-import ./step { Hours, Step }
 import ./tally { Traffic, ledger }
 
 fn Story.sent(self) -> List<(Int, Hour)> {
@@ -117,20 +118,6 @@ test "a campaign can ask whether another has just written, and doesn't count its
     == [(11, 10), (21, 11), (14, 15)]
 }
 
-pub fn ten_on(day: Int) -> Hour { (day - 1) * 24 + 10 }
-
-pub fn working_out_on(days: [Int]) -> Member { Member { ..newcomer, workouts: days.map(ten_on) } }
-
-// The trigger is card 10, and A, the wait and B are 11, 12 and 13.
-pub fn lapse(weekly_cap: Cap = 4) -> Plan {
-  trigger = when(:goes_idle(3), name: "Lapse", ends_on_workout: true, most_entries: 3, rest_days: 5)
-  plan_of([[trigger, send("A"), :wait(48), send("B")]], policy: Policy {
-    quiet_from: 21,
-    quiet_until: 8,
-    weekly_cap,
-  })
-}
-
 fn Story.entry_hours(self) -> List<Hour> { @journeys[0].map(journey => journey.entered_at) }
 
 test "the rest puts off an entry, and there's no third without another workout" {
@@ -215,21 +202,6 @@ test "on a shared card, it asks about the campaign that brought the member there
   expect story.journeys.map(entries => entries.map(it => it.trail[1].branch))
     == [[:otherwise, :next], [:otherwise]]
 }
-
-// One campaign that starts on joining, under the shared rules of "Designed alone". Its steps are
-// cards 11, 12 and so on.
-pub fn on_joining(steps: [Step], ends_on_workout: Bool = false) -> Plan {
-  plan_of(
-    [[when(:joins, ends_on_workout: ends_on_workout)] + steps],
-    policy: Sample.alone.plan().policy,
-  )
-}
-
-pub fn evening_nudge(patience: Hours = 48, ends_on_workout: Bool = false) -> Plan {
-  on_joining([send("A", patience, at: 17), :wait(24), send("B")], ends_on_workout)
-}
-
-pub fn joining_at(hour: Hour) -> Member { Member { ..newcomer, joined_at: hour } }
 
 fn Story.lost_nothing(self) -> Bool {
   @mailbox.dropped.is_empty() and not @mailbox.sent.any(message => message.is_late())

@@ -1,9 +1,9 @@
 import ./crowd
-import ./member { Member, newcomer }
-import ./model { busy_plan, repeating_plan }
-import ./plan { no_limits, plan_of, send, when }
+import ./fixtures { lapse, newcomer, no_limits, plan_of, send, when, working_out_on }
+import ./member { Member }
 import ./policy { Policy }
-import ./story { lapse, run, working_out_on }
+import ./random_fixtures { busy_plan, repeating_plan }
+import ./story { run }
 
 // By hour 60, two of these have finished, one is waiting, three have been removed and one is yet to
 // join. Only the first got "Hi" on time.
