@@ -1,6 +1,6 @@
 import test_tabs { BrowserTab, css }
 import ../helpers { headlines, open_with, saved_plan }
-import ../rules/fixtures { members, plan_of, send, when }
+import ../rules/fixtures { members, plan_of, run_end, send, when }
 import ../rules/layout { card_width }
 import ../rules/plan { Spot }
 import ../rules/report { Report }
@@ -51,7 +51,7 @@ fn piled() -> Plan {
 
 test "each label is drawn within the room that it's given" {
   plan = each(Sample.alone.plan(), piled())
-  traffic = Report(plan, members, Tolerance {}, 1344).traffic
+  traffic = Report(plan, members, Tolerance {}, run_end).traffic
   tab = open_with(plan)
   card = plan.cards[0]
   drawn_card = tab.bounding_box(css("#card-{card.id}"))

@@ -1,6 +1,6 @@
 import test_tabs { css }
 import ../helpers { enter, notices, open_with, saved_plan }
-import ../rules/fixtures { joiners, members, plan_of, send, when }
+import ../rules/fixtures { joiners, members, never_comes, plan_of, send, subscribed_until, when }
 import ../rules/plan { Plan }
 import ../rules/step { Event }
 
@@ -20,7 +20,8 @@ test "a trigger can be renamed, and given another event and an exit" {
 
   expect saved_plan(tab).card(10).step
     == when(:logs_workout(1), name: "Milestone", ends_on_workout: true)
-  active = members.count(it => it.workouts.any(hour => 0 <= hour < (it.unsubscribed_at else 9999)))
+  active =
+    members.count(it => it.workouts.any(hour => 0 <= hour < (it.unsubscribed_at else never_comes)))
   expect tab.is_visible("{active} reached this card")
   expect tab.count(css(".group button.faded")) == 300 - active
   tab.click("Done")
@@ -69,7 +70,7 @@ test "a condition can ask whether the member has entered before" {
   // Each entry ends as it begins, and the next needs a day's rest and one more workout.
   var once = 0, twice = 0
   for member in members {
-    end = min(member.unsubscribed_at else 1344, 1344)
+    end = subscribed_until(member)
     workouts = member.workouts.filter(hour => 0 <= hour < end)
     if workouts.size > 0 { once += 1 }
     if workouts.size > 1 and workouts[0] + 24 < end { twice += 1 }

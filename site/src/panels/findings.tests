@@ -1,6 +1,6 @@
 import test_tabs { css, open_tab }
 import ../helpers { open_with }
-import ../rules/fixtures { joiners, members, plan_of, send, when }
+import ../rules/fixtures { joiners, members, plan_of, send, subscribed_until, when }
 import ../rules/member { Member }
 import ../rules/plan { Plan }
 
@@ -15,7 +15,7 @@ fn pile_up() -> Plan {
 }
 
 fn is_idle_for(member: Member, days: Int) -> Bool {
-  end = min(member.unsubscribed_at else 1344, 1344)
+  end = subscribed_until(member)
   starts = member.workouts.filter(hour => hour >= 0) + [max(member.joined_at, 0)]
   starts.any(from => {
     from + days * 24 <= end and not member.workouts.any(hour => from < hour < from + days * 24)

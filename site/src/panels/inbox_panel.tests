@@ -2,7 +2,8 @@ import test_tabs { BrowserTab, css }
 import ../helpers { headlines, open_with }
 import ../rules/editing
 import ../rules/fixtures {
-  evening_nudge, joiners, lapse, members, plan_of, send, ten_on, when, working_out_on,
+  evening_nudge, idler, joiners, lapse, members, plan_of, run_end, send, subscribed_until, ten_on,
+  when, working_out_on,
 }
 import ../rules/member { Member }
 import ../rules/plan { Plan }
@@ -28,11 +29,16 @@ fn night_owl() -> Member {
   ) else panic("nobody joins at 22:00")
 }
 
+// As in "day 9, Tue".
+fn day_text(number: Int) -> Text {
+  "day {number}, {["Mon", "Tue", "Wed", "Thu", "Fri", "Sat", "Sun"][(number - 1) % 7]}"
+}
+
 test "an inbox gives the reasons for a delayed message and a dropped one" {
   tab = open_with(one_message_a_week())
   tab.click(night_owl().name)
   today = night_owl().joined_at / 24 + 1
-  tomorrow = "day {today + 1}, {["Mon", "Tue", "Wed", "Thu", "Fri", "Sat", "Sun"][today % 7]}"
+  tomorrow = day_text(today + 1)
 
   expect tab.texts(css(".letter strong")) == ["Hello", "Offer"]
   expect tab.texts(css(".letter .fate")) == ["Delayed", "Dropped"]
@@ -58,8 +64,7 @@ test "an inbox gives the reasons for a delayed message and a dropped one" {
 
 test "an inbox says when a member unsubscribed" {
   tab = open_with(one_message_a_week())
-  leaver =
-    joiners.first_where(it => (it.unsubscribed_at else 9999) < 1344) else panic("nobody leaves")
+  leaver = joiners.first_where(it => subscribed_until(it) < run_end) else panic("nobody leaves")
   (joined, left) = (leaver.joined_at / 24 + 1, (leaver.unsubscribed_at else 0) / 24 + 1)
   tab.click(leaver.name)
   expect tab.has_text(css(".who"), "Joined on day {joined} · Unsubscribed on day {left}")
@@ -69,12 +74,9 @@ test "an inbox says when a member unsubscribed" {
 
 test "an inbox says how badly its member was pestered and forgotten" {
   tab = open_with(plan_of([[when(:joins), send("A"), send("B"), :wait(23), send("C")]]))
-  idler = joiners.first_where(
-    it => it.workouts.is_empty() and it.joined_at < 600 and it.unsubscribed_at is none
-  ) else panic("everyone works out")
   last_heard = idler.joined_at + 24
   tab.click(idler.name)
-  silence = "Forgotten for {(1344 - last_heard) / 24} days, from day {last_heard / 24 + 1}."
+  silence = "Forgotten for {(run_end - last_heard) / 24} days, from day {last_heard / 24 + 1}."
   expect tab.texts(css(".verdict")) == ["Pestered with 3 messages in 1 day. {silence}"]
 }
 
@@ -185,7 +187,7 @@ test "an inbox lists a message as scheduled until its time, while the member wai
   tab = open_with(evening_nudge())
   tab.click(night_owl().name)
   today = night_owl().joined_at / 24 + 1
-  tomorrow = "day {today + 1}, {["Mon", "Tue", "Wed", "Thu", "Fri", "Sat", "Sun"][today % 7]}"
+  tomorrow = day_text(today + 1)
 
   tab.type("Day", "{today}")
   expect tab.texts(css(".letter strong, .letter .fate, .letter small, .reason"))

@@ -1,7 +1,9 @@
 import json
 import test_tabs { css, open_tab }
 import ../helpers { notices, open_with, saved_plan }
-import ../rules/fixtures { joiners, no_limits, plan_of, send, when }
+import ../rules/fixtures {
+  joiners, never_comes, no_limits, plan_of, run_end, send, subscribed_until, when,
+}
 import ../rules/plan { Plan }
 import ../rules/policy { Policy }
 
@@ -20,10 +22,10 @@ fn rivals() -> Plan {
 
 test "a campaign's row counts everyone who entered once" {
   tab = open_with(plan_of([[when(:joins), :wait(720)]]))
-  removed =
-    joiners.count(member => (member.unsubscribed_at else 9999) <= min(member.joined_at + 720, 1343))
-  finished =
-    joiners.count(member => member.joined_at + 720 < min(member.unsubscribed_at else 9999, 1344))
+  removed = joiners.count(
+    member => (member.unsubscribed_at else never_comes) <= min(member.joined_at + 720, run_end - 1)
+  )
+  finished = joiners.count(member => member.joined_at + 720 < subscribed_until(member))
   waiting = joiners.size - removed - finished
   expect tab.texts(css(".entered")) == ["{joiners.size} entered"]
   expect tab.texts(css(".ledger span"))

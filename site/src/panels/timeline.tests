@@ -1,6 +1,6 @@
 import test_tabs { css, wait }
 import ../helpers { open_with }
-import ../rules/fixtures { joiners, members, plan_of, send, when }
+import ../rules/fixtures { joiners, members, never_comes, plan_of, send, when }
 import ../rules/plan { Plan }
 import ../rules/step { Step, Trigger }
 
@@ -37,7 +37,7 @@ test "the day that's shown includes its last hour, and not the next day's first"
   tab = open_with(plan_of([[when(:nears_renewal(30)), :wait(number * 24 - 1), :wait(1)]]))
   tab.type("Day", "{number}")
   at_launch = members.filter(member => member.joined_at < 0 and member.renews_at <= 30 * 24)
-  stayed = at_launch.count(member => (member.unsubscribed_at else 9999) >= number * 24)
+  stayed = at_launch.count(member => (member.unsubscribed_at else never_comes) >= number * 24)
   expect stayed > 0
   expect tab.texts(css("#count-11-next, #count-12-next")) == ["{stayed}", "0 finished"]
 }

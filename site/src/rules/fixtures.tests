@@ -1,4 +1,4 @@
-// The members and plans that tests share. The random ones are in random_fixtures.tests.
+// The hours, members and plans that tests share. The random ones are in random_fixtures.tests.
 import ./clock { Hour, HourOfDay }
 import ./crowd
 import ./editing
@@ -8,11 +8,27 @@ import ./policy { Cap, Policy }
 import ./samples { Sample }
 import ./step { Entries, Event, Hours, Message, RestDays, Step, Title, Trigger }
 
+// The first hour after the eight weeks.
+pub const run_end = 56 * 24
+
+// The hour of something that doesn't happen in any run.
+pub const never_comes = 9999
+
 pub fn ten_on(day: Int) -> Hour { (day - 1) * 24 + 10 }
 
 // These are the people whom the page starts with.
 pub const members = crowd.invent(1)
 pub const joiners = members.filter(member => member.joined_at >= 0)
+
+// Joins early enough to be forgotten, and neither works out nor unsubscribes.
+pub const idler = joiners.first_where(
+  it => it.workouts.is_empty() and it.joined_at < 600 and it.unsubscribed_at is none
+) else panic("everyone works out")
+
+// The hour when the member unsubscribes or the run ends, whichever is first.
+pub fn subscribed_until(member: Member) -> Hour {
+  min(member.unsubscribed_at else never_comes, run_end)
+}
 
 // Joins at 10:00 on the first day, and does nothing else that a test doesn't add.
 pub const newcomer = Member {

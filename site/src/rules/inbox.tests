@@ -1,6 +1,8 @@
 import ./crowd
 import ./editing
-import ./fixtures { evening_nudge, joining_at, members, newcomer, on_joining, plan_of, send, when }
+import ./fixtures {
+  evening_nudge, joining_at, members, newcomer, on_joining, plan_of, run_end, send, when,
+}
 import ./member { Member }
 import ./policy { Policy }
 import ./random_fixtures { busy_plan, timed_plan }
@@ -55,7 +57,7 @@ test "a message that isn't due yet isn't listed as held" {
 test "a message with a time is scheduled until that hour is played, and then sent on time" {
   expect told_under(evening_nudge(), joining_at(18), each(19, 24, 41)) == ["Scheduled at 41"]
   expect told_under(evening_nudge(), joining_at(18), 42) == ["Sent at 41"]
-  expect told_under(evening_nudge(), newcomer, 1344) == ["Sent at 17", "Sent at 41"]
+  expect told_under(evening_nudge(), newcomer, run_end) == ["Sent at 17", "Sent at 41"]
 }
 
 test "one for midnight is scheduled when the day ends, even right after another" {
@@ -127,7 +129,7 @@ fn true_ending(mailbox: Mailbox, plan: Plan, hour: Hour) -> Text {
 fn checked_endings(plan: Plan, people: [Member]) -> List<Text> {
   var endings = List<Text>()
   for member in people {
-    mailbox = run(plan, member, 1344).mailbox
+    mailbox = run(plan, member, run_end).mailbox
     for entry in entries(mailbox, plan) {
       reasons = entry.reasons(mailbox, plan.campaigns())
       if entry.drop_reason == :expired {

@@ -1,6 +1,7 @@
 // A slow, plain version of a run, which looks at every hour and shares no logic with the real one.
 import random { Rng }
 import ./crowd
+import ./fixtures { run_end }
 import ./journey { Status }
 import ./mailbox { DropReason, Dropped, Hold, Letter, Obstacle, Rank, Sent }
 import ./member { Member, Membership }
@@ -198,7 +199,7 @@ fn run_model(plan: Plan, member: Member, until: Int) -> Model {
 
 test "a run agrees with the hour-by-hour model" {
   seed = each(0..300)
-  (plan, until) = (busy_plan(seed), 1344 - 3 * seed)
+  (plan, until) = (busy_plan(seed), run_end - 3 * seed)
   for member in mixed_members(seed) {
     expect_same_story(plan, member, until)
     expect_same_story(plan, member, seed)  // This one stops while much is still going on.
@@ -213,13 +214,13 @@ test "so does a run where a condition has a wire for only one answer" {
     if card.id % 2 == 0 { card.next = none } else { card.otherwise = none }
   }
 
-  for member in mixed_members(seed) { expect_same_story(plan, member, 1344) }
+  for member in mixed_members(seed) { expect_same_story(plan, member, run_end) }
 }
 
 test "so does a run where campaigns repeat" {
   seed = each(0..300)
   for member in mixed_members(seed) {
-    expect_same_story(repeating_plan(seed), member, 1344 - 3 * seed)
+    expect_same_story(repeating_plan(seed), member, run_end - 3 * seed)
     expect_same_story(repeating_plan(seed), member, seed)
   }
 }
@@ -227,21 +228,21 @@ test "so does a run where campaigns repeat" {
 test "so does a run where messages have times" {
   seed = each(0..300)
   for member in mixed_members(seed) {
-    expect_same_story(timed_plan(seed), member, 1344 - 3 * seed)
+    expect_same_story(timed_plan(seed), member, run_end - 3 * seed)
     expect_same_story(timed_plan(seed), member, seed)
   }
 }
 
 test "so does a run of each sample" {
   plan = Sample.all[each(0..Sample.all.size)].plan()
-  for member in invented[..100] { expect_same_story(plan, member, 1344) }
+  for member in invented[..100] { expect_same_story(plan, member, run_end) }
 }
 
 test "the plans that repeat give plenty of later entries, up to the tenth" {
   var sizes = List<Size>()
   for seed in 0..60 {
     for member in mixed_members(seed) {
-      sizes.append(story.run(repeating_plan(seed), member, 1344).journeys.map(it => it.size))
+      sizes.append(story.run(repeating_plan(seed), member, run_end).journeys.map(it => it.size))
     }
   }
 
@@ -252,7 +253,8 @@ test "the plans with times give plenty of each thing that can happen to a schedu
   mailboxes = List
     .filled_by(100, seed => seed)
     .flat_map(
-      seed => mixed_members(seed).map(member => story.run(timed_plan(seed), member, 1344).mailbox)
+      seed => mixed_members(seed)
+        .map(member => story.run(timed_plan(seed), member, run_end).mailbox)
     )
   sent = mailboxes.flat_map(it => it.sent).filter(it => it.letter.due > it.letter.reached_at + 1)
   dropped =
@@ -271,7 +273,7 @@ test "plans that set no time give the figures that they always did" {
   var sums = [0; 5]
   for seed in 0..20 {
     plan = if repeats { repeating_plan(seed) } else { busy_plan(seed) }
-    totals = Report(plan, invented[..50], Tolerance {}, 1344).totals()
+    totals = Report(plan, invented[..50], Tolerance {}, run_end).totals()
     for i, figure in [
       totals.pestered,
       totals.forgotten,
@@ -325,7 +327,7 @@ fn Model.is_forgotten(self, tolerance: Tolerance, until: Int) -> Bool {
 test "every figure in a report is what counting up the models gives" {
   seed = each(0..60)
   plan = each(busy_plan(seed), repeating_plan(seed), timed_plan(seed))
-  (members, until) = (mixed_members(seed), 1344 - 22 * seed)
+  (members, until) = (mixed_members(seed), run_end - 22 * seed)
   tolerance = Tolerance { burst_size: 2 + seed % 3, silent_days: 7 + seed % 20 }
   report = Report(plan, members, tolerance, until)
 

@@ -1,6 +1,8 @@
 import ./crowd
 import ./editing
-import ./fixtures { evening_welcome, newcomer, plan_of, repeating_comeback, send, when }
+import ./fixtures {
+  evening_welcome, never_comes, newcomer, plan_of, repeating_comeback, run_end, send, when,
+}
 import ./samples { Sample }
 
 fn four_members() -> Report {
@@ -10,9 +12,9 @@ fn four_members() -> Report {
   ])
   members = [
     Member { ..newcomer, renews_at: 20, workouts: [300] },  // Gets A, B and D, and loses C.
-    Member { ..newcomer, renews_at: 9999 },
-    Member { ..newcomer, renews_at: 9999, joined_at: 20 },
-    Member { ..newcomer, renews_at: 9999, joined_at: -99 },  // Gets nothing.
+    Member { ..newcomer, renews_at: never_comes },
+    Member { ..newcomer, renews_at: never_comes, joined_at: 20 },
+    Member { ..newcomer, renews_at: never_comes, joined_at: -99 },  // Gets nothing.
   ]
 
   Report(plan, members, Tolerance {}, 600)
@@ -25,7 +27,7 @@ expect four_members().usual_collision() == some(([0, 1], 1))
 expect four_members().usual_last_word() == some((some(12), 2))
 
 fn totals_of(plan: Plan, seed: Int) -> Totals {
-  Report(plan, crowd.invent(seed), Tolerance {}, 1344).totals()
+  Report(plan, crowd.invent(seed), Tolerance {}, run_end).totals()
 }
 
 expect Sample.all.all(sample => sample.plan().is_sound())
@@ -60,7 +62,7 @@ expect totals_of(repeating_comeback(), 1)
   == Totals { pestered: 62, forgotten: 41, sent: 1616, delayed: 357, dropped: 81 }
 
 test "the whole crowd is welcomed at 17:00" {
-  report = Report(evening_welcome(), crowd.invent(1), Tolerance {}, 1344)
+  report = Report(evening_welcome(), crowd.invent(1), Tolerance {}, run_end)
   welcomes = report.stories.flat_map(story => story.mailbox.sent).filter(it => it.letter.card == 2)
   expect welcomes.size == 126 and welcomes.all(it => it.at % 24 == 17 and not it.is_late())
   expect report.totals()

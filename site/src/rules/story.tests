@@ -1,7 +1,7 @@
 import ./clock { HourOfDay }
 import ./fixtures {
-  evening_nudge, joining_at, lapse, newcomer, no_limits, on_joining, plan_of, send, ten_on, when,
-  working_out_on,
+  evening_nudge, joining_at, lapse, newcomer, no_limits, on_joining, plan_of, run_end, send, ten_on,
+  when, working_out_on,
 }
 import ./journey { Status }
 import ./mailbox { DropReason, Hold }
@@ -121,7 +121,7 @@ test "a campaign can ask whether another has just written, and doesn't count its
 fn Story.entry_hours(self) -> List<Hour> { @journeys[0].map(journey => journey.entered_at) }
 
 test "the rest puts off an entry, and there's no third without another workout" {
-  story = run(lapse(), working_out_on([5]), 1344)
+  story = run(lapse(), working_out_on([5]), run_end)
   expect story.entry_hours() == [4, 10].map(ten_on)
   expect story.journeys[0].map(it => (it.status, it.ended_at else 0))
     == [(:removed, ten_on(5)), (:finished, ten_on(12))]
@@ -135,24 +135,24 @@ test "an entry isn't in the story until its hour has been played" {
 }
 
 test "a workout in the hour when the rest ends puts the entry off again" {
-  expect run(lapse(), working_out_on([5, 10]), 1344).entry_hours() == [4, 13].map(ten_on)
+  expect run(lapse(), working_out_on([5, 10]), run_end).entry_hours() == [4, 13].map(ten_on)
 }
 
 test "unsubscribing in the hour when the rest ends rules the entry out" {
-  story = run(lapse(), Member { ..working_out_on([5]), unsubscribed_at: ten_on(10) }, 1344)
+  story = run(lapse(), Member { ..working_out_on([5]), unsubscribed_at: ten_on(10) }, run_end)
   expect story.entry_hours() == [ten_on(4)] and story.statuses() == [:removed]
   expect story.sent() == [(11, ten_on(4))]
 }
 
 test "entries run out" {
-  story = run(lapse(), working_out_on([5, 15, 25, 35]), 1344)
+  story = run(lapse(), working_out_on([5, 15, 25, 35]), run_end)
   expect story.entry_hours() == [4, 10, 18].map(ten_on) and story.statuses() == [:finished]
   expect story.sent()
     == [(11, ten_on(4)), (11, ten_on(10)), (13, ten_on(12)), (11, ten_on(18)), (13, ten_on(20))]
 }
 
 test "the cap spans entries" {
-  story = run(lapse(weekly_cap: 1), working_out_on([5]), 1344)
+  story = run(lapse(weekly_cap: 1), working_out_on([5]), run_end)
   expect story.sent() == [(11, ten_on(4)), (11, ten_on(11))]
   expect story.mailbox.sent[1].letter.holds == [Hold { since: ten_on(10), obstacle: :cap_reached }]
   expect story.dropped() == [(13, ten_on(15), :expired)]
@@ -162,18 +162,18 @@ test "the cap spans entries" {
 
 test "a workout in the hour of entering isn't one more, and one in the present hour is" {
   plan = plan_of([[when(:logs_workout(2), most_entries: 10, rest_days: 1)]])
-  expect run(plan, working_out_on([1, 2, 3, 4, 5]), 1344).entry_hours() == [2, 4].map(ten_on)
+  expect run(plan, working_out_on([1, 2, 3, 4, 5]), run_end).entry_hours() == [2, 4].map(ten_on)
 }
 
 test "joining and renewing never repeat, whatever their settings" {
   plan = plan_of([[when(each(:joins, :nears_renewal(30)), most_entries: 10, rest_days: 1)]])
-  expect run(plan, working_out_on([2, 4, 6]), 1344).entry_hours() == [10]
+  expect run(plan, working_out_on([2, 4, 6]), run_end).entry_hours() == [10]
 }
 
 test "a campaign doesn't count its own earlier entries as other messages" {
   trigger = when(:logs_workout(1), most_entries: 2, rest_days: 1)
   plan = plan_of([[trigger, send("Hi"), :condition(:heard_from_others(30)), send("Yes")]])
-  expect run(plan, working_out_on([2, 4]), 1344).sent() == [(11, ten_on(2)), (11, ten_on(4))]
+  expect run(plan, working_out_on([2, 4]), run_end).sent() == [(11, ten_on(2)), (11, ten_on(4))]
 }
 
 test "a workout count repeats, and a condition tells the first entry from the others" {
@@ -183,7 +183,7 @@ test "a workout count repeats, and a condition tells the first entry from the ot
     policy: lapse().policy,
   )
   plan.cards[2].otherwise = 20
-  story = run(plan, Member { ..working_out_on([1, 2, 3, 4, 5, 6, 7, 8]), joined_at: 9 }, 1344)
+  story = run(plan, Member { ..working_out_on([1, 2, 3, 4, 5, 6, 7, 8]), joined_at: 9 }, run_end)
   expect story.entry_hours() == [2, 6, 10].map(ten_on)
   expect story.sent() == [(20, ten_on(3)), (13, ten_on(7)), (13, ten_on(11))]
 
@@ -198,7 +198,7 @@ test "on a shared card, it asks about the campaign that brought the member there
     [when(:logs_workout(3))],
   ])
   plan.cards[2].next = 11
-  story = run(plan, working_out_on([2, 4, 6]), 1344)
+  story = run(plan, working_out_on([2, 4, 6]), run_end)
   expect story.journeys.map(entries => entries.map(it => it.trail[1].branch))
     == [[:otherwise, :next], [:otherwise]]
 }
@@ -208,12 +208,12 @@ fn Story.lost_nothing(self) -> Bool {
 }
 
 test "a message goes at its time that day, even in the hour of reaching its card" {
-  story = run(evening_nudge(), joining_at(each(10, 17)), 1344)
+  story = run(evening_nudge(), joining_at(each(10, 17)), run_end)
   expect story.sent() == [(11, 17), (13, 24 + 17)] and story.lost_nothing()
 }
 
 test "once its time has passed it goes the next day, and those hours don't count as held" {
-  story = run(evening_nudge(patience: each(48, 1)), joining_at(18), 1344)
+  story = run(evening_nudge(patience: each(48, 1)), joining_at(18), run_end)
   expect story.sent() == [(11, 24 + 17), (13, 48 + 17)] and story.lost_nothing()
 }
 
@@ -226,17 +226,17 @@ test "until then the member is waiting on its card" {
 
 test "of two in a row, the second goes a day later only if its time is the same or earlier" {
   (time, hour) = each((17, 24 + 17), (18, 18), (16, 24 + 16))
-  story = run(on_joining([send("A", at: 17), send("B", at: time)]), newcomer, 1344)
+  story = run(on_joining([send("A", at: 17), send("B", at: time)]), newcomer, run_end)
   expect story.sent() == [(11, 17), (12, hour)] and story.lost_nothing()
 }
 
 test "if the first is held overnight, the second is due on the day when that one goes" {
-  story = run(on_joining([send("A", at: 22), send("B", at: 22)]), newcomer, 1344)
+  story = run(on_joining([send("A", at: 22), send("B", at: 22)]), newcomer, run_end)
   expect story.mailbox.sent.map(it => (it.letter.due, it.at)) == [(22, 24 + 8), (24 + 22, 48 + 8)]
 }
 
 test "a message that just happens to go at 17:00 uses up that hour too" {
-  story = run(on_joining([send("A"), send("B", at: 17)]), joining_at(17), 1344)
+  story = run(on_joining([send("A"), send("B", at: 17)]), joining_at(17), run_end)
   expect story.sent() == [(11, 17), (12, 24 + 17)] and story.lost_nothing()
 }
 
@@ -246,16 +246,16 @@ test "a workout or unsubscribing drops a scheduled message in that hour, up to i
     (Member { ..newcomer, workouts: [hour] }, DropReason.worked_out),
     (Member { ..newcomer, unsubscribed_at: hour }, DropReason.unsubscribed),
   )
-  story = run(evening_nudge(ends_on_workout: true), member, 1344)
+  story = run(evening_nudge(ends_on_workout: true), member, run_end)
   expect story.sent() == [] and story.statuses() == [:removed]
   expect story.dropped() == [(11, hour, reason)] and story.mailbox.dropped[0].letter.holds == []
 }
 
 test "a time in quiet hours is held from then, for as long as the card allows" {
-  story = run(on_joining([send("A", patience: 10, at: 22)]), newcomer, 1344)
+  story = run(on_joining([send("A", patience: 10, at: 22)]), newcomer, run_end)
   expect story.sent() == [(11, 24 + 8)]
   expect story.mailbox.sent[0].letter.holds == [Hold { since: 22, obstacle: :quiet_hours }]
-  expect run(on_joining([send("A", patience: 9, at: 22)]), newcomer, 1344).dropped()
+  expect run(on_joining([send("A", patience: 9, at: 22)]), newcomer, run_end).dropped()
     == [(11, 24 + 7, :expired)]
 }
 
