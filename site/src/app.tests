@@ -1,5 +1,5 @@
 import test_tabs { BrowserTab, css, open_blank_tab, open_tab, wait }
-import ./helpers { enter, headlines, open_with, saved_plan }
+import ./helpers { alone_headlines, fill_in, headlines, open_page, open_with, saved_plan, upload }
 import ./rules/fixtures {
   evening_welcome, joiners, members, old_file, plan_of, repeating_comeback, send,
 }
@@ -12,18 +12,20 @@ test "the page opens on three campaigns, and every new member enters Welcome" {
   expect tab.texts(css("#count-1-next")) == ["{joiners.size}"]
 }
 
-const once_each: List<Text> = ["50", "43", "1,334", "305", "72"]
 const with_repeats: List<Text> = ["62", "41", "1,616", "357", "81"]
 
 const about_passes =
   "Wires, cards and end flags count every pass, so a member who enters again counts again."
 
-test "three entries for Comeback change the whole page, until that's undone" {
-  tab = open_tab("/")
-  tab.resize(1440, 900)
-  expect not tab.is_visible(about_passes)
+fn repeat_comeback(tab: BrowserTab) {
   tab.click(css("#card-11-face"))
-  enter(tab, "Most entries", "3")
+  fill_in(tab, "Most entries", "3")
+}
+
+test "three entries for Comeback change the whole page, until that's undone" {
+  tab = open_page()
+  expect not tab.is_visible(about_passes)
+  repeat_comeback(tab)
   expect tab.is_visible("441 reached this card")
   expect tab.is_visible("These count every pass, so a member who enters again counts again.")
   tab.click("Done")
@@ -35,24 +37,8 @@ test "three entries for Comeback change the whole page, until that's undone" {
   expect tab.texts(css("#count-11-next")) == ["441"]
 
   tab.click("Undo")
-  expect headlines(tab) == once_each
+  expect headlines(tab) == alone_headlines
   expect tab.count(css(".entries")) == 0 and not tab.is_visible(about_passes)
-}
-
-test "those entries last through a reload, and a download" {
-  tab = open_tab("/")
-  tab.resize(1440, 900)
-  tab.click(css("#card-11-face"))
-  enter(tab, "Most entries", "3")
-  tab.reload()
-  expect headlines(tab) == with_repeats
-
-  tab.click("Download this plan")
-  other = open_tab("/", browser: "another")
-  expect headlines(other) == once_each
-  other.add_file("mine.json", "application/json", tab.downloads()[0].body)
-  other.type("Open a plan", "mine.json")
-  expect headlines(other) == with_repeats and saved_plan(other) == repeating_comeback()
 }
 
 test "nobody enters Comeback twice once it starts when they join" {
@@ -75,37 +61,39 @@ test "a plan that was saved before campaigns could repeat opens with one entry" 
 
 const with_evening_welcome: List<Text> = ["53", "43", "1,327", "281", "77"]
 
-fn welcome_at_five() -> BrowserTab {
-  tab = open_tab("/")
-  tab.resize(1440, 900)
+fn welcome_at_five(tab: BrowserTab) {
   tab.click(css("#card-2-face"))
   tab.type("Send at", "17:00")
-  tab
 }
 
 test "welcoming at 17:00 changes the whole page, until that's undone or set to any time" {
-  tab = welcome_at_five()
+  tab = open_page()
+  welcome_at_five(tab)
   expect tab.texts(css(".step time")) == ["17:00"] and tab.has_text(css("#card-2"), "17:00")
   expect tab.texts(css(".figures li"))[3..]
     == ["126 sent on time", "0 sent after a delay", "0 dropped"]
   expect headlines(tab) == with_evening_welcome
 
   if each(true, false) { tab.click("Undo") } else { tab.type("Send at", "Any time") }
-  expect headlines(tab) == once_each
+  expect headlines(tab) == alone_headlines
   expect tab.count(css(".step time")) == 0 and tab.value("Send at") == ""
 }
 
-test "that time lasts through a reload, and a download" {
-  tab = welcome_at_five()
+test "a campaign's entries and a message's time each last through a reload, and a download" {
+  tab = open_page()
+  (changed, figures) =
+    each((repeating_comeback(), with_repeats), (evening_welcome(), with_evening_welcome))
+  is_timed = changed == evening_welcome()
+  if is_timed { welcome_at_five(tab) } else { repeat_comeback(tab) }
   tab.reload()
-  expect headlines(tab) == with_evening_welcome and tab.texts(css("#card-2 time")) == ["17:00"]
+  expect headlines(tab) == figures
+  if is_timed { expect tab.texts(css("#card-2 time")) == ["17:00"] }
 
   tab.click("Download this plan")
   other = open_tab("/", browser: "another")
-  expect headlines(other) == once_each
-  other.add_file("mine.json", "application/json", tab.downloads()[0].body)
-  other.type("Open a plan", "mine.json")
-  expect headlines(other) == with_evening_welcome and saved_plan(other) == evening_welcome()
+  expect headlines(other) == alone_headlines
+  upload(other, "mine.json", tab.downloads()[0].body)
+  expect headlines(other) == figures and saved_plan(other) == changed
 }
 
 test "on a phone, nothing overflows, and cards and inboxes open in sheets" {
@@ -125,8 +113,7 @@ test "on a phone, nothing overflows, and cards and inboxes open in sheets" {
 }
 
 test "a subject that's still being typed is kept when a finger taps outside its editor" {
-  tab = open_tab("/")
-  tab.resize(each(390, 1440), 900)
+  tab = open_page(width: each(390, 1440))
   tab.tap(css("#card-2-face"))
   tab.type("Subject", "Hello")
   if tab.count(css("dialog")) > 0 {
@@ -156,8 +143,7 @@ test "so is any entry, when a tablet is turned either way or the page is left" {
 
 test "random use doesn't break the page" {
   set_time_limit(240s)
-  tab = open_tab("/")
-  tab.resize(each(390, 1440), 900)
+  tab = open_page(width: each(390, 1440))
   tab.click(css("#card-11-face"))
   tab.run_random_steps(50)
 }

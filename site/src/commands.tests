@@ -1,7 +1,9 @@
-import json
-import test_tabs { BrowserTab, css, open_tab, role }
-import ./helpers { headlines, open_with, saved_plan }
-import ./rules/fixtures { members, plan_of, send, when }
+import test_tabs { BrowserTab, css, role }
+import ./helpers {
+  alone_headlines, choose, drag_to_bare_canvas, headlines, open_page, open_with, save_unheard,
+  saved_plan,
+}
+import ./rules/fixtures { plan_of, send, when }
 import ./rules/plan { Plan }
 
 with test_tabs
@@ -13,20 +15,18 @@ fn press_both(tab: BrowserTab) {
 
 test "Delete leaves a card alone from a menu or Members, and says so when it does remove one" {
   set_time_limit(120s)
-  untouched: List<Text> = ["50", "43", "1,334", "305", "72"]
-  tab = open_tab("/")
-  tab.resize(1440, 900)
+  tab = open_page()
   tab.click(css("#card-12-face"))
   for menu in [css("#count-22-next"), role(:button, "Examples")] {
     tab.click(menu)
     press_both(tab)
-    expect headlines(tab) == untouched
+    expect headlines(tab) == alone_headlines
     tab.press("escape")
   }
 
   tab.click(role(:tab, "Members"))
   press_both(tab)
-  expect headlines(tab) == untouched
+  expect headlines(tab) == alone_headlines
 
   tab.click(role(:tab, "Canvas"))
   tab.click(css("#card-12-face"))
@@ -34,7 +34,7 @@ test "Delete leaves a card alone from a menu or Members, and says so when it doe
   expect tab.is_visible("Deleted “We miss you”. Undo brings it back.")
   expect headlines(tab) == ["74", "45", "1,154", "251", "3"]
   tab.click("Undo")
-  expect headlines(tab) == untouched
+  expect headlines(tab) == alone_headlines
 }
 
 fn small() -> Plan { plan_of([[when(:joins), :wait(2), send("Hi")]]) }
@@ -63,20 +63,19 @@ fn Activity.start(self, tab: BrowserTab) {
       tab.click("Examples")
       tab.press("escape")
     }
-    :answered_question => for label in ["Examples", "Empty canvas", "Keep mine"] {
-      tab.click(label)
+    :answered_question => {
+      choose(tab, "Empty canvas")
+      tab.click("Keep mine")
     }
     :back_from_members => for label in ["Members", "Canvas"] { tab.click(role(:tab, label)) }
     :wire_menu => tab.click(css("#count-10-next"))
     :dot_menu => tab.click(css("#card-10 .outlet"))
     :dropped_wire_menu => {
-      tab.hover(css("#card-10 .outlet"))
-      tab.pointer_down()
-      tab.point_at(css("#canvas"), 100.0, 500.0)
+      drag_to_bare_canvas(tab, "#card-10 .outlet", x: 100.0)
       tab.pointer_up()
     }
     :examples_menu => tab.click("Examples")
-    :question => for label in ["Examples", "Empty canvas"] { tab.click(label) }
+    :question => choose(tab, "Empty canvas")
     :members => tab.click(role(:tab, "Members"))
     :members_filter => for target in [role(:tab, "Members"), "Filter by Outcome"] {
       tab.click(target)
@@ -107,7 +106,7 @@ test "no card is said to be deleted by the button, or if another tab's change re
   if each(true, false) {
     tab.click("Delete this card")
   } else {
-    tab.store(:local, "journeys.plan", json.encode(plan_of([])), is_heard: false)
+    save_unheard(tab, plan_of([]))
     tab.press("delete")
   }
 

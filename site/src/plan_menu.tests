@@ -1,7 +1,9 @@
 import json
 import random
 import test_tabs { BrowserTab, css, open_tab }
-import ./helpers { headlines, open_with, saved_plan }
+import ./helpers {
+  choose, choose_and_replace, headlines, open_with, save_unheard, saved_plan, set_cap, upload,
+}
 import ./rules/fixtures { joiners, plan_of, send, when }
 
 with test_tabs
@@ -11,9 +13,7 @@ fn mine() -> Plan { plan_of([[when(:joins, name: "Mine"), send("Hi")]]) }
 test "an example replaces the plan, even under an open inbox, and Undo brings it back" {
   tab = open_with(mine())
   tab.click(joiners[0].name)
-  tab.click("Examples")
-  tab.click("Designed together")
-  tab.click("Replace")
+  choose_and_replace(tab, "Designed together")
   expect tab.texts(css(".campaign h3")) == ["1. Renewal", "2. Welcome", "3. Comeback"]
   tab.click("Undo")
   expect saved_plan(tab) == mine()
@@ -23,11 +23,9 @@ test "an example replaces the plan, even under an open inbox, and Undo brings it
 test "the marketer's own plan isn't replaced until they agree to lose it" {
   tab = open_with(mine())
   if each(true, false) {
-    tab.click("Examples")
-    tab.click("Designed together")
+    choose(tab, "Designed together")
   } else {
-    tab.add_file("other.json", "application/json", json.encode(plan_of([])).bytes)
-    tab.type("Open a plan", "other.json")
+    upload(tab, "other.json", json.encode(plan_of([])).bytes)
   }
 
   expect saved_plan(tab) == mine()
@@ -40,28 +38,17 @@ test "the marketer's own plan isn't replaced until they agree to lose it" {
 test "a downloaded plan can be opened again" {
   tab = open_with(mine())
   tab.click("Download this plan")
-  tab.click("Examples")
-  tab.click("Empty canvas")
-  tab.click("Replace")
+  choose_and_replace(tab, "Empty canvas")
   expect tab.count(css(".step")) == 0
-  tab.add_file("mine.json", "application/json", tab.downloads()[0].body)
-  tab.type("Open a plan", "mine.json")  // An example is replaced with no question.
+  upload(tab, "mine.json", tab.downloads()[0].body)  // An example is replaced with no question.
   expect saved_plan(tab) == mine()
 }
 
 test "a file that isn't a plan changes nothing" {
   tab = open_with(mine())
-  tab.add_file("other.json", "application/json", "[1, 2]".bytes)
-  tab.type("Open a plan", "other.json")
+  upload(tab, "other.json", "[1, 2]".bytes)
   expect tab.is_visible("That file isn't a plan that this page can open.")
   expect saved_plan(tab) == mine()
-}
-
-fn set_cap(tab: BrowserTab, cap: Int) { tab.type("Weekly cap", "{cap} messages in any 7 days") }
-
-fn choose(tab: BrowserTab, example: Str) {
-  tab.click("Examples")
-  tab.click(example)
 }
 
 fn offers_a_replaced_plan(tab: BrowserTab) -> Bool {
@@ -79,16 +66,14 @@ test "a replaced plan outlasts a change in a second tab, and asks before it repl
   (first, second) = (open_tab("/"), open_tab("/"))
   expect not offers_a_replaced_plan(first) and not offers_a_replaced_plan(second)
   set_cap(first, 2)
-  choose(first, "Designed together")
-  first.click("Replace")
+  choose_and_replace(first, "Designed together")
   set_cap(second, 3)
   expect headlines(first) == together_with_three and not offers_a_replaced_plan(second)
 
   choose(first, "My replaced plan")
   first.click("Keep mine")
   expect headlines(first) == together_with_three
-  choose(first, "My replaced plan")
-  first.click("Replace")
+  choose_and_replace(first, "My replaced plan")
   expect headlines(first) == with_a_cap_of_two and headlines(second) == with_a_cap_of_two
   first.click("Undo")
   expect headlines(first) == together_with_three
@@ -98,16 +83,14 @@ test "it outlasts other examples and more changes than Undo keeps, but not a rel
   set_time_limit(240s)
   tab = open_tab("/")
   set_cap(tab, 2)
-  choose(tab, "Designed together")
-  tab.click("Replace")
+  choose_and_replace(tab, "Designed together")
   choose(tab, "Empty canvas")
   choose(tab, "Designed together")
   tab.focus(css("#card-28-face"))
   for _ in 0..250 { tab.press("down") }
   expect saved_plan(tab).card(28).spot.y == 6 * 104 + 250 * 13
 
-  choose(tab, "My replaced plan")
-  tab.click("Replace")
+  choose_and_replace(tab, "My replaced plan")
   expect headlines(tab) == with_a_cap_of_two
   tab.reload()
   expect not offers_a_replaced_plan(tab)
@@ -139,8 +122,7 @@ test "whatever two tabs do, each can bring back what it last replaced, and asks 
       5 | 6 => choose(tab, "Empty canvas")
       7 | 8 => {
         wanted = plan_of([[when(:joins, name: "File {turn}")]])
-        tab.add_file("{turn}.json", "application/json", json.encode(wanted).bytes)
-        tab.type("Open a plan", "{turn}.json")
+        upload(tab, "{turn}.json", json.encode(wanted).bytes)
       }
       else => {
         wanted = kept[index] else continue
@@ -193,16 +175,14 @@ test "the question says how long a plan is kept, and when it takes another's pla
 
 test "a tab that slept through another's work doesn't bring a plan back over it" {
   tab = open_with(mine())
-  choose(tab, "Empty canvas")
-  tab.click("Replace")
+  choose_and_replace(tab, "Empty canvas")
   newer = plan_of([[when(:joins, name: "Newer")]])
-  tab.store(:local, "journeys.plan", json.encode(newer), is_heard: false)
+  save_unheard(tab, newer)
   choose(tab, "My replaced plan")
   expect saved_plan(tab) == newer
 
   for wanted in [mine(), newer] {
-    choose(tab, "My replaced plan")
-    tab.click("Replace")
+    choose_and_replace(tab, "My replaced plan")
     expect saved_plan(tab) == wanted
   }
 }
@@ -210,17 +190,14 @@ test "a tab that slept through another's work doesn't bring a plan back over it"
 test "bringing a plan back over other work keeps that instead, and Undo and Redo lose neither" {
   set_time_limit(120s)
   tab = open_with(mine())
-  choose(tab, "Empty canvas")
-  tab.click("Replace")
+  choose_and_replace(tab, "Empty canvas")
   set_cap(tab, 2)
   newer = saved_plan(tab)
-  choose(tab, "My replaced plan")
-  tab.click("Replace")
+  choose_and_replace(tab, "My replaced plan")
 
   (buttons, wanted) = each((0, newer), (1, mine()), (2, newer))
   for button in ["Undo", "Redo"][..buttons] { tab.click(button) }
   set_cap(tab, 9)
-  choose(tab, "My replaced plan")
-  tab.click("Replace")
+  choose_and_replace(tab, "My replaced plan")
   expect saved_plan(tab) == wanted
 }

@@ -1,5 +1,5 @@
-import test_tabs { BrowserTab, css }
-import ../helpers { open_with, saved_plan }
+import test_tabs { css }
+import ../helpers { choose_and_replace, drag_to_bare_canvas, open_with, saved_plan }
 import ../rules/fixtures { joiners, plan_of, send, when }
 import ../rules/plan { Plan, Spot }
 
@@ -7,12 +7,6 @@ with test_tabs
 
 // The trigger 10 leads to the wait 11. The message 20 isn't wired in.
 fn unfinished() -> Plan { plan_of([[when(:joins), :wait(2)], [send("Hi")]]) }
-
-fn drag_to_bare_canvas(tab: BrowserTab, piece: Str) {
-  tab.hover(css(piece))
-  tab.pointer_down()
-  tab.point_at(css("#canvas"), 400.0, 500.0)
-}
 
 test "a wire that's dragged to a card carries members there" {
   tab = open_with(unfinished())
@@ -59,9 +53,7 @@ test "a wire's count opens a menu that inserts a card or cuts the wire" {
 test "a wire's menu adds nothing once Undo has taken that wire away" {
   start = plan_of([[when(:joins), :wait(2), send("Hi")]])
   tab = open_with(start)
-  tab.click("Examples")
-  tab.click("Designed together")  // There card 12 is a condition, and not a message.
-  tab.click("Replace")
+  choose_and_replace(tab, "Designed together")  // There card 12 is a condition, and not a message.
   tab.click(css("#count-12-otherwise"))
   tab.press("ctrl+z")
   tab.click("Add a wait here")

@@ -1,5 +1,5 @@
 import test_tabs { css }
-import ../helpers { enter, notices, open_with, saved_plan }
+import ../helpers { fill_in, notices, open_with, saved_plan }
 import ../rules/fixtures { joiners, members, never_comes, plan_of, send, subscribed_until, when }
 import ../rules/plan { Plan }
 import ../rules/step { Event }
@@ -13,9 +13,9 @@ fn line() -> Plan {
 test "a trigger can be renamed, and given another event and an exit" {
   tab = open_with(line())
   tab.click(css("#card-10-face"))
-  enter(tab, "Campaign name", "Milestone")
+  fill_in(tab, "Campaign name", "Milestone")
   tab.type("Starts when a member", "Reaches a workout count")
-  enter(tab, "Workouts since day 1", "1")
+  fill_in(tab, "Workouts since day 1", "1")
   tab.click("Remove them once they work out")
 
   expect saved_plan(tab).card(10).step
@@ -32,8 +32,8 @@ test "only a lapse or a workout count can repeat, and any other event takes the 
   tab = open_with(plan_of([[when(:goes_idle(4))]]))
   tab.click(css("#card-10-face"))
   expect tab.value("Most entries") == "1" and tab.value("Days of rest") == "7"
-  enter(tab, "Most entries", "3")
-  enter(tab, "Days of rest", "5")
+  fill_in(tab, "Most entries", "3")
+  fill_in(tab, "Days of rest", "5")
   tab.type("Starts when a member", "Reaches a workout count")
   repeating = when(:logs_workout(10), most_entries: 3, rest_days: 5)
   expect saved_plan(tab).card(10).step == repeating
@@ -95,7 +95,7 @@ test "a wait keeps its length when it's given one that makes no sense" {
   tab = open_with(line())
   tab.click(css("#card-11-face"))
   tab.type("Unit", "days")
-  for nonsense in ["0", "61", "-3", "", "999999999999999"] { enter(tab, "Wait for", nonsense) }
+  for nonsense in ["0", "61", "-3", "", "999999999999999"] { fill_in(tab, "Wait for", nonsense) }
   expect tab.is_visible("Choose from 1 hour to 60 days.")
   expect tab.value("Wait for") == "2"
   expect saved_plan(tab).card(11).step == :wait(48)
@@ -129,7 +129,7 @@ test "a number that's out of range is refused with the range, whose ends are acc
   tab = open_with(numbered())
   tab.click(css("#card-{card}-face"))
   for nonsense in ["{most + 1}", "0", "-3", "1.5", "", "99999999999999999999999"] {
-    enter(tab, field, nonsense)
+    fill_in(tab, field, nonsense)
     expect notices(tab) == [advice]
     expect tab.value(field) == "5" and saved_plan(tab) == numbered()
     tab.click("Dismiss")
@@ -137,7 +137,7 @@ test "a number that's out of range is refused with the range, whose ends are acc
 
   for fitting in [1, most] {
     before = saved_plan(tab)
-    enter(tab, field, "{fitting}")
+    fill_in(tab, field, "{fitting}")
     expect notices(tab) == [] and saved_plan(tab) != before
   }
 }
@@ -146,7 +146,7 @@ test "a blank name or subject is refused, and the page says why" {
   (card, field, kept) = each((10, "Campaign name", "Campaign"), (13, "Subject", "Hi"))
   tab = open_with(line())
   tab.click(css("#card-{card}-face"))
-  enter(tab, field, each("", " "))
+  fill_in(tab, field, each("", " "))
   expect notices(tab) == ["Give it a name."]
   expect tab.value(field) == kept and saved_plan(tab) == line()
 }
@@ -171,8 +171,8 @@ test "a message can be sent at any time or on any hour, and keeps that through o
 
   (label, time) = each(("00:00", 0), ("23:00", 23))
   tab.type("Send at", label)
-  enter(tab, "Subject", "Hello")
-  enter(tab, "Hold for at most", "1")
+  fill_in(tab, "Subject", "Hello")
+  fill_in(tab, "Hold for at most", "1")
   expect saved_plan(tab).card(10).step == send("Hello", patience: 24, at: time)
   expect tab.texts(css("#card-10 time, #card-10 small")) == [label, "Not wired to a trigger"]
 }

@@ -1,5 +1,5 @@
 import test_tabs { css, open_tab }
-import ../helpers { open_with }
+import ../helpers { open_with, set_cap }
 import ../rules/fixtures { joiners, members, plan_of, send, subscribed_until, when }
 import ../rules/member { Member }
 import ../rules/plan { Plan }
@@ -32,7 +32,7 @@ test "the findings count the pestered, name the cause and show what a change did
   legend = "A + or − compares with before your last change."
   expect not tab.is_visible(legend)
 
-  tab.type("Weekly cap", "2 messages in any 7 days")
+  set_cap(tab, 2)
   expect tab.texts(css("#pestered h2")) == ["0 pestered"]
   expect tab.texts(css("#pestered .change")) == ["−{all}"] and tab.is_visible(legend)
   expect tab.texts(css(".total"))[..2] == ["{2 * all}", "0"]
@@ -54,7 +54,7 @@ test "with no campaigns, everyone who stops working out is forgotten" {
 
 test "a change is measured on the day that's shown" {
   tab = open_with(plan_of([[when(:joins), send("Hi", patience: 1)]]))
-  tab.type("Weekly cap", "0 messages in any 7 days")
+  set_cap(tab, 0)
   expect tab.texts(css(".total")) == ["0", "0", "{joiners.size}"]
   tab.type("Day", "10")
   expect tab.texts(css("dd .change"))[0] == "−{joiners.count(member => member.joined_at < 240)}"
@@ -65,14 +65,14 @@ test "the findings name the last message before the silence, and count who is lo
   before = tab.texts(css("#forgotten b"))[0].to_int() else panic("not a number")
   expect tab.is_visible("For {before} of them, the silence came after “Come back”.")
 
-  tab.type("Weekly cap", "0 messages in any 7 days")
+  set_cap(tab, 0)
   lapsed = members.count(member => is_idle_for(member, 21))
   expect tab.texts(css("#forgotten .change")) == ["+{lapsed - before}"]
 }
 
 test "a change of a thousand or more has its comma" {
   tab = open_tab("/")
-  tab.type("Weekly cap", "0 messages in any 7 days")
+  set_cap(tab, 0)
   expect tab.texts(css("dd .change"))[0] == "−1,334"
   tab.click("Undo")
   expect tab.texts(css("dd .change"))[0] == "+1,334"

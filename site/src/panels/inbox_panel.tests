@@ -1,5 +1,5 @@
 import test_tabs { BrowserTab, css }
-import ../helpers { headlines, open_with }
+import ../helpers { headlines, open_with, set_cap }
 import ../rules/editing
 import ../rules/fixtures {
   evening_nudge, idler, joiners, lapse, members, plan_of, run_end, send, subscribed_until, ten_on,
@@ -83,7 +83,7 @@ test "an inbox says how badly its member was pestered and forgotten" {
 test "an open inbox follows changes to the plan" {
   tab = open_with(one_message_a_week())
   tab.click(night_owl().name)
-  tab.type("Weekly cap", "2 messages in any 7 days")
+  set_cap(tab, 2)
   expect tab.texts(css(".letter .fate")) == ["Delayed", "Delayed"]
 }
 

@@ -1,5 +1,5 @@
-import test_tabs { BrowserTab, css, open_tab, role, wait }
-import ../helpers { open_with }
+import test_tabs { BrowserTab, css, role, wait }
+import ../helpers { open_page, open_with }
 import ../rules/fixtures { idler, plan_of, run_end, send, when }
 
 with test_tabs
@@ -24,8 +24,7 @@ test "a member can be found by name, and their row and inbox agree" {
 const labels = ["Sent", "Delayed", "Dropped", "Silence"]
 
 fn members_at(width: Int) -> BrowserTab {
-  tab = open_tab("/")
-  tab.resize(width, 900)
+  tab = open_page(width: width)
   tab.click(role(:tab, "Members"))
   tab
 }

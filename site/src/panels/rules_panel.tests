@@ -1,6 +1,6 @@
 import json
 import test_tabs { css, open_tab }
-import ../helpers { notices, open_with, saved_plan }
+import ../helpers { choose_and_replace, notices, open_with, save_unheard, saved_plan, set_cap }
 import ../rules/fixtures {
   joiners, never_comes, no_limits, plan_of, run_end, send, subscribed_until, when,
 }
@@ -63,7 +63,7 @@ test "quiet hours delay the welcome of those who join at night" {
 test "a new cap can be undone and redone, and lasts through a reload" {
   tab = open_with(rivals())
   expect tab.is_disabled("Undo")
-  tab.type("Weekly cap", "0 messages in any 7 days")
+  set_cap(tab, 0)
   expect tab.count(css(".loss")) == 2
   tab.click("Undo")
   expect tab.count(css(".loss")) == 1
@@ -86,10 +86,10 @@ test "nor can any change in a tab that slept through that save, which then catch
   for hour in ["20:00", "21:00"] { tab.type("From", hour) }
   tab.click("Undo")
   newer = plan_of([[when(:joins, name: "Newer")]])
-  tab.store(:local, "journeys.plan", json.encode(newer), is_heard: false)
+  save_unheard(tab, newer)
   match each("From", "Examples", "Undo", "Redo", "Add a wait", "Tidy up") {
     "From" => tab.type("From", "22:00")
-    "Examples" => for label in ["Examples", "Empty canvas", "Replace"] { tab.click(label) }
+    "Examples" => choose_and_replace(tab, "Empty canvas")
     button => tab.click(button)
   }
 
@@ -107,7 +107,7 @@ test "while the browser's storage is full, changes still build on each other" {
   tab.type("Until", "07:00")
   expect (tab.value("From"), tab.value("Until")) == ("22", "7")
   tab.set_storage_full(false)
-  tab.type("Weekly cap", "2 messages in any 7 days")
+  set_cap(tab, 2)
   expect saved_plan(tab).policy == Policy { quiet_from: 22, quiet_until: 7, weekly_cap: 2 }
 }
 

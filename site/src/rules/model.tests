@@ -1,16 +1,14 @@
 // A slow, plain version of a run, which looks at every hour and shares no logic with the real one.
-import random { Rng }
 import ./crowd
 import ./fixtures { run_end }
 import ./journey { Status }
 import ./mailbox { DropReason, Dropped, Hold, Letter, Obstacle, Rank, Sent }
-import ./member { Member, Membership }
-import ./plan { Campaign, Card, Outlet, Plan }
-import ./policy { Policy }
+import ./member { Member }
+import ./plan { Campaign, Outlet, Plan }
 import ./random_fixtures { busy_plan, invented, mixed_members, repeating_plan, timed_plan }
 import ./report { Report, Totals }
 import ./samples { Sample }
-import ./step { Event, Question, Step, Trigger }
+import ./step { Event, Question, Trigger }
 import ./story
 import ./tally { Flow }
 import ./verdict { Tolerance }

@@ -1,4 +1,3 @@
-import ./clock { HourOfDay }
 import ./fixtures {
   evening_nudge, joining_at, lapse, newcomer, no_limits, on_joining, plan_of, run_end, send, ten_on,
   when, working_out_on,
@@ -6,7 +5,7 @@ import ./fixtures {
 import ./journey { Status }
 import ./mailbox { DropReason, Hold }
 import ./plan { Card, Outlet }
-import ./policy { Cap, Policy }
+import ./policy { Policy }
 import ./tally { Traffic, ledger }
 
 fn Story.sent(self) -> List<(Int, Hour)> {
