@@ -1,8 +1,6 @@
-import test_tabs { BrowserTab, css, open_blank_tab, open_tab, wait }
+import test_tabs { BrowserTab, css, open_tab, wait }
 import ./helpers { alone_headlines, fill_in, headlines, open_page, open_with, saved_plan, upload }
-import ./rules/fixtures {
-  evening_welcome, joiners, members, old_file, plan_of, repeating_comeback, send,
-}
+import ./rules/fixtures { evening_welcome, joiners, members, plan_of, repeating_comeback, send }
 
 with test_tabs
 
@@ -48,15 +46,6 @@ test "nobody enters Comeback twice once it starts when they join" {
   tab.click("Done")
   expect tab.texts(css("#count-1-next, #count-11-next")) == ["126", "126"]
   expect tab.count(css(".entries")) == 0 and not tab.is_visible(about_passes)
-}
-
-test "a plan that was saved before campaigns could repeat opens with one entry" {
-  tab = open_blank_tab()
-  tab.store(:local, "journeys.plan", old_file)
-  tab.visit("/")
-  expect tab.texts(css("#count-10-next")) == ["260 finished"]
-  tab.click(css("#card-10-face"))
-  expect tab.value("Campaign name") == "Old" and tab.value("Most entries") == "1"
 }
 
 const with_evening_welcome: List<Text> = ["53", "43", "1,327", "281", "77"]

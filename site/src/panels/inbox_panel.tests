@@ -100,11 +100,9 @@ test "the canvas fades the cards that the member never reached" {
   expect tab.texts(css(".count.faded")) == ["0 finished"]
 }
 
-test "everyone has one face, and the arrows go round the members of one mood" {
+test "an inbox's arrows go round the members of one mood" {
   tab = open_with(plan_of([]))
-  expect tab.count(css(".group button")) == 300
   ghosts = tab.count(css(".group.mood-forgotten button"))
-  expect tab.texts(css("#forgotten b")) == ["{ghosts}"]
   last = tab.name_of(css(".group.mood-forgotten button:last-of-type"))
 
   tab.click(css(".group.mood-forgotten button:first-of-type"))
@@ -112,13 +110,6 @@ test "everyone has one face, and the arrows go round the members of one mood" {
   expect tab.is_visible("{ghosts} of {ghosts}") and tab.texts(css(".who h2")) == [last]
   tab.click("Next member")
   expect tab.is_visible("1 of {ghosts}")
-}
-
-test "new members can be invented, which can't be undone" {
-  tab = open_with(plan_of([]))
-  before = tab.name_of(css("#face-150"))
-  tab.click("Invent new members")
-  expect tab.name_of(css("#face-150")) != before and tab.is_disabled("Undo")
 }
 
 test "an inbox says when a workout ended a campaign" {

@@ -75,6 +75,17 @@ pub fn plan_of(chains: [List<Step>], policy: Policy = no_limits) -> Plan {
   Plan { cards, policy }
 }
 
+// Both write to each new member at once, and the cap has room for only one.
+pub fn rivals() -> Plan {
+  plan_of(
+    [
+      [when(:joins, name: "First"), send("A", patience: 1)],
+      [when(:joins, name: "Second"), send("B", patience: 1)],
+    ],
+    policy: Policy { ..no_limits, weekly_cap: 1 },
+  )
+}
+
 // The trigger is card 10, and A, the wait and B are 11, 12 and 13.
 pub fn lapse(weekly_cap: Cap = 4) -> Plan {
   trigger = when(:goes_idle(3), name: "Lapse", ends_on_workout: true, most_entries: 3, rest_days: 5)
