@@ -116,7 +116,7 @@ test "a subject that's still being typed is kept when a finger taps outside its 
   expect tab.texts(css("#card-2 strong")) == ["Hello"]
 }
 
-test "so is any entry, when a tablet is turned either way or the page is left" {
+test "text that's still being typed is kept when a tablet is turned either way or the page is left" {
   set_time_limit(240s)
   (field, typed, wanted) =
     each(("Subject", "Hello", send("Hello")), ("Hold for at most", "5", send("Hi", patience: 120)))

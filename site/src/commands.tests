@@ -83,7 +83,7 @@ fn Activity.start(self, tab: BrowserTab) {
   }
 }
 
-test "either key removes the card only from the canvas with nothing open, and always says so" {
+test "Delete or Backspace removes a card only from the canvas with nothing open, and says so" {
   set_time_limit(120s)
   activity = Activity.all[each(0..Activity.all.size)]
   tab = open_with(small())

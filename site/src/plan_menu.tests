@@ -79,7 +79,7 @@ test "a replaced plan outlasts a change in a second tab, and asks before it repl
   expect headlines(first) == together_with_three
 }
 
-test "it outlasts other examples and more changes than Undo keeps, but not a reload" {
+test "a replaced plan outlasts other examples and more changes than Undo keeps, but not a reload" {
   set_time_limit(240s)
   tab = open_tab("/")
   set_cap(tab, 2)

@@ -211,7 +211,7 @@ test "Show everything shows every card, however far apart they are" {
   expect (tab.bounding_box(css("#card-10")).width - width).abs() < 0.01
 }
 
-test "the arrows move the card that has the focus, and a held one is a single step to undo" {
+test "the arrows move the card that has the focus, and a long press is a single step to undo" {
   (key, right, down) = each(("left", -1, 0), ("right", 1, 0), ("up", 0, -1), ("down", 0, 1))
   tab = open_with(unfinished())
   other = tab.bounding_box(css("#card-10"))

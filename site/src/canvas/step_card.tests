@@ -19,7 +19,7 @@ test "a card says why fewer came out than went in" {
   expect tab.texts(css("#card-22 small span")) == ["34 dropped", "53 delayed", "1 waiting"]
 }
 
-test "all four figures fit beneath a title of two lines, with or without a time" {
+test "a card's four figures fit beneath a title of two lines, with or without a time" {
   message = send("A subject that takes two lines or more", at: each(none, some(0)))
   plan = plan_of([[when(:goes_idle(1), ends_on_workout: true), message]], policy: Policy {
     quiet_from: 13,
@@ -34,7 +34,7 @@ test "all four figures fit beneath a title of two lines, with or without a time"
   expect_all_to_fit(tab, 11)
 }
 
-test "a trigger's card says so only if it repeats" {
+test "a trigger's card gives its entries and rest only if it repeats" {
   tab = open_with(plan_of([
     [
       when(
@@ -55,7 +55,7 @@ test "a trigger's card says so only if it repeats" {
   expect not tab.overflows_horizontally(css("#card-10 small + small"))
 }
 
-test "figures in the thousands fit too" {
+test "figures in the thousands fit on a card" {
   trigger = when(:logs_workout(1), ends_on_workout: true, most_entries: 10, rest_days: 1)
   steady = when(:logs_workout(1), most_entries: 10, rest_days: 1)
   var plan = plan_of(

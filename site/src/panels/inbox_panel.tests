@@ -136,13 +136,13 @@ test "a member is resting from when they leave until the hour when the rest ends
   expect lapse_outlook(member, ten_on(10) + 1) is none
 }
 
-test "one who is out of their last entry has used them all, and isn't resting" {
+test "a member who is out of their last entry has used them all, and isn't resting" {
   member = working_out_on([5, 15, 25, 35])
   expect lapse_outlook(member, 19 * 24) is none
   expect lapse_outlook(member, each(21, 56) * 24) == "They've used all 3 entries."
 }
 
-test "neither is said once they've unsubscribed" {
+test "a member who has unsubscribed isn't said to be resting, or to have used all their entries" {
   left_at = each(7, 21) * 24
   member = Member { ..working_out_on([5, 15, 25, 35]), unsubscribed_at: left_at }
   expect lapse_outlook(member, left_at) is not none
@@ -219,7 +219,7 @@ test "an inbox says that a higher priority took a message's last hour" {
   ]
 }
 
-test "or that quiet hours or the cap did" {
+test "an inbox says that quiet hours or the cap stopped a message in its last hour" {
   tab = renewal_held_an_hour_from(20, comeback_at: 20)
   expect headlines(tab) == ["77", "45", "1,303", "196", "98"]
   expect renewal_drop(tab, "Dev Evans") == [

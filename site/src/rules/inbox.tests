@@ -60,17 +60,17 @@ test "a message with a time is scheduled until that hour is played, and then sen
   expect told_under(evening_nudge(), newcomer, run_end) == ["Sent at 17", "Sent at 41"]
 }
 
-test "one for midnight is scheduled when the day ends, even right after another" {
+test "a message for midnight is scheduled when the day ends, even right after another" {
   plan = plan_of([[when(:joins), send("A", at: 23), send("B", at: 0)]])
   expect told_under(plan, newcomer, 24) == ["Sent at 23", "Scheduled at 24"]
 }
 
-test "one that can't go at its time is held from then" {
+test "a message that can't go at its time is listed as held from then" {
   expect told_under(on_joining([send("A", at: 22)]), newcomer, 24)
     == ["Still held at 24", "Held 2 hours by quiet hours, 21:00 to 08:00."]
 }
 
-test "one that's dropped before it could go isn't said to have been held" {
+test "a message that's dropped before it could go isn't said to have been held" {
   hour = each(15, 17)
   expect told_under(
     evening_nudge(ends_on_workout: true),

@@ -204,7 +204,7 @@ test "a run agrees with the hour-by-hour model" {
   }
 }
 
-test "so does a run where a condition has a wire for only one answer" {
+test "a run agrees with the model where a condition has a wire for only one answer" {
   seed = each(0..100)
   var plan = busy_plan(seed)
   for edit card in plan.cards {
@@ -215,7 +215,7 @@ test "so does a run where a condition has a wire for only one answer" {
   for member in mixed_members(seed) { expect_same_story(plan, member, run_end) }
 }
 
-test "so does a run where campaigns repeat" {
+test "a run agrees with the model where campaigns repeat" {
   seed = each(0..300)
   for member in mixed_members(seed) {
     expect_same_story(repeating_plan(seed), member, run_end - 3 * seed)
@@ -223,7 +223,7 @@ test "so does a run where campaigns repeat" {
   }
 }
 
-test "so does a run where messages have times" {
+test "a run agrees with the model where messages have times" {
   seed = each(0..300)
   for member in mixed_members(seed) {
     expect_same_story(timed_plan(seed), member, run_end - 3 * seed)
@@ -231,7 +231,7 @@ test "so does a run where messages have times" {
   }
 }
 
-test "so does a run of each sample" {
+test "a run of each sample agrees with the model" {
   plan = Sample.all[each(0..Sample.all.size)].plan()
   for member in invented[..100] { expect_same_story(plan, member, run_end) }
 }

@@ -47,7 +47,7 @@ test "the page's challenge can be met without giving up a message" {
   expect (totals.pestered, totals.forgotten, totals.dropped) == (0, 0, 0)
 }
 
-test "designing them together spares most of the pestered and the forgotten" {
+test "designing the campaigns together spares most of the pestered and the forgotten" {
   seed = each(1..5)
   alone = totals_of(Sample.alone.plan(), seed)
   together = totals_of(Sample.together.plan(), seed)
@@ -61,7 +61,7 @@ expect totals_of(Sample.alone.plan(), 1)
 expect totals_of(repeating_comeback(), 1)
   == Totals { pestered: 62, forgotten: 41, sent: 1616, delayed: 357, dropped: 81 }
 
-test "the whole crowd is welcomed at 17:00" {
+test "a welcome that's set to 17:00 reaches every new member at that time" {
   report = Report(evening_welcome(), crowd.invent(1), Tolerance {}, run_end)
   welcomes = report.stories.flat_map(story => story.mailbox.sent).filter(it => it.letter.card == 2)
   expect welcomes.size == 126 and welcomes.all(it => it.at % 24 == 17 and not it.is_late())

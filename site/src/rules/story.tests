@@ -45,7 +45,7 @@ test "the higher priority gets the week's last place, and the loser goes on with
   expect story.statuses() == [:finished, :finished]
 }
 
-test "the higher priority wins in its last hour too, when quiet hours end" {
+test "the higher priority wins in its last hour, when quiet hours end" {
   plan = plan_of(
     [[when(:joins), send("A", patience: 2)], [when(:joins), send("B")]],
     policy: quiet_until_noon,
@@ -55,7 +55,7 @@ test "the higher priority wins in its last hour too, when quiet hours end" {
   expect story.dropped() == []
 }
 
-test "and when the cap has room again" {
+test "the higher priority wins in its last hour, when the cap has room again" {
   plan = plan_of(
     [
       [when(:joins), send("A"), :wait(120), send("B", patience: 48)],
@@ -143,7 +143,7 @@ test "unsubscribing in the hour when the rest ends rules the entry out" {
   expect story.sent() == [(11, ten_on(4))]
 }
 
-test "entries run out" {
+test "a member who has used all their entries doesn't enter again" {
   story = run(lapse(), working_out_on([5, 15, 25, 35]), run_end)
   expect story.entry_hours() == [4, 10, 18].map(ten_on) and story.statuses() == [:finished]
   expect story.sent()
@@ -159,7 +159,7 @@ test "the cap spans entries" {
   expect story.statuses() == [:finished] and story.journeys[0][1].ended_at == ten_on(15)
 }
 
-test "a workout in the hour of entering isn't one more, and one in the present hour is" {
+test "a workout count for a later entry leaves out the hour of entering, and has the present one" {
   plan = plan_of([[when(:logs_workout(2), most_entries: 10, rest_days: 1)]])
   expect run(plan, working_out_on([1, 2, 3, 4, 5]), run_end).entry_hours() == [2, 4].map(ten_on)
 }
@@ -191,7 +191,7 @@ test "a workout count repeats, and a condition tells the first entry from the ot
   expect traffic.through(Outlet { card: 12, branch: :otherwise }) == 1
 }
 
-test "on a shared card, it asks about the campaign that brought the member there" {
+test "a shared card asks about earlier entries into the campaign that brought the member there" {
   var plan = plan_of([
     [when(:logs_workout(1), most_entries: 2, rest_days: 1), :condition(:entered_before)],
     [when(:logs_workout(3))],
@@ -211,30 +211,30 @@ test "a message goes at its time that day, even in the hour of reaching its card
   expect story.sent() == [(11, 17), (13, 24 + 17)] and story.lost_nothing()
 }
 
-test "once its time has passed it goes the next day, and those hours don't count as held" {
+test "a message whose time has passed goes the next day, and those hours don't count as held" {
   story = run(evening_nudge(patience: each(48, 1)), joining_at(18), run_end)
   expect story.sent() == [(11, 24 + 17), (13, 48 + 17)] and story.lost_nothing()
 }
 
-test "until then the member is waiting on its card" {
+test "until a message's time comes, the member is waiting on its card" {
   story = run(evening_nudge(), joining_at(18), 24)
   counts = ledger([story], 0)
   expect (counts.entered, counts.waiting) == (1, 1) and Traffic([story]).at(11).waiting == 1
   expect story.sent() == [] and story.lost_nothing()
 }
 
-test "of two in a row, the second goes a day later only if its time is the same or earlier" {
+test "of two messages in a row, the second waits a day only if its time is the same or earlier" {
   (time, hour) = each((17, 24 + 17), (18, 18), (16, 24 + 16))
   story = run(on_joining([send("A", at: 17), send("B", at: time)]), newcomer, run_end)
   expect story.sent() == [(11, 17), (12, hour)] and story.lost_nothing()
 }
 
-test "if the first is held overnight, the second is due on the day when that one goes" {
+test "of two messages for 22:00, the second is due on the day when the held first one goes" {
   story = run(on_joining([send("A", at: 22), send("B", at: 22)]), newcomer, run_end)
   expect story.mailbox.sent.map(it => (it.letter.due, it.at)) == [(22, 24 + 8), (24 + 22, 48 + 8)]
 }
 
-test "a message that just happens to go at 17:00 uses up that hour too" {
+test "a message with no time that goes at 17:00 puts off the next one for 17:00 by a day" {
   story = run(on_joining([send("A"), send("B", at: 17)]), joining_at(17), run_end)
   expect story.sent() == [(11, 17), (12, 24 + 17)] and story.lost_nothing()
 }

@@ -26,7 +26,7 @@ test "Undo can't erase what another tab has saved" {
   expect (saved_plan(tab).policy.quiet_from, saved_plan(tab).policy.quiet_until) == (22, 7)
 }
 
-test "nor can any change in a tab that slept through that save, which then catches up" {
+test "a tab that slept through another's save can't erase it by any change, and then catches up" {
   set_time_limit(120s)
   tab = open_with(rivals())
   for hour in ["20:00", "21:00"] { tab.type("From", hour) }
