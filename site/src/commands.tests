@@ -1,8 +1,5 @@
 import test_tabs { BrowserTab, css, role }
-import ./helpers {
-  alone_headlines, choose, drag_to_bare_canvas, headlines, open_page, open_with, save_unheard,
-  saved_plan,
-}
+import ./helpers { alone_headlines, choose, drag_to_bare_canvas, headlines, open_page, open_with, save_unheard, saved_plan }
 import ./rules/fixtures { plan_of, send, when }
 import ./rules/plan { Plan }
 
@@ -111,4 +108,16 @@ test "no card is said to be deleted by the button, or if another tab's change re
   }
 
   expect tab.count(css("#card-11")) == 0 and not tab.has_text(css("body"), "Deleted")
+}
+
+test "deleting a trigger removes its campaign and leaves its cards loose, until that's undone" {
+  tab = open_page()
+  tab.click(css("#card-11-face"))
+  tab.press("backspace")
+  expect tab.is_visible("Deleted “Comeback”. Undo brings it back.")
+  expect tab.texts(css(".campaign h3")) == ["1. Welcome", "2. Renewal"]
+  expect tab.count(css(".step small", text: "Not wired to a trigger")) == 5
+  expect headlines(tab) == ["0", "49", "917", "108", "0"]
+  tab.click("Undo")
+  expect headlines(tab) == alone_headlines
 }

@@ -1,6 +1,6 @@
 // What the page tests share.
 import json
-import test_tabs { BrowserTab, css, open_blank_tab, open_tab }
+import test_tabs { BrowserTab, css, open_blank_tab, open_tab, role, wait }
 import ./rules/plan { Plan, parse }
 
 // Opens the page as a first visit finds it, on "Designed alone".
@@ -62,6 +62,14 @@ pub fn drag_to_bare_canvas(tab: BrowserTab, piece: Str, x: F64 = 400.0) {
   tab.hover(css(piece))
   tab.pointer_down()
   tab.point_at(css("#canvas"), x, 500.0)
+}
+
+// Searches for the member under Members, and reads their row.
+pub fn member_row(tab: BrowserTab, name: Str) -> List<Text> {
+  tab.click(role(:tab, "Members"))
+  tab.type(css(".members input[type=search]"), name)
+  wait(1s)
+  tab.texts(css("tbody :is(th, td)"))
 }
 
 pub fn notices(tab: BrowserTab) -> List<Text> {

@@ -1,9 +1,7 @@
 import json
 import random
 import test_tabs { BrowserTab, css, open_tab }
-import ./helpers {
-  choose, choose_and_replace, headlines, open_with, save_unheard, saved_plan, set_cap, upload,
-}
+import ./helpers { choose, choose_and_replace, headlines, open_page, open_with, save_unheard, saved_plan, set_cap, upload }
 import ./rules/fixtures { joiners, plan_of, send, when }
 
 with test_tabs
@@ -51,6 +49,8 @@ test "a file that isn't a plan changes nothing" {
   expect saved_plan(tab) == mine()
 }
 
+fn is_asking(tab: BrowserTab) -> Bool { tab.count(css("dialog")) == 1 }
+
 fn offers_a_replaced_plan(tab: BrowserTab) -> Bool {
   tab.click("Examples")
   is_offered = tab.is_visible("My replaced plan")
@@ -58,6 +58,7 @@ fn offers_a_replaced_plan(tab: BrowserTab) -> Bool {
   is_offered
 }
 
+const together_headlines: List<Text> = ["4", "0", "1,085", "141", "0"]
 const with_a_cap_of_two: List<Text> = ["0", "45", "1,061", "506", "307"]
 const together_with_three: List<Text> = ["0", "0", "1,084", "164", "0"]
 
@@ -133,7 +134,7 @@ test "whatever two tabs do, each can bring back what it last replaced, and asks 
 
     if kind < 5 { continue }
     is_work_at_stake = before != wanted and before != Sample.blank.plan()
-    expect (tab.count(css("dialog")) == 1) == is_work_at_stake
+    expect is_asking(tab) == is_work_at_stake
     if is_work_at_stake {
       expect saved_plan(tab) == before
 
@@ -200,4 +201,32 @@ test "bringing a plan back over other work keeps that instead, and Undo and Redo
   set_cap(tab, 9)
   choose_and_replace(tab, "My replaced plan")
   expect saved_plan(tab) == wanted
+}
+
+test "a plan is the marketer's own only while it differs from every example, if just by a move" {
+  set_time_limit(120s)
+  tab = open_page()
+  for cap in [2, 4] { set_cap(tab, cap) }
+  choose(tab, "Designed together")
+  expect not is_asking(tab) and not offers_a_replaced_plan(tab)
+
+  tab.press_in(css("#card-28-face"), "down")
+  choose(tab, "Empty canvas")
+  expect is_asking(tab)
+  for button in ["Replace", "Undo"] { tab.click(button) }
+  choose(tab, "My replaced plan")
+  expect not is_asking(tab) and not tab.is_disabled("Redo")
+  expect headlines(tab) == together_headlines
+}
+
+test "if another tab changes the plan while the question is open, Replace keeps that newest plan" {
+  set_time_limit(120s)
+  (first, second) = (open_tab("/"), open_tab("/"))
+  set_cap(first, 2)
+  choose(first, "Designed together")
+  set_cap(second, 0)
+  first.click("Replace")
+  expect headlines(first) == together_headlines
+  choose(first, "My replaced plan")
+  expect not is_asking(first) and headlines(first) == ["0", "67", "0", "0", "1,302"]
 }

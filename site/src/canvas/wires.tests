@@ -68,3 +68,18 @@ test "each label is drawn within the room that it's given" {
 
   expect_nothing_hidden(tab)
 }
+
+fn middles_of_labels(tab: BrowserTab) -> List<(F64, F64)> {
+  tab.bounding_boxes(css(".count")).map(box => (box.x + box.width / 2.0, box.y + box.height / 2.0))
+}
+
+test "every number and end flag stays put as its count grows" {
+  tab = rewired(23, 7)
+  at_the_end = middles_of_labels(tab)
+  (day, crossed, crossing) = each((1, "0", "0"), (14, "49", "13"))
+  tab.type("Day", "{day}")
+  expect tab.texts(css("#count-14-next, #count-23-next")) == [crossed, crossing]
+  for index, (x, y) in middles_of_labels(tab) {
+    expect (x - at_the_end[index].0).abs() < 0.01 and (y - at_the_end[index].1).abs() < 0.01
+  }
+}

@@ -1,5 +1,5 @@
 import test_tabs { css }
-import ../helpers { fill_in, notices, open_with, saved_plan }
+import ../helpers { fill_in, headlines, notices, open_page, open_with, saved_plan }
 import ../rules/fixtures { joiners, members, never_comes, plan_of, send, subscribed_until, when }
 import ../rules/plan { Plan }
 import ../rules/step { Event }
@@ -140,6 +140,35 @@ test "a number that's out of range is refused with the range, whose ends are acc
     fill_in(tab, field, "{fitting}")
     expect notices(tab) == [] and saved_plan(tab) != before
   }
+}
+
+test "the whole page runs with a trigger's and a condition's numbers at their limits" {
+  tab = open_page()
+  tab.click(css("#card-21-face"))
+  fill_in(tab, "Days before renewal", "31")
+  expect notices(tab) == ["Choose from 1 to 30 days."] and tab.value("Days before renewal") == "7"
+  fill_in(tab, "Days before renewal", "30")
+
+  tab.click(css("#card-4-face"))
+  fill_in(tab, "At least this many", "50")
+  fill_in(tab, "Days to look back", "30")
+  expect tab.texts(css("#card-4 strong")) == ["50 workouts in the last 30 days?"]
+  expect tab.texts(css("#count-4-next, #count-4-otherwise, #count-21-next"))
+    == ["Yes 0", "No 125", "234"]
+  expect headlines(tab) == ["142", "53", "1,449", "637", "99"]
+}
+
+test "a span is shown in days whenever it's whole days, and a unit that makes it too long is refused" {
+  tab = open_with(plan_of([[:wait(23)]]))
+  tab.click(css("#card-10-face"))
+  fill_in(tab, "Wait for", "24")
+  expect (tab.value("Wait for"), tab.value("Unit")) == ("1", "days")
+
+  tab.type("Unit", "hours")
+  fill_in(tab, "Wait for", "61")
+  tab.type("Unit", "days")
+  expect notices(tab) == ["Choose from 1 hour to 60 days."]
+  expect tab.value("Unit") == "hours" and saved_plan(tab).card(10).step == :wait(61)
 }
 
 test "a blank name or subject is refused, and the page says why" {

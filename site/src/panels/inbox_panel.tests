@@ -1,10 +1,7 @@
 import test_tabs { BrowserTab, css }
-import ../helpers { headlines, open_with, set_cap }
+import ../helpers { headlines, member_row, open_page, open_with, set_cap }
 import ../rules/editing
-import ../rules/fixtures {
-  evening_nudge, idler, joiners, lapse, members, plan_of, run_end, send, subscribed_until, ten_on,
-  when, working_out_on,
-}
+import ../rules/fixtures { evening_nudge, idler, joiners, lapse, members, plan_of, repeating_comeback, run_end, send, subscribed_until, ten_on, when, working_out_on }
 import ../rules/member { Member }
 import ../rules/plan { Plan }
 import ../rules/policy { Policy }
@@ -233,5 +230,52 @@ test "an inbox says that quiet hours or the cap stopped a message in its last ho
     "Held 1 hour behind Comeback, which has a higher priority.",
     "It was dropped, since it may wait no longer than that.",
     "In its last hour, it was stopped by the weekly cap, after 2 from Welcome and 2 from Comeback.",
+  ]
+}
+
+test "a message that's still held gives when it was due, and its reasons so far" {
+  tab = open_page()
+  tab.type("Day", "20")
+  expect headlines(tab) == ["9", "0", "461", "97", "25"]
+  tab.click("Amir Ito")
+  expect tab.texts(css(".fate-held :is(strong, .fate, small, .reason)")) == [
+    "You renew next week",
+    "Still held",
+    "Renewal · due day 19, Fri 17:00",
+    "Held 1 hour behind Comeback, which has a higher priority.",
+    "Held 1 day 6 hours by the weekly cap, after 2 from Welcome and 2 from Comeback.",
+  ]
+
+  expect member_row(tab, "Amir Ito") == ["Amir Ito", "", "Pestered", "5", "1", "0", "2 days"]
+}
+
+test "a cap of none drops every message, and an inbox says that it allows none" {
+  tab = open_page()
+  set_cap(tab, 0)
+  expect headlines(tab) == ["0", "67", "0", "0", "1,302"]
+  tab.click("Ada Costa")
+  expect tab.texts(css(".letter .fate")) == List.filled(7, Text("Dropped"))
+  expect tab.texts(css(".letter:first-child :is(strong, small, .reason)")) == [
+    "Welcome aboard!",
+    "Welcome · day 17, Wed 09:00",
+    "Held 2 days by the weekly cap, which allows no messages.",
+    "It was dropped, since it may wait no longer than that.",
+    "In its last hour, it was stopped by the weekly cap, which allows no messages.",
+  ]
+}
+
+test "a later entry's dropped messages say who had used the cap in their last hour" {
+  tab = open_with(repeating_comeback())
+  set_cap(tab, 2)
+  expect headlines(tab) == ["0", "44", "1,270", "550", "379"]
+  tab.click("Bea Lopez")
+  ending = "In its last hour, it was stopped by the weekly cap, after 2 from Renewal."
+  expect tab.texts(css(".fate-dropped :is(strong, small, .reason:last-child)")) == [
+    "We miss you",
+    "Comeback, 2nd time · day 20, Sat 19:00",
+    ending,
+    "Save your streak",
+    "Comeback, 2nd time · day 24, Wed 19:00",
+    ending,
   ]
 }

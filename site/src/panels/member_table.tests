@@ -1,5 +1,5 @@
-import test_tabs { BrowserTab, css, role, wait }
-import ../helpers { open_page, open_with }
+import test_tabs { BrowserTab, css, role }
+import ../helpers { member_row, open_page, open_with }
 import ../rules/fixtures { idler, plan_of, run_end, send, when }
 
 with test_tabs
@@ -9,12 +9,9 @@ test "a member can be found by name, and their row and inbox agree" {
     [when(:joins), send("A"), send("B"), send("C")],
     [when(:joins), send("D", patience: 1), send("E", patience: 1), send("F")],
   ]))
-  tab.click(role(:tab, "Members"))
-  tab.type(css(".members input[type=search]"), idler.name)
-  wait(1s)
 
   silence = "{(run_end - (idler.joined_at + 3)) / 24} days"
-  expect tab.texts(css("tbody :is(th, td)"))
+  expect member_row(tab, idler.name)
     == [idler.name, "", "Pestered and forgotten", "4", "1", "2", silence]
   expect tab.count(css(".strip .sent")) == 4 and tab.count(css(".strip .workout")) == 0
   tab.click(css(".row-link"))

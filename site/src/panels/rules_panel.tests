@@ -1,8 +1,6 @@
 import test_tabs { css }
 import ../helpers { open_with }
-import ../rules/fixtures {
-  joiners, never_comes, plan_of, rivals, run_end, send, subscribed_until, when,
-}
+import ../rules/fixtures { joiners, never_comes, plan_of, rivals, run_end, send, subscribed_until, when }
 
 with test_tabs
 

@@ -1,8 +1,6 @@
 import ./crowd
 import ./editing
-import ./fixtures {
-  evening_nudge, joining_at, members, newcomer, on_joining, plan_of, run_end, send, when,
-}
+import ./fixtures { evening_nudge, joining_at, members, newcomer, on_joining, plan_of, run_end, send, when }
 import ./member { Member }
 import ./policy { Policy }
 import ./random_fixtures { busy_plan, timed_plan }

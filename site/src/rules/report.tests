@@ -1,8 +1,6 @@
 import ./crowd
 import ./editing
-import ./fixtures {
-  evening_welcome, never_comes, newcomer, plan_of, repeating_comeback, run_end, send, when,
-}
+import ./fixtures { evening_welcome, members, never_comes, newcomer, plan_of, repeating_comeback, run_end, send, when }
 import ./samples { Sample }
 
 fn four_members() -> Report {
@@ -10,14 +8,14 @@ fn four_members() -> Report {
     [when(:joins), send("A"), send("B")],
     [when(:nears_renewal(1)), send("C", patience: 1), send("D")],
   ])
-  members = [
+  people = [
     Member { ..newcomer, renews_at: 20, workouts: [300] },  // Gets A, B and D, and loses C.
     Member { ..newcomer, renews_at: never_comes },
     Member { ..newcomer, renews_at: never_comes, joined_at: 20 },
     Member { ..newcomer, renews_at: never_comes, joined_at: -99 },  // Gets nothing.
   ]
 
-  Report(plan, members, Tolerance {}, 600)
+  Report(plan, people, Tolerance {}, 600)
 }
 
 expect four_members().totals()
@@ -62,9 +60,16 @@ expect totals_of(repeating_comeback(), 1)
   == Totals { pestered: 62, forgotten: 41, sent: 1616, delayed: 357, dropped: 81 }
 
 test "a welcome that's set to 17:00 reaches every new member at that time" {
-  report = Report(evening_welcome(), crowd.invent(1), Tolerance {}, run_end)
+  report = Report(evening_welcome(), members, Tolerance {}, run_end)
   welcomes = report.stories.flat_map(story => story.mailbox.sent).filter(it => it.letter.card == 2)
   expect welcomes.size == 126 and welcomes.all(it => it.at % 24 == 17 and not it.is_late())
   expect report.totals()
     == Totals { pestered: 53, forgotten: 43, sent: 1327, delayed: 281, dropped: 77 }
+}
+
+test "a time inside quiet hours with a short hold drops every one of that card's messages" {
+  var plan = Sample.alone.plan()
+  editing.set_step(edit plan, 12, send("We miss you", patience: 2, at: 5))
+  flow = Report(plan, members, Tolerance {}, run_end).traffic.at(12)
+  expect (flow.sent, flow.dropped) == (0, 260)
 }
