@@ -28,7 +28,7 @@ only in Chromium.
 - **Examples** has a better plan to compare with. The browser keeps just one plan, so the page asks
   before it replaces yours, and then offers yours there as "My replaced plan". A plan can be
   downloaded and opened again.
-- **Keys:** Ctrl+Z undoes, and Escape cancels a drag or an entry. Delete or Backspace removes the
+- **Keys:** Ctrl+Z undoes, and Escape cancels a drag or typing. Delete or Backspace removes the
   selected card and says so, but not while a menu or a question is open, or under Members. The arrows
   move the card that has the focus, or the view if the canvas has it.
 
@@ -55,7 +55,7 @@ Sending:
 - Each hour that a message is held has a true reason noted: quiet hours, a full cap, or a higher
   priority that went in that hour.
 - A message whose hold runs out has a true reason for that last hour too: the cap if it was full, else
-  quiet hours, else the campaign that went instead. That claim is on `inbox.entries`.
+  quiet hours, else the campaign that went instead. That claim is on `inbox.lines`.
 
 Entering and leaving:
 
@@ -118,7 +118,7 @@ before it saves a change, and before each run. If it isn't, that change or run e
   back a replaced plan asks before it overwrites any. Two tabs take random turns at that.
 - That the page runs the current plan up to the chosen day, and all that it draws. Page tests work
   the controls by mouse, finger and keys. They read back the figures and drawings, and what each
-  field says when it refuses an entry. Of the labels under Members in a narrow window, they can check
+  field says when it refuses a value. Of the labels under Members in a narrow window, they can check
   only that there's room for them.
 
 ## Entering a campaign again

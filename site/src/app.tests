@@ -31,12 +31,12 @@ test "three entries for Comeback change the whole page, until that's undone" {
   expect headlines(tab) == with_repeats and tab.is_visible(about_passes)
   expect tab.texts(css(".campaign.tone-1 span"))
     == ["260 entered", "441 entries", "12 waiting", "104 finished", "144 removed"]
-  expect tab.count(css(".entries")) == 1
+  expect tab.count(css(".entry-count")) == 1
   expect tab.texts(css("#count-11-next")) == ["441"]
 
   tab.click("Undo")
   expect headlines(tab) == alone_headlines
-  expect tab.count(css(".entries")) == 0 and not tab.is_visible(about_passes)
+  expect tab.count(css(".entry-count")) == 0 and not tab.is_visible(about_passes)
 }
 
 test "nobody enters Comeback twice once it starts when they join" {
@@ -45,7 +45,7 @@ test "nobody enters Comeback twice once it starts when they join" {
   tab.type("Starts when a member", "Joins")
   tab.click("Done")
   expect tab.texts(css("#count-1-next, #count-11-next")) == ["126", "126"]
-  expect tab.count(css(".entries")) == 0 and not tab.is_visible(about_passes)
+  expect tab.count(css(".entry-count")) == 0 and not tab.is_visible(about_passes)
 }
 
 const with_evening_welcome: List<Text> = ["53", "43", "1,327", "281", "77"]

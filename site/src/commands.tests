@@ -1,5 +1,8 @@
 import test_tabs { BrowserTab, css, role }
-import ./helpers { alone_headlines, choose, drag_to_bare_canvas, headlines, open_page, open_with, save_unheard, saved_plan }
+import ./helpers {
+  alone_headlines, choose, drag_to_bare_canvas, headlines, open_page, open_with, save_unheard,
+  saved_plan,
+}
 import ./rules/fixtures { plan_of, send, when }
 import ./rules/plan { Plan }
 

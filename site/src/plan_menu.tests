@@ -1,7 +1,10 @@
 import json
 import random
 import test_tabs { BrowserTab, css, open_tab }
-import ./helpers { choose, choose_and_replace, headlines, open_page, open_with, save_unheard, saved_plan, set_cap, upload }
+import ./helpers {
+  choose, choose_and_replace, headlines, open_page, open_with, save_unheard, saved_plan, set_cap,
+  upload,
+}
 import ./rules/fixtures { joiners, plan_of, send, when }
 
 with test_tabs

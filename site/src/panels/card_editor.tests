@@ -6,12 +6,12 @@ import ../rules/step { Event }
 
 with test_tabs
 
-fn line() -> Plan {
+fn chain() -> Plan {
   plan_of([[when(:joins), :wait(2), :condition(:worked_out(1, 7)), send("Hi")]])
 }
 
 test "a trigger can be renamed, and given another event and an exit" {
-  tab = open_with(line())
+  tab = open_with(chain())
   tab.click(css("#card-10-face"))
   fill_in(tab, "Campaign name", "Milestone")
   tab.type("Starts when a member", "Reaches a workout count")
@@ -47,7 +47,7 @@ test "only a lapse or a workout count can repeat, and any other event takes the 
 }
 
 test "a condition splits the members between its wires" {
-  tab = open_with(line())
+  tab = open_with(chain())
   tab.click(css("#card-12-face"))
   tab.type("Ask about", "Membership")
   expect tab.texts(css("#count-12-next, #count-12-otherwise")) == ["Yes {joiners.size}", "No 0"]
@@ -92,7 +92,7 @@ test "cards that look alike can be told apart when choosing where a wire goes" {
 }
 
 test "a wait keeps its length when it's given one that makes no sense" {
-  tab = open_with(line())
+  tab = open_with(chain())
   tab.click(css("#card-11-face"))
   tab.type("Unit", "days")
   for nonsense in ["0", "61", "-3", "", "999999999999999"] { fill_in(tab, "Wait for", nonsense) }
@@ -173,15 +173,15 @@ test "a span is shown in days whenever it's whole days, and a unit that makes it
 
 test "a blank name or subject is refused, and the page says why" {
   (card, field, kept) = each((10, "Campaign name", "Campaign"), (13, "Subject", "Hi"))
-  tab = open_with(line())
+  tab = open_with(chain())
   tab.click(css("#card-{card}-face"))
   fill_in(tab, field, each("", " "))
   expect notices(tab) == ["Give it a name."]
-  expect tab.value(field) == kept and saved_plan(tab) == line()
+  expect tab.value(field) == kept and saved_plan(tab) == chain()
 }
 
 test "a subject is kept when another card is clicked, unless it's blank" {
-  tab = open_with(line())
+  tab = open_with(chain())
   for subject in ["Hello", " "] {
     tab.click(css("#card-13-face"))
     tab.type("Subject", subject)

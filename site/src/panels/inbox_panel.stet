@@ -4,7 +4,7 @@ import icons { Icon }
 import ../looks { IconButton, MoodIcon, tone }
 import ../rules/clock { day, day_number, moment_text, span_text }
 import ../rules/diary
-import ../rules/inbox { Entry }
+import ../rules/inbox { Line }
 import ../rules/journey { Journey }
 import ../rules/step { Trigger }
 import ../rules/story { Story }
@@ -34,7 +34,7 @@ pub view InboxPanel(index: Size) {
     </p>
     <Calendar days={diary.days(@story, @verdict)}/>
   </section>
-  <Messages story={@story}/>
+  <Inbox story={@story}/>
   <Journeys story={@story}/>
 }
 
@@ -69,31 +69,31 @@ view Browse(index: Size) {
   </nav>
 }
 
-view Messages(story: Story) {
-  live entries = inbox.entries(story.mailbox, design.logic)
+view Inbox(story: Story) {
+  live lines = inbox.lines(story.mailbox, design.logic)
 
   <section>
     <h2>"Inbox"</h2>
-    if @entries.is_empty() {
+    if @lines.is_empty() {
       <p class="hint">"No campaign has tried to write to this member."</p>
     }
     <ol>
-      for position, entry in @entries key position { <Message entry={entry} story={story}/> }
+      for position, line in @lines key position { <InboxLine line={line} story={story}/> }
     </ol>
   </section>
 }
 
-view Message(entry: Entry, story: Story) {
-  sender = run.report.campaigns[entry.letter.rank].trigger
+view InboxLine(line: Line, story: Story) {
+  sender = run.report.campaigns[line.letter.rank].trigger
 
-  <li class="letter {tone(sender.hue)} fate-{entry.fate.name}">
-    <strong>{design.current.card(entry.letter.card).step.title()}</strong>
-    <span class="fate">{entry.fate.label}</span>
+  <li class="letter {tone(sender.hue)} fate-{line.fate.name}">
+    <strong>{design.current.card(line.letter.card).step.title()}</strong>
+    <span class="fate">{line.fate.label}</span>
     <small>
-      <b>{entry_name(sender.name, entry.letter.entry_index)}</b>
-      if entry.fate == :held { " · due " } else { " · " }{shown_time(entry)}
+      <b>{entry_name(sender.name, line.letter.entry_index)}</b>
+      if line.fate == :held { " · due " } else { " · " }{shown_time(line)}
     </small>
-    for position, reason in entry.reasons(story.mailbox, run.report.campaigns) key position {
+    for position, reason in line.reasons(story.mailbox, run.report.campaigns) key position {
       <p class="reason">{reason}</p>
     }
   </li>
@@ -124,8 +124,8 @@ view Entries(trigger: Trigger, journeys: [Journey], story: Story) {
   }
 }
 
-fn shown_time(entry: Entry) -> Text {
-  moment_text(if entry.fate == :held { entry.letter.due } else { entry.at })
+fn shown_time(line: Line) -> Text {
+  moment_text(if line.fate == :held { line.letter.due } else { line.at })
 }
 
 fn biography(story: Story) -> Text {

@@ -1,7 +1,10 @@
 import test_tabs { BrowserTab, css }
 import ../helpers { headlines, member_row, open_page, open_with, set_cap }
 import ../rules/editing
-import ../rules/fixtures { evening_nudge, idler, joiners, lapse, members, plan_of, repeating_comeback, run_end, send, subscribed_until, ten_on, when, working_out_on }
+import ../rules/fixtures {
+  evening_nudge, idler, joiners, lapse, members, plan_of, repeating_comeback, run_end, send,
+  subscribed_until, ten_on, when, working_out_on,
+}
 import ../rules/member { Member }
 import ../rules/plan { Plan }
 import ../rules/policy { Policy }

@@ -10,8 +10,8 @@
 }
 
 h3 { margin: 0; color: var(--tone); font-size: 14px; overflow-wrap: anywhere }
-.entered, .entries, .ledger { color: var(--muted-foreground); font-size: 12px; font-variant-numeric: tabular-nums }
-.entries { grid-column: 1 / -1; justify-self: end; margin-top: -7px }
+.entered, .entry-count, .ledger { color: var(--muted-foreground); font-size: 12px; font-variant-numeric: tabular-nums }
+.entry-count { grid-column: 1 / -1; justify-self: end; margin-top: -7px }
 
 .waiting { --share: color-mix(in oklab, var(--tone) 45%, var(--card)) }
 .finished { --share: var(--tone) }

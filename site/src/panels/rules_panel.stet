@@ -43,8 +43,8 @@ view CampaignRow(campaign: Campaign) {
   <div class="campaign {tone(campaign.trigger.hue)}">
     <h3>"{rank + 1}. {campaign.trigger.name}"</h3>
     <span class="entered">"{ledger.entered} entered"</span>
-    if ledger.entries > ledger.entered {
-      <span class="entries">"{ledger.entries.with_commas()} entries"</span>
+    if ledger.entry_count > ledger.entered {
+      <span class="entry-count">"{ledger.entry_count.with_commas()} entries"</span>
     }
     <div class="shares" aria-hidden="true">
       <i class="waiting" style.flex-grow={ledger.waiting}></i>

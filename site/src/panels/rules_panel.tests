@@ -1,6 +1,8 @@
 import test_tabs { css }
 import ../helpers { open_with }
-import ../rules/fixtures { joiners, never_comes, plan_of, rivals, run_end, send, subscribed_until, when }
+import ../rules/fixtures {
+  joiners, never_comes, plan_of, rivals, run_end, send, subscribed_until, when,
+}
 
 with test_tabs
 

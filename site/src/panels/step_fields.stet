@@ -3,7 +3,7 @@ import widgets/toasts
 import ../rules/clock { day, time_text }
 import ../rules/member { Membership }
 import ../rules/step {
-  Days, Entries, Event, Hours, Message, Question, RestDays, Step, Times, Title, Trigger,
+  Days, MostEntries, Event, Hours, Message, Question, RestDays, Step, Times, Title, Trigger,
 }
 
 table EventKind | label: Str                | usual: Event {
@@ -96,12 +96,12 @@ view TriggerFields(trigger: Trigger, on.set: Trigger) {
 }
 
 view RepeatFields(trigger: Trigger, on.set: Trigger) {
-  fn enter_most(number: Int) {
-    most_entries = Entries.of(number) else return refuse(step.entries_advice)
+  fn submit_most(number: Int) {
+    most_entries = MostEntries.of(number) else return refuse(step.most_entries_advice)
     on.set(Trigger { ..trigger, most_entries })
   }
 
-  fn enter_rest(number: Int) {
+  fn submit_rest(number: Int) {
     rest_days = RestDays.of(number) else return refuse(step.rest_advice)
     on.set(Trigger { ..trigger, rest_days })
   }
@@ -110,14 +110,14 @@ view RepeatFields(trigger: Trigger, on.set: Trigger) {
     <NumberField
       label="Most entries"
       number={trigger.most_entries}
-      advice={step.entries_advice}
-      on.enter={enter_most(value)}
+      advice={step.most_entries_advice}
+      on.set={submit_most(value)}
     />
     <NumberField
       label="Days of rest"
       number={trigger.rest_days}
       advice={step.rest_advice}
-      on.enter={enter_rest(value)}
+      on.set={submit_rest(value)}
     />
   </div>
   <p class="hint">
@@ -195,27 +195,27 @@ view MessageFields(message: Message, on.set: Message) {
 view TitleField(label: Str, title: Title, on.set: Title) {
   live shown: Text = title
 
-  fn enter(typed: Text) {
+  fn submit(typed: Text) {
     if Title.of(typed) is some(chosen) { on.set(chosen) } else { refuse(step.title_advice) }
   }
 
-  <label>{label} <input maxlength="60" value={@shown} on.change={enter(value)}/></label>
+  <label>{label} <input maxlength="60" value={@shown} on.change={submit(value)}/></label>
 }
 
 view DaysField(label: Str, days: Days, on.set: Days) {
-  fn enter(number: Int) {
+  fn submit(number: Int) {
     if Days.of(number) is some(chosen) { on.set(chosen) } else { refuse(step.days_advice) }
   }
 
-  <NumberField label={label} number={days} advice={step.days_advice} on.enter={enter(value)}/>
+  <NumberField label={label} number={days} advice={step.days_advice} on.set={submit(value)}/>
 }
 
 view TimesField(label: Str, times: Times, on.set: Times) {
-  fn enter(number: Int) {
+  fn submit(number: Int) {
     if Times.of(number) is some(chosen) { on.set(chosen) } else { refuse(step.times_advice) }
   }
 
-  <NumberField label={label} number={times} advice={step.times_advice} on.enter={enter(value)}/>
+  <NumberField label={label} number={times} advice={step.times_advice} on.set={submit(value)}/>
 }
 
 view SpanField(label: Str, hours: Hours, on.set: Hours) {
@@ -235,7 +235,7 @@ view SpanField(label: Str, hours: Hours, on.set: Hours) {
       label={label}
       number={@amount}
       advice={step.hours_advice}
-      on.enter={set_span(value, @unit)}
+      on.set={set_span(value, @unit)}
     />
     <label>
       "Unit"
@@ -246,16 +246,16 @@ view SpanField(label: Str, hours: Hours, on.set: Hours) {
   </div>
 }
 
-// The field holds text and has no limits of its own, or else Stet or the browser would refuse an
-// entry first, in words that don't give the range.
-view NumberField(label: Str, number: Int, advice: Str, on.enter: Int) {
+// The field holds text and has no limits of its own, or else Stet or the browser would refuse a
+// number first, in words that don't give the range.
+view NumberField(label: Str, number: Int, advice: Str, on.set: Int) {
   live shown: Text = "{number}"
 
-  fn enter(typed: Str) {
-    if typed.to_int() is some(entered) { on.enter(entered) } else { refuse(advice) }
+  fn submit(typed: Str) {
+    if typed.to_int() is some(whole) { on.set(whole) } else { refuse(advice) }
   }
 
-  <label>{label} <input type="number" step="any" value={@shown} on.change={enter(value)}/></label>
+  <label>{label} <input type="number" step="any" value={@shown} on.change={submit(value)}/></label>
 }
 
 fn refuse(advice: Str) { toasts.show(advice, kind: :warning) }

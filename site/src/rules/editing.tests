@@ -3,17 +3,17 @@ import ./plan { Branch }
 import ./random_fixtures { busy_plan }
 import ./samples { Sample }
 
-fn line() -> Plan { plan_of([[when(:joins), :wait(1), send("Hi")]]) }
+fn chain() -> Plan { plan_of([[when(:joins), :wait(1), send("Hi")]]) }
 
-expect refusal(line(), Outlet { card: 12 }, 10) == :into_trigger
-expect refusal(line(), Outlet { card: 12 }, 11) == :endless
-expect refusal(line(), Outlet { card: 12 }, 12) == :endless
-expect refusal(line(), Outlet { card: 10 }, 12) is none
+expect refusal(chain(), Outlet { card: 12 }, 10) == :into_trigger
+expect refusal(chain(), Outlet { card: 12 }, 11) == :endless
+expect refusal(chain(), Outlet { card: 12 }, 12) == :endless
+expect refusal(chain(), Outlet { card: 10 }, 12) is none
 
 test "only a condition can be given a wire for No" {
-  var plan = line()
+  var plan = chain()
   connect(edit plan, Outlet { card: 11, branch: :otherwise }, 12)
-  expect plan == line()
+  expect plan == chain()
 }
 
 test "a wire is made unless that would leave the plan unsound, and nothing else changes" {
@@ -40,13 +40,13 @@ test "removing a card leads both kinds of wire on to its follower, which for a c
 }
 
 test "an inserted card takes its follower's place, and removing it mends the wire" {
-  var plan = line()
+  var plan = chain()
   insert(edit plan, Outlet { card: 10 }, :message)
   expect plan.cards.map(card => (card.id, card.next)) == [(10, 1), (11, 12), (12, none), (1, 11)]
   expect plan.cards.map(card => card.spot.y) == [0, 120 + row_pitch, 240 + row_pitch, 120]
 
   remove(edit plan, 1)
-  expect plan.without_layout() == line().without_layout()
+  expect plan.without_layout() == chain().without_layout()
 }
 
 test "a new campaign has the lowest priority, a color of its own and a free spot" {

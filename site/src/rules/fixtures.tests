@@ -6,7 +6,7 @@ import ./member { Member }
 import ./plan { Card, Plan, Spot }
 import ./policy { Cap, Policy }
 import ./samples { Sample }
-import ./step { Entries, Event, Hours, Message, RestDays, Step, Title, Trigger }
+import ./step { MostEntries, Event, Hours, Message, RestDays, Step, Title, Trigger }
 
 // The first hour after the eight weeks.
 pub const run_end = 56 * 24
@@ -50,7 +50,7 @@ pub fn when(
   event: Event,
   name: Title = "Campaign",
   ends_on_workout: Bool = false,
-  most_entries: Entries = 1,
+  most_entries: MostEntries = 1,
   rest_days: RestDays = 7,
 ) -> Step {
   :trigger(Trigger { name, hue: 0, event, ends_on_workout, most_entries, rest_days })

@@ -12,9 +12,9 @@ pub table Fate | label: Str {
   scheduled    | "Scheduled"
 }
 
-// `at` is when the letter met its fate, or the present if it's still held, or its time if it's
-// scheduled. If its hold ran out, `last_obstacle` is what stopped it in that hour.
-pub data Entry {
+// One line of an inbox. `at` is when the letter met its fate, or the present if it's still held, or
+// its time if it's scheduled. If its hold ran out, `last_obstacle` is what stopped it in that hour.
+pub data Line {
   letter: Letter,
   fate: Fate,
   at: Hour,
@@ -22,28 +22,28 @@ pub data Entry {
   last_obstacle: Obstacle? = none,
 }
 
-pub fn entries(mailbox: Mailbox, plan: Plan) -> List<Entry> {
+pub fn lines(mailbox: Mailbox, plan: Plan) -> List<Line> {
   // Every dropped letter is listed, with when and why.
   claim every drop in mailbox.dropped {
-    any entry in result {
-      entry.letter == drop.letter and entry.at == drop.at and entry.drop_reason == drop.reason
+    any line in result {
+      line.letter == drop.letter and line.at == drop.at and line.drop_reason == drop.reason
     }
   }
 
   // A letter whose hold ran out has the true reason for its last hour, and no other has one. That
   // hour is always closed to it, by `Story.drops_as_a_last_resort`.
-  claim every entry in result {
-    if entry.drop_reason == :expired and mailbox.was_closed_to(entry.letter.rank, entry.at) {
-      entry.last_obstacle is some(obstacle)
-        and mailbox.was_closed_by(obstacle, entry.letter.rank, entry.at)
+  claim every line in result {
+    if line.drop_reason == :expired and mailbox.was_closed_to(line.letter.rank, line.at) {
+      line.last_obstacle is some(obstacle)
+        and mailbox.was_closed_by(obstacle, line.letter.rank, line.at)
     } else {
-      entry.last_obstacle is none
+      line.last_obstacle is none
     }
   }
 
   sent = mailbox.sent.map(message => {
     fate: Fate = if message.is_late() { :late } else { :on_time }
-    Entry { letter: message.letter, fate, at: message.at }
+    Line { letter: message.letter, fate, at: message.at }
   })
 
   dropped = mailbox.dropped.map(drop => {
@@ -53,7 +53,7 @@ pub fn entries(mailbox: Mailbox, plan: Plan) -> List<Entry> {
       none
     }
 
-    Entry {
+    Line {
       letter: drop.letter,
       fate: :dropped,
       at: drop.at,
@@ -64,16 +64,16 @@ pub fn entries(mailbox: Mailbox, plan: Plan) -> List<Entry> {
 
   // A letter that follows one sent in the last hour isn't due yet, so nothing has held it.
   overdue = mailbox.held.filter(letter => letter.due < mailbox.now)
-  held = overdue.map(letter => Entry { letter, fate: :held, at: mailbox.now })
+  held = overdue.map(letter => Line { letter, fate: :held, at: mailbox.now })
 
   scheduled = mailbox.held
     .filter(letter => letter.due >= mailbox.now and plan.send_time_at(letter.card) is not none)
-    .map(letter => Entry { letter, fate: :scheduled, at: letter.due })
+    .map(letter => Line { letter, fate: :scheduled, at: letter.due })
 
-  (dropped + sent + held + scheduled).sorted_by(entry => entry.at)
+  (dropped + sent + held + scheduled).sorted_by(line => line.at)
 }
 
-pub fn Entry.reasons(self, mailbox: Mailbox, campaigns: [Campaign]) -> List<Text> {
+pub fn Line.reasons(self, mailbox: Mailbox, campaigns: [Campaign]) -> List<Text> {
   var reasons = List<Text>()
   for position, hold in @letter.holds {
     end = @letter.holds.get(position + 1)?.since else @at

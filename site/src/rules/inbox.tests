@@ -1,6 +1,8 @@
 import ./crowd
 import ./editing
-import ./fixtures { evening_nudge, joining_at, members, newcomer, on_joining, plan_of, run_end, send, when }
+import ./fixtures {
+  evening_nudge, joining_at, members, newcomer, on_joining, plan_of, run_end, send, when,
+}
 import ./member { Member }
 import ./policy { Policy }
 import ./random_fixtures { busy_plan, timed_plan }
@@ -20,8 +22,8 @@ fn told(member: Member, until: Hour) -> List<Text> {
 
 fn told_under(plan: Plan, member: Member, until: Hour) -> List<Text> {
   mailbox = run(plan, member, until).mailbox
-  entries(mailbox, plan).flat_map(entry => {
-    ["{entry.fate.label} at {entry.at}"] + entry.reasons(mailbox, plan.campaigns())
+  lines(mailbox, plan).flat_map(line => {
+    ["{line.fate.label} at {line.at}"] + line.reasons(mailbox, plan.campaigns())
   })
 }
 
@@ -49,7 +51,7 @@ expect told(Member { ..newcomer, workouts: [20] }, 99).last()
 
 test "a message that isn't due yet isn't listed as held" {
   plan = plan_of([[when(:joins), send("A"), send("B")]])
-  expect entries(run(plan, newcomer, 11).mailbox, plan).map(entry => entry.fate) == [:on_time]
+  expect lines(run(plan, newcomer, 11).mailbox, plan).map(line => line.fate) == [:on_time]
 }
 
 test "a message with a time is scheduled until that hour is played, and then sent on time" {
@@ -82,16 +84,16 @@ test "every hour that a message lost has a reason, and the reason is true" {
   plan = each(busy_plan(seed), timed_plan(seed))
   for member in crowd.invent(seed)[..40] {
     mailbox = run(plan, member, 1000).mailbox
-    for entry in entries(mailbox, plan) {
-      expect entry.reasons(mailbox, plan.campaigns()).is_empty()
-        == (entry.fate is :on_time | :scheduled)
-      for hour in entry.letter.due..entry.at {
-        hold = entry.letter.holds.last_where(it => it.since <= hour) else panic("no reason")
+    for line in lines(mailbox, plan) {
+      expect line.reasons(mailbox, plan.campaigns()).is_empty()
+        == (line.fate is :on_time | :scheduled)
+      for hour in line.letter.due..line.at {
+        hold = line.letter.holds.last_where(it => it.since <= hour) else panic("no reason")
         expect match hold.obstacle {
           :quiet_hours => plan.policy.is_quiet(hour)
           :cap_reached => mailbox.sent.count(it => 0 < hour - it.at < 168) == plan.policy.weekly_cap
           :outranked(rank) => {
-            rank < entry.letter.rank
+            rank < line.letter.rank
               and mailbox.sent.any(it => it.at == hour and it.letter.rank == rank)
           }
         }
@@ -128,10 +130,10 @@ fn checked_endings(plan: Plan, people: [Member]) -> List<Text> {
   var endings = List<Text>()
   for member in people {
     mailbox = run(plan, member, run_end).mailbox
-    for entry in entries(mailbox, plan) {
-      reasons = entry.reasons(mailbox, plan.campaigns())
-      if entry.drop_reason == :expired {
-        expect reasons.last() == true_ending(mailbox, plan, entry.at)
+    for line in lines(mailbox, plan) {
+      reasons = line.reasons(mailbox, plan.campaigns())
+      if line.drop_reason == :expired {
+        expect reasons.last() == true_ending(mailbox, plan, line.at)
         endings.push(reasons[reasons.size - 1])
       } else {
         expect not reasons.any(reason => reason.contains("last hour"))

@@ -364,7 +364,7 @@ test "every figure in a report is what counting up the models gives" {
   days = tally.sent_by_day(report.stories, 4)
   for rank in 0..4 {
     ledger = report.ledgers[rank]
-    expect ledger.entries == models.sum(model => model.entries(rank).size)
+    expect ledger.entry_count == models.sum(model => model.entries(rank).size)
     expect [ledger.waiting, ledger.finished, ledger.removed]
       == Status.all.map(status => Int(models.count(model => model.walkers[rank].status == status)))
     for index in 0..56 {

@@ -71,7 +71,7 @@ pub fn Report.new(plan: Plan, members: [Member], tolerance: Tolerance, until: Ho
   }
 
   claim every rank, ledger in result.ledgers {
-    ledger.entries == result.stories.sum(story => story.journeys[rank].size)
+    ledger.entry_count == result.stories.sum(story => story.journeys[rank].size)
   }
 
   campaigns = plan.campaigns()

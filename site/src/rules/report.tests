@@ -1,6 +1,8 @@
 import ./crowd
 import ./editing
-import ./fixtures { evening_welcome, members, never_comes, newcomer, plan_of, repeating_comeback, run_end, send, when }
+import ./fixtures {
+  evening_welcome, members, never_comes, newcomer, plan_of, repeating_comeback, run_end, send, when,
+}
 import ./samples { Sample }
 
 fn four_members() -> Report {

@@ -10,16 +10,16 @@ pub type Title = Text where not it.is_blank()
 pub type Days = Int where 1 <= it <= history_days
 pub type Times = Int where 1 <= it <= 50
 pub type Hours = Int where 1 <= it <= 60 * day
-pub type Entries = Int where 1 <= it <= 10
+pub type MostEntries = Int where 1 <= it <= 10
 pub type RestDays = Int where 1 <= it <= 30
 pub type Hue = Int where 0 <= it < hue_count
 
-// What the marketer is told when an entry doesn't fit one of those types.
+// What the marketer is told when what they type doesn't fit one of those types.
 pub const title_advice = "Give it a name."
 pub const days_advice = "Choose from 1 to 30 days."
 pub const times_advice = "Choose a number from 1 to 50."
 pub const hours_advice = "Choose from 1 hour to 60 days."
-pub const entries_advice = "Choose from 1 to 10 entries."
+pub const most_entries_advice = "Choose from 1 to 10 entries."
 pub const rest_advice = "Choose from 1 to 30 days."
 
 pub type Event = joins | goes_idle(Days) | nears_renewal(Days) | logs_workout(Times)
@@ -36,7 +36,7 @@ pub data Trigger is Json {
   hue: Hue,
   event: Event,
   ends_on_workout: Bool = false,
-  most_entries: Entries = 1,
+  most_entries: MostEntries = 1,
   rest_days: RestDays = 7,
 }
 

@@ -182,7 +182,7 @@ pub fn run(plan: Plan, member: Member, until: Hour) -> Story {
 
   proof held_letters_are_from_latest_entries(journeys, mailbox, plan)
   proof drops_are_explained(journeys, mailbox, plan)
-  Story { member, until, mailbox, journeys }
+  Story { member, until, mailbox, journeys: journeys }
 }
 
 fn enter(campaigns: [Campaign], member: Member, until: Hour) -> List<List<Journey>> {

@@ -1,4 +1,7 @@
-import ./fixtures { evening_nudge, joining_at, lapse, newcomer, no_limits, on_joining, plan_of, run_end, send, ten_on, when, working_out_on }
+import ./fixtures {
+  evening_nudge, joining_at, lapse, newcomer, no_limits, on_joining, plan_of, run_end, send, ten_on,
+  when, working_out_on,
+}
 import ./journey { Status }
 import ./mailbox { DropReason, Hold }
 import ./plan { Card, Outlet }

@@ -5,10 +5,10 @@ import ./mailbox { Rank }
 import ./plan { Outlet }
 import ./story { Story }
 
-// All but `entries` count people, each by their latest entry.
+// All but `entry_count` count people, each by their latest entry.
 pub type Ledger {
   pub readonly entered: Int,
-  pub readonly entries: Int,
+  pub readonly entry_count: Int,
   pub readonly waiting: Int,
   pub readonly finished: Int,
   pub readonly removed: Int,
@@ -19,16 +19,16 @@ pub type Ledger {
 pub fn ledger(stories: [Story], rank: Rank) -> Ledger {
   require stories.all(story => rank < story.journeys.size)
   claim result.entered == stories.count(story => not story.journeys[rank].is_empty())
-  claim result.entries == stories.sum(story => story.journeys[rank].size)
+  claim result.entry_count == stories.sum(story => story.journeys[rank].size)
   claim result.waiting == stories.count(story => story.journeys[rank].last()?.status == :waiting)
   claim result.finished == stories.count(story => story.journeys[rank].last()?.status == :finished)
   claim result.removed == stories.count(story => story.journeys[rank].last()?.status == :removed)
 
-  var entered = 0, entries = 0, waiting = 0, finished = 0, removed = 0
+  var entered = 0, entry_count = 0, waiting = 0, finished = 0, removed = 0
   for story in stories {
     journey = story.journeys[rank].last() else continue
     entered += 1
-    entries += story.journeys[rank].size
+    entry_count += story.journeys[rank].size
     match journey.status {
       :waiting => waiting += 1
       :finished => finished += 1
@@ -36,7 +36,7 @@ pub fn ledger(stories: [Story], rank: Rank) -> Ledger {
     }
   }
 
-  Ledger { entered, entries, waiting, finished, removed }
+  Ledger { entered, entry_count, waiting, finished, removed }
 }
 
 // What happened at one card, over every entry. `delayed` counts the sent messages that went late.

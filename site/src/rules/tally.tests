@@ -24,7 +24,7 @@ fn seven_stories() -> List<Story> {
 }
 
 expect ledger(seven_stories(), 0)
-  == Ledger { entered: 6, entries: 6, waiting: 1, finished: 2, removed: 3 }
+  == Ledger { entered: 6, entry_count: 6, waiting: 1, finished: 2, removed: 3 }
 
 expect ledger([], 0).entered == 0
 expect sent_by_day(seven_stories(), 1)[..4].map(counts => counts[0]) == [4, 0, 1, 0]
@@ -40,11 +40,11 @@ fn lapsed_twice(days: Int) -> List<Story> { [run(lapse(), working_out_on([5]), d
 
 test "a member who entered twice is counted once, by their latest entry on that day" {
   expect ledger(lapsed_twice(7), 0)
-    == Ledger { entered: 1, entries: 1, waiting: 0, finished: 0, removed: 1 }
+    == Ledger { entered: 1, entry_count: 1, waiting: 0, finished: 0, removed: 1 }
   expect ledger(lapsed_twice(11), 0)
-    == Ledger { entered: 1, entries: 2, waiting: 1, finished: 0, removed: 0 }
+    == Ledger { entered: 1, entry_count: 2, waiting: 1, finished: 0, removed: 0 }
   expect ledger(lapsed_twice(56), 0)
-    == Ledger { entered: 1, entries: 2, waiting: 0, finished: 1, removed: 0 }
+    == Ledger { entered: 1, entry_count: 2, waiting: 0, finished: 1, removed: 0 }
 }
 
 test "wires and cards count each of their passes" {
