@@ -45,4 +45,4 @@ b { color: var(--tone); font-weight: 600 }
 .fate-dropped, .fate-held { background: var(--muted) }
 .fate-scheduled { border-style: dashed dashed dashed solid }
 
-.journeys { font-size: 12.5px; line-height: 1.35 }
+.entries { font-size: 12.5px; line-height: 1.35 }

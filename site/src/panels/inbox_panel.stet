@@ -1,11 +1,11 @@
-// One member's inbox, with what became of each message and each journey.
+// One member's inbox, with what became of each message and each entry.
 import avatar { Avatar }
 import icons { Icon }
 import ../looks { IconButton, MoodIcon, tone }
 import ../rules/clock { day, day_number, moment_text, span_text }
 import ../rules/diary
+import ../rules/entry { Entry }
 import ../rules/inbox { Line }
-import ../rules/journey { Journey }
 import ../rules/step { Trigger }
 import ../rules/story { Story }
 import ../rules/verdict { Verdict }
@@ -35,7 +35,7 @@ pub view InboxPanel(index: Size) {
     <Calendar days={diary.days(@story, @verdict)}/>
   </section>
   <Inbox story={@story}/>
-  <Journeys story={@story}/>
+  <Campaigns story={@story}/>
 }
 
 // Goes back to the crowd, or on through the members who are in the same mood.
@@ -99,27 +99,27 @@ view InboxLine(line: Line, story: Story) {
   </li>
 }
 
-view Journeys(story: Story) {
-  if story.journeys.is_empty() { return }
+view Campaigns(story: Story) {
+  if story.entries_by_rank.is_empty() { return }
   <section>
     <h2>"Campaigns"</h2>
-    <ul class="journeys">
+    <ul class="entries">
       for rank, campaign in run.report.campaigns {
-        <Entries trigger={campaign.trigger} journeys={story.journeys[rank]} story={story}/>
+        <Entries trigger={campaign.trigger} entries={story.entries_by_rank[rank]} story={story}/>
       }
     </ul>
   </section>
 }
 
-view Entries(trigger: Trigger, journeys: [Journey], story: Story) {
-  if journeys.is_empty() {
+view Entries(trigger: Trigger, entries: [Entry], story: Story) {
+  if entries.is_empty() {
     <li class={tone(trigger.hue)}><b>"{trigger.name}: "</b>"hasn't entered."</li>
   }
-  for index, journey in journeys key index {
+  for index, entry in entries key index {
     <li class={tone(trigger.hue)}>
       <b>"{entry_name(trigger.name, index)}: "</b>
-      {progress(journey)}
-      if index == journeys.size - 1 and outlook(journey, trigger, story) is some(text) { " {text}" }
+      {progress(entry)}
+      if index == entries.size - 1 and outlook(entry, trigger, story) is some(text) { " {text}" }
     </li>
   }
 }
@@ -161,19 +161,19 @@ fn silence_text(verdict: Verdict) -> Text {
   "Forgotten for {verdict.silence.hours() / day} days, from day {day_number(verdict.silence.from)}."
 }
 
-fn progress(journey: Journey) -> Text {
-  entered = "entered on day {day_number(journey.entered_at)}"
-  ended_at = journey.ended_at
-    else return "{entered}, and is waiting at “{design.current.card(journey.card).step.title()}”."
+fn progress(entry: Entry) -> Text {
+  entered = "entered on day {day_number(entry.entered_at)}"
+  ended_at = entry.ended_at
+    else return "{entered}, and is waiting at “{design.current.card(entry.card).step.title()}”."
 
   ended = "on day {day_number(ended_at)}"
-  if journey.status == :finished { return "{entered}, and finished {ended}." }
-  cause = if journey.exit?.reason == :worked_out { "working out" } else { "unsubscribing" }
+  if entry.status == :finished { return "{entered}, and finished {ended}." }
+  cause = if entry.exit?.reason == :worked_out { "working out" } else { "unsubscribing" }
   "{entered}, and was removed {ended} after {cause}."
 }
 
 // What keeps a subscribed member out of a campaign that repeats, as of the story's last hour.
-fn outlook(latest: Journey, trigger: Trigger, story: Story) -> Text? {
+fn outlook(latest: Entry, trigger: Trigger, story: Story) -> Text? {
   now = story.until - 1
   if not trigger.repeats() or not story.member.is_subscribed(now) { return none }
 

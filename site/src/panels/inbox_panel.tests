@@ -52,7 +52,7 @@ test "an inbox gives the reasons for a delayed message and a dropped one" {
     "It was dropped, since it may wait no longer than that.",
     "In its last hour, it was stopped by the weekly cap, after 1 from First.",
   ]
-  expect tab.texts(css(".journeys li")) == [
+  expect tab.texts(css(".entries li")) == [
     "First: entered on day {today}, and finished on day {today + 1}.",
     "Second: entered on day {today}, and is waiting at “Wait 60 days”.",
   ]
@@ -68,7 +68,7 @@ test "an inbox says when a member unsubscribed" {
   (joined, left) = (leaver.joined_at / 24 + 1, (leaver.unsubscribed_at else 0) / 24 + 1)
   tab.click(leaver.name)
   expect tab.has_text(css(".who"), "Joined on day {joined} · Unsubscribed on day {left}")
-  expect tab.texts(css(".journeys li"))[1]
+  expect tab.texts(css(".entries li"))[1]
     == "Second: entered on day {joined}, and was removed on day {left} after unsubscribing."
 }
 
@@ -116,13 +116,13 @@ test "an inbox says when a workout ended a campaign" {
   tab = open_with(plan_of([[when(:joins, ends_on_workout: true), :wait(1440)]]))
   tab.click(night_owl().name)
   (joined, trained) = (night_owl().joined_at / 24 + 1, night_owl().workouts[0] / 24 + 1)
-  expect tab.texts(css(".journeys li"))
+  expect tab.texts(css(".entries li"))
     == ["Campaign: entered on day {joined}, and was removed on day {trained} after working out."]
 }
 
 fn lapse_outlook(member: Member, until: Int) -> Text? {
   told = story.run(lapse(), member, until)
-  outlook(try told.journeys[0].last(), lapse().campaigns()[0].trigger, told)
+  outlook(try told.entries_by_rank[0].last(), lapse().campaigns()[0].trigger, told)
 }
 
 test "a member is resting from when they leave until the hour when the rest ends" {
@@ -159,7 +159,7 @@ test "an inbox lists each entry and marks its messages, and the canvas shows eve
   first = night_owl().workouts[0]
   (entered, rested) = (first / 24 + 1, first / 24 + 6)
   once = "Cheer: entered on day {entered}, and finished on day {entered}."
-  expect tab.texts(css(".journeys li")) == [
+  expect tab.texts(css(".entries li")) == [
     once,
     "Cheer, 2nd time: entered on day {rested}, and finished on day {rested}. They've used all 2 entries.",
   ]
@@ -169,7 +169,7 @@ test "an inbox lists each entry and marks its messages, and the canvas shows eve
   expect tab.count(css(".step.faded, .count.faded")) == 0
 
   tab.type("Day", "{rested - 1}")
-  expect tab.texts(css(".journeys li"))
+  expect tab.texts(css(".entries li"))
     == ["{once} They're resting until {moment_text(first + 120)}."]
   expect tab.texts(css(".step.faded strong")) == ["Again"]
 }
@@ -183,7 +183,7 @@ test "an inbox lists a message as scheduled until its time, while the member wai
   tab.type("Day", "{today}")
   expect tab.texts(css(".letter strong, .letter .fate, .letter small, .reason"))
     == ["A", "Scheduled", "Campaign · {tomorrow} 17:00"]
-  expect tab.texts(css(".journeys li"))
+  expect tab.texts(css(".entries li"))
     == ["Campaign: entered on day {today}, and is waiting at “A”."]
   waiting = joiners.count(it => 17 < it.joined_at - (today - 1) * 24 < 24)
   expect tab.texts(css("#card-11 small span")) == ["{waiting} waiting"]

@@ -3,7 +3,7 @@ import widgets/toasts
 import ../rules/clock { day, time_text }
 import ../rules/member { Membership }
 import ../rules/step {
-  Days, MostEntries, Event, Hours, Message, Question, RestDays, Step, Times, Title, Trigger,
+  Days, Event, Hours, Message, MostEntries, Question, RestDays, Step, Times, Title, Trigger,
 }
 
 table EventKind | label: Str                | usual: Event {

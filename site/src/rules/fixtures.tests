@@ -6,7 +6,7 @@ import ./member { Member }
 import ./plan { Card, Plan, Spot }
 import ./policy { Cap, Policy }
 import ./samples { Sample }
-import ./step { MostEntries, Event, Hours, Message, RestDays, Step, Title, Trigger }
+import ./step { Event, Hours, Message, MostEntries, RestDays, Step, Title, Trigger }
 
 // The first hour after the eight weeks.
 pub const run_end = 56 * 24

@@ -1,7 +1,7 @@
 // A slow, plain version of a run, which looks at every hour and shares no logic with the real one.
 import ./crowd
+import ./entry { Status }
 import ./fixtures { run_end }
-import ./journey { Status }
 import ./mailbox { DropReason, Dropped, Hold, Letter, Obstacle, Rank, Sent }
 import ./member { Member }
 import ./plan { Campaign, Outlet, Plan }
@@ -240,7 +240,9 @@ test "the plans that repeat give plenty of later entries, up to the tenth" {
   var sizes = List<Size>()
   for seed in 0..60 {
     for member in mixed_members(seed) {
-      sizes.append(story.run(repeating_plan(seed), member, run_end).journeys.map(it => it.size))
+      sizes.append(
+        story.run(repeating_plan(seed), member, run_end).entries_by_rank.map(it => it.size)
+      )
     }
   }
 
@@ -295,14 +297,14 @@ fn expect_same_story(plan: Plan, member: Member, until: Int) {
   expect real.mailbox.held.sorted_by(it => it.rank)
     == model.walkers.filter_map(it => it.letter else it.scheduled)
 
-  expect real.journeys.size == model.walkers.size
-  for rank, journeys in real.journeys {
-    expect journeys.map(it => some(it.status)) == model.entries(rank).map(it => it.status)
+  expect real.entries_by_rank.size == model.walkers.size
+  for rank, entries in real.entries_by_rank {
+    expect entries.map(it => some(it.status)) == model.entries(rank).map(it => it.status)
     for index, walker in model.entries(rank) {
-      journey = journeys[index]
-      expect journey.trail == walker.wires and journey.card == walker.card
-      expect journey.entered_at == walker.entered_at and journey.ended_at == walker.ended_at
-      if journey.status == :removed { expect journey.exit?.reason == walker.removed_for }
+      entry = entries[index]
+      expect entry.trail == walker.wires and entry.card == walker.card
+      expect entry.entered_at == walker.entered_at and entry.ended_at == walker.ended_at
+      if entry.status == :removed { expect entry.exit?.reason == walker.removed_for }
     }
   }
 }

@@ -1,6 +1,6 @@
 // Runs the whole crowd through a plan, and gathers all that the page shows about it.
 import ./clock { Hour }
-import ./journey { entry_hour }
+import ./entry { entry_hour }
 import ./mailbox { Rank, Sent }
 import ./member { Member }
 import ./plan { Campaign, Plan }
@@ -34,12 +34,12 @@ pub fn Report.new(plan: Plan, members: [Member], tolerance: Tolerance, until: Ho
     story.member == members[index] and story.until == until and story.mailbox.now == max(until, 0)
   }
 
-  // A member has a journey in just the campaigns whose triggers have fired for them.
+  // A member has an entry in just the campaigns whose triggers have fired for them.
   claim result.campaigns == plan.campaigns()
-  claim every story in result.stories { story.journeys.size == result.campaigns.size }
+  claim every story in result.stories { story.entries_by_rank.size == result.campaigns.size }
   claim every index, story in result.stories {
     every rank, campaign in result.campaigns {
-      story.journeys[rank].first()?.entered_at
+      story.entries_by_rank[rank].first()?.entered_at
         == entry_hour(campaign.trigger.event, members[index], until)
     }
   }
@@ -58,20 +58,21 @@ pub fn Report.new(plan: Plan, members: [Member], tolerance: Tolerance, until: Ho
   // their latest entry.
   claim result.ledgers.size == plan.campaigns().size
   claim every rank, ledger in result.ledgers {
-    ledger.waiting == result.stories.count(story => story.journeys[rank].last()?.status == :waiting)
+    ledger.waiting
+        == result.stories.count(story => story.entries_by_rank[rank].last()?.status == :waiting)
       and ledger.finished
-        == result.stories.count(story => story.journeys[rank].last()?.status == :finished)
+        == result.stories.count(story => story.entries_by_rank[rank].last()?.status == :finished)
       and ledger.removed
-        == result.stories.count(story => story.journeys[rank].last()?.status == :removed)
+        == result.stories.count(story => story.entries_by_rank[rank].last()?.status == :removed)
   }
 
   claim every rank, ledger in result.ledgers {
     ledger.waiting + ledger.finished + ledger.removed
-      == result.stories.count(story => not story.journeys[rank].is_empty())
+      == result.stories.count(story => not story.entries_by_rank[rank].is_empty())
   }
 
   claim every rank, ledger in result.ledgers {
-    ledger.entry_count == result.stories.sum(story => story.journeys[rank].size)
+    ledger.entry_count == result.stories.sum(story => story.entries_by_rank[rank].size)
   }
 
   campaigns = plan.campaigns()

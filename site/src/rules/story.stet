@@ -1,6 +1,6 @@
 // Runs one member through all the campaigns at once.
 import ./clock { Hour }
-import ./journey { Exit, Journey, entry_hour, has_run_out, is_due_as_set, is_in_time, may_stay }
+import ./entry { Entry, Exit, entry_hour, has_run_out, is_due_as_set, is_in_time, may_stay }
 import ./mailbox { Letter, Mailbox, Sent, Source, the_way_was_open }
 import ./member { Member }
 import ./plan { Campaign, Outlet, Plan }
@@ -8,12 +8,12 @@ import ./step { Trigger }
 
 part proofs/story
 
-// All that happened to a member before the hour `until`. Each campaign has a list in `journeys`,
-// by its rank, with a journey for each time that the member entered it. The earliest is first.
-pub data Story { member: Member, until: Hour, mailbox: Mailbox, journeys: List<List<Journey>> }
+// All that happened to a member before the hour `until`. Each campaign has a list in
+// `entries_by_rank`, with an entry for each time that the member entered it. The earliest is first.
+pub data Story { member: Member, until: Hour, mailbox: Mailbox, entries_by_rank: List<List<Entry>> }
 
-spec fn journey_at(journeys: [List<Journey>], rank: Int, entry_index: Int) -> Journey? {
-  if 0 <= rank < journeys.size { journeys[rank].get(entry_index) } else { none }
+spec fn entry_at(entries_by_rank: [List<Entry>], rank: Int, entry_index: Int) -> Entry? {
+  if 0 <= rank < entries_by_rank.size { entries_by_rank[rank].get(entry_index) } else { none }
 }
 
 // A message is dropped only in the hour when its card's time runs out, or the member unsubscribes,
@@ -32,9 +32,10 @@ pub spec fn Story.sends_in_time(self, plan: Plan, campaigns: [Campaign]) -> Bool
   (every drop in @mailbox.dropped { is_in_time(drop.letter, drop.at, plan) })
     and every message in @mailbox.sent {
       is_in_time(message.letter, message.at, plan)
-        and journey_at(@journeys, message.letter.rank, message.letter.entry_index) is some(journey)
+        and entry_at(@entries_by_rank, message.letter.rank, message.letter.entry_index)
+          is some(entry)
         and campaigns.get(message.letter.rank) is some(campaign)
-        and may_stay(@member, campaign.trigger, journey.entered_at, message.at)
+        and may_stay(@member, campaign.trigger, entry.entered_at, message.at)
     }
 }
 
@@ -52,21 +53,21 @@ pub spec fn Story.drops_as_a_last_resort(self) -> Bool {
   }
 }
 
-// Each journey starts at its own campaign's trigger and follows the wires. The letters with its
-// rank and entry are one for each message that the journey came to, and no others.
+// Each entry starts at its own campaign's trigger and follows the wires. The letters with its
+// rank and index are one for each message that the entry came to, and no others.
 pub spec fn Story.posts_as_wired(self, plan: Plan, campaigns: [Campaign]) -> Bool {
-  @journeys.size == campaigns.size
-    and (every rank, entries in @journeys {
-      every index, journey in entries {
-        journey.entry_index == index
-          and journey.start() == campaigns[rank].id
-          and journey.follows_wires(plan)
+  @entries_by_rank.size == campaigns.size
+    and (every rank, entries in @entries_by_rank {
+      every index, entry in entries {
+        entry.entry_index == index
+          and entry.start() == campaigns[rank].id
+          and entry.follows_wires(plan)
       }
     })
     and every source: Source {
       @mailbox.copies(source)
-        == if journey_at(@journeys, source.rank, source.entry_index) is some(journey) {
-          journey.letters_owed(plan, source.card)
+        == if entry_at(@entries_by_rank, source.rank, source.entry_index) is some(entry) {
+          entry.letters_owed(plan, source.card)
         } else {
           0
         }
@@ -76,16 +77,16 @@ pub spec fn Story.posts_as_wired(self, plan: Plan, campaigns: [Campaign]) -> Boo
 // A member is removed in the first hour when they do something that ends the campaign. One who has
 // finished did no such thing first, and nor has one who is waiting, at a wait or a message.
 pub spec fn Story.has_true_statuses(self, plan: Plan, campaigns: [Campaign]) -> Bool {
-  @journeys.size == campaigns.size and every rank, campaign in campaigns {
-    every journey in @journeys[rank] {
-      match (journey.status, journey.ended_at) {
-        (:waiting, none) => plan.is_a_stop(journey.card)
-          and may_stay(@member, campaign.trigger, journey.entered_at, @until - 1)
+  @entries_by_rank.size == campaigns.size and every rank, campaign in campaigns {
+    every entry in @entries_by_rank[rank] {
+      match (entry.status, entry.ended_at) {
+        (:waiting, none) => plan.is_a_stop(entry.card)
+          and may_stay(@member, campaign.trigger, entry.entered_at, @until - 1)
         (:finished, some(end)) =>
-          end < @until and may_stay(@member, campaign.trigger, journey.entered_at, end)
-        (:removed, some(end)) => journey.entered_at < end < @until
-          and may_stay(@member, campaign.trigger, journey.entered_at, end - 1)
-          and journey.exit is some(exit)
+          end < @until and may_stay(@member, campaign.trigger, entry.entered_at, end)
+        (:removed, some(end)) => entry.entered_at < end < @until
+          and may_stay(@member, campaign.trigger, entry.entered_at, end - 1)
+          and entry.exit is some(exit)
           and exit.at == end
           and exit.is_true_of(@member, campaign.trigger)
         else => false
@@ -96,9 +97,9 @@ pub spec fn Story.has_true_statuses(self, plan: Plan, campaigns: [Campaign]) -> 
 
 // A member enters again in the first hour when they may, and at no other time.
 pub spec fn Story.repeats_when_due(self, campaigns: [Campaign]) -> Bool {
-  @journeys.size == campaigns.size and every rank, entries in @journeys {
-    every index, journey in entries {
-      journey.is_followed_at(
+  @entries_by_rank.size == campaigns.size and every rank, entries in @entries_by_rank {
+    every index, entry in entries {
+      entry.is_followed_at(
         entries.get(index + 1)?.entered_at,
         campaigns[rank].trigger,
         @member,
@@ -111,7 +112,7 @@ pub spec fn Story.repeats_when_due(self, campaigns: [Campaign]) -> Bool {
 // Whatever their history, nobody is in a campaign twice at once, or enters it before their rest is
 // over, or more often than it allows.
 pub spec fn Story.repeats_within_limits(self, campaigns: [Campaign]) -> Bool {
-  @journeys.size == campaigns.size and every rank, entries in @journeys {
+  @entries_by_rank.size == campaigns.size and every rank, entries in @entries_by_rank {
     trigger = campaigns[rank].trigger
     entries.size
         <= (if trigger.event is :joins | :nears_renewal(_) { 1 } else { trigger.most_entries })
@@ -131,7 +132,7 @@ pub fn run(plan: Plan, member: Member, until: Hour) -> Story {
   claim terminates
   claim never panics except [
     clock.hours_after,
-    journey.event_hour,
+    entry.event_hour,
     Member.first_idle_for,
     Member.workouts_in_last,
   ]
@@ -144,9 +145,10 @@ pub fn run(plan: Plan, member: Member, until: Hour) -> Story {
   claim result.mailbox.unsubscribed_at == member.unsubscribed_at
 
   // The member first enters each campaign when its trigger fires, if it does.
-  claim result.journeys.size == plan.campaigns().size
+  claim result.entries_by_rank.size == plan.campaigns().size
   claim every rank, campaign in plan.campaigns() {
-    result.journeys[rank].first()?.entered_at == entry_hour(campaign.trigger.event, member, until)
+    result.entries_by_rank[rank].first()?.entered_at
+      == entry_hour(campaign.trigger.event, member, until)
   }
 
   claim result.repeats_when_due(plan.campaigns())
@@ -160,89 +162,93 @@ pub fn run(plan: Plan, member: Member, until: Hour) -> Story {
 
   campaigns = plan.campaigns()
   var mailbox = Mailbox(plan.policy, member.unsubscribed_at)
-  var journeys = enter(campaigns, member, until)
-  spec entered = journeys
+  var entries_by_rank = enter(campaigns, member, until)
+  spec entered = entries_by_rank
   loop {
-    invariant are_in_step(journeys, mailbox, plan) and are_done_until(journeys, mailbox.now)
-    invariant have_earned_statuses(journeys, plan, mailbox.now) and had_no_chance(mailbox, 0)
-    invariant were_sent_in_time(mailbox.sent, journeys, plan)
-    invariant began_rightly(journeys, campaigns, member, until)
+    invariant are_in_step(entries_by_rank, mailbox, plan)
+      and are_done_until(entries_by_rank, mailbox.now)
+    invariant have_earned_statuses(entries_by_rank, plan, mailbox.now) and had_no_chance(mailbox, 0)
+    invariant were_sent_in_time(mailbox.sent, entries_by_rank, plan)
+    invariant began_rightly(entries_by_rank, campaigns, member, until)
       and 0 <= mailbox.now <= max(until, 0)
-    invariant are_followed_up(journeys, campaigns, member, until, none)
-    invariant have_same_first_entries(journeys, entered)
+    invariant are_followed_up(entries_by_rank, campaigns, member, until, none)
+    invariant have_same_first_entries(entries_by_rank, entered)
 
-    mailbox.skip_to(next_busy_hour(journeys, until))
+    mailbox.skip_to(next_busy_hour(entries_by_rank, until))
     if mailbox.now >= until { break }
     now = mailbox.now
-    play_hour(plan, member, edit journeys, edit mailbox)
-    spec played = journeys
-    enter_again(campaigns, member, now, until, edit journeys)
-    proof new_entries_are_in_step(played, journeys, mailbox, plan, campaigns, member)
+    play_hour(plan, member, edit entries_by_rank, edit mailbox)
+    spec played = entries_by_rank
+    enter_again(campaigns, member, now, until, edit entries_by_rank)
+    proof new_entries_are_in_step(played, entries_by_rank, mailbox, plan, campaigns, member)
   }
 
-  proof held_letters_are_from_latest_entries(journeys, mailbox, plan)
-  proof drops_are_explained(journeys, mailbox, plan)
-  Story { member, until, mailbox, journeys: journeys }
+  proof held_letters_are_from_latest_entries(entries_by_rank, mailbox, plan)
+  proof drops_are_explained(entries_by_rank, mailbox, plan)
+  Story { member, until, mailbox, entries_by_rank: entries_by_rank }
 }
 
-fn enter(campaigns: [Campaign], member: Member, until: Hour) -> List<List<Journey>> {
+fn enter(campaigns: [Campaign], member: Member, until: Hour) -> List<List<Entry>> {
   claim began_rightly(result, campaigns, member, until)
   claim every rank, entries in result {
     entries.first()?.entered_at == entry_hour(campaigns[rank].trigger.event, member, until)
   }
 
   claim every rank, entries in result {
-    entries.size <= 1 and every journey in entries {
-      journey.rank == rank
-        and journey.entry_index == 0
-        and is_yet_to_begin(journey, campaigns[rank], member, -1)
+    entries.size <= 1 and every entry in entries {
+      entry.rank == rank
+        and entry.entry_index == 0
+        and is_yet_to_begin(entry, campaigns[rank], member, -1)
     }
   }
 
-  var journeys = List<List<Journey>>()
+  var entries_by_rank = List<List<Entry>>()
   for rank, campaign in campaigns {
-    entry = entry_hour(campaign.trigger.event, member, until)
-    journeys.push(if entry is some(hour) { [Journey(campaign, rank, 0, member, hour)] } else { [] })
+    start = entry_hour(campaign.trigger.event, member, until)
+    entries_by_rank.push(
+      if start is some(hour) { [Entry(campaign, rank, 0, member, hour)] } else { [] }
+    )
   }
 
-  journeys
+  entries_by_rank
 }
 
-// A history is fixed, so the next entry is known as soon as a journey ends. Like the first, it
+// A history is fixed, so the next entry is known as soon as the last one ends. Like the first, it
 // waits at the trigger until its hour comes.
 fn enter_again(
   campaigns: [Campaign],
   member: Member,
   now: Hour,
   until: Hour,
-  edit journeys: List<List<Journey>>,
+  edit entries_by_rank: List<List<Entry>>,
 ) {
-  proved require began_rightly(journeys, campaigns, member, until)
-  proved require are_followed_up(journeys, campaigns, member, until, now)
-  claim began_rightly(journeys, campaigns, member, until)
-  claim are_followed_up(journeys, campaigns, member, until, none)
-  claim journeys.size == old journeys.size and every rank, entries in journeys {
-    is_extended((old journeys)[rank], entries, rank, campaigns[rank], member, now)
-  }
+  proved require began_rightly(entries_by_rank, campaigns, member, until)
+  proved require are_followed_up(entries_by_rank, campaigns, member, until, now)
+  claim began_rightly(entries_by_rank, campaigns, member, until)
+  claim are_followed_up(entries_by_rank, campaigns, member, until, none)
+  claim entries_by_rank.size == old entries_by_rank.size
+    and every rank, entries in entries_by_rank {
+      is_extended((old entries_by_rank)[rank], entries, rank, campaigns[rank], member, now)
+    }
 
-  for rank, edit entries in journeys {
+  for rank, edit entries in entries_by_rank {
     if entries.last() is some(latest)
         and latest.ended_at == now
         and latest.next_entry_hour(campaigns[rank].trigger, member, until) is some(hour) {
-      entries.push(Journey(campaigns[rank], rank, entries.size, member, hour))
+      entries.push(Entry(campaigns[rank], rank, entries.size, member, hour))
     }
   }
 }
 
-fn next_busy_hour(journeys: [List<Journey>], until: Hour) -> Hour {
-  proved require every entries in journeys {
+fn next_busy_hour(entries_by_rank: [List<Entry>], until: Hour) -> Hour {
+  proved require every entries in entries_by_rank {
     every index in 0..entries.size - 1 { entries[index].status != :waiting }
   }
 
-  claim result <= until and are_done_until(journeys, result)
+  claim result <= until and are_done_until(entries_by_rank, result)
 
   var soonest = until
-  for entries in journeys {
+  for entries in entries_by_rank {
     soonest = min(soonest, entries.last()?.next_hour() else until)
   }
 
@@ -253,46 +259,49 @@ fn next_busy_hour(journeys: [List<Journey>], until: Hour) -> Hour {
 fn play_hour(
   plan: Plan,
   member: Member,
-  edit journeys: List<List<Journey>>,
+  edit entries_by_rank: List<List<Entry>>,
   edit mailbox: Mailbox,
 ) {
   proved require plan.is_well_formed()
-  proved require are_in_step(journeys, mailbox, plan) and are_done_until(journeys, mailbox.now)
-  proved require have_earned_statuses(journeys, plan, mailbox.now) and had_no_chance(mailbox, 0)
-  proved require were_sent_in_time(mailbox.sent, journeys, plan)
-  claim are_in_step(journeys, mailbox, plan) and are_done_until(journeys, mailbox.now)
-  claim have_earned_statuses(journeys, plan, mailbox.now) and had_no_chance(mailbox, 0)
-  claim carry_on_from(journeys, old journeys, old mailbox.now)
+  proved require are_in_step(entries_by_rank, mailbox, plan)
+    and are_done_until(entries_by_rank, mailbox.now)
+  proved require have_earned_statuses(entries_by_rank, plan, mailbox.now)
+    and had_no_chance(mailbox, 0)
+  proved require were_sent_in_time(mailbox.sent, entries_by_rank, plan)
+  claim are_in_step(entries_by_rank, mailbox, plan) and are_done_until(entries_by_rank, mailbox.now)
+  claim have_earned_statuses(entries_by_rank, plan, mailbox.now) and had_no_chance(mailbox, 0)
+  claim carry_on_from(entries_by_rank, old entries_by_rank, old mailbox.now)
     and mailbox.now == old mailbox.now + 1
-  claim were_sent_in_time(mailbox.sent, journeys, plan)
+  claim were_sent_in_time(mailbox.sent, entries_by_rank, plan)
 
   now = mailbox.now
-  for rank, edit entries in journeys {
-    invariant are_in_step(journeys, mailbox, plan) and carry_on_from(journeys, old journeys, now)
-    invariant have_earned_statuses(journeys, plan, now + 1) and had_no_chance(mailbox, rank)
+  for rank, edit entries in entries_by_rank {
+    invariant are_in_step(entries_by_rank, mailbox, plan)
+      and carry_on_from(entries_by_rank, old entries_by_rank, now)
+    invariant have_earned_statuses(entries_by_rank, plan, now + 1) and had_no_chance(mailbox, rank)
     invariant mailbox.now == now
-      and are_done_until(journeys, now)
-      and are_ready_for_delivery(journeys[..rank], mailbox)
+      and are_done_until(entries_by_rank, now)
+      and are_ready_for_delivery(entries_by_rank[..rank], mailbox)
 
-    proof held_letters_are_from_latest_entries(journeys, mailbox, plan)
-    if edit entries.last() is some(journey) { journey.begin_hour(plan, member, edit mailbox) }
+    proof held_letters_are_from_latest_entries(entries_by_rank, mailbox, plan)
+    if edit entries.last() is some(entry) { entry.begin_hour(plan, member, edit mailbox) }
   }
 
-  proof held_letters_are_from_latest_entries(journeys, mailbox, plan)
+  proof held_letters_are_from_latest_entries(entries_by_rank, mailbox, plan)
   winner = mailbox.deliver() else return
-  prove were_sent_in_time(mailbox.sent, journeys, plan)
-  prove are_in_step(journeys, mailbox, plan)
-  if edit journeys[winner].last() is some(journey) {
-    journey.move_on(plan, member, edit mailbox, now)
+  prove were_sent_in_time(mailbox.sent, entries_by_rank, plan)
+  prove are_in_step(entries_by_rank, mailbox, plan)
+  if edit entries_by_rank[winner].last() is some(entry) {
+    entry.move_on(plan, member, edit mailbox, now)
   }
 }
 
 pub fn Story.has_passed(self, outlet: Outlet) -> Bool {
-  @journeys.any(entries => entries.any(journey => journey.trail.has(outlet)))
+  @entries_by_rank.any(entries => entries.any(entry => entry.trail.has(outlet)))
 }
 
 pub fn Story.has_reached(self, card: Int) -> Bool {
-  @journeys.any(entries => entries.any(journey => journey.has_reached(card)))
+  @entries_by_rank.any(entries => entries.any(entry => entry.has_reached(card)))
 }
 
 // This is priority as the loser would check it. When a message goes, each one of higher priority

@@ -1,8 +1,8 @@
+import ./entry { Status }
 import ./fixtures {
   evening_nudge, joining_at, lapse, newcomer, no_limits, on_joining, plan_of, run_end, send, ten_on,
   when, working_out_on,
 }
-import ./journey { Status }
 import ./mailbox { DropReason, Hold }
 import ./plan { Card, Outlet }
 import ./policy { Policy }
@@ -16,11 +16,11 @@ fn Story.dropped(self) -> List<(Int, Hour, DropReason)> {
   @mailbox.dropped.map(drop => (drop.letter.card, drop.at, drop.reason))
 }
 
-fn Story.statuses(self) -> List<Status?> { @journeys.map(entries => entries.last()?.status) }
+fn Story.statuses(self) -> List<Status?> { @entries_by_rank.map(entries => entries.last()?.status) }
 
 const quiet_until_noon = Policy { ..no_limits, quiet_until: 12 }
 
-test "a journey waits, sends and finishes" {
+test "an entry waits, sends and finishes" {
   plan = plan_of([[when(:joins), send("Hi"), :wait(48), send("Again")]])
   expect run(plan, newcomer, 10).statuses() == [none]
   expect run(plan, newcomer, 58).statuses() == [:waiting]
@@ -68,7 +68,7 @@ test "the higher priority wins in its last hour, when the cap has room again" {
   expect story.dropped() == [(21, 202, :expired)]
 }
 
-test "unsubscribing drops what's held, ends each journey and starts no more" {
+test "unsubscribing drops what's held, ends each entry and starts no more" {
   plan = plan_of(
     [[when(:joins), send("A")], [when(:joins), :wait(9)], [when(:goes_idle(1)), send("B")]],
     policy: quiet_until_noon,
@@ -98,8 +98,8 @@ test "each kind of trigger fires at its own time" {
     [when(:logs_workout(2))],
   ])
   veteran = Member { ..newcomer, joined_at: -99, workouts: [-20, 7, 30] }
-  entries = run(plan, veteran, 999).journeys.map(it => it.first()?.entered_at)
-  expect entries == [none, 30 + 48, 346 - 72, 30]
+  hours = run(plan, veteran, 999).entries_by_rank.map(it => it.first()?.entered_at)
+  expect hours == [none, 30 + 48, 346 - 72, 30]
 }
 
 test "a condition takes the wire for its answer" {
@@ -117,12 +117,12 @@ test "a campaign can ask whether another has just written, and doesn't count its
     == [(11, 10), (21, 11), (14, 15)]
 }
 
-fn Story.entry_hours(self) -> List<Hour> { @journeys[0].map(journey => journey.entered_at) }
+fn Story.entry_hours(self) -> List<Hour> { @entries_by_rank[0].map(entry => entry.entered_at) }
 
 test "the rest puts off an entry, and there's no third without another workout" {
   story = run(lapse(), working_out_on([5]), run_end)
   expect story.entry_hours() == [4, 10].map(ten_on)
-  expect story.journeys[0].map(it => (it.status, it.ended_at else 0))
+  expect story.entries_by_rank[0].map(it => (it.status, it.ended_at else 0))
     == [(:removed, ten_on(5)), (:finished, ten_on(12))]
   expect story.sent() == [(11, ten_on(4)), (11, ten_on(10)), (13, ten_on(12))]
   expect story.mailbox.sent.map(message => message.letter.entry_index) == [0, 1, 1]
@@ -156,7 +156,7 @@ test "the cap spans entries" {
   expect story.mailbox.sent[1].letter.holds == [Hold { since: ten_on(10), obstacle: :cap_reached }]
   expect story.dropped() == [(13, ten_on(15), :expired)]
   expect story.mailbox.dropped[0].letter.due == ten_on(13)
-  expect story.statuses() == [:finished] and story.journeys[0][1].ended_at == ten_on(15)
+  expect story.statuses() == [:finished] and story.entries_by_rank[0][1].ended_at == ten_on(15)
 }
 
 test "a workout count for a later entry leaves out the hour of entering, and has the present one" {
@@ -198,7 +198,7 @@ test "a shared card asks about earlier entries into the campaign that brought th
   ])
   plan.cards[2].next = 11
   story = run(plan, working_out_on([2, 4, 6]), run_end)
-  expect story.journeys.map(entries => entries.map(it => it.trail[1].branch))
+  expect story.entries_by_rank.map(entries => entries.map(it => it.trail[1].branch))
     == [[:otherwise, :next], [:otherwise]]
 }
 

@@ -1,6 +1,6 @@
 // Adds up the members' stories.
 import ./clock { day, run_days }
-import ./journey { Journey, Status }
+import ./entry { Entry }
 import ./mailbox { Rank }
 import ./plan { Outlet }
 import ./story { Story }
@@ -17,19 +17,22 @@ pub type Ledger {
   claim @entered == @waiting + @finished + @removed
 
 pub fn ledger(stories: [Story], rank: Rank) -> Ledger {
-  require stories.all(story => rank < story.journeys.size)
-  claim result.entered == stories.count(story => not story.journeys[rank].is_empty())
-  claim result.entry_count == stories.sum(story => story.journeys[rank].size)
-  claim result.waiting == stories.count(story => story.journeys[rank].last()?.status == :waiting)
-  claim result.finished == stories.count(story => story.journeys[rank].last()?.status == :finished)
-  claim result.removed == stories.count(story => story.journeys[rank].last()?.status == :removed)
+  require stories.all(story => rank < story.entries_by_rank.size)
+  claim result.entered == stories.count(story => not story.entries_by_rank[rank].is_empty())
+  claim result.entry_count == stories.sum(story => story.entries_by_rank[rank].size)
+  claim result.waiting
+    == stories.count(story => story.entries_by_rank[rank].last()?.status == :waiting)
+  claim result.finished
+    == stories.count(story => story.entries_by_rank[rank].last()?.status == :finished)
+  claim result.removed
+    == stories.count(story => story.entries_by_rank[rank].last()?.status == :removed)
 
   var entered = 0, entry_count = 0, waiting = 0, finished = 0, removed = 0
   for story in stories {
-    journey = story.journeys[rank].last() else continue
+    entry = story.entries_by_rank[rank].last() else continue
     entered += 1
-    entry_count += story.journeys[rank].size
-    match journey.status {
+    entry_count += story.entries_by_rank[rank].size
+    match entry.status {
       :waiting => waiting += 1
       :finished => finished += 1
       :removed => removed += 1
@@ -59,7 +62,7 @@ pub type Traffic { flows: Map<Int, Flow> = Map() }
 pub fn Traffic.new(stories: [Story]) -> Traffic {
   var traffic = Traffic {}
   for story in stories {
-    for entries in story.journeys { traffic.add_journeys(entries) }
+    for entries in story.entries_by_rank { traffic.add_entries(entries) }
     traffic.add_messages(story)
   }
 
@@ -73,16 +76,16 @@ pub fn Traffic.through(self, outlet: Outlet) -> Int {
   if outlet.branch == :next { flow.passed_next } else { flow.passed_otherwise }
 }
 
-fn Traffic.add_journeys(edit self, journeys: [Journey]) {
-  for journey in journeys {
-    for outlet in journey.trail {
+fn Traffic.add_entries(edit self, entries: [Entry]) {
+  for entry in entries {
+    for outlet in entry.trail {
       edit flow = @flows.get_or_insert(outlet.card, Flow {})
       if outlet.branch == :next { flow.passed_next += 1 } else { flow.passed_otherwise += 1 }
     }
 
-    edit last = @flows.get_or_insert(journey.card, Flow {})
-    if journey.status == :waiting { last.waiting += 1 }
-    if journey.status == :removed { last.removed += 1 }
+    edit last = @flows.get_or_insert(entry.card, Flow {})
+    if entry.status == :waiting { last.waiting += 1 }
+    if entry.status == :removed { last.removed += 1 }
   }
 }
 

@@ -1,96 +1,98 @@
 part of story
 
-// Each journey is at its own place and agrees with the mailbox, and every letter is from one of
-// them. Only a campaign's latest journey can be waiting.
-spec fn are_in_step(journeys: [List<Journey>], mailbox: Mailbox, plan: Plan) -> Bool {
-  (every rank, entries in journeys {
-    every index, journey in entries {
-      journey.rank == rank
-        and journey.entry_index == index
-        and (index == entries.size - 1 or journey.status != :waiting)
-        and journey.follows_wires(plan)
-        and journey.agrees_with(mailbox, plan)
-        and journey.heeds(mailbox.unsubscribed_at)
+// Each entry is at its own place and agrees with the mailbox, and every letter is from one of
+// them. Only a campaign's latest entry can be waiting.
+spec fn are_in_step(entries_by_rank: [List<Entry>], mailbox: Mailbox, plan: Plan) -> Bool {
+  (every rank, entries in entries_by_rank {
+    every index, entry in entries {
+      entry.rank == rank
+        and entry.entry_index == index
+        and (index == entries.size - 1 or entry.status != :waiting)
+        and entry.follows_wires(plan)
+        and entry.agrees_with(mailbox, plan)
+        and entry.heeds(mailbox.unsubscribed_at)
     }
   })
-    and (every letter in mailbox.held { has_entered(journeys, letter.rank, letter.entry_index) })
+    and (every letter in mailbox.held {
+      has_entered(entries_by_rank, letter.rank, letter.entry_index)
+    })
     and (every drop in mailbox.dropped {
-      has_entered(journeys, drop.letter.rank, drop.letter.entry_index)
+      has_entered(entries_by_rank, drop.letter.rank, drop.letter.entry_index)
     })
     and every source: Source {
-      has_entered(journeys, source.rank, source.entry_index) or mailbox.copies(source) == 0
+      has_entered(entries_by_rank, source.rank, source.entry_index) or mailbox.copies(source) == 0
     }
 }
 
-spec fn has_entered(journeys: [List<Journey>], rank: Int, entry_index: Int) -> Bool {
-  0 <= rank < journeys.size and 0 <= entry_index < journeys[rank].size
+spec fn has_entered(entries_by_rank: [List<Entry>], rank: Int, entry_index: Int) -> Bool {
+  0 <= rank < entries_by_rank.size and 0 <= entry_index < entries_by_rank[rank].size
 }
 
-// Each journey began at its trigger, with the right exit.
+// Each entry began at its trigger, with the right exit.
 spec fn began_rightly(
-  journeys: [List<Journey>],
+  entries_by_rank: [List<Entry>],
   campaigns: [Campaign],
   member: Member,
   until: Hour,
 ) -> Bool {
-  journeys.size == campaigns.size and every rank, entries in journeys {
-    every journey in entries {
-      journey.start() == campaigns[rank].id
-        and journey.entered_at < until
-        and journey.exits_in_time(member, campaigns[rank].trigger)
-        and if journey.exit is some(exit) { exit.is_true_of(member, campaigns[rank].trigger) }
+  entries_by_rank.size == campaigns.size and every rank, entries in entries_by_rank {
+    every entry in entries {
+      entry.start() == campaigns[rank].id
+        and entry.entered_at < until
+        and entry.exits_in_time(member, campaigns[rank].trigger)
+        and if entry.exit is some(exit) { exit.is_true_of(member, campaigns[rank].trigger) }
     }
   }
 }
 
-spec fn have_same_first_entries(journeys: [List<Journey>], before: [List<Journey>]) -> Bool {
-  journeys.size == before.size and every rank, entries in journeys {
+spec fn have_same_first_entries(entries_by_rank: [List<Entry>], before: [List<Entry>]) -> Bool {
+  entries_by_rank.size == before.size and every rank, entries in entries_by_rank {
     entries.first()?.entered_at == before[rank].first()?.entered_at
   }
 }
 
-// Each journey has the next entry that it calls for, except that one which has just ended may not
-// have been given it yet.
+// Each entry is followed by the next one that it calls for, except that one which has just ended
+// may not have been given it yet.
 spec fn is_followed_up(
-  entries: [Journey],
+  entries: [Entry],
   trigger: Trigger,
   member: Member,
   until: Hour,
   just_now: Hour?,
 ) -> Bool {
-  every index, journey in entries {
+  every index, entry in entries {
     if entries.get(index + 1) is some(next) {
-      journey.leaves_room_for(next.entered_at, trigger)
-        and journey.is_followed_at(next.entered_at, trigger, member, until)
+      entry.leaves_room_for(next.entered_at, trigger)
+        and entry.is_followed_at(next.entered_at, trigger, member, until)
     } else {
-      journey.ended_at is none
-        or journey.ended_at == just_now
-        or journey.is_followed_at(none, trigger, member, until)
+      entry.ended_at is none
+        or entry.ended_at == just_now
+        or entry.is_followed_at(none, trigger, member, until)
     }
   }
 }
 
 spec fn are_followed_up(
-  journeys: [List<Journey>],
+  entries_by_rank: [List<Entry>],
   campaigns: [Campaign],
   member: Member,
   until: Hour,
   just_now: Hour?,
 ) -> Bool {
-  journeys.size == campaigns.size and every rank, entries in journeys {
+  entries_by_rank.size == campaigns.size and every rank, entries in entries_by_rank {
     is_followed_up(entries, campaigns[rank].trigger, member, until, just_now)
   }
 }
 
-spec fn are_done_until(journeys: [List<Journey>], hour: Int) -> Bool {
-  every entries in journeys {
-    every journey in entries { journey.is_done_until(hour) }
+spec fn are_done_until(entries_by_rank: [List<Entry>], hour: Int) -> Bool {
+  every entries in entries_by_rank {
+    every entry in entries { entry.is_done_until(hour) }
   }
 }
 
-spec fn are_ready_for_delivery(journeys: [List<Journey>], mailbox: Mailbox) -> Bool {
-  every entries in journeys {
-    every journey in entries { journey.is_ready_for_delivery(mailbox) }
+spec fn are_ready_for_delivery(entries_by_rank: [List<Entry>], mailbox: Mailbox) -> Bool {
+  every entries in entries_by_rank {
+    every entry in entries { entry.is_ready_for_delivery(mailbox) }
   }
 }
 
@@ -108,56 +110,56 @@ spec fn had_no_chance(mailbox: Mailbox, ranks_done: Int) -> Bool {
   }
 }
 
-spec fn were_sent_in_time(sent: [Sent], journeys: [List<Journey>], plan: Plan) -> Bool {
+spec fn were_sent_in_time(sent: [Sent], entries_by_rank: [List<Entry>], plan: Plan) -> Bool {
   every message in sent {
     is_in_time(message.letter, message.at, plan)
       and is_due_as_set(message.letter, plan)
-      and journey_at(journeys, message.letter.rank, message.letter.entry_index) is some(journey)
-      and message.at < (journey.exit?.at else (message.at + 1))
+      and entry_at(entries_by_rank, message.letter.rank, message.letter.entry_index) is some(entry)
+      and message.at < (entry.exit?.at else (message.at + 1))
   }
 }
 
-spec fn have_earned_statuses(journeys: [List<Journey>], plan: Plan, until: Int) -> Bool {
-  every entries in journeys {
-    every journey in entries { journey.has_earned_status(plan, until) }
+spec fn have_earned_statuses(entries_by_rank: [List<Entry>], plan: Plan, until: Int) -> Bool {
+  every entries in entries_by_rank {
+    every entry in entries { entry.has_earned_status(plan, until) }
   }
 }
 
-// These are the same journeys as before, though they may have got further, or ended in this hour.
-spec fn carry_on_from(journeys: [List<Journey>], before: [List<Journey>], now: Hour) -> Bool {
-  journeys.size == before.size and every rank, entries in journeys {
-    entries.size == before[rank].size and every index, journey in entries {
-      journey.entered_at == before[rank][index].entered_at
-        and journey.exit == before[rank][index].exit
-        and journey.start() == before[rank][index].start()
-        and journey.entry_index == before[rank][index].entry_index
-        and (journey.ended_at == before[rank][index].ended_at
-          or (before[rank][index].ended_at is none and journey.ended_at == now))
+// These are the same entries as before, though they may have got further, or ended in this hour.
+spec fn carry_on_from(entries_by_rank: [List<Entry>], before: [List<Entry>], now: Hour) -> Bool {
+  entries_by_rank.size == before.size and every rank, entries in entries_by_rank {
+    entries.size == before[rank].size and every index, entry in entries {
+      entry.entered_at == before[rank][index].entered_at
+        and entry.exit == before[rank][index].exit
+        and entry.start() == before[rank][index].start()
+        and entry.entry_index == before[rank][index].entry_index
+        and (entry.ended_at == before[rank][index].ended_at
+          or (before[rank][index].ended_at is none and entry.ended_at == now))
     }
   }
 }
 
-// The journey is at its trigger, and has nothing to do until after this hour.
-spec fn is_yet_to_begin(journey: Journey, campaign: Campaign, member: Member, now: Int) -> Bool {
-  journey.card == campaign.id
-    and journey.trail.is_empty()
-    and journey.status == :waiting
-    and journey.heeds(member.unsubscribed_at)
-    and journey.is_done_until(now + 1)
-    and journey.wakes_on_entering()
+// The entry is at its trigger, and has nothing to do until after this hour.
+spec fn is_yet_to_begin(entry: Entry, campaign: Campaign, member: Member, now: Int) -> Bool {
+  entry.card == campaign.id
+    and entry.trail.is_empty()
+    and entry.status == :waiting
+    and entry.heeds(member.unsubscribed_at)
+    and entry.is_done_until(now + 1)
+    and entry.wakes_on_entering()
 }
 
-// These are the same journeys as before, and perhaps one more after the last has ended.
+// These are the same entries as before, and perhaps one more after the last has ended.
 spec fn is_extended(
-  before: [Journey],
-  entries: [Journey],
+  before: [Entry],
+  entries: [Entry],
   rank: Int,
   campaign: Campaign,
   member: Member,
   now: Int,
 ) -> Bool {
   before.size <= entries.size <= before.size + 1
-    and (every index, journey in before { identical(entries[index], journey) })
+    and (every index, entry in before { identical(entries[index], entry) })
     and if entries.get(before.size) is some(added) {
       before.last()?.ended_at == now
         and added.rank == rank
@@ -167,46 +169,46 @@ spec fn is_extended(
 }
 
 proof fn new_entries_are_in_step(
-  before: [List<Journey>],
-  journeys: [List<Journey>],
+  before: [List<Entry>],
+  entries_by_rank: [List<Entry>],
   mailbox: Mailbox,
   plan: Plan,
   campaigns: [Campaign],
   member: Member,
 ) {
   require are_in_step(before, mailbox, plan) and mailbox.unsubscribed_at == member.unsubscribed_at
-  require journeys.size == before.size and journeys.size == campaigns.size
+  require entries_by_rank.size == before.size and entries_by_rank.size == campaigns.size
   require every campaign in campaigns { plan.find(campaign.id) is not none }
-  require every rank, entries in journeys {
+  require every rank, entries in entries_by_rank {
     is_extended(before[rank], entries, rank, campaigns[rank], member, mailbox.now - 1)
   }
 
-  claim are_in_step(journeys, mailbox, plan)
+  claim are_in_step(entries_by_rank, mailbox, plan)
 }
 
 proof fn held_letters_are_from_latest_entries(
-  journeys: [List<Journey>],
+  entries_by_rank: [List<Entry>],
   mailbox: Mailbox,
   plan: Plan,
 ) {
-  require are_in_step(journeys, mailbox, plan)
+  require are_in_step(entries_by_rank, mailbox, plan)
   claim every letter in mailbox.held {
-    letter.rank < journeys.size
-      and letter.entry_index == journeys[letter.rank].size - 1
-      and journeys[letter.rank][letter.entry_index].is_held_up_by(letter, plan)
+    letter.rank < entries_by_rank.size
+      and letter.entry_index == entries_by_rank[letter.rank].size - 1
+      and entries_by_rank[letter.rank][letter.entry_index].is_held_up_by(letter, plan)
   }
 
-  // A held letter's journey is waiting, so it can't be an earlier one.
+  // A held letter's entry is waiting, so it can't be an earlier one.
   prove every letter in mailbox.held {
-    has_entered(journeys, letter.rank, letter.entry_index)
-      and journeys[letter.rank][letter.entry_index].is_held_up_by(letter, plan)
+    has_entered(entries_by_rank, letter.rank, letter.entry_index)
+      and entries_by_rank[letter.rank][letter.entry_index].is_held_up_by(letter, plan)
   }
 }
 
-proof fn drops_are_explained(journeys: [List<Journey>], mailbox: Mailbox, plan: Plan) {
-  require are_in_step(journeys, mailbox, plan)
+proof fn drops_are_explained(entries_by_rank: [List<Entry>], mailbox: Mailbox, plan: Plan) {
+  require are_in_step(entries_by_rank, mailbox, plan)
   claim every drop in mailbox.dropped {
-    has_entered(journeys, drop.letter.rank, drop.letter.entry_index)
-      and journeys[drop.letter.rank][drop.letter.entry_index].explains(drop, plan)
+    has_entered(entries_by_rank, drop.letter.rank, drop.letter.entry_index)
+      and entries_by_rank[drop.letter.rank][drop.letter.entry_index].explains(drop, plan)
   }
 }

@@ -1,11 +1,11 @@
-// One member's way through one campaign, from one entering to its end.
+// An entry is one member's trip through one campaign, from the trigger to its end.
 import ./clock { Hour, day, hours_after }
 import ./mailbox { DropReason, Dropped, Letter, Mailbox, Rank, Source }
 import ./member { Member }
 import ./plan { Branch, Campaign, Group, Outlet, Plan }
 import ./step { Event, Question, Trigger }
 
-part proofs/journey
+part proofs/entry
 
 pub type Status = waiting | finished | removed
 
@@ -48,25 +48,25 @@ pub spec fn is_due_as_set(letter: Letter, plan: Plan) -> Bool {
   0 <= wait <= 24 and letter.due.floor_mod(24) == time
 }
 
-pub type Journey {
+pub type Entry {
   pub readonly rank: Rank,
   pub readonly entry_index: Size,  // This is how many times the member had entered before.
   pub readonly entered_at: Hour,
   pub readonly exit: Exit?,
   pub readonly status: Status = :waiting,
-  pub readonly card: Int,  // This is where the member is now, or where the journey ended.
+  pub readonly card: Int,  // This is where the member is now, or where the entry ended.
   pub readonly trail: List<Outlet> = [],
   pub readonly ended_at: Hour? = none,
   wakes_at: Hour,
 }
   claim (@ended_at is none) == (@status == :waiting)
-  // Nothing happens in a journey before the member enters.
+  // Nothing happens in an entry before the member enters.
   claim @entered_at <= @wakes_at and @entered_at <= (@ended_at else @entered_at)
   claim if @exit is some(exit) { @entered_at < exit.at }
 
-// The trail goes along the plan's wires. The journey has finished if it left by an outlet with no
+// The trail goes along the plan's wires. The entry has finished if it left by an outlet with no
 // wire, and otherwise it's at the card where the trail leads.
-pub spec fn Journey.follows_wires(self, plan: Plan) -> Bool {
+pub spec fn Entry.follows_wires(self, plan: Plan) -> Bool {
   opaque
   if plan.find(@card) is none { return false }
   last = @trail.last() else return @status != :finished
@@ -78,11 +78,11 @@ pub spec fn Journey.follows_wires(self, plan: Plan) -> Bool {
     }
 }
 
-// The card where the journey began.
-pub spec fn Journey.start(self) -> Int { @trail.first()?.card else @card }
+// The card where the entry began.
+pub spec fn Entry.start(self) -> Int { @trail.first()?.card else @card }
 
-// One letter is called for each time that a wire brings the journey to a message's card.
-pub spec fn Journey.letters_owed(self, plan: Plan, card: Int) -> Int {
+// One letter is called for each time that a wire brings the entry to a message's card.
+pub spec fn Entry.letters_owed(self, plan: Plan, card: Int) -> Int {
   opaque
   if plan.patience_at(card) is none { return 0 }
   @trail.count(outlet => plan.target_of(outlet) == card)
@@ -122,7 +122,7 @@ fn event_hour(event: Event, member: Member) -> Hour? {
 }
 
 // Whether the member may enter the campaign again in this hour, if this was their last entry.
-pub spec fn Journey.may_be_repeated(self, trigger: Trigger, member: Member, hour: Int) -> Bool {
+pub spec fn Entry.may_be_repeated(self, trigger: Trigger, member: Member, hour: Int) -> Bool {
   if member.unsubscribed_at is some(cutoff) and cutoff <= hour { return false }
   end = @ended_at else return false
   @entry_index + 1 < trigger.most_entries
@@ -138,7 +138,7 @@ pub spec fn Journey.may_be_repeated(self, trigger: Trigger, member: Member, hour
 
 // The next entry is in the first hour when the member may enter again, and is none only if there's
 // no such hour before `until`.
-pub spec fn Journey.is_followed_at(
+pub spec fn Entry.is_followed_at(
   self,
   next: Hour?,
   trigger: Trigger,
@@ -153,7 +153,7 @@ pub spec fn Journey.is_followed_at(
   }
 }
 
-pub fn Journey.next_entry_hour(self, trigger: Trigger, member: Member, until: Hour) -> Hour? {
+pub fn Entry.next_entry_hour(self, trigger: Trigger, member: Member, until: Hour) -> Hour? {
   claim @is_followed_at(result, trigger, member, until)
   claim if result is some(hour) {
     hour < until and member.is_subscribed(hour) and @leaves_room_for(hour, trigger)
@@ -173,22 +173,22 @@ pub fn Journey.next_entry_hour(self, trigger: Trigger, member: Member, until: Ho
   if hour < until and member.is_subscribed(hour) { hour } else { none }
 }
 
-pub fn Journey.leaves_an_entry(self, trigger: Trigger) -> Bool {
+pub fn Entry.leaves_an_entry(self, trigger: Trigger) -> Bool {
   @entry_index + 1 < trigger.most_entries
 }
 
 // This is none while the member is still in the campaign.
-pub fn Journey.rest_ends_at(self, trigger: Trigger) -> Hour? {
+pub fn Entry.rest_ends_at(self, trigger: Trigger) -> Hour? {
   hours_after(try @ended_at, trigger.rest_days * day)
 }
 
-pub fn Journey.new(
+pub fn Entry.new(
   campaign: Campaign,
   rank: Rank,
   entry_index: Size,
   member: Member,
   entered_at: Hour,
-) -> Journey {
+) -> Entry {
   proved require member.is_subscribed(entered_at)
   claim if result.exit is some(exit) { exit.is_true_of(member, campaign.trigger) }
   claim result.exits_in_time(member, campaign.trigger)
@@ -199,20 +199,20 @@ pub fn Journey.new(
     if member.is_subscribed(at) { exit = Exit { at, reason: :worked_out } }
   }
 
-  Journey { rank, entry_index, entered_at, exit, card: campaign.id, wakes_at: entered_at }
+  Entry { rank, entry_index, entered_at, exit, card: campaign.id, wakes_at: entered_at }
 }
 
-pub fn Journey.has_reached(self, card: Int) -> Bool {
+pub fn Entry.has_reached(self, card: Int) -> Bool {
   @card == card or @trail.any(outlet => outlet.card == card)
 }
 
 // The next hour in which `begin_hour` has something to do.
-pub fn Journey.next_hour(self) -> Hour? {
+pub fn Entry.next_hour(self) -> Hour? {
   if @status != :waiting { return none }
   min(@wakes_at, @exit?.at else @wakes_at)
 }
 
-pub fn Journey.begin_hour(edit self, plan: Plan, member: Member, edit mailbox: Mailbox) {
+pub fn Entry.begin_hour(edit self, plan: Plan, member: Member, edit mailbox: Mailbox) {
   proved require plan.is_well_formed()
   proved require @agrees_with(mailbox, plan) and @is_done_until(mailbox.now)
   proved require @has_earned_status(plan, mailbox.now + 1) and @heeds(mailbox.unsubscribed_at)
@@ -240,7 +240,7 @@ pub fn Journey.begin_hour(edit self, plan: Plan, member: Member, edit mailbox: M
     mailbox.withdraw(@rank, exit.reason)
     @end(:removed, now)
   } else if @wakes_at <= now and not mailbox.is_about_to_send(@rank) {
-    // A journey that wakes at a message has run out of patience, and goes on without it, unless it
+    // An entry that wakes at a message has run out of patience, and goes on without it, unless it
     // can go in this very hour. That's known by now, since the higher priorities have posted.
     mailbox.withdraw(@rank, :expired)
     @move_on(plan, member, edit mailbox, now)
@@ -248,7 +248,7 @@ pub fn Journey.begin_hour(edit self, plan: Plan, member: Member, edit mailbox: M
 }
 
 // Leaves the current card, and follows the wires to a wait, a message or the end.
-pub fn Journey.move_on(edit self, plan: Plan, member: Member, edit mailbox: Mailbox, now: Hour) {
+pub fn Entry.move_on(edit self, plan: Plan, member: Member, edit mailbox: Mailbox, now: Hour) {
   proved require plan.is_well_formed()
   proved require @status == :waiting
     and max(@entered_at, 0) <= now <= mailbox.now <= now + 1
@@ -283,7 +283,7 @@ pub fn Journey.move_on(edit self, plan: Plan, member: Member, edit mailbox: Mail
         return
       }
       :message(message) => {
-        // If this journey's last message has just gone, the mailbox is already in the next hour.
+        // If this entry's last message has just gone, the mailbox is already in the next hour.
         due = message.due_from(mailbox.now)
         mailbox.post(Letter {
           rank: @rank,
@@ -301,14 +301,14 @@ pub fn Journey.move_on(edit self, plan: Plan, member: Member, edit mailbox: Mail
   }
 }
 
-fn Journey.end(edit self, status: Status, now: Hour) {
+fn Entry.end(edit self, status: Status, now: Hour) {
   proved require status != :waiting and @entered_at <= now
 
   @status = status
   @ended_at = now
 }
 
-fn Journey.answer(self, question: Question, member: Member, mailbox: Mailbox, now: Hour) -> Bool {
+fn Entry.answer(self, question: Question, member: Member, mailbox: Mailbox, now: Hour) -> Bool {
   proved require now >= 0
 
   match question {

@@ -1,50 +1,50 @@
-part of journey
+part of entry
 
 // Nothing that should remove the member comes before the exit.
-pub spec fn Journey.exits_in_time(self, member: Member, trigger: Trigger) -> Bool {
+pub spec fn Entry.exits_in_time(self, member: Member, trigger: Trigger) -> Bool {
   every hour: Int {
     if hour < (@exit?.at else (hour + 1)) { may_stay(member, trigger, @entered_at, hour) }
   }
 }
 
 // The exit comes no later than the hour when the member unsubscribes, and isn't for lack of time.
-pub spec fn Journey.heeds(self, unsubscribed_at: Hour?) -> Bool {
+pub spec fn Entry.heeds(self, unsubscribed_at: Hour?) -> Bool {
   @exit?.reason != :expired
     and if unsubscribed_at is some(cutoff) { @exit is some(exit) and exit.at <= cutoff }
 }
 
 // An entry in this hour would be within the trigger's limits.
-pub spec fn Journey.leaves_room_for(self, hour: Int, trigger: Trigger) -> Bool {
+pub spec fn Entry.leaves_room_for(self, hour: Int, trigger: Trigger) -> Bool {
   trigger.event is :goes_idle(_) | :logs_workout(_)
     and @entry_index + 1 < trigger.most_entries
     and @ended_at is some(end)
     and hour - end >= trigger.rest_days * 24
 }
 
-pub spec fn Journey.wakes_on_entering(self) -> Bool { @wakes_at == @entered_at }
+pub spec fn Entry.wakes_on_entering(self) -> Bool { @wakes_at == @entered_at }
 
-// Nothing that this journey had to do before this hour is left undone.
-pub spec fn Journey.is_done_until(self, hour: Int) -> Bool {
+// Nothing that this entry had to do before this hour is left undone.
+pub spec fn Entry.is_done_until(self, hour: Int) -> Bool {
   if @status == :waiting { hour <= @wakes_at and hour <= (@exit?.at else hour) }
 }
 
-// The journey has done all that it had to in this hour, or its message is about to go.
-pub spec fn Journey.is_ready_for_delivery(self, mailbox: Mailbox) -> Bool {
+// The entry has done all that it had to in this hour, or its message is about to go.
+pub spec fn Entry.is_ready_for_delivery(self, mailbox: Mailbox) -> Bool {
   @is_done_until(mailbox.now + 1)
     or (mailbox.is_about_to_send(@rank) and mailbox.now < (@exit?.at else (mailbox.now + 1)))
 }
 
-// A journey waits only where there's something to wait for, finishes only before its exit comes,
+// An entry waits only where there's something to wait for, finishes only before its exit comes,
 // and is removed only when it does.
-pub spec fn Journey.has_earned_status(self, plan: Plan, until: Int) -> Bool {
+pub spec fn Entry.has_earned_status(self, plan: Plan, until: Int) -> Bool {
   end = @ended_at
     else return if @trail.is_empty() { @wakes_at == @entered_at } else { plan.is_a_stop(@card) }
   end < until
     and if @status == :removed { @exit?.at == end } else { end < (@exit?.at else (end + 1)) }
 }
 
-// The letters that carry this journey's rank and entry are the ones that it posted and dropped.
-pub spec fn Journey.agrees_with(self, mailbox: Mailbox, plan: Plan) -> Bool {
+// The letters that carry this entry's rank and index are the ones that it posted and dropped.
+pub spec fn Entry.agrees_with(self, mailbox: Mailbox, plan: Plan) -> Bool {
   (every letter in mailbox.held {
     if letter.is_of(@rank, @entry_index) { @is_held_up_by(letter, plan) }
   })
@@ -58,7 +58,7 @@ pub spec fn Journey.agrees_with(self, mailbox: Mailbox, plan: Plan) -> Bool {
     }
 }
 
-pub spec fn Journey.is_held_up_by(self, letter: Letter, plan: Plan) -> Bool {
+pub spec fn Entry.is_held_up_by(self, letter: Letter, plan: Plan) -> Bool {
   @status == :waiting
     and letter.card == @card
     and @entered_at <= letter.due
@@ -66,13 +66,13 @@ pub spec fn Journey.is_held_up_by(self, letter: Letter, plan: Plan) -> Bool {
     and plan.patience_at(@card) == @wakes_at - letter.due
 }
 
-pub spec fn Journey.explains(self, drop: Dropped, plan: Plan) -> Bool {
+pub spec fn Entry.explains(self, drop: Dropped, plan: Plan) -> Bool {
   is_in_time(drop.letter, drop.at, plan)
     and is_due_as_set(drop.letter, plan)
     and (has_run_out(drop, plan) or @exit == Exit { at: drop.at, reason: drop.reason })
 }
 
-// Between these two mailboxes, no other journey's letter was posted or dropped, and no time passed.
+// Between these two mailboxes, no other entry's letter was posted or dropped, and no time passed.
 pub spec fn differ_only_for(
   rank: Rank,
   entry_index: Size,
@@ -97,11 +97,11 @@ pub spec fn differ_only_for(
 }
 
 // A trail that came to a card twice would have gone round in a circle.
-proof fn a_trail_is_no_longer_than_the_plan(journey: Journey, plan: Plan) {
-  require plan.has_no_loop() and journey.follows_wires(plan) and journey.status == :waiting
-  claim journey.trail.size <= plan.cards.size
+proof fn a_trail_is_no_longer_than_the_plan(entry: Entry, plan: Plan) {
+  require plan.has_no_loop() and entry.follows_wires(plan) and entry.status == :waiting
+  claim entry.trail.size <= plan.cards.size
 
-  ids = journey.trail.map(outlet => outlet.card)
+  ids = entry.trail.map(outlet => outlet.card)
   prove every later in 0..ids.size {
     every earlier in 0..later { ids[earlier] != ids[later] }
   } by {
