@@ -51,7 +51,7 @@ pub fn press(key: KeyEvent) {
 }
 
 // Keeps the view where it is, so that it doesn't jump when a card is put down.
-pub fn hold_still() { @chosen = @placement }
+pub fn keep_still() { @chosen = @placement }
 
 pub fn spot_under(pointer: PointerEvent) -> Spot {
   // The page may have scrolled since the frame was measured.

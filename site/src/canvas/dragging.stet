@@ -12,9 +12,9 @@ import ./wire_menu
 // A press that moves no more than this many pixels on the screen is a click.
 const slack = 5.0
 
-pub type Held = card(Int) | wire(Outlet)
+pub type Piece = card(Int) | wire(Outlet)
 
-data Drag { held: Held, pointer_id: Int, from: Spot, to: Spot, has_moved: Bool = false }
+data Drag { piece: Piece, pointer_id: Int, from: Spot, to: Spot, has_moved: Bool = false }
 
 var drag: Drag? = none
 
@@ -30,11 +30,11 @@ pub live preview = if @drag is some(drag) {
   design.current
 }
 
-pub live held_outlet = @drag?.outlet()
+pub live dragged_outlet = @drag?.outlet()
 
-pub live held_wire = @drag?.curve(design.current)
+pub live dragged_wire = @drag?.curve(design.current)
 
-// A key or another tab may take away what's held, and then its drop would never be heard. But the
+// A key or another tab may take away the piece, and then its drop would never be heard. But the
 // press itself changes the plan if it ends some typing, and then the drag has to go on.
 task cancel_when_the_plan_changes {
   restart on design.current
@@ -44,11 +44,11 @@ task cancel_when_the_plan_changes {
   }
 }
 
-pub fn begin(held: Held, pointer: PointerEvent) {
+pub fn begin(piece: Piece, pointer: PointerEvent) {
   if pointer.button != 0 { return }
   spot = camera.spot_under(pointer)
   @has_press_moved = false
-  @drag = Drag { held, pointer_id: pointer.id, from: spot, to: spot }
+  @drag = Drag { piece, pointer_id: pointer.id, from: spot, to: spot }
 }
 
 pub fn follow(pointer: PointerEvent) {
@@ -67,9 +67,9 @@ pub fn drop(pointer: PointerEvent) {
   if @drag?.pointer_id != pointer.id { return }
   ended = @drag.take() else return
 
-  match ended.held {
+  match ended.piece {
     :card(_) if ended.has_moved => {
-      camera.hold_still()
+      camera.keep_still()
       design.change(it => it = ended.applied_to(it))
     }
     :card(_) => {}
@@ -102,7 +102,7 @@ fn drop_wire(outlet: Outlet, spot: Spot, pointer: PointerEvent) {
 }
 
 fn Drag.applied_to(self, take plan: Plan) -> Plan {
-  :card(id) = @held else return plan
+  :card(id) = @piece else return plan
   if @has_moved and plan.find(id)?.spot is some(start) {
     spot = lined_up(plan, id, start.shifted(@to.x - @from.x, @to.y - @from.y))
     editing.move(edit plan, id, spot)
@@ -113,14 +113,14 @@ fn Drag.applied_to(self, take plan: Plan) -> Plan {
 
 // What has to stay in the plan for the drag to go on. Every card has a `next` outlet.
 fn Drag.grip(self) -> Outlet {
-  match @held {
+  match @piece {
     :card(card) => Outlet { card }
     :wire(outlet) => outlet
   }
 }
 
 fn Drag.outlet(self) -> Outlet? {
-  if @has_moved and @held is :wire(outlet) { outlet } else { none }
+  if @has_moved and @piece is :wire(outlet) { outlet } else { none }
 }
 
 fn Drag.curve(self, plan: Plan) -> Curve? {

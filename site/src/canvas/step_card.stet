@@ -16,7 +16,7 @@ const nudge_distance = row_pitch / 8
 
 // The empty handlers for moves make a piece follow the pointer. The canvas hears the moves.
 pub view StepCard(card: Card, hue: Hue?, is_loose: Bool) {
-  live accepts_wire = dragging.held_outlet is some(outlet)
+  live accepts_wire = dragging.dragged_outlet is some(outlet)
     and editing.refusal(design.current, outlet, card.id) is none
 
   <div
@@ -78,7 +78,7 @@ fn nudge(id: Int, key: KeyEvent) {
   }
 
   key.prevent_default()
-  camera.hold_still()
+  camera.keep_still()
   spot = lined_up(design.current, id, design.current.card(id).spot.shifted(right, down))
   if design.change(it => editing.move(edit it, id, spot), continues: key.repeat) {
     camera.bring_card_into_view(design.current.card(id))

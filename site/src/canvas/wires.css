@@ -27,8 +27,8 @@ path { fill: none; stroke: var(--tone) }
 .count :global(svg) { flex: none; width: 10px; height: 10px; fill: currentColor }
 .count:hover { background: var(--tone); color: var(--card) }
 
-.held { z-index: 2 }
-.held path { stroke: var(--foreground); stroke-dasharray: 6 4; stroke-width: 2.5 }
+.dragged { z-index: 2 }
+.dragged path { stroke: var(--foreground); stroke-dasharray: 6 4; stroke-width: 2.5 }
 
 .pulse { opacity: 0; stroke-dasharray: 0 14; stroke-linecap: round; stroke-width: 6 }
 

@@ -35,8 +35,8 @@ pub view WireLines(plan: Plan, hues: Map<Int, Hue>) {
       </g>
     }
   </svg>
-  if dragging.held_wire is some(curve) {
-    <svg class="held" aria-hidden="true"><path d={curve.path()}/></svg>
+  if dragging.dragged_wire is some(curve) {
+    <svg class="dragged" aria-hidden="true"><path d={curve.path()}/></svg>
   }
 }
 

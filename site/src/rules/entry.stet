@@ -217,7 +217,7 @@ pub fn Entry.begin_hour(edit self, plan: Plan, member: Member, edit mailbox: Mai
   proved require @agrees_with(mailbox, plan) and @is_done_until(mailbox.now)
   proved require @has_earned_status(plan, mailbox.now + 1) and @heeds(mailbox.unsubscribed_at)
   proved require @follows_wires(plan)
-  proved require mailbox.held.all(
+  proved require mailbox.pending.all(
     letter => letter.rank != @rank or letter.entry_index == @entry_index
   )
   claim @follows_wires(plan) and @start() == (old self).start()
@@ -253,7 +253,7 @@ pub fn Entry.move_on(edit self, plan: Plan, member: Member, edit mailbox: Mailbo
   proved require @status == :waiting
     and max(@entered_at, 0) <= now <= mailbox.now <= now + 1
     and now < (@exit?.at else (now + 1))
-  proved require @agrees_with(mailbox, plan) and mailbox.held.all(letter => letter.rank != @rank)
+  proved require @agrees_with(mailbox, plan) and mailbox.pending.all(letter => letter.rank != @rank)
   proved require @follows_wires(plan)
   claim @follows_wires(plan) and @start() == (old self).start()
   claim @agrees_with(mailbox, plan) and @is_done_until(now + 1)
@@ -261,7 +261,7 @@ pub fn Entry.move_on(edit self, plan: Plan, member: Member, edit mailbox: Mailbo
   claim differ_only_for(@rank, @entry_index, old mailbox, mailbox)
   claim identical(mailbox.dropped, old mailbox.dropped)
   claim (@ended_at else now) == now
-  claim every letter in mailbox.held {
+  claim every letter in mailbox.pending {
     if letter.rank == @rank { letter.reached_at == now }
   }
 

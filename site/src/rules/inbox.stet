@@ -63,10 +63,10 @@ pub fn lines(mailbox: Mailbox, plan: Plan) -> List<Line> {
   })
 
   // A letter that follows one sent in the last hour isn't due yet, so nothing has held it.
-  overdue = mailbox.held.filter(letter => letter.due < mailbox.now)
+  overdue = mailbox.pending.filter(letter => letter.due < mailbox.now)
   held = overdue.map(letter => Line { letter, fate: :held, at: mailbox.now })
 
-  scheduled = mailbox.held
+  scheduled = mailbox.pending
     .filter(letter => letter.due >= mailbox.now and plan.send_time_at(letter.card) is not none)
     .map(letter => Line { letter, fate: :scheduled, at: letter.due })
 

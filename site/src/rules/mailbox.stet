@@ -28,11 +28,13 @@ pub data Dropped { letter: Letter, at: Hour, reason: DropReason }
 
 pub fn Sent.is_late(self) -> Bool { @at > @letter.due }
 
+// A letter is pending from when it's posted until it's sent or dropped. Until it's due it competes
+// with no other, and from then on it's held for each hour that it can't go.
 pub type Mailbox {
   pub readonly policy: Policy,
   pub readonly unsubscribed_at: Hour?,
   pub readonly now: Hour = 0,
-  pub readonly held: List<Letter> = [],  // One that isn't due yet competes with no other.
+  pub readonly pending: List<Letter> = [],
   pub readonly sent: List<Sent> = [],
   pub readonly dropped: List<Dropped> = [],
 }
@@ -46,10 +48,10 @@ pub type Mailbox {
   claim every i in @policy.weekly_cap..@sent.size {
     @sent[i].at - @sent[i - @policy.weekly_cap].at >= week
   }
-  // Nothing is sent while a message of higher priority is due, whether that one is still held, was
-  // sent later or was dropped later.
+  // Nothing is sent while a message of higher priority is due, whether that one is still pending,
+  // was sent later or was dropped later.
   claim every winner in @sent {
-    every other in @held { not overtook(winner, other, @now) }
+    every other in @pending { not overtook(winner, other, @now) }
   }
   claim every winner in @sent {
     every other in @sent { not overtook(winner, other.letter, other.at) }
@@ -63,10 +65,10 @@ pub type Mailbox {
   }
   claim every message in @sent { message.letter.due <= message.at < @now }
   claim @now >= 0 and every message in @sent { message.at >= 0 }
-  claim every letter in @held { letter.holds.all(hold => letter.due <= hold.since <= @now) }
+  claim every letter in @pending { letter.holds.all(hold => letter.due <= hold.since <= @now) }
   claim every drop in @dropped { drop.at <= @now }
   // Each hour that a letter lost has a reason noted, and the reason is true.
-  claim every letter in @held {
+  claim every letter in @pending {
     letter.was_held_for_cause(@now, @policy, @unsubscribed_at, @sent)
   }
   claim every message in @sent {
@@ -75,13 +77,13 @@ pub type Mailbox {
   claim every drop in @dropped {
     drop.letter.was_held_for_cause(drop.at, @policy, @unsubscribed_at, @sent)
   }
-  // A campaign has at most one letter held.
-  claim every later in 0..@held.size {
-    every earlier in 0..later { @held[earlier].rank != @held[later].rank }
+  // A campaign has at most one letter pending.
+  claim every later in 0..@pending.size {
+    every earlier in 0..later { @pending[earlier].rank != @pending[later].rank }
   }
 
-spec fn overtook(winner: Sent, other: Letter, held_until: Hour) -> Bool {
-  other.rank < winner.letter.rank and other.due <= winner.at < held_until
+spec fn overtook(winner: Sent, other: Letter, pending_until: Hour) -> Bool {
+  other.rank < winner.letter.rank and other.due <= winner.at < pending_until
 }
 
 // No reason is needed from the `cutoff` on, when the member has unsubscribed.
@@ -135,7 +137,7 @@ pub spec fn Mailbox.was_closed_by(self, obstacle: Obstacle, rank: Rank, hour: Ho
 // Whether the present hour is closed to this rank, going by the letters posted so far.
 pub spec fn Mailbox.is_closed_to(self, rank: Rank) -> Bool {
   @is_subscribed()
-    and (not @is_open() or any letter in @held { letter.due <= @now and letter.rank < rank })
+    and (not @is_open() or any letter in @pending { letter.due <= @now and letter.rank < rank })
 }
 
 // One card, in one entry into one campaign.
@@ -144,7 +146,7 @@ pub data Source { rank: Int, entry_index: Int, card: Int }
 // How many letters have been posted from there, whatever became of them.
 pub spec fn Mailbox.copies(self, source: Source) -> Int {
   opaque
-  @held.count(letter => letter.is_from(source))
+  @pending.count(letter => letter.is_from(source))
     + @sent.count(message => message.letter.is_from(source))
     + @dropped.count(drop => drop.letter.is_from(source))
 }
@@ -162,8 +164,8 @@ pub spec fn Letter.is_of(self, rank: Int, entry_index: Int) -> Bool {
 }
 
 // A letter stays the same one as it gathers holds.
-pub spec fn Mailbox.is_holding(self, letter: Letter) -> Bool {
-  any other in @held {
+pub spec fn Mailbox.has_pending(self, letter: Letter) -> Bool {
+  any other in @pending {
     other.rank == letter.rank
       and other.entry_index == letter.entry_index
       and other.card == letter.card
@@ -182,46 +184,46 @@ pub fn Mailbox.new(policy: Policy, unsubscribed_at: Hour?) -> Mailbox {
 pub fn Mailbox.skip_to(edit self, hour: Hour) {
   claim identical(self, Mailbox { ..old self, now: @now })
   claim @now == old @now or old @now < @now <= hour
-  claim @now == old @now or @now == hour or @held.any(letter => letter.due == @now)
+  claim @now == old @now or @now == hour or @pending.any(letter => letter.due == @now)
   claim @has_same_letters(old self)
 
   var stop = hour
-  for letter in @held { stop = min(stop, letter.due) }
+  for letter in @pending { stop = min(stop, letter.due) }
   if stop > @now { @now = stop }
 }
 
 pub fn Mailbox.post(edit self, letter: Letter) {
-  proved require every other in @held { other.rank != letter.rank }
+  proved require every other in @pending { other.rank != letter.rank }
   proved require letter.due >= @now and letter.holds.is_empty()
-  claim identical(self, Mailbox { ..old self, held: @held })
-  claim @held == old @held + [letter]
+  claim identical(self, Mailbox { ..old self, pending: @pending })
+  claim @pending == old @pending + [letter]
   claim every source: Source {
     @copies(source) == (old self).copies(source) + Int(letter.is_from(source))
   }
 
-  @held.push(letter)
+  @pending.push(letter)
 }
 
-// Drops the letter that this campaign has waiting, if it has one.
+// Drops the letter that this campaign has pending, if it has one.
 pub fn Mailbox.withdraw(edit self, rank: Rank, reason: DropReason) {
-  claim @held.size + @dropped.size == old @held.size + old @dropped.size
+  claim @pending.size + @dropped.size == old @pending.size + old @dropped.size
   claim @has_same_letters(old self)
-  claim identical(self, Mailbox { ..old self, held: @held, dropped: @dropped })
-  claim every letter in @held { (old self).is_holding(letter) }
+  claim identical(self, Mailbox { ..old self, pending: @pending, dropped: @dropped })
+  claim every letter in @pending { (old self).has_pending(letter) }
 
   // This campaign's letter is dropped, and no other's.
-  claim every letter in @held { letter.rank != rank }
-  claim every letter in old @held { letter.rank == rank or @is_holding(letter) }
+  claim every letter in @pending { letter.rank != rank }
+  claim every letter in old @pending { letter.rank == rank or @has_pending(letter) }
   claim every drop in @dropped {
     (old @dropped).has(drop)
       or (drop.letter.rank == rank
         and drop.at == @now
         and drop.reason == reason
-        and (old self).is_holding(drop.letter))
+        and (old self).has_pending(drop.letter))
   }
 
-  position = @held.find_where(letter => letter.rank == rank) else return
-  @dropped.push(Dropped { letter: @held.remove(position), at: @now, reason })
+  position = @pending.find_where(letter => letter.rank == rank) else return
+  @dropped.push(Dropped { letter: @pending.remove(position), at: @now, reason })
 }
 
 // Ends the hour. Of the letters that are due, the one with the highest priority is sent if the
@@ -229,24 +231,24 @@ pub fn Mailbox.withdraw(edit self, rank: Rank, reason: DropReason) {
 // whose letter went.
 pub fn Mailbox.deliver(edit self) -> Rank? {
   // A letter is never held back without a reason, and none is lost.
-  claim (result is not none) == old (@held.any(letter => letter.due <= @now) and @is_open())
+  claim (result is not none) == old (@pending.any(letter => letter.due <= @now) and @is_open())
   claim @sent.size == old @sent.size + Int(result is not none)
-  claim @held.size + @sent.size == old @held.size + old @sent.size
+  claim @pending.size + @sent.size == old @pending.size + old @sent.size
   claim @has_same_letters(old self)
-  claim every letter in @held { (old self).is_holding(letter) }
+  claim every letter in @pending { (old self).has_pending(letter) }
   claim every message in @sent {
     (old @sent).has(message)
       or (message.at == old @now
         and result == message.letter.rank
-        and (old self).is_holding(message.letter))
+        and (old self).has_pending(message.letter))
   }
 
   claim @now == old @now + 1 and identical(@dropped, old @dropped)
   claim if result is some(rank) {
     @sent.last()?.letter.rank == rank
-      and (old @held).any(letter => letter.rank == rank)
-      and (old @held).all(letter => letter.due > old @now or letter.rank >= rank)
-      and @held.all(letter => letter.rank != rank)
+      and (old @pending).any(letter => letter.rank == rank)
+      and (old @pending).all(letter => letter.due > old @now or letter.rank >= rank)
+      and @pending.all(letter => letter.rank != rank)
   }
 
   // What was closed stays closed, and this hour was closed to each rank that had no chance in it.
@@ -263,13 +265,13 @@ pub fn Mailbox.deliver(edit self) -> Rank? {
   proof count_same(@sent, it => @now - it.at < 7 * 24, it => 0 < @now - it.at < 7 * 24)
   var winner: Rank? = none
   if @is_full() {
-    note_hold(edit @held, :cap_reached, @now)
+    note_hold(edit @pending, :cap_reached, @now)
   } else if @policy.is_quiet(@now) {
-    note_hold(edit @held, :quiet_hours, @now)
-  } else if @is_subscribed() and first_in_line(@held, @now) is some(position) {
-    letter = @held.remove(position)
+    note_hold(edit @pending, :quiet_hours, @now)
+  } else if @is_subscribed() and first_in_line(@pending, @now) is some(position) {
+    letter = @pending.remove(position)
     winner = letter.rank
-    note_hold(edit @held, :outranked(letter.rank), @now)
+    note_hold(edit @pending, :outranked(letter.rank), @now)
     @sent.push(Sent { letter, at: @now })
   }
 
@@ -279,8 +281,8 @@ pub fn Mailbox.deliver(edit self) -> Rank? {
 
 // Whether this campaign's letter would go, if the hour ended now.
 pub fn Mailbox.is_about_to_send(self, rank: Rank) -> Bool {
-  @held.any(letter => letter.due <= @now and letter.rank == rank)
-    and not @held.any(letter => letter.due <= @now and letter.rank < rank)
+  @pending.any(letter => letter.due <= @now and letter.rank == rank)
+    and not @pending.any(letter => letter.due <= @now and letter.rank < rank)
     and @is_open()
 }
 
@@ -310,7 +312,7 @@ fn Mailbox.is_subscribed(self) -> Bool {
   @now < cutoff
 }
 
-// Whether the last seven days already hold as many messages as the cap allows.
+// Whether the last seven days already have as many messages as the cap allows.
 fn Mailbox.is_full(self) -> Bool {
   claim if result {
     @sent.count(message => @now - message.at < 7 * 24) >= @policy.weekly_cap

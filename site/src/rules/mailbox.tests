@@ -7,7 +7,7 @@ fn Mailbox.post_for(edit self, due: Hour, rank: Rank, card: Int) {
 fn Mailbox.post_now(edit self, rank: Rank, card: Int) { @post_for(@now, rank, card) }
 
 fn deliver_all(edit mailbox: Mailbox) {
-  while not mailbox.held.is_empty() { _ = mailbox.deliver() }
+  while not mailbox.pending.is_empty() { _ = mailbox.deliver() }
 }
 
 test "after quiet hours the higher priority goes first, though it came later" {

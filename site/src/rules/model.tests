@@ -294,7 +294,7 @@ fn expect_same_story(plan: Plan, member: Member, until: Int) {
   // A letter has its campaign, its card, when it was due and all that held it up.
   expect real.mailbox.sent == model.sent
   expect real.mailbox.dropped == model.dropped
-  expect real.mailbox.held.sorted_by(it => it.rank)
+  expect real.mailbox.pending.sorted_by(it => it.rank)
     == model.walkers.filter_map(it => it.letter else it.scheduled)
 
   expect real.entries_by_rank.size == model.walkers.size

@@ -23,7 +23,7 @@ pub spec fn Story.drops_for_cause(self, plan: Plan, campaigns: [Campaign]) -> Bo
     has_run_out(drop, plan)
       or (campaigns.get(drop.letter.rank) is some(campaign)
         and Exit { at: drop.at, reason: drop.reason }.is_true_of(@member, campaign.trigger))
-  }) and every letter in @mailbox.held { is_in_time(letter, @mailbox.now, plan) }
+  }) and every letter in @mailbox.pending { is_in_time(letter, @mailbox.now, plan) }
 }
 
 // No message is sent or dropped later than its card allows, and none is sent once the member has
@@ -41,7 +41,7 @@ pub spec fn Story.sends_in_time(self, plan: Plan, campaigns: [Campaign]) -> Bool
 
 // Each message comes due when its card says, whatever becomes of it.
 pub spec fn Story.keeps_set_times(self, plan: Plan) -> Bool {
-  (every letter in @mailbox.held { is_due_as_set(letter, plan) })
+  (every letter in @mailbox.pending { is_due_as_set(letter, plan) })
     and (every message in @mailbox.sent { is_due_as_set(message.letter, plan) })
     and every drop in @mailbox.dropped { is_due_as_set(drop.letter, plan) }
 }
@@ -183,7 +183,7 @@ pub fn run(plan: Plan, member: Member, until: Hour) -> Story {
     proof new_entries_are_in_step(played, entries_by_rank, mailbox, plan, campaigns, member)
   }
 
-  proof held_letters_are_from_latest_entries(entries_by_rank, mailbox, plan)
+  proof pending_letters_are_from_latest_entries(entries_by_rank, mailbox, plan)
   proof drops_are_explained(entries_by_rank, mailbox, plan)
   Story { member, until, mailbox, entries_by_rank: entries_by_rank }
 }
@@ -283,11 +283,11 @@ fn play_hour(
       and are_done_until(entries_by_rank, now)
       and are_ready_for_delivery(entries_by_rank[..rank], mailbox)
 
-    proof held_letters_are_from_latest_entries(entries_by_rank, mailbox, plan)
+    proof pending_letters_are_from_latest_entries(entries_by_rank, mailbox, plan)
     if edit entries.last() is some(entry) { entry.begin_hour(plan, member, edit mailbox) }
   }
 
-  proof held_letters_are_from_latest_entries(entries_by_rank, mailbox, plan)
+  proof pending_letters_are_from_latest_entries(entries_by_rank, mailbox, plan)
   winner = mailbox.deliver() else return
   prove were_sent_in_time(mailbox.sent, entries_by_rank, plan)
   prove are_in_step(entries_by_rank, mailbox, plan)
@@ -316,7 +316,7 @@ pub proof fn no_message_makes_way_for_a_lower_one(
   require story.drops_for_cause(plan, campaigns) and story.mailbox.sent.has(winner)
   require story.drops_as_a_last_resort()
   require story.mailbox.unsubscribed_at == story.member.unsubscribed_at
-  claim every letter in story.mailbox.held { not is_ahead_of(letter, winner) }
+  claim every letter in story.mailbox.pending { not is_ahead_of(letter, winner) }
   claim every other in story.mailbox.sent {
     if is_ahead_of(other.letter, winner) { other.at < winner.at }
   }

@@ -45,8 +45,8 @@ pub spec fn Entry.has_earned_status(self, plan: Plan, until: Int) -> Bool {
 
 // The letters that carry this entry's rank and index are the ones that it posted and dropped.
 pub spec fn Entry.agrees_with(self, mailbox: Mailbox, plan: Plan) -> Bool {
-  (every letter in mailbox.held {
-    if letter.is_of(@rank, @entry_index) { @is_held_up_by(letter, plan) }
+  (every letter in mailbox.pending {
+    if letter.is_of(@rank, @entry_index) { @is_waiting_for(letter, plan) }
   })
     and (every drop in mailbox.dropped {
       if drop.letter.is_of(@rank, @entry_index) { @explains(drop, plan) }
@@ -58,7 +58,7 @@ pub spec fn Entry.agrees_with(self, mailbox: Mailbox, plan: Plan) -> Bool {
     }
 }
 
-pub spec fn Entry.is_held_up_by(self, letter: Letter, plan: Plan) -> Bool {
+pub spec fn Entry.is_waiting_for(self, letter: Letter, plan: Plan) -> Bool {
   @status == :waiting
     and letter.card == @card
     and @entered_at <= letter.due
@@ -83,9 +83,9 @@ pub spec fn differ_only_for(
     and after.policy == before.policy
     and after.unsubscribed_at == before.unsubscribed_at
     and after.now == before.now
-    and (every letter in before.held { letter.rank == rank or after.is_holding(letter) })
-    and (every letter in after.held {
-      letter.is_of(rank, entry_index) or before.is_holding(letter)
+    and (every letter in before.pending { letter.rank == rank or after.has_pending(letter) })
+    and (every letter in after.pending {
+      letter.is_of(rank, entry_index) or before.has_pending(letter)
     })
     and (every drop in after.dropped {
       drop.letter.is_of(rank, entry_index) or before.dropped.has(drop)

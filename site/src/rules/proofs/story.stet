@@ -13,7 +13,7 @@ spec fn are_in_step(entries_by_rank: [List<Entry>], mailbox: Mailbox, plan: Plan
         and entry.heeds(mailbox.unsubscribed_at)
     }
   })
-    and (every letter in mailbox.held {
+    and (every letter in mailbox.pending {
       has_entered(entries_by_rank, letter.rank, letter.entry_index)
     })
     and (every drop in mailbox.dropped {
@@ -186,22 +186,22 @@ proof fn new_entries_are_in_step(
   claim are_in_step(entries_by_rank, mailbox, plan)
 }
 
-proof fn held_letters_are_from_latest_entries(
+proof fn pending_letters_are_from_latest_entries(
   entries_by_rank: [List<Entry>],
   mailbox: Mailbox,
   plan: Plan,
 ) {
   require are_in_step(entries_by_rank, mailbox, plan)
-  claim every letter in mailbox.held {
+  claim every letter in mailbox.pending {
     letter.rank < entries_by_rank.size
       and letter.entry_index == entries_by_rank[letter.rank].size - 1
-      and entries_by_rank[letter.rank][letter.entry_index].is_held_up_by(letter, plan)
+      and entries_by_rank[letter.rank][letter.entry_index].is_waiting_for(letter, plan)
   }
 
-  // A held letter's entry is waiting, so it can't be an earlier one.
-  prove every letter in mailbox.held {
+  // A pending letter's entry is waiting, so it can't be an earlier one.
+  prove every letter in mailbox.pending {
     has_entered(entries_by_rank, letter.rank, letter.entry_index)
-      and entries_by_rank[letter.rank][letter.entry_index].is_held_up_by(letter, plan)
+      and entries_by_rank[letter.rank][letter.entry_index].is_waiting_for(letter, plan)
   }
 }
 
