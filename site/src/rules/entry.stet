@@ -226,7 +226,7 @@ pub fn Entry.begin_hour(edit self, plan: Plan, member: Member, edit mailbox: Mai
   claim every drop in mailbox.dropped {
     (old mailbox.dropped).has(drop)
       or drop.reason != :expired
-      or (drop.at == mailbox.now and mailbox.is_closed_to(@rank))
+      or (drop.at == mailbox.now and mailbox.is_about_to_block(@rank))
   }
 
   claim @has_earned_status(plan, mailbox.now + 1)

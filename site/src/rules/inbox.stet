@@ -30,12 +30,12 @@ pub fn lines(mailbox: Mailbox, plan: Plan) -> List<Line> {
     }
   }
 
-  // A letter whose hold ran out has the true reason for its last hour, and no other has one. That
-  // hour is always closed to it, by `Story.drops_as_a_last_resort`.
+  // A letter whose hold ran out has the true reason for its last hour, and no other has one. It
+  // was always blocked in that hour, by `Story.drops_as_a_last_resort`.
   claim every line in result {
-    if line.drop_reason == :expired and mailbox.was_closed_to(line.letter.rank, line.at) {
+    if line.drop_reason == :expired and mailbox.was_blocked(line.letter.rank, line.at) {
       line.last_obstacle is some(obstacle)
-        and mailbox.was_closed_by(obstacle, line.letter.rank, line.at)
+        and mailbox.is_the_reason_to_give(obstacle, line.letter.rank, line.at)
     } else {
       line.last_obstacle is none
     }
@@ -62,7 +62,7 @@ pub fn lines(mailbox: Mailbox, plan: Plan) -> List<Line> {
     }
   })
 
-  // A letter that follows one sent in the last hour isn't due yet, so nothing has held it.
+  // A letter that follows one sent in the hour just played isn't due yet, so nothing has held it.
   overdue = mailbox.pending.filter(letter => letter.due < mailbox.now)
   held = overdue.map(letter => Line { letter, fate: :held, at: mailbox.now })
 

@@ -3,6 +3,8 @@
 import ./clock { Hour, hours_after, week }
 import ./policy { Policy }
 
+part proofs/mailbox
+
 // A campaign's place in the order of priority, where 0 is the highest.
 pub type Rank = Size
 
@@ -82,98 +84,6 @@ pub type Mailbox {
     every earlier in 0..later { @pending[earlier].rank != @pending[later].rank }
   }
 
-spec fn overtook(winner: Sent, other: Letter, pending_until: Hour) -> Bool {
-  other.rank < winner.letter.rank and other.due <= winner.at < pending_until
-}
-
-// No reason is needed from the `cutoff` on, when the member has unsubscribed.
-spec fn Letter.was_held_for_cause(
-  self,
-  until: Int,
-  policy: Policy,
-  cutoff: Hour?,
-  sent: [Sent],
-) -> Bool {
-  every hour in @due..min(until, cutoff else until) {
-    @obstacle_at(hour) is some(obstacle) and obstacle.stood_in_the_way(@rank, hour, policy, sent)
-  }
-}
-
-spec fn Letter.obstacle_at(self, hour: Int) -> Obstacle? {
-  opaque
-  @holds.last_where(hold => hold.since <= hour)?.obstacle
-}
-
-spec fn Obstacle.stood_in_the_way(
-  self,
-  rank: Rank,
-  hour: Hour,
-  policy: Policy,
-  sent: [Sent],
-) -> Bool {
-  opaque
-  match self {
-    :quiet_hours => policy.is_quiet(hour)
-    :cap_reached => sent.count(message => 0 < hour - message.at < 7 * 24) >= policy.weekly_cap
-    :outranked(winner) => winner < rank
-      and any message in sent { message.at == hour and message.letter.rank == winner }
-  }
-}
-
-// Whether this hour was a quiet one, or the cap was full, or a higher priority went in it.
-pub spec fn Mailbox.was_closed_to(self, rank: Rank, hour: Hour) -> Bool {
-  @policy.is_quiet(hour)
-    or @sent.count(message => 0 < hour - message.at < 7 * 24) >= @policy.weekly_cap
-    or any message in @sent { message.at == hour and message.letter.rank < rank }
-}
-
-// Whether this is the reason to give for that. If there's more than one, the cap comes first.
-pub spec fn Mailbox.was_closed_by(self, obstacle: Obstacle, rank: Rank, hour: Hour) -> Bool {
-  obstacle.stood_in_the_way(rank, hour, @policy, @sent)
-    and (obstacle == :cap_reached
-      or not Obstacle.cap_reached.stood_in_the_way(rank, hour, @policy, @sent))
-}
-
-// Whether the present hour is closed to this rank, going by the letters posted so far.
-pub spec fn Mailbox.is_closed_to(self, rank: Rank) -> Bool {
-  @is_subscribed()
-    and (not @is_open() or any letter in @pending { letter.due <= @now and letter.rank < rank })
-}
-
-// One card, in one entry into one campaign.
-pub data Source { rank: Int, entry_index: Int, card: Int }
-
-// How many letters have been posted from there, whatever became of them.
-pub spec fn Mailbox.copies(self, source: Source) -> Int {
-  opaque
-  @pending.count(letter => letter.is_from(source))
-    + @sent.count(message => message.letter.is_from(source))
-    + @dropped.count(drop => drop.letter.is_from(source))
-}
-
-pub spec fn Mailbox.has_same_letters(self, other: Mailbox) -> Bool {
-  every source: Source { @copies(source) == other.copies(source) }
-}
-
-spec fn Letter.is_from(self, source: Source) -> Bool {
-  @rank == source.rank and @entry_index == source.entry_index and @card == source.card
-}
-
-pub spec fn Letter.is_of(self, rank: Int, entry_index: Int) -> Bool {
-  @rank == rank and @entry_index == entry_index
-}
-
-// A letter stays the same one as it gathers holds.
-pub spec fn Mailbox.has_pending(self, letter: Letter) -> Bool {
-  any other in @pending {
-    other.rank == letter.rank
-      and other.entry_index == letter.entry_index
-      and other.card == letter.card
-      and other.reached_at == letter.reached_at
-      and other.due == letter.due
-  }
-}
-
 pub fn Mailbox.new(policy: Policy, unsubscribed_at: Hour?) -> Mailbox {
   claim every source: Source { result.copies(source) == 0 }
 
@@ -251,15 +161,13 @@ pub fn Mailbox.deliver(edit self) -> Rank? {
       and @pending.all(letter => letter.rank != rank)
   }
 
-  // What was closed stays closed, and this hour was closed to each rank that had no chance in it.
+  // What was blocked stays so, and each rank that was about to be blocked in this hour now was.
   claim every drop in @dropped {
-    if (old self).was_closed_to(drop.letter.rank, drop.at) {
-      @was_closed_to(drop.letter.rank, drop.at)
-    }
+    if (old self).was_blocked(drop.letter.rank, drop.at) { @was_blocked(drop.letter.rank, drop.at) }
   }
 
   claim every rank: Rank {
-    if (old self).is_closed_to(rank) { @was_closed_to(rank, old @now) }
+    if (old self).is_about_to_block(rank) { @was_blocked(rank, old @now) }
   }
 
   proof count_same(@sent, it => @now - it.at < 7 * 24, it => 0 < @now - it.at < 7 * 24)
@@ -288,8 +196,8 @@ pub fn Mailbox.is_about_to_send(self, rank: Rank) -> Bool {
 
 // What kept a letter of this rank from going in an hour that has been played, if anything did.
 pub fn Mailbox.obstacle_to(self, rank: Rank, hour: Hour) -> Obstacle? {
-  claim (result is not none) == @was_closed_to(rank, hour)
-  claim if result is some(obstacle) { @was_closed_by(obstacle, rank, hour) }
+  claim (result is not none) == @was_blocked(rank, hour)
+  claim if result is some(obstacle) { @is_the_reason_to_give(obstacle, rank, hour) }
 
   if @sent.count(message => 0 < hour - message.at < week) >= @policy.weekly_cap {
     return :cap_reached
@@ -373,44 +281,5 @@ fn note_hold(edit letters: List<Letter>, obstacle: Obstacle, now: Hour) {
     if letter.due <= now and letter.holds.last()?.obstacle != obstacle {
       letter.holds.push(Hold { since: now, obstacle })
     }
-  }
-}
-
-// This is the cap as a member would check it: pick any seven days, and count.
-pub proof fn no_week_is_over_the_cap(mailbox: Mailbox, start: Hour) {
-  claim mailbox.sent.count(message => start <= message.at < start + 7 * 24)
-    <= mailbox.policy.weekly_cap
-
-  spacing_limits_a_week(mailbox.sent, mailbox.policy.weekly_cap, start)
-}
-
-// In an hour when a message went, the way was open for any of higher priority.
-pub proof fn the_way_was_open(mailbox: Mailbox, winner: Sent) {
-  require mailbox.sent.has(winner)
-  claim every rank in 0..winner.letter.rank { not mailbox.was_closed_to(rank, winner.at) }
-
-  start = winner.at - 167
-  spacing_limits_a_week(mailbox.sent, mailbox.policy.weekly_cap, start)
-
-  // The winner is one of its week's messages, so those before it hadn't filled the cap.
-  prove mailbox.sent.count(message => 0 < winner.at - message.at < 7 * 24)
-    < mailbox.sent.count(message => start <= message.at < start + 7 * 24)
-}
-
-proof fn spacing_limits_a_week(sent: [Sent], cap: Size, start: Hour) {
-  require every later in 0..sent.size {
-    every earlier in 0..later { sent[earlier].at < sent[later].at }
-  }
-
-  require every i in cap..sent.size { sent[i].at - sent[i - cap].at >= week }
-  claim sent.count(message => start <= message.at < start + 7 * 24) <= cap
-
-  if sent.size <= cap { return }
-  if sent[sent.size - 1].at >= start + week {
-    spacing_limits_a_week(sent[..sent.size - 1], cap, start)
-  } else {
-    // All but the last `cap` messages came before this week began.
-    split = sent.size - cap
-    prove every message in sent[..split] { message.at < start }
   }
 }

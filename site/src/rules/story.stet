@@ -49,7 +49,7 @@ pub spec fn Story.keeps_set_times(self, plan: Plan) -> Bool {
 // A message runs out of time only in an hour when it couldn't have been sent.
 pub spec fn Story.drops_as_a_last_resort(self) -> Bool {
   every drop in @mailbox.dropped {
-    if drop.reason == :expired { @mailbox.was_closed_to(drop.letter.rank, drop.at) }
+    if drop.reason == :expired { @mailbox.was_blocked(drop.letter.rank, drop.at) }
   }
 }
 

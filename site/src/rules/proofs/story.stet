@@ -102,9 +102,9 @@ spec fn had_no_chance(mailbox: Mailbox, ranks_done: Int) -> Bool {
   every drop in mailbox.dropped {
     if drop.reason == :expired {
       if drop.at == mailbox.now {
-        drop.letter.rank < ranks_done and mailbox.is_closed_to(drop.letter.rank)
+        drop.letter.rank < ranks_done and mailbox.is_about_to_block(drop.letter.rank)
       } else {
-        mailbox.was_closed_to(drop.letter.rank, drop.at)
+        mailbox.was_blocked(drop.letter.rank, drop.at)
       }
     }
   }
