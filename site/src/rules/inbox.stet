@@ -1,6 +1,6 @@
 // Puts a member's mailbox into words, with the reasons for each delay and each drop.
-import ./clock { Hour, span_text, time_text, week }
-import ./mailbox { DropReason, Hold, Letter, Mailbox, Obstacle }
+import ./clock { Hour, span_text, time_text }
+import ./mailbox { DropReason, Letter, Mailbox, Obstacle, Sent }
 import ./plan { Campaign, Plan }
 import ./wording { list_text }
 
@@ -77,50 +77,52 @@ pub fn Line.reasons(self, mailbox: Mailbox, campaigns: [Campaign]) -> List<Text>
   var reasons = List<Text>()
   for position, hold in @letter.holds {
     end = @letter.holds.get(position + 1)?.since else @at
-    reasons.push("Held {span_text(end - hold.since)} {hold_cause(hold, mailbox, campaigns)}.")
+    cause = obstacle_text(hold.obstacle, hold.since, mailbox, campaigns)
+    reasons.push(hold_text(hold.obstacle, cause, span_text(end - hold.since)))
   }
 
-  if @drop_reason is some(reason) { reasons.push(drop_cause(reason)) }
+  if @drop_reason is some(reason) { reasons.push(drop_text(reason)) }
   if @last_obstacle is some(obstacle) {
-    reasons.push(last_hour_text(Hold { since: @at, obstacle }, mailbox, campaigns))
+    reasons.push(last_hour_text(obstacle, obstacle_text(obstacle, @at, mailbox, campaigns)))
   }
 
   reasons
 }
 
-fn last_hour_text(hold: Hold, mailbox: Mailbox, campaigns: [Campaign]) -> Text {
-  if hold.obstacle is :outranked(rank) {
-    return "{campaigns[rank].trigger.name}, which has a higher priority, took its last hour."
-  }
-
-  "In its last hour, it was stopped {hold_cause(hold, mailbox, campaigns)}."
+table hold_text(obstacle: Obstacle, cause: Str, span: Str) -> Text {
+  :quiet_hours or :cap_reached | _ | _ => "Held {span} by {cause}."
+  :outranked(_)                | _ | _ => "Held {span} behind {cause}."
 }
 
-fn hold_cause(hold: Hold, mailbox: Mailbox, campaigns: [Campaign]) -> Text {
+table last_hour_text(obstacle: Obstacle, cause: Str) -> Text {
+  :quiet_hours or :cap_reached | _ => "In its last hour, it was stopped by {cause}."
+  :outranked(_)                | _ => "{cause}, took its last hour."
+}
+
+table drop_text(reason: DropReason) -> Str {
+  :expired      => "It was dropped, since it may wait no longer than that."
+  :unsubscribed => "It was dropped when the member unsubscribed."
+  :worked_out   => "It was dropped when a workout ended the campaign."
+}
+
+// Names the obstacle, as it stood in this hour.
+fn obstacle_text(obstacle: Obstacle, hour: Hour, mailbox: Mailbox, campaigns: [Campaign]) -> Text {
   policy = mailbox.policy
-  match hold.obstacle {
-    :quiet_hours =>
-      "by quiet hours, {time_text(policy.quiet_from)} to {time_text(policy.quiet_until)}"
-    :outranked(rank) => "behind {campaigns[rank].trigger.name}, which has a higher priority"
-    :cap_reached if policy.weekly_cap == 0 => "by the weekly cap, which allows no messages"
-    :cap_reached => "by the weekly cap, after {weeks_senders(hold.since, mailbox, campaigns)}"
+  match obstacle {
+    :quiet_hours => "quiet hours, {time_text(policy.quiet_from)} to {time_text(policy.quiet_until)}"
+    :outranked(rank) => "{campaigns[rank].trigger.name}, which has a higher priority"
+    :cap_reached if policy.weekly_cap == 0 => "the weekly cap, which allows no messages"
+    :cap_reached => "the weekly cap, after {senders_text(mailbox.cap_fillers(hour), campaigns)}"
   }
 }
 
-// Who used up the cap in the week before this hour, as in "3 from Welcome and 1 from Renewal".
-fn weeks_senders(now: Hour, mailbox: Mailbox, campaigns: [Campaign]) -> Text {
-  recent = mailbox.sent.filter(message => now - week < message.at < now)
+// Who sent these, as in "3 from Welcome and 1 from Renewal".
+fn senders_text(messages: [Sent], campaigns: [Campaign]) -> Text {
   var shares = List<Text>()
   for rank, campaign in campaigns {
-    count = recent.count(message => message.letter.rank == rank)
+    count = messages.count(message => message.letter.rank == rank)
     if count > 0 { shares.push("{count} from {campaign.trigger.name}") }
   }
 
   list_text(shares)
-}
-
-table drop_cause(reason: DropReason) -> Str {
-  :expired      => "It was dropped, since it may wait no longer than that."
-  :unsubscribed => "It was dropped when the member unsubscribed."
-  :worked_out   => "It was dropped when a workout ended the campaign."
 }

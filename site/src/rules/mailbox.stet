@@ -170,12 +170,9 @@ pub fn Mailbox.deliver(edit self) -> Rank? {
     if (old self).is_about_to_block(rank) { @was_blocked(rank, old @now) }
   }
 
-  proof count_same(@sent, it => @now - it.at < 7 * 24, it => 0 < @now - it.at < 7 * 24)
   var winner: Rank? = none
-  if @is_full() {
-    note_hold(edit @pending, :cap_reached, @now)
-  } else if @policy.is_quiet(@now) {
-    note_hold(edit @pending, :quiet_hours, @now)
+  if @limit_at(@now) is some(limit) {
+    note_hold(edit @pending, limit, @now)
   } else if @is_subscribed() and first_in_line(@pending, @now) is some(position) {
     letter = @pending.remove(position)
     winner = letter.rank
@@ -199,18 +196,25 @@ pub fn Mailbox.obstacle_to(self, rank: Rank, hour: Hour) -> Obstacle? {
   claim (result is not none) == @was_blocked(rank, hour)
   claim if result is some(obstacle) { @is_the_reason_to_give(obstacle, rank, hour) }
 
-  if @sent.count(message => 0 < hour - message.at < week) >= @policy.weekly_cap {
-    return :cap_reached
-  }
-
-  if @policy.is_quiet(hour) { return :quiet_hours }
+  if @limit_at(hour) is some(limit) { return limit }
   winner = try @sent.first_where(message => message.at == hour and message.letter.rank < rank)
   :outranked(winner.letter.rank)
 }
 
-// Whether the rules let a message go in this hour.
-fn Mailbox.is_open(self) -> Bool {
-  @is_subscribed() and not @is_full() and not @policy.is_quiet(@now)
+// The messages that left no room under the cap in this hour.
+pub fn Mailbox.cap_fillers(self, hour: Hour) -> [Sent] {
+  require @is_full(hour)
+
+  end = @count_sent_before(hour)
+  @sent[end - @policy.weekly_cap..end]
+}
+
+// Whether the rules let a message go in the present hour.
+fn Mailbox.is_open(self) -> Bool { @is_subscribed() and @limit_at(@now) is none }
+
+// Which of the policy's limits lets no message go in this hour. If both do, it's the cap.
+fn Mailbox.limit_at(self, hour: Hour) -> Obstacle? {
+  if @is_full(hour) { :cap_reached } else if @policy.is_quiet(hour) { :quiet_hours } else { none }
 }
 
 fn Mailbox.is_subscribed(self) -> Bool {
@@ -220,18 +224,25 @@ fn Mailbox.is_subscribed(self) -> Bool {
   @now < cutoff
 }
 
-// Whether the last seven days already have as many messages as the cap allows.
-fn Mailbox.is_full(self) -> Bool {
-  claim if result {
-    @sent.count(message => @now - message.at < 7 * 24) >= @policy.weekly_cap
-  }
+// Whether the week before this hour has as many messages as the cap allows.
+fn Mailbox.is_full(self, hour: Hour) -> Bool {
+  claim result == (@sent.count(message => 0 < hour - message.at < 7 * 24) >= @policy.weekly_cap)
 
-  cap = @policy.weekly_cap
-  if @sent.size < cap { return false }
+  (cap, end) = (@policy.weekly_cap, @count_sent_before(hour))
+  if end < cap { return false }
+  if cap == 0 { return true }
 
-  oldest = @sent.size - cap
-  proof count_join(@sent[..oldest], @sent[oldest..], message => @now - message.at < 7 * 24)
-  cap == 0 or @now - @sent[oldest].at < week
+  oldest = end - cap
+  proof one_message_decides_the_week(@sent, oldest, end, hour)
+  hour - @sent[oldest].at < week
+}
+
+fn Mailbox.count_sent_before(self, hour: Hour) -> Size {
+  claim result <= @sent.size
+  claim every i, message in @sent { (i < result) == (message.at < hour) }
+
+  latest = @sent.find_last_where(message => message.at < hour) else return 0
+  latest + 1
 }
 
 // This is none if no letter is due.

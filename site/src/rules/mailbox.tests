@@ -34,6 +34,20 @@ test "the cap counts the last seven days, and doesn't start over on Monday" {
   expect mailbox.sent[2].letter.holds == [Hold { since: 170, obstacle: :cap_reached }]
 }
 
+test "an earlier hour's cap goes by the week before it, whatever has been sent since" {
+  var mailbox = Mailbox(Policy { ..no_limits, weekly_cap: 2 }, none)
+  for hour in [10, 20, 178, 400] {
+    mailbox.skip_to(hour)
+    mailbox.post_now(0, 1)
+    deliver_all(edit mailbox)
+  }
+
+  full_hours = List.filled_by(401, hour => hour).filter(hour => mailbox.is_full(hour))
+  expect full_hours == List.filled_by(157, i => 21 + i) + List.filled_by(9, i => 179 + i)
+  expect mailbox.cap_fillers(177).map(message => message.at) == [10, 20]
+  expect mailbox.cap_fillers(179).map(message => message.at) == [20, 178]
+}
+
 test "a cap of zero lets nothing through" {
   var mailbox = Mailbox(Policy { ..no_limits, weekly_cap: 0 }, none)
   mailbox.post_now(0, 1)

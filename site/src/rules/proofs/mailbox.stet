@@ -136,3 +136,26 @@ proof fn spacing_limits_a_week(sent: [Sent], cap: Size, start: Hour) {
     prove every message in sent[..split] { message.at < start }
   }
 }
+
+// The messages before `end` are those sent before this hour. Its week has all of them from `oldest`
+// on if it has that one, and otherwise it has fewer.
+proof fn one_message_decides_the_week(sent: [Sent], oldest: Size, end: Size, hour: Hour) {
+  require every later in 0..sent.size {
+    every earlier in 0..later { sent[earlier].at < sent[later].at }
+  }
+
+  require oldest < end <= sent.size
+  require every i, message in sent { (i < end) == (message.at < hour) }
+  claim (sent.count(message => 0 < hour - message.at < 7 * 24) >= end - oldest)
+    == (hour - sent[oldest].at < week)
+
+  count_join(sent[..end], sent[end..], it => 0 < hour - it.at < 7 * 24)
+  prove sent[end..].count(it => 0 < hour - it.at < 7 * 24) == 0
+  if hour - sent[oldest].at < week {
+    count_join(sent[..oldest], sent[oldest..end], it => 0 < hour - it.at < 7 * 24)
+    prove sent[oldest..end].count(it => 0 < hour - it.at < 7 * 24) == end - oldest
+  } else {
+    count_join(sent[..oldest + 1], sent[oldest + 1..end], it => 0 < hour - it.at < 7 * 24)
+    prove sent[..oldest + 1].count(it => 0 < hour - it.at < 7 * 24) == 0
+  }
+}
