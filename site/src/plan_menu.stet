@@ -9,6 +9,7 @@ import widgets/toasts
 import ./canvas/camera
 import ./looks { IconButton }
 import ./rules/plan { Plan, parse }
+import ./rules/replaced_plan { Risk }
 import ./rules/samples { Sample }
 import ./state/design
 import ./state/selection
@@ -18,21 +19,21 @@ const replaced_label = "My replaced plan"
 action switch_to(chosen: Plan, name: Text) {
   queue if running
 
-  is_safe = chosen == design.current or not design.is_own_work()
-  if not is_safe and not await agrees_to_replace(chosen, name) { return }
+  risk = design.replaced.risk(design.current, chosen)
+  if risk != :nothing and not await agrees_to_replace(name, risk) { return }
 
   selection.select_card(none)
   camera.show_all()
   if design.replace_with(chosen) { toasts.show("Opened “{name}”.") }
 }
 
-fn agrees_to_replace(chosen: Plan, name: Str) -> Bool {
-  loses_another = design.replaced is some(kept) and kept != chosen and kept != design.current
+fn agrees_to_replace(name: Str, risk: Risk) -> Bool {
+  loses_kept = risk == :replaces_work_and_loses_kept
   await dialog.confirm(
     "Replace your plan with “{name}”?",
     detail: "This tab keeps yours under Examples as “{replaced_label}”, only until this page is "
       + "closed or reloaded, or you replace another plan of your own. "
-      + (if loses_another { "The one that's there now won't be kept. " } else { "" })
+      + (if loses_kept { "The one that's there now won't be kept. " } else { "" })
       + "To keep yours for good, download it first.",
     accept: "Replace",
     decline: "Keep mine",
@@ -73,7 +74,7 @@ pub view PlanMenu() {
     for sample in Sample.all {
       <MenuItem on.click={switch_to(sample.plan(), sample.label)}>{sample.label}</MenuItem>
     }
-    if design.replaced is some(kept) {
+    if design.replaced.kept is some(kept) {
       <MenuItem on.click={switch_to(kept, replaced_label)}>{replaced_label}</MenuItem>
     }
   </Menu>

@@ -3,6 +3,7 @@ import storage
 import extra/undo { History }
 import widgets/toasts
 import ../rules/plan { Plan, parse }
+import ../rules/replaced_plan { ReplacedPlan }
 import ../rules/samples { Sample }
 
 var history = History<Plan>.new(max_steps: 200)
@@ -20,12 +21,7 @@ pub live current = @saved.value
 pub live logic = @current.without_layout()
 pub var earlier_logic: Plan? = none
 
-// The last plan of the marketer's own that this tab replaced. Undo may not reach it, since the
-// history is short, and is cleared by another tab's change.
-pub var replaced: Plan? = none
-
-// The plan that it changed places with, if it was replaced by bringing that one back.
-var brought_back: Plan? = none
+pub var replaced = ReplacedPlan()
 
 pub live is_unreadable = @saved.is_unreadable
 pub live can_undo = @history.can_undo()
@@ -46,18 +42,11 @@ pub fn change(make_change: fn(edit Plan), continues: Bool = false) -> ignorable 
   save(changed)
 }
 
-// The browser keeps just one plan, and only an example can be had again.
-pub fn is_own_work() -> Bool { not Sample.all.any(sample => sample.plan() == @current) }
-
 // Returns whether the plan changed.
 pub fn replace_with(chosen: Plan) -> Bool {
-  (outgoing, was_own_work) = (copy @current, is_own_work())
+  outgoing = copy @current
   if not change(it => it = chosen) { return false }
-  if was_own_work {
-    @brought_back = if @replaced == chosen { chosen } else { none }
-    @replaced = outgoing
-  }
-
+  @replaced.note_replacement(outgoing, chosen)
   true
 }
 
@@ -71,13 +60,9 @@ pub fn step_forward() {
   if @history.redo(edit restored) { restore(restored) }
 }
 
-// If two plans changed places, Undo and Redo change them back, so that neither is lost.
 fn restore(restored: Plan) {
   outgoing = copy @current
-  if save(restored) and @replaced == restored and @brought_back == outgoing {
-    @replaced = outgoing
-    @brought_back = restored
-  }
+  if save(restored) { @replaced.note_undo_or_redo(outgoing, restored) }
 }
 
 // A tab that was frozen has missed what the others saved, and mustn't write over that.
