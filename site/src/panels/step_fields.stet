@@ -1,9 +1,9 @@
 // The fields for each kind of card. Each change is sent on as a whole new step.
-import widgets/toasts
-import ../rules/clock { day, time_text }
+import ../rules/clock { time_text }
 import ../rules/member { Membership }
-import ../rules/step {
-  Days, Event, Hours, Message, MostEntries, Question, RestDays, Step, Times, Title, Trigger,
+import ../rules/step { Event, Message, Question, Step, Trigger }
+import ./typed_fields {
+  NumberField, SpanField, TitleField, days_range, entries_range, rest_range, times_range,
 }
 
 table EventKind | label: Str                | usual: Event {
@@ -34,11 +34,6 @@ table question_kind(question: Question) -> QuestionKind {
   :entered_before       => :entered_before
 }
 
-table Unit | size: Int {
-  hours    | 1
-  days     | day
-}
-
 pub view StepFields(step: Step, on.set: Step) {
   match step {
     :trigger(trigger) => <TriggerFields trigger={trigger} on.set={on.set(:trigger(value))}/>
@@ -64,19 +59,22 @@ view TriggerFields(trigger: Trigger, on.set: Trigger) {
   </label>
   match trigger.event {
     :joins => {}
-    :goes_idle(days) => <DaysField
+    :goes_idle(days) => <NumberField
       label="Days without a workout"
-      days={days}
+      number={days}
+      range={days_range}
       on.set={set_event(:goes_idle(value))}
     />
-    :nears_renewal(days) => <DaysField
+    :nears_renewal(days) => <NumberField
       label="Days before renewal"
-      days={days}
+      number={days}
+      range={days_range}
       on.set={set_event(:nears_renewal(value))}
     />
-    :logs_workout(times) => <TimesField
+    :logs_workout(times) => <NumberField
       label="Workouts since day 1"
-      times={times}
+      number={times}
+      range={times_range}
       on.set={set_event(:logs_workout(value))}
     />
   }
@@ -96,28 +94,18 @@ view TriggerFields(trigger: Trigger, on.set: Trigger) {
 }
 
 view RepeatFields(trigger: Trigger, on.set: Trigger) {
-  fn submit_most(number: Int) {
-    most_entries = MostEntries.of(number) else return refuse(step.most_entries_advice)
-    on.set(Trigger { ..trigger, most_entries })
-  }
-
-  fn submit_rest(number: Int) {
-    rest_days = RestDays.of(number) else return refuse(step.rest_advice)
-    on.set(Trigger { ..trigger, rest_days })
-  }
-
   <div class="pair">
     <NumberField
       label="Most entries"
       number={trigger.most_entries}
-      advice={step.most_entries_advice}
-      on.set={submit_most(value)}
+      range={entries_range}
+      on.set={on.set(Trigger { ..trigger, most_entries: value })}
     />
     <NumberField
       label="Days of rest"
       number={trigger.rest_days}
-      advice={step.rest_advice}
-      on.set={submit_rest(value)}
+      range={rest_range}
+      on.set={on.set(Trigger { ..trigger, rest_days: value })}
     />
   </div>
   <p class="hint">
@@ -139,16 +127,23 @@ view QuestionFields(question: Question, on.set: Question) {
   </label>
   match question {
     :worked_out(times, days) => {
-      <TimesField
+      <NumberField
         label="At least this many"
-        times={times}
+        number={times}
+        range={times_range}
         on.set={on.set(:worked_out(value, days))}
       />
-      <DaysField label="Days to look back" days={days} on.set={on.set(:worked_out(times, value))}/>
+      <NumberField
+        label="Days to look back"
+        number={days}
+        range={days_range}
+        on.set={on.set(:worked_out(times, value))}
+      />
     }
-    :heard_from_others(days) => <DaysField
+    :heard_from_others(days) => <NumberField
       label="Days to look back"
-      days={days}
+      number={days}
+      range={days_range}
       on.set={on.set(:heard_from_others(value))}
     />
     :has_membership(membership) => {
@@ -191,71 +186,3 @@ view MessageFields(message: Message, on.set: Message) {
   />
   <p class="hint">"A member stays on this card until the message is sent or dropped."</p>
 }
-
-view TitleField(label: Str, title: Title, on.set: Title) {
-  live shown: Text = title
-
-  fn submit(typed: Text) {
-    if Title.of(typed) is some(chosen) { on.set(chosen) } else { refuse(step.title_advice) }
-  }
-
-  <label>{label} <input maxlength="60" value={@shown} on.change={submit(value)}/></label>
-}
-
-view DaysField(label: Str, days: Days, on.set: Days) {
-  fn submit(number: Int) {
-    if Days.of(number) is some(chosen) { on.set(chosen) } else { refuse(step.days_advice) }
-  }
-
-  <NumberField label={label} number={days} advice={step.days_advice} on.set={submit(value)}/>
-}
-
-view TimesField(label: Str, times: Times, on.set: Times) {
-  fn submit(number: Int) {
-    if Times.of(number) is some(chosen) { on.set(chosen) } else { refuse(step.times_advice) }
-  }
-
-  <NumberField label={label} number={times} advice={step.times_advice} on.set={submit(value)}/>
-}
-
-view SpanField(label: Str, hours: Hours, on.set: Hours) {
-  live unit: Unit = if hours % day == 0 { :days } else { :hours }
-  live amount: Int = hours / @unit.size
-
-  fn set_span(count: Int, of: Unit) {
-    if count.checked_mul(of.size) is some(total) and Hours.of(total) is some(span) {
-      on.set(span)
-    } else {
-      refuse(step.hours_advice)
-    }
-  }
-
-  <div class="pair">
-    <NumberField
-      label={label}
-      number={@amount}
-      advice={step.hours_advice}
-      on.set={set_span(value, @unit)}
-    />
-    <label>
-      "Unit"
-      <select value={@unit} on.change={set_span(@amount, value)}>
-        for choice in Unit.all { <option value={choice.name}>{choice.name}</option> }
-      </select>
-    </label>
-  </div>
-}
-
-// The field holds text and has no limits of its own, or else Stet or the browser would refuse a
-// number first, in words that don't give the range.
-view NumberField(label: Str, number: Int, advice: Str, on.set: Int) {
-  live shown: Text = "{number}"
-
-  fn submit(typed: Str) {
-    if typed.to_int() is some(whole) { on.set(whole) } else { refuse(advice) }
-  }
-
-  <label>{label} <input type="number" step="any" value={@shown} on.change={submit(value)}/></label>
-}
-
-fn refuse(advice: Str) { toasts.show(advice, kind: :warning) }

@@ -6,21 +6,18 @@ import ./member { Membership }
 
 pub const hue_count = 6
 
+pub const max_times = 50
+pub const max_span_days = 60
+pub const max_entries = 10
+pub const max_rest_days = 30
+
 pub type Title = Text where not it.is_blank()
 pub type Days = Int where 1 <= it <= history_days
-pub type Times = Int where 1 <= it <= 50
-pub type Hours = Int where 1 <= it <= 60 * day
-pub type MostEntries = Int where 1 <= it <= 10
-pub type RestDays = Int where 1 <= it <= 30
+pub type Times = Int where 1 <= it <= max_times
+pub type Hours = Int where 1 <= it <= max_span_days * day
+pub type MostEntries = Int where 1 <= it <= max_entries
+pub type RestDays = Int where 1 <= it <= max_rest_days
 pub type Hue = Int where 0 <= it < hue_count
-
-// What the marketer is told when what they type doesn't fit one of those types.
-pub const title_advice = "Give it a name."
-pub const days_advice = "Choose from 1 to 30 days."
-pub const times_advice = "Choose a number from 1 to 50."
-pub const hours_advice = "Choose from 1 hour to 60 days."
-pub const most_entries_advice = "Choose from 1 to 10 entries."
-pub const rest_advice = "Choose from 1 to 30 days."
 
 pub type Event = joins | goes_idle(Days) | nears_renewal(Days) | logs_workout(Times)
 
