@@ -1,13 +1,14 @@
 // Draws a member's diary.
 import icons { Icon }
 import ../looks { tone }
+import ../rules/clock { weekdays }
 import ../rules/diary { Day }
 import ../rules/mailbox { Rank }
 import ../state/run
 
 pub view Calendar(days: [Day]) {
   <div class="calendar" role="img" aria-label="A calendar of workouts and messages">
-    for weekday in "Mon Tue Wed Thu Fri Sat Sun".words().list() { <small>{weekday}</small> }
+    for weekday in weekdays { <small>{weekday}</small> }
     for day in days {
       <span class="day shade-{day.shade.name}">
         <small>"{day.number}"</small>

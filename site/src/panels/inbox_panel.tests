@@ -57,6 +57,7 @@ test "an inbox gives the reasons for a delayed message and a dropped one" {
     "Second: entered on day {today}, and is waiting at “Wait 60 days”.",
   ]
 
+  expect tab.texts(css(".calendar > small")).join(" ") == "Mon Tue Wed Thu Fri Sat Sun"
   expect tab.texts(css(".day:has(.sent)")) == ["{today + 1}"]
   expect tab.texts(css(".day:has(.dropped)")) == ["{today + 1}"]
   expect tab.texts(css(".day:has(svg)")) == night_owl().workouts.map(hour => "{hour / 24 + 1}")

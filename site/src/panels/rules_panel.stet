@@ -7,6 +7,7 @@ import ../rules/plan { Campaign }
 import ../rules/policy { max_cap }
 import ../state/design
 import ../state/run
+import ./hour_options { HourOptions }
 
 pub view RulesPanel() {
   <Priorities/>
@@ -90,9 +91,7 @@ view QuietHours() {
 view HourField(label: Str, hour: HourOfDay, on.pick: HourOfDay) {
   <label>
     {label}
-    <select value={hour} on.change={on.pick(value)}>
-      for choice in 0..24 { <option value="{choice}">{time_text(choice)}</option> }
-    </select>
+    <select value={hour} on.change={on.pick(value)}><HourOptions/></select>
   </label>
 }
 

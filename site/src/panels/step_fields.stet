@@ -2,6 +2,7 @@
 import ../rules/clock { time_text }
 import ../rules/member { Membership }
 import ../rules/step { Event, Message, Question, Step, Trigger }
+import ./hour_options { HourOptions }
 import ./typed_fields {
   NumberField, SpanField, TitleField, days_range, entries_range, rest_range, times_range,
 }
@@ -170,7 +171,7 @@ view MessageFields(message: Message, on.set: Message) {
     "Send at"
     <select value={message.send_at} on.change={on.set(Message { ..message, send_at: value })}>
       <option value="">"Any time"</option>
-      for time in 0..24 { <option value="{time}">{time_text(time)}</option> }
+      <HourOptions/>
     </select>
   </label>
   if message.send_at is some(time) {

@@ -9,7 +9,7 @@ pub const week = 7 * day
 pub const run_weeks = 8
 pub const run_days = 7 * run_weeks
 
-const weekdays: List<Text> = ["Mon", "Tue", "Wed", "Thu", "Fri", "Sat", "Sun"]
+pub const weekdays: List<Text> = ["Mon", "Tue", "Wed", "Thu", "Fri", "Sat", "Sun"]
 
 // This has a name so that a run's claim not to panic can allow for just this sum to overflow.
 pub fn hours_after(start: Hour, hours: Int) -> Hour { start + hours }
