@@ -6,8 +6,8 @@ import ../rules/layout { card_width, lined_up }
 import ../rules/plan { Outlet, Plan, Spot }
 import ../state/design
 import ./camera
-import ./geometry { Curve, outlet_spot }
 import ./wire_menu
+import ./wire_shapes { Curve, outlet_spot }
 
 // A press that moves no more than this many pixels on the screen is a click.
 const slack = 5.0

@@ -68,7 +68,7 @@ small {
 .face:hover { border-color: var(--tone) }
 .face[aria-pressed="true"] { box-shadow: 0 0 0 2px var(--paper), 0 0 0 4.5px var(--foreground) }
 
-/* The dot is small, but the place to grab it isn't. */
+/* The dot is small, but the place to grab it isn't. labels.stet has both sizes too. */
 .outlet { position: absolute; bottom: -9px; z-index: 1; width: 36px; height: 22px; translate: -50%; cursor: crosshair }
 
 .outlet::after {

@@ -10,7 +10,7 @@ import ../state/run
 import ../state/selection
 import ./camera
 import ./dragging
-import ./geometry { outlet_spot }
+import ./wire_shapes { outlet_spot }
 
 const nudge_distance = row_pitch / 8
 

@@ -4,6 +4,7 @@ path { fill: none; stroke: var(--tone) }
 .line { stroke-opacity: 0.4 }
 .unused { stroke-dasharray: 4 3; stroke-opacity: 0.7 }
 
+/* labels.stet makes room for these sizes, the font and the flag, so change its constants too. */
 .count {
   position: absolute;
   display: flex;

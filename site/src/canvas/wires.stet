@@ -7,8 +7,9 @@ import ../state/run
 import ../state/selection
 import ./camera
 import ./dragging
-import ./labels { wires_of }
+import ./labels { label_text }
 import ./wire_menu
+import ./wire_shapes { wires_of }
 
 // While an inbox is open, only that member's way through the canvas is drawn in full color.
 fn is_off_the_trace(outlet: Outlet) -> Bool { selection.traced?.has_passed(outlet) == false }
@@ -46,7 +47,7 @@ pub view WireCounts(plan: Plan, hues: Map<Int, Hue>) {
   for wire in wires_of(plan) {
     (x, y) = @areas[wire.outlet].center()
     id: HtmlName = "count-{wire.outlet.card}-{wire.outlet.branch.name}"
-    label = wire.label(run.report.traffic.through(wire.outlet))
+    label = label_text(wire, run.report.traffic.through(wire.outlet))
     <button
       id={id}
       aria-label="After {plan.card(wire.outlet.card).step.title()}: {label}"

@@ -1,7 +1,7 @@
 // The changes that can be made to a plan's cards and wires. Each leaves a sound plan sound.
 import extra/sortable/moves { Move }
 import ./clock { day }
-import ./layout { card_height, card_width, column_pitch, overlap, row_pitch }
+import ./layout { card_area, column_pitch, overlap, row_pitch }
 import ./plan { Card, Outlet, Plan, Spot, Group, no_new_wire_means_no_new_loop }
 import ./step { Hue, Kind, Message, Step, Trigger, hue_count }
 
@@ -76,7 +76,8 @@ pub fn add(edit plan: Plan, kind: Kind, near: Spot) {
 
   var spot = near
   for _ in 0..2 * plan.cards.size {
-    if plan.cards.any(card => overlap(card.spot, spot)) { spot = spot.shifted(column_pitch, 0) }
+    if not plan.cards.any(card => overlap(card.spot, spot)) { break }
+    spot = spot.shifted(column_pitch, 0)
   }
 
   plan.cards.push(Card { id: next_id(plan), step: fresh_step(plan, kind), spot })
@@ -127,9 +128,7 @@ pub fn remove(edit plan: Plan, id: Int) {
 
 // Of cards that overlap, it's the one that's drawn on top.
 pub fn card_under(plan: Plan, point: Spot) -> Int? {
-  plan.cards.last_where(card => {
-    0 <= point.x - card.spot.x <= card_width and 0 <= point.y - card.spot.y <= card_height
-  })?.id
+  plan.cards.last_where(card => card_area(card.spot).contains(point))?.id
 }
 
 fn fresh_step(plan: Plan, kind: Kind) -> Step {

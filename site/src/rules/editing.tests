@@ -77,3 +77,11 @@ test "no run of edits makes a plan unsound" (edits: List<(u8, Edit)>) {
     expect plan.is_sound()
   }
 }
+
+test "a card is under every point up to its edges, and the one on top comes first" {
+  var plan = chain()
+  plan.cards[1].spot = Spot { x: 100, y: 0 }
+  points = [(0, 0), (-1, 0), (0, -1), (100, 0), (264, 66), (265, 66), (264, 67)]
+  expect points.map(((x, y)) => card_under(plan, Spot { x, y }))
+    == [10, none, none, 11, 11, none, none]
+}

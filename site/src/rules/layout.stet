@@ -1,4 +1,5 @@
 // Where cards go on the canvas. A card's spot is its top left corner.
+import ./area { Area }
 import ./plan { Plan, Spot, no_new_wire_means_no_new_loop }
 
 pub const card_width = 164
@@ -72,9 +73,11 @@ fn depths_of(plan: Plan) -> Map<Int, Int> {
   depths
 }
 
-pub fn overlap(a: Spot, b: Spot) -> Bool {
-  (a.x - b.x).abs() < card_width and (a.y - b.y).abs() < card_height
+pub fn card_area(spot: Spot) -> Area {
+  Area { left: spot.x, top: spot.y, width: card_width, height: card_height }
 }
+
+pub fn overlap(a: Spot, b: Spot) -> Bool { card_area(a).overlaps(card_area(b)) }
 
 // Draws a dragged card into line with any other that it's nearly level with, or nearly under.
 pub fn lined_up(plan: Plan, id: Int, spot: Spot) -> Spot {

@@ -15,3 +15,11 @@ test "a dragged card lines up with others that are near, but not with itself" {
   expect lined_up(plan, 10, Spot { x: 235, y: 50 }) == Spot { x: 240, y: 50 }
   expect lined_up(plan, 10, Spot { x: 5, y: -5 }) == Spot { x: 5, y: 0 }
 }
+
+test "cards that only touch don't overlap" {
+  expect overlap(Spot {}, Spot { x: 163, y: -65 })
+  expect not overlap(
+    Spot {},
+    each(Spot { x: 164 }, Spot { x: -164 }, Spot { y: 66 }, Spot { y: -66 }),
+  )
+}

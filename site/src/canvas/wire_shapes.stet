@@ -1,6 +1,6 @@
-// The shapes of wires, in the canvas's own units.
+// A plan's wires and their shapes, in the canvas's own units. wires.stet draws them.
 import ../rules/layout { card_height, card_width }
-import ../rules/plan { Branch, Card, Spot, extent }
+import ../rules/plan { Branch, Card, Outlet, Plan, Spot, extent }
 
 // An outlet that has no wire ends in a stub of this length.
 const stub_length = 20
@@ -12,9 +12,9 @@ pub fn outlet_spot(card: Card, branch: Branch) -> Spot {
   card.spot.shifted(card_width * quarters / 4, card_height)
 }
 
-pub fn inlet_spot(card: Card) -> Spot { card.spot.shifted(card_width / 2, 0) }
+fn inlet_spot(card: Card) -> Spot { card.spot.shifted(card_width / 2, 0) }
 
-pub fn stub(from: Spot) -> Curve { Curve { from, to: from.shifted(0, stub_length) } }
+fn stub(from: Spot) -> Curve { Curve { from, to: from.shifted(0, stub_length) } }
 
 // A wire that has to run upward swings wide, so that it still arrives from above.
 fn Curve.bend(self) -> Int {
@@ -41,29 +41,19 @@ pub fn Curve.point(self, along: F64) -> Spot {
   Spot { x: x.to_int_clamped(-extent, extent), y: y.to_int_clamped(-extent, extent) }
 }
 
-pub data Area { left: Int, top: Int, width: Int, height: Int }
+pub data Wire { key outlet: Outlet, curve: Curve, is_stub: Bool, answer: Text }
 
-pub fn area_around(center: Spot, width: Int, height: Int) -> Area {
-  Area { left: center.x - width / 2, top: center.y - height / 2, width, height }
+pub fn wires_of(plan: Plan) -> List<Wire> {
+  plan.cards.flat_map(card => card.outlets().map(outlet => wire_from(plan, card, outlet)))
 }
 
-// A card, and enough room to grab each of its dots.
-pub fn areas_of(card: Card) -> List<Area> {
-  face = Area { left: card.spot.x, top: card.spot.y, width: card_width, height: card_height }
-  [face] + card.outlets().map(outlet => area_around(outlet_spot(card, outlet.branch), 36, 14))
-}
-
-pub fn Area.center(self) -> (Int, Int) { (@left + @width / 2, @top + @height / 2) }
-
-// One is wholly to the side of the other, or wholly above it.
-pub spec fn Area.is_apart_from(self, other: Area) -> Bool {
-  max(@left, other.left) >= min(@left + @width, other.left + other.width)
-    or max(@top, other.top) >= min(@top + @height, other.top + other.height)
-}
-
-pub fn Area.overlaps(self, other: Area) -> Bool {
-  @left < other.left + other.width
-    and other.left < @left + @width
-    and @top < other.top + other.height
-    and other.top < @top + @height
+fn wire_from(plan: Plan, card: Card, outlet: Outlet) -> Wire {
+  from = outlet_spot(card, outlet.branch)
+  curve = card.target(outlet.branch).map(id => Curve { from, to: inlet_spot(plan.card(id)) })
+  Wire {
+    outlet,
+    curve: curve else stub(from),
+    is_stub: curve is none,
+    answer: card.answer(outlet.branch),
+  }
 }
