@@ -228,9 +228,10 @@ fn Mailbox.is_subscribed(self) -> Bool {
 fn Mailbox.is_full(self, hour: Hour) -> Bool {
   claim result == (@sent.count(message => 0 < hour - message.at < 7 * 24) >= @policy.weekly_cap)
 
-  (cap, end) = (@policy.weekly_cap, @count_sent_before(hour))
-  if end < cap { return false }
+  cap = @policy.weekly_cap
   if cap == 0 { return true }
+  end = @count_sent_before(hour)
+  if end < cap { return false }
 
   oldest = end - cap
   proof one_message_decides_the_week(@sent, oldest, end, hour)
@@ -241,6 +242,8 @@ fn Mailbox.count_sent_before(self, hour: Hour) -> Size {
   claim result <= @sent.size
   claim every i, message in @sent { (i < result) == (message.at < hour) }
 
+  // A run asks this in every hour, and always about the present, which needs no search.
+  if hour >= @now { return @sent.size }
   latest = @sent.find_last_where(message => message.at < hour) else return 0
   latest + 1
 }
