@@ -149,13 +149,9 @@ proof fn one_message_decides_the_week(sent: [Sent], oldest: Size, end: Size, hou
   claim (sent.count(message => 0 < hour - message.at < 7 * 24) >= end - oldest)
     == (hour - sent[oldest].at < week)
 
-  count_join(sent[..end], sent[end..], it => 0 < hour - it.at < 7 * 24)
-  prove sent[end..].count(it => 0 < hour - it.at < 7 * 24) == 0
   if hour - sent[oldest].at < week {
-    count_join(sent[..oldest], sent[oldest..end], it => 0 < hour - it.at < 7 * 24)
     prove sent[oldest..end].count(it => 0 < hour - it.at < 7 * 24) == end - oldest
   } else {
     count_join(sent[..oldest + 1], sent[oldest + 1..end], it => 0 < hour - it.at < 7 * 24)
-    prove sent[..oldest + 1].count(it => 0 < hour - it.at < 7 * 24) == 0
   }
 }
