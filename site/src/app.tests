@@ -1,5 +1,8 @@
 import test_tabs { BrowserTab, css, open_tab, wait }
-import ./helpers { alone_headlines, fill_in, headlines, open_page, open_with, saved_plan, upload }
+import ./helpers {
+  alone_headlines, choose_and_replace, fill_in, headlines, open_page, open_with, saved_plan,
+  together_headlines, upload,
+}
 import ./rules/fixtures { evening_welcome, joiners, members, plan_of, repeating_comeback, send }
 
 with test_tabs
@@ -8,6 +11,39 @@ test "the page opens on three campaigns, and every new member enters Welcome" {
   tab = open_tab("/")
   expect tab.texts(css(".is-trigger strong")) == ["Welcome", "Comeback", "Renewal"]
   expect tab.texts(css("#count-1-next")) == ["{joiners.size}"]
+}
+
+test "the example in README.md runs as shown" {
+  set_time_limit(120s)
+  tab = open_page(width: 1150)
+  expect headlines(tab) == alone_headlines
+
+  tab.click(css(".group.mood-pestered button:first-of-type"))
+  expect tab.texts(css(".who h2, .verdict")) == ["Ada Costa", "Pestered with 3 messages in 2 days."]
+  expect tab.texts(css(".letter small"))[2..5] == [
+    "Welcome · day 20, Sat 09:00",
+    "Comeback · day 21, Sun 08:00",
+    "Renewal · day 22, Mon 09:00",
+  ]
+  expect tab.texts(css(".fate-dropped :is(strong, .reason)")) == [
+    "Save your streak",
+    "Held 22 hours by the weekly cap, after 2 from Welcome, 1 from Comeback and 1 from Renewal.",
+    "It was dropped when a workout ended the campaign.",
+  ]
+
+  tab.click(css("#card-11-face"))
+  fill_in(tab, "Days without a workout", "10")
+  expect tab.texts(css(".verdict")) == ["Neither pestered nor forgotten."]
+  tab.click("Everyone")
+  expect headlines(tab) == ["52", "33", "1,217", "178", "33"]
+  expect tab.is_visible("For 52 of them, Comeback and Renewal piled up.")
+
+  choose_and_replace(tab, "Designed together")
+  expect headlines(tab) == together_headlines
+
+  tab.click(css("#card-27-face"))
+  fill_in(tab, "Wait for", "3")
+  expect headlines(tab) == ["0", "0", "1,079", "142", "0"]
 }
 
 const with_repeats: List<Text> = ["62", "41", "1,616", "357", "81"]

@@ -33,6 +33,7 @@ pub fn headlines(tab: BrowserTab) -> List<Text> {
 }
 
 pub const alone_headlines: List<Text> = ["50", "43", "1,334", "305", "72"]
+pub const together_headlines: List<Text> = ["4", "0", "1,085", "141", "0"]
 
 pub fn fill_in(tab: BrowserTab, field: Str, text: Str) {
   tab.type(field, text)

@@ -3,7 +3,7 @@ import random
 import test_tabs { BrowserTab, css, open_tab }
 import ./helpers {
   choose, choose_and_replace, headlines, open_page, open_with, save_unheard, saved_plan, set_cap,
-  upload,
+  together_headlines, upload,
 }
 import ./rules/fixtures { joiners, plan_of, send, when }
 
@@ -61,7 +61,6 @@ fn offers_a_replaced_plan(tab: BrowserTab) -> Bool {
   is_offered
 }
 
-const together_headlines: List<Text> = ["4", "0", "1,085", "141", "0"]
 const with_a_cap_of_two: List<Text> = ["0", "45", "1,061", "506", "307"]
 const together_with_three: List<Text> = ["0", "0", "1,084", "164", "0"]
 

@@ -164,7 +164,12 @@ test "a span is shown in days whenever it's whole days, and a unit that makes it
   fill_in(tab, "Wait for", "24")
   expect (tab.value("Wait for"), tab.value("Unit")) == ("1", "days")
 
+  fill_in(tab, "Wait for", "3")
+  fill_in(tab, "Wait for", "72")
+  tab.click("Dismiss")
   tab.type("Unit", "hours")
+  expect saved_plan(tab).card(10).step == :wait(3)
+
   fill_in(tab, "Wait for", "61")
   tab.type("Unit", "days")
   expect notices(tab) == ["Choose from 1 hour to 60 days."]
